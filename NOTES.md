@@ -1,0 +1,17 @@
+# Notes
+
+## Open questions
+- **How small is a "small" stamp?** Stamps have 32 bits here, and a table uses only about four for
+  every three cells, so a small table wraps around within a few changes. With 8 or 16 bits, a huge
+  table would have to renew a fixed share of its cells on each fill, which rule 4 forbids. Nor could
+  it remember the order of more row and column fills than it has stamps.
+
+## Rules that must always hold
+1. Every read gives what a plain table would, if each fill had really been carried out on it.
+2. A value that a fill has hidden never comes back, however often the stamps wrap around.
+3. The list of written cells has each cell that I wrote and no fill has covered since, once, with
+   its latest value. It has no other cell.
+4. No write or fill does work that grows with the table's size.
+5. The stamps never run out: I can write and fill forever.
+
+## Other rules
