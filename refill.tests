@@ -1,0 +1,41 @@
+// Draws a table of letters, with a / between rows.
+fn picture(grid: Table<Text>) -> Text {
+  lines = List.filled_by(grid.rows(), row => {
+    List.filled_by(grid.columns(), column => copy grid.at(row, column)).join("")
+  })
+
+  lines.join("/")
+}
+
+test "a cell shows whichever write or fill came last" {
+  var grid = Table<Text>.new(2, 3, ".")
+  expect picture(grid) == ".../..."
+  grid.set(0, 2, "w")
+  expect picture(grid) == "..w/..."
+  grid.fill_column(1, "c")
+  expect picture(grid) == ".cw/.c."
+  grid.fill_row(0, "r")
+  expect picture(grid) == "rrr/.c."
+  grid.fill_column(0, "d")
+  expect picture(grid) == "drr/dc."
+  grid.set(0, 0, "x")
+  grid.set(0, 0, "y")
+  expect picture(grid) == "yrr/dc."
+  grid.fill("-")
+  expect picture(grid) == "---/---"
+}
+
+test "get finds nothing outside the table" {
+  grid = Table.new(2, 3, 7)
+  expect grid.get(1, 2) == 7
+  expect grid.get(each(-1, 2, Int.min_value(), Int.max_value()), 0) is none
+  expect grid.get(0, each(-1, 3, Int.min_value(), Int.max_value())) is none
+}
+
+test "a table that's too large for its stamps is refused" {
+  expect Table.new(60_000, 60_000, 0) fails TooLarge { rows: 60_000, columns: 60_000 }
+  expect Table.new(1 << 56, 1 << 56, 0) fails TooLarge { .. }
+  expect "{TooLarge { rows: 60_000, columns: 70_000 }}"
+    == "a table of 60000 by 70000 is too large: "
+      + "its cells, rows and columns must add up to less than 3,200,000,000"
+}

@@ -1,0 +1,74 @@
+// Compares the package with a plain table, on which each fill is really carried out.
+import random
+import refill { Table }
+
+type PlainTable { cells: List<List<Int>> }
+
+fn PlainTable.new(rows: Size, columns: Size, initial: Int) -> PlainTable {
+  PlainTable { cells: List.filled(rows, List.filled(columns, initial)) }
+}
+
+type Change = set(Int, Int) | fill_row(Int) | fill_column(Int) | fill
+
+fn PlainTable.apply(edit self, change: Change, value: Int) {
+  match change {
+    :set(row, column) => @cells[row][column] = value
+    :fill_row(row) => @cells[row].fill(value)
+    :fill_column(column) => for edit line in @cells { line[column] = value }
+    :fill => for edit line in @cells { line.fill(value) }
+  }
+}
+
+// Both tables, which are compared after each change. No two changes have the same value, so a
+// hidden value that came back couldn't pass for the right one.
+type Pair { grid: Table<Int>, plain: PlainTable, changes: Int = 0 }
+
+fn Pair.new(rows: Size, columns: Size) -> Pair {
+  Pair { grid: Table.new(rows, columns, 0), plain: PlainTable.new(rows, columns, 0) }
+}
+
+fn Pair.apply(edit self, change: Change) {
+  @changes += 1
+  @plain.apply(change, @changes)
+  match change {
+    :set(row, column) => @grid.set(row, column, @changes)
+    :fill_row(row) => @grid.fill_row(row, @changes)
+    :fill_column(column) => @grid.fill_column(column, @changes)
+    :fill => @grid.fill(@changes)
+  }
+
+  @expect_agreement()
+}
+
+fn Pair.expect_agreement(self) {
+  for row, line in @plain.cells {
+    for column, value in line { expect @grid.at(row, column) == value }
+  }
+}
+
+// How often each kind of change is made, relative to the others.
+data Mix { sets: Size, rows: Size, columns: Size, wholes: Size }
+
+fn Mix.pick(self, edit rng: random.Rng, grid: Table<Int>) -> Change {
+  roll = rng.below(@sets + @rows + @columns + @wholes)
+  if roll < @sets {
+    return :set(rng.below(grid.rows()), rng.below(grid.columns()))
+  }
+
+  if roll < @sets + @rows { return :fill_row(rng.below(grid.rows())) }
+  if roll < @sets + @rows + @columns { return :fill_column(rng.below(grid.columns())) }
+  :fill
+}
+
+test "long random runs agree with a plain table" {
+  (rows, columns) = each((1, 1), (1, 17), (17, 1), (3, 4), (12, 9))
+  mix = each(
+    Mix { sets: 1, rows: 1, columns: 1, wholes: 1 },
+    Mix { sets: 200, rows: 3, columns: 3, wholes: 1 },
+    Mix { sets: 50, rows: 1, columns: 1, wholes: 0 },
+    Mix { sets: 1, rows: 10, columns: 10, wholes: 0 },
+  )
+
+  var pair = Pair.new(rows, columns), rng = random.new(1)
+  for _ in 0..2000 { pair.apply(mix.pick(edit rng, pair.grid)) }
+}
