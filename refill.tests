@@ -25,6 +25,25 @@ test "a cell shows whichever write or fill came last" {
   expect picture(grid) == "---/---"
 }
 
+test "old fills and writes keep their order while the stamps wrap around" {
+  var grid = Table<Text>.new(3, 3, ".")
+  grid.fill("-")
+  grid.fill_column(0, "a")
+  grid.fill_row(0, "b")
+  grid.fill_column(1, "c")
+  grid.set(1, 1, "w")
+  for _ in 0..1000 {
+    grid.fill_row(2, "z")
+    expect picture(grid) == "bcb/aw-/zzz"
+  }
+}
+
+test "a table with no cells can still be filled" {
+  var grid = Table.new(0, each(0, 3), 0)
+  for value in 0..100 { grid.fill(value) }
+  expect grid.get(0, 0) is none
+}
+
 test "get finds nothing outside the table" {
   grid = Table.new(2, 3, 7)
   expect grid.get(1, 2) == 7

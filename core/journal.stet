@@ -2,25 +2,62 @@
 //
 // A stamp is a position in the journal, so a larger stamp is a newer one. Each slot holds the stamp
 // of its latest entry, and a cell shows the newest entry of the four slots that cover it.
+//
+// The journal has a fixed size. Before it fills up, a pass of renewal goes through it from oldest
+// to newest, a few entries for each one that's added. The pass moves each entry that's still in
+// effect to the lowest free stamp, and takes the stamp away from each slot whose entry is hidden.
+// No entry ever moves past another, so stamps compare correctly even in the middle of a pass.
+//
+//     0         1          kept       cursor                next
+//     | initial | renewed  | free     | waiting for renewal | free     |
+//
+// When the cursor reaches `next`, the stamps wrap around: new ones carry on from `kept`.
 
 import ./shape { Shape }
 
 // The stamp of a slot that has no entry. Its place in the journal holds the table's initial value.
 const unstamped = 0
+const first_stamp = 1
+
+// How many entries a pass looks at for each one that's added.
+const pace = 8
+
+// A pass waits until the journal has grown to this many times what the last one kept, and by at
+// least `least_growth` entries. Waiting until it's nearly full would be correct too, but a short
+// journal stays in the cache.
+const growth_factor = 2
+const least_growth = 64
 
 pub type Journal<T: Owned> {
   pub readonly shape: Shape,
   stamps: List<u32>,  // For each slot, the stamp of its latest entry.
   slots: List<u32>,   // For each stamp, the slot that it was given to.
   values: List<T>,    // For each stamp, the value that was written or filled.
+  kept: Size = first_stamp,
+  cursor: Size = first_stamp,
+  next: Size = first_stamp,
+  renew_at: Size,  // A pass is under way whenever `next` has reached this.
+}
+
+// The most entries that can be added during one pass. A pass gains `pace - 1` entries on each, so
+// it finishes in time if it starts by `pace - 1` margins. It keeps at most one entry for each slot
+// and those that were added meanwhile, and this size makes that few enough for the next pass.
+fn margin(shape: Shape) -> Int { (first_stamp + shape.slots()).ceil_div(pace - 2) }
+
+fn capacity(shape: Shape) -> Int { pace * margin(shape) }
+
+// Returns the stamp at which to start a pass, given the one that the last pass wrapped around to.
+fn next_pass_start(shape: Shape, kept: Size) -> Size {
+  min(growth_factor * kept + least_growth, (pace - 1) * margin(shape))
 }
 
 pub fn Journal.new<T: Owned + Copy>(shape: Shape, initial: T) -> Journal<T> {
   Journal {
     shape,
     stamps: List.filled(shape.slots(), u32(unstamped)),
-    slots: [0],
-    values: [initial],
+    slots: List.filled(capacity(shape), u32(0)),
+    values: List.filled(capacity(shape), initial),
+    renew_at: next_pass_start(shape, first_stamp),
   }
 }
 
@@ -61,7 +98,50 @@ pub fn Journal.write(edit self, row: Int, column: Int, take value: T) {
 pub fn Journal.record(edit self, slot: Int, take value: T) {
   require 0 <= slot < @shape.slots()
 
-  @stamps[slot] = u32(@slots.size)
-  @slots.push(u32(slot))
-  @values.push(value)
+  @append(slot, value)
+  if @next >= @renew_at { @renew_some() }
+}
+
+fn Journal.append(edit self, slot: Int, take value: T) {
+  require 0 <= slot < @shape.slots()
+
+  @stamps[slot] = u32(@next)
+  @slots[@next] = u32(slot)
+  @values[@next] = value
+  @next += 1
+}
+
+fn Journal.renew_some(edit self) {
+  for _ in 0..min(pace, @next - @cursor) { @renew_one() }
+  if @cursor == @next { @wrap_around() }
+}
+
+fn Journal.renew_one(edit self) {
+  stamp = @cursor
+  slot = @slots[stamp]
+  @cursor += 1
+  if @stamps[slot] != stamp { return }  // The slot has a newer entry.
+
+  if @stamps[slot] < @newest_fill_over(slot) {
+    @stamps[slot] = unstamped
+  } else {
+    @stamps[slot] = u32(@kept)
+    @slots[@kept] = slot
+    @values.swap(@kept, stamp)
+    @kept += 1
+  }
+}
+
+// Returns the stamp of the last fill that covered all of a slot's cells.
+fn Journal.newest_fill_over(self, slot: Size) -> u32 {
+  if slot >= @shape.cells { return @stamps[@shape.whole_slot()] }
+  (row, column) = @shape.position(slot)
+  @newest_fill(row, column)
+}
+
+fn Journal.wrap_around(edit self) {
+  @next = @kept
+  @renew_at = next_pass_start(@shape, @kept)
+  @kept = first_stamp
+  @cursor = first_stamp
 }

@@ -72,3 +72,26 @@ test "long random runs agree with a plain table" {
   var pair = Pair.new(rows, columns), rng = random.new(1)
   for _ in 0..2000 { pair.apply(mix.pick(edit rng, pair.grid)) }
 }
+
+type Row = Int where 0 <= it < 2
+type Column = Int where 0 <= it < 3
+type SmallChange = set(Row, Column) | fill_row(Row) | fill_column(Column) | fill
+
+fn SmallChange.widened(self) -> Change {
+  match self {
+    :set(row, column) => :set(row, column)
+    :fill_row(row) => :fill_row(row)
+    :fill_column(column) => :fill_column(column)
+    :fill => :fill
+  }
+}
+
+// Whatever the repeated changes don't touch has to survive several passes of renewal.
+test "any start, and then any changes over and over, agree with a plain table" (
+  start: List<SmallChange>,
+  repeated: [SmallChange; 3],
+) {
+  var pair = Pair.new(2, 3)
+  for change in start { pair.apply(change.widened()) }
+  for step in 0..60 { pair.apply(repeated[step % 3].widened()) }
+}

@@ -1,0 +1,53 @@
+fn empty_journal(rows: Size, columns: Size) -> Journal<Int> {
+  Journal.new(Shape.of(rows, columns) else panic("a test's table is small"), 0)
+}
+
+test "a hidden value stays hidden while the stamps wrap around a hundred times" {
+  var journal = empty_journal(3, 3)
+  shape = journal.shape
+  journal.write(1, 1, 666)
+  journal.record(each(shape.row_slot(1), shape.column_slot(1), shape.whole_slot()), 1)
+
+  var wraps = 0
+  for _ in 0..3000 {
+    before = journal.next
+    journal.record(shape.row_slot(0), 2)
+    if journal.next < before { wraps += 1 }
+    expect journal.value_at(1, 1) == 1
+  }
+
+  expect wraps >= 100
+}
+
+// This is the most that a pass can be made to keep: every slot is in effect, and each new entry is
+// for a row that the pass has already kept. With no columns, no row's fill hides anything.
+test "the stamps don't run out when a pass can free nothing" {
+  rows = each(1, 2, 5, 6, 7, 100, 1000)
+  var journal = empty_journal(rows, 0)
+  journal.record(journal.shape.whole_slot(), 1)
+  for row in 0..rows { journal.record(journal.shape.row_slot(row), 2) }
+
+  for _ in 0..10 * rows {
+    just_kept = Int(journal.slots[journal.kept - 1])
+    journal.record(if just_kept < rows { just_kept } else { 0 }, 3)
+    expect journal.next < journal.slots.size
+  }
+}
+
+test "a change restamps at most nine slots, however large the table is" {
+  side = each(2, 8, 24)
+  var journal = empty_journal(side, side)
+  slots = journal.shape.slots()
+  for step in 0..3 * slots {
+    before = copy journal.stamps
+    journal.record(step % slots, step)
+
+    var restamped = 0
+    for slot, stamp in journal.stamps { restamped += Int(stamp != before[slot]) }
+    expect restamped <= 9
+  }
+}
+
+test "the largest table's stamps fit in 32 bits" {
+  expect capacity(try Shape.of(1, 1_599_999_999)) <= 1 << 32
+}
