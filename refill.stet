@@ -10,6 +10,9 @@ import ./core/shape { Shape, max_slots }
 
 pub type Table<T: Owned> { journal: Journal<T> }
 
+// A cell that `written` lists: its `row`, `column` and `value`.
+pub type WrittenCell<T: Owned> = journal.WrittenCell<T>
+
 // The table would need more stamps than fit in 32 bits.
 pub data TooLarge { rows: Size, columns: Size }
 
@@ -45,6 +48,17 @@ pub fn Table.at(self, row: Int, column: Int) -> read T {
 pub fn Table.get(self, row: Int, column: Int) -> read T? {
   if @has_cell(row, column) { @at(row, column) } else { none }
 }
+
+// Whether the cell was written by `set`, and no fill has covered it since.
+pub fn Table.is_written(self, row: Int, column: Int) -> Bool {
+  require @has_cell(row, column)
+
+  @journal.is_written(row, column)
+}
+
+// Lists each cell that `is_written`, once, in the order in which they came to be written. It looks
+// only at changes made since the last `fill`, and not at the rest of the table.
+pub fn Table.written<T: Owned + Copy>(self) -> List<WrittenCell<T>> { @journal.written_cells() }
 
 // Writes one cell.
 pub fn Table.set(edit self, row: Int, column: Int, take value: T) {

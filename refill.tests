@@ -38,10 +38,48 @@ test "old fills and writes keep their order while the stamps wrap around" {
   }
 }
 
+fn listed(grid: Table<Int>) -> List<(Int, Int, Int)> {
+  grid.written().map(cell => (cell.row, cell.column, cell.value))
+}
+
+test "a written cell is listed until a fill covers it" {
+  var grid = Table.new(3, 3, 0)
+  expect listed(grid) == []
+  grid.set(2, 2, 1)
+  grid.set(0, 1, 2)
+  grid.set(1, 0, 3)
+  expect listed(grid) == [(2, 2, 1), (0, 1, 2), (1, 0, 3)]
+  grid.fill_row(0, 9)
+  expect listed(grid) == [(2, 2, 1), (1, 0, 3)]
+  grid.fill_column(0, 9)
+  expect listed(grid) == [(2, 2, 1)]
+  grid.fill(9)
+  expect listed(grid) == []
+}
+
+test "a rewritten cell keeps its place in the list, unless a fill came between" {
+  var grid = Table.new(2, 2, 0)
+  grid.set(0, 0, 1)
+  grid.set(1, 1, 2)
+  grid.set(0, 0, 3)
+  expect listed(grid) == [(0, 0, 3), (1, 1, 2)]
+  grid.fill_row(0, 9)
+  grid.set(0, 0, 4)
+  expect listed(grid) == [(1, 1, 2), (0, 0, 4)]
+}
+
+test "a write or a fill counts even if it leaves the value as it was" {
+  var grid = Table.new(1, 1, 0)
+  grid.set(0, 0, 0)
+  expect grid.is_written(0, 0)
+  grid.fill_column(0, 0)
+  expect not grid.is_written(0, 0)
+}
+
 test "a table with no cells can still be filled" {
   var grid = Table.new(0, each(0, 3), 0)
   for value in 0..100 { grid.fill(value) }
-  expect grid.get(0, 0) is none
+  expect grid.get(0, 0) is none and listed(grid) == []
 }
 
 test "get finds nothing outside the table" {

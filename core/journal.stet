@@ -24,7 +24,7 @@ const pace = 8
 
 // A pass waits until the journal has grown to this many times what the last one kept, and by at
 // least `least_growth` entries. Waiting until it's nearly full would be correct too, but a short
-// journal stays in the cache.
+// journal stays in the cache, and is quick to list.
 const growth_factor = 2
 const least_growth = 64
 
@@ -38,6 +38,8 @@ pub type Journal<T: Owned> {
   next: Size = first_stamp,
   renew_at: Size,  // A pass is under way whenever `next` has reached this.
 }
+
+pub data WrittenCell<T: Owned> { row: Int, column: Int, value: T }
 
 // The most entries that can be added during one pass. A pass gains `pace - 1` entries on each, so
 // it finishes in time if it starts by `pace - 1` margins. It keeps at most one entry for each slot
@@ -80,6 +82,29 @@ fn Journal.newest_fill(self, row: Int, column: Int) -> u32 {
 
   newest_line = max(@stamps[@shape.row_slot(row)], @stamps[@shape.column_slot(column)])
   max(newest_line, @stamps[@shape.whole_slot()])
+}
+
+pub fn Journal.written_cells<T: Owned + Copy>(self) -> List<WrittenCell<T>> {
+  // Nothing from before the last fill of the whole table can be in effect.
+  var cells = List<WrittenCell<T>>(), stamp = @stamp_after(@stamps[@shape.whole_slot()])
+  while stamp < @next {
+    slot = @slots[stamp]
+    if slot < @shape.cells and @stamps[slot] == stamp {
+      (row, column) = @shape.position(slot)
+      if @is_written(row, column) {
+        cells.push(WrittenCell { row, column, value: @values[stamp] })
+      }
+    }
+
+    stamp = @stamp_after(stamp)
+  }
+
+  cells
+}
+
+// Steps over the stamps that a pass has freed so far.
+fn Journal.stamp_after(self, stamp: Int) -> Int {
+  if stamp + 1 == @kept { @cursor } else { stamp + 1 }
 }
 
 pub fn Journal.write(edit self, row: Int, column: Int, take value: T) {

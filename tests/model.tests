@@ -1,8 +1,8 @@
 // Compares the package with a plain table, on which each fill is really carried out.
 import random
-import refill { Table }
+import refill { Table, WrittenCell }
 
-type PlainTable { cells: List<List<Int>> }
+type PlainTable { cells: List<List<Int>>, written: List<(Int, Int)> = [] }
 
 fn PlainTable.new(rows: Size, columns: Size, initial: Int) -> PlainTable {
   PlainTable { cells: List.filled(rows, List.filled(columns, initial)) }
@@ -16,6 +16,13 @@ fn PlainTable.apply(edit self, change: Change, value: Int) {
     :fill_row(row) => @cells[row].fill(value)
     :fill_column(column) => for edit line in @cells { line[column] = value }
     :fill => for edit line in @cells { line.fill(value) }
+  }
+
+  match change {
+    :set(row, column) => @written.push_unique((row, column))
+    :fill_row(filled) => @written.retain(((row, _)) => row != filled)
+    :fill_column(filled) => @written.retain(((_, column)) => column != filled)
+    :fill => @written.clear()
   }
 }
 
@@ -41,9 +48,19 @@ fn Pair.apply(edit self, change: Change) {
 }
 
 fn Pair.expect_agreement(self) {
+  var written_count = 0
   for row, line in @plain.cells {
-    for column, value in line { expect @grid.at(row, column) == value }
+    for column, value in line {
+      expect @grid.at(row, column) == value
+      if @grid.is_written(row, column) { written_count += 1 }
+    }
   }
+
+  expect written_count == @plain.written.size
+  expect @plain.written.all(((row, column)) => @grid.is_written(row, column))
+  expect @grid.written() == @plain.written.map(((row, column)) => {
+    WrittenCell { row, column, value: @plain.cells[row][column] }
+  })
 }
 
 // How often each kind of change is made, relative to the others.
