@@ -83,3 +83,9 @@ pub fn Table.fill_column(edit self, column: Int, take value: T) {
 
 // Puts the value in every cell of the table.
 pub fn Table.fill(edit self, take value: T) { @journal.record(@journal.shape.whole_slot(), value) }
+
+// Forgets all hidden writes at once, which otherwise happens a few at a time. It changes no answer,
+// and is never required. But if row or column fills have just hidden a great many writes, it saves
+// each later call of `written` from stepping over them. It takes time in proportion to the number
+// of changes that the table still remembers.
+pub fn Table.compact(edit self) { @journal.compact() }

@@ -141,6 +141,18 @@ fn Journal.renew_some(edit self) {
   if @cursor == @next { @wrap_around() }
 }
 
+// Leaves only the entries that are in effect.
+pub fn Journal.compact(edit self) {
+  // A pass that's under way may have kept entries that were hidden afterward.
+  if @next >= @renew_at { @finish_pass() }
+  @finish_pass()
+}
+
+fn Journal.finish_pass(edit self) {
+  while @cursor < @next { @renew_one() }
+  @wrap_around()
+}
+
 fn Journal.renew_one(edit self) {
   stamp = @cursor
   slot = @slots[stamp]

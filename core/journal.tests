@@ -51,3 +51,12 @@ test "a change restamps at most nine slots, however large the table is" {
 test "the largest table's stamps fit in 32 bits" {
   expect capacity(try Shape.of(1, 1_599_999_999)) <= 1 << 32
 }
+
+test "compacting leaves only what's in effect, at any point in a pass" {
+  var journal = empty_journal(2, 100)
+  journal.write(1, 0, 1)
+  for column in 0..each(0..=100) { journal.write(0, column, 2) }
+  journal.record(journal.shape.row_slot(0), 3)
+  journal.compact()
+  expect journal.values[..journal.next] == [0, 1, 3]
+}

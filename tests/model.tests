@@ -112,3 +112,13 @@ test "any start, and then any changes over and over, agree with a plain table" (
   for change in start { pair.apply(change.widened()) }
   for step in 0..60 { pair.apply(repeated[step % 3].widened()) }
 }
+
+test "compacting changes no answer" {
+  mix = Mix { sets: 200, rows: 3, columns: 3, wholes: 1 }
+  var pair = Pair.new(12, 9), rng = random.new(2)
+  for _ in 0..30 {
+    for _ in 0..rng.below(200) { pair.apply(mix.pick(edit rng, pair.grid)) }
+    pair.grid.compact()
+    pair.expect_agreement()
+  }
+}
