@@ -9,6 +9,7 @@ import ./core/journal { Journal }
 import ./core/shape { Shape, max_slots }
 
 pub type Table<T: Owned> { journal: Journal<T> }
+  claim @journal.is_sound()
 
 // A cell that `written` lists: its `row`, `column` and `value`.
 pub type WrittenCell<T: Owned> = journal.WrittenCell<T>
@@ -71,18 +72,18 @@ pub fn Table.set(edit self, row: Int, column: Int, take value: T) {
 pub fn Table.fill_row(edit self, row: Int, take value: T) {
   require 0 <= row < @rows()
 
-  @journal.record(@journal.shape.row_slot(row), value)
+  @journal.fill(@journal.shape.row_slot(row), value)
 }
 
 // Puts the value in every cell of one column.
 pub fn Table.fill_column(edit self, column: Int, take value: T) {
   require 0 <= column < @columns()
 
-  @journal.record(@journal.shape.column_slot(column), value)
+  @journal.fill(@journal.shape.column_slot(column), value)
 }
 
 // Puts the value in every cell of the table.
-pub fn Table.fill(edit self, take value: T) { @journal.record(@journal.shape.whole_slot(), value) }
+pub fn Table.fill(edit self, take value: T) { @journal.fill(@journal.shape.whole_slot(), value) }
 
 // Forgets all hidden writes at once, which otherwise happens a few at a time. It changes no answer,
 // and is never required. But if row or column fills have just hidden a great many writes, it saves

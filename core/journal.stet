@@ -13,6 +13,8 @@
 //
 // When the cursor reaches `next`, the stamps wrap around: new ones carry on from `kept`.
 
+part journal_spec
+
 import ./shape { Shape }
 
 // The stamp of a slot that has no entry. Its place in the journal holds the table's initial value.
@@ -36,7 +38,8 @@ pub type Journal<T: Owned> {
   kept: Size = first_stamp,
   cursor: Size = first_stamp,
   next: Size = first_stamp,
-  renew_at: Size,  // A pass is under way whenever `next` has reached this.
+  may_renew_at: Size,   // A fill starts a pass once `next` has reached this.
+  must_renew_at: Size,  // So does a write, since a later pass might not finish in time.
 }
 
 pub data WrittenCell<T: Owned> { row: Int, column: Int, value: T }
@@ -48,18 +51,24 @@ fn margin(shape: Shape) -> Int { (first_stamp + shape.slots()).ceil_div(pace - 2
 
 fn capacity(shape: Shape) -> Int { pace * margin(shape) }
 
-// Returns the stamp at which to start a pass, given the one that the last pass wrapped around to.
-fn next_pass_start(shape: Shape, kept: Size) -> Size {
-  min(growth_factor * kept + least_growth, (pace - 1) * margin(shape))
-}
+fn worth_renewing_at(kept: Size) -> Int { growth_factor * kept + least_growth }
 
 pub fn Journal.new<T: Owned + Copy>(shape: Shape, initial: T) -> Journal<T> {
+  claim result.is_sound() and result.shape == shape
+  claim every row in 0..shape.rows {
+    every column in 0..shape.columns {
+      identical(result.value_at(row, column), initial) and not result.is_written(row, column)
+    }
+  }
+
+  must_renew_at = (pace - 1) * margin(shape)
   Journal {
     shape,
     stamps: List.filled(shape.slots(), u32(unstamped)),
     slots: List.filled(capacity(shape), u32(0)),
     values: List.filled(capacity(shape), initial),
-    renew_at: next_pass_start(shape, first_stamp),
+    may_renew_at: min(worth_renewing_at(first_stamp), must_renew_at),
+    must_renew_at,
   }
 }
 
@@ -109,26 +118,35 @@ fn Journal.stamp_after(self, stamp: Int) -> Int {
 
 pub fn Journal.write(edit self, row: Int, column: Int, take value: T) {
   require @shape.has_cell(row, column)
+  proved require @is_sound()
+  claim @is_sound() and @reads_like_after(old self, @shape.cell_slot(row, column), old value)
 
   slot = @shape.cell_slot(row, column)
   if @is_written(row, column) {
     // The cell's stamp already beats every fill that covers it, so it needs no newer one.
     @values[@stamps[slot]] = value
-  } else {
-    @record(slot, value)
+    return
   }
+
+  // Only fills leave entries to free, so a write doesn't start a pass until it has to.
+  @append(slot, value)
+  if @is_renewing() or @next >= @must_renew_at { @renew_some() }
 }
 
-// Makes this value the newest entry of all, so that it shows in each cell that the slot covers.
-pub fn Journal.record(edit self, slot: Int, take value: T) {
+// Puts the value in each cell that the slot covers.
+pub fn Journal.fill(edit self, slot: Int, take value: T) {
   require 0 <= slot < @shape.slots()
+  proved require @is_sound()
+  claim @is_sound() and @reads_like_after(old self, slot, old value)
 
   @append(slot, value)
-  if @next >= @renew_at { @renew_some() }
+  if @is_renewing() or @next >= @may_renew_at { @renew_some() }
 }
 
 fn Journal.append(edit self, slot: Int, take value: T) {
   require 0 <= slot < @shape.slots()
+  proved require @is_sound()
+  claim @is_sound() and @reads_like_after(old self, slot, old value)
 
   @stamps[slot] = u32(@next)
   @slots[@next] = u32(slot)
@@ -136,30 +154,44 @@ fn Journal.append(edit self, slot: Int, take value: T) {
   @next += 1
 }
 
+fn Journal.is_renewing(self) -> Bool { @cursor > first_stamp }
+
 fn Journal.renew_some(edit self) {
+  proved require @is_sound()
+  claim @is_sound() and @reads_like(old self)
+
   for _ in 0..min(pace, @next - @cursor) { @renew_one() }
   if @cursor == @next { @wrap_around() }
 }
 
 // Leaves only the entries that are in effect.
 pub fn Journal.compact(edit self) {
+  proved require @is_sound()
+  claim @is_sound() and @reads_like(old self)
+
   // A pass that's under way may have kept entries that were hidden afterward.
-  if @next >= @renew_at { @finish_pass() }
+  if @is_renewing() { @finish_pass() }
   @finish_pass()
 }
 
 fn Journal.finish_pass(edit self) {
+  proved require @is_sound()
+  claim @is_sound() and @reads_like(old self)
+
   while @cursor < @next { @renew_one() }
   @wrap_around()
 }
 
 fn Journal.renew_one(edit self) {
+  proved require @is_sound() and @cursor < @next
+  claim @is_sound() and @reads_like(old self)
+
   stamp = @cursor
   slot = @slots[stamp]
   @cursor += 1
   if @stamps[slot] != stamp { return }  // The slot has a newer entry.
 
-  if @stamps[slot] < @newest_fill_over(slot) {
+  if @is_hidden(slot) {
     @stamps[slot] = unstamped
   } else {
     @stamps[slot] = u32(@kept)
@@ -169,16 +201,21 @@ fn Journal.renew_one(edit self) {
   }
 }
 
-// Returns the stamp of the last fill that covered all of a slot's cells.
-fn Journal.newest_fill_over(self, slot: Size) -> u32 {
-  if slot >= @shape.cells { return @stamps[@shape.whole_slot()] }
+// Whether one newer fill covers all of the slot's cells.
+fn Journal.is_hidden(self, slot: Size) -> Bool {
+  // This is the usual case, and it needs no division.
+  if @stamps[slot] < @stamps[@shape.whole_slot()] { return true }
+  if slot >= @shape.cells { return false }
   (row, column) = @shape.position(slot)
-  @newest_fill(row, column)
+  not @is_written(row, column)
 }
 
 fn Journal.wrap_around(edit self) {
+  proved require @is_sound() and @cursor == @next
+  claim @is_sound() and @reads_like(old self)
+
   @next = @kept
-  @renew_at = next_pass_start(@shape, @kept)
+  @may_renew_at = min(worth_renewing_at(@kept), @must_renew_at)
   @kept = first_stamp
   @cursor = first_stamp
 }
