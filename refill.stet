@@ -5,11 +5,13 @@
 
 pub module
 
+must not panic
+
 import ./core/journal { Journal }
 import ./core/shape { Shape, max_slots }
 
 pub type Table<T: Owned> { journal: Journal<T> }
-  claim @journal.is_sound()
+  claim @journal.is_sound() and @journal.is_on_schedule()
 
 // A cell that `written` lists: its `row`, `column` and `value`.
 pub type WrittenCell<T: Owned> = journal.WrittenCell<T>

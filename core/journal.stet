@@ -40,21 +40,22 @@ pub type Journal<T: Owned> {
   next: Size = first_stamp,
   may_renew_at: Size,   // A fill starts a pass once `next` has reached this.
   must_renew_at: Size,  // So does a write, since a later pass might not finish in time.
-}
+} where stamps.size == shape.slots()
 
 pub data WrittenCell<T: Owned> { row: Int, column: Int, value: T }
 
 // The most entries that can be added during one pass. A pass gains `pace - 1` entries on each, so
 // it finishes in time if it starts by `pace - 1` margins. It keeps at most one entry for each slot
-// and those that were added meanwhile, and this size makes that few enough for the next pass.
-fn margin(shape: Shape) -> Int { (first_stamp + shape.slots()).ceil_div(pace - 2) }
+// and those that were added meanwhile, and this size makes that few enough for the next pass. The
+// extra 1 is for the pass's last turn, which may be a short one.
+fn margin(shape: Shape) -> Int { (first_stamp + shape.slots() + 1).ceil_div(pace - 2) }
 
 fn capacity(shape: Shape) -> Int { pace * margin(shape) }
 
 fn worth_renewing_at(kept: Size) -> Int { growth_factor * kept + least_growth }
 
 pub fn Journal.new<T: Owned + Copy>(shape: Shape, initial: T) -> Journal<T> {
-  claim result.is_sound() and result.shape == shape
+  claim result.is_sound() and result.is_on_schedule() and result.shape == shape
   claim every row in 0..shape.rows {
     every column in 0..shape.columns {
       identical(result.value_at(row, column), initial) and not result.is_written(row, column)
@@ -74,6 +75,7 @@ pub fn Journal.new<T: Owned + Copy>(shape: Shape, initial: T) -> Journal<T> {
 
 pub fn Journal.value_at(self, row: Int, column: Int) -> read T {
   require @shape.has_cell(row, column)
+  proved require @is_sound()
 
   @values[max(@stamps[@shape.cell_slot(row, column)], @newest_fill(row, column))]
 }
@@ -94,6 +96,8 @@ fn Journal.newest_fill(self, row: Int, column: Int) -> u32 {
 }
 
 pub fn Journal.written_cells<T: Owned + Copy>(self) -> List<WrittenCell<T>> {
+  proved require @is_sound()
+
   // Nothing from before the last fill of the whole table can be in effect.
   var cells = List<WrittenCell<T>>(), stamp = @stamp_after(@stamps[@shape.whole_slot()])
   while stamp < @next {
@@ -112,14 +116,15 @@ pub fn Journal.written_cells<T: Owned + Copy>(self) -> List<WrittenCell<T>> {
 }
 
 // Steps over the stamps that a pass has freed so far.
-fn Journal.stamp_after(self, stamp: Int) -> Int {
+fn Journal.stamp_after(self, stamp: Size) -> Int {
   if stamp + 1 == @kept { @cursor } else { stamp + 1 }
 }
 
 pub fn Journal.write(edit self, row: Int, column: Int, take value: T) {
   require @shape.has_cell(row, column)
-  proved require @is_sound()
-  claim @is_sound() and @reads_like_after(old self, @shape.cell_slot(row, column), old value)
+  proved require @is_sound() and @is_on_schedule()
+  claim @is_sound() and @is_on_schedule()
+  claim @reads_like_after(old self, @shape.cell_slot(row, column), old value)
 
   slot = @shape.cell_slot(row, column)
   if @is_written(row, column) {
@@ -136,8 +141,9 @@ pub fn Journal.write(edit self, row: Int, column: Int, take value: T) {
 // Puts the value in each cell that the slot covers.
 pub fn Journal.fill(edit self, slot: Int, take value: T) {
   require 0 <= slot < @shape.slots()
-  proved require @is_sound()
-  claim @is_sound() and @reads_like_after(old self, slot, old value)
+  proved require @is_sound() and @is_on_schedule()
+  claim @is_sound() and @is_on_schedule()
+  claim @reads_like_after(old self, slot, old value)
 
   @append(slot, value)
   if @is_renewing() or @next >= @may_renew_at { @renew_some() }
@@ -145,8 +151,9 @@ pub fn Journal.fill(edit self, slot: Int, take value: T) {
 
 fn Journal.append(edit self, slot: Int, take value: T) {
   require 0 <= slot < @shape.slots()
-  proved require @is_sound()
+  proved require @is_sound() and @next < @slots.size
   claim @is_sound() and @reads_like_after(old self, slot, old value)
+  claim @most_kept() <= (old self).most_kept() + 1
 
   @stamps[slot] = u32(@next)
   @slots[@next] = u32(slot)
@@ -159,15 +166,23 @@ fn Journal.is_renewing(self) -> Bool { @cursor > first_stamp }
 fn Journal.renew_some(edit self) {
   proved require @is_sound()
   claim @is_sound() and @reads_like(old self)
+  proved require @has_room(pace)
+  claim @is_on_schedule()
 
-  for _ in 0..min(pace, @next - @cursor) { @renew_one() }
+  for done in 0..min(pace, @next - @cursor) {
+    invariant @cursor == old @cursor + done and @most_kept() <= (old self).most_kept()
+
+    @renew_one()
+  }
+
   if @cursor == @next { @wrap_around() }
 }
 
 // Leaves only the entries that are in effect.
 pub fn Journal.compact(edit self) {
-  proved require @is_sound()
-  claim @is_sound() and @reads_like(old self)
+  proved require @is_sound() and @is_on_schedule()
+  claim @is_sound() and @is_on_schedule()
+  claim @reads_like(old self)
 
   // A pass that's under way may have kept entries that were hidden afterward.
   if @is_renewing() { @finish_pass() }
@@ -177,15 +192,24 @@ pub fn Journal.compact(edit self) {
 fn Journal.finish_pass(edit self) {
   proved require @is_sound()
   claim @is_sound() and @reads_like(old self)
+  proved require @has_room(0)
+  claim @is_on_schedule()
 
-  while @cursor < @next { @renew_one() }
+  while @cursor < @next {
+    invariant @most_kept() <= (old self).most_kept()
+
+    @renew_one()
+  }
+
   @wrap_around()
 }
 
 fn Journal.renew_one(edit self) {
   proved require @is_sound() and @cursor < @next
   claim @is_sound() and @reads_like(old self)
+  claim @most_kept() <= (old self).most_kept()
 
+  proof count_from(@stamps, @cursor, @slots[@cursor])
   stamp = @cursor
   slot = @slots[stamp]
   @cursor += 1
@@ -203,6 +227,8 @@ fn Journal.renew_one(edit self) {
 
 // Whether one newer fill covers all of the slot's cells.
 fn Journal.is_hidden(self, slot: Size) -> Bool {
+  require slot < @shape.slots()
+
   // This is the usual case, and it needs no division.
   if @stamps[slot] < @stamps[@shape.whole_slot()] { return true }
   if slot >= @shape.cells { return false }
@@ -213,6 +239,8 @@ fn Journal.is_hidden(self, slot: Size) -> Bool {
 fn Journal.wrap_around(edit self) {
   proved require @is_sound() and @cursor == @next
   claim @is_sound() and @reads_like(old self)
+  proved require @kept < @must_renew_at
+  claim @is_on_schedule()
 
   @next = @kept
   @may_renew_at = min(worth_renewing_at(@kept), @must_renew_at)

@@ -5,8 +5,12 @@ part of journal
 // Each stamp that a slot holds is in use, and was given to that slot. So no two slots share one.
 pub spec fn Journal.is_sound(self) -> Bool {
   @stamps.size == @shape.slots()
-    and @slots.size == @values.size
+    and @slots.size == capacity(@shape)
+    and @values.size == @slots.size
+    and @may_renew_at <= @must_renew_at
+    and @must_renew_at == (pace - 1) * margin(@shape)
     and first_stamp <= @kept <= @cursor <= @next <= @slots.size <= 1 << 32
+    and (every slot in @slots { slot < @stamps.size })
     and every slot, stamp in @stamps {
       stamp == unstamped or (@is_in_use(stamp) and @slots[stamp] == slot)
     }
@@ -41,4 +45,33 @@ pub spec fn Journal.reads_like_after(self, before: Journal<T>, slot: Int, value:
       }
     }
   }
+}
+
+// The highest stamp that this pass could wrap around to, if nothing more were added.
+spec fn Journal.most_kept(self) -> Int { @kept + @stamps.count(stamp => stamp >= @cursor) }
+
+pub spec fn Journal.is_on_schedule(self) -> Bool {
+  @has_room(0) and (@cursor == first_stamp or @cursor < @next)
+}
+
+// Whether the pass will end before the journal is full, and keep few enough entries for the next
+// pass to do so too. It's about to look at `owed` entries, and then gains `pace - 1` on each new
+// one.
+spec fn Journal.has_room(self, owed: Int) -> Bool {
+  waiting = @next - @cursor - owed
+  waiting < (pace - 1) * (@slots.size - @next)
+    and max(waiting, 0) <= (pace - 1) * (@must_renew_at - 1 - @most_kept())
+}
+
+// When the cursor passes a stamp, only the one slot that may hold it stops waiting.
+proof fn count_from(stamps: [u32], cursor: Int, holder: Int) {
+  require every slot, stamp in stamps {
+    if stamp == cursor { slot == holder }
+  }
+
+  claim stamps.count(stamp => stamp >= cursor)
+    == stamps.count(stamp => stamp >= cursor + 1)
+      + Int(0 <= holder < stamps.size and stamps[holder] == cursor)
+
+  if stamps.size > 0 { count_from(stamps[..stamps.size - 1], cursor, holder) }
 }
