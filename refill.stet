@@ -30,6 +30,11 @@ TooLarge is Shown {
 // need, so it takes time in proportion to the table's size.
 pub fn Table.new<T: Owned + Copy>(rows: Size, columns: Size, initial: T) -> Table<T>
     fails TooLarge {
+  claim fails == (rows * columns + rows + columns >= 3_200_000_000)
+  claim if succeeds {
+    result.rows() == rows and result.columns() == columns and result.is_filled_with(initial)
+  }
+
   shape = Shape.of(rows, columns) else fail TooLarge { rows, columns }
   Table { journal: Journal.new(shape, initial) }
 }
@@ -49,6 +54,9 @@ pub fn Table.at(self, row: Int, column: Int) -> read T {
 
 // Like `at`, but returns none for a cell that's outside the table.
 pub fn Table.get(self, row: Int, column: Int) -> read T? {
+  claim (result is not none) == (0 <= row < @rows() and 0 <= column < @columns())
+  claim if result is some(value) { identical(value, @at(row, column)) }
+
   if @has_cell(row, column) { @at(row, column) } else { none }
 }
 
@@ -66,6 +74,16 @@ pub fn Table.written<T: Owned + Copy>(self) -> List<WrittenCell<T>> { @journal.w
 // Writes one cell.
 pub fn Table.set(edit self, row: Int, column: Int, take value: T) {
   require @has_cell(row, column)
+  claim @has_size_of(old self)
+  claim every r in 0..@rows() {
+    every c in 0..@columns() {
+      if r == row and c == column {
+        identical(@at(r, c), old value) and @is_written(r, c)
+      } else {
+        @agrees_at(r, c, old self)
+      }
+    }
+  }
 
   @journal.write(row, column, value)
 }
@@ -73,6 +91,16 @@ pub fn Table.set(edit self, row: Int, column: Int, take value: T) {
 // Puts the value in every cell of one row.
 pub fn Table.fill_row(edit self, row: Int, take value: T) {
   require 0 <= row < @rows()
+  claim @has_size_of(old self)
+  claim every r in 0..@rows() {
+    every c in 0..@columns() {
+      if r == row {
+        identical(@at(r, c), old value) and not @is_written(r, c)
+      } else {
+        @agrees_at(r, c, old self)
+      }
+    }
+  }
 
   @journal.fill(@journal.shape.row_slot(row), value)
 }
@@ -80,15 +108,55 @@ pub fn Table.fill_row(edit self, row: Int, take value: T) {
 // Puts the value in every cell of one column.
 pub fn Table.fill_column(edit self, column: Int, take value: T) {
   require 0 <= column < @columns()
+  claim @has_size_of(old self)
+  claim every r in 0..@rows() {
+    every c in 0..@columns() {
+      if c == column {
+        identical(@at(r, c), old value) and not @is_written(r, c)
+      } else {
+        @agrees_at(r, c, old self)
+      }
+    }
+  }
 
   @journal.fill(@journal.shape.column_slot(column), value)
 }
 
 // Puts the value in every cell of the table.
-pub fn Table.fill(edit self, take value: T) { @journal.fill(@journal.shape.whole_slot(), value) }
+pub fn Table.fill(edit self, take value: T) {
+  claim @has_size_of(old self) and @is_filled_with(old value)
+
+  @journal.fill(@journal.shape.whole_slot(), value)
+}
 
 // Forgets all hidden writes at once, which otherwise happens a few at a time. It changes no answer,
 // and is never required. But if row or column fills have just hidden a great many writes, it saves
 // each later call of `written` from stepping over them. It takes time in proportion to the number
 // of changes that the table still remembers.
-pub fn Table.compact(edit self) { @journal.compact() }
+pub fn Table.compact(edit self) {
+  claim @has_size_of(old self)
+  claim every r in 0..@rows() {
+    every c in 0..@columns() { @agrees_at(r, c, old self) }
+  }
+
+  @journal.compact()
+}
+
+// The claims above are written in these terms.
+
+pub spec fn Table.has_size_of(self, other: Table<T>) -> Bool {
+  @rows() == other.rows() and @columns() == other.columns()
+}
+
+pub spec fn Table.is_filled_with(self, value: T) -> Bool {
+  every r in 0..@rows() {
+    every c in 0..@columns() { identical(@at(r, c), value) and not @is_written(r, c) }
+  }
+}
+
+pub spec fn Table.agrees_at(self, row: Int, column: Int, other: Table<T>) -> Bool {
+  require @has_cell(row, column), other.has_cell(row, column)
+
+  identical(@at(row, column), other.at(row, column))
+    and @is_written(row, column) == other.is_written(row, column)
+}
