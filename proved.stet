@@ -1,6 +1,6 @@
 // Laws about whole histories of changes. This file is here for its proofs, and can't be imported by
 // the package's users.
-import ./refill { Table }
+import ./refill { Table, WrittenCell }
 
 pub type Area = cell(Int, Int) | row(Int) | column(Int) | whole
 pub data Change { area: Area, value: Int, then_compact: Bool }
@@ -84,4 +84,16 @@ pub fn never_reappears(edit grid: Table<Int>, row: Int, column: Int, gone: Int, 
 
     apply(edit grid, change)
   }
+}
+
+// After any history, all that's listed is a write that a plain table still holds.
+pub fn list_after(rows: Size, columns: Size, changes: [Change]) -> List<WrittenCell<Int>> {
+  claim if succeeds {
+    every cell in result {
+      plain_cell(0, changes, cell.row, cell.column)
+        == PlainCell { value: cell.value, is_written: true }
+    }
+  }
+
+  replay(rows, columns, 0, changes).written()
 }

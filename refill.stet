@@ -69,7 +69,19 @@ pub fn Table.is_written(self, row: Int, column: Int) -> Bool {
 
 // Lists each cell that `is_written`, once, in the order in which they came to be written. It looks
 // only at changes made since the last `fill`, and not at the rest of the table.
-pub fn Table.written<T: Owned + Copy>(self) -> List<WrittenCell<T>> { @journal.written_cells() }
+pub fn Table.written<T: Owned + Copy>(self) -> List<WrittenCell<T>> {
+  claim every cell in result {
+    @has_cell(cell.row, cell.column) and identical(cell.value, @at(cell.row, cell.column))
+  }
+
+  claim every r in 0..@rows() {
+    every c in 0..@columns() {
+      result.count(cell => cell.row == r and cell.column == c) == Int(@is_written(r, c))
+    }
+  }
+
+  @journal.written_cells()
+}
 
 // Writes one cell.
 pub fn Table.set(edit self, row: Int, column: Int, take value: T) {

@@ -97,10 +97,21 @@ fn Journal.newest_fill(self, row: Int, column: Int) -> u32 {
 
 pub fn Journal.written_cells<T: Owned + Copy>(self) -> List<WrittenCell<T>> {
   proved require @is_sound()
+  claim every cell in result { @is_current(cell) }
+  claim every row in 0..@shape.rows {
+    every column in 0..@shape.columns {
+      times_listed(result, row, column) == Int(@is_written(row, column))
+    }
+  }
 
   // Nothing from before the last fill of the whole table can be in effect.
   var cells = List<WrittenCell<T>>(), stamp = @stamp_after(@stamps[@shape.whole_slot()])
   while stamp < @next {
+    invariant stamp == @next or @is_in_use(stamp)
+    invariant every cell in cells { @is_current(cell) }
+    invariant @is_listed_below(stamp, cells)
+    decreases @next - stamp
+
     slot = @slots[stamp]
     if slot < @shape.cells and @stamps[slot] == stamp {
       (row, column) = @shape.position(slot)
