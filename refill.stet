@@ -7,8 +7,12 @@ pub module
 
 must not panic
 
+import cost
 import ./core/journal { Journal }
 import ./core/shape { Shape, max_slots }
+
+// The most work that one write or fill does. A step is about one pass of a loop.
+const max_steps = 8
 
 pub type Table<T: Owned> { journal: Journal<T> }
   claim @journal.is_sound() and @journal.is_on_schedule()
@@ -86,6 +90,8 @@ pub fn Table.written<T: Owned + Copy>(self) -> List<WrittenCell<T>> {
 // Writes one cell.
 pub fn Table.set(edit self, row: Int, column: Int, take value: T) {
   require @has_cell(row, column)
+  claim cost.steps() <= max_steps
+  claim never allocates
   claim @has_size_of(old self)
   claim every r in 0..@rows() {
     every c in 0..@columns() {
@@ -103,6 +109,8 @@ pub fn Table.set(edit self, row: Int, column: Int, take value: T) {
 // Puts the value in every cell of one row.
 pub fn Table.fill_row(edit self, row: Int, take value: T) {
   require 0 <= row < @rows()
+  claim cost.steps() <= max_steps
+  claim never allocates
   claim @has_size_of(old self)
   claim every r in 0..@rows() {
     every c in 0..@columns() {
@@ -120,6 +128,8 @@ pub fn Table.fill_row(edit self, row: Int, take value: T) {
 // Puts the value in every cell of one column.
 pub fn Table.fill_column(edit self, column: Int, take value: T) {
   require 0 <= column < @columns()
+  claim cost.steps() <= max_steps
+  claim never allocates
   claim @has_size_of(old self)
   claim every r in 0..@rows() {
     every c in 0..@columns() {
@@ -136,6 +146,8 @@ pub fn Table.fill_column(edit self, column: Int, take value: T) {
 
 // Puts the value in every cell of the table.
 pub fn Table.fill(edit self, take value: T) {
+  claim cost.steps() <= max_steps
+  claim never allocates
   claim @has_size_of(old self) and @is_filled_with(old value)
 
   @journal.fill(@journal.shape.whole_slot(), value)
