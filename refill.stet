@@ -5,7 +5,8 @@
 
 pub module
 
-must not panic
+// Each call says `claim never panics` for itself. A `must not panic` line would be proved here too,
+// but it would stop the release of any importer that doesn't have that line as well.
 
 import cost
 import ./core/journal { Journal }
@@ -34,6 +35,7 @@ TooLarge is Shown {
 // need, so it takes time in proportion to the table's size.
 pub fn Table.new<T: Owned + Copy>(rows: Size, columns: Size, initial: T) -> Table<T>
     fails TooLarge {
+  claim never panics
   claim fails == (rows * columns + rows + columns >= 3_200_000_000)
   claim if succeeds {
     result.rows() == rows and result.columns() == columns and result.is_filled_with(initial)
@@ -52,12 +54,14 @@ pub fn Table.has_cell(self, row: Int, column: Int) -> Bool { @journal.shape.has_
 // Returns the value of the last write or fill that covered the cell.
 pub fn Table.at(self, row: Int, column: Int) -> read T {
   require @has_cell(row, column)
+  claim never panics
 
   @journal.value_at(row, column)
 }
 
 // Like `at`, but returns none for a cell that's outside the table.
 pub fn Table.get(self, row: Int, column: Int) -> read T? {
+  claim never panics
   claim (result is not none) == (0 <= row < @rows() and 0 <= column < @columns())
   claim if result is some(value) { identical(value, @at(row, column)) }
 
@@ -67,6 +71,7 @@ pub fn Table.get(self, row: Int, column: Int) -> read T? {
 // Whether the cell was written by `set`, and no fill has covered it since.
 pub fn Table.is_written(self, row: Int, column: Int) -> Bool {
   require @has_cell(row, column)
+  claim never panics
 
   @journal.is_written(row, column)
 }
@@ -74,6 +79,8 @@ pub fn Table.is_written(self, row: Int, column: Int) -> Bool {
 // Lists each cell that `is_written`, once, in the order in which they came to be written. It looks
 // only at changes made since the last `fill`, and not at the rest of the table.
 pub fn Table.written<T: Owned + Copy>(self) -> List<WrittenCell<T>> {
+  claim never panics
+  claim terminates
   claim every cell in result {
     @has_cell(cell.row, cell.column) and identical(cell.value, @at(cell.row, cell.column))
   }
@@ -90,6 +97,7 @@ pub fn Table.written<T: Owned + Copy>(self) -> List<WrittenCell<T>> {
 // Writes one cell.
 pub fn Table.set(edit self, row: Int, column: Int, take value: T) {
   require @has_cell(row, column)
+  claim never panics
   claim cost.steps() <= max_steps
   claim never allocates
   claim @has_size_of(old self)
@@ -109,6 +117,7 @@ pub fn Table.set(edit self, row: Int, column: Int, take value: T) {
 // Puts the value in every cell of one row.
 pub fn Table.fill_row(edit self, row: Int, take value: T) {
   require 0 <= row < @rows()
+  claim never panics
   claim cost.steps() <= max_steps
   claim never allocates
   claim @has_size_of(old self)
@@ -128,6 +137,7 @@ pub fn Table.fill_row(edit self, row: Int, take value: T) {
 // Puts the value in every cell of one column.
 pub fn Table.fill_column(edit self, column: Int, take value: T) {
   require 0 <= column < @columns()
+  claim never panics
   claim cost.steps() <= max_steps
   claim never allocates
   claim @has_size_of(old self)
@@ -146,6 +156,7 @@ pub fn Table.fill_column(edit self, column: Int, take value: T) {
 
 // Puts the value in every cell of the table.
 pub fn Table.fill(edit self, take value: T) {
+  claim never panics
   claim cost.steps() <= max_steps
   claim never allocates
   claim @has_size_of(old self) and @is_filled_with(old value)
@@ -158,6 +169,8 @@ pub fn Table.fill(edit self, take value: T) {
 // each later call of `written` from stepping over them. It takes time in proportion to the number
 // of changes that the table still remembers.
 pub fn Table.compact(edit self) {
+  claim never panics
+  claim terminates
   claim @has_size_of(old self)
   claim every r in 0..@rows() {
     every c in 0..@columns() { @agrees_at(r, c, old self) }

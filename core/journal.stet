@@ -208,6 +208,7 @@ fn Journal.finish_pass(edit self) {
 
   while @cursor < @next {
     invariant @most_kept() <= (old self).most_kept()
+    decreases @next - @cursor
 
     @renew_one()
   }
