@@ -1,3 +1,6 @@
+import sim
+import tasks
+
 // Draws a table of letters, with a / between rows.
 fn picture(grid: Table<Text>) -> Text {
   lines = List.filled_by(grid.rows(), row => {
@@ -95,4 +98,25 @@ test "a table that's too large for its stamps is refused" {
   expect "{TooLarge { rows: 60_000, columns: 70_000 }}"
     == "a table of 60000 by 70000 is too large: "
       + "its cells, rows and columns must add up to less than 3,200,000,000"
+}
+
+type Call = at | is_written | set | fill_row | fill_column
+
+// Just past the edge is some other cell's, row's or column's slot.
+test "a row or a column that's outside the table panics" {
+  sim.allow_panics(1)
+  call = each(Call.all)
+  outside = each(-1, 3)
+  expect tasks.isolated(() => {
+    var grid = Table.new(3, 3, 0)
+    match call {
+      :at => _ = grid.at(1, outside)
+      :is_written => _ = grid.is_written(1, outside)
+      :set => grid.set(1, outside, 1)
+      :fill_row => grid.fill_row(outside, 1)
+      :fill_column => grid.fill_column(outside, 1)
+    }
+
+    grid.written().size
+  }) fails tasks.StopReport { .. }
 }
