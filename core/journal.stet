@@ -175,10 +175,9 @@ fn Journal.append(edit self, slot: Int, take value: T) {
 fn Journal.is_renewing(self) -> Bool { @cursor > first_stamp }
 
 fn Journal.renew_some(edit self) {
-  proved require @is_sound()
-  claim @is_sound() and @reads_like(old self)
-  proved require @has_room(pace)
-  claim @is_on_schedule()
+  proved require @is_sound() and @has_room(pace)
+  claim @is_sound() and @is_on_schedule()
+  claim @reads_like(old self)
 
   for done in 0..min(pace, @next - @cursor) {
     invariant @cursor == old @cursor + done and @most_kept() <= (old self).most_kept()
@@ -201,10 +200,9 @@ pub fn Journal.compact(edit self) {
 }
 
 fn Journal.finish_pass(edit self) {
-  proved require @is_sound()
-  claim @is_sound() and @reads_like(old self)
-  proved require @has_room(0)
-  claim @is_on_schedule()
+  proved require @is_sound() and @has_room(0)
+  claim @is_sound() and @is_on_schedule()
+  claim @reads_like(old self)
 
   while @cursor < @next {
     invariant @most_kept() <= (old self).most_kept()
@@ -221,7 +219,6 @@ fn Journal.renew_one(edit self) {
   claim @is_sound() and @reads_like(old self)
   claim @most_kept() <= (old self).most_kept()
 
-  proof count_from(@stamps, @cursor, @slots[@cursor])
   stamp = @cursor
   slot = @slots[stamp]
   @cursor += 1
@@ -249,10 +246,9 @@ fn Journal.is_hidden(self, slot: Size) -> Bool {
 }
 
 fn Journal.wrap_around(edit self) {
-  proved require @is_sound() and @cursor == @next
-  claim @is_sound() and @reads_like(old self)
-  proved require @kept < @must_renew_at
-  claim @is_on_schedule()
+  proved require @is_sound() and @cursor == @next and @kept < @must_renew_at
+  claim @is_sound() and @is_on_schedule()
+  claim @reads_like(old self)
 
   @next = @kept
   @may_renew_at = min(worth_renewing_at(@kept), @must_renew_at)

@@ -82,16 +82,3 @@ spec fn Journal.has_room(self, owed: Int) -> Bool {
   waiting < (pace - 1) * (@slots.size - @next)
     and max(waiting, 0) <= (pace - 1) * (@must_renew_at - 1 - @most_kept())
 }
-
-// When the cursor passes a stamp, only the one slot that may hold it stops waiting.
-proof fn count_from(stamps: [u32], cursor: Int, holder: Int) {
-  require every slot, stamp in stamps {
-    if stamp == cursor { slot == holder }
-  }
-
-  claim stamps.count(stamp => stamp >= cursor)
-    == stamps.count(stamp => stamp >= cursor + 1)
-      + Int(0 <= holder < stamps.size and stamps[holder] == cursor)
-
-  if stamps.size > 0 { count_from(stamps[..stamps.size - 1], cursor, holder) }
-}
