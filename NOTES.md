@@ -15,3 +15,10 @@
 5. The stamps never run out: I can write and fill forever.
 
 ## Other rules
+- A write is listed even if the cell already had that value, and a fill hides a write even if their
+  values are equal.
+- Writing again to a listed cell changes its value, and keeps its place in the list. If a fill
+  covered the cell in between, it goes to the end.
+- A table may have no rows or no columns. Its size never changes.
+- A hidden value isn't dropped until its place in the journal is reused, or the table is dropped.
+  `compact` doesn't drop it either.
