@@ -70,13 +70,16 @@ These hold for every size of table, and any number of changes.
 - A value that's gone from a cell doesn't reappear there until a write or a fill puts it back.
 - `written` lists exactly the cells that were written and not covered since, once each, with their
   current values.
-- A write or a fill takes at most eight passes of a loop, and allocates nothing.
+- A write or a fill renews at most eight stamps, and allocates nothing.
 - The stamps never run out. No call panics, unless it names a row or a column outside the table.
 
 The proofs are checked for tables of Int, and the code never looks inside a value. If your values
 own memory, a change may also free one old value. Running out of memory isn't covered.
 
 ## What's only tested
-The order of `written`, that `compact` really forgets what's hidden, and tables of other types. The
-time that `written` and `compact` take isn't proved, though they're proved to end. Rows and columns
-are checked at run time, wherever your program can't prove that they're inside the table.
+- The order of `written`, that `compact` really forgets what's hidden, and tables of other types.
+- Time. A write or a fill has no loop but that renewal, which the benchmark bears out and no proof
+  says. `written` and `compact` are only proved to end.
+
+Rows and columns are checked at run time, wherever your program can't prove that they're inside the
+table.

@@ -8,12 +8,11 @@ pub module
 // Each call says `claim never panics` for itself. A `must not panic` line would be proved here too,
 // but it would stop the release of any importer that doesn't have that line as well.
 
-import cost
 import ./core/journal { Journal }
 import ./core/shape { Shape, max_slots }
 
-// The most work that one write or fill does. A step is about one pass of a loop.
-const max_steps = 8
+// The most stamps that one write or fill renews. Renewal is the only loop that they run.
+const max_renewals = 8
 
 pub type Table<T: Owned> { journal: Journal<T> }
   claim @journal.is_sound() and @journal.is_on_schedule()
@@ -98,7 +97,7 @@ pub fn Table.written<T: Owned + Copy>(self) -> List<WrittenCell<T>> {
 pub fn Table.set(edit self, row: Int, column: Int, take value: T) {
   require @has_cell(row, column)
   claim never panics
-  claim cost.steps() <= max_steps
+  claim Journal.renew_one.calls.size <= max_renewals
   claim never allocates
   claim @has_size_of(old self)
   claim every r in 0..@rows() {
@@ -118,7 +117,7 @@ pub fn Table.set(edit self, row: Int, column: Int, take value: T) {
 pub fn Table.fill_row(edit self, row: Int, take value: T) {
   require 0 <= row < @rows()
   claim never panics
-  claim cost.steps() <= max_steps
+  claim Journal.renew_one.calls.size <= max_renewals
   claim never allocates
   claim @has_size_of(old self)
   claim every r in 0..@rows() {
@@ -138,7 +137,7 @@ pub fn Table.fill_row(edit self, row: Int, take value: T) {
 pub fn Table.fill_column(edit self, column: Int, take value: T) {
   require 0 <= column < @columns()
   claim never panics
-  claim cost.steps() <= max_steps
+  claim Journal.renew_one.calls.size <= max_renewals
   claim never allocates
   claim @has_size_of(old self)
   claim every r in 0..@rows() {
@@ -157,7 +156,7 @@ pub fn Table.fill_column(edit self, column: Int, take value: T) {
 // Puts the value in every cell of the table.
 pub fn Table.fill(edit self, take value: T) {
   claim never panics
-  claim cost.steps() <= max_steps
+  claim Journal.renew_one.calls.size <= max_renewals
   claim never allocates
   claim @has_size_of(old self) and @is_filled_with(old value)
 

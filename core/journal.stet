@@ -178,8 +178,10 @@ fn Journal.renew_some(edit self) {
   proved require @is_sound() and @has_room(pace)
   claim @is_sound() and @is_on_schedule()
   claim @reads_like(old self)
+  claim Journal.renew_one.calls.size <= pace
 
   for done in 0..min(pace, @next - @cursor) {
+    invariant Journal.renew_one.calls.size == done
     invariant @cursor == old @cursor + done and @most_kept() <= (old self).most_kept()
 
     @renew_one()
