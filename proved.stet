@@ -56,8 +56,6 @@ pub fn replay(rows: Size, columns: Size, initial: Int, changes: [Change]) -> Tab
 
   var grid = Table.new(rows, columns, initial)
   for done, change in changes {
-    invariant grid.rows() == rows and grid.columns() == columns
-
     // The table matches a plain one after each change, and not only after the last.
     invariant every r in 0..rows {
       every c in 0..columns {

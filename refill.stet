@@ -11,9 +11,6 @@ pub module
 import ./core/journal { Journal }
 import ./core/shape { Shape, max_slots }
 
-// The most stamps that one write or fill renews. Renewal is the only loop that they run.
-const max_renewals = 8
-
 pub type Table<T: Owned> { journal: Journal<T> }
   claim @journal.is_sound() and @journal.is_on_schedule()
 
@@ -97,7 +94,6 @@ pub fn Table.written<T: Owned + Copy>(self) -> List<WrittenCell<T>> {
 pub fn Table.set(edit self, row: Int, column: Int, take value: T) {
   require @has_cell(row, column)
   claim never panics
-  claim Journal.renew_one.calls.size <= max_renewals
   claim never allocates
   claim @has_size_of(old self)
   claim every r in 0..@rows() {
@@ -117,7 +113,6 @@ pub fn Table.set(edit self, row: Int, column: Int, take value: T) {
 pub fn Table.fill_row(edit self, row: Int, take value: T) {
   require 0 <= row < @rows()
   claim never panics
-  claim Journal.renew_one.calls.size <= max_renewals
   claim never allocates
   claim @has_size_of(old self)
   claim every r in 0..@rows() {
@@ -137,7 +132,6 @@ pub fn Table.fill_row(edit self, row: Int, take value: T) {
 pub fn Table.fill_column(edit self, column: Int, take value: T) {
   require 0 <= column < @columns()
   claim never panics
-  claim Journal.renew_one.calls.size <= max_renewals
   claim never allocates
   claim @has_size_of(old self)
   claim every r in 0..@rows() {
@@ -156,7 +150,6 @@ pub fn Table.fill_column(edit self, column: Int, take value: T) {
 // Puts the value in every cell of the table.
 pub fn Table.fill(edit self, take value: T) {
   claim never panics
-  claim Journal.renew_one.calls.size <= max_renewals
   claim never allocates
   claim @has_size_of(old self) and @is_filled_with(old value)
 

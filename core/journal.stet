@@ -136,6 +136,7 @@ pub fn Journal.write(edit self, row: Int, column: Int, take value: T) {
   proved require @is_sound() and @is_on_schedule()
   claim @is_sound() and @is_on_schedule()
   claim @reads_like_after(old self, @shape.cell_slot(row, column), old value)
+  claim Journal.renew_one.calls.size <= 8
 
   slot = @shape.cell_slot(row, column)
   if @is_written(row, column) {
@@ -155,6 +156,7 @@ pub fn Journal.fill(edit self, slot: Int, take value: T) {
   proved require @is_sound() and @is_on_schedule()
   claim @is_sound() and @is_on_schedule()
   claim @reads_like_after(old self, slot, old value)
+  claim Journal.renew_one.calls.size <= 8
 
   @append(slot, value)
   if @is_renewing() or @next >= @may_renew_at { @renew_some() }
@@ -181,7 +183,6 @@ fn Journal.renew_some(edit self) {
   claim Journal.renew_one.calls.size <= pace
 
   for done in 0..min(pace, @next - @cursor) {
-    invariant Journal.renew_one.calls.size == done
     invariant @cursor == old @cursor + done and @most_kept() <= (old self).most_kept()
 
     @renew_one()
