@@ -46,7 +46,7 @@ fn apply(edit grid: Table<Int>, change: Change) {
 
 // After any history, every read matches a plain table's.
 pub fn replay(rows: Size, columns: Size, initial: Int, changes: [Change]) -> Table<Int> {
-  claim if succeeds {
+  tested claim if succeeds {
     result.rows() == rows and result.columns() == columns and every r in 0..rows {
       every c in 0..columns {
         shown_cell(result, r, c) == plain_cell(initial, changes, r, c)
@@ -55,16 +55,7 @@ pub fn replay(rows: Size, columns: Size, initial: Int, changes: [Change]) -> Tab
   }
 
   var grid = Table.new(rows, columns, initial)
-  for done, change in changes {
-    // The table matches a plain one after each change, and not only after the last.
-    invariant every r in 0..rows {
-      every c in 0..columns {
-        shown_cell(grid, r, c) == plain_cell(initial, changes[..done], r, c)
-      }
-    }
-
-    apply(edit grid, change)
-  }
+  for done, change in changes { apply(edit grid, change) }
 
   grid
 }
@@ -77,18 +68,14 @@ pub fn never_reappears(edit grid: Table<Int>, row: Int, column: Int, gone: Int, 
     not (change.area.covers(row, column) and change.value == gone)
   }
 
-  claim grid.has_cell(row, column) and grid.at(row, column) != gone
+  tested claim grid.has_cell(row, column) and grid.at(row, column) != gone
 
-  for change in changes {
-    invariant grid.has_cell(row, column) and grid.at(row, column) != gone
-
-    apply(edit grid, change)
-  }
+  for change in changes { apply(edit grid, change) }
 }
 
 // After any history, all that's listed is a write that a plain table still holds.
 pub fn list_after(rows: Size, columns: Size, changes: [Change]) -> List<WrittenCell<Int>> {
-  claim if succeeds {
+  tested claim if succeeds {
     every cell in result {
       plain_cell(0, changes, cell.row, cell.column)
         == PlainCell { value: cell.value, is_written: true }

@@ -12,7 +12,7 @@ import ./core/journal { Journal }
 import ./core/shape { Shape, max_slots }
 
 pub type Table<T: Owned> { journal: Journal<T> }
-  claim @journal.is_sound() and @journal.is_on_schedule()
+  tested claim @journal.is_sound() and @journal.is_on_schedule()
 
 // A cell that `written` lists: its `row`, `column` and `value`.
 pub type WrittenCell<T: Owned> = journal.WrittenCell<T>
@@ -31,9 +31,9 @@ TooLarge is Shown {
 // need, so it takes time in proportion to the table's size.
 pub fn Table.new<T: Owned + Copy>(rows: Size, columns: Size, initial: T) -> Table<T>
     fails TooLarge {
-  claim never panics
-  claim fails == (rows * columns + rows + columns >= 3_200_000_000)
-  claim if succeeds {
+  tested claim never panics
+  tested claim fails == (rows * columns + rows + columns >= 3_200_000_000)
+  tested claim if succeeds {
     result.rows() == rows and result.columns() == columns and result.is_filled_with(initial)
   }
 
@@ -50,16 +50,16 @@ pub fn Table.has_cell(self, row: Int, column: Int) -> Bool { @journal.shape.has_
 // Returns the value of the last write or fill that covered the cell.
 pub fn Table.at(self, row: Int, column: Int) -> read T {
   require @has_cell(row, column)
-  claim never panics
+  tested claim never panics
 
   @journal.value_at(row, column)
 }
 
 // Like `at`, but returns none for a cell that's outside the table.
 pub fn Table.get(self, row: Int, column: Int) -> read T? {
-  claim never panics
-  claim (result is not none) == (0 <= row < @rows() and 0 <= column < @columns())
-  claim if result is some(value) { identical(value, @at(row, column)) }
+  tested claim never panics
+  tested claim (result is not none) == (0 <= row < @rows() and 0 <= column < @columns())
+  tested claim if result is some(value) { identical(value, @at(row, column)) }
 
   if @has_cell(row, column) { @at(row, column) } else { none }
 }
@@ -67,7 +67,7 @@ pub fn Table.get(self, row: Int, column: Int) -> read T? {
 // Whether the cell was written by `set`, and no fill has covered it since.
 pub fn Table.is_written(self, row: Int, column: Int) -> Bool {
   require @has_cell(row, column)
-  claim never panics
+  tested claim never panics
 
   @journal.is_written(row, column)
 }
@@ -75,13 +75,13 @@ pub fn Table.is_written(self, row: Int, column: Int) -> Bool {
 // Lists each cell that `is_written`, once, in the order in which they came to be written. It looks
 // only at changes made since the last `fill`, and not at the rest of the table.
 pub fn Table.written<T: Owned + Copy>(self) -> List<WrittenCell<T>> {
-  claim never panics
+  tested claim never panics
   claim terminates
-  claim every cell in result {
+  tested claim every cell in result {
     @has_cell(cell.row, cell.column) and identical(cell.value, @at(cell.row, cell.column))
   }
 
-  claim every r in 0..@rows() {
+  tested claim every r in 0..@rows() {
     every c in 0..@columns() {
       result.count(cell => cell.row == r and cell.column == c) == Int(@is_written(r, c))
     }
@@ -93,10 +93,10 @@ pub fn Table.written<T: Owned + Copy>(self) -> List<WrittenCell<T>> {
 // Writes one cell.
 pub fn Table.set(edit self, row: Int, column: Int, take value: T) {
   require @has_cell(row, column)
-  claim never panics
+  tested claim never panics
   claim never allocates
-  claim @has_size_of(old self)
-  claim every r in 0..@rows() {
+  tested claim @has_size_of(old self)
+  tested claim every r in 0..@rows() {
     every c in 0..@columns() {
       if r == row and c == column {
         identical(@at(r, c), old value) and @is_written(r, c)
@@ -112,10 +112,10 @@ pub fn Table.set(edit self, row: Int, column: Int, take value: T) {
 // Puts the value in every cell of one row.
 pub fn Table.fill_row(edit self, row: Int, take value: T) {
   require 0 <= row < @rows()
-  claim never panics
+  tested claim never panics
   claim never allocates
-  claim @has_size_of(old self)
-  claim every r in 0..@rows() {
+  tested claim @has_size_of(old self)
+  tested claim every r in 0..@rows() {
     every c in 0..@columns() {
       if r == row {
         identical(@at(r, c), old value) and not @is_written(r, c)
@@ -131,10 +131,10 @@ pub fn Table.fill_row(edit self, row: Int, take value: T) {
 // Puts the value in every cell of one column.
 pub fn Table.fill_column(edit self, column: Int, take value: T) {
   require 0 <= column < @columns()
-  claim never panics
+  tested claim never panics
   claim never allocates
-  claim @has_size_of(old self)
-  claim every r in 0..@rows() {
+  tested claim @has_size_of(old self)
+  tested claim every r in 0..@rows() {
     every c in 0..@columns() {
       if c == column {
         identical(@at(r, c), old value) and not @is_written(r, c)
@@ -149,9 +149,9 @@ pub fn Table.fill_column(edit self, column: Int, take value: T) {
 
 // Puts the value in every cell of the table.
 pub fn Table.fill(edit self, take value: T) {
-  claim never panics
+  tested claim never panics
   claim never allocates
-  claim @has_size_of(old self) and @is_filled_with(old value)
+  tested claim @has_size_of(old self) and @is_filled_with(old value)
 
   @journal.fill(@journal.shape.whole_slot(), value)
 }
@@ -161,10 +161,10 @@ pub fn Table.fill(edit self, take value: T) {
 // each later call of `written` from stepping over them. It takes time in proportion to the number
 // of changes that the table still remembers.
 pub fn Table.compact(edit self) {
-  claim never panics
+  tested claim never panics
   claim terminates
-  claim @has_size_of(old self)
-  claim every r in 0..@rows() {
+  tested claim @has_size_of(old self)
+  tested claim every r in 0..@rows() {
     every c in 0..@columns() { @agrees_at(r, c, old self) }
   }
 

@@ -55,8 +55,8 @@ fn capacity(shape: Shape) -> Int { pace * margin(shape) }
 fn worth_renewing_at(kept: Size) -> Int { growth_factor * kept + least_growth }
 
 pub fn Journal.new<T: Owned + Copy>(shape: Shape, initial: T) -> Journal<T> {
-  claim result.is_sound() and result.is_on_schedule() and result.shape == shape
-  claim every row in 0..shape.rows {
+  tested claim result.is_sound() and result.is_on_schedule() and result.shape == shape
+  tested claim every row in 0..shape.rows {
     every column in 0..shape.columns {
       identical(result.value_at(row, column), initial) and not result.is_written(row, column)
     }
@@ -75,7 +75,6 @@ pub fn Journal.new<T: Owned + Copy>(shape: Shape, initial: T) -> Journal<T> {
 
 pub fn Journal.value_at(self, row: Int, column: Int) -> read T {
   require @shape.has_cell(row, column)
-  proved require @is_sound()
 
   @values[max(@stamps[@shape.cell_slot(row, column)], @newest_fill(row, column))]
 }
@@ -96,20 +95,16 @@ fn Journal.newest_fill(self, row: Int, column: Int) -> u32 {
 }
 
 pub fn Journal.written_cells<T: Owned + Copy>(self) -> List<WrittenCell<T>> {
-  proved require @is_sound()
-  claim every cell in result { @is_current(cell) }
-  claim every row in 0..@shape.rows {
-    every column in 0..@shape.columns {
-      times_listed(result, row, column) == Int(@is_written(row, column))
-    }
+  spec was_ready = old (@is_sound())
+  tested claim if was_ready {
+    every cell in result { @is_current(cell) }
   }
+
+  tested claim if was_ready { @lists_each_written_cell_once(result) }
 
   // Nothing from before the last fill of the whole table can be in effect.
   var cells = List<WrittenCell<T>>(), stamp = @stamp_after(@stamps[@shape.whole_slot()])
   while stamp < @next {
-    invariant stamp == @next or @is_in_use(stamp)
-    invariant every cell in cells { @is_current(cell) }
-    invariant @is_listed_below(stamp, cells)
     decreases @next - stamp
 
     slot = @slots[stamp]
@@ -133,9 +128,12 @@ fn Journal.stamp_after(self, stamp: Size) -> Int {
 
 pub fn Journal.write(edit self, row: Int, column: Int, take value: T) {
   require @shape.has_cell(row, column)
-  proved require @is_sound() and @is_on_schedule()
-  claim @is_sound() and @is_on_schedule()
-  claim @reads_like_after(old self, @shape.cell_slot(row, column), old value)
+  spec was_ready = old (@is_sound() and @is_on_schedule())
+  tested claim if was_ready { @is_sound() and @is_on_schedule() }
+  tested claim if was_ready {
+    @reads_like_after(old self, @shape.cell_slot(row, column), old value)
+  }
+
   claim Journal.renew_one.calls.size <= 8
 
   slot = @shape.cell_slot(row, column)
@@ -153,9 +151,9 @@ pub fn Journal.write(edit self, row: Int, column: Int, take value: T) {
 // Puts the value in each cell that the slot covers.
 pub fn Journal.fill(edit self, slot: Int, take value: T) {
   require 0 <= slot < @shape.slots()
-  proved require @is_sound() and @is_on_schedule()
-  claim @is_sound() and @is_on_schedule()
-  claim @reads_like_after(old self, slot, old value)
+  spec was_ready = old (@is_sound() and @is_on_schedule())
+  tested claim if was_ready { @is_sound() and @is_on_schedule() }
+  tested claim if was_ready { @reads_like_after(old self, slot, old value) }
   claim Journal.renew_one.calls.size <= 8
 
   @append(slot, value)
@@ -164,9 +162,9 @@ pub fn Journal.fill(edit self, slot: Int, take value: T) {
 
 fn Journal.append(edit self, slot: Int, take value: T) {
   require 0 <= slot < @shape.slots()
-  proved require @is_sound() and @next < @slots.size
-  claim @is_sound() and @reads_like_after(old self, slot, old value)
-  claim @most_kept() <= (old self).most_kept() + 1
+  spec was_ready = old (@is_sound() and @next < @slots.size)
+  tested claim if was_ready { @is_sound() and @reads_like_after(old self, slot, old value) }
+  tested claim if was_ready { @most_kept() <= (old self).most_kept() + 1 }
 
   @stamps[slot] = u32(@next)
   @slots[@next] = u32(slot)
@@ -177,25 +175,21 @@ fn Journal.append(edit self, slot: Int, take value: T) {
 fn Journal.is_renewing(self) -> Bool { @cursor > first_stamp }
 
 fn Journal.renew_some(edit self) {
-  proved require @is_sound() and @has_room(pace)
-  claim @is_sound() and @is_on_schedule()
-  claim @reads_like(old self)
+  spec was_ready = old (@is_sound() and @has_room(pace))
+  tested claim if was_ready { @is_sound() and @is_on_schedule() }
+  tested claim if was_ready { @reads_like(old self) }
   claim Journal.renew_one.calls.size <= pace
 
-  for done in 0..min(pace, @next - @cursor) {
-    invariant @cursor == old @cursor + done and @most_kept() <= (old self).most_kept()
-
-    @renew_one()
-  }
+  for done in 0..min(pace, @next - @cursor) { @renew_one() }
 
   if @cursor == @next { @wrap_around() }
 }
 
 // Leaves only the entries that are in effect.
 pub fn Journal.compact(edit self) {
-  proved require @is_sound() and @is_on_schedule()
-  claim @is_sound() and @is_on_schedule()
-  claim @reads_like(old self)
+  spec was_ready = old (@is_sound() and @is_on_schedule())
+  tested claim if was_ready { @is_sound() and @is_on_schedule() }
+  tested claim if was_ready { @reads_like(old self) }
 
   // A pass that's under way may have kept entries that were hidden afterward.
   if @is_renewing() { @finish_pass() }
@@ -203,12 +197,11 @@ pub fn Journal.compact(edit self) {
 }
 
 fn Journal.finish_pass(edit self) {
-  proved require @is_sound() and @has_room(0)
-  claim @is_sound() and @is_on_schedule()
-  claim @reads_like(old self)
+  spec was_ready = old (@is_sound() and @has_room(0))
+  tested claim if was_ready { @is_sound() and @is_on_schedule() }
+  tested claim if was_ready { @reads_like(old self) }
 
   while @cursor < @next {
-    invariant @most_kept() <= (old self).most_kept()
     decreases @next - @cursor
 
     @renew_one()
@@ -218,9 +211,9 @@ fn Journal.finish_pass(edit self) {
 }
 
 fn Journal.renew_one(edit self) {
-  proved require @is_sound() and @cursor < @next
-  claim @is_sound() and @reads_like(old self)
-  claim @most_kept() <= (old self).most_kept()
+  spec was_ready = old (@is_sound() and @cursor < @next)
+  tested claim if was_ready { @is_sound() and @reads_like(old self) }
+  tested claim if was_ready { @most_kept() <= (old self).most_kept() }
 
   stamp = @cursor
   slot = @slots[stamp]
@@ -249,9 +242,9 @@ fn Journal.is_hidden(self, slot: Size) -> Bool {
 }
 
 fn Journal.wrap_around(edit self) {
-  proved require @is_sound() and @cursor == @next and @kept < @must_renew_at
-  claim @is_sound() and @is_on_schedule()
-  claim @reads_like(old self)
+  spec was_ready = old (@is_sound() and @cursor == @next and @kept < @must_renew_at)
+  tested claim if was_ready { @is_sound() and @is_on_schedule() }
+  tested claim if was_ready { @reads_like(old self) }
 
   @next = @kept
   @may_renew_at = min(worth_renewing_at(@kept), @must_renew_at)

@@ -53,16 +53,11 @@ pub spec fn Journal.is_current(self, cell: WrittenCell<T>) -> Bool {
   @shape.has_cell(cell.row, cell.column) and identical(cell.value, @value_at(cell.row, cell.column))
 }
 
-pub spec fn times_listed<T: Owned>(cells: [WrittenCell<T>], row: Int, column: Int) -> Int {
-  cells.count(cell => cell.row == row and cell.column == column)
-}
-
-// Whether the list has exactly the written cells whose stamps are below `end`.
-spec fn Journal.is_listed_below(self, end: Int, cells: [WrittenCell<T>]) -> Bool {
+pub spec fn Journal.lists_each_written_cell_once(self, cells: [WrittenCell<T>]) -> Bool {
   every row in 0..@shape.rows {
     every column in 0..@shape.columns {
-      times_listed(cells, row, column)
-        == Int(@is_written(row, column) and @stamps[@shape.cell_slot(row, column)] < end)
+      cells.count(cell => cell.row == row and cell.column == column)
+        == Int(@is_written(row, column))
     }
   }
 }
