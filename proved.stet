@@ -55,7 +55,7 @@ pub fn replay(rows: Size, columns: Size, initial: Int, changes: [Change]) -> Tab
   }
 
   var grid = Table.new(rows, columns, initial)
-  for done, change in changes { apply(edit grid, change) }
+  for change in changes { apply(edit grid, change) }
 
   grid
 }

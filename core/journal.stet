@@ -180,7 +180,7 @@ fn Journal.renew_some(edit self) {
   tested claim if was_ready { @reads_like(old self) }
   claim Journal.renew_one.calls.size <= pace
 
-  for done in 0..min(pace, @next - @cursor) { @renew_one() }
+  for _ in 0..min(pace, @next - @cursor) { @renew_one() }
 
   if @cursor == @next { @wrap_around() }
 }
