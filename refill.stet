@@ -9,7 +9,7 @@ pub module
 // but it would stop the release of any importer that doesn't have that line as well.
 
 import ./core/journal { Journal }
-import ./core/shape { Shape, max_slots }
+import ./core/shape { Shape, max_slots, whole_area }
 
 pub type Table<T: Owned> { journal: Journal<T> }
   tested claim @journal.is_sound() and @journal.is_on_schedule()
@@ -125,7 +125,7 @@ pub fn Table.fill_row(edit self, row: Int, take value: T) {
     }
   }
 
-  @journal.fill(@journal.shape.row_slot(row), value)
+  @journal.fill(@journal.shape.row_area(row), value)
 }
 
 // Puts the value in every cell of one column.
@@ -144,7 +144,7 @@ pub fn Table.fill_column(edit self, column: Int, take value: T) {
     }
   }
 
-  @journal.fill(@journal.shape.column_slot(column), value)
+  @journal.fill(@journal.shape.column_area(column), value)
 }
 
 // Puts the value in every cell of the table.
@@ -153,7 +153,7 @@ pub fn Table.fill(edit self, take value: T) {
   claim never allocates
   tested claim @has_size_of(old self) and @is_filled_with(old value)
 
-  @journal.fill(@journal.shape.whole_slot(), value)
+  @journal.fill(whole_area, value)
 }
 
 // Forgets all hidden writes at once, which otherwise happens a few at a time. It changes no answer,

@@ -15,9 +15,9 @@
 
 part journal_spec
 
-import ./shape { Shape }
+import ./shape { Shape, whole_area }
 
-// The stamp of a slot that has no entry. Its place in the journal holds the table's initial value.
+// The stamp of a slot that has no entry.
 const unstamped = 0
 const first_stamp = 1
 
@@ -32,15 +32,20 @@ const least_growth = 64
 
 pub type Journal<T: Owned> {
   pub readonly shape: Shape,
-  stamps: List<u32>,  // For each slot, the stamp of its latest entry.
-  slots: List<u32>,   // For each stamp, the slot that it was given to.
-  values: List<T>,    // For each stamp, the value that was written or filled.
+  fills: List<Fill<T>>,  // For each area, its latest fill.
+  stamps: List<u32>,     // For each cell, the stamp of its latest entry.
+  slots: List<u32>,      // For each stamp, the slot that it was given to.
+  values: List<T>,       // For each stamp of a write, the value that was written.
   kept: Size = first_stamp,
   cursor: Size = first_stamp,
   next: Size = first_stamp,
   may_renew_at: Size,   // A fill starts a pass once `next` has reached this.
   must_renew_at: Size,  // So does a write, since a later pass might not finish in time.
-} where stamps.size == shape.slots()
+} where stamps.size == shape.cells and fills.size == shape.areas()
+
+// The value is kept here, and not in the fill's entry, so that most reads needn't visit the
+// entries.
+data Fill<T: Owned> { stamp: u32, value: T }
 
 pub data WrittenCell<T: Owned> { row: Int, column: Int, value: T }
 
@@ -65,7 +70,8 @@ pub fn Journal.new<T: Owned + Copy>(shape: Shape, initial: T) -> Journal<T> {
   must_renew_at = (pace - 1) * margin(shape)
   Journal {
     shape,
-    stamps: List.filled(shape.slots(), u32(unstamped)),
+    fills: List.filled(shape.areas(), Fill { stamp: unstamped, value: initial }),
+    stamps: List.filled(shape.cells, u32(unstamped)),
     slots: List.filled(capacity(shape), u32(0)),
     values: List.filled(capacity(shape), initial),
     may_renew_at: min(worth_renewing_at(first_stamp), must_renew_at),
@@ -76,22 +82,30 @@ pub fn Journal.new<T: Owned + Copy>(shape: Shape, initial: T) -> Journal<T> {
 pub fn Journal.value_at(self, row: Int, column: Int) -> read T {
   require @shape.has_cell(row, column)
 
-  @values[max(@stamps[@shape.cell_slot(row, column)], @newest_fill(row, column))]
+  if @is_written(row, column) { return @values[@stamps[@shape.cell_slot(row, column)]] }
+  @fills[@newest_fill(row, column)].value
 }
 
 // Whether the cell has a write that no fill has hidden.
 pub fn Journal.is_written(self, row: Int, column: Int) -> Bool {
   require @shape.has_cell(row, column)
 
-  @stamps[@shape.cell_slot(row, column)] > @newest_fill(row, column)
+  @stamps[@shape.cell_slot(row, column)] > @fills[@newest_fill(row, column)].stamp
 }
 
-// Returns the stamp of the last fill that covered the cell.
+// Returns the area of the last fill that covered the cell.
 fn Journal.newest_fill(self, row: Int, column: Int) -> u32 {
   require @shape.has_cell(row, column)
 
-  newest_line = max(@stamps[@shape.row_slot(row)], @stamps[@shape.column_slot(column)])
-  max(newest_line, @stamps[@shape.whole_slot()])
+  newest_line = max(@rank(@shape.row_area(row)), @rank(@shape.column_area(column)))
+  u32.wrap(max(newest_line, @rank(whole_area)))
+}
+
+// Packs an area below its stamp, so that the newest can be picked without a branch.
+fn Journal.rank(self, area: Size) -> u64 { u64(@fills[area].stamp) << 32 | u64(area) }
+
+fn Journal.stamp(self, slot: Size) -> edit u32 {
+  if slot < @shape.cells { @stamps[slot] } else { @fills[slot - @shape.cells].stamp }
 }
 
 pub fn Journal.written_cells<T: Owned + Copy>(self) -> List<WrittenCell<T>> {
@@ -103,12 +117,12 @@ pub fn Journal.written_cells<T: Owned + Copy>(self) -> List<WrittenCell<T>> {
   tested claim if was_ready { @lists_each_written_cell_once(result) }
 
   // Nothing from before the last fill of the whole table can be in effect.
-  var cells = List<WrittenCell<T>>(), stamp = @stamp_after(@stamps[@shape.whole_slot()])
+  var cells = List<WrittenCell<T>>(), stamp = @stamp_after(@fills[whole_area].stamp)
   while stamp < @next {
     decreases @next - stamp
 
     slot = @slots[stamp]
-    if slot < @shape.cells and @stamps[slot] == stamp {
+    if slot < @shape.cells and @stamp(slot) == stamp {
       (row, column) = @shape.position(slot)
       if @is_written(row, column) {
         cells.push(WrittenCell { row, column, value: @values[stamp] })
@@ -139,7 +153,7 @@ pub fn Journal.write(edit self, row: Int, column: Int, take value: T) {
   slot = @shape.cell_slot(row, column)
   if @is_written(row, column) {
     // The cell's stamp already beats every fill that covers it, so it needs no newer one.
-    @values[@stamps[slot]] = value
+    @values[@stamp(slot)] = value
     return
   }
 
@@ -148,15 +162,15 @@ pub fn Journal.write(edit self, row: Int, column: Int, take value: T) {
   if @is_renewing() or @next >= @must_renew_at { @renew_some() }
 }
 
-// Puts the value in each cell that the slot covers.
-pub fn Journal.fill(edit self, slot: Int, take value: T) {
-  require 0 <= slot < @shape.slots()
+// Puts the value in each cell of the area.
+pub fn Journal.fill(edit self, area: Int, take value: T) {
+  require 0 <= area < @shape.areas()
   spec was_ready = old (@is_sound() and @is_on_schedule())
   tested claim if was_ready { @is_sound() and @is_on_schedule() }
-  tested claim if was_ready { @reads_like_after(old self, slot, old value) }
+  tested claim if was_ready { @reads_like_after(old self, @shape.cells + area, old value) }
   claim Journal.renew_one.calls.size <= 8
 
-  @append(slot, value)
+  @append(@shape.cells + area, value)
   if @is_renewing() or @next >= @may_renew_at { @renew_some() }
 }
 
@@ -166,9 +180,14 @@ fn Journal.append(edit self, slot: Int, take value: T) {
   tested claim if was_ready { @is_sound() and @reads_like_after(old self, slot, old value) }
   tested claim if was_ready { @most_kept() <= (old self).most_kept() + 1 }
 
-  @stamps[slot] = u32(@next)
+  @stamp(slot) = u32(@next)
   @slots[@next] = u32(slot)
-  @values[@next] = value
+  if slot < @shape.cells {
+    @values[@next] = value
+  } else {
+    @fills[slot - @shape.cells].value = value
+  }
+
   @next += 1
 }
 
@@ -218,12 +237,12 @@ fn Journal.renew_one(edit self) {
   stamp = @cursor
   slot = @slots[stamp]
   @cursor += 1
-  if @stamps[slot] != stamp { return }  // The slot has a newer entry.
+  if @stamp(slot) != stamp { return }  // The slot has a newer entry.
 
   if @is_hidden(slot) {
-    @stamps[slot] = unstamped
+    @stamp(slot) = unstamped
   } else {
-    @stamps[slot] = u32(@kept)
+    @stamp(slot) = u32(@kept)
     @slots[@kept] = slot
     @values.swap(@kept, stamp)
     @kept += 1
@@ -235,7 +254,7 @@ fn Journal.is_hidden(self, slot: Size) -> Bool {
   require slot < @shape.slots()
 
   // This is the usual case, and it needs no division.
-  if @stamps[slot] < @stamps[@shape.whole_slot()] { return true }
+  if @stamp(slot) < @fills[whole_area].stamp { return true }
   if slot >= @shape.cells { return false }
   (row, column) = @shape.position(slot)
   not @is_written(row, column)

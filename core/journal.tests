@@ -6,12 +6,12 @@ test "a hidden value stays hidden while the stamps wrap around a hundred times" 
   var journal = empty_journal(3, 3)
   shape = journal.shape
   journal.write(1, 1, 666)
-  journal.fill(each(shape.row_slot(1), shape.column_slot(1), shape.whole_slot()), 1)
+  journal.fill(each(shape.row_area(1), shape.column_area(1), whole_area), 1)
 
   var wraps = 0
   for _ in 0..3000 {
     before = journal.next
-    journal.fill(shape.row_slot(0), 2)
+    journal.fill(shape.row_area(0), 2)
     if journal.next < before { wraps += 1 }
     expect journal.value_at(1, 1) == 1
   }
@@ -24,14 +24,20 @@ test "a hidden value stays hidden while the stamps wrap around a hundred times" 
 test "the stamps don't run out when a pass can free nothing" {
   rows = each(1, 2, 5, 6, 7, 100, 1000)
   var journal = empty_journal(rows, 0)
-  journal.fill(journal.shape.whole_slot(), 1)
-  for row in 0..rows { journal.fill(journal.shape.row_slot(row), 2) }
+  journal.fill(whole_area, 1)
+  for row in 0..rows { journal.fill(journal.shape.row_area(row), 2) }
 
   for _ in 0..10 * rows {
     just_kept = Int(journal.slots[journal.kept - 1])
-    journal.fill(if just_kept < rows { just_kept } else { 0 }, 3)
+    journal.fill(max(just_kept, journal.shape.row_area(0)), 3)
     expect journal.next < journal.slots.size
   }
+}
+
+fn Journal.change(edit self, slot: Size, take value: T) {
+  if slot >= @shape.cells { return @fill(slot - @shape.cells, value) }
+  (row, column) = @shape.position(slot)
+  @write(row, column, value)
 }
 
 test "a change restamps at most nine slots, however large the table is" {
@@ -39,11 +45,11 @@ test "a change restamps at most nine slots, however large the table is" {
   var journal = empty_journal(side, side)
   slots = journal.shape.slots()
   for step in 0..3 * slots {
-    before = copy journal.stamps
-    journal.fill(step % slots, step)
+    before = List.filled_by(slots, slot => journal.stamp(slot))
+    journal.change(step % slots, step)
 
     var restamped = 0
-    for slot, stamp in journal.stamps { restamped += Int(stamp != before[slot]) }
+    for slot, stamp in before { restamped += Int(stamp != journal.stamp(slot)) }
     expect restamped <= 9
   }
 }
@@ -56,16 +62,18 @@ test "compacting leaves only what's in effect, at any point in a pass" {
   var journal = empty_journal(2, 100)
   journal.write(1, 0, 1)
   for column in 0..each(0..=100) { journal.write(0, column, 2) }
-  journal.fill(journal.shape.row_slot(0), 3)
+  journal.fill(journal.shape.row_area(0), 3)
   journal.compact()
-  expect journal.values[..journal.next] == [0, 1, 3]
+  expect journal.slots[first_stamp..journal.next].map(slot => Int(slot))
+    == [journal.shape.cell_slot(1, 0), journal.shape.cells + journal.shape.row_area(0)]
+  expect journal.value_at(1, 0) == 1 and journal.value_at(0, 0) == 3
 }
 
 test "writes start a pass by themselves when the stamps run low" {
   var journal = empty_journal(1, 20)
-  for column in 0..20 { journal.fill(journal.shape.column_slot(column), 1) }
+  for column in 0..20 { journal.fill(journal.shape.column_area(column), 1) }
   for column in 0..20 { journal.write(0, column, 2) }
-  journal.fill(journal.shape.row_slot(0), 3)
+  journal.fill(journal.shape.row_area(0), 3)
   expect not journal.is_renewing()
 
   for column in 0..20 { journal.write(0, column, 4) }

@@ -4,17 +4,18 @@ part of journal
 
 // Each stamp that a slot holds is in use, and was given to that slot. So no two slots share one.
 pub spec fn Journal.is_sound(self) -> Bool {
-  @stamps.size == @shape.slots()
-    and @slots.size == capacity(@shape)
+  @slots.size == capacity(@shape)
     and @values.size == @slots.size
     and @may_renew_at <= @must_renew_at
     and @must_renew_at == (pace - 1) * margin(@shape)
     and first_stamp <= @kept <= @cursor <= @next <= @slots.size <= 1 << 32
-    and (every slot in @slots { slot < @stamps.size })
-    and every slot, stamp in @stamps {
+    and (every slot in @slots { slot < @shape.slots() })
+    and every slot, stamp in @all_stamps() {
       stamp == unstamped or (@is_in_use(stamp) and @slots[stamp] == slot)
     }
 }
+
+spec fn Journal.all_stamps(self) -> List<u32> { @stamps + @fills.map(fill => fill.stamp) }
 
 spec fn Journal.is_in_use(self, stamp: Int) -> Bool { stamp < @kept or @cursor <= stamp < @next }
 
@@ -63,7 +64,7 @@ pub spec fn Journal.lists_each_written_cell_once(self, cells: [WrittenCell<T>]) 
 }
 
 // The highest stamp that this pass could wrap around to, if nothing more were added.
-spec fn Journal.most_kept(self) -> Int { @kept + @stamps.count(stamp => stamp >= @cursor) }
+spec fn Journal.most_kept(self) -> Int { @kept + @all_stamps().count(stamp => stamp >= @cursor) }
 
 pub spec fn Journal.is_on_schedule(self) -> Bool {
   @has_room(0) and (@cursor == first_stamp or @cursor < @next)

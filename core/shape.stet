@@ -1,13 +1,21 @@
-// Numbers everything in a table that can carry a stamp. Each such thing has a slot: first the
-// cells, row by row, then the rows, then the columns, and last the whole table.
+// Numbers everything in a table that can carry a stamp. What a fill covers is an area: first the
+// whole table, then each row, and then each column. Cells and areas all have a slot: first the
+// cells, row by row, and then the areas.
 
 // A table needs about a third more stamps than it has slots, and a stamp has 32 bits.
 pub const max_slots = 3_200_000_000
 
 pub type Count = Int where 0 <= it < max_slots
 
-pub type Shape { pub readonly rows: Count, pub readonly columns: Count, pub readonly cells: Count }
-  where cells == rows * columns and cells + rows + columns < max_slots
+pub const whole_area = 0
+
+pub type Shape {
+  pub readonly rows: Count,
+  pub readonly columns: Count,
+  pub readonly cells: Count,
+  reciprocal: u64,  // Of `columns`, so that `position` needn't divide.
+} where cells == rows * columns and cells + rows + columns < max_slots
+  claim @reciprocal == u64.max_value() / max(@columns, 1)
 
 // Returns none if the table would have too many slots.
 pub fn Shape.of(rows: Size, columns: Size) -> Shape? {
@@ -16,7 +24,7 @@ pub fn Shape.of(rows: Size, columns: Size) -> Shape? {
 
   cells = try rows.checked_mul(columns)
   if cells >= max_slots - rows - columns { return none }
-  Shape { rows, columns, cells }
+  Shape { rows, columns, cells, reciprocal: u64.max_value() / u64(max(columns, 1)) }
 }
 
 pub fn Shape.has_cell(self, row: Int, column: Int) -> Bool {
@@ -31,28 +39,30 @@ pub fn Shape.cell_slot(self, row: Int, column: Int) -> Int {
   row * @columns + column
 }
 
-pub fn Shape.row_slot(self, row: Int) -> Int {
+pub fn Shape.row_area(self, row: Int) -> Int {
   require 0 <= row < @rows
 
-  @cells + row
+  1 + row
 }
 
-pub fn Shape.column_slot(self, column: Int) -> Int {
+pub fn Shape.column_area(self, column: Int) -> Int {
   require 0 <= column < @columns
 
-  @cells + @rows + column
+  1 + @rows + column
 }
 
-pub fn Shape.whole_slot(self) -> Int { @cells + @rows + @columns }
+pub fn Shape.areas(self) -> Int { 1 + @rows + @columns }
 
-pub fn Shape.slots(self) -> Int { @whole_slot() + 1 }
+pub fn Shape.slots(self) -> Int { @cells + @areas() }
 
 // Returns the row and the column of the cell that has this slot.
 pub fn Shape.position(self, slot: Int) -> (Int, Int) {
   require 0 <= slot < @cells
-  claim @has_cell(result.0, result.1) and @cell_slot(result.0, result.1) == slot
+  tested claim @has_cell(result.0, result.1) and @cell_slot(result.0, result.1) == slot
 
-  (slot / @columns, slot % @columns)
+  // The reciprocal was rounded down, and for a slot of 32 bits, adding 1 exactly makes up for that.
+  row = Int(u64(slot + 1).mul_high(@reciprocal))
+  (row, slot - row * @columns)
 }
 
 // Whether the slot is the cell's own, its row's, its column's or the whole table's.
@@ -60,7 +70,7 @@ pub spec fn Shape.covers(self, slot: Int, row: Int, column: Int) -> Bool {
   require @has_cell(row, column)
 
   slot == @cell_slot(row, column)
-    or slot == @row_slot(row)
-    or slot == @column_slot(column)
-    or slot == @whole_slot()
+    or slot == @cells + @row_area(row)
+    or slot == @cells + @column_area(column)
+    or slot == @cells + whole_area
 }
