@@ -1,25 +1,25 @@
 // A table's writes and fills, in the order in which they were made.
 //
-// A stamp is a position in the journal, so a larger stamp is a newer one. Each slot holds the stamp
-// of its latest entry, and a cell shows the newest entry of the four slots that cover it.
+// An entry's stamp is one more than its place in the journal, so a larger stamp is a newer one. A
+// cell shows the newest entry of the four slots that cover it.
 //
 // The journal has a fixed size. Before it fills up, a pass of renewal goes through it from oldest
 // to newest, a few entries for each one that's added. The pass moves each entry that's still in
 // effect to the lowest free stamp, and takes the stamp away from each slot whose entry is hidden.
 // No entry ever moves past another, so stamps compare correctly even in the middle of a pass.
 //
-//     0         1          kept       cursor                next
-//     | initial | renewed  | free     | waiting for renewal | free     |
+//     0         kept       cursor                size
+//     | renewed | free     | waiting for renewal | free     |
 //
-// When the cursor reaches `next`, the stamps wrap around: new ones carry on from `kept`.
+// When the cursor reaches the end, the stamps wrap around: new ones carry on from `kept`.
 
 part journal_spec
 
+import ./entries { Entries, cached_buckets }
 import ./shape { Shape, whole_area }
 
-// The stamp of a slot that has no entry.
+// The stamp of an area that has no entry.
 const unstamped = 0
-const first_stamp = 1
 
 // How many entries a pass looks at for each one that's added.
 const pace = 8
@@ -33,15 +33,12 @@ const least_growth = 64
 pub type Journal<T: Owned> {
   pub readonly shape: Shape,
   fills: List<Fill<T>>,  // For each area, its latest fill.
-  stamps: List<u32>,     // For each cell, the stamp of its latest entry.
-  slots: List<u32>,      // For each stamp, the slot that it was given to.
-  values: List<T>,       // For each stamp of a write, the value that was written.
-  kept: Size = first_stamp,
-  cursor: Size = first_stamp,
-  next: Size = first_stamp,
-  may_renew_at: Size,   // A fill starts a pass once `next` has reached this.
+  entries: Entries<T>,
+  kept: u32 = 0,
+  cursor: u32 = 0,
+  may_renew_at: Size,   // A fill starts a pass once there are this many entries.
   must_renew_at: Size,  // So does a write, since a later pass might not finish in time.
-} where stamps.size == shape.cells and fills.size == shape.areas()
+} where fills.size == shape.areas()
 
 // The value is kept here, and not in the fill's entry, so that most reads needn't visit the
 // entries.
@@ -52,14 +49,19 @@ pub data WrittenCell<T: Owned> { row: Int, column: Int, value: T }
 // The most entries that can be added during one pass. A pass gains `pace - 1` entries on each, so
 // it finishes in time if it starts by `pace - 1` margins. It keeps at most one entry for each slot
 // and those that were added meanwhile, and this size makes that few enough for the next pass. The
-// extra 1 is for the pass's last turn, which may be a short one.
-fn margin(shape: Shape) -> Int { (first_stamp + shape.slots() + 1).ceil_div(pace - 2) }
+// extra 2 is for the pass's last turn, which may be a short one.
+fn margin(shape: Shape) -> Int { (shape.slots() + 2).ceil_div(pace - 2) }
 
 fn capacity(shape: Shape) -> Int { pace * margin(shape) }
 
 fn worth_renewing_at(kept: Size) -> Int { growth_factor * kept + least_growth }
 
-pub fn Journal.new<T: Owned + Copy>(shape: Shape, initial: T) -> Journal<T> {
+// Tests ask for fewer buckets, so that a small table has chains and late entries too.
+pub fn Journal.new<T: Owned + Copy>(
+  shape: Shape,
+  initial: T,
+  least_buckets: Size = cached_buckets,
+) -> Journal<T> {
   tested claim result.is_sound() and result.is_on_schedule() and result.shape == shape
   tested claim every row in 0..shape.rows {
     every column in 0..shape.columns {
@@ -71,10 +73,8 @@ pub fn Journal.new<T: Owned + Copy>(shape: Shape, initial: T) -> Journal<T> {
   Journal {
     shape,
     fills: List.filled(shape.areas(), Fill { stamp: unstamped, value: initial }),
-    stamps: List.filled(shape.cells, u32(unstamped)),
-    slots: List.filled(capacity(shape), u32(0)),
-    values: List.filled(capacity(shape), initial),
-    may_renew_at: min(worth_renewing_at(first_stamp), must_renew_at),
+    entries: Entries.new(shape.cells, capacity(shape), least_buckets, initial),
+    may_renew_at: min(worth_renewing_at(0), must_renew_at),
     must_renew_at,
   }
 }
@@ -82,31 +82,38 @@ pub fn Journal.new<T: Owned + Copy>(shape: Shape, initial: T) -> Journal<T> {
 pub fn Journal.value_at(self, row: Int, column: Int) -> read T {
   require @shape.has_cell(row, column)
 
-  if @is_written(row, column) { return @values[@stamps[@shape.cell_slot(row, column)]] }
-  @fills[@newest_fill(row, column)].value
+  fill = @newest_fill(row, column)
+  place = @entries.find(@shape.cell_slot(row, column), fill.end) else return @fills[fill.area].value
+  @entries.value(place)
 }
 
 // Whether the cell has a write that no fill has hidden.
 pub fn Journal.is_written(self, row: Int, column: Int) -> Bool {
   require @shape.has_cell(row, column)
 
-  @stamps[@shape.cell_slot(row, column)] > @fills[@newest_fill(row, column)].stamp
+  @find_write(row, column) is not none
 }
 
-// Returns the area of the last fill that covered the cell.
-fn Journal.newest_fill(self, row: Int, column: Int) -> u32 {
+inline fn Journal.find_write(self, row: Int, column: Int) -> u32? {
+  require @shape.has_cell(row, column)
+
+  @entries.find(@shape.cell_slot(row, column), @newest_fill(row, column).end)
+}
+
+// A fill hides the writes whose places are below its `end`.
+data NewestFill { area: u32, end: Int }
+
+// Returns the last fill that covered the cell.
+inline fn Journal.newest_fill(self, row: Int, column: Int) -> NewestFill {
   require @shape.has_cell(row, column)
 
   newest_line = max(@rank(@shape.row_area(row)), @rank(@shape.column_area(column)))
-  u32.wrap(max(newest_line, @rank(whole_area)))
+  newest = max(newest_line, @rank(whole_area))
+  NewestFill { area: u32.wrap(newest), end: Int(newest >> 32) }
 }
 
 // Packs an area below its stamp, so that the newest can be picked without a branch.
 fn Journal.rank(self, area: Size) -> u64 { u64(@fills[area].stamp) << 32 | u64(area) }
-
-fn Journal.stamp(self, slot: Size) -> edit u32 {
-  if slot < @shape.cells { @stamps[slot] } else { @fills[slot - @shape.cells].stamp }
-}
 
 pub fn Journal.written_cells<T: Owned + Copy>(self) -> List<WrittenCell<T>> {
   spec was_ready = old (@is_sound())
@@ -117,27 +124,37 @@ pub fn Journal.written_cells<T: Owned + Copy>(self) -> List<WrittenCell<T>> {
   tested claim if was_ready { @lists_each_written_cell_once(result) }
 
   // Nothing from before the last fill of the whole table can be in effect.
-  var cells = List<WrittenCell<T>>(), stamp = @stamp_after(@fills[whole_area].stamp)
-  while stamp < @next {
-    decreases @next - stamp
-
-    slot = @slots[stamp]
-    if slot < @shape.cells and @stamp(slot) == stamp {
-      (row, column) = @shape.position(slot)
-      if @is_written(row, column) {
-        cells.push(WrittenCell { row, column, value: @values[stamp] })
-      }
-    }
-
-    stamp = @stamp_after(stamp)
-  }
-
+  start = @fills[whole_area].stamp
+  var cells = List<WrittenCell<T>>()
+  @list_between(start, @kept, edit cells)
+  @list_between(max(start, @cursor), @entries.size, edit cells)
   cells
 }
 
-// Steps over the stamps that a pass has freed so far.
-fn Journal.stamp_after(self, stamp: Size) -> Int {
-  if stamp + 1 == @kept { @cursor } else { stamp + 1 }
+fn Journal.list_between<T: Owned + Copy>(
+  self,
+  start: u32,
+  end: u32,
+  edit cells: List<WrittenCell<T>>,
+) {
+  for place in start..end {
+    if @is_write_in_effect(place) {
+      (row, column) = @shape.position(@entries.slot(place))
+      cells.push(WrittenCell { row, column, value: @entries.value(place) })
+    }
+  }
+}
+
+inline fn Journal.is_write_in_effect(self, place: Size) -> Bool {
+  slot = @entries.slot(place)
+  if slot >= @shape.cells { return false }
+  (row, column) = @shape.position(slot)
+  place >= @newest_fill(row, column).end
+}
+
+// A fill counts until one newer fill covers all of its area.
+fn Journal.is_fill_in_effect(self, area: Size, place: u32) -> Bool {
+  @fills[area].stamp == place + 1 and place + 1 >= @fills[whole_area].stamp
 }
 
 pub fn Journal.write(edit self, row: Int, column: Int, take value: T) {
@@ -150,16 +167,15 @@ pub fn Journal.write(edit self, row: Int, column: Int, take value: T) {
 
   claim Journal.renew_one.calls.size <= 8
 
-  slot = @shape.cell_slot(row, column)
-  if @is_written(row, column) {
+  if @find_write(row, column) is some(place) {
     // The cell's stamp already beats every fill that covers it, so it needs no newer one.
-    @values[@stamp(slot)] = value
+    @entries.value(place) = value
     return
   }
 
   // Only fills leave entries to free, so a write doesn't start a pass until it has to.
-  @append(slot, value)
-  if @is_renewing() or @next >= @must_renew_at { @renew_some() }
+  @entries.add_write(@shape.cell_slot(row, column), value)
+  if @is_renewing() or @entries.size >= @must_renew_at { @renew_some() }
 }
 
 // Puts the value in each cell of the area.
@@ -170,28 +186,12 @@ pub fn Journal.fill(edit self, area: Int, take value: T) {
   tested claim if was_ready { @reads_like_after(old self, @shape.cells + area, old value) }
   claim Journal.renew_one.calls.size <= 8
 
-  @append(@shape.cells + area, value)
-  if @is_renewing() or @next >= @may_renew_at { @renew_some() }
+  @entries.add_fill(u32(@shape.cells + area))
+  @fills[area] = Fill { stamp: @entries.size, value }
+  if @is_renewing() or @entries.size >= @may_renew_at { @renew_some() }
 }
 
-fn Journal.append(edit self, slot: Int, take value: T) {
-  require 0 <= slot < @shape.slots()
-  spec was_ready = old (@is_sound() and @next < @slots.size)
-  tested claim if was_ready { @is_sound() and @reads_like_after(old self, slot, old value) }
-  tested claim if was_ready { @most_kept() <= (old self).most_kept() + 1 }
-
-  @stamp(slot) = u32(@next)
-  @slots[@next] = u32(slot)
-  if slot < @shape.cells {
-    @values[@next] = value
-  } else {
-    @fills[slot - @shape.cells].value = value
-  }
-
-  @next += 1
-}
-
-fn Journal.is_renewing(self) -> Bool { @cursor > first_stamp }
+fn Journal.is_renewing(self) -> Bool { @cursor > 0 }
 
 fn Journal.renew_some(edit self) {
   spec was_ready = old (@is_sound() and @has_room(pace))
@@ -199,9 +199,9 @@ fn Journal.renew_some(edit self) {
   tested claim if was_ready { @reads_like(old self) }
   claim Journal.renew_one.calls.size <= pace
 
-  for _ in 0..min(pace, @next - @cursor) { @renew_one() }
+  for _ in 0..min(pace, @entries.size - @cursor) { @renew_one() }
 
-  if @cursor == @next { @wrap_around() }
+  if @cursor == @entries.size { @wrap_around() }
 }
 
 // Leaves only the entries that are in effect.
@@ -220,8 +220,8 @@ fn Journal.finish_pass(edit self) {
   tested claim if was_ready { @is_sound() and @is_on_schedule() }
   tested claim if was_ready { @reads_like(old self) }
 
-  while @cursor < @next {
-    decreases @next - @cursor
+  while @cursor < @entries.size {
+    decreases @entries.size - @cursor
 
     @renew_one()
   }
@@ -230,43 +230,40 @@ fn Journal.finish_pass(edit self) {
 }
 
 fn Journal.renew_one(edit self) {
-  spec was_ready = old (@is_sound() and @cursor < @next)
+  spec was_ready = old (@is_sound() and @cursor < @entries.size)
   tested claim if was_ready { @is_sound() and @reads_like(old self) }
   tested claim if was_ready { @most_kept() <= (old self).most_kept() }
 
-  stamp = @cursor
-  slot = @slots[stamp]
+  place = @cursor
+  slot = @entries.slot(place)
   @cursor += 1
-  if @stamp(slot) != stamp { return }  // The slot has a newer entry.
-
-  if @is_hidden(slot) {
-    @stamp(slot) = unstamped
-  } else {
-    @stamp(slot) = u32(@kept)
-    @slots[@kept] = slot
-    @values.swap(@kept, stamp)
+  if slot >= @shape.cells {
+    @renew_fill(slot - @shape.cells, place)
+  } else if @is_write_in_effect(place) {
+    @entries.move_write(place, @kept)
     @kept += 1
+  } else {
+    @entries.free_write(place)
   }
 }
 
-// Whether one newer fill covers all of the slot's cells.
-fn Journal.is_hidden(self, slot: Size) -> Bool {
-  require slot < @shape.slots()
-
-  // This is the usual case, and it needs no division.
-  if @stamp(slot) < @fills[whole_area].stamp { return true }
-  if slot >= @shape.cells { return false }
-  (row, column) = @shape.position(slot)
-  not @is_written(row, column)
+fn Journal.renew_fill(edit self, area: Size, place: u32) {
+  if @is_fill_in_effect(area, place) {
+    @entries.move_fill(place, @kept)
+    @kept += 1
+    @fills[area].stamp = @kept
+  } else if @fills[area].stamp == place + 1 {
+    @fills[area].stamp = unstamped
+  }
 }
 
 fn Journal.wrap_around(edit self) {
-  spec was_ready = old (@is_sound() and @cursor == @next and @kept < @must_renew_at)
+  spec was_ready = old (@is_sound() and @cursor == @entries.size and @kept < @must_renew_at)
   tested claim if was_ready { @is_sound() and @is_on_schedule() }
   tested claim if was_ready { @reads_like(old self) }
 
-  @next = @kept
+  @entries.truncate(@kept)
   @may_renew_at = min(worth_renewing_at(@kept), @must_renew_at)
-  @kept = first_stamp
-  @cursor = first_stamp
+  @kept = 0
+  @cursor = 0
 }

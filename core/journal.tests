@@ -1,3 +1,5 @@
+import random
+
 fn empty_journal(rows: Size, columns: Size) -> Journal<Int> {
   Journal.new(Shape.of(rows, columns) else panic("a test's table is small"), 0)
 }
@@ -10,9 +12,9 @@ test "a hidden value stays hidden while the stamps wrap around a hundred times" 
 
   var wraps = 0
   for _ in 0..3000 {
-    before = journal.next
+    before = journal.entries.size
     journal.fill(shape.row_area(0), 2)
-    if journal.next < before { wraps += 1 }
+    if journal.entries.size < before { wraps += 1 }
     expect journal.value_at(1, 1) == 1
   }
 
@@ -28,9 +30,9 @@ test "the stamps don't run out when a pass can free nothing" {
   for row in 0..rows { journal.fill(journal.shape.row_area(row), 2) }
 
   for _ in 0..10 * rows {
-    just_kept = Int(journal.slots[journal.kept - 1])
+    just_kept = if journal.kept > 0 { Int(journal.entries.slot(journal.kept - 1)) } else { 0 }
     journal.fill(max(just_kept, journal.shape.row_area(0)), 3)
-    expect journal.next < journal.slots.size
+    expect journal.entries.size < journal.entries.capacity()
   }
 }
 
@@ -38,6 +40,10 @@ fn Journal.change(edit self, slot: Size, take value: T) {
   if slot >= @shape.cells { return @fill(slot - @shape.cells, value) }
   (row, column) = @shape.position(slot)
   @write(row, column, value)
+}
+
+fn Journal.stamp(self, slot: Size) -> u32? {
+  if slot < @shape.cells { @entries.find(u32(slot), 0) } else { @fills[slot - @shape.cells].stamp }
 }
 
 test "a change restamps at most nine slots, however large the table is" {
@@ -64,8 +70,8 @@ test "compacting leaves only what's in effect, at any point in a pass" {
   for column in 0..each(0..=100) { journal.write(0, column, 2) }
   journal.fill(journal.shape.row_area(0), 3)
   journal.compact()
-  expect journal.slots[first_stamp..journal.next].map(slot => Int(slot))
-    == [journal.shape.cell_slot(1, 0), journal.shape.cells + journal.shape.row_area(0)]
+  expect List.filled_by(journal.entries.size, place => Int(journal.entries.slot(place)))
+    == [Int(journal.shape.cell_slot(1, 0)), journal.shape.cells + journal.shape.row_area(0)]
   expect journal.value_at(1, 0) == 1 and journal.value_at(0, 0) == 3
 }
 
@@ -79,4 +85,22 @@ test "writes start a pass by themselves when the stamps run low" {
   for column in 0..20 { journal.write(0, column, 4) }
   expect journal.is_renewing()
   expect journal.written_cells().map(cell => cell.value) == List.filled(20, 4)
+}
+
+// With the usual number of buckets, a table this small has no chains and no late entries, and
+// tests/model.tests compares it with a plain one.
+test "having few buckets changes no answer" (seed: u16) {
+  var rng = random.new(seed)
+  shape = try Shape.of(rng.between(1, 7), rng.between(1, 7))
+  var roomy = Journal.new(shape, 0, cached_buckets), crowded = Journal.new(shape, 0, rng.below(17))
+  for step in 1..150 {
+    slot = rng.below(if rng.below(3) == 0 { shape.slots() } else { shape.cells })
+    roomy.change(slot, step)
+    crowded.change(slot, step)
+    if rng.below(50) == 0 { crowded.compact() }
+
+    (row, column) = shape.position(rng.below(shape.cells))
+    expect crowded.value_at(row, column) == roomy.value_at(row, column)
+    expect crowded.written_cells() == roomy.written_cells()
+  }
 }

@@ -2,22 +2,28 @@
 
 part of journal
 
-// Each stamp that a slot holds is in use, and was given to that slot. So no two slots share one.
+// Each stamp that an area holds is in use, and was given to that area. So no two areas share one.
+// Each write that's in effect is the one that's found for its cell.
 pub spec fn Journal.is_sound(self) -> Bool {
-  @slots.size == capacity(@shape)
-    and @values.size == @slots.size
+  @entries.capacity() == capacity(@shape)
     and @may_renew_at <= @must_renew_at
     and @must_renew_at == (pace - 1) * margin(@shape)
-    and first_stamp <= @kept <= @cursor <= @next <= @slots.size <= 1 << 32
-    and (every slot in @slots { slot < @shape.slots() })
-    and every slot, stamp in @all_stamps() {
-      stamp == unstamped or (@is_in_use(stamp) and @slots[stamp] == slot)
+    and @kept <= @cursor <= @entries.size <= @entries.capacity() < 1 << 32
+    and (every area, fill in @fills {
+      fill.stamp == unstamped
+        or (@is_in_use(fill.stamp - 1) and @entries.slot(fill.stamp - 1) == @shape.cells + area)
+    })
+    and every place in 0..@entries.size {
+      if @is_in_use(place) {
+        @entries.slot(place) < @shape.slots()
+          and if @is_write_in_effect(place) { @entries.find(@entries.slot(place), 0) == u32(place) }
+      }
     }
 }
 
-spec fn Journal.all_stamps(self) -> List<u32> { @stamps + @fills.map(fill => fill.stamp) }
-
-spec fn Journal.is_in_use(self, stamp: Int) -> Bool { stamp < @kept or @cursor <= stamp < @next }
+spec fn Journal.is_in_use(self, place: Int) -> Bool {
+  place < @kept or @cursor <= place < @entries.size
+}
 
 // No read can tell the two journals apart.
 pub spec fn Journal.reads_like(self, before: Journal<T>) -> Bool {
@@ -64,17 +70,19 @@ pub spec fn Journal.lists_each_written_cell_once(self, cells: [WrittenCell<T>]) 
 }
 
 // The highest stamp that this pass could wrap around to, if nothing more were added.
-spec fn Journal.most_kept(self) -> Int { @kept + @all_stamps().count(stamp => stamp >= @cursor) }
+spec fn Journal.most_kept(self) -> Int {
+  @kept + Set.of(range_list(@cursor, @entries.size).map(place => @entries.slot(place))).size
+}
 
 pub spec fn Journal.is_on_schedule(self) -> Bool {
-  @has_room(0) and (@cursor == first_stamp or @cursor < @next)
+  @has_room(0) and (@cursor == 0 or @cursor < @entries.size)
 }
 
 // Whether the pass will end before the journal is full, and keep few enough entries for the next
 // pass to do so too. It's about to look at `owed` entries, and then gains `pace - 1` on each new
 // one.
 spec fn Journal.has_room(self, owed: Int) -> Bool {
-  waiting = @next - @cursor - owed
-  waiting < (pace - 1) * (@slots.size - @next)
+  waiting = @entries.size - @cursor - owed
+  waiting < (pace - 1) * (@entries.capacity() - @entries.size)
     and max(waiting, 0) <= (pace - 1) * (@must_renew_at - 1 - @most_kept())
 }

@@ -31,12 +31,12 @@ pub fn Shape.has_cell(self, row: Int, column: Int) -> Bool {
   0 <= row < @rows and 0 <= column < @columns
 }
 
-pub fn Shape.cell_slot(self, row: Int, column: Int) -> Int {
+pub fn Shape.cell_slot(self, row: Int, column: Int) -> u32 {
   require @has_cell(row, column)
   claim 0 <= result < @cells
   claim result / @columns == row and result % @columns == column
 
-  row * @columns + column
+  u32(row * @columns + column)
 }
 
 pub fn Shape.row_area(self, row: Int) -> Int {

@@ -1,0 +1,224 @@
+// Stores a journal's entries, each at a numbered place, and finds a cell's latest one.
+//
+// A table with a stamp for each cell is far too large for the cache. So the early entries, which
+// are all that a sparsely used table has, are found through a small list of buckets instead. The
+// slots go round that list in laps, and each bucket has a chain of its cells' entries, newest
+// first. Only the late entries use a list with an item for each cell. Until there are any, their
+// lists are all zeros, and so take no real memory.
+
+import hint
+
+// A bucket has one cell from each lap, and its chain has at most one entry for each. So this limits
+// every walk along a chain, whatever the table's size and whichever cells are written.
+const max_laps = 155
+
+// The early entries are enough for one cell in this many, which makes chains of four or so.
+const cells_per_early_entry = 32
+
+// This many buckets still fit in the cache, so a table only has fewer if it has fewer cells.
+pub const cached_buckets = 1 << 17
+
+// A link is a place plus this, so that a link of 0 leads nowhere.
+const base: u32 = 1
+
+const no_slot = u32.max_value()
+
+type Shift = Int where 0 <= it < 32
+
+pub type Entries<T: Owned> {
+  pub readonly size: u32 = 0,
+  lap_shift: Shift,
+  bucket_mask: u32,
+  buckets: List<Bucket>,
+  early: List<EarlyEntry<T>>,
+  late_slots: List<u32>,
+  late_values: List<T?>,
+
+  // For each cell, the place of its last late entry. It's never cleared, so it only counts if that
+  // place still has the cell's slot.
+  late_places: List<u32>,
+} where bucket_mask < buckets.size
+
+// `marks` has the marks of each cell in the chain, so most other cells needn't walk it.
+data Bucket { newest: u32, marks: u32 }
+
+data EarlyEntry<T: Owned> { slot: u32, older: u32, value: T }
+
+// Three bits for each lap. They're a Steiner triple system, so no two laps share more than one.
+const lap_marks: List<u32> = List.filled_by(max_laps, lap => {
+  (second, third) = [(1, 6), (2, 12), (3, 16), (4, 11), (8, 17)][lap / 31]
+  u32(1 << (lap % 31) | 1 << ((lap + second) % 31) | 1 << ((lap + third) % 31))
+})
+
+// `filler` only takes up the room of values that are yet to be written.
+pub fn Entries.new<T: Owned + Copy>(
+  cells: Size,
+  capacity: Size,
+  least_buckets: Size,
+  filler: T,
+) -> Entries<T> {
+  wanted_buckets = max(min(cells, least_buckets), cells.ceil_div(max_laps))
+  lap_shift = u32(max(wanted_buckets, 1) - 1).bit_width()
+  early_size = min(capacity, max(least_buckets, cells / cells_per_early_entry))
+  Entries {
+    lap_shift,
+    bucket_mask: u32((1 << lap_shift) - 1),
+    buckets: List.filled(1 << lap_shift, Bucket { newest: 0, marks: 0 }),
+    early: List.filled(early_size, EarlyEntry { slot: 0, older: 0, value: filler }),
+    late_slots: List.filled(capacity - early_size, u32(0)),
+    late_values: List<T?>.filled(capacity - early_size, none),
+    late_places: List.filled(if early_size < capacity { cells } else { 0 }, u32(0)),
+  }
+}
+
+pub fn Entries.capacity(self) -> Int { @early.size + @late_slots.size }
+
+pub fn Entries.slot(self, place: Size) -> u32 {
+  if place < @early.size { @early[place].slot } else { @late_slots[place - @early.size] }
+}
+
+pub fn Entries.value(self, place: Size) -> edit T {
+  if place < @early.size { return @early[place].value }
+  @late_values[place - @early.size] else panic("only a write's value is asked for")
+}
+
+// Returns the place of the cell's entry, if it has one at `start` or later.
+pub inline fn Entries.find(self, slot: u32, start: Int) -> u32? {
+  if @size > @early.size {
+    place = @late_places[slot]
+    if max(start, @early.size) <= place < @size and @slot(place) == slot { return place }
+  }
+
+  bucket = @buckets[slot & @bucket_mask]
+  if not has_all(bucket.marks, @marks(slot)) { return none }
+
+  var place = @follow(bucket.newest)
+  for _ in 0..max_laps {
+    if not (start <= place < @early.size) { break }
+    if @early[place].slot == slot { return place }
+    place = @follow(@early[place].older)
+  }
+
+  none
+}
+
+// The cell's earlier entry, if it has one, can't be found after this.
+pub inline fn Entries.add_write(edit self, slot: u32, take value: T) {
+  if @size < @early.size {
+    if has_all(@buckets[slot & @bucket_mask].marks, @marks(slot)) { @unchain(slot, @size) }
+    @early[@size].value = value
+    @chain(slot, @size)
+  } else {
+    @late_slots[@size - @early.size] = slot
+    @late_values[@size - @early.size] = some(value)
+    @late_places[slot] = @size
+  }
+
+  @size += 1
+}
+
+pub fn Entries.add_fill(edit self, slot: u32) {
+  @set_slot(@size, slot)
+  @size += 1
+}
+
+// Moves a fill's entry back to a free place.
+pub fn Entries.move_fill(edit self, from: u32, to: u32) { @set_slot(to, @slot(from)) }
+
+// Moves a write's entry back to a free place. Every place between the two has to be free too.
+pub fn Entries.move_write(edit self, from: u32, to: u32) {
+  if from == to { return }
+
+  slot = @slot(from)
+  if from < @early.size {
+    @early.swap(from, to)
+    @redirect(slot, from, to)
+    return
+  }
+
+  @set_slot(from, no_slot)
+  @set_slot(to, slot)
+  if to < @early.size {
+    edit value = @late_values[from - @early.size] else panic("a write has a value")
+    swap(edit value, edit @early[to].value)
+    @chain(slot, to)
+  } else {
+    @late_values.swap(from - @early.size, to - @early.size)
+    @late_places[slot] = to
+  }
+}
+
+// Frees the place of a write's entry.
+pub fn Entries.free_write(edit self, place: u32) {
+  if place < @early.size { @unchain(@slot(place), place) } else { @set_slot(place, no_slot) }
+}
+
+// Drops the places from `size` on, which all have to be free.
+pub fn Entries.truncate(edit self, size: u32) { @size = size }
+
+fn Entries.set_slot(edit self, place: u32, slot: u32) {
+  if place < @early.size {
+    @early[place].slot = slot
+  } else {
+    @late_slots[place - @early.size] = slot
+  }
+}
+
+// The end of a chain gives a place that's past all the early ones.
+fn Entries.follow(self, link: u32) -> u32 { link -% base }
+
+fn Entries.link_to(self, place: u32) -> u32 { place +% base }
+
+fn Entries.marks(self, slot: u32) -> u32 { lap_marks[slot >> @lap_shift] }
+
+fn has_all(marks: u32, wanted: u32) -> Bool { marks & wanted == wanted }
+
+// Puts an entry at the front of its bucket's chain.
+inline fn Entries.chain(edit self, slot: u32, place: u32) {
+  bucket = @buckets[slot & @bucket_mask]
+  @early[place].slot = slot
+  @early[place].older = bucket.newest
+  @buckets[slot & @bucket_mask] = Bucket {
+    newest: @link_to(place),
+    marks: bucket.marks | @marks(slot),
+  }
+}
+
+// Takes the cell's entry out of its chain, unless its place is after `last`.
+fn Entries.unchain(edit self, slot: u32, last: u32) {
+  hint.no_inline()
+
+  var place = @follow(@buckets[slot & @bucket_mask].newest), newer: u32? = none, marks: u32 = 0
+  for _ in 0..max_laps {
+    if place >= @early.size { break }
+    older = @early[place].older
+    if @early[place].slot == slot and place <= last {
+      @link_after(slot, newer) = older
+    } else {
+      marks |= @marks(@early[place].slot)
+      newer = place
+    }
+
+    place = @follow(older)
+  }
+
+  @buckets[slot & @bucket_mask].marks = marks
+}
+
+// Mends the one link to an entry that has moved.
+fn Entries.redirect(edit self, slot: u32, from: u32, to: u32) {
+  var newer: u32? = none
+  for _ in 0..max_laps {
+    place = @follow(@link_after(slot, newer))
+    if place == from { break }
+    newer = place
+  }
+
+  link = @link_to(to)
+  @link_after(slot, newer) = link
+}
+
+// The link that leads on from an entry, or with none, from the start of the slot's chain.
+fn Entries.link_after(self, slot: u32, entry: u32?) -> edit u32 {
+  if entry is some(place) { @early[place].older } else { @buckets[slot & @bucket_mask].newest }
+}

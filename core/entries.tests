@@ -1,0 +1,34 @@
+test "no two laps share more than one mark" {
+  for lap, marks in lap_marks {
+    expect marks.count_ones() == 3
+    expect lap_marks[..lap].all(other => (marks & other).count_ones() <= 1)
+  }
+}
+
+test "a bucket never has more cells than a walk can reach" {
+  cells = each(1, 155, 156, 310, 311, 155 * 64, 155 * 64 + 1)
+  expect Entries.new(cells, cells, 1, 0).buckets.size * 155 >= cells
+}
+
+test "every cell of a full bucket is found, however often one of them is written again" {
+  var entries = Entries.new(155 * 64, 155 * 64, 1, 0)
+  for lap in 0..155 { entries.add_write(u32(64 * lap), lap) }
+  for _ in 0..100 { entries.add_write(64 * 77, 77) }
+
+  expect entries.size < entries.early.size and entries.find(1, 0) is none
+  for lap in 0..155 {
+    expect entries.value(try entries.find(u32(64 * lap), 0)) == lap
+  }
+}
+
+test "an entry is found where it was moved to, whether that's early or late" {
+  var entries = Entries<Text>.new(8, 8, 4, "")
+  from = each(0..8)
+  to = each(0..=from)
+  for slot in 0..=from { entries.add_write(u32(slot), "{slot}") }
+  for place in to..from { entries.free_write(u32(place)) }
+  entries.move_write(u32(from), u32(to))
+
+  expect entries.find(u32(from), 0) == u32(to) and entries.value(to) == "{from}"
+  for slot in 0..from { expect (entries.find(u32(slot), 0) is none) == (slot >= to) }
+}
