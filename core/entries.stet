@@ -1,4 +1,6 @@
-// Stores a journal's entries, each at a numbered place, and finds a cell's latest one.
+// Stores a journal's entries, each at a numbered place, and finds a cell's latest one. An entry's
+// stamp is its place plus a base, counting round in 32 bits. Moving the base past all the entries
+// retires their stamps, which empties every chain at once.
 //
 // A table with a stamp for each cell is far too large for the cache. So the early entries, which
 // are all that a sparsely used table has, are found through a small list of buckets instead. The
@@ -18,15 +20,13 @@ const cells_per_early_entry = 32
 // This many buckets still fit in the cache, so a table only has fewer if it has fewer cells.
 pub const cached_buckets = 1 << 17
 
-// A link is a place plus this, so that a link of 0 leads nowhere.
-const base: u32 = 1
-
 const no_slot = u32.max_value()
 
 type Shift = Int where 0 <= it < 32
 
 pub type Entries<T: Owned> {
   pub readonly size: u32 = 0,
+  base: u32 = 1,  // So a stamp of 0 starts out retired.
   lap_shift: Shift,
   bucket_mask: u32,
   buckets: List<Bucket>,
@@ -39,7 +39,8 @@ pub type Entries<T: Owned> {
   late_places: List<u32>,
 } where bucket_mask < buckets.size
 
-// `marks` has the marks of each cell in the chain, so most other cells needn't walk it.
+// A chain is linked by stamps, and ends at a retired one. `marks` has the marks of each cell in the
+// chain, so most other cells needn't walk it.
 data Bucket { newest: u32, marks: u32 }
 
 data EarlyEntry<T: Owned> { slot: u32, older: u32, value: T }
@@ -73,6 +74,29 @@ pub fn Entries.new<T: Owned + Copy>(
 
 pub fn Entries.capacity(self) -> Int { @early.size + @late_slots.size }
 
+pub fn Entries.bucket_count(self) -> Size { @buckets.size }
+
+pub fn Entries.stamp_at(self, place: u32) -> u32 { @base +% place }
+
+pub fn Entries.last_retired(self) -> u32 { @base -% 1 }
+
+// The newest entry's age is 1, and a retired stamp's is more than `size`.
+pub fn Entries.age(self, stamp: u32) -> u32 { @stamp_at(@size) -% stamp }
+
+// Changes a retired stamp to the one that retired last, and leaves any other as it is.
+pub fn Entries.renewed(self, stamp: u32) -> u32 {
+  if @place_of(stamp) < @size { stamp } else { @last_retired() }
+}
+
+pub fn Entries.renew_bucket(edit self, bucket: Size) {
+  @buckets[bucket].newest = @renewed(@buckets[bucket].newest)
+}
+
+pub fn Entries.retire_all(edit self) {
+  @base = @stamp_at(@size)
+  @size = 0
+}
+
 pub fn Entries.slot(self, place: Size) -> u32 {
   if place < @early.size { @early[place].slot } else { @late_slots[place - @early.size] }
 }
@@ -92,11 +116,11 @@ pub inline fn Entries.find(self, slot: u32, start: Int) -> u32? {
   bucket = @buckets[slot & @bucket_mask]
   if not has_all(bucket.marks, @marks(slot)) { return none }
 
-  var place = @follow(bucket.newest)
+  var place = @place_of(bucket.newest)
   for _ in 0..max_laps {
     if not (start <= place < @early.size) { break }
     if @early[place].slot == slot { return place }
-    place = @follow(@early[place].older)
+    place = @place_of(@early[place].older)
   }
 
   none
@@ -105,7 +129,10 @@ pub inline fn Entries.find(self, slot: u32, start: Int) -> u32? {
 // The cell's earlier entry, if it has one, can't be found after this.
 pub inline fn Entries.add_write(edit self, slot: u32, take value: T) {
   if @size < @early.size {
-    if has_all(@buckets[slot & @bucket_mask].marks, @marks(slot)) { @unchain(slot, @size) }
+    if has_all(@current_marks(@buckets[slot & @bucket_mask]), @marks(slot)) {
+      @unchain(slot, @size)
+    }
+
     @early[@size].value = value
     @chain(slot, @size)
   } else {
@@ -164,10 +191,13 @@ fn Entries.set_slot(edit self, place: u32, slot: u32) {
   }
 }
 
-// The end of a chain gives a place that's past all the early ones.
-fn Entries.follow(self, link: u32) -> u32 { link -% base }
+// A retired stamp gives a place that's beyond the capacity, as long as it's renewed in time.
+fn Entries.place_of(self, stamp: u32) -> u32 { stamp -% @base }
 
-fn Entries.link_to(self, place: u32) -> u32 { place +% base }
+// A bucket whose chain was retired still has that chain's marks.
+fn Entries.current_marks(self, bucket: Bucket) -> u32 {
+  bucket.marks & (0 -% u32(@place_of(bucket.newest) < @size))
+}
 
 fn Entries.marks(self, slot: u32) -> u32 { lap_marks[slot >> @lap_shift] }
 
@@ -179,8 +209,8 @@ inline fn Entries.chain(edit self, slot: u32, place: u32) {
   @early[place].slot = slot
   @early[place].older = bucket.newest
   @buckets[slot & @bucket_mask] = Bucket {
-    newest: @link_to(place),
-    marks: bucket.marks | @marks(slot),
+    newest: @stamp_at(place),
+    marks: @current_marks(bucket) | @marks(slot),
   }
 }
 
@@ -188,10 +218,12 @@ inline fn Entries.chain(edit self, slot: u32, place: u32) {
 fn Entries.unchain(edit self, slot: u32, last: u32) {
   hint.no_inline()
 
-  var place = @follow(@buckets[slot & @bucket_mask].newest), newer: u32? = none, marks: u32 = 0
+  var place = @place_of(@buckets[slot & @bucket_mask].newest), newer: u32? = none, marks: u32 = 0
   for _ in 0..max_laps {
     if place >= @early.size { break }
-    older = @early[place].older
+
+    // No sweep reaches the entries, so a stamp that goes back to its bucket has to be renewed here.
+    older = @renewed(@early[place].older)
     if @early[place].slot == slot and place <= last {
       @link_after(slot, newer) = older
     } else {
@@ -199,7 +231,7 @@ fn Entries.unchain(edit self, slot: u32, last: u32) {
       newer = place
     }
 
-    place = @follow(older)
+    place = @place_of(older)
   }
 
   @buckets[slot & @bucket_mask].marks = marks
@@ -209,12 +241,12 @@ fn Entries.unchain(edit self, slot: u32, last: u32) {
 fn Entries.redirect(edit self, slot: u32, from: u32, to: u32) {
   var newer: u32? = none
   for _ in 0..max_laps {
-    place = @follow(@link_after(slot, newer))
+    place = @place_of(@link_after(slot, newer))
     if place == from { break }
     newer = place
   }
 
-  link = @link_to(to)
+  link = @stamp_at(to)
   @link_after(slot, newer) = link
 }
 

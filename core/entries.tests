@@ -32,3 +32,16 @@ test "an entry is found where it was moved to, whether that's early or late" {
   expect entries.find(u32(from), 0) == u32(to) and entries.value(to) == "{from}"
   for slot in 0..from { expect (entries.find(u32(slot), 0) is none) == (slot >= to) }
 }
+
+test "a bucket that was swept doesn't get an old stamp back from its chain" {
+  var entries = Entries.new(4, 8, 4, 0)
+  for slot in 0..4 { entries.add_write(u32(slot), 666) }
+  entries.retire_all()
+  expect entries.find(0, 0) is none
+
+  entries.add_write(0, 1)
+  for bucket in 0..4 { entries.renew_bucket(bucket) }
+  expect entries.find(0, 0) == 0
+  entries.free_write(0)
+  expect entries.buckets.all(bucket => bucket.newest == entries.last_retired())
+}

@@ -1,7 +1,7 @@
 // A table's writes and fills, in the order in which they were made.
 //
-// An entry's stamp is one more than its place in the journal, so a larger stamp is a newer one. A
-// cell shows the newest entry of the four slots that cover it.
+// Each entry gets the next stamp, and a cell shows the newest entry of the four slots that cover
+// it.
 //
 // The journal has a fixed size. Before it fills up, a pass of renewal goes through it from oldest
 // to newest, a few entries for each one that's added. The pass moves each entry that's still in
@@ -12,16 +12,17 @@
 //     | renewed | free     | waiting for renewal | free     |
 //
 // When the cursor reaches the end, the stamps wrap around: new ones carry on from `kept`.
+//
+// A fill of the whole table hides every entry, so it needs no pass: it empties the journal, and
+// retires its stamps. sweep.stet says how those are renewed.
 
 part journal_spec
 
 import ./entries { Entries, cached_buckets }
 import ./shape { Shape, whole_area }
+import ./sweep { Sweep }
 
-// The stamp of an area that has no entry.
-const unstamped = 0
-
-// How many entries a pass looks at for each one that's added.
+// How many stamps a pass or a sweep looks at for each change.
 const pace = 8
 
 // A pass waits until the journal has grown to this many times what the last one kept, and by at
@@ -34,6 +35,7 @@ pub type Journal<T: Owned> {
   pub readonly shape: Shape,
   fills: List<Fill<T>>,  // For each area, its latest fill.
   entries: Entries<T>,
+  sweep: Sweep,
   kept: u32 = 0,
   cursor: u32 = 0,
   may_renew_at: Size,   // A fill starts a pass once there are this many entries.
@@ -70,10 +72,15 @@ pub fn Journal.new<T: Owned + Copy>(
   }
 
   must_renew_at = (pace - 1) * margin(shape)
+  entries = Entries.new(shape.cells, capacity(shape), least_buckets, initial)
   Journal {
     shape,
-    fills: List.filled(shape.areas(), Fill { stamp: unstamped, value: initial }),
-    entries: Entries.new(shape.cells, capacity(shape), least_buckets, initial),
+    fills: List.filled(shape.areas(), Fill { stamp: entries.last_retired(), value: initial }),
+    sweep: Sweep.new(
+      shape.areas() + entries.bucket_count(),
+      u32.max_value() - u32(capacity(shape)),
+    ),
+    entries,
     may_renew_at: min(worth_renewing_at(0), must_renew_at),
     must_renew_at,
   }
@@ -107,13 +114,19 @@ data NewestFill { area: u32, end: Int }
 inline fn Journal.newest_fill(self, row: Int, column: Int) -> NewestFill {
   require @shape.has_cell(row, column)
 
-  newest_line = max(@rank(@shape.row_area(row)), @rank(@shape.column_area(column)))
-  newest = max(newest_line, @rank(whole_area))
-  NewestFill { area: u32.wrap(newest), end: Int(newest >> 32) }
+  newest_line = min(@rank(@shape.row_area(row)), @rank(@shape.column_area(column)))
+  newest = min(newest_line, @rank(whole_area))
+  NewestFill { area: u32.wrap(newest), end: @end_of(u32(newest >> 32)) }
 }
 
-// Packs an area below its stamp, so that the newest can be picked without a branch.
-fn Journal.rank(self, area: Size) -> u64 { u64(@fills[area].stamp) << 32 | u64(area) }
+// Packs an area below its age, so that the newest can be picked without a branch. Only retired
+// stamps can tie, and then the whole table wins.
+fn Journal.rank(self, area: Size) -> u64 { u64(@fill_age(area)) << 32 | u64(area) }
+
+fn Journal.fill_age(self, area: Size) -> u32 { @entries.age(@fills[area].stamp) }
+
+// Returns the place after the entry of this age, which is 0 or less if it was retired.
+fn Journal.end_of(self, age: u32) -> Int { Int(@entries.size) + 1 - age }
 
 pub fn Journal.written_cells<T: Owned + Copy>(self) -> List<WrittenCell<T>> {
   spec was_ready = old (@is_sound())
@@ -124,7 +137,7 @@ pub fn Journal.written_cells<T: Owned + Copy>(self) -> List<WrittenCell<T>> {
   tested claim if was_ready { @lists_each_written_cell_once(result) }
 
   // Nothing from before the last fill of the whole table can be in effect.
-  start = @fills[whole_area].stamp
+  start = u32(@end_of(@fill_age(whole_area)))
   var cells = List<WrittenCell<T>>()
   @list_between(start, @kept, edit cells)
   @list_between(max(start, @cursor), @entries.size, edit cells)
@@ -154,7 +167,7 @@ inline fn Journal.is_write_in_effect(self, place: Size) -> Bool {
 
 // A fill counts until one newer fill covers all of its area.
 fn Journal.is_fill_in_effect(self, area: Size, place: u32) -> Bool {
-  @fills[area].stamp == place + 1 and place + 1 >= @fills[whole_area].stamp
+  @fills[area].stamp == @entries.stamp_at(place) and @fill_age(area) <= @fill_age(whole_area)
 }
 
 pub fn Journal.write(edit self, row: Int, column: Int, take value: T) {
@@ -165,7 +178,7 @@ pub fn Journal.write(edit self, row: Int, column: Int, take value: T) {
     @reads_like_after(old self, @shape.cell_slot(row, column), old value)
   }
 
-  claim Journal.renew_one.calls.size <= 8
+  claim Journal.renew_one.calls.size + Journal.sweep_one.calls.size <= 8
 
   if @find_write(row, column) is some(place) {
     // The cell's stamp already beats every fill that covers it, so it needs no newer one.
@@ -175,7 +188,7 @@ pub fn Journal.write(edit self, row: Int, column: Int, take value: T) {
 
   // Only fills leave entries to free, so a write doesn't start a pass until it has to.
   @entries.add_write(@shape.cell_slot(row, column), value)
-  if @is_renewing() or @entries.size >= @must_renew_at { @renew_some() }
+  @renew_if_due(@must_renew_at)
 }
 
 // Puts the value in each cell of the area.
@@ -184,11 +197,41 @@ pub fn Journal.fill(edit self, area: Int, take value: T) {
   spec was_ready = old (@is_sound() and @is_on_schedule())
   tested claim if was_ready { @is_sound() and @is_on_schedule() }
   tested claim if was_ready { @reads_like_after(old self, @shape.cells + area, old value) }
-  claim Journal.renew_one.calls.size <= 8
+  claim Journal.renew_one.calls.size + Journal.sweep_one.calls.size <= 8
 
-  @entries.add_fill(u32(@shape.cells + area))
-  @fills[area] = Fill { stamp: @entries.size, value }
-  if @is_renewing() or @entries.size >= @may_renew_at { @renew_some() }
+  // Too few stamps are spare only in a table of billions of cells, and a pass can do the job there.
+  if area == whole_area and @sweep.can_retire(@entries.size) {
+    @retire_all()
+    @fills[area] = Fill { stamp: @entries.last_retired(), value }
+  } else {
+    @fills[area] = Fill { stamp: @entries.stamp_at(@entries.size), value }
+    @entries.add_fill(u32(@shape.cells + area))
+  }
+
+  @renew_if_due(@may_renew_at)
+}
+
+fn Journal.retire_all(edit self) {
+  @sweep.retire(@entries.size)
+  @entries.retire_all()
+  @await_next_pass()
+}
+
+fn Journal.renew_if_due(edit self, renew_at: Size) {
+  if @is_renewing() or @entries.size >= renew_at {
+    @renew_some()
+  } else if @sweep.is_due() {
+    for _ in 0..pace { @sweep_one() }
+  }
+}
+
+fn Journal.sweep_one(edit self) {
+  holder = @sweep.next_holder()
+  if holder < @fills.size {
+    @fills[holder].stamp = @entries.renewed(@fills[holder].stamp)
+  } else {
+    @entries.renew_bucket(holder - @fills.size)
+  }
 }
 
 fn Journal.is_renewing(self) -> Bool { @cursor > 0 }
@@ -250,10 +293,10 @@ fn Journal.renew_one(edit self) {
 fn Journal.renew_fill(edit self, area: Size, place: u32) {
   if @is_fill_in_effect(area, place) {
     @entries.move_fill(place, @kept)
+    @fills[area].stamp = @entries.stamp_at(@kept)
     @kept += 1
-    @fills[area].stamp = @kept
-  } else if @fills[area].stamp == place + 1 {
-    @fills[area].stamp = unstamped
+  } else if @fills[area].stamp == @entries.stamp_at(place) {
+    @fills[area].stamp = @entries.last_retired()
   }
 }
 
@@ -263,7 +306,11 @@ fn Journal.wrap_around(edit self) {
   tested claim if was_ready { @reads_like(old self) }
 
   @entries.truncate(@kept)
-  @may_renew_at = min(worth_renewing_at(@kept), @must_renew_at)
+  @await_next_pass()
+}
+
+fn Journal.await_next_pass(edit self) {
+  @may_renew_at = min(worth_renewing_at(@entries.size), @must_renew_at)
   @kept = 0
   @cursor = 0
 }

@@ -4,8 +4,14 @@ fn empty_journal(rows: Size, columns: Size) -> Journal<Int> {
   Journal.new(Shape.of(rows, columns) else panic("a test's table is small"), 0)
 }
 
+// A whole fill is then an entry like any other, as it sometimes is in the largest tables.
+fn Journal.spare_no_stamps(edit self) {
+  @sweep = Sweep.new(@fills.size + @entries.bucket_count(), 1)
+}
+
 test "a hidden value stays hidden while the stamps wrap around a hundred times" {
   var journal = empty_journal(3, 3)
+  if each(false, true) { journal.spare_no_stamps() }
   shape = journal.shape
   journal.write(1, 1, 666)
   journal.fill(each(shape.row_area(1), shape.column_area(1), whole_area), 1)
@@ -26,6 +32,7 @@ test "a hidden value stays hidden while the stamps wrap around a hundred times" 
 test "the stamps don't run out when a pass can free nothing" {
   rows = each(1, 2, 5, 6, 7, 100, 1000)
   var journal = empty_journal(rows, 0)
+  journal.spare_no_stamps()
   journal.fill(whole_area, 1)
   for row in 0..rows { journal.fill(journal.shape.row_area(row), 2) }
 
@@ -49,6 +56,7 @@ fn Journal.stamp(self, slot: Size) -> u32? {
 test "a change restamps at most nine slots, however large the table is" {
   side = each(2, 8, 24)
   var journal = empty_journal(side, side)
+  journal.spare_no_stamps()
   slots = journal.shape.slots()
   for step in 0..3 * slots {
     before = List.filled_by(slots, slot => journal.stamp(slot))
@@ -89,10 +97,11 @@ test "writes start a pass by themselves when the stamps run low" {
 
 // With the usual number of buckets, a table this small has no chains and no late entries, and
 // tests/model.tests compares it with a plain one.
-test "having few buckets changes no answer" (seed: u16) {
+test "having few buckets or few spare stamps changes no answer" (seed: u16) {
   var rng = random.new(seed)
   shape = try Shape.of(rng.between(1, 7), rng.between(1, 7))
   var roomy = Journal.new(shape, 0, cached_buckets), crowded = Journal.new(shape, 0, rng.below(17))
+  crowded.sweep = Sweep.new(shape.areas() + crowded.entries.bucket_count(), u32(rng.between(1, 60)))
   for step in 1..150 {
     slot = rng.below(if rng.below(3) == 0 { shape.slots() } else { shape.cells })
     roomy.change(slot, step)
@@ -102,5 +111,17 @@ test "having few buckets changes no answer" (seed: u16) {
     (row, column) = shape.position(rng.below(shape.cells))
     expect crowded.value_at(row, column) == roomy.value_at(row, column)
     expect crowded.written_cells() == roomy.written_cells()
+  }
+}
+
+test "a sweep renews every area's retired stamp" {
+  var journal = empty_journal(3, 3)
+  journal.sweep = Sweep.new(journal.fills.size + journal.entries.bucket_count(), 40)
+  for area in 1..7 { journal.fill(area, 666) }
+  for _ in 0..200 {
+    journal.write(0, 0, 1)
+    journal.fill(whole_area, 2)
+    expect journal.entries.size == 0
+    for area in 0..7 { expect journal.fill_age(area) <= 40 }
   }
 }

@@ -2,16 +2,16 @@
 
 part of journal
 
-// Each stamp that an area holds is in use, and was given to that area. So no two areas share one.
+// Each stamp that an area holds is retired, or else is in use and was given to that area.
 // Each write that's in effect is the one that's found for its cell.
 pub spec fn Journal.is_sound(self) -> Bool {
   @entries.capacity() == capacity(@shape)
     and @may_renew_at <= @must_renew_at
     and @must_renew_at == (pace - 1) * margin(@shape)
     and @kept <= @cursor <= @entries.size <= @entries.capacity() < 1 << 32
-    and (every area, fill in @fills {
-      fill.stamp == unstamped
-        or (@is_in_use(fill.stamp - 1) and @entries.slot(fill.stamp - 1) == @shape.cells + area)
+    and (every area in 0..@fills.size {
+      place = @end_of(@fill_age(area)) - 1
+      place < 0 or (@is_in_use(place) and @entries.slot(place) == @shape.cells + area)
     })
     and every place in 0..@entries.size {
       if @is_in_use(place) {
