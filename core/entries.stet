@@ -74,6 +74,8 @@ pub fn Entries.new<T: Owned + Copy>(
 
 pub fn Entries.capacity(self) -> Int { @early.size + @late_slots.size }
 
+pub fn Entries.early_capacity(self) -> Size { @early.size }
+
 pub fn Entries.bucket_count(self) -> Size { @buckets.size }
 
 pub fn Entries.stamp_at(self, place: u32) -> u32 { @base +% place }

@@ -104,7 +104,8 @@ inline fn Journal.is_write_in_effect(self, place: Size) -> Bool {
 }
 
 // A fill counts until one newer fill covers all of its area.
-fn Journal.is_fill_in_effect(self, area: Size, place: u32) -> Bool {
+fn Journal.is_fill_in_effect(self, place: u32) -> Bool {
+  area = Size.of(@entries.slot(place) - @shape.cells) else return false
   @fills[area].stamp == @entries.stamp_at(place) and @fill_age(area) <= @fill_age(whole_area)
 }
 
@@ -146,5 +147,6 @@ pub fn Journal.fill(edit self, area: Int, take value: T) {
     @entries.add_fill(u32(@shape.cells + area))
   }
 
+  if @entries.size >= @may_renew_at and not @is_renewing() { @reconsider_pass() }
   @renew_if_due(@may_renew_at)
 }

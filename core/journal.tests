@@ -125,3 +125,13 @@ test "a sweep renews every area's retired stamp" {
     for area in 0..7 { expect journal.fill_age(area) <= 40 }
   }
 }
+
+test "a pass is put off until about half of a short journal is hidden" {
+  var journal = empty_journal(40, 20)
+  for slot in 0..200 { journal.change(slot, 1) }
+  journal.fill(journal.shape.row_area(0), 2)
+  expect not journal.is_renewing()
+
+  while not journal.is_renewing() { journal.fill(journal.shape.row_area(0), 2) }
+  expect 330 <= journal.entries.size <= 520
+}

@@ -24,6 +24,12 @@ const pace = 8
 const growth_factor = 2
 const least_growth = 64
 
+// A journal of fewer entries than this is cheap to renew, since it's all in the cache.
+const short_journal = 1 << 15
+
+// How many entries are sampled to judge whether a pass would free enough.
+const samples = 32
+
 // The most entries that can be added during one pass. A pass gains `pace - 1` entries on each, so
 // it finishes in time if it starts by `pace - 1` margins. It keeps at most one entry for each slot
 // and those that were added meanwhile, and this size makes that few enough for the next pass. The
@@ -38,6 +44,28 @@ fn Journal.retire_all(edit self) {
   @sweep.retire(@entries.size)
   @entries.retire_all()
   @await_next_pass()
+}
+
+// Puts off a pass that's due, if it would free too little to be worth its time.
+fn Journal.reconsider_pass(edit self) {
+  // A pass that starts by this size ends before it needs any late entries, which are slow.
+  crowded_at = @entries.early_capacity() / pace * (pace - 1)
+  size = Int(@entries.size)
+  most_in_effect = if short_journal <= size < crowded_at { samples / 16 } else { samples / 2 }
+  if @samples_in_effect() <= most_in_effect { return }
+
+  @may_renew_at = min(size + size / 4 + least_growth, @must_renew_at)
+  if size < crowded_at { @may_renew_at = min(@may_renew_at, crowded_at) }
+}
+
+fn Journal.samples_in_effect(self) -> Int {
+  var count = 0
+  for sample in 0..samples {
+    place = u32(Int(@entries.size) * (2 * sample + 1) / (2 * samples))
+    count += Int(@is_write_in_effect(place) or @is_fill_in_effect(place))
+  }
+
+  count
 }
 
 fn Journal.renew_if_due(edit self, renew_at: Size) {
@@ -114,7 +142,7 @@ fn Journal.renew_one(edit self) {
 }
 
 fn Journal.renew_fill(edit self, area: Size, place: u32) {
-  if @is_fill_in_effect(area, place) {
+  if @is_fill_in_effect(place) {
     @entries.move_fill(place, @kept)
     @fills[area].stamp = @entries.stamp_at(@kept)
     @kept += 1
