@@ -48,7 +48,7 @@ pub fn Table.columns(self) -> Size { @journal.shape.columns }
 pub fn Table.has_cell(self, row: Int, column: Int) -> Bool { @journal.shape.has_cell(row, column) }
 
 // Returns the value of the last write or fill that covered the cell.
-pub fn Table.at(self, row: Int, column: Int) -> read T {
+pub inline fn Table.at(self, row: Int, column: Int) -> read T {
   require @has_cell(row, column)
   tested claim never panics
 
@@ -56,7 +56,7 @@ pub fn Table.at(self, row: Int, column: Int) -> read T {
 }
 
 // Like `at`, but returns none for a cell that's outside the table.
-pub fn Table.get(self, row: Int, column: Int) -> read T? {
+pub inline fn Table.get(self, row: Int, column: Int) -> read T? {
   tested claim never panics
   tested claim (result is not none) == (0 <= row < @rows() and 0 <= column < @columns())
   tested claim if result is some(value) { identical(value, @at(row, column)) }
@@ -91,7 +91,7 @@ pub fn Table.written<T: Owned + Copy>(self) -> List<WrittenCell<T>> {
 }
 
 // Writes one cell.
-pub fn Table.set(edit self, row: Int, column: Int, take value: T) {
+pub inline fn Table.set(edit self, row: Int, column: Int, take value: T) {
   require @has_cell(row, column)
   tested claim never panics
   claim never allocates

@@ -43,7 +43,7 @@ pub type Entries<T: Owned> {
 // chain, so most other cells needn't walk it.
 data Bucket { newest: u32, marks: u32 }
 
-data EarlyEntry<T: Owned> { slot: u32, older: u32, value: T }
+pub data EarlyEntry<T: Owned> { slot: u32, older: u32, value: T }
 
 // Three bits for each lap. They're a Steiner triple system, so no two laps share more than one.
 const lap_marks: List<u32> = List.filled_by(max_laps, lap => {
@@ -128,22 +128,37 @@ pub inline fn Entries.find(self, slot: u32, start: Int) -> u32? {
   none
 }
 
+// Returns the first entry of the cell's chain, which may be another cell's.
+pub inline fn Entries.chain_front(self, slot: u32) -> read EarlyEntry<T>? {
+  @early.get(@place_of(@buckets[slot & @bucket_mask].newest))
+}
+
+// Whether the marks alone show that the cell has no early entry.
+pub inline fn Entries.is_unmarked(self, slot: u32) -> Bool {
+  not has_all(@current_marks(@buckets[slot & @bucket_mask]), @marks(slot))
+}
+
+// The cell mustn't be in a chain already.
+pub inline fn Entries.add_early_write(edit self, slot: u32, take value: T) {
+  require @size < @early.size
+
+  place = @size
+  @chain(slot, place)
+  @early[place].value = value
+  @size = place + 1
+}
+
 // The cell's earlier entry, if it has one, can't be found after this.
 pub inline fn Entries.add_write(edit self, slot: u32, take value: T) {
   if @size < @early.size {
-    if has_all(@current_marks(@buckets[slot & @bucket_mask]), @marks(slot)) {
-      @unchain(slot, @size)
-    }
-
-    @early[@size].value = value
-    @chain(slot, @size)
+    if not @is_unmarked(slot) { @unchain(slot, @size) }
+    @add_early_write(slot, value)
   } else {
     @late_slots[@size - @early.size] = slot
     @late_values[@size - @early.size] = some(value)
     @late_places[slot] = @size
+    @size += 1
   }
-
-  @size += 1
 }
 
 pub fn Entries.add_fill(edit self, slot: u32) {

@@ -5,6 +5,7 @@
 
 part journal_spec, listing, renewal
 
+import hint
 import ./entries { Entries, cached_buckets }
 import ./shape { Shape, whole_area }
 import ./sweep { Sweep }
@@ -18,6 +19,10 @@ pub type Journal<T: Owned> {
   cursor: u32 = 0,
   may_renew_at: Size,   // A fill starts a pass once there are this many entries.
   must_renew_at: Size,  // So does a write, since a later pass might not finish in time.
+
+  // Reads and writes take a shortcut while there are fewer entries than these.
+  quick_reads_below: u32 = 0,   // No entry is a fill, and all are early and in the cache.
+  quick_writes_below: u32 = 0,  // The next entry is early, and there's no renewal to do.
 } where fills.size == shape.areas()
 
 // The value is kept here, and not in the fill's entry, so that most reads needn't visit the
@@ -48,17 +53,28 @@ pub fn Journal.new<T: Owned + Copy>(
       shape.areas() + entries.bucket_count(),
       u32.max_value() - u32(capacity(shape)),
     ),
+    quick_reads_below: quick_read_limit(entries),
     entries,
     may_renew_at: min(worth_renewing_at(0), must_renew_at),
     must_renew_at,
   }
 }
 
-pub fn Journal.value_at(self, row: Int, column: Int) -> read T {
+fn quick_read_limit<T: Owned>(entries: Entries<T>) -> u32 {
+  u32(min(short_journal, entries.early_capacity()))
+}
+
+pub inline fn Journal.value_at(self, row: Int, column: Int) -> read T {
   require @shape.has_cell(row, column)
 
+  slot = @shape.cell_slot(row, column)
+  if @entries.size < @quick_reads_below {
+    front = @entries.chain_front(slot) else return @fills[whole_area].value
+    if front.slot == slot { return front.value }
+  }
+
   fill = @newest_fill(row, column)
-  place = @entries.find(@shape.cell_slot(row, column), fill.end) else return @fills[fill.area].value
+  place = @entries.find(slot, fill.end) else return @fills[fill.area].value
   @entries.value(place)
 }
 
@@ -109,7 +125,7 @@ fn Journal.is_fill_in_effect(self, place: u32) -> Bool {
   @fills[area].stamp == @entries.stamp_at(place) and @fill_age(area) <= @fill_age(whole_area)
 }
 
-pub fn Journal.write(edit self, row: Int, column: Int, take value: T) {
+pub inline fn Journal.write(edit self, row: Int, column: Int, take value: T) {
   require @shape.has_cell(row, column)
   spec was_ready = old (@is_sound() and @is_on_schedule())
   tested claim if was_ready { @is_sound() and @is_on_schedule() }
@@ -118,6 +134,19 @@ pub fn Journal.write(edit self, row: Int, column: Int, take value: T) {
   }
 
   claim Journal.renew_one.calls.size + Journal.sweep_one.calls.size <= 8
+
+  slot = @shape.cell_slot(row, column)
+  if @entries.size < @quick_writes_below and @entries.is_unmarked(slot) {
+    @entries.add_early_write(slot, value)
+  } else {
+    @write_with_care(row, column, value)
+  }
+}
+
+fn Journal.write_with_care(edit self, row: Int, column: Int, take value: T) {
+  require @shape.has_cell(row, column)
+
+  hint.no_inline()
 
   if @find_write(row, column) is some(place) {
     // The cell's stamp already beats every fill that covers it, so it needs no newer one.
@@ -145,6 +174,7 @@ pub fn Journal.fill(edit self, area: Int, take value: T) {
   } else {
     @fills[area] = Fill { stamp: @entries.stamp_at(@entries.size), value }
     @entries.add_fill(u32(@shape.cells + area))
+    @quick_reads_below = 0
   }
 
   if @entries.size >= @may_renew_at and not @is_renewing() { @reconsider_pass() }

@@ -43,6 +43,7 @@ fn worth_renewing_at(kept: Size) -> Int { growth_factor * kept + least_growth }
 fn Journal.retire_all(edit self) {
   @sweep.retire(@entries.size)
   @entries.retire_all()
+  @quick_reads_below = quick_read_limit(@entries)
   @await_next_pass()
 }
 
@@ -73,6 +74,13 @@ fn Journal.renew_if_due(edit self, renew_at: Size) {
     @renew_some()
   } else if @sweep.is_due() {
     for _ in 0..pace { @sweep_one() }
+  }
+
+  is_busy = @is_renewing() or @sweep.is_due()
+  @quick_writes_below = if is_busy {
+    0
+  } else {
+    u32(min(@must_renew_at - 1, @entries.early_capacity()))
   }
 }
 
