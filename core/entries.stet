@@ -108,6 +108,23 @@ pub fn Entries.value(self, place: Size) -> edit T {
   @late_values[place - @early.size] else panic("only a write's value is asked for")
 }
 
+// Visits the place, slot and value of each entry from `start` up to `end` whose slot is a cell's.
+pub inline fn Entries.each_write(
+  self,
+  start: Size,
+  end: Size,
+  cells: Size,
+  visit: fn(Size, u32, T),
+) {
+  for place in start..min(end, @early.size) {
+    if @early[place].slot < cells { visit(place, @early[place].slot, @early[place].value) }
+  }
+
+  for place in max(start, @early.size)..end {
+    if @slot(place) < cells { visit(place, @slot(place), @value(place)) }
+  }
+}
+
 // Returns the place of the cell's entry, if it has one at `start` or later.
 pub inline fn Entries.find(self, slot: u32, start: Int) -> u32? {
   if @size > @early.size {

@@ -20,6 +20,11 @@ pub type Journal<T: Owned> {
   may_renew_at: Size,   // A fill starts a pass once there are this many entries.
   must_renew_at: Size,  // So does a write, since a later pass might not finish in time.
 
+  // These let a listing do less.
+  fill_kinds: FillKinds = :no_fills,
+  list_from: u32 = 0,         // No write before this place is in effect.
+  is_skipping: Bool = false,  // Whether `list_from` may be able to move on.
+
   // Reads and writes take a shortcut while there are fewer entries than these.
   quick_reads_below: u32 = 0,   // No entry is a fill, and all are early and in the cache.
   quick_writes_below: u32 = 0,  // The next entry is early, and there's no renewal to do.
@@ -28,6 +33,9 @@ pub type Journal<T: Owned> {
 // The value is kept here, and not in the fill's entry, so that most reads needn't visit the
 // entries.
 data Fill<T: Owned> { stamp: u32, value: T }
+
+// What the journal has been given since it was last emptied.
+type FillKinds = no_fills | rows_only | any_kind
 
 pub data WrittenCell<T: Owned> { row: Int, column: Int, value: T }
 
@@ -175,6 +183,14 @@ pub fn Journal.fill(edit self, area: Int, take value: T) {
     @fills[area] = Fill { stamp: @entries.stamp_at(@entries.size), value }
     @entries.add_fill(u32(@shape.cells + area))
     @quick_reads_below = 0
+    @fill_kinds = if @shape.is_row(area) and @fill_kinds != :any_kind {
+      :rows_only
+    } else {
+      :any_kind
+    }
+
+    @is_skipping = true
+    if area == whole_area { @list_from = @entries.size }
   }
 
   if @entries.size >= @may_renew_at and not @is_renewing() { @reconsider_pass() }

@@ -135,3 +135,19 @@ test "a pass is put off until about half of a short journal is hidden" {
   while not journal.is_renewing() { journal.fill(journal.shape.row_area(0), 2) }
   expect 330 <= journal.entries.size <= 520
 }
+
+test "a listing starts at the oldest write that's in effect, even during a pass" {
+  var journal = empty_journal(30, 20), passes_seen = 0
+  for tick in 0..90 {
+    if tick >= 2 { journal.fill(journal.shape.row_area((tick - 2) % 30), -1) }
+    for column in 0..20 { journal.write(tick % 30, column, tick) }
+
+    oldest = max(tick - 1, 0)
+    expect journal.entries.slot(journal.list_from) == journal.shape.cell_slot(oldest % 30, 0)
+    expect journal.written_cells().map(cell => cell.value)
+      == List.filled_by(20 * (tick - oldest + 1), index => oldest + index / 20)
+    passes_seen += Int(journal.is_renewing())
+  }
+
+  expect passes_seen > 0
+}

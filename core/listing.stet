@@ -2,6 +2,11 @@
 
 part of journal
 
+// The most room that's set aside for a list whose size isn't known yet.
+const guessed_room = 2048
+
+const block_size = 256
+
 pub fn Journal.written_cells<T: Owned + Copy>(self) -> List<WrittenCell<T>> {
   spec was_ready = old (@is_sound())
   tested claim if was_ready {
@@ -10,11 +15,11 @@ pub fn Journal.written_cells<T: Owned + Copy>(self) -> List<WrittenCell<T>> {
 
   tested claim if was_ready { @lists_each_written_cell_once(result) }
 
-  // Nothing from before the last fill of the whole table can be in effect.
-  start = u32(@end_of(@fill_age(whole_area)))
+  most = Int(@entries.size) - @list_from
   var cells = List<WrittenCell<T>>()
-  @list_between(start, @kept, edit cells)
-  @list_between(max(start, @cursor), @entries.size, edit cells)
+  cells.reserve_exact(if @fill_kinds is :no_fills { most } else { min(most, guessed_room) })
+  @list_between(@list_from, @kept, edit cells)
+  @list_between(max(@list_from, @cursor), @entries.size, edit cells)
   cells
 }
 
@@ -24,10 +29,84 @@ fn Journal.list_between<T: Owned + Copy>(
   end: u32,
   edit cells: List<WrittenCell<T>>,
 ) {
-  for place in start..end {
-    if @is_write_in_effect(place) {
+  match @fill_kinds {
+    :no_fills => @list_every_write(start, end, edit cells)
+    :rows_only => @list_by_runs(start, end, edit cells)
+    :any_kind => @list_by_blocks(start, end, edit cells)
+  }
+}
+
+fn Journal.list_every_write<T: Owned + Copy>(
+  self,
+  start: u32,
+  end: u32,
+  edit cells: List<WrittenCell<T>>,
+) {
+  hint.no_inline()
+
+  @entries.each_write(start, end, @shape.cells, (_, slot, value) => {
+    (row, column) = @shape.position(slot)
+    cells.push(WrittenCell { row, column, value })
+  })
+}
+
+// With no column fills, one write that's in effect vouches for the later ones in its row.
+fn Journal.list_by_runs<T: Owned + Copy>(
+  self,
+  start: u32,
+  end: u32,
+  edit cells: List<WrittenCell<T>>,
+) {
+  hint.no_inline()
+
+  var run_row = 0, run_start = u32(@shape.cells)
+  @entries.each_write(start, end, @shape.cells, (place, slot, value) => {
+    if u64(slot) -% u64(run_start) >= u64(@shape.columns) {
+      (row, column) = @shape.position(slot)
+      if place < @end_of(@fill_age(@shape.row_area(row))) { return }
+      (run_row, run_start) = (row, u32(slot - column))
+    }
+
+    cells.push(WrittenCell { row: run_row, column: Int(slot) - run_start, value })
+  })
+}
+
+// Whether a write is hidden is too hard to predict, so a block of them is judged without a branch.
+fn Journal.list_by_blocks<T: Owned + Copy>(
+  self,
+  start: u32,
+  end: u32,
+  edit cells: List<WrittenCell<T>>,
+) {
+  hint.no_inline()
+
+  var places = [u32(0); block_size]
+  for block in Int(start)..Int(end) by block_size {
+    var count = 0
+    @entries.each_write(block, min(block + block_size, end), @shape.cells, (place, slot, _) => {
+      (row, column) = @shape.position(slot)
+      fill_age = min(@fill_age(@shape.row_area(row)), @fill_age(@shape.column_area(column)))
+      places[count] = u32(place)
+      count += Int(place >= @end_of(fill_age))
+    })
+
+    for place in places[..count] {
       (row, column) = @shape.position(@entries.slot(place))
       cells.push(WrittenCell { row, column, value: @entries.value(place) })
     }
+  }
+}
+
+// The oldest writes are the likeliest to be hidden, and this saves each listing from looking at
+// them.
+fn Journal.skip_some_hidden(edit self) {
+  for _ in 0..pace {
+    if @list_from == @kept { @list_from = @cursor }
+    if @list_from == @entries.size or @is_write_in_effect(@list_from) {
+      @is_skipping = false
+      return
+    }
+
+    @list_from += 1
   }
 }

@@ -43,6 +43,8 @@ fn worth_renewing_at(kept: Size) -> Int { growth_factor * kept + least_growth }
 fn Journal.retire_all(edit self) {
   @sweep.retire(@entries.size)
   @entries.retire_all()
+  @fill_kinds = :no_fills
+  @list_from = 0
   @quick_reads_below = quick_read_limit(@entries)
   @await_next_pass()
 }
@@ -52,17 +54,25 @@ fn Journal.reconsider_pass(edit self) {
   // A pass that starts by this size ends before it needs any late entries, which are slow.
   crowded_at = @entries.early_capacity() / pace * (pace - 1)
   size = Int(@entries.size)
-  most_in_effect = if short_journal <= size < crowded_at { samples / 16 } else { samples / 2 }
-  if @samples_in_effect() <= most_in_effect { return }
+  is_worthwhile = if size >= crowded_at {
+    @samples_in_effect(0) <= samples / 2
+  } else if size < short_journal {
+    // Here the only gain is a quicker listing.
+    @samples_in_effect(min(@list_from, size - 1)) <= samples / 2
+  } else {
+    @samples_in_effect(0) <= samples / 16
+  }
+
+  if is_worthwhile { return }
 
   @may_renew_at = min(size + size / 4 + least_growth, @must_renew_at)
   if size < crowded_at { @may_renew_at = min(@may_renew_at, crowded_at) }
 }
 
-fn Journal.samples_in_effect(self) -> Int {
+fn Journal.samples_in_effect(self, start: Size) -> Int {
   var count = 0
   for sample in 0..samples {
-    place = u32(Int(@entries.size) * (2 * sample + 1) / (2 * samples))
+    place = u32(start + (@entries.size - start) * (2 * sample + 1) / (2 * samples))
     count += Int(@is_write_in_effect(place) or @is_fill_in_effect(place))
   }
 
@@ -76,7 +86,9 @@ fn Journal.renew_if_due(edit self, renew_at: Size) {
     for _ in 0..pace { @sweep_one() }
   }
 
-  is_busy = @is_renewing() or @sweep.is_due()
+  if @is_skipping { @skip_some_hidden() }
+
+  is_busy = @is_renewing() or @is_skipping or @sweep.is_due()
   @quick_writes_below = if is_busy {
     0
   } else {
@@ -139,6 +151,7 @@ fn Journal.renew_one(edit self) {
   place = @cursor
   slot = @entries.slot(place)
   @cursor += 1
+  if place == @list_from { @list_from = @kept }
   if slot >= @shape.cells {
     @renew_fill(slot - @shape.cells, place)
   } else if @is_write_in_effect(place) {
@@ -165,6 +178,7 @@ fn Journal.wrap_around(edit self) {
   tested claim if was_ready { @reads_like(old self) }
 
   @entries.truncate(@kept)
+  @list_from = min(@list_from, @kept)
   @await_next_pass()
 }
 

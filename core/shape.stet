@@ -51,6 +51,8 @@ pub fn Shape.column_area(self, column: Int) -> Int {
   1 + @rows + column
 }
 
+pub fn Shape.is_row(self, area: Int) -> Bool { 1 <= area <= @rows }
+
 pub fn Shape.areas(self) -> Int { 1 + @rows + @columns }
 
 pub fn Shape.slots(self) -> Int { @cells + @areas() }

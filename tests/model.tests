@@ -83,6 +83,7 @@ test "long random runs agree with a plain table" {
     Mix { sets: 1, rows: 1, columns: 1, wholes: 1 },
     Mix { sets: 200, rows: 3, columns: 3, wholes: 1 },
     Mix { sets: 50, rows: 1, columns: 1, wholes: 0 },
+    Mix { sets: 10, rows: 1, columns: 0, wholes: 0 },
     Mix { sets: 1, rows: 10, columns: 10, wholes: 0 },
   )
 
