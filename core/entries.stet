@@ -46,7 +46,7 @@ data Bucket { newest: u32, marks: u32 }
 pub data EarlyEntry<T: Owned> { slot: u32, older: u32, value: T }
 
 // Three bits for each lap. They're a Steiner triple system, so no two laps share more than one.
-const lap_marks: List<u32> = List.filled_by(max_laps, lap => {
+const lap_marks: [u32; max_laps] = copy List.filled_by(max_laps, lap => {
   (second, third) = [(1, 6), (2, 12), (3, 16), (4, 11), (8, 17)][lap / 31]
   u32(1 << (lap % 31) | 1 << ((lap + second) % 31) | 1 << ((lap + third) % 31))
 })
@@ -127,6 +127,17 @@ pub inline fn Entries.each_write(
 
 // Returns the place of the cell's entry, if it has one at `start` or later.
 pub inline fn Entries.find(self, slot: u32, start: Int) -> u32? {
+  if @size <= @early.size and not has_all(@buckets[slot & @bucket_mask].marks, @marks(slot)) {
+    return none
+  }
+
+  hint.cold_path()
+  @search(slot, start)
+}
+
+fn Entries.search(self, slot: u32, start: Int) -> u32? {
+  hint.no_inline()
+
   if @size > @early.size {
     place = @late_places[slot]
     if max(start, @early.size) <= place < @size and @slot(place) == slot { return place }

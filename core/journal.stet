@@ -113,9 +113,17 @@ inline fn Journal.newest_fill(self, row: Int, column: Int) -> NewestFill {
 
 // Packs an area below its age, so that the newest can be picked without a branch. Only retired
 // stamps can tie, and then the whole table wins.
-fn Journal.rank(self, area: Size) -> u64 { u64(@fill_age(area)) << 32 | u64(area) }
+fn Journal.rank(self, area: Size) -> u64 {
+  require area < @fills.size
 
-fn Journal.fill_age(self, area: Size) -> u32 { @entries.age(@fills[area].stamp) }
+  u64(@fill_age(area)) << 32 | u64(area)
+}
+
+fn Journal.fill_age(self, area: Size) -> u32 {
+  require area < @fills.size
+
+  @entries.age(@fills[area].stamp)
+}
 
 // Returns the place after the entry of this age, which is 0 or less if it was retired.
 fn Journal.end_of(self, age: u32) -> Int { Int(@entries.size) + 1 - age }
@@ -147,6 +155,7 @@ pub inline fn Journal.write(edit self, row: Int, column: Int, take value: T) {
   if @entries.size < @quick_writes_below and @entries.is_unmarked(slot) {
     @entries.add_early_write(slot, value)
   } else {
+    hint.cold_path()
     @write_with_care(row, column, value)
   }
 }
