@@ -10,9 +10,10 @@
 
 import hint
 
-// A bucket has one cell from each lap, and its chain has at most one entry for each. So this limits
-// every walk along a chain, whatever the table's size and whichever cells are written.
+// A bucket has one cell from each lap, and its chain has at most one entry for each, and one left
+// over. That limits every walk, whatever the table's size and whichever cells are written.
 const max_laps = 155
+const max_chain = max_laps + 1
 
 // The early entries are enough for one cell in this many, which makes chains of four or so.
 const cells_per_early_entry = 32
@@ -50,6 +51,9 @@ const lap_marks: [u32; max_laps] = copy List.filled_by(max_laps, lap => {
   (second, third) = [(1, 6), (2, 12), (3, 16), (4, 11), (8, 17)][lap / 31]
   u32(1 << (lap % 31) | 1 << ((lap + second) % 31) | 1 << ((lap + third) % 31))
 })
+
+// A bucket with this mark may have a leftover: an entry whose cell has a newer one in the chain.
+const leftover_mark: u32 = 1 << 31
 
 // `filler` only takes up the room of values that are yet to be written.
 pub fn Entries.new<T: Owned + Copy>(
@@ -147,7 +151,7 @@ fn Entries.search(self, slot: u32, start: Int) -> u32? {
   if not has_all(bucket.marks, @marks(slot)) { return none }
 
   var place = @place_of(bucket.newest)
-  for _ in 0..max_laps {
+  for _ in 0..max_chain {
     if not (start <= place < @early.size) { break }
     if @early[place].slot == slot { return place }
     place = @place_of(@early[place].older)
@@ -166,20 +170,10 @@ pub inline fn Entries.is_unmarked(self, slot: u32) -> Bool {
   not has_all(@current_marks(@buckets[slot & @bucket_mask]), @marks(slot))
 }
 
-// The cell mustn't be in a chain already.
-pub inline fn Entries.add_early_write(edit self, slot: u32, take value: T) {
-  require @size < @early.size
-
-  place = @size
-  @chain(slot, place)
-  @early[place].value = value
-  @size = place + 1
-}
-
 // The cell's earlier entry, if it has one, can't be found after this.
 pub inline fn Entries.add_write(edit self, slot: u32, take value: T) {
   if @size < @early.size {
-    if not @is_unmarked(slot) { @unchain(slot, @size) }
+    if not @is_unmarked(slot) { @make_way_for(slot) }
     @add_early_write(slot, value)
   } else {
     @late_slots[@size - @early.size] = slot
@@ -187,6 +181,16 @@ pub inline fn Entries.add_write(edit self, slot: u32, take value: T) {
     @late_places[slot] = @size
     @size += 1
   }
+}
+
+// The same, for a cell that `is_unmarked`.
+pub inline fn Entries.add_early_write(edit self, slot: u32, take value: T) {
+  require @size < @early.size
+
+  place = @size
+  @chain(slot, place)
+  @early[place].value = value
+  @size = place + 1
 }
 
 pub fn Entries.add_fill(edit self, slot: u32) {
@@ -259,12 +263,22 @@ inline fn Entries.chain(edit self, slot: u32, place: u32) {
   }
 }
 
-// Takes the cell's entry out of its chain, unless its place is after `last`.
+// Keeps a chain within its limit, when the cell that's about to join it may be in it already.
+// That's rare, and a walk misses the cache, so the first time in each bucket is let off.
+fn Entries.make_way_for(edit self, slot: u32) {
+  if has_all(@buckets[slot & @bucket_mask].marks, leftover_mark) {
+    @unchain(slot, @size)
+  } else {
+    @buckets[slot & @bucket_mask].marks |= leftover_mark
+  }
+}
+
+// Takes the cell's entries out of its chain, apart from any whose place is after `last`.
 fn Entries.unchain(edit self, slot: u32, last: u32) {
   hint.no_inline()
 
   var place = @place_of(@buckets[slot & @bucket_mask].newest), newer: u32? = none, marks: u32 = 0
-  for _ in 0..max_laps {
+  for _ in 0..max_chain {
     if place >= @early.size { break }
 
     // No sweep reaches the entries, so a stamp that goes back to its bucket has to be renewed here.
@@ -279,13 +293,14 @@ fn Entries.unchain(edit self, slot: u32, last: u32) {
     place = @place_of(older)
   }
 
-  @buckets[slot & @bucket_mask].marks = marks
+  if newer is not none { marks |= leftover_mark }
+  @buckets[slot & @bucket_mask].marks &= marks
 }
 
 // Mends the one link to an entry that has moved.
 fn Entries.redirect(edit self, slot: u32, from: u32, to: u32) {
   var newer: u32? = none
-  for _ in 0..max_laps {
+  for _ in 0..max_chain {
     place = @place_of(@link_after(slot, newer))
     if place == from { break }
     newer = place

@@ -10,10 +10,10 @@ test "a bucket never has more cells than a walk can reach" {
   expect Entries.new(cells, cells, 1, 0).buckets.size * 155 >= cells
 }
 
-test "every cell of a full bucket is found, however often one of them is written again" {
+test "every cell of a full bucket is found, however often some are written again" {
   var entries = Entries.new(155 * 64, 155 * 64, 1, 0)
   for lap in 0..155 { entries.add_write(u32(64 * lap), lap) }
-  for _ in 0..100 { entries.add_write(64 * 77, 77) }
+  for step in 0..100 { entries.add_write(u32(64 * (77 + step % 3)), 77 + step % 3) }
 
   expect entries.size < entries.early.size and entries.find(1, 0) is none
   for lap in 0..155 {
@@ -44,4 +44,15 @@ test "a bucket that was swept doesn't get an old stamp back from its chain" {
   expect entries.find(0, 0) == 0
   entries.free_write(0)
   expect entries.buckets.all(bucket => bucket.newest == entries.last_retired())
+}
+
+test "freeing an entry doesn't let a chain have a second leftover" {
+  var entries = Entries.new(155 * 64, 155 * 64, 1, 0)
+  for lap in 0..155 { entries.add_write(u32(64 * lap), lap) }
+  for lap in 1..20 {
+    entries.add_write(64 * 77, 77)
+    entries.free_write(u32(lap))
+    entries.add_write(u32(64 * lap), lap)
+    expect entries.find(0, 0) == 0
+  }
 }
