@@ -117,15 +117,15 @@ pub inline fn Entries.each_write(
   self,
   start: Size,
   end: Size,
-  cells: Size,
+  cell_slots: Size,
   visit: fn(Size, u32, T),
 ) {
   for place in start..min(end, @early.size) {
-    if @early[place].slot < cells { visit(place, @early[place].slot, @early[place].value) }
+    if @early[place].slot < cell_slots { visit(place, @early[place].slot, @early[place].value) }
   }
 
   for place in max(start, @early.size)..end {
-    if @slot(place) < cells { visit(place, @slot(place), @value(place)) }
+    if @slot(place) < cell_slots { visit(place, @slot(place), @value(place)) }
   }
 }
 

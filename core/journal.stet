@@ -53,7 +53,7 @@ pub fn Journal.new<T: Owned + Copy>(
   }
 
   must_renew_at = (pace - 1) * margin(shape)
-  entries = Entries.new(shape.cells, capacity(shape), least_buckets, initial)
+  entries = Entries.new(shape.cell_slots, capacity(shape), least_buckets, initial)
   Journal {
     shape,
     fills: List.filled(shape.areas(), Fill { stamp: entries.last_retired(), value: initial }),
@@ -130,14 +130,14 @@ fn Journal.end_of(self, age: u32) -> Int { Int(@entries.size) + 1 - age }
 
 inline fn Journal.is_write_in_effect(self, place: Size) -> Bool {
   slot = @entries.slot(place)
-  if slot >= @shape.cells { return false }
+  if slot >= @shape.cell_slots { return false }
   (row, column) = @shape.position(slot)
   place >= @newest_fill(row, column).end
 }
 
 // A fill counts until one newer fill covers all of its area.
 fn Journal.is_fill_in_effect(self, place: u32) -> Bool {
-  area = Size.of(@entries.slot(place) - @shape.cells) else return false
+  area = Size.of(Int(@entries.slot(place)) - @shape.cell_slots) else return false
   @fills[area].stamp == @entries.stamp_at(place) and @fill_age(area) <= @fill_age(whole_area)
 }
 
@@ -181,7 +181,10 @@ pub fn Journal.fill(edit self, area: Int, take value: T) {
   require 0 <= area < @shape.areas()
   spec was_ready = old (@is_sound() and @is_on_schedule())
   tested claim if was_ready { @is_sound() and @is_on_schedule() }
-  tested claim if was_ready { @reads_like_after(old self, @shape.cells + area, old value) }
+  tested claim if was_ready {
+    @reads_like_after(old self, @shape.cell_slots + area, old value)
+  }
+
   claim Journal.renew_one.calls.size + Journal.sweep_one.calls.size <= 8
 
   // Too few stamps are spare only in a table of billions of cells, and a pass can do the job there.
@@ -190,7 +193,7 @@ pub fn Journal.fill(edit self, area: Int, take value: T) {
     @fills[area] = Fill { stamp: @entries.last_retired(), value }
   } else {
     @fills[area] = Fill { stamp: @entries.stamp_at(@entries.size), value }
-    @entries.add_fill(u32(@shape.cells + area))
+    @entries.add_fill(u32(@shape.cell_slots + area))
     @quick_reads_below = 0
     @fill_kinds = if @shape.is_row(area) and @fill_kinds != :any_kind {
       :rows_only

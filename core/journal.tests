@@ -43,21 +43,22 @@ test "the stamps don't run out when a pass can free nothing" {
   }
 }
 
-fn Journal.change(edit self, slot: Size, take value: T) {
-  if slot >= @shape.cells { return @fill(slot - @shape.cells, value) }
-  (row, column) = @shape.position(slot)
-  @write(row, column, value)
+// These two count the cells and then the areas, and leave out the unused slots.
+fn Journal.change(edit self, index: Size, take value: T) {
+  if index >= @shape.cells { return @fill(index - @shape.cells, value) }
+  @write(index / @shape.columns, index % @shape.columns, value)
 }
 
-fn Journal.stamp(self, slot: Size) -> u32? {
-  if slot < @shape.cells { @entries.find(u32(slot), 0) } else { @fills[slot - @shape.cells].stamp }
+fn Journal.stamp(self, index: Size) -> u32? {
+  if index >= @shape.cells { return @fills[index - @shape.cells].stamp }
+  @entries.find(@shape.cell_slot(index / @shape.columns, index % @shape.columns), 0)
 }
 
 test "a change restamps at most nine slots, however large the table is" {
   side = each(2, 8, 24)
   var journal = empty_journal(side, side)
   journal.spare_no_stamps()
-  slots = journal.shape.slots()
+  slots = journal.shape.used_slots()
   for step in 0..3 * slots {
     before = List.filled_by(slots, slot => journal.stamp(slot))
     journal.change(step % slots, step)
@@ -79,7 +80,7 @@ test "compacting leaves only what's in effect, at any point in a pass" {
   journal.fill(journal.shape.row_area(0), 3)
   journal.compact()
   expect List.filled_by(journal.entries.size, place => Int(journal.entries.slot(place)))
-    == [Int(journal.shape.cell_slot(1, 0)), journal.shape.cells + journal.shape.row_area(0)]
+    == [Int(journal.shape.cell_slot(1, 0)), journal.shape.cell_slots + journal.shape.row_area(0)]
   expect journal.value_at(1, 0) == 1 and journal.value_at(0, 0) == 3
 }
 
@@ -103,12 +104,12 @@ test "having few buckets or few spare stamps changes no answer" (seed: u16) {
   var roomy = Journal.new(shape, 0, cached_buckets), crowded = Journal.new(shape, 0, rng.below(17))
   crowded.sweep = Sweep.new(shape.areas() + crowded.entries.bucket_count(), u32(rng.between(1, 60)))
   for step in 1..150 {
-    slot = rng.below(if rng.below(3) == 0 { shape.slots() } else { shape.cells })
+    slot = rng.below(if rng.below(3) == 0 { shape.used_slots() } else { shape.cells })
     roomy.change(slot, step)
     crowded.change(slot, step)
     if rng.below(50) == 0 { crowded.compact() }
 
-    (row, column) = shape.position(rng.below(shape.cells))
+    (row, column) = (rng.below(shape.rows), rng.below(shape.columns))
     expect crowded.value_at(row, column) == roomy.value_at(row, column)
     expect crowded.written_cells() == roomy.written_cells()
   }

@@ -11,11 +11,11 @@ pub spec fn Journal.is_sound(self) -> Bool {
     and @kept <= @cursor <= @entries.size <= @entries.capacity() < 1 << 32
     and (every area in 0..@fills.size {
       place = @end_of(@fill_age(area)) - 1
-      place < 0 or (@is_in_use(place) and @entries.slot(place) == @shape.cells + area)
+      place < 0 or (@is_in_use(place) and @entries.slot(place) == @shape.cell_slots + area)
     })
     and every place in 0..@entries.size {
       if @is_in_use(place) {
-        @entries.slot(place) < @shape.slots()
+        @entries.slot(place) < @shape.cell_slots + @shape.areas()
           and if @is_write_in_effect(place) { @entries.find(@entries.slot(place), 0) == u32(place) }
       }
     }
@@ -45,7 +45,7 @@ pub spec fn Journal.reads_like_after(self, before: Journal<T>, slot: Int, value:
     every column in 0..@shape.columns {
       if @shape.covers(slot, row, column) {
         identical(@value_at(row, column), value)
-          and @is_written(row, column) == (slot < @shape.cells)
+          and @is_written(row, column) == (slot < @shape.cell_slots)
       } else {
         identical(@value_at(row, column), before.value_at(row, column))
           and @is_written(row, column) == before.is_written(row, column)

@@ -44,7 +44,7 @@ fn Journal.list_every_write<T: Owned + Copy>(
 ) {
   hint.no_inline()
 
-  @entries.each_write(start, end, @shape.cells, (_, slot, value) => {
+  @entries.each_write(start, end, @shape.cell_slots, (_, slot, value) => {
     (row, column) = @shape.position(slot)
     cells.push(WrittenCell { row, column, value })
   })
@@ -59,8 +59,8 @@ fn Journal.list_by_runs<T: Owned + Copy>(
 ) {
   hint.no_inline()
 
-  var run_row = 0, run_start = u32(@shape.cells)
-  @entries.each_write(start, end, @shape.cells, (place, slot, value) => {
+  var run_row = 0, run_start = @shape.cell_slots
+  @entries.each_write(start, end, @shape.cell_slots, (place, slot, value) => {
     if u64(slot) -% u64(run_start) >= u64(@shape.columns) {
       (row, column) = @shape.position(slot)
       if place < @end_of(@fill_age(@shape.row_area(row))) { return }
@@ -83,12 +83,17 @@ fn Journal.list_by_blocks<T: Owned + Copy>(
   var places = [u32(0); block_size]
   for block in Int(start)..Int(end) by block_size {
     var count = 0
-    @entries.each_write(block, min(block + block_size, end), @shape.cells, (place, slot, _) => {
-      (row, column) = @shape.position(slot)
-      fill_age = min(@fill_age(@shape.row_area(row)), @fill_age(@shape.column_area(column)))
-      places[count] = u32(place)
-      count += Int(place >= @end_of(fill_age))
-    })
+    @entries.each_write(
+      block,
+      min(block + block_size, end),
+      @shape.cell_slots,
+      (place, slot, _) => {
+        (row, column) = @shape.position(slot)
+        fill_age = min(@fill_age(@shape.row_area(row)), @fill_age(@shape.column_area(column)))
+        places[count] = u32(place)
+        count += Int(place >= @end_of(fill_age))
+      },
+    )
 
     for place in places[..count] {
       (row, column) = @shape.position(@entries.slot(place))

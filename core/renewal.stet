@@ -34,7 +34,7 @@ const samples = 32
 // it finishes in time if it starts by `pace - 1` margins. It keeps at most one entry for each slot
 // and those that were added meanwhile, and this size makes that few enough for the next pass. The
 // extra 2 is for the pass's last turn, which may be a short one.
-fn margin(shape: Shape) -> Int { (shape.slots() + 2).ceil_div(pace - 2) }
+fn margin(shape: Shape) -> Int { (shape.used_slots() + 2).ceil_div(pace - 2) }
 
 fn capacity(shape: Shape) -> Int { pace * margin(shape) }
 
@@ -152,8 +152,8 @@ fn Journal.renew_one(edit self) {
   slot = @entries.slot(place)
   @cursor += 1
   if place == @list_from { @list_from = @kept }
-  if slot >= @shape.cells {
-    @renew_fill(slot - @shape.cells, place)
+  if slot >= @shape.cell_slots {
+    @renew_fill(slot - @shape.cell_slots, place)
   } else if @is_write_in_effect(place) {
     @entries.move_write(place, @kept)
     @kept += 1

@@ -1,8 +1,8 @@
 // Numbers everything in a table that can carry a stamp. What a fill covers is an area: first the
 // whole table, then each row, and then each column. Cells and areas all have a slot: first the
-// cells, row by row, and then the areas.
+// cells, row by row with a few unused slots after each row, and then the areas.
 
-// A table needs about a third more stamps than it has slots, and a stamp has 32 bits.
+// A table needs about a third more stamps than it uses slots, and a stamp has 32 bits.
 pub const max_slots = 3_200_000_000
 
 pub type Count = Int where 0 <= it < max_slots
@@ -13,9 +13,23 @@ pub type Shape {
   pub readonly rows: Count,
   pub readonly columns: Count,
   pub readonly cells: Count,
-  reciprocal: u64,  // Of `columns`, so that `position` needn't divide.
-} where cells == rows * columns and cells + rows + columns < max_slots
-  claim @reciprocal == u64.max_value() / max(@columns, 1)
+  pub readonly cell_slots: u32,  // Where the areas' slots start.
+  stride: u32,                   // How many slots a row takes.
+  reciprocal: u64,               // Of `stride`, so that `position` needn't divide.
+}
+  where cells == rows * columns
+    and cells + rows + columns < max_slots
+    and columns <= stride
+    and cell_slots == rows * stride
+    and cell_slots + rows + columns < u32.max_value()
+  claim @reciprocal == u64.max_value() / max(@stride, 1)
+
+// Slots that are a large power of two apart share a bucket. An odd stride spreads a column over
+// all the buckets, and one that's 11 from a multiple of 32 does as much for a sloping line.
+fn stride_for(columns: Count) -> Int {
+  if columns == 0 { return 0 }
+  if columns < 128 { columns + 1 - columns % 2 } else { columns + (11 - columns).floor_mod(32) }
+}
 
 // Returns none if the table would have too many slots.
 pub fn Shape.of(rows: Size, columns: Size) -> Shape? {
@@ -24,7 +38,15 @@ pub fn Shape.of(rows: Size, columns: Size) -> Shape? {
 
   cells = try rows.checked_mul(columns)
   if cells >= max_slots - rows - columns { return none }
-  Shape { rows, columns, cells, reciprocal: u64.max_value() / u64(max(columns, 1)) }
+  stride = stride_for(columns)
+  Shape {
+    rows,
+    columns,
+    cells,
+    cell_slots: u32(rows * stride),
+    stride: u32(stride),
+    reciprocal: u64.max_value() / u64(max(stride, 1)),
+  }
 }
 
 pub fn Shape.has_cell(self, row: Int, column: Int) -> Bool {
@@ -33,10 +55,10 @@ pub fn Shape.has_cell(self, row: Int, column: Int) -> Bool {
 
 pub fn Shape.cell_slot(self, row: Int, column: Int) -> u32 {
   require @has_cell(row, column)
-  claim 0 <= result < @cells
-  claim result / @columns == row and result % @columns == column
+  claim 0 <= result < @cell_slots
+  claim result / @stride == row and result % @stride == column
 
-  u32(row * @columns + column)
+  u32(row * @stride + column)
 }
 
 pub fn Shape.row_area(self, row: Int) -> Int {
@@ -55,16 +77,16 @@ pub fn Shape.is_row(self, area: Int) -> Bool { 1 <= area <= @rows }
 
 pub fn Shape.areas(self) -> Int { 1 + @rows + @columns }
 
-pub fn Shape.slots(self) -> Int { @cells + @areas() }
+pub fn Shape.used_slots(self) -> Int { @cells + @areas() }
 
 // Returns the row and the column of the cell that has this slot.
 pub fn Shape.position(self, slot: Int) -> (Int, Int) {
-  require 0 <= slot < @cells
-  tested claim @has_cell(result.0, result.1) and @cell_slot(result.0, result.1) == slot
+  require 0 <= slot < @cell_slots
+  tested claim result == (slot / @stride, slot % @stride)
 
   // The reciprocal was rounded down, and for a slot of 32 bits, adding 1 exactly makes up for that.
   row = Int(u64(slot + 1).mul_high(@reciprocal))
-  (row, slot - row * @columns)
+  (row, slot - row * @stride)
 }
 
 // Whether the slot is the cell's own, its row's, its column's or the whole table's.
@@ -72,7 +94,7 @@ pub spec fn Shape.covers(self, slot: Int, row: Int, column: Int) -> Bool {
   require @has_cell(row, column)
 
   slot == @cell_slot(row, column)
-    or slot == @cells + @row_area(row)
-    or slot == @cells + @column_area(column)
-    or slot == @cells + whole_area
+    or slot == @cell_slots + @row_area(row)
+    or slot == @cell_slots + @column_area(column)
+    or slot == @cell_slots + whole_area
 }
