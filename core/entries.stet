@@ -44,7 +44,7 @@ pub type Entries<T: Owned> {
 // chain, so most other cells needn't walk it.
 data Bucket { newest: u32, marks: u32 }
 
-pub data EarlyEntry<T: Owned> { slot: u32, older: u32, value: T }
+pub type EarlyEntry<T: Owned> { pub readonly slot: u32, older: u32, pub value: T }
 
 // Three bits for each lap. They're a Steiner triple system, so no two laps share more than one.
 const lap_marks: [u32; max_laps] = copy List.filled_by(max_laps, lap => {
@@ -57,14 +57,14 @@ const leftover_mark: u32 = 1 << 31
 
 // `filler` only takes up the room of values that are yet to be written.
 pub fn Entries.new<T: Owned + Copy>(
-  cells: Size,
+  cell_slots: Size,
   capacity: Size,
   least_buckets: Size,
   filler: T,
 ) -> Entries<T> {
-  wanted_buckets = max(min(cells, least_buckets), cells.ceil_div(max_laps))
+  wanted_buckets = max(min(cell_slots, least_buckets), cell_slots.ceil_div(max_laps))
   lap_shift = u32(max(wanted_buckets, 1) - 1).bit_width()
-  early_size = min(capacity, max(least_buckets, cells / cells_per_early_entry))
+  early_size = min(capacity, max(least_buckets, cell_slots / cells_per_early_entry))
   Entries {
     lap_shift,
     bucket_mask: u32((1 << lap_shift) - 1),
@@ -72,7 +72,7 @@ pub fn Entries.new<T: Owned + Copy>(
     early: List.filled(early_size, EarlyEntry { slot: 0, older: 0, value: filler }),
     late_slots: List.filled(capacity - early_size, u32(0)),
     late_values: List<T?>.filled(capacity - early_size, none),
-    late_places: List.filled(if early_size < capacity { cells } else { 0 }, u32(0)),
+    late_places: List.filled(if early_size < capacity { cell_slots } else { 0 }, u32(0)),
   }
 }
 
@@ -136,12 +136,17 @@ pub inline fn Entries.find(self, slot: u32, start: Int) -> u32? {
   }
 
   hint.cold_path()
+  @search_apart(slot, start)
+}
+
+fn Entries.search_apart(self, slot: u32, start: Int) -> u32? {
+  hint.no_inline()
+
   @search(slot, start)
 }
 
-fn Entries.search(self, slot: u32, start: Int) -> u32? {
-  hint.no_inline()
-
+// The same as `find`, for a caller that's already off the usual path.
+pub inline fn Entries.search(self, slot: u32, start: Int) -> u32? {
   if @size > @early.size {
     place = @late_places[slot]
     if max(start, @early.size) <= place < @size and @slot(place) == slot { return place }
@@ -161,12 +166,16 @@ fn Entries.search(self, slot: u32, start: Int) -> u32? {
 }
 
 // Returns the first entry of the cell's chain, which may be another cell's.
-pub inline fn Entries.chain_front(self, slot: u32) -> read EarlyEntry<T>? {
+pub inline fn Entries.chain_front(self, slot: u32) -> edit EarlyEntry<T>? {
   @early.get(@place_of(@buckets[slot & @bucket_mask].newest))
 }
 
+pub inline fn Entries.can_add_early(self, slot: u32) -> Bool {
+  @size < @early.size and @is_unmarked(slot)
+}
+
 // Whether the marks alone show that the cell has no early entry.
-pub inline fn Entries.is_unmarked(self, slot: u32) -> Bool {
+inline fn Entries.is_unmarked(self, slot: u32) -> Bool {
   not has_all(@current_marks(@buckets[slot & @bucket_mask]), @marks(slot))
 }
 
@@ -183,7 +192,7 @@ pub inline fn Entries.add_write(edit self, slot: u32, take value: T) {
   }
 }
 
-// The same, for a cell that `is_unmarked`.
+// The same, where `can_add_early` allows it.
 pub inline fn Entries.add_early_write(edit self, slot: u32, take value: T) {
   require @size < @early.size
 

@@ -27,7 +27,7 @@ pub type Journal<T: Owned> {
 
   // Reads and writes take a shortcut while there are fewer entries than these.
   quick_reads_below: u32 = 0,   // No entry is a fill, and all are early and in the cache.
-  quick_writes_below: u32 = 0,  // The next entry is early, and there's no renewal to do.
+  quick_writes_below: u32 = 0,  // There's nothing to renew or skip.
 } where fills.size == shape.areas()
 
 // The value is kept here, and not in the fill's entry, so that most reads needn't visit the
@@ -90,13 +90,7 @@ pub inline fn Journal.value_at(self, row: Int, column: Int) -> read T {
 pub fn Journal.is_written(self, row: Int, column: Int) -> Bool {
   require @shape.has_cell(row, column)
 
-  @find_write(row, column) is not none
-}
-
-inline fn Journal.find_write(self, row: Int, column: Int) -> u32? {
-  require @shape.has_cell(row, column)
-
-  @entries.find(@shape.cell_slot(row, column), @newest_fill(row, column).end)
+  @entries.find(@shape.cell_slot(row, column), @newest_fill(row, column).end) is not none
 }
 
 // A fill hides the writes whose places are below its `end`.
@@ -152,7 +146,7 @@ pub inline fn Journal.write(edit self, row: Int, column: Int, take value: T) {
   claim Journal.renew_one.calls.size + Journal.sweep_one.calls.size <= 8
 
   slot = @shape.cell_slot(row, column)
-  if @entries.size < @quick_writes_below and @entries.is_unmarked(slot) {
+  if @entries.size < @quick_writes_below and @entries.can_add_early(slot) {
     @entries.add_early_write(slot, value)
   } else {
     hint.cold_path()
@@ -165,15 +159,24 @@ fn Journal.write_with_care(edit self, row: Int, column: Int, take value: T) {
 
   hint.no_inline()
 
-  if @find_write(row, column) is some(place) {
-    // The cell's stamp already beats every fill that covers it, so it needs no newer one.
+  // A written cell's stamp already beats every fill that covers it, so it needs no newer one.
+  slot = @shape.cell_slot(row, column)
+  if @entries.size < @quick_reads_below
+      and edit @entries.chain_front(slot) is some(front)
+      and front.slot == slot {
+    front.value = value
+    return
+  }
+
+  start = if @fill_kinds is :no_fills { 0 } else { @newest_fill(row, column).end }
+  if @entries.search(slot, start) is some(place) {
     @entries.value(place) = value
     return
   }
 
   // Only fills leave entries to free, so a write doesn't start a pass until it has to.
-  @entries.add_write(@shape.cell_slot(row, column), value)
-  @renew_if_due(@must_renew_at)
+  @entries.add_write(slot, value)
+  if @entries.size > @quick_writes_below { @renew_if_due(@must_renew_at) }
 }
 
 // Puts the value in each cell of the area.
