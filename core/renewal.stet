@@ -89,11 +89,7 @@ fn Journal.renew_if_due(edit self, renew_at: Size) {
   if @is_skipping { @skip_some_hidden() }
 
   is_busy = @is_renewing() or @is_skipping or @sweep.is_due()
-  @quick_writes_below = if is_busy {
-    0
-  } else {
-    u32(min(@must_renew_at - 1, @entries.early_capacity()))
-  }
+  @quick_writes_below = if is_busy { 0 } else { u32(@must_renew_at - 1) }
 }
 
 fn Journal.sweep_one(edit self) {
