@@ -12,7 +12,7 @@ import ./core/journal { Journal }
 import ./core/shape { Shape, max_slots, whole_area }
 
 pub type Table<T: Owned> { journal: Journal<T> }
-  tested claim @journal.is_sound() and @journal.is_on_schedule()
+  tested claim @journal.is_ready()
 
 // A cell that `written` lists: its `row`, `column` and `value`.
 pub type WrittenCell<T: Owned> = journal.WrittenCell<T>

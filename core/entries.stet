@@ -323,3 +323,27 @@ fn Entries.redirect(edit self, slot: u32, from: u32, to: u32) {
 fn Entries.link_after(self, slot: u32, entry: u32?) -> edit u32 {
   if entry is some(place) { @early[place].older } else { @buckets[slot & @bucket_mask].newest }
 }
+
+// The lists have room for every cell, and each chain goes from newer entries to older ones that
+// all belong to its bucket and are marked there.
+pub spec fn Entries.is_sound(self, cell_slots: Size) -> Bool {
+  @buckets.size == 1 << @lap_shift
+    and @bucket_mask + 1 == @buckets.size
+    and cell_slots <= max_laps * @buckets.size
+    and @late_values.size == @late_slots.size
+    and (@late_slots.is_empty() or @late_places.size == cell_slots)
+    and every index, bucket in @buckets { @is_chain(index, bucket.newest, @size) }
+}
+
+spec fn Entries.is_chain(self, bucket: Size, stamp: u32, end: u32) -> Bool {
+  require bucket < @buckets.size
+  decreases end
+
+  place = @place_of(stamp)
+  entry = @early.get(place) else return true
+  place < end
+    and entry.slot & @bucket_mask == bucket
+    and entry.slot >> @lap_shift < max_laps
+    and has_all(@buckets[bucket].marks, @marks(entry.slot))
+    and @is_chain(bucket, entry.older, place)
+}

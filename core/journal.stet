@@ -45,7 +45,7 @@ pub fn Journal.new<T: Owned + Copy>(
   initial: T,
   least_buckets: Size = cached_buckets,
 ) -> Journal<T> {
-  tested claim result.is_sound() and result.is_on_schedule() and result.shape == shape
+  tested claim result.is_ready() and result.shape == shape
   tested claim every row in 0..shape.rows {
     every column in 0..shape.columns {
       identical(result.value_at(row, column), initial) and not result.is_written(row, column)
@@ -137,8 +137,8 @@ fn Journal.is_fill_in_effect(self, place: u32) -> Bool {
 
 pub inline fn Journal.write(edit self, row: Int, column: Int, take value: T) {
   require @shape.has_cell(row, column)
-  spec was_ready = old (@is_sound() and @is_on_schedule())
-  tested claim if was_ready { @is_sound() and @is_on_schedule() }
+  spec was_ready = old @is_ready()
+  tested claim if was_ready { @is_ready() }
   tested claim if was_ready {
     @reads_like_after(old self, @shape.cell_slot(row, column), old value)
   }
@@ -182,8 +182,8 @@ fn Journal.write_with_care(edit self, row: Int, column: Int, take value: T) {
 // Puts the value in each cell of the area.
 pub fn Journal.fill(edit self, area: Int, take value: T) {
   require 0 <= area < @shape.areas()
-  spec was_ready = old (@is_sound() and @is_on_schedule())
-  tested claim if was_ready { @is_sound() and @is_on_schedule() }
+  spec was_ready = old @is_ready()
+  tested claim if was_ready { @is_ready() }
   tested claim if was_ready {
     @reads_like_after(old self, @shape.cell_slots + area, old value)
   }

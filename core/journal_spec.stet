@@ -2,13 +2,23 @@
 
 part of journal
 
+// What holds between calls. The last part says that no quick write skips a turn of renewal.
+pub spec fn Journal.is_ready(self) -> Bool {
+  @is_sound()
+    and @is_on_schedule()
+    and @quick_writes_below <= (if @is_renewing() { 0 } else { @must_renew_at - 1 })
+}
+
 // Each stamp that an area holds is retired, or else is in use and was given to that area.
 // Each write that's in effect is the one that's found for its cell.
 pub spec fn Journal.is_sound(self) -> Bool {
   @entries.capacity() == capacity(@shape)
+    and @entries.is_sound(@shape.cell_slots)
     and @may_renew_at <= @must_renew_at
     and @must_renew_at == (pace - 1) * margin(@shape)
     and @kept <= @cursor <= @entries.size <= @entries.capacity() < 1 << 32
+    and @list_from <= @entries.size
+    and @quick_reads_below <= @entries.early_capacity()
     and (every area in 0..@fills.size {
       place = @end_of(@fill_age(area)) - 1
       place < 0 or (@is_in_use(place) and @entries.slot(place) == @shape.cell_slots + area)
@@ -16,9 +26,20 @@ pub spec fn Journal.is_sound(self) -> Bool {
     and every place in 0..@entries.size {
       if @is_in_use(place) {
         @entries.slot(place) < @shape.cell_slots + @shape.areas()
+          and @suits_shortcuts(place)
           and if @is_write_in_effect(place) { @entries.find(@entries.slot(place), 0) == u32(place) }
       }
     }
+}
+
+// What the fields that allow a shortcut say about each entry that's in use.
+spec fn Journal.suits_shortcuts(self, place: Size) -> Bool {
+  area = Int(@entries.slot(place)) - @shape.cell_slots
+  if area < 0 { return place >= @list_from or not @is_write_in_effect(place) }
+
+  @quick_reads_below == 0
+    and (@fill_kinds is :any_kind or (@fill_kinds is :rows_only and @shape.is_row(area)))
+    and (area != whole_area or place < @list_from)
 }
 
 spec fn Journal.is_in_use(self, place: Int) -> Bool {
@@ -74,7 +95,7 @@ spec fn Journal.most_kept(self) -> Int {
   @kept + Set.of(range_list(@cursor, @entries.size).map(place => @entries.slot(place))).size
 }
 
-pub spec fn Journal.is_on_schedule(self) -> Bool {
+spec fn Journal.is_on_schedule(self) -> Bool {
   @has_room(0) and (@cursor == 0 or @cursor < @entries.size)
 }
 

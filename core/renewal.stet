@@ -116,8 +116,8 @@ fn Journal.renew_some(edit self) {
 
 // Leaves only the entries that are in effect.
 pub fn Journal.compact(edit self) {
-  spec was_ready = old (@is_sound() and @is_on_schedule())
-  tested claim if was_ready { @is_sound() and @is_on_schedule() }
+  spec was_ready = old @is_ready()
+  tested claim if was_ready { @is_ready() }
   tested claim if was_ready { @reads_like(old self) }
 
   // A pass that's under way may have kept entries that were hidden afterward.

@@ -1,0 +1,25 @@
+// Generated changes are seldom inside the table, so these give the laws some that are.
+type Line = Int where 0 <= it < 3
+data SmallChange { row: Line?, column: Line?, value: u8, then_compact: Bool }
+
+fn SmallChange.widened(self) -> Change {
+  area: Area = match (@row, @column) {
+    (some(row), some(column)) => :cell(row, column)
+    (some(row), none) => :row(row)
+    (none, some(column)) => :column(column)
+    (none, none) => :whole
+  }
+
+  Change { area, value: @value, then_compact: @then_compact }
+}
+
+test "the laws hold for histories of a small table" (history: List<SmallChange>) {
+  changes = history.map(change => change.widened())
+  var grid = replay(3, 3, 0, changes)
+  expect list_after(3, 3, changes) == grid.written()
+
+  grid.set(1, 1, -1)
+  grid.fill_row(1, 0)
+  never_reappears(edit grid, 1, 1, -1, changes)
+  expect grid.at(1, 1) != -1
+}
