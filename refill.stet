@@ -5,8 +5,8 @@
 
 pub module
 
-// Each call says `claim never panics` for itself. A `must not panic` line would be proved here too,
-// but it would stop the release of any importer that doesn't have that line as well.
+// Each call says `claim never panics` for itself. A `must not panic` line would stop the release of
+// any importer that doesn't have that line as well.
 
 import ./core/journal { Journal }
 import ./core/shape { Shape, max_slots, whole_area }
@@ -31,9 +31,9 @@ TooLarge is Shown {
 // need, so it takes time in proportion to the table's size.
 pub fn Table.new<T: Owned + Copy>(rows: Size, columns: Size, initial: T) -> Table<T>
     fails TooLarge {
-  tested claim never panics
-  tested claim fails == (rows * columns + rows + columns >= 3_200_000_000)
-  tested claim if succeeds {
+  claim never panics
+  claim fails == (rows * columns + rows + columns >= 3_200_000_000)
+  claim if succeeds {
     result.rows() == rows and result.columns() == columns and result.is_filled_with(initial)
   }
 
@@ -58,8 +58,8 @@ pub inline fn Table.at(self, row: Int, column: Int) -> read T {
 // Like `at`, but returns none for a cell that's outside the table.
 pub inline fn Table.get(self, row: Int, column: Int) -> read T? {
   tested claim never panics
-  tested claim (result is not none) == (0 <= row < @rows() and 0 <= column < @columns())
-  tested claim if result is some(value) { identical(value, @at(row, column)) }
+  claim (result is not none) == (0 <= row < @rows() and 0 <= column < @columns())
+  claim if result is some(value) { identical(value, @at(row, column)) }
 
   if @has_cell(row, column) { @at(row, column) } else { none }
 }
@@ -95,7 +95,7 @@ pub inline fn Table.set(edit self, row: Int, column: Int, take value: T) {
   require @has_cell(row, column)
   tested claim never panics
   claim never allocates
-  tested claim @has_size_of(old self)
+  claim @has_size_of(old self)
   tested claim every r in 0..@rows() {
     every c in 0..@columns() {
       if r == row and c == column {
@@ -114,7 +114,7 @@ pub fn Table.fill_row(edit self, row: Int, take value: T) {
   require 0 <= row < @rows()
   tested claim never panics
   claim never allocates
-  tested claim @has_size_of(old self)
+  claim @has_size_of(old self)
   tested claim every r in 0..@rows() {
     every c in 0..@columns() {
       if r == row {
@@ -133,7 +133,7 @@ pub fn Table.fill_column(edit self, column: Int, take value: T) {
   require 0 <= column < @columns()
   tested claim never panics
   claim never allocates
-  tested claim @has_size_of(old self)
+  claim @has_size_of(old self)
   tested claim every r in 0..@rows() {
     every c in 0..@columns() {
       if c == column {
@@ -151,7 +151,8 @@ pub fn Table.fill_column(edit self, column: Int, take value: T) {
 pub fn Table.fill(edit self, take value: T) {
   tested claim never panics
   claim never allocates
-  tested claim @has_size_of(old self) and @is_filled_with(old value)
+  claim @has_size_of(old self)
+  tested claim @is_filled_with(old value)
 
   @journal.fill(whole_area, value)
 }
@@ -163,7 +164,7 @@ pub fn Table.fill(edit self, take value: T) {
 pub fn Table.compact(edit self) {
   tested claim never panics
   claim terminates
-  tested claim @has_size_of(old self)
+  claim @has_size_of(old self)
   tested claim every r in 0..@rows() {
     every c in 0..@columns() { @agrees_at(r, c, old self) }
   }

@@ -62,6 +62,8 @@ pub fn Entries.new<T: Owned + Copy>(
   least_buckets: Size,
   filler: T,
 ) -> Entries<T> {
+  require cell_slots < 1 << 32, least_buckets <= cached_buckets
+
   wanted_buckets = max(min(cell_slots, least_buckets), cell_slots.ceil_div(max_laps))
   lap_shift = u32(max(wanted_buckets, 1) - 1).bit_width()
   early_size = min(capacity, max(least_buckets, cell_slots / cells_per_early_entry))

@@ -45,8 +45,9 @@ pub fn Journal.new<T: Owned + Copy>(
   initial: T,
   least_buckets: Size = cached_buckets,
 ) -> Journal<T> {
+  require least_buckets <= cached_buckets
   tested claim result.is_ready() and result.shape == shape
-  tested claim every row in 0..shape.rows {
+  claim every row in 0..shape.rows {
     every column in 0..shape.columns {
       identical(result.value_at(row, column), initial) and not result.is_written(row, column)
     }

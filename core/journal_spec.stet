@@ -25,7 +25,7 @@ pub spec fn Journal.is_sound(self) -> Bool {
     })
     and every place in 0..@entries.size {
       if @is_in_use(place) {
-        @entries.slot(place) < @shape.cell_slots + @shape.areas()
+        @shape.uses_slot(@entries.slot(place))
           and @suits_shortcuts(place)
           and if @is_write_in_effect(place) { @entries.find(@entries.slot(place), 0) == u32(place) }
       }

@@ -82,11 +82,19 @@ pub fn Shape.used_slots(self) -> Int { @cells + @areas() }
 // Returns the row and the column of the cell that has this slot.
 pub fn Shape.position(self, slot: Int) -> (Int, Int) {
   require 0 <= slot < @cell_slots
-  tested claim result == (slot / @stride, slot % @stride)
+  claim result == (slot / @stride, slot % @stride)
 
   // The reciprocal was rounded down, and for a slot of 32 bits, adding 1 exactly makes up for that.
   row = Int(u64(slot + 1).mul_high(@reciprocal))
+  prove (1 << 64) - @stride <= @reciprocal * @stride < 1 << 64
+  prove row * (1 << 64) <= (slot + 1) * @reciprocal < (row + 1) * (1 << 64)
+  prove row * @stride <= slot
+  prove slot < (row + 1) * @stride
   (row, slot - row * @stride)
+}
+
+pub spec fn Shape.uses_slot(self, slot: Size) -> Bool {
+  if slot < @cell_slots { slot % @stride < @columns } else { slot < @cell_slots + @areas() }
 }
 
 // Whether the slot is the cell's own, its row's, its column's or the whole table's.
