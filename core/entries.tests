@@ -50,8 +50,8 @@ test "freeing an entry doesn't let a chain have a second leftover" {
   var entries = Entries.new(155 * 64, 155 * 64, 1, 0)
   for lap in 0..155 { entries.add_write(u32(64 * lap), lap) }
   for lap in 1..20 {
-    entries.add_write(64 * 77, 77)
     entries.free_write(u32(lap))
+    entries.add_write(64 * 77, 77)
     entries.add_write(u32(64 * lap), lap)
     expect entries.find(0, 0) == 0
   }

@@ -127,6 +127,18 @@ test "a sweep renews every area's retired stamp" {
   }
 }
 
+test "a sweep leaves no bucket to renew" {
+  var journal = empty_journal(4, 4)
+  journal.sweep = Sweep.new(journal.fills.size + journal.entries.bucket_count(), 40)
+  for index in 0..16 { journal.change(index, 666) }
+  journal.fill(whole_area, 1)
+  while journal.sweep.is_due() { journal.fill(whole_area, 2) }
+
+  var renewed = copy journal.entries
+  for bucket in 0..renewed.bucket_count() { renewed.renew_bucket(bucket) }
+  expect renewed == journal.entries
+}
+
 test "a pass is put off until about half of a short journal is hidden" {
   var journal = empty_journal(40, 20)
   for slot in 0..200 { journal.change(slot, 1) }
