@@ -8,8 +8,6 @@
 // first. Only the late entries use a list with an item for each cell. Until there are any, their
 // lists are all zeros, and so take no real memory.
 
-import hint
-
 // A bucket has one cell from each lap, and its chain has at most one entry for each, and one left
 // over. That limits every walk, whatever the table's size and whichever cells are written.
 const max_laps = 155
@@ -137,18 +135,11 @@ pub inline fn Entries.find(self, slot: u32, start: Int) -> u32? {
     return none
   }
 
-  hint.cold_path()
-  @search_apart(slot, start)
-}
-
-fn Entries.search_apart(self, slot: u32, start: Int) -> u32? {
-  hint.no_inline()
-
   @search(slot, start)
 }
 
 // The same as `find`, for a caller that's already off the usual path.
-pub inline fn Entries.search(self, slot: u32, start: Int) -> u32? {
+pub fn Entries.search(self, slot: u32, start: Int) -> u32? {
   if @size > @early.size {
     place = @late_places[slot]
     if max(start, @early.size) <= place < @size and @slot(place) == slot { return place }
@@ -286,8 +277,6 @@ fn Entries.make_way_for(edit self, slot: u32) {
 
 // Takes the cell's entries out of its chain, apart from any whose place is after `last`.
 fn Entries.unchain(edit self, slot: u32, last: u32) {
-  hint.no_inline()
-
   var place = @place_of(@buckets[slot & @bucket_mask].newest), newer: u32? = none, marks: u32 = 0
   for _ in 0..max_chain {
     if place >= @early.size { break }

@@ -5,7 +5,6 @@
 
 part journal_spec, listing, renewal
 
-import hint
 import ./entries { Entries, cached_buckets }
 import ./shape { Shape, whole_area }
 import ./sweep { Sweep }
@@ -150,15 +149,12 @@ pub inline fn Journal.write(edit self, row: Int, column: Int, take value: T) {
   if @entries.size < @quick_writes_below and @entries.can_add_early(slot) {
     @entries.add_early_write(slot, value)
   } else {
-    hint.cold_path()
     @write_with_care(row, column, value)
   }
 }
 
 fn Journal.write_with_care(edit self, row: Int, column: Int, take value: T) {
   require @shape.has_cell(row, column)
-
-  hint.no_inline()
 
   // A written cell's stamp already beats every fill that covers it, so it needs no newer one.
   slot = @shape.cell_slot(row, column)

@@ -42,8 +42,6 @@ fn Journal.list_every_write<T: Owned + Copy>(
   end: u32,
   edit cells: List<WrittenCell<T>>,
 ) {
-  hint.no_inline()
-
   @entries.each_write(start, end, @shape.cell_slots, (_, slot, value) => {
     (row, column) = @shape.position(slot)
     cells.push(WrittenCell { row, column, value })
@@ -57,8 +55,6 @@ fn Journal.list_by_runs<T: Owned + Copy>(
   end: u32,
   edit cells: List<WrittenCell<T>>,
 ) {
-  hint.no_inline()
-
   var run_row = 0, run_start = @shape.cell_slots
   @entries.each_write(start, end, @shape.cell_slots, (place, slot, value) => {
     if u64(slot) -% u64(run_start) >= u64(@shape.columns) {
@@ -78,8 +74,6 @@ fn Journal.list_by_blocks<T: Owned + Copy>(
   end: u32,
   edit cells: List<WrittenCell<T>>,
 ) {
-  hint.no_inline()
-
   var places = [u32(0); block_size]
   for block in Int(start)..Int(end) by block_size {
     var count = 0
