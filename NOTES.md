@@ -1,10 +1,10 @@
 # Notes
 
 ## Open questions
-- **How small is a "small" stamp?** Stamps have 32 bits here, and a table uses only about four for
-  every three cells, so a small table wraps around within a few changes. With 8 or 16 bits, a huge
-  table would have to renew a fixed share of its cells on each fill, which rule 4 forbids. Nor could
-  it remember the order of more row and column fills than it has stamps.
+- **How small is a "small" stamp?** Stamps have 32 bits here, and between whole fills a table uses
+  only about four for every three cells, so a small table wraps around within a few changes. With 8
+  or 16 bits, a huge table would have to renew a fixed share of its cells on each fill, which rule 4
+  forbids. Nor could it remember the order of more row and column fills than it has stamps.
 
 ## Rules that must always hold
 1. Every read gives what a plain table would, if each fill had really been carried out on it.
@@ -20,5 +20,6 @@
 - Writing again to a listed cell changes its value, and keeps its place in the list. If a fill
   covered the cell in between, it goes to the end.
 - A table may have no rows or no columns. Its size never changes.
-- A hidden value isn't dropped until its place in the journal is reused, or the table is dropped.
-  `compact` doesn't drop it either.
+- A hidden write's value isn't dropped until a write reuses its place in the journal, nor a hidden
+  fill's until the same row, column or whole is filled again, unless the table is dropped.
+  `compact` doesn't drop them either.

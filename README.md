@@ -45,41 +45,71 @@ Rows and columns count from 0, and one that's outside the table panics, except i
 Each write and each fill gets the next stamp, and a read takes the newest of four: the cell's, its
 row's, its column's and the whole table's. Before the stamps run out, each change also renews up to
 eight old ones. What's still in effect gets the lowest free stamp, in the same order, and what's
-hidden loses its stamp. Then the stamps wrap around. core/journal.stet has the details.
+hidden loses its stamp. Then the stamps wrap around. A whole fill retires every stamp at once, and
+those are renewed in the same small steps before they could come round again.
+
+A sparse table's writes are found through a small index that stays in the cache. The large one, with
+an item for each cell, is only touched once the table remembers about one change for every 32 cells.
+Start at core/journal.stet for the details.
 
 ## What it costs
-- Reads, writes and fills take constant time on every call, and not just on average.
-- `written` steps through the changes since the last `fill`, less those that renewal has forgotten.
-  If row or column fills have hidden a great many writes and you'll list often, call `compact` once.
-  That steps through all the changes that are still remembered.
-- `new` sets aside all the memory, which for each cell, row and column is 9⅓ bytes and 1⅓ values.
+- Reads, writes and fills take constant time on every call, and not just on average. Finding a cell
+  usually takes one step, and at worst 156.
+- `written` steps through the changes since the last `fill`, less those that renewal has forgotten
+  or skipped. If row or column fills have hidden a great many writes and you'll list often, call
+  `compact` once. That steps through all the changes that are still remembered.
+- `new` sets aside all the memory, which for each cell is about 10 bytes and 1⅓ optional values, and
+  for each row and column a value more. Most of it is never touched while the table is sparse.
+
+bench/load.stet uses a table of 4,000 by 4,000 `u32`s in three ways, and peaks at 9 MB. To run it, use
+`stet build bench/load.stet -o tmp/load && tmp/load`. These times are the best of several runs on a
+shared machine, where a typical run took half as long again.
+
+| Use | Time |
+|-|-:|
+| 20,000 searches that each refill the table, and write and list 2,000 cells | 0.62 s |
+| 50,000 ticks that each write 50 cells, refill a row and list 1,000 cells | 0.17 s |
+| 50 million reads, writes and fills at random places | 0.81 s |
 
 These are the times to clear a table of `u32` and then read and write 900 cells of it, from
-`stet build bench/main.stet -o tmp/bench && tmp/bench`. A small or densely used table is better off
-as a plain list.
+bench/main.stet. A small or densely used table is better off as a plain list. bench/unusual.stet
+times some other uses.
 
 | Size | A plain list | This table |
 |-|-:|-:|
-| 100 by 100 | 0.5 µs | 7 µs |
-| 1,000 by 1,000 | 170 µs | 7 µs |
-| 10,000 by 10,000 | 43,000 µs | 15 µs |
+| 100 by 100 | 0.7 µs | 4 µs |
+| 1,000 by 1,000 | 180 µs | 4 µs |
+| 10,000 by 10,000 | 60,000 µs | 8 µs |
+
+package.counts tells the compiler which paths are common. After you change the code in core/, make
+it again with `stet build bench/load.stet --profile --for-package -o tmp/load -- tmp/load`.
 
 ## What's proved
-These hold for every size of table, and any number of changes.
+These hold for every size of table.
+- `new` never panics, and fails only if the table is too large. Every cell of a new table reads as
+  the initial value, and none counts as written.
+- `get` returns none exactly when the cell is outside the table, and otherwise what `at` does.
+- No change alters the table's size.
+- A write or a fill renews at most eight entries or other holders of stamps, and allocates nothing.
+- `written` and `compact` don't loop forever.
+
+Apart from `new`, no call is proved not to panic, so these are about calls that return. The proofs
+are checked for the types of value that this project uses, and the code never looks inside a value.
+If your values own memory, a change may also free one old value. Running out of memory isn't covered.
+
+## What's only tested
+These four were proved before the table was tuned, and are now `tested` claims.
 - Every read matches a plain table on which each fill was really carried out.
 - A value that's gone from a cell doesn't reappear there until a write or a fill puts it back.
 - `written` lists exactly the cells that were written and not covered since, once each, with their
   current values.
-- A write or a fill renews at most eight stamps, and allocates nothing.
 - The stamps never run out. No call panics, unless it names a row or a column outside the table.
 
-The proofs are checked for tables of Int, and the code never looks inside a value. If your values
-own memory, a change may also free one old value. Running out of memory isn't covered.
+Also only tested are the order of `written`, that `compact` really forgets what's hidden, and time. Each loop in a
+read, a write or a fill has a fixed limit, which the benchmarks bear out and no proof says.
 
-## What's only tested
-- The order of `written`, that `compact` really forgets what's hidden, and tables of other types.
-- Time. A write or a fill has no loop but that renewal, which the benchmark bears out and no proof
-  says. `written` and `compact` are only proved to end.
+tests/model.tests compares small tables with plain ones, and test/large.sh does so for up to 16
+million cells. slow/wrap.sh, which CI doesn't run, uses up all 2³² stamps.
 
 Rows and columns are checked at run time, wherever your program can't prove that they're inside the
 table.
