@@ -8,8 +8,13 @@ pub module
 // Each call says `claim never panics` for itself. A `must not panic` line would stop the release of
 // any importer that doesn't have that line as well.
 
+import cost
 import ./core/journal { Journal }
 import ./core/shape { Shape, max_slots, whole_area }
+
+// Limits on the work of one call, whatever the table's size. A step is about one turn of a loop.
+const max_read_steps = 160
+const max_change_steps = 1600
 
 pub type Table<T: Owned> { journal: Journal<T> }
   tested claim @journal.is_ready()
@@ -51,6 +56,7 @@ pub fn Table.has_cell(self, row: Int, column: Int) -> Bool { @journal.shape.has_
 pub inline fn Table.at(self, row: Int, column: Int) -> read T {
   require @has_cell(row, column)
   tested claim never panics
+  claim cost.steps() <= max_read_steps
 
   @journal.value_at(row, column)
 }
@@ -58,6 +64,7 @@ pub inline fn Table.at(self, row: Int, column: Int) -> read T {
 // Like `at`, but returns none for a cell that's outside the table.
 pub inline fn Table.get(self, row: Int, column: Int) -> read T? {
   tested claim never panics
+  claim cost.steps() <= max_read_steps
   claim (result is not none) == (0 <= row < @rows() and 0 <= column < @columns())
   claim if result is some(value) { identical(value, @at(row, column)) }
 
@@ -68,6 +75,7 @@ pub inline fn Table.get(self, row: Int, column: Int) -> read T? {
 pub fn Table.is_written(self, row: Int, column: Int) -> Bool {
   require @has_cell(row, column)
   tested claim never panics
+  claim cost.steps() <= max_read_steps
 
   @journal.is_written(row, column)
 }
@@ -95,6 +103,7 @@ pub inline fn Table.set(edit self, row: Int, column: Int, take value: T) {
   require @has_cell(row, column)
   tested claim never panics
   claim never allocates
+  claim cost.steps() <= max_change_steps
   claim @has_size_of(old self)
   tested claim every r in 0..@rows() {
     every c in 0..@columns() {
@@ -114,6 +123,7 @@ pub fn Table.fill_row(edit self, row: Int, take value: T) {
   require 0 <= row < @rows()
   tested claim never panics
   claim never allocates
+  claim cost.steps() <= max_change_steps
   claim @has_size_of(old self)
   tested claim every r in 0..@rows() {
     every c in 0..@columns() {
@@ -133,6 +143,7 @@ pub fn Table.fill_column(edit self, column: Int, take value: T) {
   require 0 <= column < @columns()
   tested claim never panics
   claim never allocates
+  claim cost.steps() <= max_change_steps
   claim @has_size_of(old self)
   tested claim every r in 0..@rows() {
     every c in 0..@columns() {
@@ -151,6 +162,7 @@ pub fn Table.fill_column(edit self, column: Int, take value: T) {
 pub fn Table.fill(edit self, take value: T) {
   tested claim never panics
   claim never allocates
+  claim cost.steps() <= max_change_steps
   claim @has_size_of(old self)
   tested claim @is_filled_with(old value)
 
