@@ -219,6 +219,9 @@ pub fn Entries.move_write(edit self, from: u32, to: u32) {
   if to < @early.size {
     edit value = @late_values[from - @early.size] else panic("a write has a value")
     swap(edit value, edit @early[to].value)
+
+    // The pass may have kept an older entry of this cell, which a fill has hidden since.
+    if not @is_unmarked(slot) { @make_way_for(slot) }
     @chain(slot, to)
   } else {
     @late_values.swap(from - @early.size, to - @early.size)

@@ -56,3 +56,17 @@ test "freeing an entry doesn't let a chain have a second leftover" {
     expect entries.find(0, 0) == 0
   }
 }
+
+test "late entries that move into a full bucket don't push its oldest cells out of reach" {
+  var entries = Entries.new(155 * 64, 155 * 64, 1, 0)
+  late = u32(entries.early.size)
+  for lap in 0..155 { entries.add_write(u32(64 * lap), lap) }
+  while entries.size < late { entries.add_fill(155 * 64) }
+  for lap in 150..155 { entries.add_write(u32(64 * lap), -lap) }
+  for moved in u32(0)..5 { entries.move_write(late + moved, 155 + moved) }
+  entries.truncate(160)
+
+  for lap in 0..155 {
+    expect entries.value(try entries.find(u32(64 * lap), 0)) == if lap < 150 { lap } else { -lap }
+  }
+}
