@@ -5,7 +5,8 @@ import refill { Table }
 const side = 1000
 const hidden = -1
 
-fn main() {
+// The old stamps are held by rows and columns.
+fn check_hidden_fills() {
   var grid = Table.new(side, side, hidden)
   for line in 0..side {
     grid.fill_row(line, hidden)
@@ -23,4 +24,27 @@ fn main() {
       }
     }
   }
+}
+
+// The old stamps are held by buckets. Only the first round writes two rows, so the entries of the
+// second row are never overwritten, and a bucket that pointed at one again would find it.
+fn check_hidden_writes() {
+  var grid = Table.new(100, 1024, 0)
+  for row in 0..2 {
+    for column in 0..1024 { grid.set(row, column, hidden) }
+  }
+
+  for round in 0..(1 << 22) + 10 {
+    grid.fill(0)
+    if grid.at(1, 500) != 0 or grid.is_written(1, 500) {
+      panic("a hidden write came back in round {round}")
+    }
+
+    for column in 0..1024 { grid.set(50, column, 1) }
+  }
+}
+
+fn main() {
+  check_hidden_fills()
+  check_hidden_writes()
 }
