@@ -8,6 +8,8 @@
 // first. Only the late entries use a list with an item for each cell. Until there are any, their
 // lists are all zeros, and so take no real memory.
 
+part entries_spec
+
 // A bucket has one cell from each lap, and its chain has at most one entry for each, and one left
 // over. That limits every walk, whatever the table's size and whichever cells are written.
 const max_laps = 155
@@ -36,6 +38,10 @@ pub type Entries<T: Owned> {
   // For each cell, the place of its last late entry. It's never cleared, so it only counts if that
   // place still has the cell's slot.
   late_places: List<u32>,
+
+  // These are only for proofs.
+  pub readonly cell_slots: ProofOnly<Size>,
+  seats: ProofOnly<List<Seat>>,  // For each early place.
 } where bucket_mask < buckets.size
 
 // A chain is linked by stamps, and ends at a retired one. `marks` has the marks of each cell in the
@@ -61,6 +67,10 @@ pub fn Entries.new<T: Owned + Copy>(
   filler: T,
 ) -> Entries<T> {
   require cell_slots < 1 << 32, least_buckets <= cached_buckets
+  proved require capacity < 1 << 32
+  claim result.is_sound() and result.size == 0
+  claim result.cell_slots == cell_slots and result.capacity() == capacity
+  claim every bucket in 0..result.bucket_count() { result.bucket_lag(bucket) == 1 }
 
   wanted_buckets = max(min(cell_slots, least_buckets), cell_slots.ceil_div(max_laps))
   lap_shift = u32(max(wanted_buckets, 1) - 1).bit_width()
@@ -73,6 +83,8 @@ pub fn Entries.new<T: Owned + Copy>(
     late_slots: List.filled(capacity - early_size, u32(0)),
     late_values: List<T?>.filled(capacity - early_size, none),
     late_places: List.filled(if early_size < capacity { cell_slots } else { 0 }, u32(0)),
+    cell_slots: proof_only(cell_slots),
+    seats: proof_only(range_list(0, early_size).map(_ => Seat.unchained)),
   }
 }
 
@@ -81,6 +93,8 @@ pub fn Entries.capacity(self) -> Int { @early.size + @late_slots.size }
 pub fn Entries.early_capacity(self) -> Size { @early.size }
 
 pub fn Entries.bucket_count(self) -> Size { @buckets.size }
+
+pub fn Entries.bucket_stamp(self, bucket: Size) -> u32 { @buckets[bucket].newest }
 
 pub fn Entries.stamp_at(self, place: u32) -> u32 { @base +% place }
 
@@ -95,12 +109,28 @@ pub fn Entries.renewed(self, stamp: u32) -> u32 {
 }
 
 pub fn Entries.renew_bucket(edit self, bucket: Size) {
+  proved require @is_sound() and bucket < @bucket_count()
+  claim never panics
+  claim @is_sound() and @keeps_stamps(old self) and @bucket_lag(bucket) == 1
+  claim every place in 0..@size { @keeps(place, old self) }
+
   @buckets[bucket].newest = @renewed(@buckets[bucket].newest)
 }
 
 pub fn Entries.retire_all(edit self) {
+  proved require @is_sound()
+  proved require every bucket in 0..@bucket_count() {
+    @bucket_lag(bucket) + @size + @capacity() <= 1 << 32
+  }
+
+  claim @is_sound()
+  claim every bucket in 0..@bucket_count() {
+    @bucket_lag(bucket) <= (old self).bucket_lag(bucket) + old @size
+  }
+
   @base = @stamp_at(@size)
   @size = 0
+  @seats = proof_only(@seats.map(_ => Seat.unchained))
 }
 
 pub fn Entries.slot(self, place: Size) -> u32 {
@@ -131,6 +161,10 @@ pub inline fn Entries.each_write(
 
 // Returns the place of the cell's entry, if it has one at `start` or later.
 pub inline fn Entries.find(self, slot: u32, start: Int) -> u32? {
+  proved require @is_sound() and slot < @cell_slots
+  claim never panics
+  claim @is_found(result, slot, start)
+
   if @size <= @early.size and not has_all(@buckets[slot & @bucket_mask].marks, @marks(slot)) {
     return none
   }
@@ -140,6 +174,10 @@ pub inline fn Entries.find(self, slot: u32, start: Int) -> u32? {
 
 // The same as `find`, for a caller that's already off the usual path.
 pub fn Entries.search(self, slot: u32, start: Int) -> u32? {
+  proved require @is_sound() and slot < @cell_slots
+  claim never panics
+  claim @is_found(result, slot, start)
+
   if @size > @early.size {
     place = @late_places[slot]
     if max(start, @early.size) <= place < @size and @slot(place) == slot { return place }
@@ -149,10 +187,22 @@ pub fn Entries.search(self, slot: u32, start: Int) -> u32? {
   if not has_all(bucket.marks, @marks(slot)) { return none }
 
   var place = @place_of(bucket.newest)
-  for _ in 0..max_chain {
+  spec index = @bucket_of(slot)
+  proof walk_ends(self, index, place)
+  for step in 0..max_chain {
+    invariant @leads_on(index, place, @size)
+    invariant if place < @early.size { 1 <= @depth(index, place) <= max_chain - step }
+    invariant every passed in 0..@early.size {
+      if @is_in_chain(index, passed) and @early[passed].slot == slot {
+        passed <= place < @early.size
+      }
+    }
+
+    proof walk_ends(self, index, place)
     if not (start <= place < @early.size) { break }
     if @early[place].slot == slot { return place }
     place = @place_of(@early[place].older)
+    proof walk_ends(self, index, place)
   }
 
   none
@@ -164,16 +214,30 @@ pub inline fn Entries.chain_front(self, slot: u32) -> edit EarlyEntry<T>? {
 }
 
 pub inline fn Entries.can_add_early(self, slot: u32) -> Bool {
+  proved require @is_sound() and slot < @cell_slots
+  claim never panics
+  claim if result {
+    @size < @early.size and @has_way_for(slot) and @is_found(none, slot, 0)
+  }
+
   @size < @early.size and @is_unmarked(slot)
 }
 
 // Whether the marks alone show that the cell has no early entry.
 inline fn Entries.is_unmarked(self, slot: u32) -> Bool {
+  proved require @is_sound() and slot < @cell_slots
+  claim never panics
+  claim if result { @is_seat_free(slot, :own) } else { @head(@bucket_of(slot)) < @size }
+
   not has_all(@current_marks(@buckets[slot & @bucket_mask]), @marks(slot))
 }
 
 // The cell's earlier entry, if it has one, can't be found after this.
 pub inline fn Entries.add_write(edit self, slot: u32, take value: T) {
+  proved require @is_sound() and slot < @cell_slots and @size < @capacity()
+  claim never panics
+  claim @is_sound() and @keeps_stamps(old self) and @has_new_write(old self, slot, old value)
+
   if @size < @early.size {
     if not @is_unmarked(slot) { @make_way_for(slot) }
     @add_early_write(slot, value)
@@ -188,6 +252,9 @@ pub inline fn Entries.add_write(edit self, slot: u32, take value: T) {
 // The same, where `can_add_early` allows it.
 pub inline fn Entries.add_early_write(edit self, slot: u32, take value: T) {
   require @size < @early.size
+  proved require @is_sound() and slot < @cell_slots and @has_way_for(slot)
+  claim never panics
+  claim @is_sound() and @keeps_stamps(old self) and @has_new_write(old self, slot, old value)
 
   place = @size
   @chain(slot, place)
@@ -196,34 +263,53 @@ pub inline fn Entries.add_early_write(edit self, slot: u32, take value: T) {
 }
 
 pub fn Entries.add_fill(edit self, slot: u32) {
+  proved require @is_sound() and slot >= @cell_slots and @size < @capacity()
+  claim never panics
+  claim @is_sound() and @keeps_stamps(old self)
+  claim @slot_at(old @size) == slot and not @is_findable(old @size)
+  claim every place in 0..old @size { @keeps(place, old self) }
+
   @set_slot(@size, slot)
   @size += 1
 }
 
 // Moves a fill's entry back to a free place.
-pub fn Entries.move_fill(edit self, from: u32, to: u32) { @set_slot(to, @slot(from)) }
+pub fn Entries.move_fill(edit self, from: u32, to: u32) {
+  proved require @is_sound() and to <= from < @size
+  proved require @slot_at(from) >= @cell_slots and not @is_findable(to)
+  claim never panics
+  claim @is_sound() and @keeps_stamps(old self)
+  claim @slot_at(to) == (old self).slot_at(from) and not @is_findable(to)
+  claim every place in 0..@size { place == to or @keeps(place, old self) }
+
+  @set_slot(to, @slot(from))
+}
 
 // Moves a write's entry back to a free place. Every place between the two has to be free too.
 pub fn Entries.move_write(edit self, from: u32, to: u32) {
+  proved require @is_sound() and to <= from < @size and @is_findable(from)
+  proved require every place in Int(to)..from { not @is_findable(place) }
+  claim never panics
+  claim @is_sound() and @keeps_stamps(old self)
+  claim @has_entry_of(to, old self, from)
+    and @is_findable(to)
+    and (from == to or not @is_findable(from))
+  claim every place in 0..@size {
+    place == from or place == to or @keeps_or_drops(place, old self, (old self).slot_at(from))
+  }
+
   if from == to { return }
 
   slot = @slot(from)
   if from < @early.size {
-    @early.swap(from, to)
-    @redirect(slot, from, to)
-    return
-  }
-
-  @set_slot(from, no_slot)
-  @set_slot(to, slot)
-  if to < @early.size {
-    edit value = @late_values[from - @early.size] else panic("a write has a value")
-    swap(edit value, edit @early[to].value)
-
+    @move_early_write(slot, from, to)
+  } else if to < @early.size {
     // The pass may have kept an older entry of this cell, which a fill has hidden since.
     if not @is_unmarked(slot) { @make_way_for(slot) }
-    @chain(slot, to)
+    @make_write_early(slot, from, to)
   } else {
+    @set_slot(from, no_slot)
+    @set_slot(to, slot)
     @late_values.swap(from - @early.size, to - @early.size)
     @late_places[slot] = to
   }
@@ -231,11 +317,24 @@ pub fn Entries.move_write(edit self, from: u32, to: u32) {
 
 // Frees the place of a write's entry.
 pub fn Entries.free_write(edit self, place: u32) {
+  proved require @is_sound() and place < @size and @slot_at(place) < @cell_slots
+  claim never panics
+  claim @is_sound() and @keeps_stamps(old self) and not @is_findable(place)
+  claim every other in 0..place { @keeps_or_drops(other, old self, (old self).slot_at(place)) }
+  claim every other in place + 1..@size { @keeps(other, old self) }
+
   if place < @early.size { @unchain(@slot(place), place) } else { @set_slot(place, no_slot) }
 }
 
 // Drops the places from `size` on, which all have to be free.
-pub fn Entries.truncate(edit self, size: u32) { @size = size }
+pub fn Entries.truncate(edit self, size: u32) {
+  proved require @is_sound() and size <= @size
+  proved require every place in Int(size)..@size { not @is_findable(place) }
+  claim @is_sound() and @keeps_stamps(old self)
+  claim every place in 0..size { @keeps(place, old self) }
+
+  @size = size
+}
 
 fn Entries.set_slot(edit self, place: u32, slot: u32) {
   if place < @early.size {
@@ -259,85 +358,153 @@ fn has_all(marks: u32, wanted: u32) -> Bool { marks & wanted == wanted }
 
 // Puts an entry at the front of its bucket's chain.
 inline fn Entries.chain(edit self, slot: u32, place: u32) {
+  proved require @is_laid_out() and place < @early.size
+
+  spec seat = @free_seat(slot)
   bucket = @buckets[slot & @bucket_mask]
+  proof marks_are_kept(@current_marks(bucket), @marks_of(slot))
   @early[place].slot = slot
   @early[place].older = bucket.newest
   @buckets[slot & @bucket_mask] = Bucket {
     newest: @stamp_at(place),
     marks: @current_marks(bucket) | @marks(slot),
   }
+
+  @seats = proof_only(@seats.with_item_at(place, seat))
 }
 
 // Keeps a chain within its limit, when the cell that's about to join it may be in it already.
 // That's rare, and a walk misses the cache, so the first time in each bucket is let off.
 fn Entries.make_way_for(edit self, slot: u32) {
+  proved require @is_sound() and slot < @cell_slots and @head(@bucket_of(slot)) < @size
+  claim never panics
+  claim @is_sound()
+    and @keeps_stamps(old self)
+    and @has_contents_of(old self)
+    and @has_way_for(slot)
+  claim every place in 0..@early.size {
+    if @is_chained(place) != (old self).is_chained(place) {
+      (old self).is_chained(place) and @early[place].slot == slot
+    }
+  }
+
   if has_all(@buckets[slot & @bucket_mask].marks, leftover_mark) {
     @unchain(slot, @size)
   } else {
+    proof marks_are_kept(@buckets[slot & @bucket_mask].marks, leftover_mark)
     @buckets[slot & @bucket_mask].marks |= leftover_mark
   }
 }
 
 // Takes the cell's entries out of its chain, apart from any whose place is after `last`.
 fn Entries.unchain(edit self, slot: u32, last: u32) {
+  proved require @is_sound() and slot < @cell_slots
+  claim never panics
+  claim @is_sound() and @keeps_stamps(old self) and @has_contents_of(old self)
+  claim every place in 0..@early.size {
+    @is_chained(place)
+      == ((old self).is_chained(place) and not (@early[place].slot == slot and place <= last))
+  }
+
   var place = @place_of(@buckets[slot & @bucket_mask].newest), newer: u32? = none, marks: u32 = 0
-  for _ in 0..max_chain {
+  spec bucket = @bucket_of(slot)
+  proof walk_ends(old self, bucket, place)
+  for step in 0..max_chain {
+    invariant @is_laid_out() and @is_linked() and @is_marked()
+    invariant @keeps_stamps(old self) and @has_contents_of(old self)
+    invariant @leads_on(bucket, place, @size)
+    invariant if place < @early.size { 1 <= (old self).depth(bucket, place) <= max_chain - step }
+    invariant if newer is some(kept) {
+      @is_in_chain(bucket, kept)
+        and (@next(kept) == place or min(@next(kept), place) >= @capacity())
+    } else {
+      @head(bucket) == place
+    }
+
+    invariant every other in 0..@early.size {
+      is_passed = (old self).is_in_chain(bucket, other) and not (other <= place < @early.size)
+      if not is_passed {
+        @seats[other] == (old @seats)[other] and @early[other].older == (old @early)[other].older
+      } else if @early[other].slot == slot and other <= last {
+        not @is_chained(other)
+      } else {
+        @is_chained(other) and newer is not none and has_all(marks, @marks_of(@early[other].slot))
+      }
+    }
+
     if place >= @early.size { break }
+    proof walk_ends(old self, bucket, place)
 
     // No sweep reaches the entries, so a stamp that goes back to its bucket has to be renewed here.
     older = @renewed(@early[place].older)
     if @early[place].slot == slot and place <= last {
       @link_after(slot, newer) = older
+      @seats = proof_only(@seats.with_item_at(place, :unchained))
     } else {
+      proof marks_are_kept(marks, @marks_of(@early[place].slot))
       marks |= @marks(@early[place].slot)
       newer = place
     }
 
     place = @place_of(older)
+    proof walk_ends(old self, bucket, place)
   }
 
+  proof marks_are_kept(marks, leftover_mark)
   if newer is not none { marks |= leftover_mark }
+  proof marks_are_kept(@buckets[bucket].marks, marks)
   @buckets[slot & @bucket_mask].marks &= marks
 }
 
-// Mends the one link to an entry that has moved.
-fn Entries.redirect(edit self, slot: u32, from: u32, to: u32) {
+inline fn Entries.make_write_early(edit self, slot: u32, from: u32, to: u32) {
+  proved require @is_sound() and to < @early.size <= from < @size
+  proved require @slot_at(from) == slot < @cell_slots and @has_way_for(slot)
+  proved require every place in Int(to)..@early.size { not @is_chained(place) }
+  claim never panics
+  claim @is_sound() and @keeps_stamps(old self)
+  claim @has_entry_of(to, old self, from) and @is_findable(to) and not @is_findable(from)
+  claim every place in 0..@size { place == from or place == to or @keeps(place, old self) }
+
+  @late_slots[from - @early.size] = no_slot
+  edit value = @late_values[from - @early.size] else panic("a write has a value")
+  swap(edit value, edit @early[to].value)
+  @chain(slot, to)
+}
+
+// Moves an early entry, and mends the one link to it.
+fn Entries.move_early_write(edit self, slot: u32, from: u32, to: u32) {
+  proved require @is_sound() and to < from and @is_chained(from) and @early[from].slot == slot
+  proved require every place in Int(to)..from { not @is_chained(place) }
+  claim never panics
+  claim @is_sound() and @keeps_stamps(old self)
+  claim @has_entry_of(to, old self, from) and @is_findable(to) and not @is_findable(from)
+  claim every place in 0..@size { place == from or place == to or @keeps(place, old self) }
+
   var newer: u32? = none
-  for _ in 0..max_chain {
+  spec bucket = @bucket_of(slot)
+  proof walk_ends(self, bucket, @head(bucket))
+  for step in 0..max_chain {
+    spec next = if newer is some(passed) { @next(passed) } else { @head(bucket) }
+
+    invariant if newer is some(passed) { @is_in_chain(bucket, passed) and passed > from }
+    invariant next >= from
+      and @is_in_chain(bucket, next)
+      and 1 <= @depth(bucket, next) <= max_chain - step
+
     place = @place_of(@link_after(slot, newer))
     if place == from { break }
+    proof walk_ends(self, bucket, place)
+    proof walk_ends(self, bucket, @next(place))
     newer = place
   }
 
+  @early.swap(from, to)
   link = @stamp_at(to)
   @link_after(slot, newer) = link
+  @seats = proof_only(@seats.with_item_at(to, @seats[from]).with_item_at(from, :unchained))
 }
 
 // The link that leads on from an entry, or with none, from the start of the slot's chain.
 fn Entries.link_after(self, slot: u32, entry: u32?) -> edit u32 {
   if entry is some(place) { @early[place].older } else { @buckets[slot & @bucket_mask].newest }
-}
-
-// The lists have room for every cell, and each chain goes from newer entries to older ones that
-// all belong to its bucket and are marked there.
-pub spec fn Entries.is_sound(self, cell_slots: Size) -> Bool {
-  @buckets.size == 1 << @lap_shift
-    and @bucket_mask + 1 == @buckets.size
-    and cell_slots <= max_laps * @buckets.size
-    and @late_values.size == @late_slots.size
-    and (@late_slots.is_empty() or @late_places.size == cell_slots)
-    and every index, bucket in @buckets { @is_chain(index, bucket.newest, @size) }
-}
-
-spec fn Entries.is_chain(self, bucket: Size, stamp: u32, end: u32) -> Bool {
-  require bucket < @buckets.size
-  decreases end
-
-  place = @place_of(stamp)
-  entry = @early.get(place) else return true
-  place < end
-    and entry.slot & @bucket_mask == bucket
-    and entry.slot >> @lap_shift < max_laps
-    and has_all(@buckets[bucket].marks, @marks(entry.slot))
-    and @is_chain(bucket, entry.older, place)
 }

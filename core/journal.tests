@@ -134,9 +134,9 @@ test "a sweep leaves no bucket to renew" {
   journal.fill(whole_area, 1)
   while journal.sweep.is_due() { journal.fill(whole_area, 2) }
 
-  var renewed = copy journal.entries
-  for bucket in 0..renewed.bucket_count() { renewed.renew_bucket(bucket) }
-  expect renewed == journal.entries
+  for bucket in 0..journal.entries.bucket_count() {
+    expect journal.entries.bucket_stamp(bucket) == journal.entries.last_retired()
+  }
 }
 
 test "a pass is put off until about half of a short journal is hidden" {

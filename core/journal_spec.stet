@@ -13,7 +13,7 @@ pub spec fn Journal.is_ready(self) -> Bool {
 // Each write that's in effect is the one that's found for its cell.
 pub spec fn Journal.is_sound(self) -> Bool {
   @entries.capacity() == capacity(@shape)
-    and @entries.is_sound(@shape.cell_slots)
+    and @entries.is_sound()
     and @may_renew_at <= @must_renew_at
     and @must_renew_at == (pace - 1) * margin(@shape)
     and @kept <= @cursor <= @entries.size <= @entries.capacity() < 1 << 32
