@@ -17,7 +17,7 @@ const max_read_steps = 160
 const max_change_steps = 1600
 
 pub type Table<T: Owned> { journal: Journal<T> }
-  tested claim @journal.is_ready()
+  claim @journal.is_ready()
 
 // A cell that `written` lists: its `row`, `column` and `value`.
 pub type WrittenCell<T: Owned> = journal.WrittenCell<T>
@@ -55,7 +55,7 @@ pub fn Table.has_cell(self, row: Int, column: Int) -> Bool { @journal.shape.has_
 // Returns the value of the last write or fill that covered the cell.
 pub inline fn Table.at(self, row: Int, column: Int) -> read T {
   require @has_cell(row, column)
-  tested claim never panics
+  claim never panics
   claim cost.steps() <= max_read_steps
 
   @journal.value_at(row, column)
@@ -63,7 +63,7 @@ pub inline fn Table.at(self, row: Int, column: Int) -> read T {
 
 // Like `at`, but returns none for a cell that's outside the table.
 pub inline fn Table.get(self, row: Int, column: Int) -> read T? {
-  tested claim never panics
+  claim never panics
   claim cost.steps() <= max_read_steps
   claim (result is not none) == (0 <= row < @rows() and 0 <= column < @columns())
   claim if result is some(value) { identical(value, @at(row, column)) }
@@ -74,8 +74,9 @@ pub inline fn Table.get(self, row: Int, column: Int) -> read T? {
 // Whether the cell was written by `set`, and no fill has covered it since.
 pub fn Table.is_written(self, row: Int, column: Int) -> Bool {
   require @has_cell(row, column)
-  tested claim never panics
+  claim never panics
   claim cost.steps() <= max_read_steps
+  claim result == @holds_write(row, column)
 
   @journal.is_written(row, column)
 }
@@ -91,7 +92,7 @@ pub fn Table.written<T: Owned + Copy>(self) -> List<WrittenCell<T>> {
 
   tested claim every r in 0..@rows() {
     every c in 0..@columns() {
-      result.count(cell => cell.row == r and cell.column == c) == Int(@is_written(r, c))
+      result.count(cell => cell.row == r and cell.column == c) == Int(@holds_write(r, c))
     }
   }
 
@@ -101,14 +102,14 @@ pub fn Table.written<T: Owned + Copy>(self) -> List<WrittenCell<T>> {
 // Writes one cell.
 pub inline fn Table.set(edit self, row: Int, column: Int, take value: T) {
   require @has_cell(row, column)
-  tested claim never panics
+  claim never panics
   claim never allocates
   claim cost.steps() <= max_change_steps
   claim @has_size_of(old self)
-  tested claim every r in 0..@rows() {
+  claim every r in 0..@rows() {
     every c in 0..@columns() {
       if r == row and c == column {
-        identical(@at(r, c), old value) and @is_written(r, c)
+        identical(@at(r, c), old value) and @holds_write(r, c)
       } else {
         @agrees_at(r, c, old self)
       }
@@ -121,14 +122,14 @@ pub inline fn Table.set(edit self, row: Int, column: Int, take value: T) {
 // Puts the value in every cell of one row.
 pub fn Table.fill_row(edit self, row: Int, take value: T) {
   require 0 <= row < @rows()
-  tested claim never panics
+  claim never panics
   claim never allocates
   claim cost.steps() <= max_change_steps
   claim @has_size_of(old self)
-  tested claim every r in 0..@rows() {
+  claim every r in 0..@rows() {
     every c in 0..@columns() {
       if r == row {
-        identical(@at(r, c), old value) and not @is_written(r, c)
+        identical(@at(r, c), old value) and not @holds_write(r, c)
       } else {
         @agrees_at(r, c, old self)
       }
@@ -141,14 +142,14 @@ pub fn Table.fill_row(edit self, row: Int, take value: T) {
 // Puts the value in every cell of one column.
 pub fn Table.fill_column(edit self, column: Int, take value: T) {
   require 0 <= column < @columns()
-  tested claim never panics
+  claim never panics
   claim never allocates
   claim cost.steps() <= max_change_steps
   claim @has_size_of(old self)
-  tested claim every r in 0..@rows() {
+  claim every r in 0..@rows() {
     every c in 0..@columns() {
       if c == column {
-        identical(@at(r, c), old value) and not @is_written(r, c)
+        identical(@at(r, c), old value) and not @holds_write(r, c)
       } else {
         @agrees_at(r, c, old self)
       }
@@ -160,11 +161,11 @@ pub fn Table.fill_column(edit self, column: Int, take value: T) {
 
 // Puts the value in every cell of the table.
 pub fn Table.fill(edit self, take value: T) {
-  tested claim never panics
+  claim never panics
   claim never allocates
   claim cost.steps() <= max_change_steps
   claim @has_size_of(old self)
-  tested claim @is_filled_with(old value)
+  claim @is_filled_with(old value)
 
   @journal.fill(whole_area, value)
 }
@@ -174,10 +175,10 @@ pub fn Table.fill(edit self, take value: T) {
 // each later call of `written` from stepping over them. It takes time in proportion to the number
 // of changes that the table still remembers.
 pub fn Table.compact(edit self) {
-  tested claim never panics
+  claim never panics
   claim terminates
   claim @has_size_of(old self)
-  tested claim every r in 0..@rows() {
+  claim every r in 0..@rows() {
     every c in 0..@columns() { @agrees_at(r, c, old self) }
   }
 
@@ -186,13 +187,21 @@ pub fn Table.compact(edit self) {
 
 // The claims above are written in these terms.
 
+// What `is_written` returns. The other claims don't call that, since `stet prove` would then refuse
+// them in each of a project's programs that doesn't call it too.
+pub spec fn Table.holds_write(self, row: Int, column: Int) -> Bool {
+  require @has_cell(row, column)
+
+  @journal.shows_write(@journal.shape.cell_slot(row, column))
+}
+
 pub spec fn Table.has_size_of(self, other: Table<T>) -> Bool {
   @rows() == other.rows() and @columns() == other.columns()
 }
 
 pub spec fn Table.is_filled_with(self, value: T) -> Bool {
   every r in 0..@rows() {
-    every c in 0..@columns() { identical(@at(r, c), value) and not @is_written(r, c) }
+    every c in 0..@columns() { identical(@at(r, c), value) and not @holds_write(r, c) }
   }
 }
 
@@ -200,5 +209,5 @@ pub spec fn Table.agrees_at(self, row: Int, column: Int, other: Table<T>) -> Boo
   require @has_cell(row, column), other.has_cell(row, column)
 
   identical(@at(row, column), other.at(row, column))
-    and @is_written(row, column) == other.is_written(row, column)
+    and @holds_write(row, column) == other.holds_write(row, column)
 }

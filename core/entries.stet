@@ -48,7 +48,7 @@ pub type Entries<T: Owned> {
 // chain, so most other cells needn't walk it.
 data Bucket { newest: u32, marks: u32 }
 
-pub type EarlyEntry<T: Owned> { pub readonly slot: u32, older: u32, pub value: T }
+data EarlyEntry<T: Owned> { slot: u32, older: u32, value: T }
 
 // Three bits for each lap. They're a Steiner triple system, so no two laps share more than one.
 const lap_marks: [u32; max_laps] = copy List.filled_by(max_laps, lap => {
@@ -134,12 +134,35 @@ pub fn Entries.retire_all(edit self) {
 }
 
 pub fn Entries.slot(self, place: Size) -> u32 {
+  proved require place < @capacity()
+  claim never panics
+  claim result == @slot_at(place)
+
   if place < @early.size { @early[place].slot } else { @late_slots[place - @early.size] }
 }
 
-pub fn Entries.value(self, place: Size) -> edit T {
+pub inline fn Entries.value(self, place: Size) -> read T {
+  proved require @is_sound() and place < @size and @slot_at(place) < @cell_slots
+  claim never panics
+  claim identical(some(result), @value_at(place))
+
   if place < @early.size { return @early[place].value }
   @late_values[place - @early.size] else panic("only a write's value is asked for")
+}
+
+pub inline fn Entries.set_value(edit self, place: u32, take value: T) {
+  proved require @is_sound() and place < @size
+  claim never panics
+  claim @is_sound() and @keeps_stamps(old self) and identical(@value_at(place), some(old value))
+  claim @slot_at(place) == (old self).slot_at(place)
+    and @is_findable(place) == (old self).is_findable(place)
+  claim every other in 0..@size { other == place or @keeps(other, old self) }
+
+  if place < @early.size {
+    @early[place].value = value
+  } else {
+    @late_values[place - @early.size] = some(value)
+  }
 }
 
 // Visits the place, slot and value of each entry from `start` up to `end` whose slot is a cell's.
@@ -208,9 +231,17 @@ pub fn Entries.search(self, slot: u32, start: Int) -> u32? {
   none
 }
 
-// Returns the first entry of the cell's chain, which may be another cell's.
-pub inline fn Entries.chain_front(self, slot: u32) -> edit EarlyEntry<T>? {
-  @early.get(@place_of(@buckets[slot & @bucket_mask].newest))
+// Returns the place of the first entry in the cell's chain, which may be another cell's.
+pub inline fn Entries.chain_front(self, slot: u32) -> u32? {
+  proved require @is_sound() and @size <= @early_capacity()
+  claim if result is some(place) {
+    place < @size and @is_findable(place)
+  } else {
+    @is_found(none, slot, 0)
+  }
+
+  place = @place_of(@buckets[slot & @bucket_mask].newest)
+  if place < @early.size { place } else { none }
 }
 
 pub inline fn Entries.can_add_early(self, slot: u32) -> Bool {

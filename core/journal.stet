@@ -6,7 +6,7 @@
 part journal_spec, listing, renewal
 
 import ./entries { Entries, cached_buckets }
-import ./shape { Shape, whole_area }
+import ./shape { Shape, only_used_slots_count, whole_area }
 import ./sweep { Sweep }
 
 pub type Journal<T: Owned> {
@@ -27,7 +27,12 @@ pub type Journal<T: Owned> {
   // Reads and writes take a shortcut while there are fewer entries than these.
   quick_reads_below: u32 = 0,   // No entry is a fill, and all are early and in the cache.
   quick_writes_below: u32 = 0,  // There's nothing to renew or skip.
+
+  // Only for proofs: the place of each slot's latest entry, or `no_place`.
+  latest: ProofOnly<List<Int>>,
 } where fills.size == shape.areas()
+
+const no_place = -1
 
 // The value is kept here, and not in the fill's entry, so that most reads needn't visit the
 // entries.
@@ -45,11 +50,9 @@ pub fn Journal.new<T: Owned + Copy>(
   least_buckets: Size = cached_buckets,
 ) -> Journal<T> {
   require least_buckets <= cached_buckets
-  tested claim result.is_ready() and result.shape == shape
-  claim every row in 0..shape.rows {
-    every column in 0..shape.columns {
-      identical(result.value_at(row, column), initial) and not result.is_written(row, column)
-    }
+  claim result.is_ready() and result.shape == shape
+  claim every slot in 0..shape.cell_slots {
+    identical(result.shown(slot), some(initial)) and not result.shows_write(slot)
   }
 
   must_renew_at = (pace - 1) * margin(shape)
@@ -65,6 +68,7 @@ pub fn Journal.new<T: Owned + Copy>(
     entries,
     may_renew_at: min(worth_renewing_at(0), must_renew_at),
     must_renew_at,
+    latest: proof_only(range_list(0, shape.cell_slots + shape.areas()).map(_ => no_place)),
   }
 }
 
@@ -74,11 +78,14 @@ fn quick_read_limit<T: Owned>(entries: Entries<T>) -> u32 {
 
 pub inline fn Journal.value_at(self, row: Int, column: Int) -> read T {
   require @shape.has_cell(row, column)
+  proved require @is_sound()
+  claim never panics
+  claim identical(some(result), @shown(@shape.cell_slot(row, column)))
 
   slot = @shape.cell_slot(row, column)
   if @entries.size < @quick_reads_below {
     front = @entries.chain_front(slot) else return @fills[whole_area].value
-    if front.slot == slot { return front.value }
+    if @entries.slot(front) == slot { return @entries.value(front) }
   }
 
   fill = @newest_fill(row, column)
@@ -89,6 +96,9 @@ pub inline fn Journal.value_at(self, row: Int, column: Int) -> read T {
 // Whether the cell has a write that no fill has hidden.
 pub fn Journal.is_written(self, row: Int, column: Int) -> Bool {
   require @shape.has_cell(row, column)
+  proved require @is_sound()
+  claim never panics
+  claim result == @shows_write(@shape.cell_slot(row, column))
 
   @entries.find(@shape.cell_slot(row, column), @newest_fill(row, column).end) is not none
 }
@@ -99,6 +109,10 @@ data NewestFill { area: u32, end: Int }
 // Returns the last fill that covered the cell.
 inline fn Journal.newest_fill(self, row: Int, column: Int) -> NewestFill {
   require @shape.has_cell(row, column)
+  proved require @is_sound()
+  spec slot = @shape.cell_slot(row, column)
+  claim never panics
+  claim result.area == @covering_area(slot) and max(result.end, 0) == @covered_at(slot) + 1
 
   newest_line = min(@rank(@shape.row_area(row)), @rank(@shape.column_area(column)))
   newest = min(newest_line, @rank(whole_area))
@@ -109,12 +123,20 @@ inline fn Journal.newest_fill(self, row: Int, column: Int) -> NewestFill {
 // stamps can tie, and then the whole table wins.
 fn Journal.rank(self, area: Size) -> u64 {
   require area < @fills.size
+  proved require @is_sound()
+  claim result == @fill_age(area) * (1 << 32) + area
 
   u64(@fill_age(area)) << 32 | u64(area)
 }
 
 fn Journal.fill_age(self, area: Size) -> u32 {
   require area < @fills.size
+  proved require @is_sound()
+  claim if @fill_place(area) == no_place {
+    result == @entries.size + @entries.lag(@fills[area].stamp)
+  } else {
+    result == @entries.size - @fill_place(area)
+  }
 
   @entries.age(@fills[area].stamp)
 }
@@ -123,6 +145,10 @@ fn Journal.fill_age(self, area: Size) -> u32 {
 fn Journal.end_of(self, age: u32) -> Int { Int(@entries.size) + 1 - age }
 
 inline fn Journal.is_write_in_effect(self, place: Size) -> Bool {
+  proved require @is_sound() and @is_in_use(place)
+  claim never panics
+  claim result == @is_in_effect(place)
+
   slot = @entries.slot(place)
   if slot >= @shape.cell_slots { return false }
   (row, column) = @shape.position(slot)
@@ -131,80 +157,129 @@ inline fn Journal.is_write_in_effect(self, place: Size) -> Bool {
 
 // A fill counts until one newer fill covers all of its area.
 fn Journal.is_fill_in_effect(self, place: u32) -> Bool {
+  proved require @is_sound() and @is_in_use(place)
+  spec slot = @entries.slot_at(place)
+  claim never panics
+  claim result
+    == (slot >= @shape.cell_slots and @latest_of(slot) == place >= @fill_place(whole_area))
+
   area = Size.of(Int(@entries.slot(place)) - @shape.cell_slots) else return false
   @fills[area].stamp == @entries.stamp_at(place) and @fill_age(area) <= @fill_age(whole_area)
 }
 
 pub inline fn Journal.write(edit self, row: Int, column: Int, take value: T) {
   require @shape.has_cell(row, column)
-  spec was_ready = old @is_ready()
-  tested claim if was_ready { @is_ready() }
-  tested claim if was_ready {
-    @reads_like_after(old self, @shape.cell_slot(row, column), old value)
-  }
-
+  proved require @is_ready()
+  claim never panics
+  claim @is_ready() and @keeps_order(old self)
+  claim @reads_like_after(old self, @shape.cell_slot(row, column), old value)
   claim Journal.renew_one.calls.size + Journal.sweep_one.calls.size <= 8
 
   slot = @shape.cell_slot(row, column)
   if @entries.size < @quick_writes_below and @entries.can_add_early(slot) {
-    @entries.add_early_write(slot, value)
+    @append_early_write(slot, value)
   } else {
     @write_with_care(row, column, value)
   }
 }
 
+inline fn Journal.append_early_write(edit self, slot: u32, take value: T) {
+  require @entries.size < @entries.early_capacity()
+  proved require @is_sound() and @shape.is_cell(slot) and not @shows_write(slot)
+  proved require @entries.has_way_for(slot)
+  claim never panics
+  claim @is_sound() and @keeps_order(old self) and @reads_like_after(old self, slot, old value)
+  claim @entries.size == old @entries.size + 1
+
+  @latest = proof_only(@latest.with_item_at(slot, @entries.size))
+  @entries.add_early_write(slot, value)
+}
+
 fn Journal.write_with_care(edit self, row: Int, column: Int, take value: T) {
   require @shape.has_cell(row, column)
+  proved require @is_ready()
+  claim never panics
+  claim @is_ready() and @keeps_order(old self)
+  claim @reads_like_after(old self, @shape.cell_slot(row, column), old value)
 
   // A written cell's stamp already beats every fill that covers it, so it needs no newer one.
   slot = @shape.cell_slot(row, column)
   if @entries.size < @quick_reads_below
-      and edit @entries.chain_front(slot) is some(front)
-      and front.slot == slot {
-    front.value = value
+      and @entries.chain_front(slot) is some(front)
+      and @entries.slot(front) == slot {
+    @rewrite(front, value)
     return
   }
 
   start = if @fill_kinds is :no_fills { 0 } else { @newest_fill(row, column).end }
   if @entries.search(slot, start) is some(place) {
-    @entries.value(place) = value
+    @rewrite(place, value)
     return
   }
 
   // Only fills leave entries to free, so a write doesn't start a pass until it has to.
-  @entries.add_write(slot, value)
+  @append_write(slot, value)
   if @entries.size > @quick_writes_below { @renew_if_due(@must_renew_at) }
+}
+
+inline fn Journal.rewrite(edit self, place: u32, take value: T) {
+  proved require @is_sound() and @is_in_effect(place)
+  claim never panics
+  claim @is_sound() and @keeps_order(old self)
+  claim @reads_like_after(old self, (old @entries).slot_at(place), old value)
+
+  @entries.set_value(place, value)
+}
+
+inline fn Journal.append_write(edit self, slot: u32, take value: T) {
+  proved require @is_sound() and @entries.size < @entries.capacity()
+  proved require @shape.is_cell(slot) and not @shows_write(slot)
+  claim never panics
+  claim @is_sound() and @keeps_order(old self) and @reads_like_after(old self, slot, old value)
+  claim @entries.size == old @entries.size + 1 and @most_kept() <= (old self).most_kept() + 1
+
+  @latest = proof_only(@latest.with_item_at(slot, @entries.size))
+  @entries.add_write(slot, value)
 }
 
 // Puts the value in each cell of the area.
 pub fn Journal.fill(edit self, area: Int, take value: T) {
   require 0 <= area < @shape.areas()
-  spec was_ready = old @is_ready()
-  tested claim if was_ready { @is_ready() }
-  tested claim if was_ready {
-    @reads_like_after(old self, @shape.cell_slots + area, old value)
-  }
-
+  proved require @is_ready()
+  claim never panics
+  claim @is_ready() and @keeps_order(old self)
+  claim @reads_like_after(old self, @shape.cell_slots + area, old value)
   claim Journal.renew_one.calls.size + Journal.sweep_one.calls.size <= 8
 
   // Too few stamps are spare only in a table of billions of cells, and a pass can do the job there.
   if area == whole_area and @sweep.can_retire(@entries.size) {
-    @retire_all()
-    @fills[area] = Fill { stamp: @entries.last_retired(), value }
+    @retire_all(value)
   } else {
-    @fills[area] = Fill { stamp: @entries.stamp_at(@entries.size), value }
-    @entries.add_fill(u32(@shape.cell_slots + area))
-    @quick_reads_below = 0
-    @fill_kinds = if @shape.is_row(area) and @fill_kinds != :any_kind {
-      :rows_only
-    } else {
-      :any_kind
-    }
-
-    @is_skipping = true
-    if area == whole_area { @list_from = @entries.size }
+    @append_fill(area, value)
   }
 
   if @entries.size >= @may_renew_at and not @is_renewing() { @reconsider_pass() }
   @renew_if_due(@may_renew_at)
+}
+
+inline fn Journal.append_fill(edit self, area: Int, take value: T) {
+  require 0 <= area < @shape.areas()
+  proved require @is_sound() and @entries.size < @entries.capacity()
+  claim never panics
+  claim @is_sound() and @keeps_order(old self)
+  claim @reads_like_after(old self, @shape.cell_slots + area, old value)
+  claim @entries.size == old @entries.size + 1 and @most_kept() <= (old self).most_kept() + 1
+
+  @latest = proof_only(@latest.with_item_at(@shape.cell_slots + area, @entries.size))
+  @fills[area] = Fill { stamp: @entries.stamp_at(@entries.size), value }
+  @entries.add_fill(u32(@shape.cell_slots + area))
+  @quick_reads_below = 0
+  @fill_kinds = if @shape.is_row(area) and @fill_kinds != :any_kind {
+    :rows_only
+  } else {
+    :any_kind
+  }
+
+  @is_skipping = true
+  if area == whole_area { @list_from = @entries.size }
 }

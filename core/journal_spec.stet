@@ -1,4 +1,5 @@
-// The terms that the journal's claims are written in.
+// The terms that the journal's claims are written in. They're about `latest`, which has the place
+// of each slot's latest entry, as if the table kept a stamp for every slot and never retired one.
 
 part of journal
 
@@ -9,94 +10,168 @@ pub spec fn Journal.is_ready(self) -> Bool {
     and @quick_writes_below <= (if @is_renewing() { 0 } else { @must_renew_at - 1 })
 }
 
-// Each stamp that an area holds is retired, or else is in use and was given to that area.
-// Each write that's in effect is the one that's found for its cell.
+// What holds even between the steps of a pass.
 pub spec fn Journal.is_sound(self) -> Bool {
+  @entries.is_sound()
+    and @is_laid_out()
+    and @tracks_latest()
+    and @is_swept_in_time()
+    and @allows_shortcuts()
+}
+
+spec fn Journal.is_laid_out(self) -> Bool {
   @entries.capacity() == capacity(@shape)
-    and @entries.is_sound()
-    and @may_renew_at <= @must_renew_at
+    and @entries.cell_slots == @shape.cell_slots
+    and @latest.size == @shape.cell_slots + @fills.size
+    and 1 <= @may_renew_at <= @must_renew_at
     and @must_renew_at == (pace - 1) * margin(@shape)
     and @kept <= @cursor <= @entries.size <= @entries.capacity() < 1 << 32
-    and @list_from <= @entries.size
-    and @quick_reads_below <= @entries.early_capacity()
-    and (every area in 0..@fills.size {
-      place = @end_of(@fill_age(area)) - 1
-      place < 0 or (@is_in_use(place) and @entries.slot(place) == @shape.cell_slots + area)
-    })
+}
+
+// `latest` agrees with the entries and with the areas' stamps, and a write is in effect only if
+// it's its cell's latest and can be found.
+spec fn Journal.tracks_latest(self) -> Bool {
+  (every slot, place in @latest {
+    place == no_place or (@is_in_use(place) and @entries.slot_at(place) == slot)
+  })
+    and (every area, fill in @fills { @entries.stamped_place(fill.stamp) == @fill_place(area) })
     and every place in 0..@entries.size {
-      if @is_in_use(place) {
-        @shape.uses_slot(@entries.slot(place))
-          and @suits_shortcuts(place)
-          and if @is_write_in_effect(place) { @entries.find(@entries.slot(place), 0) == u32(place) }
-      }
+      slot = @entries.slot_at(place)
+      (if @is_in_use(place) { @shape.uses_slot(slot) })
+        and (if @entries.is_findable(place) { @is_in_use(place) and slot < @shape.cell_slots })
+        and if @is_in_effect(place) { @latest_of(slot) == place and @entries.is_findable(place) }
     }
 }
 
-// What the fields that allow a shortcut say about each entry that's in use.
-spec fn Journal.suits_shortcuts(self, place: Size) -> Bool {
-  area = Int(@entries.slot(place)) - @shape.cell_slots
-  if area < 0 { return place >= @list_from or not @is_write_in_effect(place) }
+// The sweep covers every holder of a stamp, and none has one that's old enough to look new again.
+// If the whole table's stamp has retired, it was the last to, so it beats any other that has.
+spec fn Journal.is_swept_in_time(self) -> Bool {
+  @sweep.holders == @fills.size + @entries.bucket_count()
+    and @sweep.spare_stamps + @entries.capacity() < 1 << 32
+    and @entries.lag(@fills[whole_area].stamp) == 1
+    and (every area, fill in @fills { @entries.lag(fill.stamp) <= @sweep.most_lag(area) })
+    and every bucket in 0..@entries.bucket_count() {
+      @entries.bucket_lag(bucket) <= @sweep.most_lag(@fills.size + bucket)
+    }
+}
 
-  @quick_reads_below == 0
-    and (@fill_kinds is :any_kind or (@fill_kinds is :rows_only and @shape.is_row(area)))
-    and (area != whole_area or place < @list_from)
+// What the fields that allow a shortcut say about the entries.
+spec fn Journal.allows_shortcuts(self) -> Bool {
+  @quick_reads_below <= @entries.early_capacity()
+    and (@list_from <= @kept or @cursor <= @list_from <= @entries.size)
+    and every place in 0..@entries.size {
+      area = @entries.slot_at(place) - @shape.cell_slots
+      (if @is_in_effect(place) { place >= @list_from })
+        and if @is_in_use(place) and area >= 0 {
+          @quick_reads_below == 0
+            and (@fill_kinds is :any_kind
+              or (@fill_kinds is :rows_only and 1 <= area <= @shape.rows))
+            and (area != whole_area or place < @list_from)
+        }
+    }
 }
 
 spec fn Journal.is_in_use(self, place: Int) -> Bool {
-  place < @kept or @cursor <= place < @entries.size
+  0 <= place < @kept or @cursor <= place < @entries.size
+}
+
+spec fn Journal.latest_of(self, slot: Int) -> Int { @latest.get(slot) else no_place }
+
+spec fn Journal.fill_place(self, area: Int) -> Int { @latest_of(@shape.cell_slots + area) }
+
+spec fn Journal.row_fill_place(self, slot: Int) -> Int { @fill_place(1 + @shape.row_of(slot)) }
+
+spec fn Journal.column_fill_place(self, slot: Int) -> Int {
+  @fill_place(1 + @shape.rows + @shape.column_of(slot))
+}
+
+// The place of the last fill that covered the cell.
+spec fn Journal.covered_at(self, slot: Int) -> Int {
+  max(@fill_place(whole_area), max(@row_fill_place(slot), @column_fill_place(slot)))
+}
+
+// Whether the place has a write that no fill has hidden.
+spec fn Journal.is_in_effect(self, place: Int) -> Bool {
+  slot = @entries.slot_at(place)
+  @is_in_use(place) and slot < @shape.cell_slots and place > @covered_at(slot)
+}
+
+// The rest is what a user can see of a cell.
+
+pub spec fn Journal.shows_write(self, slot: Int) -> Bool { @latest_of(slot) > @covered_at(slot) }
+
+// Written cells are listed in the order of this number.
+pub spec fn Journal.list_rank(self, slot: Int) -> Int { @latest_of(slot) }
+
+// The area whose fill covered the cell last.
+spec fn Journal.covering_area(self, slot: Int) -> Int {
+  if @covered_at(slot) == @fill_place(whole_area) { return whole_area }
+  if @covered_at(slot) == @row_fill_place(slot) { return 1 + @shape.row_of(slot) }
+  1 + @shape.rows + @shape.column_of(slot)
+}
+
+pub spec fn Journal.shown(self, slot: Int) -> T? {
+  if @shows_write(slot) { return @entries.value_at(@latest_of(slot)) }
+  area = @covering_area(slot)
+  if 0 <= area < @fills.size { some(@fills[area].value) } else { none }
+}
+
+spec fn Journal.agrees_at(self, slot: Int, before: Journal<T>) -> Bool {
+  identical(@shown(slot), before.shown(slot)) and @shows_write(slot) == before.shows_write(slot)
 }
 
 // No read can tell the two journals apart.
 pub spec fn Journal.reads_like(self, before: Journal<T>) -> Bool {
-  require @is_sound(), before.is_sound()
-
-  @shape == before.shape and every row in 0..@shape.rows {
-    every column in 0..@shape.columns {
-      identical(@value_at(row, column), before.value_at(row, column))
-        and @is_written(row, column) == before.is_written(row, column)
-    }
+  every slot in 0..@shape.cell_slots {
+    if @shape.is_cell(slot) { @agrees_at(slot, before) }
   }
 }
 
-// The same, except that each cell which the slot covers now has this value.
-pub spec fn Journal.reads_like_after(self, before: Journal<T>, slot: Int, value: T) -> Bool {
-  require @is_sound(), before.is_sound()
-
-  @shape == before.shape and every row in 0..@shape.rows {
-    every column in 0..@shape.columns {
-      if @shape.covers(slot, row, column) {
-        identical(@value_at(row, column), value)
-          and @is_written(row, column) == (slot < @shape.cell_slots)
+// The same, except that each cell which `changed` covers now has this value.
+pub spec fn Journal.reads_like_after(self, before: Journal<T>, changed: Int, value: T) -> Bool {
+  every slot in 0..@shape.cell_slots {
+    if @shape.is_cell(slot) {
+      if @shape.covers(changed, slot) {
+        identical(@shown(slot), some(value)) and @shows_write(slot) == (changed == slot)
       } else {
-        identical(@value_at(row, column), before.value_at(row, column))
-          and @is_written(row, column) == before.is_written(row, column)
+        @agrees_at(slot, before)
       }
     }
   }
 }
 
-pub spec fn Journal.is_current(self, cell: WrittenCell<T>) -> Bool {
-  require @is_sound()
-
-  @shape.has_cell(cell.row, cell.column) and identical(cell.value, @value_at(cell.row, cell.column))
-}
-
-pub spec fn Journal.lists_each_written_cell_once(self, cells: [WrittenCell<T>]) -> Bool {
-  every row in 0..@shape.rows {
-    every column in 0..@shape.columns {
-      cells.count(cell => cell.row == row and cell.column == column)
-        == Int(@is_written(row, column))
+// The cells that are still written are in the same order, and a newly written one is after them.
+pub spec fn Journal.keeps_order(self, before: Journal<T>) -> Bool {
+  every a in 0..@shape.cell_slots {
+    every b in 0..@shape.cell_slots {
+      if @shape.is_cell(a)
+          and @shape.is_cell(b)
+          and @shows_write(a)
+          and @shows_write(b)
+          and before.shows_write(a)
+          and (not before.shows_write(b) or before.list_rank(a) < before.list_rank(b)) {
+        @list_rank(a) < @list_rank(b)
+      }
     }
   }
 }
 
 // The highest stamp that this pass could wrap around to, if nothing more were added.
-spec fn Journal.most_kept(self) -> Int {
-  @kept + Set.of(range_list(@cursor, @entries.size).map(place => @entries.slot(place))).size
-}
+spec fn Journal.most_kept(self) -> Int { @kept + count_from(@latest, @cursor) }
+
+spec fn count_from(places: [Int], start: Int) -> Int { places.count(place => place >= start) }
 
 spec fn Journal.is_on_schedule(self) -> Bool {
-  @has_room(0) and (@cursor == 0 or @cursor < @entries.size)
+  if @is_renewing() {
+    @cursor < @entries.size and @has_room(0)
+  } else {
+    @entries.size < @must_renew_at
+  }
+}
+
+// What holds once a change has added its entry, and before it has had its turn of renewal.
+spec fn Journal.can_catch_up(self) -> Bool {
+  if @is_renewing() { @has_room(pace) } else { @entries.size <= @must_renew_at }
 }
 
 // Whether the pass will end before the journal is full, and keep few enough entries for the next
@@ -106,4 +181,27 @@ spec fn Journal.has_room(self, owed: Int) -> Bool {
   waiting = @entries.size - @cursor - owed
   waiting < (pace - 1) * (@entries.capacity() - @entries.size)
     and max(waiting, 0) <= (pace - 1) * (@must_renew_at - 1 - @most_kept())
+}
+
+// A pass starts with at most one entry to keep for each slot that's used.
+proof fn keeps_one_for_each_slot<T: Owned>(journal: Journal<T>) {
+  require journal.is_laid_out(), journal.tracks_latest()
+  claim count_from(journal.latest, 0) <= journal.shape.used_slots()
+
+  only_used_slots_count(journal.shape, journal.latest)
+}
+
+// What `latest` becomes when a pass moves or frees the slot's entry at `from`.
+spec fn renewed_places(places: [Int], slot: Int, from: Int, to: Int) -> [Int] {
+  require 0 <= slot < places.size
+
+  places.with_item_at(slot, if places[slot] == from { to } else { places[slot] })
+}
+
+proof fn count_after_renewal(places: [Int], slot: Int, from: Int, to: Int) {
+  require 0 <= slot < places.size
+  claim if to <= from {
+    count_from(renewed_places(places, slot, from, to), from + 1) + Int(places[slot] == from)
+      <= count_from(places, from)
+  }
 }

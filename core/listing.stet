@@ -8,12 +8,7 @@ const guessed_room = 2048
 const block_size = 256
 
 pub fn Journal.written_cells<T: Owned + Copy>(self) -> List<WrittenCell<T>> {
-  spec was_ready = old (@is_sound())
-  tested claim if was_ready {
-    every cell in result { @is_current(cell) }
-  }
-
-  tested claim if was_ready { @lists_each_written_cell_once(result) }
+  proved require @is_sound()
 
   most = Int(@entries.size) - @list_from
   var cells = List<WrittenCell<T>>()
@@ -29,6 +24,8 @@ fn Journal.list_between<T: Owned + Copy>(
   end: u32,
   edit cells: List<WrittenCell<T>>,
 ) {
+  proved require @is_sound() and end <= @entries.size
+
   match @fill_kinds {
     :no_fills => @list_every_write(start, end, edit cells)
     :rows_only => @list_by_runs(start, end, edit cells)
@@ -42,6 +39,8 @@ fn Journal.list_every_write<T: Owned + Copy>(
   end: u32,
   edit cells: List<WrittenCell<T>>,
 ) {
+  proved require @is_sound() and end <= @entries.size
+
   @entries.each_write(start, end, @shape.cell_slots, (_, slot, value) => {
     (row, column) = @shape.position(slot)
     cells.push(WrittenCell { row, column, value })
@@ -55,6 +54,8 @@ fn Journal.list_by_runs<T: Owned + Copy>(
   end: u32,
   edit cells: List<WrittenCell<T>>,
 ) {
+  proved require @is_sound() and end <= @entries.size
+
   var run_row = 0, run_start = @shape.cell_slots
   @entries.each_write(start, end, @shape.cell_slots, (place, slot, value) => {
     if u64(slot) -% u64(run_start) >= u64(@shape.columns) {
@@ -74,6 +75,8 @@ fn Journal.list_by_blocks<T: Owned + Copy>(
   end: u32,
   edit cells: List<WrittenCell<T>>,
 ) {
+  proved require @is_sound() and end <= @entries.size
+
   var places = [u32(0); block_size]
   for block in Int(start)..Int(end) by block_size {
     var count = 0
@@ -99,7 +102,13 @@ fn Journal.list_by_blocks<T: Owned + Copy>(
 // The oldest writes are the likeliest to be hidden, and this saves each listing from looking at
 // them.
 fn Journal.skip_some_hidden(edit self) {
+  proved require @is_sound()
+  claim never panics
+  claim @is_sound()
+
   for _ in 0..pace {
+    invariant @is_sound()
+
     if @list_from == @kept { @list_from = @cursor }
     if @list_from == @entries.size or @is_write_in_effect(@list_from) {
       @is_skipping = false

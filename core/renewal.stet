@@ -40,9 +40,19 @@ fn capacity(shape: Shape) -> Int { pace * margin(shape) }
 
 fn worth_renewing_at(kept: Size) -> Int { growth_factor * kept + least_growth }
 
-fn Journal.retire_all(edit self) {
+// Empties the journal, and leaves the value in every cell.
+fn Journal.retire_all(edit self, take value: T) {
+  proved require @is_sound() and @sweep.can_retire(@entries.size)
+  claim never panics
+  claim @is_sound() and @entries.size == 0
+  claim every slot in 0..@shape.cell_slots {
+    identical(@shown(slot), some(old value)) and not @shows_write(slot)
+  }
+
   @sweep.retire(@entries.size)
   @entries.retire_all()
+  @latest = proof_only(@latest.map(_ => no_place))
+  @fills[whole_area] = Fill { stamp: @entries.last_retired(), value }
   @fill_kinds = :no_fills
   @list_from = 0
   @quick_reads_below = quick_read_limit(@entries)
@@ -51,6 +61,10 @@ fn Journal.retire_all(edit self) {
 
 // Puts off a pass that's due, if it would free too little to be worth its time.
 fn Journal.reconsider_pass(edit self) {
+  proved require @is_sound() and not @is_renewing() and @entries.size > 0
+  claim never panics
+  claim 1 <= @may_renew_at <= @must_renew_at
+
   // A pass that starts by this size ends before it needs any late entries, which are slow.
   crowded_at = @entries.early_capacity() / pace * (pace - 1)
   size = Int(@entries.size)
@@ -70,6 +84,9 @@ fn Journal.reconsider_pass(edit self) {
 }
 
 fn Journal.samples_in_effect(self, start: Size) -> Int {
+  proved require @is_sound() and not @is_renewing() and start < @entries.size
+  claim never panics
+
   var count = 0
   for sample in 0..samples {
     place = u32(start + (@entries.size - start) * (2 * sample + 1) / (2 * samples))
@@ -80,10 +97,18 @@ fn Journal.samples_in_effect(self, start: Size) -> Int {
 }
 
 fn Journal.renew_if_due(edit self, renew_at: Size) {
+  proved require @is_sound() and @can_catch_up() and renew_at <= @must_renew_at
+  claim never panics
+  claim @is_ready() and @reads_like(old self) and @keeps_order(old self)
+
   if @is_renewing() or @entries.size >= renew_at {
     @renew_some()
   } else if @sweep.is_due() {
-    for _ in 0..pace { @sweep_one() }
+    for _ in 0..pace {
+      invariant @is_sound() and @reads_like(old self)
+
+      @sweep_one()
+    }
   }
 
   if @is_skipping { @skip_some_hidden() }
@@ -93,6 +118,10 @@ fn Journal.renew_if_due(edit self, renew_at: Size) {
 }
 
 fn Journal.sweep_one(edit self) {
+  proved require @is_sound()
+  claim never panics
+  claim @is_sound() and @reads_like(old self)
+
   holder = @sweep.next_holder()
   if holder < @fills.size {
     @fills[holder].stamp = @entries.renewed(@fills[holder].stamp)
@@ -104,21 +133,28 @@ fn Journal.sweep_one(edit self) {
 fn Journal.is_renewing(self) -> Bool { @cursor > 0 }
 
 fn Journal.renew_some(edit self) {
-  spec was_ready = old (@is_sound() and @has_room(pace))
-  tested claim if was_ready { @is_sound() and @is_on_schedule() }
-  tested claim if was_ready { @reads_like(old self) }
+  proved require @is_sound() and @can_catch_up()
+  claim never panics
+  claim @is_sound() and @is_on_schedule() and @reads_like(old self) and @keeps_order(old self)
   claim Journal.renew_one.calls.size <= pace
 
-  for _ in 0..min(pace, @entries.size - @cursor) { @renew_one() }
+  proof keeps_one_for_each_slot(self)
+  prove @has_room(pace)
+  for done in 0..min(pace, @entries.size - @cursor) {
+    invariant @is_sound() and @reads_like(old self) and @keeps_order(old self)
+    invariant @cursor == old @cursor + done and @most_kept() <= (old self).most_kept()
+
+    @renew_one()
+  }
 
   if @cursor == @entries.size { @wrap_around() }
 }
 
 // Leaves only the entries that are in effect.
 pub fn Journal.compact(edit self) {
-  spec was_ready = old @is_ready()
-  tested claim if was_ready { @is_ready() }
-  tested claim if was_ready { @reads_like(old self) }
+  proved require @is_ready()
+  claim never panics
+  claim @is_ready() and @reads_like(old self) and @keeps_order(old self)
 
   // A pass that's under way may have kept entries that were hidden afterward.
   if @is_renewing() { @finish_pass() }
@@ -126,11 +162,15 @@ pub fn Journal.compact(edit self) {
 }
 
 fn Journal.finish_pass(edit self) {
-  spec was_ready = old (@is_sound() and @has_room(0))
-  tested claim if was_ready { @is_sound() and @is_on_schedule() }
-  tested claim if was_ready { @reads_like(old self) }
+  proved require @is_sound() and @is_on_schedule()
+  claim never panics
+  claim @is_sound() and @is_on_schedule() and not @is_renewing()
+  claim @reads_like(old self) and @keeps_order(old self)
 
+  proof keeps_one_for_each_slot(self)
   while @cursor < @entries.size {
+    invariant @is_sound() and @reads_like(old self) and @keeps_order(old self)
+    invariant @most_kept() < @must_renew_at
     decreases @entries.size - @cursor
 
     @renew_one()
@@ -140,38 +180,85 @@ fn Journal.finish_pass(edit self) {
 }
 
 fn Journal.renew_one(edit self) {
-  spec was_ready = old (@is_sound() and @cursor < @entries.size)
-  tested claim if was_ready { @is_sound() and @reads_like(old self) }
-  tested claim if was_ready { @most_kept() <= (old self).most_kept() }
+  proved require @is_sound() and @cursor < @entries.size
+  claim never panics
+  claim @is_sound() and @reads_like(old self) and @keeps_order(old self)
+  claim @cursor == old @cursor + 1 and @most_kept() <= (old self).most_kept()
 
-  place = @cursor
-  slot = @entries.slot(place)
-  @cursor += 1
-  if place == @list_from { @list_from = @kept }
+  slot = @entries.slot(@cursor)
   if slot >= @shape.cell_slots {
-    @renew_fill(slot - @shape.cell_slots, place)
-  } else if @is_write_in_effect(place) {
-    @entries.move_write(place, @kept)
-    @kept += 1
+    if @is_fill_in_effect(@cursor) { @keep_fill(slot) } else { @free_fill(slot) }
   } else {
-    @entries.free_write(place)
+    if @is_write_in_effect(@cursor) { @keep_write(slot) } else { @free_write(slot) }
   }
 }
 
-fn Journal.renew_fill(edit self, area: Size, place: u32) {
-  if @is_fill_in_effect(place) {
-    @entries.move_fill(place, @kept)
-    @fills[area].stamp = @entries.stamp_at(@kept)
-    @kept += 1
-  } else if @fills[area].stamp == @entries.stamp_at(place) {
+inline fn Journal.keep_write(edit self, slot: u32) {
+  proved require @is_sound() and @cursor < @entries.size and @entries.slot_at(@cursor) == slot
+  proved require @is_in_effect(@cursor)
+  claim never panics
+  claim @is_sound() and @reads_like(old self) and @keeps_order(old self)
+  claim @cursor == old @cursor + 1 and @most_kept() <= (old self).most_kept()
+
+  @entries.move_write(@cursor, @kept)
+  @pass_over(slot, @kept)
+  @kept += 1
+}
+
+inline fn Journal.free_write(edit self, slot: u32) {
+  proved require @is_sound() and @cursor < @entries.size and @entries.slot_at(@cursor) == slot
+  proved require slot < @shape.cell_slots and not @is_in_effect(@cursor)
+  claim never panics
+  claim @is_sound() and @reads_like(old self) and @keeps_order(old self)
+  claim @cursor == old @cursor + 1 and @most_kept() <= (old self).most_kept()
+
+  @entries.free_write(@cursor)
+  @pass_over(slot, no_place)
+}
+
+inline fn Journal.keep_fill(edit self, slot: u32) {
+  proved require @is_sound() and @cursor < @entries.size and @entries.slot_at(@cursor) == slot
+  proved require slot >= @shape.cell_slots and @latest_of(slot) == @cursor
+  claim never panics
+  claim @is_sound() and @reads_like(old self) and @keeps_order(old self)
+  claim @cursor == old @cursor + 1 and @most_kept() <= (old self).most_kept()
+
+  @entries.move_fill(@cursor, @kept)
+  @fills[slot - @shape.cell_slots].stamp = @entries.stamp_at(@kept)
+  @pass_over(slot, @kept)
+  @kept += 1
+}
+
+inline fn Journal.free_fill(edit self, slot: u32) {
+  proved require @is_sound() and @cursor < @entries.size and @entries.slot_at(@cursor) == slot
+  proved require slot >= @shape.cell_slots
+  proved require @latest_of(slot) != @cursor or @cursor < @fill_place(whole_area)
+  claim never panics
+  claim @is_sound() and @reads_like(old self) and @keeps_order(old self)
+  claim @cursor == old @cursor + 1 and @most_kept() <= (old self).most_kept()
+
+  area = slot - @shape.cell_slots
+  if @fills[area].stamp == @entries.stamp_at(@cursor) {
     @fills[area].stamp = @entries.last_retired()
   }
+
+  @pass_over(slot, no_place)
+}
+
+// Moves the cursor past the slot's entry, which has gone to a new place or to none.
+inline fn Journal.pass_over(edit self, slot: u32, new_place: Int) {
+  proved require slot < @latest.size
+
+  proof count_after_renewal(@latest, slot, @cursor, new_place)
+  @latest = proof_only(renewed_places(@latest, slot, @cursor, new_place))
+  if @list_from == @cursor { @list_from = @kept }
+  @cursor += 1
 }
 
 fn Journal.wrap_around(edit self) {
-  spec was_ready = old (@is_sound() and @cursor == @entries.size and @kept < @must_renew_at)
-  tested claim if was_ready { @is_sound() and @is_on_schedule() }
-  tested claim if was_ready { @reads_like(old self) }
+  proved require @is_sound() and @cursor == @entries.size and @kept < @must_renew_at
+  claim never panics
+  claim @is_sound() and @is_on_schedule() and not @is_renewing() and @reads_like(old self)
 
   @entries.truncate(@kept)
   @list_from = min(@list_from, @kept)

@@ -57,6 +57,7 @@ pub fn Shape.cell_slot(self, row: Int, column: Int) -> u32 {
   require @has_cell(row, column)
   claim 0 <= result < @cell_slots
   claim result / @stride == row and result % @stride == column
+  claim @row_of(result) == row and @column_of(result) == column
 
   u32(row * @stride + column)
 }
@@ -83,6 +84,7 @@ pub fn Shape.used_slots(self) -> Int { @cells + @areas() }
 pub fn Shape.position(self, slot: Int) -> (Int, Int) {
   require 0 <= slot < @cell_slots
   claim result == (slot / @stride, slot % @stride)
+  claim result == (@row_of(slot), @column_of(slot))
 
   // The reciprocal was rounded down, and for a slot of 32 bits, adding 1 exactly makes up for that.
   row = Int(u64(slot + 1).mul_high(@reciprocal))
@@ -93,16 +95,67 @@ pub fn Shape.position(self, slot: Int) -> (Int, Int) {
   (row, slot - row * @stride)
 }
 
-pub spec fn Shape.uses_slot(self, slot: Size) -> Bool {
-  if slot < @cell_slots { slot % @stride < @columns } else { slot < @cell_slots + @areas() }
+pub spec fn Shape.row_of(self, slot: Int) -> Int {
+  opaque
+
+  claim if 0 <= slot < @cell_slots { 0 <= result < @rows }
+
+  slot / max(@stride, 1)
 }
 
-// Whether the slot is the cell's own, its row's, its column's or the whole table's.
-pub spec fn Shape.covers(self, slot: Int, row: Int, column: Int) -> Bool {
-  require @has_cell(row, column)
+pub spec fn Shape.column_of(self, slot: Int) -> Int {
+  opaque
 
-  slot == @cell_slot(row, column)
-    or slot == @cell_slots + @row_area(row)
-    or slot == @cell_slots + @column_area(column)
-    or slot == @cell_slots + whole_area
+  claim if 0 <= slot { 0 <= result <= slot }
+
+  slot % max(@stride, 1)
+}
+
+pub spec fn Shape.is_cell(self, slot: Int) -> Bool {
+  0 <= slot < @cell_slots and @column_of(slot) < @columns
+}
+
+pub spec fn Shape.uses_slot(self, slot: Int) -> Bool {
+  @is_cell(slot) or @cell_slots <= slot < @cell_slots + @areas()
+}
+
+// Whether `slot` is the cell's own, its row's, its column's or the whole table's.
+pub spec fn Shape.covers(self, slot: Int, cell: Int) -> Bool {
+  area = slot - @cell_slots
+  slot == cell
+    or area == whole_area
+    or area == 1 + @row_of(cell)
+    or area == 1 + @rows + @column_of(cell)
+}
+
+// If only the used slots have a place, there are no more places than those.
+pub proof fn only_used_slots_count(shape: Shape, places: [Int]) {
+  require places.size == shape.cell_slots + shape.areas()
+  require every slot, place in places { place < 0 or shape.uses_slot(slot) }
+  claim places.count(place => place >= 0) <= shape.used_slots()
+
+  only_cells_count(shape, places, shape.rows)
+  count_join(places[..shape.cell_slots], places[shape.cell_slots..], place => place >= 0)
+}
+
+proof fn only_cells_count(shape: Shape, places: [Int], rows: Int) {
+  require 0 <= rows <= shape.rows, places.size >= shape.cell_slots
+  require every slot, place in places { place < 0 or shape.uses_slot(slot) }
+  decreases rows
+  claim places[..rows * shape.stride].count(place => place >= 0) <= rows * shape.columns
+
+  if rows > 0 {
+    only_cells_count(shape, places, rows - 1)
+    start = (rows - 1) * shape.stride
+    unused = start + shape.columns
+    end = rows * shape.stride
+    prove 0 <= start and end == start + shape.stride and end <= shape.cell_slots
+    prove every slot in unused..end { places[slot] < 0 } by {
+      prove shape.column_of(slot) == slot - start by { unfold shape.column_of(slot) }
+    }
+
+    count_range(places[unused..end], place => place >= 0)
+    count_join(places[start..unused], places[unused..end], place => place >= 0)
+    count_join(places[..start], places[start..end], place => place >= 0)
+  }
 }

@@ -6,8 +6,8 @@
 // one that retired last.
 
 pub type Sweep {
-  holders: Size,
-  spare_stamps: u32,  // How many stamps are left over when the journal is full.
+  pub readonly holders: Size,
+  pub readonly spare_stamps: u32,  // How many stamps are left over when the journal is full.
   swept: Size = 0,
 
   // A retired stamp that's still held is one of the last `lag` that retired.
@@ -43,4 +43,9 @@ pub fn Sweep.next_holder(edit self) -> Size {
   }
 
   holder
+}
+
+// How far behind this holder's stamp may be.
+pub spec fn Sweep.most_lag(self, holder: Int) -> Int {
+  if holder < @swept { @swept_lag } else { @lag }
 }
