@@ -84,13 +84,13 @@ pub fn Table.is_written(self, row: Int, column: Int) -> Bool {
 // Lists each cell that `is_written`, once, in the order in which they came to be written. It looks
 // only at changes made since the last `fill`, and not at the rest of the table.
 pub fn Table.written<T: Owned + Copy>(self) -> List<WrittenCell<T>> {
-  tested claim never panics
+  claim never panics
   claim terminates
-  tested claim every cell in result {
+  claim every cell in result {
     @has_cell(cell.row, cell.column) and identical(cell.value, @at(cell.row, cell.column))
   }
 
-  tested claim every r in 0..@rows() {
+  claim every r in 0..@rows() {
     every c in 0..@columns() {
       result.count(cell => cell.row == r and cell.column == c) == Int(@holds_write(r, c))
     }

@@ -171,7 +171,7 @@ pub inline fn Entries.each_write(
   start: Size,
   end: Size,
   cell_slots: Size,
-  visit: fn(Size, u32, T),
+  visit: fn(Int, u32, T),
 ) {
   for place in start..min(end, @early.size) {
     if @early[place].slot < cell_slots { visit(place, @early[place].slot, @early[place].value) }

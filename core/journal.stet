@@ -3,10 +3,10 @@
 // Each entry gets the next stamp, and a cell shows the newest entry of the four slots that cover
 // it.
 
-part journal_spec, listing, renewal
+part journal_spec, listing, listing_spec, renewal
 
 import ./entries { Entries, cached_buckets }
-import ./shape { Shape, only_used_slots_count, whole_area }
+import ./shape { Shape, only_used_slots_count, row_start, slot_of_position, whole_area, within_row }
 import ./sweep { Sweep }
 
 pub type Journal<T: Owned> {

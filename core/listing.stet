@@ -9,11 +9,16 @@ const block_size = 256
 
 pub fn Journal.written_cells<T: Owned + Copy>(self) -> List<WrittenCell<T>> {
   proved require @is_sound()
+  claim never panics
+  claim @lists_before(@entries.size, result)
 
   most = Int(@entries.size) - @list_from
   var cells = List<WrittenCell<T>>()
   cells.reserve_exact(if @fill_kinds is :no_fills { most } else { min(most, guessed_room) })
-  @list_between(@list_from, @kept, edit cells)
+  proof list_nothing(self, cells)
+  proof skip_hidden(self, 0, @list_from, cells)
+  if @list_from < @kept { @list_between(@list_from, @kept, edit cells) }
+  proof skip_hidden(self, max(@list_from, @kept), max(@list_from, @cursor), cells)
   @list_between(max(@list_from, @cursor), @entries.size, edit cells)
   cells
 }
@@ -24,7 +29,9 @@ fn Journal.list_between<T: Owned + Copy>(
   end: u32,
   edit cells: List<WrittenCell<T>>,
 ) {
-  proved require @is_sound() and end <= @entries.size
+  proved require @can_list(start, end) and @lists_before(start, cells)
+  claim never panics
+  claim @lists_before(end, cells)
 
   match @fill_kinds {
     :no_fills => @list_every_write(start, end, edit cells)
@@ -39,12 +46,23 @@ fn Journal.list_every_write<T: Owned + Copy>(
   end: u32,
   edit cells: List<WrittenCell<T>>,
 ) {
-  proved require @is_sound() and end <= @entries.size
+  proved require @can_list(start, end) and @lists_before(start, cells) and @fill_kinds is :no_fills
+  claim never panics
+  claim @lists_before(end, cells)
 
-  @entries.each_write(start, end, @shape.cell_slots, (_, slot, value) => {
+  spec var listed_to = Int(start)
+  @entries.each_write(start, end, @shape.cell_slots, (place, slot, value) => {
+    invariant @has_listed(min(place, end), cells, listed_to)
+
     (row, column) = @shape.position(slot)
-    cells.push(WrittenCell { row, column, value })
+    cell = WrittenCell { row, column, value }
+    proof skip_hidden(self, listed_to, place, cells)
+    proof list_one(self, place, cells, cell)
+    cells.push(cell)
+    spec listed_to = place + 1
   })
+
+  proof skip_hidden(self, listed_to, end, cells)
 }
 
 // With no column fills, one write that's in effect vouches for the later ones in its row.
@@ -54,18 +72,34 @@ fn Journal.list_by_runs<T: Owned + Copy>(
   end: u32,
   edit cells: List<WrittenCell<T>>,
 ) {
-  proved require @is_sound() and end <= @entries.size
+  proved require @can_list(start, end) and @lists_before(start, cells) and @fill_kinds is :rows_only
+  claim never panics
+  claim @lists_before(end, cells)
 
   var run_row = 0, run_start = @shape.cell_slots
+  spec var listed_to = Int(start)
   @entries.each_write(start, end, @shape.cell_slots, (place, slot, value) => {
+    invariant @has_listed(min(place, end), cells, listed_to)
+    invariant run_start == @shape.cell_slots
+      or (@shape.starts_row(run_start, run_row) and @fill_place(1 + run_row) < place)
+
+    proof within_row(@shape, run_start, run_row, slot)
     if u64(slot) -% u64(run_start) >= u64(@shape.columns) {
       (row, column) = @shape.position(slot)
       if place < @end_of(@fill_age(@shape.row_area(row))) { return }
+      proof row_start(@shape, slot)
       (run_row, run_start) = (row, u32(slot - column))
     }
 
-    cells.push(WrittenCell { row: run_row, column: Int(slot) - run_start, value })
+    cell = WrittenCell { row: run_row, column: Int(slot) - run_start, value }
+
+    proof skip_hidden(self, listed_to, place, cells)
+    proof list_one(self, place, cells, cell)
+    cells.push(cell)
+    spec listed_to = place + 1
   })
+
+  proof skip_hidden(self, listed_to, end, cells)
 }
 
 // Whether a write is hidden is too hard to predict, so a block of them is judged without a branch.
@@ -75,28 +109,55 @@ fn Journal.list_by_blocks<T: Owned + Copy>(
   end: u32,
   edit cells: List<WrittenCell<T>>,
 ) {
-  proved require @is_sound() and end <= @entries.size
+  proved require @can_list(start, end) and @lists_before(start, cells)
+  claim never panics
+  claim @lists_before(end, cells)
 
   var places = [u32(0); block_size]
   for block in Int(start)..Int(end) by block_size {
-    var count = 0
-    @entries.each_write(
-      block,
-      min(block + block_size, end),
-      @shape.cell_slots,
-      (place, slot, _) => {
-        (row, column) = @shape.position(slot)
-        fill_age = min(@fill_age(@shape.row_area(row)), @fill_age(@shape.column_area(column)))
-        places[count] = u32(place)
-        count += Int(place >= @end_of(fill_age))
-      },
-    )
+    invariant @lists_before(min(block, end), cells)
 
-    for place in places[..count] {
+    block_end = min(block + block_size, end)
+    count = @pick_in_effect(block, block_end, edit places)
+    for index, place in places[..count] {
+      invariant @lists_before(after_picked(places, index, block), cells)
+
       (row, column) = @shape.position(@entries.slot(place))
-      cells.push(WrittenCell { row, column, value: @entries.value(place) })
+      cell = WrittenCell<T> { row, column, value: @entries.value(place) }
+      proof skip_hidden(self, after_picked(places, index, block), place, cells)
+      proof list_one(self, place, cells, cell)
+      cells.push(cell)
     }
+
+    proof skip_hidden(self, after_picked(places, count, block), block_end, cells)
   }
+}
+
+// Puts the places of the block's writes that are in effect in `places`, and returns how many.
+inline fn Journal.pick_in_effect(
+  self,
+  start: Size,
+  end: Size,
+  edit places: [u32; block_size],
+) -> Int {
+  proved require @can_list(start, end) and end <= start + block_size
+  claim never panics
+  claim 0 <= result <= block_size and @has_picked(places, result, start, end)
+
+  var count = 0
+  @entries.each_write(start, end, @shape.cell_slots, (place, slot, _) => {
+    invariant 0 <= count <= place - start
+      and count <= block_size
+      and @has_picked(places, count, start, min(place, end))
+
+    (row, column) = @shape.position(slot)
+    fill_age = min(@fill_age(@shape.row_area(row)), @fill_age(@shape.column_area(column)))
+    prove (place >= @end_of(fill_age)) == @is_in_effect(place)
+    places[count] = u32(place)
+    count += Int(place >= @end_of(fill_age))
+  })
+
+  count
 }
 
 // The oldest writes are the likeliest to be hidden, and this saves each listing from looking at

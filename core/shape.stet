@@ -128,6 +128,40 @@ pub spec fn Shape.covers(self, slot: Int, cell: Int) -> Bool {
     or area == 1 + @rows + @column_of(cell)
 }
 
+// A slot is given by its row and its column.
+pub proof fn slot_of_position(shape: Shape, slot: Int) {
+  require shape.is_cell(slot)
+  claim shape.cell_slot(shape.row_of(slot), shape.column_of(slot)) == slot
+
+  unfold shape.row_of(slot)
+  unfold shape.column_of(slot)
+}
+
+// Whether a row's slots start here.
+pub spec fn Shape.starts_row(self, slot: Int, row: Int) -> Bool {
+  opaque
+
+  0 <= row < @rows and slot == row * @stride
+}
+
+pub proof fn row_start(shape: Shape, slot: Int) {
+  require 0 <= slot < shape.cell_slots
+  claim shape.starts_row(slot - shape.column_of(slot), shape.row_of(slot))
+
+  unfold shape.row_of(slot)
+  unfold shape.column_of(slot)
+}
+
+pub proof fn within_row(shape: Shape, start: Int, row: Int, slot: Int) {
+  claim if shape.starts_row(start, row) and start <= slot < start + shape.columns {
+    shape.row_of(slot) == row and shape.column_of(slot) == slot - start
+  }
+
+  unfold shape.starts_row(start, row)
+  unfold shape.row_of(slot)
+  unfold shape.column_of(slot)
+}
+
 // If only the used slots have a place, there are no more places than those.
 pub proof fn only_used_slots_count(shape: Shape, places: [Int]) {
   require places.size == shape.cell_slots + shape.areas()
