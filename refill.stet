@@ -96,6 +96,13 @@ pub fn Table.written<T: Owned + Copy>(self) -> List<WrittenCell<T>> {
     }
   }
 
+  claim every later in 0..result.size {
+    every earlier in 0..later {
+      @list_rank(result[earlier].row, result[earlier].column)
+        < @list_rank(result[later].row, result[later].column)
+    }
+  }
+
   @journal.written_cells()
 }
 
@@ -106,6 +113,7 @@ pub inline fn Table.set(edit self, row: Int, column: Int, take value: T) {
   claim never allocates
   claim cost.steps() <= max_change_steps
   claim @has_size_of(old self)
+  claim @keeps_order_of(old self)
   claim every r in 0..@rows() {
     every c in 0..@columns() {
       if r == row and c == column {
@@ -126,6 +134,7 @@ pub fn Table.fill_row(edit self, row: Int, take value: T) {
   claim never allocates
   claim cost.steps() <= max_change_steps
   claim @has_size_of(old self)
+  claim @keeps_order_of(old self)
   claim every r in 0..@rows() {
     every c in 0..@columns() {
       if r == row {
@@ -146,6 +155,7 @@ pub fn Table.fill_column(edit self, column: Int, take value: T) {
   claim never allocates
   claim cost.steps() <= max_change_steps
   claim @has_size_of(old self)
+  claim @keeps_order_of(old self)
   claim every r in 0..@rows() {
     every c in 0..@columns() {
       if c == column {
@@ -178,6 +188,7 @@ pub fn Table.compact(edit self) {
   claim never panics
   claim terminates
   claim @has_size_of(old self)
+  claim @keeps_order_of(old self)
   claim every r in 0..@rows() {
     every c in 0..@columns() { @agrees_at(r, c, old self) }
   }
@@ -210,4 +221,31 @@ pub spec fn Table.agrees_at(self, row: Int, column: Int, other: Table<T>) -> Boo
 
   identical(@at(row, column), other.at(row, column))
     and @holds_write(row, column) == other.holds_write(row, column)
+}
+
+// `written` lists cells in the order of this number, which has no other meaning.
+pub spec fn Table.list_rank(self, row: Int, column: Int) -> Int {
+  require @has_cell(row, column)
+
+  @journal.list_rank(@journal.shape.cell_slot(row, column))
+}
+
+// The cells that are still written are in the same order, and a newly written one is after them.
+pub spec fn Table.keeps_order_of(self, before: Table<T>) -> Bool {
+  require @has_size_of(before)
+
+  every row in 0..@rows() {
+    every column in 0..@columns() {
+      every r in 0..@rows() {
+        every c in 0..@columns() {
+          was_ahead = before.holds_write(row, column)
+            and (not before.holds_write(r, c)
+              or before.list_rank(row, column) < before.list_rank(r, c))
+          if was_ahead and @holds_write(row, column) and @holds_write(r, c) {
+            @list_rank(row, column) < @list_rank(r, c)
+          }
+        }
+      }
+    }
+  }
 }
