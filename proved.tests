@@ -22,4 +22,5 @@ test "the laws hold for histories of a small table" (history: List<SmallChange>)
   grid.fill_row(1, 0)
   never_reappears(edit grid, 1, 1, -1, changes)
   expect grid.at(1, 1) != -1
+  never_runs_out(edit grid, changes)
 }
