@@ -5,8 +5,8 @@
 
 pub module
 
-// Each call says `claim never panics` for itself. A `must not panic` line would stop the release of
-// any importer that doesn't have that line as well.
+// Each call says `claim never panics` for itself, and an importer can have `must not panic`. That
+// line here would make every importer prove the package, and may stop those that don't have it.
 
 import cost
 import ./core/journal { Journal }
@@ -38,9 +38,8 @@ pub fn Table.new<T: Owned + Copy>(rows: Size, columns: Size, initial: T) -> Tabl
     fails TooLarge {
   claim never panics
   claim fails == (rows * columns + rows + columns >= 3_200_000_000)
-  claim if succeeds {
-    result.rows() == rows and result.columns() == columns and result.is_filled_with(initial)
-  }
+  claim if succeeds { result.rows() == rows and result.columns() == columns }
+  claim if succeeds { result.is_filled_with(initial) }
 
   shape = Shape.of(rows, columns) else fail TooLarge { rows, columns }
   Table { journal: Journal.new(shape, initial) }
@@ -203,7 +202,7 @@ pub fn Table.compact(edit self) {
 pub spec fn Table.holds_write(self, row: Int, column: Int) -> Bool {
   require @has_cell(row, column)
 
-  @journal.shows_write(@journal.shape.cell_slot(row, column))
+  @journal.shows_write(@journal.shape.slot_of(row, column))
 }
 
 pub spec fn Table.has_size_of(self, other: Table<T>) -> Bool {
@@ -227,7 +226,7 @@ pub spec fn Table.agrees_at(self, row: Int, column: Int, other: Table<T>) -> Boo
 pub spec fn Table.list_rank(self, row: Int, column: Int) -> Int {
   require @has_cell(row, column)
 
-  @journal.list_rank(@journal.shape.cell_slot(row, column))
+  @journal.list_rank(@journal.shape.slot_of(row, column))
 }
 
 // The cells that are still written are in the same order, and a newly written one is after them.

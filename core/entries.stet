@@ -69,8 +69,8 @@ pub fn Entries.new<T: Owned + Copy>(
   require cell_slots < 1 << 32, least_buckets <= cached_buckets
   proved require capacity < 1 << 32
   claim result.is_sound() and result.size == 0
-  claim result.cell_slots == cell_slots and result.capacity() == capacity
-  claim every bucket in 0..result.bucket_count() { result.bucket_lag(bucket) == 1 }
+  claim result.cell_slots == cell_slots and result.room() == capacity
+  claim every bucket in 0..result.bucket_total() { result.bucket_lag(bucket) == 1 }
 
   wanted_buckets = max(min(cell_slots, least_buckets), cell_slots.ceil_div(max_laps))
   lap_shift = u32(max(wanted_buckets, 1) - 1).bit_width()
@@ -94,7 +94,11 @@ pub fn Entries.early_capacity(self) -> Size { @early.size }
 
 pub fn Entries.bucket_count(self) -> Size { @buckets.size }
 
-pub fn Entries.bucket_stamp(self, bucket: Size) -> u32 { @buckets[bucket].newest }
+pub fn Entries.bucket_stamp(self, bucket: Size) -> u32 {
+  require bucket < @bucket_count()
+
+  @buckets[bucket].newest
+}
 
 pub fn Entries.stamp_at(self, place: u32) -> u32 { @base +% place }
 
@@ -109,7 +113,7 @@ pub fn Entries.renewed(self, stamp: u32) -> u32 {
 }
 
 pub fn Entries.renew_bucket(edit self, bucket: Size) {
-  proved require @is_sound() and bucket < @bucket_count()
+  proved require @is_sound() and bucket < @bucket_total()
   claim never panics
   claim @is_sound() and @keeps_stamps(old self) and @bucket_lag(bucket) == 1
   claim every place in 0..@size { @keeps(place, old self) }
@@ -119,12 +123,12 @@ pub fn Entries.renew_bucket(edit self, bucket: Size) {
 
 pub fn Entries.retire_all(edit self) {
   proved require @is_sound()
-  proved require every bucket in 0..@bucket_count() {
-    @bucket_lag(bucket) + @size + @capacity() <= 1 << 32
+  proved require every bucket in 0..@bucket_total() {
+    @bucket_lag(bucket) + @size + @room() <= 1 << 32
   }
 
   claim @is_sound()
-  claim every bucket in 0..@bucket_count() {
+  claim every bucket in 0..@bucket_total() {
     @bucket_lag(bucket) <= (old self).bucket_lag(bucket) + old @size
   }
 
@@ -134,14 +138,14 @@ pub fn Entries.retire_all(edit self) {
 }
 
 pub fn Entries.slot(self, place: Size) -> u32 {
-  proved require place < @capacity()
+  proved require place < @room()
   claim never panics
   claim result == @slot_at(place)
 
   if place < @early.size { @early[place].slot } else { @late_slots[place - @early.size] }
 }
 
-pub inline fn Entries.value(self, place: Size) -> read T {
+pub fn Entries.value(self, place: Size) -> read T {
   proved require @is_sound() and place < @size and @slot_at(place) < @cell_slots
   claim never panics
   claim identical(some(result), @value_at(place))
@@ -173,6 +177,8 @@ pub inline fn Entries.each_write(
   cell_slots: Size,
   visit: fn(Int, u32, T),
 ) {
+  proved require @is_sound() and end <= @size and cell_slots == @cell_slots
+
   for place in start..min(end, @early.size) {
     if @early[place].slot < cell_slots { visit(place, @early[place].slot, @early[place].value) }
   }
@@ -233,7 +239,7 @@ pub fn Entries.search(self, slot: u32, start: Int) -> u32? {
 
 // Returns the place of the first entry in the cell's chain, which may be another cell's.
 pub inline fn Entries.chain_front(self, slot: u32) -> u32? {
-  proved require @is_sound() and @size <= @early_capacity()
+  proved require @is_sound() and @size <= @early_room()
   claim if result is some(place) {
     place < @size and @is_findable(place)
   } else {
@@ -265,7 +271,7 @@ inline fn Entries.is_unmarked(self, slot: u32) -> Bool {
 
 // The cell's earlier entry, if it has one, can't be found after this.
 pub inline fn Entries.add_write(edit self, slot: u32, take value: T) {
-  proved require @is_sound() and slot < @cell_slots and @size < @capacity()
+  proved require @is_sound() and slot < @cell_slots and @size < @room()
   claim never panics
   claim @is_sound() and @keeps_stamps(old self) and @has_new_write(old self, slot, old value)
 
@@ -294,7 +300,7 @@ pub inline fn Entries.add_early_write(edit self, slot: u32, take value: T) {
 }
 
 pub fn Entries.add_fill(edit self, slot: u32) {
-  proved require @is_sound() and slot >= @cell_slots and @size < @capacity()
+  proved require @is_sound() and slot >= @cell_slots and @size < @room()
   claim never panics
   claim @is_sound() and @keeps_stamps(old self)
   claim @slot_at(old @size) == slot and not @is_findable(old @size)
@@ -383,13 +389,19 @@ fn Entries.current_marks(self, bucket: Bucket) -> u32 {
   bucket.marks & (0 -% u32(@place_of(bucket.newest) < @size))
 }
 
-fn Entries.marks(self, slot: u32) -> u32 { lap_marks[slot >> @lap_shift] }
+fn Entries.marks(self, slot: u32) -> u32 {
+  proved require slot < max_laps * (1 << @lap_shift)
+  claim result == @marks_of(slot)
+
+  proof lap_is_in_range(slot, @lap_shift)
+  lap_marks[slot >> @lap_shift]
+}
 
 fn has_all(marks: u32, wanted: u32) -> Bool { marks & wanted == wanted }
 
 // Puts an entry at the front of its bucket's chain.
 inline fn Entries.chain(edit self, slot: u32, place: u32) {
-  proved require @is_laid_out() and place < @early.size
+  proved require @is_laid_out() and place < @early.size and slot < @cell_slots
 
   spec seat = @free_seat(slot)
   bucket = @buckets[slot & @bucket_mask]
@@ -441,50 +453,72 @@ fn Entries.unchain(edit self, slot: u32, last: u32) {
   spec bucket = @bucket_of(slot)
   proof walk_ends(old self, bucket, place)
   for step in 0..max_chain {
-    invariant @is_laid_out() and @is_linked() and @is_marked()
-    invariant @keeps_stamps(old self) and @has_contents_of(old self)
-    invariant @leads_on(bucket, place, @size)
+    invariant @is_sound() and @keeps_stamps(old self) and @has_contents_of(old self)
+    invariant @links_to(bucket, newer, place)
+    invariant (old self).leads_on(bucket, place, @size)
     invariant if place < @early.size { 1 <= (old self).depth(bucket, place) <= max_chain - step }
-    invariant if newer is some(kept) {
-      @is_in_chain(bucket, kept)
-        and (@next(kept) == place or min(@next(kept), place) >= @capacity())
-    } else {
-      @head(bucket) == place
-    }
-
     invariant every other in 0..@early.size {
-      is_passed = (old self).is_in_chain(bucket, other) and not (other <= place < @early.size)
-      if not is_passed {
-        @seats[other] == (old @seats)[other] and @early[other].older == (old @early)[other].older
+      if not (old self).is_in_chain(bucket, other) {
+        @is_chained(other) == (old self).is_chained(other)
+      } else if other <= place < @early.size {
+        @is_chained(other) and @next(other) == (old self).next(other)
       } else if @early[other].slot == slot and other <= last {
         not @is_chained(other)
       } else {
-        @is_chained(other) and newer is not none and has_all(marks, @marks_of(@early[other].slot))
+        @is_chained(other) and newer is not none and includes(marks, @marks_of(@early[other].slot))
       }
     }
 
     if place >= @early.size { break }
+    next = @place_of(@early[place].older)
     proof walk_ends(old self, bucket, place)
-
-    // No sweep reaches the entries, so a stamp that goes back to its bucket has to be renewed here.
-    older = @renewed(@early[place].older)
+    proof walk_ends(old self, bucket, next)
     if @early[place].slot == slot and place <= last {
-      @link_after(slot, newer) = older
-      @seats = proof_only(@seats.with_item_at(place, :unchained))
+      @unlink(slot, newer, place)
     } else {
       proof marks_are_kept(marks, @marks_of(@early[place].slot))
       marks |= @marks(@early[place].slot)
       newer = place
     }
 
-    place = @place_of(older)
-    proof walk_ends(old self, bucket, place)
+    place = next
   }
 
   proof marks_are_kept(marks, leftover_mark)
   if newer is not none { marks |= leftover_mark }
-  proof marks_are_kept(@buckets[bucket].marks, marks)
-  @buckets[slot & @bucket_mask].marks &= marks
+  @narrow_marks(slot, marks)
+}
+
+// Takes one entry out of its chain, where it comes after `newer`.
+inline fn Entries.unlink(edit self, slot: u32, newer: u32?, place: u32) {
+  spec bucket = (old self).bucket_of(slot)
+  proved require @is_sound() and @is_in_chain(bucket, place) and @links_to(bucket, newer, place)
+  claim never panics
+  claim @is_sound() and @keeps_stamps(old self) and @has_contents_of(old self)
+  claim @links_to(bucket, newer, (old self).next(place))
+  claim every other in 0..@early.size {
+    @is_chained(other) == ((old self).is_chained(other) and other != place)
+      and if other < place { @next(other) == (old self).next(other) }
+  }
+
+  // No sweep reaches the entries, so a stamp that goes back to its bucket has to be renewed here.
+  @set_link_after(slot, newer, @renewed(@early[place].older))
+  @seats = proof_only(@seats.with_item_at(place, :unchained))
+}
+
+// Clears a bucket's marks, apart from those that its chain still needs.
+inline fn Entries.narrow_marks(edit self, slot: u32, needed: u32) {
+  proved require @is_sound()
+  proved require every place in 0..@early.size {
+    if @is_in_chain(@bucket_of(slot), place) {
+      includes(needed, @marks_of(@early[place].slot)) and includes(needed, leftover_mark)
+    }
+  }
+
+  claim @is_sound() and @keeps_stamps(old self)
+
+  proof marks_are_kept(@buckets[slot & @bucket_mask].marks, needed)
+  @buckets[slot & @bucket_mask].marks &= needed
 }
 
 inline fn Entries.make_write_early(edit self, slot: u32, from: u32, to: u32) {
@@ -511,31 +545,31 @@ fn Entries.move_early_write(edit self, slot: u32, from: u32, to: u32) {
   claim @has_entry_of(to, old self, from) and @is_findable(to) and not @is_findable(from)
   claim every place in 0..@size { place == from or place == to or @keeps(place, old self) }
 
-  var newer: u32? = none
+  var place = @place_of(@buckets[slot & @bucket_mask].newest), newer: u32? = none
   spec bucket = @bucket_of(slot)
-  proof walk_ends(self, bucket, @head(bucket))
+  proof walk_ends(self, bucket, place)
   for step in 0..max_chain {
-    spec next = if newer is some(passed) { @next(passed) } else { @head(bucket) }
+    invariant place >= from and @is_in_chain(bucket, place)
+    invariant 1 <= @depth(bucket, place) <= max_chain - step
+    invariant @links_to(bucket, newer, place)
 
-    invariant if newer is some(passed) { @is_in_chain(bucket, passed) and passed > from }
-    invariant next >= from
-      and @is_in_chain(bucket, next)
-      and 1 <= @depth(bucket, next) <= max_chain - step
-
-    place = @place_of(@link_after(slot, newer))
     if place == from { break }
     proof walk_ends(self, bucket, place)
-    proof walk_ends(self, bucket, @next(place))
     newer = place
+    place = @place_of(@early[place].older)
+    proof walk_ends(self, bucket, place)
   }
 
   @early.swap(from, to)
-  link = @stamp_at(to)
-  @link_after(slot, newer) = link
+  @set_link_after(slot, newer, @stamp_at(to))
   @seats = proof_only(@seats.with_item_at(to, @seats[from]).with_item_at(from, :unchained))
 }
 
-// The link that leads on from an entry, or with none, from the start of the slot's chain.
-fn Entries.link_after(self, slot: u32, entry: u32?) -> edit u32 {
-  if entry is some(place) { @early[place].older } else { @buckets[slot & @bucket_mask].newest }
+// Sets the link that leads on from an entry, or with none, from the start of the slot's chain.
+inline fn Entries.set_link_after(edit self, slot: u32, entry: u32?, stamp: u32) {
+  if entry is some(place) {
+    @early[place].older = stamp
+  } else {
+    @buckets[slot & @bucket_mask].newest = stamp
+  }
 }

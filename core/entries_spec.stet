@@ -11,13 +11,19 @@ pub spec fn Entries.is_sound(self) -> Bool {
   @is_laid_out() and @is_linked() and @is_marked() and @has_late_values()
 }
 
+pub spec fn Entries.room(self) -> Int { @early.size + @late_slots.size }
+
+pub spec fn Entries.early_room(self) -> Int { @early.size }
+
+pub spec fn Entries.bucket_total(self) -> Int { @buckets.size }
+
 // The lists have room for every cell.
 spec fn Entries.is_laid_out(self) -> Bool {
   @buckets.size == 1 << @lap_shift
     and @bucket_mask + 1 == @buckets.size
     and @cell_slots <= max_laps * @buckets.size
     and @cell_slots <= no_slot
-    and @size <= @capacity() < 1 << 32
+    and @size <= @room() < 1 << 32
     and @seats.size == @early.size
     and @late_values.size == @late_slots.size
     and (@late_slots.is_empty() or @late_places.size == @cell_slots)
@@ -46,8 +52,8 @@ spec fn Entries.is_marked(self) -> Bool {
   (every place in 0..@early.size {
     if @is_chained(place) {
       marks = @buckets[@bucket_at(place)].marks
-      has_all(marks, @marks_of(@early[place].slot))
-        and if @seats[place] is :spare { has_all(marks, leftover_mark) }
+      includes(marks, @marks_of(@early[place].slot))
+        and if @seats[place] is :spare { includes(marks, leftover_mark) }
     }
   })
     and every newer in 0..@early.size {
@@ -67,6 +73,10 @@ spec fn Entries.has_late_values(self) -> Bool {
   }
 }
 
+spec fn Entries.offset_of(self, stamp: u32) -> u32 { stamp -% @base }
+
+spec fn includes(marks: u32, wanted: u32) -> Bool { marks & wanted == wanted }
+
 spec fn Entries.bucket_of(self, slot: u32) -> Int { slot & @bucket_mask }
 
 spec fn Entries.marks_of(self, slot: u32) -> u32 { lap_marks.get(slot >> @lap_shift) else 0 }
@@ -80,13 +90,13 @@ spec fn Entries.bucket_at(self, place: Int) -> Int {
 spec fn Entries.head(self, bucket: Int) -> Int {
   require 0 <= bucket < @buckets.size
 
-  @place_of(@buckets[bucket].newest)
+  @offset_of(@buckets[bucket].newest)
 }
 
 spec fn Entries.next(self, place: Int) -> Int {
   require 0 <= place < @early.size
 
-  @place_of(@early[place].older)
+  @offset_of(@early[place].older)
 }
 
 spec fn Entries.is_chained(self, place: Int) -> Bool {
@@ -103,7 +113,19 @@ spec fn Entries.share_a_chain(self, a: Int, b: Int) -> Bool {
 
 // Whether a link to this place ends the chain, or leads to one of its entries that's before `end`.
 spec fn Entries.leads_on(self, bucket: Int, place: Int, end: Int) -> Bool {
-  place >= @capacity() or (place < end and @is_in_chain(bucket, place))
+  place >= @room() or (place < end and @is_in_chain(bucket, place))
+}
+
+// Whether this place comes next after `newer`, or with none, is the first of the chain. Any place
+// beyond the last stands for the chain's end.
+spec fn Entries.links_to(self, bucket: Int, newer: u32?, place: Int) -> Bool {
+  require 0 <= bucket < @buckets.size
+
+  if newer is some(entry) {
+    @is_in_chain(bucket, entry) and min(@next(entry), @room()) == min(place, @room())
+  } else {
+    min(@head(bucket), @room()) == min(place, @room())
+  }
 }
 
 // The places of a chain's entries that are before `end`.
@@ -249,12 +271,12 @@ pub spec fn Entries.is_found(self, found: u32?, slot: Int, start: Int) -> Bool {
 
 // The place that a stamp was given to, or -1 if it has retired.
 pub spec fn Entries.stamped_place(self, stamp: u32) -> Int {
-  if @place_of(stamp) < @capacity() { @place_of(stamp) } else { -1 }
+  if @offset_of(stamp) < @room() { @offset_of(stamp) } else { -1 }
 }
 
 // How many stamps have retired since this one did, counting itself. It's 1 for one that's in use.
 pub spec fn Entries.lag(self, stamp: u32) -> Int {
-  if @place_of(stamp) < @capacity() { 1 } else { (1 << 32) - @place_of(stamp) }
+  if @offset_of(stamp) < @room() { 1 } else { (1 << 32) - @offset_of(stamp) }
 }
 
 pub spec fn Entries.bucket_lag(self, bucket: Int) -> Int {
@@ -266,7 +288,7 @@ pub spec fn Entries.bucket_lag(self, bucket: Int) -> Int {
 // The base is the same, and no bucket has been given an older stamp.
 pub spec fn Entries.keeps_stamps(self, before: Entries<T>) -> Bool {
   @base == before.base
-    and @capacity() == before.capacity()
+    and @room() == before.room()
     and every bucket in 0..@buckets.size { @bucket_lag(bucket) <= before.bucket_lag(bucket) }
 }
 
@@ -316,7 +338,7 @@ spec fn Entries.is_seat_free(self, slot: u32, seat: Seat) -> Bool {
   } else {
     seat is :spare
       and @head(bucket) < @size
-      and has_all(@buckets[bucket].marks, leftover_mark)
+      and includes(@buckets[bucket].marks, leftover_mark)
       and every place in 0..@early.size {
         if @is_in_chain(bucket, place) { @seats[place] is :own }
       }
@@ -336,12 +358,12 @@ spec fn Entries.free_seat(self, slot: u32) -> Seat {
 }
 
 proof fn marks_are_kept(a: u32, b: u32) {
-  claim has_all(a | b, b) and has_all(a | b, a)
+  claim includes(a | b, b) and includes(a | b, a)
   claim every wanted: u32 {
-    if has_all(a, wanted) { has_all(a | b, wanted) }
+    if includes(a, wanted) { includes(a | b, wanted) }
   }
 
   claim every wanted: u32 {
-    if has_all(a, wanted) and has_all(b, wanted) { has_all(a & b, wanted) }
+    if includes(a, wanted) and includes(b, wanted) { includes(a & b, wanted) }
   }
 }

@@ -68,7 +68,7 @@ pub fn Journal.new<T: Owned + Copy>(
     entries,
     may_renew_at: min(worth_renewing_at(0), must_renew_at),
     must_renew_at,
-    latest: proof_only(range_list(0, shape.cell_slots + shape.areas()).map(_ => no_place)),
+    latest: proof_only(range_list(0, shape.cell_slots + shape.area_count()).map(_ => no_place)),
   }
 }
 
@@ -80,7 +80,7 @@ pub inline fn Journal.value_at(self, row: Int, column: Int) -> read T {
   require @shape.has_cell(row, column)
   proved require @is_sound()
   claim never panics
-  claim identical(some(result), @shown(@shape.cell_slot(row, column)))
+  claim identical(some(result), @shown(@shape.slot_of(row, column)))
 
   slot = @shape.cell_slot(row, column)
   if @entries.size < @quick_reads_below {
@@ -98,7 +98,7 @@ pub fn Journal.is_written(self, row: Int, column: Int) -> Bool {
   require @shape.has_cell(row, column)
   proved require @is_sound()
   claim never panics
-  claim result == @shows_write(@shape.cell_slot(row, column))
+  claim result == @shows_write(@shape.slot_of(row, column))
 
   @entries.find(@shape.cell_slot(row, column), @newest_fill(row, column).end) is not none
 }
@@ -110,7 +110,7 @@ data NewestFill { area: u32, end: Int }
 inline fn Journal.newest_fill(self, row: Int, column: Int) -> NewestFill {
   require @shape.has_cell(row, column)
   proved require @is_sound()
-  spec slot = @shape.cell_slot(row, column)
+  spec slot = @shape.slot_of(row, column)
   claim never panics
   claim result.area == @covering_area(slot) and max(result.end, 0) == @covered_at(slot) + 1
 
@@ -124,7 +124,7 @@ inline fn Journal.newest_fill(self, row: Int, column: Int) -> NewestFill {
 fn Journal.rank(self, area: Size) -> u64 {
   require area < @fills.size
   proved require @is_sound()
-  claim result == @fill_age(area) * (1 << 32) + area
+  claim result == @age_of_fill(area) * (1 << 32) + area
 
   u64(@fill_age(area)) << 32 | u64(area)
 }
@@ -132,11 +132,7 @@ fn Journal.rank(self, area: Size) -> u64 {
 fn Journal.fill_age(self, area: Size) -> u32 {
   require area < @fills.size
   proved require @is_sound()
-  claim if @fill_place(area) == no_place {
-    result == @entries.size + @entries.lag(@fills[area].stamp)
-  } else {
-    result == @entries.size - @fill_place(area)
-  }
+  claim result == @age_of_fill(area)
 
   @entries.age(@fills[area].stamp)
 }
@@ -172,7 +168,7 @@ pub inline fn Journal.write(edit self, row: Int, column: Int, take value: T) {
   proved require @is_ready()
   claim never panics
   claim @is_ready() and @keeps_order(old self)
-  claim @reads_like_after(old self, @shape.cell_slot(row, column), old value)
+  claim @reads_like_after(old self, @shape.slot_of(row, column), old value)
   claim Journal.renew_one.calls.size + Journal.sweep_one.calls.size <= 8
 
   slot = @shape.cell_slot(row, column)
@@ -200,7 +196,7 @@ fn Journal.write_with_care(edit self, row: Int, column: Int, take value: T) {
   proved require @is_ready()
   claim never panics
   claim @is_ready() and @keeps_order(old self)
-  claim @reads_like_after(old self, @shape.cell_slot(row, column), old value)
+  claim @reads_like_after(old self, @shape.slot_of(row, column), old value)
 
   // A written cell's stamp already beats every fill that covers it, so it needs no newer one.
   slot = @shape.cell_slot(row, column)
@@ -232,7 +228,7 @@ inline fn Journal.rewrite(edit self, place: u32, take value: T) {
 }
 
 inline fn Journal.append_write(edit self, slot: u32, take value: T) {
-  proved require @is_sound() and @entries.size < @entries.capacity()
+  proved require @is_sound() and @entries.size < @entries.room()
   proved require @shape.is_cell(slot) and not @shows_write(slot)
   claim never panics
   claim @is_sound() and @keeps_order(old self) and @reads_like_after(old self, slot, old value)
@@ -264,7 +260,7 @@ pub fn Journal.fill(edit self, area: Int, take value: T) {
 
 inline fn Journal.append_fill(edit self, area: Int, take value: T) {
   require 0 <= area < @shape.areas()
-  proved require @is_sound() and @entries.size < @entries.capacity()
+  proved require @is_sound() and @entries.size < @entries.room()
   claim never panics
   claim @is_sound() and @keeps_order(old self)
   claim @reads_like_after(old self, @shape.cell_slots + area, old value)

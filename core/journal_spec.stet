@@ -1,5 +1,9 @@
 // The terms that the journal's claims are written in. They're about `latest`, which has the place
 // of each slot's latest entry, as if the table kept a stamp for every slot and never retired one.
+//
+// The private modules' claims and spec functions never call ordinary code, even to get a size. An
+// importer's proofs don't take such code to return, and `must not panic` would then fail there.
+// slow/must_not_panic.sh checks that.
 
 part of journal
 
@@ -7,7 +11,7 @@ part of journal
 pub spec fn Journal.is_ready(self) -> Bool {
   @is_sound()
     and @is_on_schedule()
-    and @quick_writes_below <= (if @is_renewing() { 0 } else { @must_renew_at - 1 })
+    and @quick_writes_below <= (if @cursor > 0 { 0 } else { @must_renew_at - 1 })
 }
 
 // What holds even between the steps of a pass.
@@ -20,12 +24,13 @@ pub spec fn Journal.is_sound(self) -> Bool {
 }
 
 spec fn Journal.is_laid_out(self) -> Bool {
-  @entries.capacity() == capacity(@shape)
+  headroom = @entries.room() - @must_renew_at
+  @entries.room() == pace * headroom
+    and @shape.used_slot_count() + 2 <= (pace - 2) * headroom
     and @entries.cell_slots == @shape.cell_slots
     and @latest.size == @shape.cell_slots + @fills.size
     and 1 <= @may_renew_at <= @must_renew_at
-    and @must_renew_at == (pace - 1) * margin(@shape)
-    and @kept <= @cursor <= @entries.size <= @entries.capacity() < 1 << 32
+    and @kept <= @cursor <= @entries.size <= @entries.room() < 1 << 32
 }
 
 // `latest` agrees with the entries and with the areas' stamps, and a write is in effect only if
@@ -46,18 +51,18 @@ spec fn Journal.tracks_latest(self) -> Bool {
 // The sweep covers every holder of a stamp, and none has one that's old enough to look new again.
 // If the whole table's stamp has retired, it was the last to, so it beats any other that has.
 spec fn Journal.is_swept_in_time(self) -> Bool {
-  @sweep.holders == @fills.size + @entries.bucket_count()
-    and @sweep.spare_stamps + @entries.capacity() < 1 << 32
+  @sweep.holders == @fills.size + @entries.bucket_total()
+    and @sweep.spare_stamps + @entries.room() < 1 << 32
     and @entries.lag(@fills[whole_area].stamp) == 1
     and (every area, fill in @fills { @entries.lag(fill.stamp) <= @sweep.most_lag(area) })
-    and every bucket in 0..@entries.bucket_count() {
+    and every bucket in 0..@entries.bucket_total() {
       @entries.bucket_lag(bucket) <= @sweep.most_lag(@fills.size + bucket)
     }
 }
 
 // What the fields that allow a shortcut say about the entries.
 spec fn Journal.allows_shortcuts(self) -> Bool {
-  @quick_reads_below <= @entries.early_capacity()
+  @quick_reads_below <= @entries.early_room()
     and (@list_from <= @kept or @cursor <= @list_from <= @entries.size)
     and every place in 0..@entries.size {
       area = @entries.slot_at(place) - @shape.cell_slots
@@ -78,6 +83,13 @@ spec fn Journal.is_in_use(self, place: Int) -> Bool {
 spec fn Journal.latest_of(self, slot: Int) -> Int { @latest.get(slot) else no_place }
 
 spec fn Journal.fill_place(self, area: Int) -> Int { @latest_of(@shape.cell_slots + area) }
+
+spec fn Journal.age_of_fill(self, area: Int) -> Int {
+  require 0 <= area < @fills.size
+
+  if @fill_place(area) != no_place { return @entries.size - @fill_place(area) }
+  @entries.size + @entries.lag(@fills[area].stamp)
+}
 
 spec fn Journal.row_fill_place(self, slot: Int) -> Int { @fill_place(1 + @shape.row_of(slot)) }
 
@@ -162,7 +174,7 @@ spec fn Journal.most_kept(self) -> Int { @kept + count_from(@latest, @cursor) }
 spec fn count_from(places: [Int], start: Int) -> Int { places.count(place => place >= start) }
 
 spec fn Journal.is_on_schedule(self) -> Bool {
-  if @is_renewing() {
+  if @cursor > 0 {
     @cursor < @entries.size and @has_room(0)
   } else {
     @entries.size < @must_renew_at
@@ -171,7 +183,7 @@ spec fn Journal.is_on_schedule(self) -> Bool {
 
 // What holds once a change has added its entry, and before it has had its turn of renewal.
 spec fn Journal.can_catch_up(self) -> Bool {
-  if @is_renewing() { @has_room(pace) } else { @entries.size <= @must_renew_at }
+  if @cursor > 0 { @has_room(pace) } else { @entries.size <= @must_renew_at }
 }
 
 // Whether the pass will end before the journal is full, and keep few enough entries for the next
@@ -179,14 +191,14 @@ spec fn Journal.can_catch_up(self) -> Bool {
 // one.
 spec fn Journal.has_room(self, owed: Int) -> Bool {
   waiting = @entries.size - @cursor - owed
-  waiting < (pace - 1) * (@entries.capacity() - @entries.size)
+  waiting < (pace - 1) * (@entries.room() - @entries.size)
     and max(waiting, 0) <= (pace - 1) * (@must_renew_at - 1 - @most_kept())
 }
 
 // A pass starts with at most one entry to keep for each slot that's used.
 proof fn keeps_one_for_each_slot<T: Owned>(journal: Journal<T>) {
   require journal.is_laid_out(), journal.tracks_latest()
-  claim count_from(journal.latest, 0) <= journal.shape.used_slots()
+  claim count_from(journal.latest, 0) <= journal.shape.used_slot_count()
 
   only_used_slots_count(journal.shape, journal.latest)
 }

@@ -150,14 +150,24 @@ inline fn Journal.pick_in_effect(
       and count <= block_size
       and @has_picked(places, count, start, min(place, end))
 
-    (row, column) = @shape.position(slot)
-    fill_age = min(@fill_age(@shape.row_area(row)), @fill_age(@shape.column_area(column)))
+    fill_age = @line_fill_age(slot)
     prove (place >= @end_of(fill_age)) == @is_in_effect(place)
     places[count] = u32(place)
     count += Int(place >= @end_of(fill_age))
   })
 
   count
+}
+
+// The age of the newer of the fills of a write's row and its column.
+fn Journal.line_fill_age(self, slot: u32) -> u32 {
+  proved require @is_sound() and @shape.is_cell(slot)
+  claim never panics
+  claim max(@entries.size + 1 - result, 0)
+    == max(@row_fill_place(slot), @column_fill_place(slot)) + 1
+
+  (row, column) = @shape.position(slot)
+  min(@fill_age(@shape.row_area(row)), @fill_age(@shape.column_area(column)))
 }
 
 // The oldest writes are the likeliest to be hidden, and this saves each listing from looking at

@@ -13,7 +13,7 @@ pub spec fn Journal.lists_before(self, end: Int, cells: [WrittenCell<T>]) -> Boo
     })
     and every row in 0..@shape.rows {
       every column in 0..@shape.columns {
-        slot = @shape.cell_slot(row, column)
+        slot = @shape.slot_of(row, column)
         times_listed(cells, row, column) == Int(@shows_write(slot) and @list_rank(slot) < end)
       }
     }
@@ -24,14 +24,14 @@ pub spec fn times_listed<T: Owned>(cells: [WrittenCell<T>], row: Int, column: In
 }
 
 spec fn Journal.is_current(self, cell: WrittenCell<T>) -> Bool {
-  if not @shape.has_cell(cell.row, cell.column) { return false }
-  slot = @shape.cell_slot(cell.row, cell.column)
+  if not @shape.is_inside(cell.row, cell.column) { return false }
+  slot = @shape.slot_of(cell.row, cell.column)
   @shows_write(slot) and identical(some(cell.value), @shown(slot))
 }
 
 spec fn Journal.rank_of(self, cell: WrittenCell<T>) -> Int {
-  if not @shape.has_cell(cell.row, cell.column) { return no_place }
-  @list_rank(@shape.cell_slot(cell.row, cell.column))
+  if not @shape.is_inside(cell.row, cell.column) { return no_place }
+  @list_rank(@shape.slot_of(cell.row, cell.column))
 }
 
 spec fn Journal.is_all_hidden(self, start: Int, end: Int) -> Bool {

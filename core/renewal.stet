@@ -42,7 +42,7 @@ fn worth_renewing_at(kept: Size) -> Int { growth_factor * kept + least_growth }
 
 // Empties the journal, and leaves the value in every cell.
 fn Journal.retire_all(edit self, take value: T) {
-  proved require @is_sound() and @sweep.can_retire(@entries.size)
+  proved require @is_sound() and @sweep.has_spare(@entries.size)
   claim never panics
   claim @is_sound() and @entries.size == 0
   claim every slot in 0..@shape.cell_slots {
@@ -61,7 +61,7 @@ fn Journal.retire_all(edit self, take value: T) {
 
 // Puts off a pass that's due, if it would free too little to be worth its time.
 fn Journal.reconsider_pass(edit self) {
-  proved require @is_sound() and not @is_renewing() and @entries.size > 0
+  proved require @is_sound() and @cursor == 0 and @entries.size > 0
   claim never panics
   claim 1 <= @may_renew_at <= @must_renew_at
 
@@ -84,7 +84,7 @@ fn Journal.reconsider_pass(edit self) {
 }
 
 fn Journal.samples_in_effect(self, start: Size) -> Int {
-  proved require @is_sound() and not @is_renewing() and start < @entries.size
+  proved require @is_sound() and @cursor == 0 and start < @entries.size
   claim never panics
 
   var count = 0
@@ -164,7 +164,7 @@ pub fn Journal.compact(edit self) {
 fn Journal.finish_pass(edit self) {
   proved require @is_sound() and @is_on_schedule()
   claim never panics
-  claim @is_sound() and @is_on_schedule() and not @is_renewing()
+  claim @is_sound() and @is_on_schedule() and @cursor == 0
   claim @reads_like(old self) and @keeps_order(old self)
 
   proof keeps_one_for_each_slot(self)
@@ -247,7 +247,7 @@ inline fn Journal.free_fill(edit self, slot: u32) {
 
 // Moves the cursor past the slot's entry, which has gone to a new place or to none.
 inline fn Journal.pass_over(edit self, slot: u32, new_place: Int) {
-  proved require slot < @latest.size
+  proved require slot < @latest.size and @cursor < @entries.size
 
   proof count_after_renewal(@latest, slot, @cursor, new_place)
   @latest = proof_only(renewed_places(@latest, slot, @cursor, new_place))
@@ -258,7 +258,7 @@ inline fn Journal.pass_over(edit self, slot: u32, new_place: Int) {
 fn Journal.wrap_around(edit self) {
   proved require @is_sound() and @cursor == @entries.size and @kept < @must_renew_at
   claim never panics
-  claim @is_sound() and @is_on_schedule() and not @is_renewing() and @reads_like(old self)
+  claim @is_sound() and @is_on_schedule() and @cursor == 0 and @reads_like(old self)
 
   @entries.truncate(@kept)
   @list_from = min(@list_from, @kept)

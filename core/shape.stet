@@ -57,7 +57,7 @@ pub fn Shape.cell_slot(self, row: Int, column: Int) -> u32 {
   require @has_cell(row, column)
   claim 0 <= result < @cell_slots
   claim result / @stride == row and result % @stride == column
-  claim @row_of(result) == row and @column_of(result) == column
+  claim result == @slot_of(row, column)
 
   u32(row * @stride + column)
 }
@@ -85,6 +85,7 @@ pub fn Shape.position(self, slot: Int) -> (Int, Int) {
   require 0 <= slot < @cell_slots
   claim result == (slot / @stride, slot % @stride)
   claim result == (@row_of(slot), @column_of(slot))
+  claim 0 <= result.0 < @rows and 0 <= result.1
 
   // The reciprocal was rounded down, and for a slot of 32 bits, adding 1 exactly makes up for that.
   row = Int(u64(slot + 1).mul_high(@reciprocal))
@@ -93,6 +94,24 @@ pub fn Shape.position(self, slot: Int) -> (Int, Int) {
   prove row * @stride <= slot
   prove slot < (row + 1) * @stride
   (row, slot - row * @stride)
+}
+
+pub spec fn Shape.area_count(self) -> Int { 1 + @rows + @columns }
+
+pub spec fn Shape.used_slot_count(self) -> Int { @cells + @area_count() }
+
+pub spec fn Shape.is_inside(self, row: Int, column: Int) -> Bool {
+  0 <= row < @rows and 0 <= column < @columns
+}
+
+pub spec fn Shape.slot_of(self, row: Int, column: Int) -> Int {
+  opaque
+
+  claim if @is_inside(row, column) {
+    0 <= result < @cell_slots and @row_of(result) == row and @column_of(result) == column
+  }
+
+  row * @stride + column
 }
 
 pub spec fn Shape.row_of(self, slot: Int) -> Int {
@@ -116,7 +135,7 @@ pub spec fn Shape.is_cell(self, slot: Int) -> Bool {
 }
 
 pub spec fn Shape.uses_slot(self, slot: Int) -> Bool {
-  @is_cell(slot) or @cell_slots <= slot < @cell_slots + @areas()
+  @is_cell(slot) or @cell_slots <= slot < @cell_slots + @area_count()
 }
 
 // Whether `slot` is the cell's own, its row's, its column's or the whole table's.
@@ -131,7 +150,7 @@ pub spec fn Shape.covers(self, slot: Int, cell: Int) -> Bool {
 // A slot is given by its row and its column.
 pub proof fn slot_of_position(shape: Shape, slot: Int) {
   require shape.is_cell(slot)
-  claim shape.cell_slot(shape.row_of(slot), shape.column_of(slot)) == slot
+  claim shape.slot_of(shape.row_of(slot), shape.column_of(slot)) == slot
 
   unfold shape.row_of(slot)
   unfold shape.column_of(slot)
@@ -164,9 +183,9 @@ pub proof fn within_row(shape: Shape, start: Int, row: Int, slot: Int) {
 
 // If only the used slots have a place, there are no more places than those.
 pub proof fn only_used_slots_count(shape: Shape, places: [Int]) {
-  require places.size == shape.cell_slots + shape.areas()
+  require places.size == shape.cell_slots + shape.area_count()
   require every slot, place in places { place < 0 or shape.uses_slot(slot) }
-  claim places.count(place => place >= 0) <= shape.used_slots()
+  claim places.count(place => place >= 0) <= shape.used_slot_count()
 
   only_cells_count(shape, places, shape.rows)
   count_join(places[..shape.cell_slots], places[shape.cell_slots..], place => place >= 0)

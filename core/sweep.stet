@@ -49,3 +49,5 @@ pub fn Sweep.next_holder(edit self) -> Size {
 pub spec fn Sweep.most_lag(self, holder: Int) -> Int {
   if holder < @swept { @swept_lag } else { @lag }
 }
+
+pub spec fn Sweep.has_spare(self, count: Int) -> Bool { @lag + count <= @spare_stamps }
