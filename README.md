@@ -50,7 +50,7 @@ those are renewed in the same small steps before they could come round again.
 
 A sparse table's writes are found through a small index that stays in the cache. The large one, with
 an item for each cell, is only touched once the table remembers about one change for every 32 cells.
-Start at core/journal.stet for the details.
+Start at journal.stet for the details.
 
 ## What it costs
 - Reads, writes and fills take constant time on every call, and not just on average. Finding a cell
@@ -81,7 +81,7 @@ times some other uses.
 | 1,000 by 1,000 | 180 µs | 4 µs |
 | 10,000 by 10,000 | 60,000 µs | 8 µs |
 
-package.counts tells the compiler which paths are common. After you change the code in core/, make
+package.counts tells the compiler which paths are common. After you change the table's code, make
 it again with `stet build bench/load.stet --profile --for-package -o tmp/load -- tmp/load`.
 
 ## What's proved

@@ -9,8 +9,8 @@ pub module
 // line here would make every importer prove the package, and may stop those that don't have it.
 
 import cost
-import ./core/journal { Journal }
-import ./core/shape { Shape, max_slots, whole_area }
+import ./journal { Journal }
+import ./shape { Shape, max_slots, whole_area }
 
 // Limits on the work of one call, whatever the table's size. A step is about one turn of a loop.
 const max_read_steps = 160

@@ -44,7 +44,7 @@ type FillKinds = no_fills | rows_only | any_kind
 pub data WrittenCell<T: Owned> { row: Int, column: Int, value: T }
 
 // Tests ask for fewer buckets, so that a small table has chains and late entries too.
-pub fn Journal.new<T: Owned + Copy>(
+internal fn Journal.new<T: Owned + Copy>(
   shape: Shape,
   initial: T,
   least_buckets: Size = cached_buckets,
@@ -76,7 +76,7 @@ fn quick_read_limit<T: Owned>(entries: Entries<T>) -> u32 {
   u32(min(short_journal, entries.early_capacity()))
 }
 
-pub inline fn Journal.value_at(self, row: Int, column: Int) -> read T {
+internal inline fn Journal.value_at(self, row: Int, column: Int) -> read T {
   require @shape.has_cell(row, column)
   proved require @is_sound()
   claim never panics
@@ -94,7 +94,7 @@ pub inline fn Journal.value_at(self, row: Int, column: Int) -> read T {
 }
 
 // Whether the cell has a write that no fill has hidden.
-pub fn Journal.is_written(self, row: Int, column: Int) -> Bool {
+internal fn Journal.is_written(self, row: Int, column: Int) -> Bool {
   require @shape.has_cell(row, column)
   proved require @is_sound()
   claim never panics
@@ -163,7 +163,7 @@ fn Journal.is_fill_in_effect(self, place: u32) -> Bool {
   @fills[area].stamp == @entries.stamp_at(place) and @fill_age(area) <= @fill_age(whole_area)
 }
 
-pub inline fn Journal.write(edit self, row: Int, column: Int, take value: T) {
+internal inline fn Journal.write(edit self, row: Int, column: Int, take value: T) {
   require @shape.has_cell(row, column)
   proved require @is_ready()
   claim never panics
@@ -239,7 +239,7 @@ inline fn Journal.append_write(edit self, slot: u32, take value: T) {
 }
 
 // Puts the value in each cell of the area.
-pub fn Journal.fill(edit self, area: Int, take value: T) {
+internal fn Journal.fill(edit self, area: Int, take value: T) {
   require 0 <= area < @shape.areas()
   proved require @is_ready()
   claim never panics

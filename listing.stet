@@ -7,7 +7,7 @@ const guessed_room = 2048
 
 const block_size = 256
 
-pub fn Journal.written_cells<T: Owned + Copy>(self) -> List<WrittenCell<T>> {
+internal fn Journal.written_cells<T: Owned + Copy>(self) -> List<WrittenCell<T>> {
   proved require @is_sound()
   claim never panics
   claim @lists_before(@entries.size, result)

@@ -151,7 +151,7 @@ fn Journal.renew_some(edit self) {
 }
 
 // Leaves only the entries that are in effect.
-pub fn Journal.compact(edit self) {
+internal fn Journal.compact(edit self) {
   proved require @is_ready()
   claim never panics
   claim @is_ready() and @reads_like(old self) and @keeps_order(old self)

@@ -60,7 +60,7 @@ const lap_marks: [u32; max_laps] = copy List.filled_by(max_laps, lap => {
 const leftover_mark: u32 = 1 << 31
 
 // `filler` only takes up the room of values that are yet to be written.
-pub fn Entries.new<T: Owned + Copy>(
+internal fn Entries.new<T: Owned + Copy>(
   cell_slots: Size,
   capacity: Size,
   least_buckets: Size,
@@ -88,31 +88,31 @@ pub fn Entries.new<T: Owned + Copy>(
   }
 }
 
-pub fn Entries.capacity(self) -> Int { @early.size + @late_slots.size }
+internal fn Entries.capacity(self) -> Int { @early.size + @late_slots.size }
 
-pub fn Entries.early_capacity(self) -> Size { @early.size }
+internal fn Entries.early_capacity(self) -> Size { @early.size }
 
-pub fn Entries.bucket_count(self) -> Size { @buckets.size }
+internal fn Entries.bucket_count(self) -> Size { @buckets.size }
 
-pub fn Entries.bucket_stamp(self, bucket: Size) -> u32 {
+internal fn Entries.bucket_stamp(self, bucket: Size) -> u32 {
   require bucket < @bucket_count()
 
   @buckets[bucket].newest
 }
 
-pub fn Entries.stamp_at(self, place: u32) -> u32 { @base +% place }
+internal fn Entries.stamp_at(self, place: u32) -> u32 { @base +% place }
 
-pub fn Entries.last_retired(self) -> u32 { @base -% 1 }
+internal fn Entries.last_retired(self) -> u32 { @base -% 1 }
 
 // The newest entry's age is 1, and a retired stamp's is more than `size`.
-pub fn Entries.age(self, stamp: u32) -> u32 { @stamp_at(@size) -% stamp }
+internal fn Entries.age(self, stamp: u32) -> u32 { @stamp_at(@size) -% stamp }
 
 // Changes a retired stamp to the one that retired last, and leaves any other as it is.
-pub fn Entries.renewed(self, stamp: u32) -> u32 {
+internal fn Entries.renewed(self, stamp: u32) -> u32 {
   if @place_of(stamp) < @size { stamp } else { @last_retired() }
 }
 
-pub fn Entries.renew_bucket(edit self, bucket: Size) {
+internal fn Entries.renew_bucket(edit self, bucket: Size) {
   proved require @is_sound() and bucket < @bucket_total()
   claim never panics
   claim @is_sound() and @keeps_stamps(old self) and @bucket_lag(bucket) == 1
@@ -121,7 +121,7 @@ pub fn Entries.renew_bucket(edit self, bucket: Size) {
   @buckets[bucket].newest = @renewed(@buckets[bucket].newest)
 }
 
-pub fn Entries.retire_all(edit self) {
+internal fn Entries.retire_all(edit self) {
   proved require @is_sound()
   proved require every bucket in 0..@bucket_total() {
     @bucket_lag(bucket) + @size + @room() <= 1 << 32
@@ -137,7 +137,7 @@ pub fn Entries.retire_all(edit self) {
   @seats = proof_only(@seats.map(_ => Seat.unchained))
 }
 
-pub fn Entries.slot(self, place: Size) -> u32 {
+internal fn Entries.slot(self, place: Size) -> u32 {
   proved require place < @room()
   claim never panics
   claim result == @slot_at(place)
@@ -145,7 +145,7 @@ pub fn Entries.slot(self, place: Size) -> u32 {
   if place < @early.size { @early[place].slot } else { @late_slots[place - @early.size] }
 }
 
-pub fn Entries.value(self, place: Size) -> read T {
+internal fn Entries.value(self, place: Size) -> read T {
   proved require @is_sound() and place < @size and @slot_at(place) < @cell_slots
   claim never panics
   claim identical(some(result), @value_at(place))
@@ -154,7 +154,7 @@ pub fn Entries.value(self, place: Size) -> read T {
   @late_values[place - @early.size] else panic("only a write's value is asked for")
 }
 
-pub inline fn Entries.set_value(edit self, place: u32, take value: T) {
+internal inline fn Entries.set_value(edit self, place: u32, take value: T) {
   proved require @is_sound() and place < @size
   claim never panics
   claim @is_sound() and @keeps_stamps(old self) and identical(@value_at(place), some(old value))
@@ -170,7 +170,7 @@ pub inline fn Entries.set_value(edit self, place: u32, take value: T) {
 }
 
 // Visits the place, slot and value of each entry from `start` up to `end` whose slot is a cell's.
-pub inline fn Entries.each_write(
+internal inline fn Entries.each_write(
   self,
   start: Size,
   end: Size,
@@ -189,7 +189,7 @@ pub inline fn Entries.each_write(
 }
 
 // Returns the place of the cell's entry, if it has one at `start` or later.
-pub inline fn Entries.find(self, slot: u32, start: Int) -> u32? {
+internal inline fn Entries.find(self, slot: u32, start: Int) -> u32? {
   proved require @is_sound() and slot < @cell_slots
   claim never panics
   claim @is_found(result, slot, start)
@@ -202,7 +202,7 @@ pub inline fn Entries.find(self, slot: u32, start: Int) -> u32? {
 }
 
 // The same as `find`, for a caller that's already off the usual path.
-pub fn Entries.search(self, slot: u32, start: Int) -> u32? {
+internal fn Entries.search(self, slot: u32, start: Int) -> u32? {
   proved require @is_sound() and slot < @cell_slots
   claim never panics
   claim @is_found(result, slot, start)
@@ -238,7 +238,7 @@ pub fn Entries.search(self, slot: u32, start: Int) -> u32? {
 }
 
 // Returns the place of the first entry in the cell's chain, which may be another cell's.
-pub inline fn Entries.chain_front(self, slot: u32) -> u32? {
+internal inline fn Entries.chain_front(self, slot: u32) -> u32? {
   proved require @is_sound() and @size <= @early_room()
   claim if result is some(place) {
     place < @size and @is_findable(place)
@@ -250,7 +250,7 @@ pub inline fn Entries.chain_front(self, slot: u32) -> u32? {
   if place < @early.size { place } else { none }
 }
 
-pub inline fn Entries.can_add_early(self, slot: u32) -> Bool {
+internal inline fn Entries.can_add_early(self, slot: u32) -> Bool {
   proved require @is_sound() and slot < @cell_slots
   claim never panics
   claim if result {
@@ -270,7 +270,7 @@ inline fn Entries.is_unmarked(self, slot: u32) -> Bool {
 }
 
 // The cell's earlier entry, if it has one, can't be found after this.
-pub inline fn Entries.add_write(edit self, slot: u32, take value: T) {
+internal inline fn Entries.add_write(edit self, slot: u32, take value: T) {
   proved require @is_sound() and slot < @cell_slots and @size < @room()
   claim never panics
   claim @is_sound() and @keeps_stamps(old self) and @has_new_write(old self, slot, old value)
@@ -287,7 +287,7 @@ pub inline fn Entries.add_write(edit self, slot: u32, take value: T) {
 }
 
 // The same, where `can_add_early` allows it.
-pub inline fn Entries.add_early_write(edit self, slot: u32, take value: T) {
+internal inline fn Entries.add_early_write(edit self, slot: u32, take value: T) {
   require @size < @early.size
   proved require @is_sound() and slot < @cell_slots and @has_way_for(slot)
   claim never panics
@@ -299,7 +299,7 @@ pub inline fn Entries.add_early_write(edit self, slot: u32, take value: T) {
   @size = place + 1
 }
 
-pub fn Entries.add_fill(edit self, slot: u32) {
+internal fn Entries.add_fill(edit self, slot: u32) {
   proved require @is_sound() and slot >= @cell_slots and @size < @room()
   claim never panics
   claim @is_sound() and @keeps_stamps(old self)
@@ -311,7 +311,7 @@ pub fn Entries.add_fill(edit self, slot: u32) {
 }
 
 // Moves a fill's entry back to a free place.
-pub fn Entries.move_fill(edit self, from: u32, to: u32) {
+internal fn Entries.move_fill(edit self, from: u32, to: u32) {
   proved require @is_sound() and to <= from < @size
   proved require @slot_at(from) >= @cell_slots and not @is_findable(to)
   claim never panics
@@ -323,7 +323,7 @@ pub fn Entries.move_fill(edit self, from: u32, to: u32) {
 }
 
 // Moves a write's entry back to a free place. Every place between the two has to be free too.
-pub fn Entries.move_write(edit self, from: u32, to: u32) {
+internal fn Entries.move_write(edit self, from: u32, to: u32) {
   proved require @is_sound() and to <= from < @size and @is_findable(from)
   proved require every place in Int(to)..from { not @is_findable(place) }
   claim never panics
@@ -353,7 +353,7 @@ pub fn Entries.move_write(edit self, from: u32, to: u32) {
 }
 
 // Frees the place of a write's entry.
-pub fn Entries.free_write(edit self, place: u32) {
+internal fn Entries.free_write(edit self, place: u32) {
   proved require @is_sound() and place < @size and @slot_at(place) < @cell_slots
   claim never panics
   claim @is_sound() and @keeps_stamps(old self) and not @is_findable(place)
@@ -364,7 +364,7 @@ pub fn Entries.free_write(edit self, place: u32) {
 }
 
 // Drops the places from `size` on, which all have to be free.
-pub fn Entries.truncate(edit self, size: u32) {
+internal fn Entries.truncate(edit self, size: u32) {
   proved require @is_sound() and size <= @size
   proved require every place in Int(size)..@size { not @is_findable(place) }
   claim @is_sound() and @keeps_stamps(old self)
