@@ -137,7 +137,7 @@ internal fn Entries.retire_all(edit self) {
   @seats = proof_only(@seats.map(_ => Seat.unchained))
 }
 
-internal fn Entries.slot(self, place: Size) -> u32 {
+internal inline fn Entries.slot(self, place: Size) -> u32 {
   proved require place < @room()
   claim never panics
   claim result == @slot_at(place)
@@ -145,7 +145,7 @@ internal fn Entries.slot(self, place: Size) -> u32 {
   if place < @early.size { @early[place].slot } else { @late_slots[place - @early.size] }
 }
 
-internal fn Entries.value(self, place: Size) -> read T {
+internal inline fn Entries.value(self, place: Size) -> read T {
   proved require @is_sound() and place < @size and @slot_at(place) < @cell_slots
   claim never panics
   claim identical(some(result), @value_at(place))
@@ -237,17 +237,17 @@ internal fn Entries.search(self, slot: u32, start: Int) -> u32? {
   none
 }
 
-// Returns the place of the first entry in the cell's chain, which may be another cell's.
-internal inline fn Entries.chain_front(self, slot: u32) -> u32? {
+// Returns the place of the first entry in the cell's chain, which may be another cell's. If the
+// chain is empty, that's beyond the early entries. An optional would slow the quickest calls down.
+internal inline fn Entries.chain_front(self, slot: u32) -> u32 {
   proved require @is_sound() and @size <= @early_room()
-  claim if result is some(place) {
-    place < @size and @is_findable(place)
+  claim if result < @early_room() {
+    result < @size and @is_findable(result)
   } else {
     @is_found(none, slot, 0)
   }
 
-  place = @place_of(@buckets[slot & @bucket_mask].newest)
-  if place < @early.size { place } else { none }
+  @place_of(@buckets[slot & @bucket_mask].newest)
 }
 
 internal inline fn Entries.can_add_early(self, slot: u32) -> Bool {

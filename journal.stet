@@ -84,7 +84,8 @@ internal inline fn Journal.value_at(self, row: Int, column: Int) -> read T {
 
   slot = @shape.cell_slot(row, column)
   if @entries.size < @quick_reads_below {
-    front = @entries.chain_front(slot) else return @fills[whole_area].value
+    front = @entries.chain_front(slot)
+    if front >= @entries.early_capacity() { return @fills[whole_area].value }
     if @entries.slot(front) == slot { return @entries.value(front) }
   }
 
@@ -200,11 +201,12 @@ fn Journal.write_with_care(edit self, row: Int, column: Int, take value: T) {
 
   // A written cell's stamp already beats every fill that covers it, so it needs no newer one.
   slot = @shape.cell_slot(row, column)
-  if @entries.size < @quick_reads_below
-      and @entries.chain_front(slot) is some(front)
-      and @entries.slot(front) == slot {
-    @rewrite(front, value)
-    return
+  if @entries.size < @quick_reads_below {
+    front = @entries.chain_front(slot)
+    if front < @entries.early_capacity() and @entries.slot(front) == slot {
+      @rewrite(front, value)
+      return
+    }
   }
 
   start = if @fill_kinds is :no_fills { 0 } else { @newest_fill(row, column).end }

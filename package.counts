@@ -2,45 +2,43 @@
 =Entries_add_fill#86ee1118 7023d06c 1048576 5b5780
 =Entries_age#161870ae f441231f 134217728 762880
 =Entries_current_marks#0e23053c 555d85e0 67108864 a18280
-=Entries_early_capacity#56dec6b1 00000000 16384 000080
-=Entries_free_write#9d9b0a3a e929a47e 2097152 af20804f3980585b01000080
+=Entries_early_capacity#56dec6b1 00000000 134217728 000080
+=Entries_free_write#9d9b0a3a bc3493a3 2097152 af2080af2080000180f08001585b80585b01000080
 =Entries_last_retired#9eca309a ec1686d0 2097152 451480
 =Entries_make_way_for#3685ab94 c0f5aab2 131072 1a4680585b76106480000080
 =Entries_marks#8d511c9f 9d72fee7 134217728 ea9380
 =Entries_move_early_write#517eca99 262e9cfc 32768 93a0801b748010dd80e4cf01d8a38015d780001180c93b0166a4802a3280000001000001
-=Entries_move_fill#58f58271 5314e9dd 131072 ece280
-=Entries_move_write#47682ca7 304a6f5f 32768 10dd80000001217b80585b80af2001bae101585b01f68c01401801000001cec20115d70161aa01000101000080000001000001
+=Entries_move_fill#58f58271 6fe40322 131072 af208000018016ec012a3280
+=Entries_move_write#47682ca7 dce76f19 32768 10dd80000001af208000018016ec01af2080585b80af2001bae101585b01f68c01401801000001cec20115d70161aa01000101000080000001000001
 =Entries_place_of#58a9f8c5 ec1686d0 268435456 451480
 =Entries_renewed#a5bf9d88 cd2dc216 2097152 12168000006d2a3280
 =Entries_retire_all#fca7a5b6 62aef67a 16384 30fd80
-=Entries_search#c3cccaa3 b1043b6e 1048576 af2080f58f011b7401514c01000001182f80585b7f1b7480909d80af207ecad97d00007a25c17c00007e00007d
+=Entries_search#c3cccaa3 a08033bf 1048576 af2080f58f011b7401af200100010116ec0110dd01000001182f80585b7f1b7480909d80af207ecad97d00007a25c17c00007e00007d
 =Entries_set_slot#7d1c21fb 2a94fd9f 1048576 af2080c93b80cfce01000080
-=Entries_slot#d41fa1a2 63d81c2d 67108864 1b7480000080901001
 =Entries_stamp_at#13e068ab 2e635716 134217728 04ba80
 =Entries_unchain#e98b8dba 6c449c01 2097152 93a0801b7482909d824d8981cb1080514c80c93b7b66a47f585b80a72d7cbb348110dd80779b7bb08180
-=Entries_value#7e838184 a36123b0 67108864 1b7480000080e5c301000001000001
 =has_all#ac0794ea c3c00b0b 67108864 c67e80
 @./journal
 =Journal_await_next_pass#0f980bcc bda99684 16384 53c280
 =Journal_end_of#c95caf5a beeef89c 33554432 9dd580
 =Journal_fill#328a6e5e 4e7a1651 1048576 10dd803e8075585b751d7980a3b87e00017700018010dd80000101000180909d803e8072585b6e2a3280
 =Journal_fill_age#0b5bd302 4f99c18e 134217728 2a3280
-=Journal_is_fill_in_effect#23c67780 6112500c 131072 ace28000018000017810dd808d2680d5897f00007c000078
+=Journal_is_fill_in_effect#23c67780 b26809d2 131072 af208000018016ec0109488000018000017810dd808d2680d5897f00007c000078
 =Journal_is_renewing#169c2b14 580693b2 2097152 c7c680
 =Journal_line_fill_age#96e6aad8 8bbae376 16777216 909d8056bd80994480fe5080000001000001000001
 =Journal_list_between#7f5514d6 b80de420 65536 000480585b7c585b7f585b6b000080000001
-=Journal_list_by_blocks#026be56c 27d2fb6b 32 b176801b74954ec7951b74a5af20a590d3a5bb34a544e7951b749549ce01f75801bb34010001951b74a04947a00d22a000000154c895bb3495000080
-=Journal_list_by_runs#8594d471 1466d409 32768 56fa801b7494af2094551994aef08c402b8c00018b16cc89000001ba3f94000194bb349444e7801b748049ce01194001aef001402b0100010116cc01000001ba3f01000101bb3401000080
-=Journal_list_every_write#caacff62 04b3e6e8 16384 56fa801b7496af20969e0e96bb349644e7801b748049ce01b26a01bb3401000080
+=Journal_list_by_blocks#026be56c 7775de24 32 b176801b74954ec7951b74a5af20a590d3a5bb34a544e7951b74951b740100010116ec01af20011b7401000101f080011b7401000101e5c30100010190d301000001bb34010001951b74a0af20a00001a016ec01909da0928ca00001a0e5c301000101bb34a000000100000154c895bb3495000080
+=Journal_list_by_runs#8594d471 b4466288 32768 56fa801b7494af2094551994aef08c402b8c00018b16cc89000001ba3f94000194bb349444e7801b74801b740100010116ec01af20011b7401000101f080011b7401000101e5c301000101551901aef001402b0100010116cc01000001ba3f01000101000001bb3401000080
+=Journal_list_every_write#caacff62 a946f851 16384 56fa801b7496af20969e0e96bb349644e7801b74801b740100010116ec01af20011b7401000101f080011b7401000101e5c3010001019e0e01000001bb3401000080
 =Journal_rank#ea9de483 9701ff83 67108864 696b80
 =Journal_reconsider_pass#35195c1e eea1debf 1024 12878029df011b74804f9d7f91327f00000129df7d000180000280000074e4d880103080000080
 =Journal_renew_if_due#06219935 a1c75ece 1048576 3e8080909d7f585b7b3e807f1b7401c6410100017f000280585b7f3e808000027f585b7f00028055e27f000080
-=Journal_renew_one#52e01757 ada24198 2097152 aef0803e807837e077000101495b7797ce749e0e01abc37400010181eb74000178aef080000101fe2880000280825174000160495b7482518000015981eb80000180000080
+=Journal_renew_one#52e01757 c7e7f14a 2097152 af208000018016ec01cb10803e807837e077000101495b7797ce749e0e01abc37400010181eb74000178af2080000180f08001cb1080000101fe2880000280825174000160495b7482518000015981eb80000180000080
 =Journal_renew_some#0f449a60 02285912 262144 def7801b7486c6418610dd80585b66000080
 =Journal_retire_all#612d10e5 5f6cb270 16384 6b7480
-=Journal_samples_in_effect#3ac0c53f af977e2e 1024 0001801b748ab6858a000181fe288a00028a585b86c3c78a000080
-=Journal_skip_some_hidden#70ca56fd cc3231c6 1048576 0001801b748310dd8300017b10dd83aef083000177fe288300028300007feddc8200007c
-=Journal_write_with_care#b30e32bc 8eb7547d 524288 121680ced95e00015e00010110dd5e514c5eaf205ec93b5e93700100005e10dd8009c780abc380af2079c93b79cfce0100007949ce80bae180585b7c42da80d25a011b7480585b7f000080
+=Journal_samples_in_effect#3ac0c53f 80c604fb 1024 0001801b748abb6e8a00018a16ec01cb108a000181fe288a00028a585b86c3c78a000080
+=Journal_skip_some_hidden#70ca56fd bb95782e 1048576 0001801b748310dd8300017b10dd83af208300018316ec01cb1083000177fe288300028300007feddc8200007c
+=Journal_write_with_care#b30e32bc e5b9429f 524288 12168031345eaf205e00015ef0800110dd5eaf205ec93b5e93700100005e10dd8009c780abc380af2079c93b79cfce0100007949ce80bae180585b7c42da80d25a011b7480585b7f000080
 =Journal_written_cells#927f4050 164cbb62 65536 d0a18010307f1b7480585b6d033980
 =quick_read_limit#427f8f7c 97c7b01f 16384 9da580
 =worth_renewing_at#698cf242 b397f1f6 16384 393080
