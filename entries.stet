@@ -231,7 +231,6 @@ internal fn Entries.search(self, slot: u32, start: Int) -> u32? {
     if not (start <= place < @early.size) { break }
     if @early[place].slot == slot { return place }
     place = @place_of(@early[place].older)
-    proof walk_ends(self, index, place)
   }
 
   none
@@ -297,6 +296,13 @@ internal inline fn Entries.add_early_write(edit self, slot: u32, take value: T) 
   @chain(slot, place)
   @early[place].value = value
   @size = place + 1
+
+  // The proof is much quicker in parts.
+  proof {
+    prove @is_laid_out()
+    prove @is_linked()
+    prove @is_marked()
+  }
 }
 
 internal fn Entries.add_fill(edit self, slot: u32) {
@@ -393,7 +399,6 @@ fn Entries.marks(self, slot: u32) -> u32 {
   proved require slot < max_laps * (1 << @lap_shift)
   claim result == @marks_of(slot)
 
-  proof lap_is_in_range(slot, @lap_shift)
   lap_marks[slot >> @lap_shift]
 }
 
@@ -405,6 +410,8 @@ inline fn Entries.chain(edit self, slot: u32, place: u32) {
 
   spec seat = @free_seat(slot)
   bucket = @buckets[slot & @bucket_mask]
+
+  // The entries that are already in the chain keep their marks.
   proof marks_are_kept(@current_marks(bucket), @marks_of(slot))
   @early[place].slot = slot
   @early[place].older = bucket.newest
@@ -451,9 +458,7 @@ fn Entries.unchain(edit self, slot: u32, last: u32) {
 
   var place = @place_of(@buckets[slot & @bucket_mask].newest), newer: u32? = none, marks: u32 = 0
   spec bucket = @bucket_of(slot)
-  proof walk_ends(old self, bucket, place)
   for step in 0..max_chain {
-    invariant @is_sound() and @keeps_stamps(old self) and @has_contents_of(old self)
     invariant @links_to(bucket, newer, place)
     invariant (old self).leads_on(bucket, place, @size)
     invariant if place < @early.size { 1 <= (old self).depth(bucket, place) <= max_chain - step }
@@ -472,7 +477,6 @@ fn Entries.unchain(edit self, slot: u32, last: u32) {
     if place >= @early.size { break }
     next = @place_of(@early[place].older)
     proof walk_ends(old self, bucket, place)
-    proof walk_ends(old self, bucket, next)
     if @early[place].slot == slot and place <= last {
       @unlink(slot, newer, place)
     } else {
@@ -554,10 +558,8 @@ fn Entries.move_early_write(edit self, slot: u32, from: u32, to: u32) {
     invariant @links_to(bucket, newer, place)
 
     if place == from { break }
-    proof walk_ends(self, bucket, place)
     newer = place
     place = @place_of(@early[place].older)
-    proof walk_ends(self, bucket, place)
   }
 
   @early.swap(from, to)

@@ -163,19 +163,11 @@ proof fn lap_and_bucket_give_slot(a: u32, b: u32, shift: Shift, mask: u32) {
   claim a == b
 }
 
-proof fn lap_is_in_range(slot: u32, shift: Shift) {
-  require slot < max_laps * (1 << shift)
-  claim slot >> shift < max_laps
-}
-
 proof fn chain_is_short<T: Owned>(entries: Entries<T>, bucket: Int, end: Int) {
   require entries.is_laid_out(), entries.is_linked(), entries.is_marked()
   claim entries.chain_before(bucket, end).size <= max_chain
 
   chain = entries.chain_before(bucket, end)
-  prove every place in chain { 0 <= entries.seat_number(place) < max_chain } by {
-    lap_is_in_range(entries.early[place].slot, entries.lap_shift)
-  }
 
   prove every j in 0..chain.size {
     every i in 0..j {
@@ -184,8 +176,6 @@ proof fn chain_is_short<T: Owned>(entries: Entries<T>, bucket: Int, end: Int) {
   } by {
     a = entries.early[chain[i]].slot
     b = entries.early[chain[j]].slot
-    lap_is_in_range(a, entries.lap_shift)
-    lap_is_in_range(b, entries.lap_shift)
     if a >> entries.lap_shift == b >> entries.lap_shift {
       lap_and_bucket_give_slot(a, b, entries.lap_shift, entries.bucket_mask)
     }
@@ -199,10 +189,7 @@ proof fn chain_grows<T: Owned>(entries: Entries<T>, bucket: Int, from: Int, to: 
   decreases to
   claim entries.chain_before(bucket, from).size <= entries.chain_before(bucket, to).size
 
-  if from < to {
-    chain_grows(entries, bucket, from, to - 1)
-    unfold entries.chain_before(bucket, to)
-  }
+  if from < to { chain_grows(entries, bucket, from, to - 1) }
 }
 
 // No walk of a chain takes more than `max_chain` steps.
@@ -217,9 +204,6 @@ proof fn walk_ends<T: Owned>(entries: Entries<T>, bucket: Int, place: Int) {
 
   if entries.is_in_chain(bucket, place) {
     chain_is_short(entries, bucket, place + 1)
-    unfold entries.depth(bucket, place)
-    unfold entries.depth(bucket, entries.next(place))
-    unfold entries.chain_before(bucket, place + 1)
     if entries.next(place) < place { chain_grows(entries, bucket, entries.next(place) + 1, place) }
   }
 }

@@ -6,7 +6,7 @@
 part journal_spec, listing, listing_spec, renewal
 
 import ./entries { Entries, cached_buckets }
-import ./shape { Shape, only_used_slots_count, row_start, slot_of_position, whole_area, within_row }
+import ./shape { Shape, only_used_slots_count, slot_of_position, whole_area, within_row }
 import ./sweep { Sweep }
 
 pub type Journal<T: Owned> {

@@ -15,10 +15,7 @@ internal fn Journal.written_cells<T: Owned + Copy>(self) -> List<WrittenCell<T>>
   most = Int(@entries.size) - @list_from
   var cells = List<WrittenCell<T>>()
   cells.reserve_exact(if @fill_kinds is :no_fills { most } else { min(most, guessed_room) })
-  proof list_nothing(self, cells)
-  proof skip_hidden(self, 0, @list_from, cells)
   if @list_from < @kept { @list_between(@list_from, @kept, edit cells) }
-  proof skip_hidden(self, max(@list_from, @kept), max(@list_from, @cursor), cells)
   @list_between(max(@list_from, @cursor), @entries.size, edit cells)
   cells
 }
@@ -61,8 +58,6 @@ fn Journal.list_every_write<T: Owned + Copy>(
     cells.push(cell)
     spec listed_to = place + 1
   })
-
-  proof skip_hidden(self, listed_to, end, cells)
 }
 
 // With no column fills, one write that's in effect vouches for the later ones in its row.
@@ -87,7 +82,6 @@ fn Journal.list_by_runs<T: Owned + Copy>(
     if u64(slot) -% u64(run_start) >= u64(@shape.columns) {
       (row, column) = @shape.position(slot)
       if place < @end_of(@fill_age(@shape.row_area(row))) { return }
-      proof row_start(@shape, slot)
       (run_row, run_start) = (row, u32(slot - column))
     }
 
@@ -98,8 +92,6 @@ fn Journal.list_by_runs<T: Owned + Copy>(
     cells.push(cell)
     spec listed_to = place + 1
   })
-
-  proof skip_hidden(self, listed_to, end, cells)
 }
 
 // Whether a write is hidden is too hard to predict, so a block of them is judged without a branch.
@@ -115,6 +107,7 @@ fn Journal.list_by_blocks<T: Owned + Copy>(
 
   var places = [u32(0); block_size]
   for block in Int(start)..Int(end) by block_size {
+    // The earlier blocks are listed.
     invariant @lists_before(min(block, end), cells)
 
     block_end = min(block + block_size, end)

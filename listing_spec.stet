@@ -69,19 +69,9 @@ spec fn Journal.has_picked(self, places: [u32], count: Int, start: Int, end: Int
     }
 }
 
-proof fn list_nothing<T: Owned>(journal: Journal<T>, cells: [WrittenCell<T>]) {
-  require cells.is_empty(), journal.is_sound()
-  claim journal.lists_before(0, cells)
-
-  unfold journal.lists_before(0, cells)
-}
-
 proof fn skip_hidden<T: Owned>(journal: Journal<T>, start: Int, end: Int, cells: [WrittenCell<T>]) {
   require journal.is_sound(), journal.has_listed(end, cells, start)
   claim journal.lists_before(end, cells)
-
-  unfold journal.lists_before(start, cells)
-  unfold journal.lists_before(end, cells)
 }
 
 proof fn list_one<T: Owned>(
@@ -100,5 +90,4 @@ proof fn list_one<T: Owned>(
 
   slot_of_position(journal.shape, slot)
   unfold journal.lists_before(place, cells)
-  unfold journal.lists_before(place + 1, cells + [cell])
 }

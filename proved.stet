@@ -136,11 +136,7 @@ pub fn never_reappears(edit grid: Table<Int>, row: Int, column: Int, gone: Int, 
 
   claim grid.has_cell(row, column) and grid.at(row, column) != gone
 
-  for change in changes {
-    invariant grid.has_cell(row, column) and grid.at(row, column) != gone
-
-    apply(edit grid, change)
-  }
+  for change in changes { apply(edit grid, change) }
 }
 
 // After any history, the list has each write that a plain table still holds, once and in order, and

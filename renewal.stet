@@ -139,9 +139,7 @@ fn Journal.renew_some(edit self) {
   claim Journal.renew_one.calls.size <= pace
 
   proof keeps_one_for_each_slot(self)
-  prove @has_room(pace)
   for done in 0..min(pace, @entries.size - @cursor) {
-    invariant @is_sound() and @reads_like(old self) and @keeps_order(old self)
     invariant @cursor == old @cursor + done and @most_kept() <= (old self).most_kept()
 
     @renew_one()

@@ -151,9 +151,6 @@ pub spec fn Shape.covers(self, slot: Int, cell: Int) -> Bool {
 pub proof fn slot_of_position(shape: Shape, slot: Int) {
   require shape.is_cell(slot)
   claim shape.slot_of(shape.row_of(slot), shape.column_of(slot)) == slot
-
-  unfold shape.row_of(slot)
-  unfold shape.column_of(slot)
 }
 
 // Whether a row's slots start here.
@@ -163,22 +160,10 @@ pub spec fn Shape.starts_row(self, slot: Int, row: Int) -> Bool {
   0 <= row < @rows and slot == row * @stride
 }
 
-pub proof fn row_start(shape: Shape, slot: Int) {
-  require 0 <= slot < shape.cell_slots
-  claim shape.starts_row(slot - shape.column_of(slot), shape.row_of(slot))
-
-  unfold shape.row_of(slot)
-  unfold shape.column_of(slot)
-}
-
 pub proof fn within_row(shape: Shape, start: Int, row: Int, slot: Int) {
   claim if shape.starts_row(start, row) and start <= slot < start + shape.columns {
     shape.row_of(slot) == row and shape.column_of(slot) == slot - start
   }
-
-  unfold shape.starts_row(start, row)
-  unfold shape.row_of(slot)
-  unfold shape.column_of(slot)
 }
 
 // If only the used slots have a place, there are no more places than those.
@@ -188,7 +173,6 @@ pub proof fn only_used_slots_count(shape: Shape, places: [Int]) {
   claim places.count(place => place >= 0) <= shape.used_slot_count()
 
   only_cells_count(shape, places, shape.rows)
-  count_join(places[..shape.cell_slots], places[shape.cell_slots..], place => place >= 0)
 }
 
 proof fn only_cells_count(shape: Shape, places: [Int], rows: Int) {
