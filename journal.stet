@@ -171,6 +171,7 @@ internal inline fn Journal.write(edit self, row: Int, column: Int, take value: T
   claim @is_ready() and @keeps_order(old self)
   claim @reads_like_after(old self, @shape.slot_of(row, column), old value)
   claim Journal.renew_one.calls.size + Journal.sweep_one.calls.size <= 8
+  claim Entries.renew_bucket.calls.size <= 8
 
   slot = @shape.cell_slot(row, column)
   if @entries.size < @quick_writes_below and @entries.can_add_early(slot) {
@@ -248,6 +249,7 @@ internal fn Journal.fill(edit self, area: Int, take value: T) {
   claim @is_ready() and @keeps_order(old self)
   claim @reads_like_after(old self, @shape.cell_slots + area, old value)
   claim Journal.renew_one.calls.size + Journal.sweep_one.calls.size <= 8
+  claim Entries.renew_bucket.calls.size <= 8
 
   // Too few stamps are spare only in a table of billions of cells, and a pass can do the job there.
   if area == whole_area and @sweep.can_retire(@entries.size) {

@@ -164,3 +164,37 @@ test "a listing starts at the oldest write that's in effect, even during a pass"
 
   expect passes_seen > 0
 }
+
+// The rest is for test/constant_work.sh, which measures the work that `exercise` does.
+type Start = empty | sweeping | nearly_late
+
+// Makes every kind of change in one corner of a table, some of which start passes and finish them.
+// Returns the journal's size.
+fn exercise(rows: Size, columns: Size, start: Start, rounds: Size) -> Int {
+  shape = Shape.of(rows, columns) else panic("a test's table fits")
+  var journal = Journal.new(shape, 0, if start is :nearly_late { 1 } else { cached_buckets })
+  if start is :sweeping {
+    journal.sweep = Sweep.new(journal.fills.size + journal.entries.bucket_count(), 100)
+  }
+
+  while start is :nearly_late and journal.entries.size < journal.entries.early_capacity() - 10 {
+    journal.change(shape.cells - 1 - journal.entries.size, 1)
+  }
+
+  for round in 0..rounds {
+    for step in 0..40 {
+      journal.write(step % 4, step % 3, round)
+      journal.write(step % 4, step % 3, journal.value_at(step % 3, step % 4) + 1)
+      if step % 2 == 0 { journal.fill(shape.row_area(step % 4), round) }
+      if step % 5 == 0 { journal.fill(shape.column_area(step % 3), round) }
+    }
+
+    if round % 3 == 2 { journal.fill(whole_area, round) }
+  }
+
+  journal.entries.size
+}
+
+test "the exercise ends with a whole fill" {
+  expect exercise(30, 30, each(Start.empty, :nearly_late), 6) == 0
+}

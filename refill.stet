@@ -8,13 +8,9 @@ pub module
 // Each call says `claim never panics` for itself, and an importer can have `must not panic`. That
 // line here would make every importer prove the package, and may stop those that don't have it.
 
-import cost
+import ./entries { Entries }
 import ./journal { Journal }
 import ./shape { Shape, max_slots, whole_area }
-
-// Limits on the work of one call, whatever the table's size. A step is about one turn of a loop.
-const max_read_steps = 160
-const max_change_steps = 1600
 
 pub type Table<T: Owned> { journal: Journal<T> }
   claim @journal.is_ready()
@@ -55,7 +51,7 @@ pub fn Table.has_cell(self, row: Int, column: Int) -> Bool { @journal.shape.has_
 pub inline fn Table.at(self, row: Int, column: Int) -> read T {
   require @has_cell(row, column)
   claim never panics
-  claim cost.steps() <= max_read_steps
+  claim terminates
 
   @journal.value_at(row, column)
 }
@@ -63,7 +59,7 @@ pub inline fn Table.at(self, row: Int, column: Int) -> read T {
 // Like `at`, but returns none for a cell that's outside the table.
 pub inline fn Table.get(self, row: Int, column: Int) -> read T? {
   claim never panics
-  claim cost.steps() <= max_read_steps
+  claim terminates
   claim (result is not none) == (0 <= row < @rows() and 0 <= column < @columns())
   claim if result is some(value) { identical(value, @at(row, column)) }
 
@@ -74,7 +70,7 @@ pub inline fn Table.get(self, row: Int, column: Int) -> read T? {
 pub fn Table.is_written(self, row: Int, column: Int) -> Bool {
   require @has_cell(row, column)
   claim never panics
-  claim cost.steps() <= max_read_steps
+  claim terminates
   claim result == @holds_write(row, column)
 
   @journal.is_written(row, column)
@@ -110,7 +106,8 @@ pub inline fn Table.set(edit self, row: Int, column: Int, take value: T) {
   require @has_cell(row, column)
   claim never panics
   claim never allocates
-  claim cost.steps() <= max_change_steps
+  claim terminates
+  claim renews_a_few()
   claim @has_size_of(old self)
   claim @keeps_order_of(old self)
   claim every r in 0..@rows() {
@@ -131,7 +128,8 @@ pub fn Table.fill_row(edit self, row: Int, take value: T) {
   require 0 <= row < @rows()
   claim never panics
   claim never allocates
-  claim cost.steps() <= max_change_steps
+  claim terminates
+  claim renews_a_few()
   claim @has_size_of(old self)
   claim @keeps_order_of(old self)
   claim every r in 0..@rows() {
@@ -152,7 +150,8 @@ pub fn Table.fill_column(edit self, column: Int, take value: T) {
   require 0 <= column < @columns()
   claim never panics
   claim never allocates
-  claim cost.steps() <= max_change_steps
+  claim terminates
+  claim renews_a_few()
   claim @has_size_of(old self)
   claim @keeps_order_of(old self)
   claim every r in 0..@rows() {
@@ -172,7 +171,8 @@ pub fn Table.fill_column(edit self, column: Int, take value: T) {
 pub fn Table.fill(edit self, take value: T) {
   claim never panics
   claim never allocates
-  claim cost.steps() <= max_change_steps
+  claim terminates
+  claim renews_a_few()
   claim @has_size_of(old self)
   claim @is_filled_with(old value)
 
@@ -196,6 +196,12 @@ pub fn Table.compact(edit self) {
 }
 
 // The claims above are written in these terms.
+
+// Whether the call has renewed at most eight entries or other holders of stamps.
+spec fn renews_a_few() -> Bool {
+  Journal.renew_one.calls.size + Journal.sweep_one.calls.size <= 8
+    and Entries.renew_bucket.calls.size <= 8
+}
 
 // What `is_written` returns. The other claims don't call that, since `stet prove` would then refuse
 // them in each of a project's programs that doesn't call it too.

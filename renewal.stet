@@ -100,6 +100,7 @@ fn Journal.renew_if_due(edit self, renew_at: Size) {
   proved require @is_sound() and @can_catch_up() and renew_at <= @must_renew_at
   claim never panics
   claim @is_ready() and @reads_like(old self) and @keeps_order(old self)
+  claim Entries.renew_bucket.calls.size <= pace
 
   if @is_renewing() or @entries.size >= renew_at {
     @renew_some()
