@@ -85,31 +85,53 @@ package.counts tells the compiler which paths are common. After you change the t
 it again with `stet build bench/load.stet --profile --for-package -o tmp/load -- tmp/load`.
 
 ## What's proved
-These hold for every size of table.
-- `new` never panics, and fails only if the table is too large. Every cell of a new table reads as
-  the initial value, and none counts as written.
-- `get` returns none exactly when the cell is outside the table, and otherwise what `at` does.
-- No change alters the table's size.
-- A write or a fill renews at most eight entries or other holders of stamps, and allocates nothing.
-- `written` and `compact` don't loop forever.
-
-Apart from `new`, no call is proved not to panic, so these are about calls that return. The proofs
-are checked for the types of value that this project uses, and the code never looks inside a value.
-If your values own memory, a change may also free one old value. Running out of memory isn't covered.
-
-## What's only tested
-These four were proved before the table was tuned, and are now `tested` claims.
+These hold for every size of table, after any number of calls. The claims are on the calls in
+refill.stet, and proved.stet compares whole histories of them with a plain table.
 - Every read matches a plain table on which each fill was really carried out.
-- A value that's gone from a cell doesn't reappear there until a write or a fill puts it back.
+- A value that's gone from a cell doesn't reappear there until a write or a fill puts it back,
+  however often the stamps wrap around.
 - `written` lists exactly the cells that were written and not covered since, once each, with their
-  current values.
+  current values, and `is_written` agrees with it. They're in the order of each cell's first write
+  since a fill last covered it.
 - The stamps never run out. No call panics, unless it names a row or a column outside the table.
+- A write or a fill renews at most eight entries or other holders of stamps, and allocates nothing.
+  No bucket's chain has more than the 156 entries that a search walks.
+- `compact` changes no answer, and no call changes the table's size.
+- `new` fails exactly when the table is too large. Every cell of a new table reads as the initial
+  value, and none counts as written.
+- `get` returns none exactly when the cell is outside the table, and otherwise what `at` does.
+- No read, change or listing loops forever.
 
-Also only tested are the order of `written`, that `compact` really forgets what's hidden, and time. Each loop in a
-read, a write or a fill has a fixed limit, which the benchmarks bear out and no proof says.
-
-tests/model.tests compares small tables with plain ones, and test/large.sh does so for up to 16
-million cells. slow/wrap.sh, which CI doesn't run, uses up all 2³² stamps.
+Where the proofs stop:
+- They're checked for `Int` and `u32` values, and the laws about histories for `Int`. The code never
+  looks inside a value.
+- The limit of eight counts calls of the functions that renew an entry, a holder or a bucket. It
+  wouldn't see a new loop that called none of them, so constant time as a whole is only tested.
+- If your values own memory, a change may also free one old value. Running out of memory isn't
+  covered.
 
 Rows and columns are checked at run time, wherever your program can't prove that they're inside the
 table.
+
+### With `must not panic`
+A program that has `must not panic` can make every call, as long as it proves that its rows and
+columns are inside the table, or uses `get`. Its release then proves again, for each of its own
+types of value, that the table can't panic. That takes a minute or two for each, the first time.
+Commit the proofs/found/ that it makes. A program without that line has nothing to prove.
+
+slow/must_not_panic.sh releases such a program, for `Int` and `Text`. CI doesn't run it, so do that
+after you change a claim. journal_spec.stet says what to avoid.
+
+## What's only tested
+- That no read, write or fill does work that grows with the table. test/constant_work.sh counts the
+  work of 900 calls on tables with two million rows or columns, and allows less than one loop over
+  those would take. The calls include passes, sweeps and late entries, but not a pass that moves a
+  late entry.
+- That `compact` really forgets what's hidden, and that a whole fill empties the journal. No answer
+  depends on either.
+- How long `written` takes, and when a pass of renewal is put off. Time and memory are only measured.
+
+The proved rules are tested too. tests/model.tests compares small tables with plain ones, and
+test/large.sh does so for up to 16 million cells. test/crowded.sh fills one bucket of the index to
+its limit. slow/wrap.sh, which CI doesn't run, uses up all 2³² stamps twice: once with old stamps
+in the rows and columns, and once in the index.
