@@ -6,6 +6,9 @@ const side = 8000
 const most_bytes = 2 * side * side
 
 type Square = unvisited | wall | reached(u32)
+type Color = red | green | blue
+type Tile = bare | square(Square) | painted(Color?)
+data Node { cost: F64, parent: u32? }
 
 // The peak never goes down, so this stops at the first table that takes too much.
 fn check_sparse<T: Owned + Copy>(name: Str, value: T) {
@@ -20,7 +23,17 @@ fn check_sparse<T: Owned + Copy>(name: Str, value: T) {
   if peak > most_bytes { panic("that table took over 2 bytes for each cell") }
 }
 
+// There's one of each kind of value that owns no memory.
 fn main() {
   check_sparse<u32>("u32", 7)
+  check_sparse<F64>("a float", F64.infinity())
+  check_sparse<Bool>("a Bool", true)
+  check_sparse<Char>("a Char", '.')
+  check_sparse<Color>("a variant whose cases hold nothing", :blue)
+  check_sparse<(u32, u32)>("a tuple", (1, 2))
+  check_sparse<[u32; 2]>("an array", [1, 2])
+  check_sparse<Int?>("an optional", none)
   check_sparse<Square>("a variant", :unvisited)
+  check_sparse<Tile>("a variant of variants", :bare)
+  check_sparse<Node>("a record with an optional", Node { cost: 1.0, parent: none })
 }
