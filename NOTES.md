@@ -5,6 +5,10 @@
   only about four for every three cells, so a small table wraps around within a few changes. With 8
   or 16 bits, a huge table would have to renew a fixed share of its cells on each fill, which rule 4
   forbids. Nor could it remember the order of more row and column fills than it has stamps.
+- **May a write allocate, if that saves memory?** No write or fill allocates, so `new` makes room for
+  every value. For `Text`, lists, some arrays and large records, that room is real memory even while
+  the table is sparse: 490 MB for 4,000 by 4,000 empty texts, where `u32`s take 9. The alternative is
+  to make it in small pages as they're first written, which would still take constant time.
 
 ## Rules that must always hold
 1. Every read gives what a plain table would, if each fill had really been carried out on it.

@@ -59,7 +59,12 @@ Start at journal.stet for the details.
   or skipped. If row or column fills have hidden a great many writes and you'll list often, call
   `compact` once. That steps through all the changes that are still remembered.
 - `new` sets aside all the memory, which for each cell is about 10 bytes and 1⅓ optional values, and
-  for each row and column a value more. Most of it is never touched while the table is sparse.
+  for each row and column a value more. Most of it is never touched while the table is sparse, if
+  the values are numbers, variants, optionals or small records of those.
+- For values that own memory, such as `Text` or a `List`, `new` touches the room for all of them, so
+  4,000 by 4,000 empty texts take 490 MB. It may do the same for arrays, and for records of over 64
+  bytes. It also copies `initial` many times: once for every 32 cells of a huge table, and more
+  often for a smaller one. So in a huge table, keep an index into a list of such values.
 
 bench/load.stet uses a table of 4,000 by 4,000 `u32`s in three ways, and peaks at 9 MB. To run it, use
 `stet build bench/load.stet -o tmp/load && tmp/load`. These times are the best of several runs on a
@@ -134,4 +139,5 @@ after you change a claim. journal_spec.stet says what to avoid.
 The proved rules are tested too. tests/model.tests compares small tables with plain ones, and
 test/large.sh does so for up to 16 million cells. test/crowded.sh fills one bucket of the index to
 its limit. slow/wrap.sh, which CI doesn't run, uses up all 2³² stamps twice: once with old stamps
-in the rows and columns, and once in the index.
+in the rows and columns, and once in the index. Nor does CI run slow/sparse_memory.sh, which measures
+the memory of sparse tables of eleven kinds of value.

@@ -6,7 +6,7 @@
 // are all that a sparsely used table has, are found through a small list of buckets instead. The
 // slots go round that list in laps, and each bucket has a chain of its cells' entries, newest
 // first. Only the late entries use a list with an item for each cell. Until there are any, their
-// lists are all zeros, and so take no real memory.
+// lists are all zeros, and so take no real memory. README.md says for which values that fails.
 
 part entries_spec
 
@@ -33,7 +33,7 @@ pub type Entries<T: Owned> {
   buckets: List<Bucket>,
   early: List<EarlyEntry<T>>,
   late_slots: List<u32>,
-  late_values: List<T?>,
+  late_values: List<LateValue<T>>,
 
   // For each cell, the place of its last late entry. It's never cleared, so it only counts if that
   // place still has the cell's slot.
@@ -49,6 +49,10 @@ pub type Entries<T: Owned> {
 data Bucket { newest: u32, marks: u32 }
 
 data EarlyEntry<T: Owned> { slot: u32, older: u32, value: T }
+
+// An optional may keep its none in a spare tag of T, and then a list of them isn't all zeros. The
+// third case gives this a tag of its own, which is zero for `empty`. See slow/sparse_memory.sh.
+type LateValue<T: Owned> = empty | held(T) | never_used
 
 // Three bits for each lap. They're a Steiner triple system, so no two laps share more than one.
 const lap_marks: [u32; max_laps] = copy List.filled_by(max_laps, lap => {
@@ -81,7 +85,7 @@ internal fn Entries.new<T: Owned + Copy>(
     buckets: List.filled(1 << lap_shift, Bucket { newest: 0, marks: 0 }),
     early: List.filled(early_size, EarlyEntry { slot: 0, older: 0, value: filler }),
     late_slots: List.filled(capacity - early_size, u32(0)),
-    late_values: List<T?>.filled(capacity - early_size, none),
+    late_values: List<LateValue<T>>.filled(capacity - early_size, :empty),
     late_places: List.filled(if early_size < capacity { cell_slots } else { 0 }, u32(0)),
     cell_slots: proof_only(cell_slots),
     seats: proof_only(range_list(0, early_size).map(_ => Seat.unchained)),
@@ -151,7 +155,8 @@ internal inline fn Entries.value(self, place: Size) -> read T {
   claim identical(some(result), @value_at(place))
 
   if place < @early.size { return @early[place].value }
-  @late_values[place - @early.size] else panic("only a write's value is asked for")
+  :held(value) = @late_values[place - @early.size] else panic("only a write's value is asked for")
+  value
 }
 
 internal inline fn Entries.set_value(edit self, place: u32, take value: T) {
@@ -165,7 +170,7 @@ internal inline fn Entries.set_value(edit self, place: u32, take value: T) {
   if place < @early.size {
     @early[place].value = value
   } else {
-    @late_values[place - @early.size] = some(value)
+    @late_values[place - @early.size] = :held(value)
   }
 }
 
@@ -279,7 +284,7 @@ internal inline fn Entries.add_write(edit self, slot: u32, take value: T) {
     @add_early_write(slot, value)
   } else {
     @late_slots[@size - @early.size] = slot
-    @late_values[@size - @early.size] = some(value)
+    @late_values[@size - @early.size] = :held(value)
     @late_places[slot] = @size
     @size += 1
   }
@@ -535,7 +540,7 @@ inline fn Entries.make_write_early(edit self, slot: u32, from: u32, to: u32) {
   claim every place in 0..@size { place == from or place == to or @keeps(place, old self) }
 
   @late_slots[from - @early.size] = no_slot
-  edit value = @late_values[from - @early.size] else panic("a write has a value")
+  :held(value) = edit @late_values[from - @early.size] else panic("a write has a value")
   swap(edit value, edit @early[to].value)
   @chain(slot, to)
 }

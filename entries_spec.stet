@@ -68,7 +68,7 @@ spec fn Entries.is_marked(self) -> Bool {
 spec fn Entries.has_late_values(self) -> Bool {
   every late in 0..@late_slots.size {
     if @early.size + late < @size and @late_slots[late] < @cell_slots {
-      late < @late_values.size and @late_values[late] is not none
+      late < @late_values.size and @late_values[late] is :held(_)
     }
   }
 }
@@ -224,11 +224,9 @@ pub spec fn Entries.value_at(self, place: Int) -> T? {
   opaque
 
   if 0 <= place < @early.size { return some(@early[place].value) }
-  if 0 <= place - @early.size < @late_values.size {
-    @late_values[place - @early.size]
-  } else {
-    none
-  }
+  late = place - @early.size
+  if 0 <= late < @late_values.size and @late_values[late] is :held(value) { return some(value) }
+  none
 }
 
 // Whether the place has a write that a search can get to.

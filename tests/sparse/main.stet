@@ -23,7 +23,7 @@ fn check_sparse<T: Owned + Copy>(name: Str, value: T) {
   if peak > most_bytes { panic("that table took over 2 bytes for each cell") }
 }
 
-// There's one of each kind of value that owns no memory.
+// There's one of each kind of small value that owns no memory.
 fn main() {
   check_sparse<u32>("u32", 7)
   check_sparse<F64>("a float", F64.infinity())
