@@ -130,8 +130,8 @@ after you change a claim. journal_spec.stet says what to avoid.
 ## What's only tested
 - That no read, write or fill does work that grows with the table. test/constant_work.sh counts the
   work of 900 calls on tables with two million rows or columns, and allows less than one loop over
-  those would take. The calls include passes, sweeps and late entries, but not a pass that moves a
-  late entry.
+  those would take. It starts them in seven states, which include the middle and the end of a sweep
+  and of a long pass of renewal.
 - That `compact` really forgets what's hidden, and that a whole fill empties the journal. No answer
   depends on either.
 - How long `written` takes, and when a pass of renewal is put off. Time and memory are only measured.

@@ -165,36 +165,58 @@ test "a listing starts at the oldest write that's in effect, even during a pass"
   expect passes_seen > 0
 }
 
-// The rest is for test/constant_work.sh, which measures the work that `exercise` does.
-type Start = empty | sweeping | nearly_late
+// The rest is for test/constant_work.sh, which measures the work of calls from each of these
+// states.
+pub type Start =
+  | empty
+  | sweeping
+  | ending_a_sweep
+  | out_of_spare_stamps
+  | nearly_late
+  | renewing_into_late
+  | ending_a_pass
 
-// Makes every kind of change in one corner of a table, some of which start passes and finish them.
-// Returns the journal's size.
-fn exercise(rows: Size, columns: Size, start: Start, rounds: Size) -> Int {
+pub fn journal_at(start: Start, rows: Size, columns: Size) -> Journal<Int> {
   shape = Shape.of(rows, columns) else panic("a test's table fits")
-  var journal = Journal.new(shape, 0, if start is :nearly_late { 1 } else { cached_buckets })
-  if start is :sweeping {
-    journal.sweep = Sweep.new(journal.fills.size + journal.entries.bucket_count(), 100)
+  is_long = start is :nearly_late | :renewing_into_late | :ending_a_pass
+  var journal = Journal.new(shape, 0, if is_long { 1 } else { cached_buckets })
+  early = journal.entries.early_capacity()
+  match start {
+    :empty => {}
+    :sweeping => journal.restart_sweep(0)
+    :ending_a_sweep => journal.restart_sweep(journal.sweep.holders - 10)
+    :out_of_spare_stamps => journal.spare_no_stamps()
+    :nearly_late => write_last_cells(edit journal, early - 10)
+    :renewing_into_late => start_long_pass(edit journal, early - 10)
+    :ending_a_pass => start_long_pass(edit journal, 2 * early - 10)
   }
 
-  while start is :nearly_late and journal.entries.size < journal.entries.early_capacity() - 10 {
-    journal.change(shape.cells - 1 - journal.entries.size, 1)
-  }
-
-  for round in 0..rounds {
-    for step in 0..40 {
-      journal.write(step % 4, step % 3, round)
-      journal.write(step % 4, step % 3, journal.value_at(step % 3, step % 4) + 1)
-      if step % 2 == 0 { journal.fill(shape.row_area(step % 4), round) }
-      if step % 5 == 0 { journal.fill(shape.column_area(step % 3), round) }
-    }
-
-    if round % 3 == 2 { journal.fill(whole_area, round) }
-  }
-
-  journal.entries.size
+  journal
 }
 
-test "the exercise ends with a whole fill" {
-  expect exercise(30, 30, each(Start.empty, :nearly_late), 6) == 0
+pub fn entry_count(journal: Journal<Int>) -> Int { journal.entries.size }
+
+// Few enough stamps are spare that one whole fill makes the sweep due.
+fn Journal.restart_sweep(edit self, swept: Size) {
+  @sweep = Sweep.new(@sweep.holders, 100)
+  for _ in 0..swept { _ = @sweep.next_holder() }
+}
+
+fn write_last_cells(edit journal: Journal<Int>, until_size: Size) {
+  for place in journal.entries.size..until_size {
+    journal.change(journal.shape.cells - 1 - place, 1)
+  }
+}
+
+// Half of the entries are late. The first few are hidden, so the pass moves all the others.
+fn start_long_pass(edit journal: Journal<Int>, cursor: Size) {
+  for _ in 0..10 { journal.fill(journal.shape.row_area(0), 1) }
+  write_last_cells(edit journal, 2 * journal.entries.early_capacity())
+  while journal.cursor < cursor { journal.renew_one() }
+  journal.quick_writes_below = 0
+}
+
+test "a long pass has still to move late entries into early places" {
+  journal = journal_at(:renewing_into_late, 30, 30)
+  expect 0 < journal.kept < journal.cursor < journal.entries.early_capacity() < journal.entries.size
 }

@@ -1,5 +1,6 @@
 import sim
 import tasks
+import ./journal { Start, entry_count, journal_at }
 
 // Draws a table of letters, with a / between rows.
 fn picture(grid: Table<Text>) -> Text {
@@ -119,4 +120,28 @@ test "a row or a column that's outside the table panics" {
 
     grid.written().size
   }) fails tasks.StopReport { .. }
+}
+
+// test/constant_work.sh measures the work that this does. It makes every kind of read and change in
+// one corner of a table, some of which start passes and finish them, and returns the journal's
+// size.
+fn exercise(rows: Size, columns: Size, start: Start, rounds: Size) -> Int {
+  var grid = Table { journal: journal_at(start, rows, columns) }
+  for round in 0..rounds {
+    for step in 0..40 {
+      grid.set(step % 4, step % 3, round)
+      grid.set(step % 4, step % 3, grid.at(step % 3, step % 4) + 1)
+      if step % 2 == 0 { grid.fill_row(step % 4, round) }
+      if step % 5 == 0 { grid.fill_column(step % 3, round) }
+    }
+
+    expect grid.is_written(3, 0) and grid.get(2, 2) == round
+    if round % 3 == 2 { grid.fill(round) }
+  }
+
+  entry_count(grid.journal)
+}
+
+test "the exercise ends with a whole fill" {
+  expect exercise(30, 30, each(Start.empty, :nearly_late), 6) == 0
 }

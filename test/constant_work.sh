@@ -3,14 +3,15 @@
 # exactly, so this doesn't depend on the machine. About 900 calls get a limit that's less than a
 # single loop over the rows, the columns, the buckets or the entries of these tables would take.
 set -e
-limit=300000
 
 work() {
-  stet eval journal.tests --cost "exercise($1)" | sed -n 's/.* \([0-9]*\) units of work.*/\1/p'
+  stet eval refill.tests --cost "exercise($1)" | sed -n 's/.* \([0-9]*\) units of work.*/\1/p'
 }
 
-for size in "30, 30" "2_000_000, 4" "4, 2_000_000"; do
-  for start in empty sweeping nearly_late; do
+check() {
+  start=$1
+  limit=$2
+  for size in "30, 30" "2_000_000, 5" "5, 2_000_000"; do
     before=$(work "$size, :$start, 0")
     after=$(work "$size, :$start, 6")
     used=$((after - before))
@@ -19,4 +20,9 @@ for size in "30, 30" "2_000_000, 4" "4, 2_000_000"; do
     test "$used" -gt 10000
     test "$used" -le "$limit"
   done
-done
+}
+
+for start in empty sweeping ending_a_sweep nearly_late ending_a_pass; do check $start 300000; done
+
+# From these, many more of the calls take a turn of renewal.
+for start in out_of_spare_stamps renewing_into_late; do check $start 450000; done
