@@ -109,7 +109,7 @@ refill.stet, and proved.stet compares whole histories of them with a plain table
 
 Where the proofs stop:
 - They're checked for `Int` and `u32` values, and the laws about histories for `Int`. The code never
-  looks inside a value.
+  looks inside a value, and texts and optionals are tested.
 - The limit of eight counts calls of the functions that renew an entry, a holder or a bucket. It
   wouldn't see a new loop that called none of them, so constant time as a whole is only tested.
 - If your values own memory, a change may also free one old value. Running out of memory isn't

@@ -115,6 +115,29 @@ test "having few buckets or few spare stamps changes no answer" (seed: u16) {
   }
 }
 
+// Has late entries and passes, and expects each value to be the one that `make` gives for a number.
+fn expect_like_numbers<T: Owned + Copy + Equal>(seed: u16, make: fn(Int) -> T) {
+  var rng = random.new(seed)
+  shape = Shape.of(4, 5) else panic("a test's table is small")
+  var numbers = Journal.new(shape, 0), others = Journal.new(shape, make(0), rng.below(17))
+  for step in 1..150 {
+    slot = rng.below(if rng.below(3) == 0 { shape.used_slots() } else { shape.cells })
+    numbers.change(slot, step)
+    others.change(slot, make(step))
+
+    (row, column) = (rng.below(shape.rows), rng.below(shape.columns))
+    expect others.value_at(row, column) == make(numbers.value_at(row, column))
+    expect others.written_cells().map(cell => (cell.row, cell.column, copy cell.value))
+      == numbers.written_cells().map(cell => (cell.row, cell.column, make(cell.value)))
+  }
+}
+
+// The proofs are checked for numbers only.
+test "texts and optionals are kept just as numbers are" (seed: u16) {
+  expect_like_numbers<Text>(seed, number => "value {number}")
+  expect_like_numbers<Int?>(seed, number => if number % 2 == 0 { none } else { some(number) })
+}
+
 test "a sweep renews every area's retired stamp" {
   var journal = empty_journal(3, 3)
   journal.sweep = Sweep.new(journal.fills.size + journal.entries.bucket_count(), 40)
