@@ -4,6 +4,8 @@ fn empty_journal(rows: Size, columns: Size) -> Journal<Int> {
   Journal.new(Shape.of(rows, columns) else panic("a test's table is small"), 0)
 }
 
+pub fn entry_count(journal: Journal<Int>) -> Int { journal.entries.size }
+
 // A whole fill is then an entry like any other, as it sometimes is in the largest tables.
 fn Journal.spare_no_stamps(edit self) {
   @sweep = Sweep.new(@fills.size + @entries.bucket_count(), 1)
@@ -216,8 +218,6 @@ pub fn journal_at(start: Start, rows: Size, columns: Size) -> Journal<Int> {
 
   journal
 }
-
-pub fn entry_count(journal: Journal<Int>) -> Int { journal.entries.size }
 
 // Few enough stamps are spare that one whole fill makes the sweep due.
 fn Journal.restart_sweep(edit self, swept: Size) {

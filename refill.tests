@@ -80,6 +80,16 @@ test "a write or a fill counts even if it leaves the value as it was" {
   expect not grid.is_written(0, 0)
 }
 
+test "compacting forgets the hidden writes" {
+  var grid = Table.new(10, 10, 0)
+  grid.set(0, 0, 1)
+  for column in 0..10 { grid.set(5, column, 2) }
+  grid.fill_row(5, 3)
+  expect entry_count(grid.journal) == 12
+  grid.compact()
+  expect entry_count(grid.journal) == 2
+}
+
 test "a table with no cells can still be filled" {
   var grid = Table.new(0, each(0, 3), 0)
   for value in 0..100 { grid.fill(value) }
