@@ -5,10 +5,18 @@
   only about four for every three cells, so a small table wraps around within a few changes. With 8
   or 16 bits, a huge table would have to renew a fixed share of its cells on each fill, which rule 4
   forbids. Nor could it remember the order of more row and column fills than it has stamps.
-- **May a write allocate, if that saves memory?** No write or fill allocates, so `new` makes room for
-  every value. For `Text`, lists, some arrays and large records, that room is real memory even while
-  the table is sparse: 490 MB for 4,000 by 4,000 empty texts, where `u32`s take 9. The alternative is
-  to make it in small pages as they're first written, which would still take constant time.
+- **May a write allocate, if that saves memory?** No write or fill allocates, so `new` makes room
+  for every value. For `Text`, lists, some arrays and large records, that room is real memory even
+  while the table is sparse: 490 MB for 4,000 by 4,000 empty texts, where `u32`s take 9. The
+  alternative is to make it in small pages as they're first written, which would still take constant
+  time.
+- **Should `written` take time only for the cells that it lists?** It also steps over hidden writes
+  and over row and column fills. On a table of 200,000 rows that's cleared a row at a time, one
+  lasting write makes each tick 400 times slower. The alternative is a second list, of just the
+  writes, which would slow writes down and end only the cost of the fills.
+- **Should hidden values be dropped sooner?** They stay until their place is reused (see the last
+  rule below). After 20,000 texts of 100 KB were each written and then hidden, a table with no
+  written cells still held 200 MB. `compact` could drop them, if it may take the time to.
 
 ## Rules that must always hold
 1. Every read gives what a plain table would, if each fill had really been carried out on it.

@@ -58,6 +58,8 @@ Start at journal.stet for the details.
 - `written` steps through the changes since the last `fill`, less those that renewal has forgotten
   or skipped. If row or column fills have hidden a great many writes and you'll list often, call
   `compact` once. That steps through all the changes that are still remembered.
+- Even after `compact`, `written` steps over each row and column that was filled since the oldest
+  write in effect. With 100,000 such rows, listing one cell takes about 35 µs. A `fill` ends that.
 - `new` sets aside all the memory, which for each cell is about 10 bytes and 1⅓ optional values, and
   for each row and column a value more. Most of it is never touched while the table is sparse, if
   the values are numbers, variants, optionals or small records of those.
@@ -118,6 +120,11 @@ Where the proofs stop:
 Rows and columns are checked at run time, wherever your program can't prove that they're inside the
 table.
 
+### In your own claims
+A claim of yours can use any of the calls that read. But if it uses `is_written` or `written`, your
+program has to make that call somewhere too, or `stet prove` says that it "assumes a claim that
+isn't confirmed". `holds_write(row, column)` means the same as `is_written`, and needs no such call.
+
 ### With `must not panic`
 A program that has `must not panic` can make every call, as long as it proves that its rows and
 columns are inside the table, or uses `get`. Its release then proves again, for each of its own
@@ -138,6 +145,6 @@ after you change a claim. journal_spec.stet says what to avoid.
 
 The proved rules are tested too. tests/model.tests compares small tables with plain ones, and
 test/large.sh does so for up to 16 million cells. test/crowded.sh fills one bucket of the index to
-its limit. slow/wrap.sh, which CI doesn't run, uses up all 2³² stamps twice: once with old stamps
-in the rows and columns, and once in the index. Nor does CI run slow/sparse_memory.sh, which measures
+its limit. slow/wrap.sh, which CI doesn't run, uses up all 2³² stamps twice: once with old stamps in
+the rows and columns, and once in the index. Nor does CI run slow/sparse_memory.sh, which measures
 the memory of sparse tables of eleven kinds of value.
