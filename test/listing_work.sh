@@ -31,3 +31,9 @@ for lines in rows columns; do
 done
 
 compare "window_with_sources(2000, 1989, N)" "window_with_sources(200_000, 190_000, N)" 100000
+
+# These are drawn: by rows, by columns or by both, with lasting writes at any times. The window goes
+# round even the large table more than once, so the ticks include whole passes of renewal.
+for seed in 0 1 2 3 4 5 6 7 8 9; do
+  compare "steady_use($seed, 1000, N)" "steady_use($seed, 20_000, N)" 40000
+done

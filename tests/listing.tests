@@ -1,5 +1,6 @@
 // Uses in which a few writes last while many rows or columns are filled. test/listing_work.sh
 // counts the work that they take.
+import random
 import refill { Table }
 
 type Lines = rows | columns
@@ -91,4 +92,58 @@ test "writes among many fills are listed after compacting, and after more change
   grid.set(20_000, 3, 8)
   grid.set(0, 3, 7)
   expect listed(grid) == [((0, 3), 7)] + nines[2..] + [((20_000, 3), 8)]
+}
+
+// A simulation whose window goes round all but the last line, where its lasting writes are.
+data SteadyUse {
+  lines: Lines,
+  is_square: Bool,     // If so, the window moves along the diagonal.
+  fills_across: Bool,  // Whether each tick also fills a line that runs the other way.
+  window: Size,
+  writes_per_tick: Size,
+  lasting_at: List<Int>,  // The ticks that add a lasting write.
+}
+
+// Each eight seeds in a row have every kind of table and of fill.
+fn SteadyUse.draw(seed: Size) -> SteadyUse {
+  var rng = random.new(seed)
+  SteadyUse {
+    lines: if seed % 2 == 0 { :rows } else { :columns },
+    is_square: seed / 4 % 2 == 1,
+    fills_across: seed / 2 % 2 == 1,
+    window: rng.between(1, 20),
+    writes_per_tick: [1, 0, 20, 3, 9][seed % 5],
+    lasting_at: List.filled_by(rng.between(1, 8), index => rng.below(1 + 5000 * index)),
+  }
+}
+
+// A square table gets a tenth as many lines each way.
+fn steady_use(seed: Size, size: Size, ticks: Size) -> Table<u32> {
+  use = SteadyUse.draw(seed)
+  (count, length) = if use.is_square { (size / 10, size / 10) } else { (size, 50) }
+  across = if use.lines is :rows { Lines.columns } else { Lines.rows }
+  var grid = use.lines.new_table(count, length), lasting = 0
+  for tick in 0..ticks {
+    if tick >= use.window {
+      use.lines.fill(edit grid, (tick - use.window) % (count - 1))
+      if use.fills_across { across.fill(edit grid, (tick - use.window) % (length - 8)) }
+    }
+
+    for index in 0..use.writes_per_tick {
+      use.lines.set(edit grid, tick % (count - 1), (tick + index) % (length - 8), 1)
+    }
+
+    if use.lasting_at.has(tick) {
+      lasting += 1
+      use.lines.set(edit grid, count - 1, length - lasting, 9)
+    }
+
+    expect lasting <= grid.written().size <= lasting + use.window * use.writes_per_tick
+  }
+
+  grid
+}
+
+test "a steady use keeps its first lasting write" {
+  expect listed(steady_use(each(0..8), 1000, 2000)).any(((_, value)) => value == 9)
 }
