@@ -10,10 +10,6 @@
   while the table is sparse: 490 MB for 4,000 by 4,000 empty texts, where `u32`s take 9. The
   alternative is to make it in small pages as they're first written, which would still take constant
   time.
-- **Should `written` take time only for the cells that it lists?** It also steps over hidden writes
-  and over row and column fills. On a table of 200,000 rows that's cleared a row at a time, one
-  lasting write makes each tick 400 times slower. The alternative is a second list, of just the
-  writes, which would slow writes down and end only the cost of the fills.
 - **Should hidden values be dropped sooner?** They stay until their place is reused (see the last
   rule below). After 20,000 texts of 100 KB were each written and then hidden, a table with no
   written cells still held 200 MB. `compact` could drop them, if it may take the time to.
@@ -25,6 +21,8 @@
    its latest value. It has no other cell.
 4. No write or fill does work that grows with the table's size.
 5. The stamps never run out: I can write and fill forever.
+6. An old write that's still in effect doesn't make my listings pay for every row or column that
+   I've filled since.
 
 ## Other rules
 - A write is listed even if the cell already had that value, and a fill hides a write even if their

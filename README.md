@@ -50,17 +50,25 @@ those are renewed in the same small steps before they could come round again.
 
 A sparse table's writes are found through a small index that stays in the cache. The large one, with
 an item for each cell, is only touched once the table remembers about one change for every 32 cells.
-Start at journal.stet for the details.
+
+A listing jumps over the fills and hidden writes that lie between the writes in effect. The links
+that it follows are also kept up to date a few at a time, by gaps.stet. Start at journal.stet for
+the details.
 
 ## What it costs
 - Reads, writes and fills take constant time on every call, and not just on average. Finding a cell
   usually takes one step, and at worst 156.
-- `written` steps through the changes since the last `fill`, less those that renewal has forgotten
-  or skipped. If row or column fills have hidden a great many writes and you'll list often, call
-  `compact` once. That steps through all the changes that are still remembered.
-- Even after `compact`, `written` steps over each row and column that was filled since the oldest
-  write in effect. With 100,000 such rows, listing one cell takes about 35 µs. A `fill` ends that.
-- `new` sets aside all the memory, which for each cell is about 10 bytes and 1⅓ optional values, and
+- In steady use, `written` takes time for the cells that it lists, however old they are. On average
+  it steps through a few changes for each, and up to a hundred or so besides. For a list of many
+  thousands, that can rise to about 16 for each. It doesn't grow with the table's size, with the
+  rows and columns that were filled or with how long you've run, and you needn't call `compact`.
+- After row or column fills hide a great many writes at once, `written` still steps over them for a
+  while: until you've made about as many more fills and new writes, with some fills among them. A
+  `fill` or a `compact` ends that at once.
+- `compact` steps through all the changes that are still remembered, which include each row's and
+  column's last fill. Right after it, `written` steps through at most 16 changes for each cell that
+  it lists, and 15 more.
+- `new` sets aside all the memory, which for each cell is about 15 bytes and 1⅓ optional values, and
   for each row and column a value more. Most of it is never touched while the table is sparse, if
   the values are numbers, variants, optionals or small records of those.
 - For values that own memory, such as `Text` or a `List`, `new` touches the room for all of them, so
@@ -101,8 +109,9 @@ refill.stet, and proved.stet compares whole histories of them with a plain table
   current values, and `is_written` agrees with it. They're in the order of each cell's first write
   since a fill last covered it.
 - The stamps never run out. No call panics, unless it names a row or a column outside the table.
-- A write or a fill renews at most eight entries or other holders of stamps, and allocates nothing.
-  No bucket's chain has more than the 156 entries that a search walks.
+- A write or a fill renews at most eight entries or other holders of stamps, takes at most eight
+  steps to tidy the listing's links, and allocates nothing. No bucket's chain has more than the 156
+  entries that a search walks.
 - `compact` changes no answer, and no call changes the table's size.
 - `new` fails exactly when the table is too large. Every cell of a new table reads as the initial
   value, and none counts as written.
@@ -112,8 +121,9 @@ refill.stet, and proved.stet compares whole histories of them with a plain table
 Where the proofs stop:
 - They're checked for `Int` and `u32` values, and the laws about histories for `Int`. The code never
   looks inside a value, and texts and optionals are tested.
-- The limit of eight counts calls of the functions that renew an entry, a holder or a bucket. It
-  wouldn't see a new loop that called none of them, so constant time as a whole is only tested.
+- The limits of eight count calls of the functions that renew an entry, a holder or a bucket, or
+  tidy a link. They wouldn't see a new loop that called none of those, so constant time as a whole
+  is only tested.
 - If your values own memory, a change may also free one old value. Running out of memory isn't
   covered.
 
@@ -137,11 +147,15 @@ after you change a claim. journal_spec.stet says what to avoid.
 ## What's only tested
 - That no read, write or fill does work that grows with the table. test/constant_work.sh counts the
   work of 900 calls on tables with two million rows or columns, and allows less than one loop over
-  those would take. It starts them in seven states, which include the middle and the end of a sweep
-  and of a long pass of renewal.
+  those would take. It starts them in nine states, which include the middle and the end of a sweep
+  and of a long pass of renewal, and both halves of a long round of tidying.
 - That `compact` really forgets what's hidden, and that a whole fill empties the journal. No answer
   depends on either.
-- How long `written` takes, and when a pass of renewal is put off. Time and memory are only measured.
+- What a listing costs. It's proved that its jumps miss no write, but not that they go far.
+  test/listing_work.sh counts the work of rolling windows with lasting writes, by rows, by columns
+  and by both, and of listings after `compact`. A far larger table or a far longer run may take only
+  a quarter more.
+- When a pass of renewal is put off. Time and memory are only measured.
 
 The proved rules are tested too. tests/model.tests compares small tables with plain ones, and
 test/large.sh does so for up to 16 million cells. test/crowded.sh fills one bucket of the index to

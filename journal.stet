@@ -3,7 +3,7 @@
 // Each entry gets the next stamp, and a cell shows the newest entry of the four slots that cover
 // it.
 
-part journal_spec, listing, listing_spec, renewal
+part gaps, journal_spec, listing, listing_spec, renewal
 
 import ./entries { Entries, cached_buckets }
 import ./shape { Shape, only_used_slots_count, slot_of_position, whole_area, within_row }
@@ -15,6 +15,7 @@ pub type Journal<T: Owned> {
   entries: Entries<T>,
   sweep: Sweep,
   kept: u32 = 0,
+  kept_fills: u32 = 0,  // How many of the kept entries are fills.
   cursor: u32 = 0,
   may_renew_at: Size,   // A fill starts a pass once there are this many entries.
   must_renew_at: Size,  // So does a write, since a later pass might not finish in time.
@@ -23,6 +24,14 @@ pub type Journal<T: Owned> {
   fill_kinds: FillKinds = :no_fills,
   list_from: u32 = 0,         // No write before this place is in effect.
   is_skipping: Bool = false,  // Whether `list_from` may be able to move on.
+
+  // These let it jump over the gaps between writes, as gaps.stet explains.
+  gap_starts: List<u32>,  // For each place, its link.
+  // The entries before this place have links, and so do those that a pass has kept.
+  linked: u32 = 0,
+  tidy_at: Size = least_growth,  // A fill may start a round once there are this many entries.
+  is_tidying: Bool = false,
+  join_before: u32 = 0,  // The round has still to join the gaps before this place.
 
   // Reads and writes take a shortcut while there are fewer entries than these.
   quick_reads_below: u32 = 0,   // No entry is a fill, and all are early and in the cache.
@@ -68,6 +77,7 @@ internal fn Journal.new<T: Owned + Copy>(
     entries,
     may_renew_at: min(worth_renewing_at(0), must_renew_at),
     must_renew_at,
+    gap_starts: List.filled(capacity(shape), u32(0)),
     latest: proof_only(range_list(0, shape.cell_slots + shape.area_count()).map(_ => no_place)),
   }
 }
@@ -172,6 +182,7 @@ internal inline fn Journal.write(edit self, row: Int, column: Int, take value: T
   claim @reads_like_after(old self, @shape.slot_of(row, column), old value)
   claim Journal.renew_one.calls.size + Journal.sweep_one.calls.size <= 8
   claim Entries.renew_bucket.calls.size <= 8
+  claim Journal.join_one.calls.size + Journal.link_one.calls.size <= 8
 
   slot = @shape.cell_slot(row, column)
   if @entries.size < @quick_writes_below and @entries.can_add_early(slot) {
@@ -250,6 +261,7 @@ internal fn Journal.fill(edit self, area: Int, take value: T) {
   claim @reads_like_after(old self, @shape.cell_slots + area, old value)
   claim Journal.renew_one.calls.size + Journal.sweep_one.calls.size <= 8
   claim Entries.renew_bucket.calls.size <= 8
+  claim Journal.join_one.calls.size + Journal.link_one.calls.size <= 8
 
   // Too few stamps are spare only in a table of billions of cells, and a pass can do the job there.
   if area == whole_area and @sweep.can_retire(@entries.size) {
@@ -259,6 +271,7 @@ internal fn Journal.fill(edit self, area: Int, take value: T) {
   }
 
   if @entries.size >= @may_renew_at and not @is_renewing() { @reconsider_pass() }
+  if @entries.size >= @tidy_at and not @is_tidying { @consider_tidying() }
   @renew_if_due(@may_renew_at)
 }
 

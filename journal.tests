@@ -190,6 +190,57 @@ test "a listing starts at the oldest write that's in effect, even during a pass"
   expect passes_seen > 0
 }
 
+fn Journal.count_spanned(self, start: u32, end: u32) -> Int {
+  if start >= end { return 0 }
+  @spans_to_list(start, end).sum(span => Int(span.end - span.start))
+}
+
+// How many entries a listing steps through.
+fn Journal.listing_steps(self) -> Int {
+  @count_spanned(@list_from, @kept)
+    + @count_spanned(max(@list_from, @cursor), @linked)
+    + (@entries.size - @first_unlinked())
+}
+
+test "no listing of a steady window is long, even during a pass" {
+  var journal = empty_journal(3000, 2), passes_seen = 0
+  for tick in 0..12_000 {
+    if tick % 6000 == 0 { journal.write(2999, tick / 6000, 9) }
+    if tick >= 5 { journal.fill(journal.shape.row_area((tick - 5) % 2999), 0) }
+    journal.write(tick % 2999, 0, 1)
+    expect journal.listing_steps() <= 120
+    passes_seen += Int(journal.is_renewing())
+  }
+
+  expect passes_seen > 500
+}
+
+test "listings get quick again some time after a great many writes are hidden at once" {
+  var journal = empty_journal(10_000, 1000)
+  for row in 1..9999 { journal.fill(journal.shape.row_area(row), 0) }
+  journal.write(9999, 0, 9)
+  for column in 0..1000 { journal.write(0, column, 1) }
+  for row in 1..each(1, 500, 5000) { journal.fill(journal.shape.row_area(row), 0) }
+  expect journal.listing_steps() > 1000
+
+  for row in 0..1500 { journal.fill(journal.shape.row_area(row), 0) }
+  expect journal.listing_steps() <= 100
+}
+
+test "after compacting, a listing takes a few steps for each cell that it lists" (seed: u16) {
+  var rng = random.new(seed), journal = empty_journal(300, 100)
+  fills_per_write = rng.between(1, 100)
+  for step in 0..rng.below(2000) {
+    is_write = rng.below(fills_per_write) == 0
+    journal.change(if is_write { rng.below(30_000) } else { 30_001 + rng.below(400) }, step)
+  }
+
+  journal.compact()
+
+  // There may be a short gap before each cell, and one after the last.
+  expect journal.listing_steps() <= 16 * journal.written_cells().size + 15
+}
+
 // The rest is for test/constant_work.sh, which measures the work of calls from each of these
 // states.
 pub type Start =
@@ -200,6 +251,8 @@ pub type Start =
   | nearly_late
   | renewing_into_late
   | ending_a_pass
+  | joining_gaps
+  | linking
 
 pub fn journal_at(start: Start, rows: Size, columns: Size) -> Journal<Int> {
   shape = Shape.of(rows, columns) else panic("a test's table fits")
@@ -214,6 +267,8 @@ pub fn journal_at(start: Start, rows: Size, columns: Size) -> Journal<Int> {
     :nearly_late => write_last_cells(edit journal, early - 10)
     :renewing_into_late => start_long_pass(edit journal, early - 10)
     :ending_a_pass => start_long_pass(edit journal, 2 * early - 10)
+    :joining_gaps => start_long_round(edit journal, early / 2, early / 2)
+    :linking => start_long_round(edit journal, early / 2, 0)
   }
 
   journal
@@ -236,6 +291,14 @@ fn start_long_pass(edit journal: Journal<Int>, cursor: Size) {
   for _ in 0..10 { journal.fill(journal.shape.row_area(0), 1) }
   write_last_cells(edit journal, 2 * journal.entries.early_capacity())
   while journal.cursor < cursor { journal.renew_one() }
+  journal.quick_writes_below = 0
+}
+
+fn start_long_round(edit journal: Journal<Int>, size: Size, linked: Size) {
+  write_last_cells(edit journal, size)
+  while journal.linked < linked { journal.link_one() }
+  journal.is_tidying = true
+  journal.join_before = journal.linked
   journal.quick_writes_below = 0
 }
 

@@ -15,9 +15,31 @@ internal fn Journal.written_cells<T: Owned + Copy>(self) -> List<WrittenCell<T>>
   most = Int(@entries.size) - @list_from
   var cells = List<WrittenCell<T>>()
   cells.reserve_exact(if @fill_kinds is :no_fills { most } else { min(most, guessed_room) })
-  if @list_from < @kept { @list_between(@list_from, @kept, edit cells) }
-  @list_between(max(@list_from, @cursor), @entries.size, edit cells)
+  waiting = max(@list_from, @cursor)
+  if @list_from < @kept { @list_around_gaps(@list_from, @kept, edit cells) }
+  if waiting < @linked { @list_around_gaps(waiting, @linked, edit cells) }
+  @list_between(@first_unlinked(), @entries.size, edit cells)
   cells
+}
+
+fn Journal.list_around_gaps<T: Owned + Copy>(
+  self,
+  start: u32,
+  end: u32,
+  edit cells: List<WrittenCell<T>>,
+) {
+  proved require @can_list(start, end) and @has_link(end - 1) and @lists_before(start, cells)
+  claim never panics
+  claim @lists_before(end, cells)
+
+  spans = @spans_to_list(start, end)
+  proof skip_hidden(self, start, before_spans(spans, spans.size, end), cells)
+  for index, span in reverse spans {
+    invariant @lists_before(before_spans(spans, index, end), cells)
+
+    @list_between(span.start, span.end, edit cells)
+    proof skip_hidden(self, span.end, before_spans(spans, index, end), cells)
+  }
 }
 
 fn Journal.list_between<T: Owned + Copy>(

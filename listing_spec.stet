@@ -69,6 +69,21 @@ spec fn Journal.has_picked(self, places: [u32], count: Int, start: Int, end: Int
     }
 }
 
+// Where the first `count` spans start, as they go back from `end`.
+spec fn before_spans(spans: [Span], count: Int, end: Int) -> Int {
+  if 0 < count <= spans.size { spans[count - 1].start } else { end }
+}
+
+// Whether the spans go back in order from `end` to `start`, and leave out nothing that's in effect.
+spec fn Journal.has_spans(self, spans: [Span], start: Int, end: Int) -> Bool {
+  start <= before_spans(spans, spans.size, end)
+    and @is_all_hidden(start, before_spans(spans, spans.size, end))
+    and every index, span in spans {
+      next = before_spans(spans, index, end)
+      start <= span.start <= span.end <= next <= end and @is_all_hidden(span.end, next)
+    }
+}
+
 proof fn skip_hidden<T: Owned>(journal: Journal<T>, start: Int, end: Int, cells: [WrittenCell<T>]) {
   require journal.is_sound(), journal.has_listed(end, cells, start)
   claim journal.lists_before(end, cells)

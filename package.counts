@@ -19,10 +19,12 @@
 =Entries_unchain#e98b8dba 6c449c01 2097152 93a0801b7482909d824d8981cb1080514c80c93b7b66a47f585b80a72d7cbb348110dd80779b7bb08180
 =has_all#ac0794ea c3c00b0b 67108864 c67e80
 @./journal
-=Journal_await_next_pass#0f980bcc bda99684 16384 53c280
+=Journal_await_next_pass#0f980bcc a06b0d86 16384 f45f80
+=Journal_consider_tidying#3e7faab5 12d92328 8192 ab00801b7480000180e12680c93b801b748a8bb38a00018a16ec01cb108a00017ffe288ac3c78acb108000010184a180cdcb80000080000001
 =Journal_end_of#c95caf5a beeef89c 33554432 9dd580
-=Journal_fill#328a6e5e 4e7a1651 1048576 10dd803e8075585b751d7980a3b87e00017700018010dd80000101000180909d803e8072585b6e2a3280
+=Journal_fill#328a6e5e 9e1b6433 1048576 10dd803e8075585b751d7980a3b87e00017700018010dd80000101000180909d803e8072585b6e909d80000272585b722a3280
 =Journal_fill_age#0b5bd302 4f99c18e 134217728 2a3280
+=Journal_first_unlinked#6161a2a0 619e793d 65536 f95480
 =Journal_is_fill_in_effect#23c67780 b26809d2 131072 af208000018016ec0109488000018000017810dd808d2680d5897f00007c000078
 =Journal_is_renewing#169c2b14 580693b2 2097152 c7c680
 =Journal_line_fill_age#96e6aad8 8bbae376 16777216 909d8056bd80994480fe5080000001000001000001
@@ -32,14 +34,15 @@
 =Journal_list_every_write#caacff62 a946f851 16384 56fa801b7496af20969e0e96bb349644e7801b74801b740100010116ec01af20011b7401000101f080011b7401000101e5c3010001019e0e01000001bb3401000080
 =Journal_rank#ea9de483 9701ff83 67108864 696b80
 =Journal_reconsider_pass#35195c1e eea1debf 1024 12878029df011b74804f9d7f91327f00000129df7d000180000280000074e4d880103080000080
-=Journal_renew_if_due#06219935 a1c75ece 1048576 3e8080909d7f585b7b3e807f1b7401c6410100017f000280585b7f3e808000027f585b7f00028055e27f000080
-=Journal_renew_one#52e01757 c7e7f14a 2097152 af208000018016ec01cb10803e807837e077000101495b7797ce749e0e01abc37400010181eb74000178af2080000180f08001cb1080000101fe2880000280825174000160495b7482518000015981eb80000180000080
+=Journal_renew_if_due#06219935 aaab62ba 1048576 3e8080909d7f585b7b3e807f1b7401c6410100017f000280585b7f000280585b013e808000027f00027f585b7f00028055e27f000080
+=Journal_renew_one#52e01757 8d87b5f3 2097152 af208000018016ec01cb10803e80785cb977bb340110dd770001603abc7700017724d777000101495b7797ce749e0e01abc37400010181eb74000178af2080000180f08001cb1080000101fe2880000280b02b7481eb7410dd010001013abc01000101abc374000160eddc7482518000015981eb80000180000080
 =Journal_renew_some#0f449a60 02285912 262144 def7801b7486c6418610dd80585b66000080
 =Journal_retire_all#612d10e5 5f6cb270 16384 6b7480
 =Journal_samples_in_effect#3ac0c53f 80c604fb 1024 0001801b748abb6e8a00018a16ec01cb108a000181fe288a00028a585b86c3c78a000080
 =Journal_skip_some_hidden#70ca56fd bb95782e 1048576 0001801b748310dd8300017b10dd83af208300018316ec01cb1083000177fe288300028300007feddc8200007c
+=Journal_spans_to_list#b8150e3e ca0a527f 64 0001801b749210dd92000101b69d9245de92f080921b74010001010001010001921b7480000180000080
 =Journal_write_with_care#b30e32bc e5b9429f 524288 12168031345eaf205e00015ef0800110dd5eaf205ec93b5e93700100005e10dd8009c780abc380af2079c93b79cfce0100007949ce80bae180585b7c42da80d25a011b7480585b7f000080
-=Journal_written_cells#927f4050 164cbb62 65536 d0a18010307f1b7480585b6d033980
+=Journal_written_cells#927f4050 5847b861 65536 d0a18010307f140080585b6d1b7480585b0130fd80
 =quick_read_limit#427f8f7c 97c7b01f 16384 9da580
 =worth_renewing_at#698cf242 b397f1f6 16384 393080
 @./refill

@@ -76,8 +76,8 @@ pub fn Table.is_written(self, row: Int, column: Int) -> Bool {
   @journal.is_written(row, column)
 }
 
-// Lists each cell that `is_written`, once, in the order in which they came to be written. It looks
-// only at changes made since the last `fill`, and not at the rest of the table.
+// Lists each cell that `is_written`, once, in the order in which they came to be written. In steady
+// use it takes time for the cells that it lists, and not for the rows and columns that were filled.
 pub fn Table.written<T: Owned + Copy>(self) -> List<WrittenCell<T>> {
   claim never panics
   claim terminates
@@ -181,7 +181,7 @@ pub fn Table.fill(edit self, take value: T) {
 
 // Forgets all hidden writes at once, which otherwise happens a few at a time. It changes no answer,
 // and is never required. But if row or column fills have just hidden a great many writes, it saves
-// each later call of `written` from stepping over them. It takes time in proportion to the number
+// the next calls of `written` from stepping over them. It takes time in proportion to the number
 // of changes that the table still remembers.
 pub fn Table.compact(edit self) {
   claim never panics
@@ -197,10 +197,12 @@ pub fn Table.compact(edit self) {
 
 // The claims above are written in these terms.
 
-// Whether the call has renewed at most eight entries or other holders of stamps.
+// Whether the call has renewed at most eight entries or other holders of stamps, and has tidied at
+// most eight links.
 spec fn renews_a_few() -> Bool {
   Journal.renew_one.calls.size + Journal.sweep_one.calls.size <= 8
     and Entries.renew_bucket.calls.size <= 8
+    and Journal.join_one.calls.size + Journal.link_one.calls.size <= 8
 }
 
 // What `is_written` returns. The other claims don't call that, since `stet prove` would then refuse

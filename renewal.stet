@@ -55,6 +55,7 @@ fn Journal.retire_all(edit self, take value: T) {
   @fills[whole_area] = Fill { stamp: @entries.last_retired(), value }
   @fill_kinds = :no_fills
   @list_from = 0
+  @linked = 0
   @quick_reads_below = quick_read_limit(@entries)
   @await_next_pass()
 }
@@ -87,10 +88,17 @@ fn Journal.samples_in_effect(self, start: Size) -> Int {
   proved require @is_sound() and @cursor == 0 and start < @entries.size
   claim never panics
 
+  @count_samples(start, place => @is_write_in_effect(place) or @is_fill_in_effect(place))
+}
+
+// Tries the test on places that are spread evenly from `start` to the journal's end.
+inline fn Journal.count_samples(self, start: Size, test: fn(u32) -> Bool) -> Int {
+  proved require start < @entries.size
+
   var count = 0
   for sample in 0..samples {
     place = u32(start + (@entries.size - start) * (2 * sample + 1) / (2 * samples))
-    count += Int(@is_write_in_effect(place) or @is_fill_in_effect(place))
+    count += Int(test(place))
   }
 
   count
@@ -113,8 +121,9 @@ fn Journal.renew_if_due(edit self, renew_at: Size) {
   }
 
   if @is_skipping { @skip_some_hidden() }
+  if @is_tidying { @tidy_some() }
 
-  is_busy = @is_renewing() or @is_skipping or @sweep.is_due()
+  is_busy = @is_renewing() or @is_skipping or @is_tidying or @sweep.is_due()
   @quick_writes_below = if is_busy { 0 } else { u32(@must_renew_at - 1) }
 }
 
@@ -200,8 +209,15 @@ inline fn Journal.keep_write(edit self, slot: u32) {
   claim @cursor == old @cursor + 1 and @most_kept() <= (old self).most_kept()
 
   @entries.move_write(@cursor, @kept)
+  @link(@kept, true)
   @pass_over(slot, @kept)
   @kept += 1
+
+  // The proof is much quicker in parts.
+  proof {
+    prove @tracks_latest()
+    prove @has_true_links()
+  }
 }
 
 inline fn Journal.free_write(edit self, slot: u32) {
@@ -224,8 +240,16 @@ inline fn Journal.keep_fill(edit self, slot: u32) {
 
   @entries.move_fill(@cursor, @kept)
   @fills[slot - @shape.cell_slots].stamp = @entries.stamp_at(@kept)
+  @link(@kept, false)
+  @kept_fills += 1
   @pass_over(slot, @kept)
   @kept += 1
+
+  // The proof is much quicker in parts.
+  proof {
+    prove @tracks_latest()
+    prove @has_true_links()
+  }
 }
 
 inline fn Journal.free_fill(edit self, slot: u32) {
@@ -261,11 +285,18 @@ fn Journal.wrap_around(edit self) {
 
   @entries.truncate(@kept)
   @list_from = min(@list_from, @kept)
+
+  needs_links = Int(@kept - @kept_fills) * entries_per_write < @kept - @list_from
+  @linked = if needs_links { @kept } else { 0 }
   @await_next_pass()
 }
 
 fn Journal.await_next_pass(edit self) {
   @may_renew_at = min(worth_renewing_at(@entries.size), @must_renew_at)
   @kept = 0
+  @kept_fills = 0
   @cursor = 0
+  @tidy_at = Int(@entries.size) + least_growth
+  @is_tidying = false
+  @join_before = 0
 }

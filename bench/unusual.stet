@@ -72,6 +72,22 @@ fn churn(side: Size, writes_per_fill: Size, writes_per_list: Size) {
   })
 }
 
+// A window of 20 rows goes round all but the last row, and is listed on each tick.
+fn window(rows: Size, has_source: Bool) {
+  var grid = Table.new(rows, 50, u32(0))
+  if has_source { grid.set(rows - 1, 0, 1) }
+  report("a window on {rows} rows, {Int(has_source)} lasting, per tick", 400_000, () => {
+    var sum = 0
+    for tick in 0..400_000 {
+      if tick >= 20 { grid.fill_row((tick - 20) % (rows - 1), 0) }
+      grid.set(tick % (rows - 1), tick % 50, 1)
+      sum += grid.written().size
+    }
+
+    sum
+  })
+}
+
 fn main() {
   tiny_tables()
   line("a column", 0)
@@ -82,4 +98,7 @@ fn main() {
   churn(300, 4, 100)
   churn(4000, 20, 20_000)
   churn(4000, 500, 1_000_000)
+  window(200_000, false)
+  window(200_000, true)
+  window(2000, true)
 }

@@ -26,3 +26,6 @@ for start in empty sweeping ending_a_sweep nearly_late ending_a_pass; do check $
 
 # From these, many more of the calls take a turn of renewal.
 for start in out_of_spare_stamps renewing_into_late; do check $start 450000; done
+
+# And from these, they take a turn of tidying.
+for start in joining_gaps linking; do check $start 450000; done

@@ -5,7 +5,7 @@ set -e
 
 # A call that fails or runs out of time gives no number, and that stops the script.
 work() {
-  stet eval tests/listing.tests --cost "$1.has_cell(0, 0)" |
+  stet eval tests/listing.tests --for 2m --cost "$1.has_cell(0, 0)" |
     sed -n '/=> true$/ { n; s/.* \([0-9]*\) units of work.*/\1/p; }' | grep .
 }
 
@@ -32,8 +32,14 @@ done
 
 compare "window_with_sources(2000, 1989, N)" "window_with_sources(200_000, 190_000, N)" 100000
 
+# Nor may a tick cost more after a long run, which includes whole passes of renewal.
+early=$(average "window_with_source(:rows, 200_000, N)" 0 10000)
+late=$(average "window_with_source(:rows, 200_000, N)" 100000 500000)
+echo "A late tick takes $late units of work, and an early one $early"
+test "$late" -le $((early * 5 / 4))
+
 # These are drawn: by rows, by columns or by both, with lasting writes at any times. The window goes
-# round even the large table more than once, so the ticks include whole passes of renewal.
+# round even the large table more than once.
 for seed in 0 1 2 3 4 5 6 7 8 9; do
   compare "steady_use($seed, 1000, N)" "steady_use($seed, 20_000, N)" 40000
 done

@@ -91,6 +91,24 @@ test "long random runs agree with a plain table" {
   for _ in 0..2000 { pair.apply(mix.pick(edit rng, pair.grid)) }
 }
 
+// Here the writes are far apart, so listings jump over the fills between them.
+test "runs of mostly fills agree with a plain table" (seed: u8) {
+  var rng = random.new(seed)
+  (rows, columns) = if seed % 2 == 0 { (90, 2) } else { (2, 90) }
+  mix = Mix {
+    sets: rng.between(20, 400),
+    rows: if rows > columns { 1500 } else { 1 },
+    columns: if rows > columns { rng.below(2) } else { 1500 },
+    wholes: 1,
+  }
+
+  var pair = Pair.new(rows, columns)
+  for _ in 0..700 {
+    pair.apply(mix.pick(edit rng, pair.grid))
+    if rng.below(500) == 0 { pair.grid.compact() }
+  }
+}
+
 type Row = Int where 0 <= it < 2
 type Column = Int where 0 <= it < 3
 type SmallChange = set(Row, Column) | fill_row(Row) | fill_column(Column) | fill
