@@ -155,10 +155,10 @@ after you change a claim. journal_spec.stet says what to avoid.
   test/listing_work.sh counts the work of rolling windows with lasting writes, by rows, by columns
   and by both, and of listings after `compact`. A far larger table or a far longer run may take only
   a quarter more.
-- When a pass of renewal is put off. Time and memory are only measured.
+- When a pass of renewal is put off. Times are only measured.
 
 The proved rules are tested too. tests/model.tests compares small tables with plain ones, and
 test/large.sh does so for up to 16 million cells. test/crowded.sh fills one bucket of the index to
 its limit. slow/wrap.sh, which CI doesn't run, uses up all 2³² stamps twice: once with old stamps in
-the rows and columns, and once in the index. Nor does CI run slow/sparse_memory.sh, which measures
-the memory of sparse tables of eleven kinds of value.
+the rows and columns, and once in the index. test/sparse_memory.sh checks that sparse tables of
+eleven kinds of value take under 2 bytes of real memory for each cell.

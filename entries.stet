@@ -51,7 +51,7 @@ data Bucket { newest: u32, marks: u32 }
 data EarlyEntry<T: Owned> { slot: u32, older: u32, value: T }
 
 // An optional may keep its none in a spare tag of T, and then a list of them isn't all zeros. The
-// third case gives this a tag of its own, which is zero for `empty`. See slow/sparse_memory.sh.
+// third case gives this a tag of its own, which is zero for `empty`. See test/sparse_memory.sh.
 type LateValue<T: Owned> = empty | held(T) | never_used
 
 // Three bits for each lap. They're a Steiner triple system, so no two laps share more than one.

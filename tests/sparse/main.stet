@@ -10,7 +10,6 @@ type Color = red | green | blue
 type Tile = bare | square(Square) | painted(Color?)
 data Node { cost: F64, parent: u32? }
 
-// The peak never goes down, so this stops at the first table that takes too much.
 fn check_sparse<T: Owned + Copy>(name: Str, value: T) {
   var grid = Table<T>.new(side, side, value)
   for round in 0..1000 {
@@ -18,13 +17,32 @@ fn check_sparse<T: Owned + Copy>(name: Str, value: T) {
     for column in 0..100 { grid.set(round * 37 % side, column, value) }
   }
 
+  check_peak(name, grid)
+}
+
+// Here the listings need links.
+fn check_window() {
+  var grid = Table.new(side, side, u32(0))
+  grid.set(side - 1, 0, 1)
+  for tick in 0..1_000_000 {
+    if tick >= 20 { grid.fill_row((tick - 20) % (side - 1), 0) }
+    grid.set(tick % (side - 1), tick % side, 1)
+  }
+
+  check_peak("a window with a lasting write", grid)
+}
+
+// The peak never goes down, so this stops at the first table that takes too much.
+fn check_peak<T: Owned + Copy>(name: Str, grid: Table<T>) {
   :ok(_, _, peak) = Process.resource_usage() else panic("the peak memory is unknown")
   Console.print("{name}: {grid.written().size} cells written, peak {peak >> 20} MB")
   if peak > most_bytes { panic("that table took over 2 bytes for each cell") }
 }
 
-// There's one of each kind of small value that owns no memory.
 fn main() {
+  check_window()
+
+  // There's one of each kind of small value that owns no memory.
   check_sparse<u32>("u32", 7)
   check_sparse<F64>("a float", F64.infinity())
   check_sparse<Bool>("a Bool", true)
