@@ -92,7 +92,8 @@ test "long random runs agree with a plain table" {
 }
 
 // Here the writes are far apart, so listings jump over the fills between them.
-test "runs of mostly fills agree with a plain table" (seed: u8) {
+test "runs of mostly fills agree with a plain table" {
+  seed = each(0..40)
   var rng = random.new(seed)
   (rows, columns) = if seed % 2 == 0 { (90, 2) } else { (2, 90) }
   mix = Mix {
