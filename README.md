@@ -63,8 +63,9 @@ the details.
   thousands, that can rise to about 16 for each. It doesn't grow with the table's size, with the
   rows and columns that were filled or with how long you've run, and you needn't call `compact`.
 - After row or column fills hide a great many writes at once, `written` still steps over them for a
-  while: until you've made about as many more fills and new writes, with some fills among them. A
-  `fill` or a `compact` ends that at once.
+  while. Later fills and new writes put that right, in a number of calls that's in proportion to how
+  many were hidden, as long as you go on filling rows or columns. A `fill` or a `compact` ends it at
+  once.
 - `compact` steps through all the changes that are still remembered, which include each row's and
   column's last fill. Right after it, `written` steps through at most 16 changes for each cell that
   it lists, and 15 more.
@@ -75,6 +76,9 @@ the details.
   4,000 by 4,000 empty texts take 490 MB. It may do the same for arrays, and for records of over 64
   bytes. It also copies `initial` many times: once for every 32 cells of a huge table, and more
   often for a smaller one. So in a huge table, keep an index into a list of such values.
+- Hidden values can stay in memory, even after `compact`. A hidden write's value isn't dropped until
+  another write reuses its room, nor a hidden fill's until the same row, column or whole is filled
+  again. Dropping the table drops them all.
 
 bench/load.stet uses a table of 4,000 by 4,000 `u32`s in three ways, and peaks at 9 MB. To run it, use
 `stet build bench/load.stet -o tmp/load && tmp/load`. These times are the best of several runs on a
