@@ -52,7 +52,7 @@ data EarlyEntry<T: Owned> { slot: u32, older: u32, value: T }
 
 // An optional may keep its none in a spare tag of T, and then a list of them isn't all zeros. The
 // third case gives this a tag of its own, which is zero for `empty`. See test/sparse_memory.sh.
-type LateValue<T: Owned> = empty | held(T) | never_used
+pub type LateValue<T: Owned> = empty | held(T) | never_used
 
 // Three bits for each lap. They're a Steiner triple system, so no two laps share more than one.
 const lap_marks: [u32; max_laps] = copy List.filled_by(max_laps, lap => {
