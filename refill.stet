@@ -10,42 +10,65 @@ pub module
 
 import ./entries { Entries }
 import ./journal { Journal }
+import ./marks { Marks }
+import ./pending { Room, max_room }
 import ./shape { Shape, max_slots, whole_area }
+import ./timeline { Timeline }
 
-pub type Table<T: Owned> { journal: Journal<T> }
-  claim @journal.is_ready()
+pub type Table<T: Owned> { timeline: Timeline<T>, marks: Marks }
+  claim @timeline.journal.is_ready()
 
 // A cell that `written` lists: its `row`, `column` and `value`.
 pub type WrittenCell<T: Owned> = journal.WrittenCell<T>
 
-// The table would need more stamps than fit in 32 bits.
+// The table would need more stamps than fit in 32 bits, or else its room is a billion or more.
 pub data TooLarge { rows: Size, columns: Size }
 
 TooLarge is Shown {
   fn text(self) -> Text {
-    "a table of {@rows} by {@columns} is too large: "
-      + "its cells, rows and columns must add up to less than {max_slots.with_commas()}"
+    reason = if Shape.of(@rows, @columns) is none {
+      "its cells, rows and columns must add up to less than {max_slots.with_commas()}"
+    } else {
+      "its room must be less than {max_room.with_commas()}"
+    }
+
+    "a table of {@rows} by {@columns} is too large: {reason}"
   }
 }
 
-// Makes a table with `initial` in every cell. It sets aside all the room that the table will ever
-// need, so it takes time in proportion to the table's size.
-pub fn Table.new<T: Owned + Copy>(rows: Size, columns: Size, initial: T) -> Table<T>
+// Why a table can't go back to its newest mark.
+pub type MarkError = no_mark | expired
+
+MarkError is Shown {
+  fn text(self) -> Text {
+    match self {
+      :no_mark => "no mark is open"
+      :expired => "the mark expired: there were more changes since it than the table's room"
+    }
+  }
+}
+
+// Makes a table with `initial` in every cell, and room to undo that many writes and fills. It sets
+// aside all the memory that they will ever need, so it takes time in proportion to those sizes.
+pub fn Table.new<T: Owned + Copy>(rows: Size, columns: Size, initial: T, room: Size = 0) -> Table<T>
     fails TooLarge {
   claim never panics
-  claim fails == (rows * columns + rows + columns >= 3_200_000_000)
+  claim fails == (rows * columns + rows + columns >= 3_200_000_000 or room >= 1_000_000_000)
   claim if succeeds { result.rows() == rows and result.columns() == columns }
   claim if succeeds { result.is_filled_with(initial) }
 
+  if room >= max_room { fail TooLarge { rows, columns } }
   shape = Shape.of(rows, columns) else fail TooLarge { rows, columns }
-  Table { journal: Journal.new(shape, initial) }
+  Table { timeline: Timeline.new(shape, initial, room), marks: Marks.new(room) }
 }
 
-pub fn Table.rows(self) -> Size { @journal.shape.rows }
+pub fn Table.rows(self) -> Size { @timeline.journal.shape.rows }
 
-pub fn Table.columns(self) -> Size { @journal.shape.columns }
+pub fn Table.columns(self) -> Size { @timeline.journal.shape.columns }
 
-pub fn Table.has_cell(self, row: Int, column: Int) -> Bool { @journal.shape.has_cell(row, column) }
+pub fn Table.has_cell(self, row: Int, column: Int) -> Bool {
+  @timeline.journal.shape.has_cell(row, column)
+}
 
 // Returns the value of the last write or fill that covered the cell.
 pub inline fn Table.at(self, row: Int, column: Int) -> read T {
@@ -53,7 +76,7 @@ pub inline fn Table.at(self, row: Int, column: Int) -> read T {
   claim never panics
   claim terminates
 
-  @journal.value_at(row, column)
+  @timeline.value_at(row, column)
 }
 
 // Like `at`, but returns none for a cell that's outside the table.
@@ -73,7 +96,7 @@ pub fn Table.is_written(self, row: Int, column: Int) -> Bool {
   claim terminates
   claim result == @holds_write(row, column)
 
-  @journal.is_written(row, column)
+  @timeline.is_written(row, column)
 }
 
 // Lists each cell that `is_written`, once, in the order in which they came to be written. In steady
@@ -98,7 +121,7 @@ pub fn Table.written<T: Owned + Copy>(self) -> List<WrittenCell<T>> {
     }
   }
 
-  @journal.written_cells()
+  @timeline.written_cells()
 }
 
 // Writes one cell.
@@ -120,7 +143,11 @@ pub inline fn Table.set(edit self, row: Int, column: Int, take value: T) {
     }
   }
 
-  @journal.write(row, column, value)
+  if @is_holding() {
+    @hold(@timeline.journal.shape.cell_slot(row, column), value)
+  } else {
+    @timeline.write(row, column, value)
+  }
 }
 
 // Puts the value in every cell of one row.
@@ -142,7 +169,7 @@ pub fn Table.fill_row(edit self, row: Int, take value: T) {
     }
   }
 
-  @journal.fill(@journal.shape.row_area(row), value)
+  @fill_area(@timeline.journal.shape.row_area(row), value)
 }
 
 // Puts the value in every cell of one column.
@@ -164,7 +191,7 @@ pub fn Table.fill_column(edit self, column: Int, take value: T) {
     }
   }
 
-  @journal.fill(@journal.shape.column_area(column), value)
+  @fill_area(@timeline.journal.shape.column_area(column), value)
 }
 
 // Puts the value in every cell of the table.
@@ -176,7 +203,24 @@ pub fn Table.fill(edit self, take value: T) {
   claim @has_size_of(old self)
   claim @is_filled_with(old value)
 
-  @journal.fill(whole_area, value)
+  @fill_area(whole_area, value)
+}
+
+inline fn Table.fill_area(edit self, area: Int, take value: T) {
+  if @is_holding() {
+    @hold(u32(@timeline.journal.shape.cell_slots + area), value)
+  } else {
+    @timeline.fill(area, value)
+  }
+}
+
+// A change can go straight to the journal if no mark has to count it, and none is waiting before
+// it.
+fn Table.is_holding(self) -> Bool { @marks.since <= @marks.room or @timeline.pending.size > 0 }
+
+fn Table.hold(edit self, slot: u32, take value: T) {
+  @marks.count_change()
+  @timeline.hold(slot, value)
 }
 
 // Forgets all hidden writes at once, which otherwise happens a few at a time. It changes no answer,
@@ -192,8 +236,39 @@ pub fn Table.compact(edit self) {
     every c in 0..@columns() { @agrees_at(r, c, old self) }
   }
 
-  @journal.compact()
+  @timeline.compact()
 }
+
+// Sets a mark that `undo` can go back to. It expires as soon as there are more writes and fills
+// since it than the table's room.
+pub fn Table.mark(edit self) { @marks.add() }
+
+// How many marks have been set and not closed, including any that have expired.
+pub fn Table.open_marks(self) -> Size { @marks.open() }
+
+// Closes the newest mark, and takes back every change since it. If the mark has expired, this keeps
+// the changes instead, and fails.
+pub fn Table.undo(edit self) fails MarkError {
+  if @marks.open() == 0 { fail :no_mark }
+  if @has_expired() {
+    @keep()
+    fail :expired
+  }
+
+  @timeline.take_back(@marks.since)
+  @marks.close(0)
+}
+
+// Closes the newest mark, and leaves its changes in place. An older mark can still undo them. It
+// only fails if no mark is open.
+pub fn Table.keep(edit self) fails MarkError {
+  if @marks.open() == 0 { fail :no_mark }
+  @marks.close(@marks.since)
+  if @marks.open() == 0 { @timeline.settle_all() }
+}
+
+// Whether a change since the newest mark has had to settle, for lack of room.
+fn Table.has_expired(self) -> Bool { @marks.since > @timeline.pending.size }
 
 // The claims above are written in these terms.
 
@@ -210,7 +285,7 @@ spec fn renews_a_few() -> Bool {
 pub spec fn Table.holds_write(self, row: Int, column: Int) -> Bool {
   require @has_cell(row, column)
 
-  @journal.shows_write(@journal.shape.slot_of(row, column))
+  @timeline.journal.shows_write(@timeline.journal.shape.slot_of(row, column))
 }
 
 pub spec fn Table.has_size_of(self, other: Table<T>) -> Bool {
@@ -234,7 +309,7 @@ pub spec fn Table.agrees_at(self, row: Int, column: Int, other: Table<T>) -> Boo
 pub spec fn Table.list_rank(self, row: Int, column: Int) -> Int {
   require @has_cell(row, column)
 
-  @journal.list_rank(@journal.shape.slot_of(row, column))
+  @timeline.journal.list_rank(@timeline.journal.shape.slot_of(row, column))
 }
 
 // The cells that are still written are in the same order, and a newly written one is after them.

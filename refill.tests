@@ -1,6 +1,7 @@
 import sim
 import tasks
 import ./journal { Start, entry_count, journal_at }
+import ./timeline { timeline_over }
 
 // Draws a table of letters, with a / between rows.
 fn picture(grid: Table<Text>) -> Text {
@@ -85,9 +86,9 @@ test "compacting forgets the hidden writes" {
   grid.set(0, 0, 1)
   for column in 0..10 { grid.set(5, column, 2) }
   grid.fill_row(5, 3)
-  expect entry_count(grid.journal) == 12
+  expect entry_count(grid.timeline.journal) == 12
   grid.compact()
-  expect entry_count(grid.journal) == 2
+  expect entry_count(grid.timeline.journal) == 2
 }
 
 test "a table with no cells can still be filled" {
@@ -136,7 +137,11 @@ test "a row or a column that's outside the table panics" {
 // one corner of a table, some of which start passes and finish them, and returns the journal's
 // size.
 fn exercise(rows: Size, columns: Size, start: Start, rounds: Size) -> Int {
-  var grid = Table { journal: journal_at(start, rows, columns) }
+  var grid = Table {
+    timeline: timeline_over(journal_at(start, rows, columns), 0),
+    marks: Marks.new(0),
+  }
+
   for round in 0..rounds {
     for step in 0..40 {
       grid.set(step % 4, step % 3, round)
@@ -149,7 +154,7 @@ fn exercise(rows: Size, columns: Size, start: Start, rounds: Size) -> Int {
     if round % 3 == 2 { grid.fill(round) }
   }
 
-  entry_count(grid.journal)
+  entry_count(grid.timeline.journal)
 }
 
 test "the exercise ends with a whole fill" {
