@@ -267,6 +267,13 @@ pub fn Table.keep(edit self) fails MarkError {
   if @marks.open() == 0 { @timeline.settle_all() }
 }
 
+// Lists what `written` would, in a new table that had just the changes since the newest mark.
+pub fn Table.written_since_mark<T: Owned + Copy>(self) -> List<WrittenCell<T>> fails MarkError {
+  if @marks.open() == 0 { fail :no_mark }
+  if @has_expired() { fail :expired }
+  @timeline.written_since(@timeline.pending.size - @marks.since)
+}
+
 // Whether a change since the newest mark has had to settle, for lack of room.
 fn Table.has_expired(self) -> Bool { @marks.since > @timeline.pending.size }
 

@@ -122,6 +122,16 @@ fn Timeline.list_settled<T: Owned + Copy>(self) -> List<WrittenCell<T>> {
   cells
 }
 
+// Lists the writes that would be in effect if the first change had been the pending one at `start`.
+internal fn Timeline.written_since<T: Owned + Copy>(self, start: u32) -> List<WrittenCell<T>> {
+  var cells = List<WrittenCell<T>>()
+  for index in start..@pending.size {
+    if @first_write(start, index) is some((row, column)) { cells.push(@rewritten(row, column)) }
+  }
+
+  cells
+}
+
 // Returns the change's cell, if it's that cell's first write since both `start` and its last fill.
 fn Timeline.first_write(self, start: Int, index: Int) -> (Int, Int)? {
   slot = @pending.slot(index)

@@ -17,6 +17,7 @@ test "an undo takes back writes, rewrites and fills" {
   grid.fill_row(2, 5)
   grid.set(2, 2, 4)
   expect triples(grid.written()) == [(1, 1, 9), (0, 3, 6), (2, 2, 4)]
+  expect triples(grid.written_since_mark()) == [(0, 3, 6), (1, 1, 9), (2, 2, 4)]
 
   grid.undo()
   expect triples(grid.written()) == [(1, 1, 7), (2, 2, 8)]
@@ -51,17 +52,19 @@ test "marks nest, and a copy has its own" {
   grid.set(0, 1, 2)
   grid.mark()
   grid.fill_row(0, 3)
-  expect grid.open_marks() == 3 and grid.written() == []
+  expect grid.open_marks() == 3 and grid.written() == [] and grid.written_since_mark() == []
 
   grid.undo()
   grid.keep()
   expect grid.open_marks() == 1 and triples(grid.written()) == [(0, 0, 1), (0, 1, 2)]
+  expect grid.written_since_mark() == grid.written()
 
   var other = copy grid
   grid.undo()
   expect grid.written() == []
   expect grid.undo() fails :no_mark
   expect grid.keep() fails :no_mark
+  expect grid.written_since_mark() fails :no_mark
 
   expect other.open_marks() == 1 and triples(other.written()) == [(0, 0, 1), (0, 1, 2)]
   other.undo()
@@ -91,6 +94,7 @@ test "an expired mark stays expired, and a newer one is still good" {
   grid.set(0, 2, 4)
   grid.undo()
   expect triples(grid.written()) == [(0, 0, 1), (0, 1, 2)]
+  expect grid.written_since_mark() fails :expired
   expect grid.open_marks() == 1
 
   expect grid.undo() fails :expired
