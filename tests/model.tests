@@ -1,6 +1,6 @@
 // Compares the package with a plain table, on which each fill is really carried out.
 import random
-import refill { Table, WrittenCell }
+import refill { MarkError, Table, WrittenCell }
 
 type PlainTable { cells: List<List<Int>>, written: List<(Int, Int)> = [] }
 
@@ -26,12 +26,16 @@ fn PlainTable.apply(edit self, change: Change, value: Int) {
   }
 }
 
+fn PlainTable.listed(self) -> List<WrittenCell<Int>> {
+  @written.map(((row, column)) => WrittenCell { row, column, value: @cells[row][column] })
+}
+
 // Both tables, which are compared after each change. No two changes have the same value, so a
 // hidden value that came back couldn't pass for the right one.
 type Pair { grid: Table<Int>, plain: PlainTable, changes: Int = 0 }
 
-fn Pair.new(rows: Size, columns: Size) -> Pair {
-  Pair { grid: Table.new(rows, columns, 0), plain: PlainTable.new(rows, columns, 0) }
+fn Pair.new(rows: Size, columns: Size, room: Size = 0) -> Pair {
+  Pair { grid: Table.new(rows, columns, 0, room), plain: PlainTable.new(rows, columns, 0) }
 }
 
 fn Pair.apply(edit self, change: Change) {
@@ -58,9 +62,7 @@ fn Pair.expect_agreement(self) {
 
   expect written_count == @plain.written.size
   expect @plain.written.all(((row, column)) => @grid.is_written(row, column))
-  expect @grid.written() == @plain.written.map(((row, column)) => {
-    WrittenCell { row, column, value: @plain.cells[row][column] }
-  })
+  expect @grid.written() == @plain.listed()
 }
 
 // How often each kind of change is made, relative to the others.
@@ -141,4 +143,115 @@ test "compacting changes no answer" {
     pair.grid.compact()
     pair.expect_agreement()
   }
+}
+
+// A plain mark has a copy of the whole table, and the changes since it with their values.
+type PlainMark { saved: PlainTable, since: List<(Change, Int)> = [], is_expired: Bool = false }
+
+type MarkedPair { pair: Pair, room: Size, marks: List<PlainMark> = [] }
+
+type Step = change(Change) | mark | undo | keep | compact
+
+fn MarkedPair.take_step(edit self, step: Step) {
+  match step {
+    :change(change) => @change(change)
+    :mark => @mark()
+    :undo => @undo()
+    :keep => @keep()
+    :compact => @pair.grid.compact()
+  }
+
+  if step is not :change(_) { @pair.expect_agreement() }
+  @expect_same_marks()
+}
+
+fn MarkedPair.change(edit self, change: Change) {
+  @pair.apply(change)
+  for edit mark in @marks {
+    mark.since.push((change, @pair.changes))
+    if mark.since.size > @room { mark.is_expired = true }
+  }
+}
+
+fn MarkedPair.mark(edit self) {
+  @pair.grid.mark()
+  @marks.push(PlainMark { saved: @pair.plain })
+}
+
+fn MarkedPair.undo(edit self) {
+  match @marks.pop() {
+    none => expect @pair.grid.undo() fails MarkError.no_mark
+    some(mark) if mark.is_expired => expect @pair.grid.undo() fails MarkError.expired
+    some(mark) => {
+      @pair.grid.undo()
+      @pair.plain = mark.saved
+      for edit older in @marks { older.since.truncate(older.since.size - mark.since.size) }
+    }
+  }
+}
+
+fn MarkedPair.keep(edit self) {
+  if @marks.pop() is none {
+    expect @pair.grid.keep() fails MarkError.no_mark
+  } else {
+    @pair.grid.keep()
+  }
+}
+
+fn MarkedPair.expect_same_marks(self) {
+  grid = @pair.grid
+  expect grid.open_marks() == @marks.size
+  match @marks.last() {
+    none => expect grid.written_since_mark() fails MarkError.no_mark
+    some(mark) if mark.is_expired => expect grid.written_since_mark() fails MarkError.expired
+    some(mark) => {
+      var fresh = PlainTable.new(grid.rows(), grid.columns(), 0)
+      for (change, value) in mark.since { fresh.apply(change, value) }
+      expect grid.written_since_mark() == fresh.listed()
+    }
+  }
+}
+
+test "long random runs with marks agree with a plain table that's copied at each" {
+  (rows, columns) = each((1, 1), (3, 4), (9, 7))
+  room = each(0, 1, 2, 7, 40, 5000)
+  changes_per_mark = each(1, 4, 25)
+  mix = each(
+    Mix { sets: 3, rows: 1, columns: 1, wholes: 1 },
+    Mix { sets: 40, rows: 2, columns: 2, wholes: 0 },
+  )
+
+  var marked = MarkedPair { pair: Pair.new(rows, columns, room), room }, rng = random.new(room)
+  for _ in 0..600 {
+    marked.take_step(match rng.below(4 * changes_per_mark + 10) {
+      0..=3 => :mark
+      4..=6 => :undo
+      7..=8 => :keep
+      9 => :compact
+      else => :change(mix.pick(edit rng, marked.pair.grid))
+    })
+  }
+
+  while not marked.marks.is_empty() { marked.take_step(:undo) }
+}
+
+type SmallRoom = Int where 0 <= it <= 5
+type SmallStep = change(SmallChange) | changes([SmallChange; 3]) | mark | undo | keep | compact
+
+test "any steps under a mark agree with a plain table" (room: SmallRoom, steps: List<SmallStep>) {
+  var marked = MarkedPair { pair: Pair.new(2, 3, room), room }
+  marked.take_step(:change(:set(1, 1)))
+  marked.take_step(:mark)
+  for step in steps {
+    match step {
+      :change(change) => marked.take_step(:change(change.widened()))
+      :changes(changes) => for change in changes { marked.take_step(:change(change.widened())) }
+      :mark => marked.take_step(:mark)
+      :undo => marked.take_step(:undo)
+      :keep => marked.take_step(:keep)
+      :compact => marked.take_step(:compact)
+    }
+  }
+
+  while not marked.marks.is_empty() { marked.take_step(:undo) }
 }
