@@ -27,11 +27,15 @@ pub type Pending<T: Owned> {
 }
 
 internal fn Pending.new<T: Owned + Copy>(slot_count: Size, room: Room) -> Pending<T> {
+  if room == 0 {
+    return Pending { slots: [], values: [], steps_back: [], newest_places: [] }
+  }
+
   Pending {
     slots: List.filled(room, u32(0)),
     values: List<LateValue<T>>.filled(room, :empty),
     steps_back: List.filled(room, u32(0)),
-    newest_places: List.filled(if room > 0 { slot_count } else { 0 }, u32(0)),
+    newest_places: List.filled(slot_count, u32(0)),
   }
 }
 

@@ -8,6 +8,7 @@ pub module
 // Each call says `claim never panics` for itself, and an importer can have `must not panic`. That
 // line here would make every importer prove the package, and may stop those that don't have it.
 
+import hint
 import ./entries { Entries }
 import ./journal { Journal }
 import ./marks { Marks }
@@ -15,7 +16,11 @@ import ./pending { Room, max_room }
 import ./shape { Shape, max_slots, whole_area }
 import ./timeline { Timeline }
 
-pub type Table<T: Owned> { timeline: Timeline<T>, marks: Marks }
+pub type Table<T: Owned> {
+  timeline: Timeline<T>,
+  marks: Marks,
+  is_holding: Bool = false,  // Until it is, reads and changes go straight to the journal.
+}
   claim @timeline.journal.is_ready()
 
 // A cell that `written` lists: its `row`, `column` and `value`.
@@ -76,7 +81,12 @@ pub inline fn Table.at(self, row: Int, column: Int) -> read T {
   claim never panics
   claim terminates
 
-  @timeline.value_at(row, column)
+  if @is_holding {
+    hint.cold_path()
+    return @timeline.value_at(row, column)
+  }
+
+  @timeline.settled_value_at(row, column)
 }
 
 // Like `at`, but returns none for a cell that's outside the table.
@@ -143,7 +153,8 @@ pub inline fn Table.set(edit self, row: Int, column: Int, take value: T) {
     }
   }
 
-  if @is_holding() {
+  if @is_holding {
+    hint.cold_path()
     @hold(@timeline.journal.shape.cell_slot(row, column), value)
   } else {
     @timeline.write(row, column, value)
@@ -207,20 +218,23 @@ pub fn Table.fill(edit self, take value: T) {
 }
 
 inline fn Table.fill_area(edit self, area: Int, take value: T) {
-  if @is_holding() {
+  if @is_holding {
     @hold(u32(@timeline.journal.shape.cell_slots + area), value)
   } else {
     @timeline.fill(area, value)
   }
 }
 
-// A change can go straight to the journal if no mark has to count it, and none is waiting before
-// it.
-fn Table.is_holding(self) -> Bool { @marks.since <= @marks.room or @timeline.pending.size > 0 }
+// Changes are held if a mark has to count them, or if others are still pending.
+fn Table.choose_path(edit self) {
+  @is_holding = @marks.since <= @marks.room or @timeline.pending.size > 0
+}
 
 fn Table.hold(edit self, slot: u32, take value: T) {
+  hint.no_inline()
   @marks.count_change()
   @timeline.hold(slot, value)
+  @choose_path()
 }
 
 // Forgets all hidden writes at once, which otherwise happens a few at a time. It changes no answer,
@@ -241,7 +255,10 @@ pub fn Table.compact(edit self) {
 
 // Sets a mark that `undo` can go back to. It expires as soon as there are more writes and fills
 // since it than the table's room.
-pub fn Table.mark(edit self) { @marks.add() }
+pub fn Table.mark(edit self) {
+  @marks.add()
+  @choose_path()
+}
 
 // How many marks have been set and not closed, including any that have expired.
 pub fn Table.open_marks(self) -> Size { @marks.open() }
@@ -257,6 +274,7 @@ pub fn Table.undo(edit self) fails MarkError {
 
   @timeline.take_back(@marks.since)
   @marks.close(0)
+  @choose_path()
 }
 
 // Closes the newest mark, and leaves its changes in place. An older mark can still undo them. It
@@ -265,6 +283,7 @@ pub fn Table.keep(edit self) fails MarkError {
   if @marks.open() == 0 { fail :no_mark }
   @marks.close(@marks.since)
   if @marks.open() == 0 { @timeline.settle_all() }
+  @choose_path()
 }
 
 // Lists what `written` would, in a new table that had just the changes since the newest mark.

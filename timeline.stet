@@ -3,6 +3,7 @@
 // The journal only ever sees a change once it's there for good, so an undo has nothing to put back.
 // It just drops pending changes. Until then, reads and listings lay those over the journal.
 
+import hint
 import ./journal { Journal, WrittenCell }
 import ./pending { Pending, Room, no_change }
 import ./shape { Shape, whole_area }
@@ -16,12 +17,17 @@ internal fn Timeline.new<T: Owned + Copy>(shape: Shape, initial: T, room: Room) 
   }
 }
 
-internal inline fn Timeline.value_at(self, row: Int, column: Int) -> read T {
+internal fn Timeline.value_at(self, row: Int, column: Int) -> read T {
+  hint.no_inline()
   if @pending.size > 0 {
     newest = @newest_change(row, column)
     if newest != no_change { return @pending.value(newest) }
   }
 
+  @settled_value_at(row, column)
+}
+
+internal inline fn Timeline.settled_value_at(self, row: Int, column: Int) -> read T {
   @journal.value_at(row, column)
 }
 
