@@ -43,6 +43,22 @@ test "old fills and writes keep their order while the stamps wrap around" {
   }
 }
 
+test "texts are undone, kept and settled for lack of room" {
+  var grid = Table<Text>.new(2, 3, ".", room: 2)
+  grid.mark()
+  grid.set(0, 0, "a")
+  grid.fill_column(2, "b")
+  grid.mark()
+  grid.fill_row(0, "c")
+  expect picture(grid) == "ccc/..b"
+  grid.undo()
+  expect picture(grid) == "a.b/..b"
+  grid.set(0, 0, "d")
+  expect grid.written().map(cell => copy cell.value) == ["d"]
+  grid.keep()
+  expect picture(grid) == "d.b/..b"
+}
+
 fn listed(grid: Table<Int>) -> List<(Int, Int, Int)> {
   grid.written().map(cell => (cell.row, cell.column, cell.value))
 }
@@ -97,6 +113,15 @@ test "a table with no cells can still be filled" {
   expect grid.get(0, 0) is none and listed(grid) == []
 }
 
+test "a table with no cells counts its fills too" {
+  var grid = Table.new(0, each(0, 3), 0, room: 1)
+  grid.mark()
+  grid.fill(1)
+  expect listed(grid) == [] and grid.written_since_mark() == []
+  grid.fill(2)
+  expect grid.undo() fails :expired
+}
+
 test "get finds nothing outside the table" {
   grid = Table.new(2, 3, 7)
   expect grid.get(1, 2) == 7
@@ -135,13 +160,11 @@ test "a row or a column that's outside the table panics" {
 
 // test/constant_work.sh measures the work that this does. It makes every kind of read and change in
 // one corner of a table, some of which start passes and finish them, and returns the journal's
-// size.
-fn exercise(rows: Size, columns: Size, start: Start, rounds: Size) -> Int {
-  var grid = Table {
-    timeline: timeline_over(journal_at(start, rows, columns), 0),
-    marks: Marks.new(0),
-  }
-
+// size. With any room, it does so under a mark, which soon expires.
+fn exercise(rows: Size, columns: Size, start: Start, rounds: Size, room: Room = 0) -> Int {
+  timeline = timeline_over(journal_at(start, rows, columns), room)
+  var grid = Table { timeline, marks: Marks.new(room) }
+  if room > 0 { grid.mark() }
   for round in 0..rounds {
     for step in 0..40 {
       grid.set(step % 4, step % 3, round)

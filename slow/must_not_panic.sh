@@ -15,13 +15,19 @@ must not panic
 import scratch/refill { Table }
 
 fn show<T: Owned + Copy + Shown>(first: T, second: T) {
-  var grid = Table.new(10, 10, first)
+  var grid = Table.new(10, 10, first, room: 1)
   grid.fill(first)
   grid.set(3, 4, second)
   grid.set(5, 6, second)
   grid.fill_row(3, first)
   grid.fill_column(2, second)
   grid.compact()
+  grid.mark()
+  grid.mark()
+  grid.set(3, 4, second)
+  grid.keep()
+  Console.print("{grid.open_marks()} {grid.written_since_mark().size}")
+  grid.undo()
   Console.print("{grid.at(3, 4)} {grid.is_written(5, 6)} {grid.written().size}")
   if grid.get(1, 2) is some(value) { Console.print("{value}") }
 }
@@ -33,4 +39,4 @@ fn main() {
 END
 
 stet release
-test "$(out/main | xargs)" = "1 true 1 2 a true 1 b"
+test "$(out/main | xargs)" = "1 1 1 true 1 2 1 1 a true 1 b"

@@ -11,11 +11,12 @@ work() {
 check() {
   start=$1
   limit=$2
+  room=${3:-0}
   for size in "30, 30" "2_000_000, 5" "5, 2_000_000"; do
-    before=$(work "$size, :$start, 0")
-    after=$(work "$size, :$start, 6")
+    before=$(work "$size, :$start, 0, $room")
+    after=$(work "$size, :$start, 6, $room")
     used=$((after - before))
-    echo "$size, $start: $used units of work"
+    echo "$size, $start, room $room: $used units of work"
     test "$before" -gt 0
     test "$used" -gt 10000
     test "$used" -le "$limit"
@@ -29,3 +30,7 @@ for start in out_of_spare_stamps renewing_into_late; do check $start 450000; don
 
 # And from these, they take a turn of tidying.
 for start in joining_gaps linking; do check $start 450000; done
+
+# Under a mark, the calls also use the pending changes, whether or not those run out of room.
+for room in 7 2_000_000; do check empty 450000 $room; done
+for start in renewing_into_late linking; do check $start 550000 7; done

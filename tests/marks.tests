@@ -131,3 +131,82 @@ test "undone changes use up no room" {
   grid.undo()
   expect grid.written() == []
 }
+
+// test/mark_work.sh counts the work that the rest take.
+
+// Writes a map of this many rows, and then tries out a long wall and a whole fill in each round.
+fn tries_on_map(map_rows: Size, rounds: Size) -> Table<Int> {
+  var grid = Table.new(4000, 4000, 0, room: 10_000)
+  for row in 0..map_rows {
+    for column in 0..4000 { grid.set(row, column, 1) }
+  }
+
+  wall = List.filled_by(2000, column => WrittenCell { row: 1000, column, value: 2 })
+  for _ in 0..rounds {
+    grid.mark()
+    for column in 0..2000 { grid.set(1000, column, 2) }
+    expect grid.written_since_mark() == wall
+    grid.fill(3)
+    grid.undo()
+  }
+
+  grid
+}
+
+test "a map of a million cells is as it was after a thousand tries" {
+  set_time_limit(120s)
+  grid = tries_on_map(250, 1000)
+  expect triples(grid.written()) == List.filled_by(1_000_000, cell => (cell / 4000, cell % 4000, 1))
+  expect grid.at(1000, 0) == 0
+}
+
+// A window of 20 rows moves on under a mark that's never closed, and each tick undoes a whole fill.
+fn window_under_mark(ticks: Size) -> Table<Int> {
+  var grid = Table.new(200_000, 50, 0, room: 100)
+  grid.mark()
+  grid.set(199_999, 0, 1)
+  for tick in 0..ticks {
+    if tick >= 20 { grid.fill_row(tick - 20, 0) }
+    grid.set(tick, tick % 50, 1)
+    grid.mark()
+    grid.fill(7)
+    grid.undo()
+    expect grid.written().size == 1 + min(tick + 1, 20)
+  }
+
+  grid
+}
+
+test "new marks still work long after an old one has expired" {
+  set_time_limit(120s)
+  var grid = window_under_mark(100_000)
+  expected = [(199_999, 0, 1)] + List.filled_by(20, index => (99_980 + index, 30 + index, 1))
+  expect triples(grid.written()) == expected
+  expect grid.undo() fails :expired
+  expect triples(grid.written()) == expected
+}
+
+// Fills the room under `depth` marks, and then keeps or undoes a few more changes in each round.
+fn tries_in_full_room(room: Size, depth: Size, rounds: Size) -> Table<Int> {
+  var grid = Table.new(1000, 1000, 0, room)
+  for _ in 0..depth { grid.mark() }
+  for change in 0..room { grid.set(change / 1000 % 1000, change % 1000, 1) }
+  for round in 0..rounds {
+    grid.mark()
+    grid.set(0, round % 1000, grid.at(0, 0) + 1)
+    grid.fill_row(1, 2)
+    grid.set(1, 1, 3)
+    expect grid.written_since_mark().size == 2
+    if round % 2 == 0 { grid.keep() } else { grid.undo() }
+  }
+
+  grid
+}
+
+test "marks nest far deeper than the room, and all expire together" {
+  var grid = tries_in_full_room(10, 10_000, 2)
+  for open in reverse 0..10_000 {
+    expect grid.undo() fails :expired
+    expect grid.open_marks() == open and grid.at(1, 1) == 3
+  }
+}

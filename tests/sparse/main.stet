@@ -32,6 +32,19 @@ fn check_window() {
   check_peak("a window with a lasting write", grid)
 }
 
+// Twenty million changes are kept in all, but few of them at once.
+fn check_unused_room() {
+  var grid = Table.new(side, side, u32(0), room: 999_999_999)
+  for round in 0..200_000 {
+    grid.mark()
+    grid.fill(0)
+    for column in 0..100 { grid.set(round * 37 % 1000, column, 1) }
+    grid.keep()
+  }
+
+  check_peak("the largest room", grid)
+}
+
 // The peak never goes down, so this stops at the first table that takes too much.
 fn check_peak<T: Owned + Copy>(name: Str, grid: Table<T>) {
   :ok(_, _, peak) = Process.resource_usage() else panic("the peak memory is unknown")
@@ -41,6 +54,7 @@ fn check_peak<T: Owned + Copy>(name: Str, grid: Table<T>) {
 
 fn main() {
   check_window()
+  check_unused_room()
 
   // There's one of each kind of small value that owns no memory.
   check_sparse<u32>("u32", 7)
