@@ -92,6 +92,8 @@ spec fn Journal.has_true_links(self) -> Bool {
   }
 }
 
+pub spec fn Journal.entry_total(self) -> Int { @entries.size }
+
 spec fn Journal.has_link(self, place: Int) -> Bool { place < @kept or @cursor <= place < @linked }
 
 spec fn Journal.is_in_use(self, place: Int) -> Bool {

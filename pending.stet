@@ -5,6 +5,7 @@
 // as all zeros, and so take no real memory until they're used.
 
 import ./entries { LateValue }
+import ./history { Change, last_of }
 
 pub const max_room = 1_000_000_000
 
@@ -24,9 +25,15 @@ pub type Pending<T: Owned> {
 
   // For each slot, one more than the place of its newest change, or 0 if it has none.
   newest_places: List<u32>,
+
+  // Only for proofs.
+  pub readonly changes: ProofOnly<List<Change<T>>> = proof_only([]),
 }
 
 internal fn Pending.new<T: Owned + Copy>(slot_count: Size, room: Room) -> Pending<T> {
+  claim result.is_sound() and result.size == 0 and result.room() == room
+  claim room == 0 or result.slot_count() == slot_count
+
   if room == 0 {
     return Pending { slots: [], values: [], steps_back: [], newest_places: [] }
   }
@@ -41,47 +48,87 @@ internal fn Pending.new<T: Owned + Copy>(slot_count: Size, room: Room) -> Pendin
 
 internal fn Pending.is_full(self) -> Bool { @size == @slots.size }
 
-internal fn Pending.slot(self, index: Int) -> u32 { @slots[@place_of(index)] }
+internal fn Pending.slot(self, index: Int) -> u32 {
+  proved require @is_sound() and 0 <= index < @size
+  claim never panics
+  claim result == @changes[index].slot and result < @slot_count()
+
+  @slots[@place_of(index)]
+}
 
 internal fn Pending.value(self, index: Int) -> read T {
+  proved require @is_sound() and 0 <= index < @size
+  claim never panics
+  claim identical(result, @changes[index].value)
+
+  prove @changes[index].slot >= 0 and @values[@place_at(index)] is :held(_)
   :held(value) = @values[@place_of(index)] else panic("a pending change has a value")
   value
 }
 
 // Returns the index of the slot's newest change, or `no_change`.
 internal inline fn Pending.newest(self, slot: Int) -> Int {
+  proved require @is_sound() and 0 <= slot < @slot_count()
+  claim never panics
+  claim result == last_of(@changes, slot)
+
   place = Int(@newest_places[slot]) - 1
   if place < 0 { no_change } else { @index_of(place) }
 }
 
 // Returns the index of the last change before this one that has the same slot, or `no_change`.
 internal fn Pending.previous(self, index: Int) -> Int {
+  proved require @is_sound() and 0 <= index < @size
+  claim never panics
+  claim no_change <= result < index
+    and if result >= 0 { @changes[result].slot == @changes[index].slot }
+  claim every between in result + 1..index { @changes[between].slot != @changes[index].slot }
+
   max(index - @steps_back[@place_of(index)], no_change)
 }
 
 internal fn Pending.push(edit self, slot: u32, take value: T) {
+  proved require @is_sound() and @size < @room() and slot < @slot_count()
+  claim never panics
+  claim @is_sound() and @has_layout_of(old self) and @size == old @size + 1
+  claim identical(@changes, old @changes + [Change { slot, value: old value }])
+
   place = @place_of(@size)
+  @steps_back[place] = u32(@size - @newest(slot))
+  @changes = proof_only(@changes + [Change { slot, value }])
   @slots[place] = slot
   @values[place] = :held(value)
-  @steps_back[place] = u32(@size - @newest(slot))
   @newest_places[slot] = u32(place + 1)
   @size += 1
 }
 
 internal fn Pending.drop_newest(edit self) {
+  proved require @is_sound() and @size > 0
+  claim never panics
+  claim @is_sound() and @has_layout_of(old self) and @size == old @size - 1
+  claim identical(@changes, (old @changes)[..@size])
+
   index = Int(@size) - 1
   previous = @previous(index)
   @newest_places[@slot(index)] = if previous < 0 { 0 } else { u32(@place_of(previous) + 1) }
   @values[@place_of(index)] = :empty
   @size -= 1
+  @changes = proof_only(@changes[..index])
 }
 
 // Removes the oldest change, and returns its slot and its value.
 internal fn Pending.take_oldest(edit self) -> (u32, T) {
+  proved require @is_sound() and @size > 0
+  claim never panics
+  claim @is_sound() and @has_layout_of(old self) and @size == old @size - 1
+  claim identical(@changes, (old @changes)[1..])
+  claim result.0 == (old @changes)[0].slot and identical(result.1, (old @changes)[0].value)
+
   place = @oldest
-  slot = @slots[place]
+  slot = @slot(0)
   if @newest_places[slot] == place + 1 { @newest_places[slot] = 0 }
   @size -= 1
+  @changes = proof_only(@changes[1..])
 
   // An empty ring starts again, or a few changes at a time would come to touch all of its memory.
   @oldest = if @size == 0 { 0 } else { u32(@place_of(1)) }
@@ -95,4 +142,74 @@ fn Pending.place_of(self, index: Int) -> Int {
 
 fn Pending.index_of(self, place: Int) -> Int {
   if place >= @oldest { place - @oldest } else { place + @slots.size - @oldest }
+}
+
+// The claims above are written in these terms.
+
+pub spec fn Pending.room(self) -> Int { @slots.size }
+
+pub spec fn Pending.slot_count(self) -> Int { @newest_places.size }
+
+pub spec fn Pending.has_layout_of(self, before: Pending<T>) -> Bool {
+  @room() == before.room() and @slot_count() == before.slot_count()
+}
+
+pub spec fn Pending.is_sound(self) -> Bool {
+  @changes.size == @size <= @room() < max_room
+    and @oldest < max(@room(), 1)
+    and @values.size == @room()
+    and @steps_back.size == @room()
+    and @holds_changes()
+    and @is_linked()
+}
+
+spec fn Pending.holds_changes(self) -> Bool {
+  opaque
+
+  every index, change in @changes {
+    place = @place_at(index)
+    0 <= place < min(@slots.size, @values.size)
+      and @slots[place] == change.slot < @slot_count()
+      and @values[place] is :held(value)
+      and identical(value, change.value)
+  }
+}
+
+// Each slot leads to its newest change, and each change to the one before it that has its slot.
+spec fn Pending.is_linked(self) -> Bool {
+  opaque
+
+  (every slot in 0..@slot_count() {
+    @newest_places[slot] <= @room() and @is_last_before(@changes.size, slot, @newest_of(slot))
+  })
+    and every index, change in @changes { @is_last_before(index, change.slot, @previous_of(index)) }
+}
+
+spec fn Pending.is_last_before(self, end: Int, slot: Int, index: Int) -> Bool {
+  require end <= @changes.size
+
+  no_change <= index < end
+    and (index == no_change or @changes[index].slot == slot)
+    and every later in index + 1..end { @changes[later].slot != slot }
+}
+
+spec fn Pending.place_at(self, index: Int) -> Int {
+  if @oldest + index < @room() { @oldest + index } else { @oldest + index - @room() }
+}
+
+spec fn Pending.newest_of(self, slot: Int) -> Int {
+  require 0 <= slot < @slot_count()
+
+  place = @newest_places[slot] - 1
+  if place < 0 {
+    no_change
+  } else if place >= @oldest {
+    place - @oldest
+  } else {
+    place + @room() - @oldest
+  }
+}
+
+spec fn Pending.previous_of(self, index: Int) -> Int {
+  max(index - (@steps_back.get(@place_at(index)) else 0), no_change)
 }

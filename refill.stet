@@ -10,8 +10,9 @@ pub module
 
 import hint
 import ./entries { Entries }
+import ./history { Change, History, one_more }
 import ./journal { Journal }
-import ./marks { Marks }
+import ./marks { Marks, Position }
 import ./pending { Room, max_room }
 import ./shape { Shape, max_slots, whole_area }
 import ./timeline { Timeline }
@@ -21,7 +22,7 @@ pub type Table<T: Owned> {
   marks: Marks,
   is_holding: Bool = false,  // Until it is, reads and changes go straight to the journal.
 }
-  claim @timeline.journal.is_ready()
+  claim @timeline.is_sound() and @has_true_marks()
 
 // A cell that `written` lists: its `row`, `column` and `value`.
 pub type WrittenCell<T: Owned> = journal.WrittenCell<T>
@@ -61,9 +62,14 @@ pub fn Table.new<T: Owned + Copy>(rows: Size, columns: Size, initial: T, room: S
   claim fails == (rows * columns + rows + columns >= 3_200_000_000 or room >= 1_000_000_000)
   claim if succeeds { result.rows() == rows and result.columns() == columns }
   claim if succeeds { result.is_filled_with(initial) }
+  claim if succeeds { result.room() == room and result.open_marks() == 0 }
 
   if room >= max_room { fail TooLarge { rows, columns } }
   shape = Shape.of(rows, columns) else fail TooLarge { rows, columns }
+  proof one_more(
+    History<T> { shape, changes: [] },
+    Change { slot: shape.cell_slots + whole_area, value: initial },
+  )
   Table { timeline: Timeline.new(shape, initial, room), marks: Marks.new(room) }
 }
 
@@ -80,6 +86,7 @@ pub inline fn Table.at(self, row: Int, column: Int) -> read T {
   require @has_cell(row, column)
   claim never panics
   claim terminates
+  claim identical(some(result), @history().shown(@slot_of(row, column)))
 
   if @is_holding {
     hint.cold_path()
@@ -114,6 +121,7 @@ pub fn Table.is_written(self, row: Int, column: Int) -> Bool {
 pub fn Table.written<T: Owned + Copy>(self) -> List<WrittenCell<T>> {
   claim never panics
   claim terminates
+  claim @history().is_listed_by(result)
   claim every cell in result {
     @has_cell(cell.row, cell.column) and identical(cell.value, @at(cell.row, cell.column))
   }
@@ -141,6 +149,7 @@ pub inline fn Table.set(edit self, row: Int, column: Int, take value: T) {
   claim never allocates
   claim terminates
   claim renews_a_few()
+  claim @records(old self, (old self).slot_of(row, column), old value)
   claim @has_size_of(old self)
   claim @keeps_order_of(old self)
   claim every r in 0..@rows() {
@@ -153,6 +162,7 @@ pub inline fn Table.set(edit self, row: Int, column: Int, take value: T) {
     }
   }
 
+  proof one_more(@history(), Change { slot: @slot_of(row, column), value })
   if @is_holding {
     hint.cold_path()
     @hold(@timeline.journal.shape.cell_slot(row, column), value)
@@ -168,6 +178,7 @@ pub fn Table.fill_row(edit self, row: Int, take value: T) {
   claim never allocates
   claim terminates
   claim renews_a_few()
+  claim @records(old self, (old self).area_slot(1 + row), old value)
   claim @has_size_of(old self)
   claim @keeps_order_of(old self)
   claim every r in 0..@rows() {
@@ -190,6 +201,7 @@ pub fn Table.fill_column(edit self, column: Int, take value: T) {
   claim never allocates
   claim terminates
   claim renews_a_few()
+  claim @records(old self, (old self).area_slot(1 + (old self).rows() + column), old value)
   claim @has_size_of(old self)
   claim @keeps_order_of(old self)
   claim every r in 0..@rows() {
@@ -211,6 +223,7 @@ pub fn Table.fill(edit self, take value: T) {
   claim never allocates
   claim terminates
   claim renews_a_few()
+  claim @records(old self, (old self).area_slot(whole_area), old value)
   claim @has_size_of(old self)
   claim @is_filled_with(old value)
 
@@ -218,6 +231,13 @@ pub fn Table.fill(edit self, take value: T) {
 }
 
 inline fn Table.fill_area(edit self, area: Int, take value: T) {
+  proved require 0 <= area < @timeline.journal.shape.area_count()
+  spec change = Change<T> { slot: (old self).area_slot(area), value: old value }
+  claim never panics
+  claim @records(old self, change.slot, change.value)
+    and @history().follows((old self).history(), change)
+
+  proof one_more(@history(), change)
   if @is_holding {
     @hold(u32(@timeline.journal.shape.cell_slots + area), value)
   } else {
@@ -225,17 +245,19 @@ inline fn Table.fill_area(edit self, area: Int, take value: T) {
   }
 }
 
-// Changes are held if a mark has to count them, or if others are still pending.
-fn Table.choose_path(edit self) {
-  @is_holding = @marks.since <= @marks.room or @timeline.pending.size > 0
-}
-
 fn Table.hold(edit self, slot: u32, take value: T) {
+  proved require @is_holding and @timeline.journal.shape.uses_slot(slot)
+  claim never panics
+  claim @records(old self, slot, old value)
+
   hint.no_inline()
   @marks.count_change()
   @timeline.hold(slot, value)
-  @choose_path()
+  @is_holding = must_hold(@marks, @timeline.pending.size)
 }
+
+// Changes are held if a mark has to count them, or if others are still pending.
+fn must_hold(marks: Marks, pending: u32) -> Bool { marks.since <= marks.room or pending > 0 }
 
 // Forgets all hidden writes at once, which otherwise happens a few at a time. It changes no answer,
 // and is never required. But if row or column fills have just hidden a great many writes, it saves
@@ -244,6 +266,9 @@ fn Table.hold(edit self, slot: u32, take value: T) {
 pub fn Table.compact(edit self) {
   claim never panics
   claim terminates
+  claim @has_history_of(old self)
+    and @keeps_marks_of(old self, (old self).open_marks())
+    and @open_marks() == (old self).open_marks()
   claim @has_size_of(old self)
   claim @keeps_order_of(old self)
   claim every r in 0..@rows() {
@@ -256,8 +281,16 @@ pub fn Table.compact(edit self) {
 // Sets a mark that `undo` can go back to. It expires as soon as there are more writes and fills
 // since it than the table's room.
 pub fn Table.mark(edit self) {
-  @marks.add()
-  @choose_path()
+  spec depth = (old self).open_marks()
+  claim never panics
+  claim terminates
+  claim @has_history_of(old self)
+    and @open_marks() == depth + 1
+    and @keeps_marks_of(old self, depth)
+  claim @changes_since(depth) == 0 and not @is_expired(depth)
+
+  @marks.add(proof_only(Position { changes: @history().size() }))
+  @is_holding = must_hold(@marks, @timeline.pending.size)
 }
 
 // How many marks have been set and not closed, including any that have expired.
@@ -266,6 +299,24 @@ pub fn Table.open_marks(self) -> Size { @marks.open() }
 // Closes the newest mark, and takes back every change since it. If the mark has expired, this keeps
 // the changes instead, and fails.
 pub fn Table.undo(edit self) fails MarkError {
+  spec depth = (old self).open_marks() - 1
+  claim never panics
+  claim terminates
+  claim if depth < 0 {
+    fails :no_mark and identical(self, old self)
+  } else if (old self).is_expired(depth) {
+    fails :expired
+  } else {
+    succeeds
+  }
+
+  claim @closes_mark_of(old self)
+  claim if succeeds {
+    identical(@history(), (old self).history_at(depth))
+  } else {
+    @has_history_of(old self)
+  }
+
   if @marks.open() == 0 { fail :no_mark }
   if @has_expired() {
     @keep()
@@ -274,20 +325,41 @@ pub fn Table.undo(edit self) fails MarkError {
 
   @timeline.take_back(@marks.since)
   @marks.close(0)
-  @choose_path()
+  @is_holding = must_hold(@marks, @timeline.pending.size)
 }
 
 // Closes the newest mark, and leaves its changes in place. An older mark can still undo them. It
 // only fails if no mark is open.
 pub fn Table.keep(edit self) fails MarkError {
+  claim never panics
+  claim terminates
+  claim if (old self).open_marks() == 0 {
+    fails :no_mark and identical(self, old self)
+  } else {
+    succeeds
+  }
+
+  claim @closes_mark_of(old self) and @has_history_of(old self)
+
   if @marks.open() == 0 { fail :no_mark }
   @marks.close(@marks.since)
   if @marks.open() == 0 { @timeline.settle_all() }
-  @choose_path()
+  @is_holding = must_hold(@marks, @timeline.pending.size)
 }
 
 // Lists what `written` would, in a new table that had just the changes since the newest mark.
 pub fn Table.written_since_mark<T: Owned + Copy>(self) -> List<WrittenCell<T>> fails MarkError {
+  spec depth = @open_marks() - 1
+  claim never panics
+  claim terminates
+  claim if depth < 0 {
+    fails :no_mark
+  } else if @is_expired(depth) {
+    fails :expired
+  } else {
+    succeeds and @history_since(depth).is_listed_by(result)
+  }
+
   if @marks.open() == 0 { fail :no_mark }
   if @has_expired() { fail :expired }
   @timeline.written_since(@timeline.pending.size - @marks.since)
@@ -311,7 +383,7 @@ spec fn renews_a_few() -> Bool {
 pub spec fn Table.holds_write(self, row: Int, column: Int) -> Bool {
   require @has_cell(row, column)
 
-  @timeline.journal.shows_write(@timeline.journal.shape.slot_of(row, column))
+  @history().shows_write(@slot_of(row, column))
 }
 
 pub spec fn Table.has_size_of(self, other: Table<T>) -> Bool {
@@ -335,7 +407,7 @@ pub spec fn Table.agrees_at(self, row: Int, column: Int, other: Table<T>) -> Boo
 pub spec fn Table.list_rank(self, row: Int, column: Int) -> Int {
   require @has_cell(row, column)
 
-  @timeline.journal.list_rank(@timeline.journal.shape.slot_of(row, column))
+  @history().list_rank(@slot_of(row, column))
 }
 
 // The cells that are still written are in the same order, and a newly written one is after them.
@@ -356,4 +428,86 @@ pub spec fn Table.keeps_order_of(self, before: Table<T>) -> Bool {
       }
     }
   }
+}
+
+// Every write and fill that hasn't been undone, starting with a fill of the initial value. All that
+// the table shows depends only on this.
+internal spec fn Table.history(self) -> History<T> { @timeline.history() }
+
+internal spec fn Table.has_history_of(self, other: Table<T>) -> Bool {
+  identical(@history(), other.history())
+}
+
+internal spec fn Table.room(self) -> Int { @marks.room }
+
+// Marks are named by their depth, which is 0 for the oldest.
+internal spec fn Table.mark_position(self, depth: Int) -> Int {
+  require 0 <= depth < @open_marks()
+
+  @marks.positions[depth].changes
+}
+
+internal spec fn Table.changes_since(self, depth: Int) -> Int {
+  require 0 <= depth < @open_marks()
+
+  @history().size() - @mark_position(depth)
+}
+
+internal spec fn Table.history_at(self, depth: Int) -> History<T> {
+  require 0 <= depth < @open_marks()
+
+  @history().between(0, @mark_position(depth))
+}
+
+internal spec fn Table.history_since(self, depth: Int) -> History<T> {
+  require 0 <= depth < @open_marks()
+
+  @history().between(@mark_position(depth), @history().size())
+}
+
+internal spec fn Table.is_expired(self, depth: Int) -> Bool {
+  require 0 <= depth < @open_marks()
+
+  @changes_since(depth) > @timeline.pending.size
+}
+
+// The first `count` marks are where they were, and none has expired or stopped being expired.
+internal spec fn Table.keeps_marks_of(self, before: Table<T>, count: Int) -> Bool {
+  @room() == before.room()
+    and count <= min(@open_marks(), before.open_marks())
+    and every depth in 0..count {
+      @mark_position(depth) == before.mark_position(depth)
+        and @is_expired(depth) == before.is_expired(depth)
+    }
+}
+
+internal spec fn Table.closes_mark_of(self, before: Table<T>) -> Bool {
+  @open_marks() == max(before.open_marks() - 1, 0) and @keeps_marks_of(before, @open_marks())
+}
+
+// The history has one more change, and a mark expires if that makes more since it than the room.
+internal spec fn Table.records(self, before: Table<T>, slot: Int, value: T) -> Bool {
+  identical(@history(), before.history().then([Change { slot, value }]))
+    and @room() == before.room()
+    and @open_marks() == before.open_marks()
+    and every depth in 0..@open_marks() {
+      @mark_position(depth) == before.mark_position(depth)
+        and @is_expired(depth) == (before.is_expired(depth) or @changes_since(depth) > @room())
+    }
+}
+
+spec fn Table.slot_of(self, row: Int, column: Int) -> Int {
+  @timeline.journal.shape.slot_of(row, column)
+}
+
+spec fn Table.area_slot(self, area: Int) -> Int { @timeline.journal.shape.cell_slots + area }
+
+// No change is pending unless it came after an open mark.
+spec fn Table.has_true_marks(self) -> Bool {
+  now = @timeline.history().size()
+  oldest = @marks.positions.first()?.changes else now
+  @marks.is_sound(now)
+    and @marks.room == @timeline.pending.room()
+    and @timeline.pending.size <= now - oldest
+    and @is_holding == (@marks.since <= @marks.room or @timeline.pending.size > 0)
 }

@@ -3,22 +3,46 @@
 // The journal only ever sees a change once it's there for good, so an undo has nothing to put back.
 // It just drops pending changes. Until then, reads and listings lay those over the journal.
 
+part timeline_spec
+
 import hint
+import ./history {
+  Change, History, from_start, join_at, last_of, list_has_no_gap, list_next, one_more,
+  skip_unlisted,
+}
 import ./journal { Journal, WrittenCell }
 import ./pending { Pending, Room, no_change }
-import ./shape { Shape, whole_area }
+import ./shape { Shape, slot_of_position, whole_area }
 
-pub type Timeline<T: Owned> { pub readonly journal: Journal<T>, pub readonly pending: Pending<T> }
+pub type Timeline<T: Owned> {
+  pub readonly journal: Journal<T>,
+  pub readonly pending: Pending<T>,
+  settled_changes: ProofOnly<List<Change<T>>>,
+}
 
 internal fn Timeline.new<T: Owned + Copy>(shape: Shape, initial: T, room: Room) -> Timeline<T> {
+  spec first = Change<T> { slot: shape.cell_slots + whole_area, value: initial }
+  claim result.is_sound() and result.journal.shape == shape
+  claim result.pending.size == 0 and result.pending.room() == room
+  claim identical(result.history().changes, [first])
+
+  proof one_more(History<T> { shape, changes: [] }, first)
   Timeline {
     journal: Journal.new(shape, initial),
     pending: Pending<T>.new(shape.cell_slots + shape.areas(), room),
+    settled_changes: proof_only([first]),
   }
 }
 
 internal fn Timeline.value_at(self, row: Int, column: Int) -> read T {
+  require @journal.shape.has_cell(row, column)
+  proved require @is_sound()
+  spec slot = @journal.shape.slot_of(row, column)
+  claim never panics
+  claim identical(some(result), @history().shown(slot))
+
   hint.no_inline()
+  proof join_at(@settled(), @held(), slot)
   if @pending.size > 0 {
     newest = @newest_change(row, column)
     if newest != no_change { return @pending.value(newest) }
@@ -28,11 +52,23 @@ internal fn Timeline.value_at(self, row: Int, column: Int) -> read T {
 }
 
 internal inline fn Timeline.settled_value_at(self, row: Int, column: Int) -> read T {
+  require @journal.shape.has_cell(row, column)
+  proved require @is_sound()
+  claim never panics
+  claim identical(some(result), @settled().shown(@journal.shape.slot_of(row, column)))
+
   @journal.value_at(row, column)
 }
 
 // Whether the cell has a write that no fill has hidden.
 internal fn Timeline.is_written(self, row: Int, column: Int) -> Bool {
+  require @journal.shape.has_cell(row, column)
+  proved require @is_sound()
+  spec slot = @journal.shape.slot_of(row, column)
+  claim never panics
+  claim result == @history().shows_write(slot)
+
+  proof join_at(@settled(), @held(), slot)
   if @pending.size > 0 {
     newest = @newest_change(row, column)
     if newest != no_change { return @pending.slot(newest) < @journal.shape.cell_slots }
@@ -43,29 +79,62 @@ internal fn Timeline.is_written(self, row: Int, column: Int) -> Bool {
 
 // Returns the index of the last pending write or fill that covers the cell, or `no_change`.
 fn Timeline.newest_change(self, row: Int, column: Int) -> Int {
+  proved require @is_sound() and @pending.size > 0 and @journal.shape.is_inside(row, column)
+
   max(@newest_write(row, column), @newest_fill(row, column))
 }
 
 fn Timeline.newest_write(self, row: Int, column: Int) -> Int {
+  proved require @is_sound() and @pending.size > 0 and @journal.shape.is_inside(row, column)
+  claim never panics
+  claim result == last_of(@pending.changes, @journal.shape.slot_of(row, column))
+
   @pending.newest(@journal.shape.cell_slot(row, column))
 }
 
 fn Timeline.newest_fill(self, row: Int, column: Int) -> Int {
+  proved require @is_sound() and @pending.size > 0 and @journal.shape.is_inside(row, column)
+  claim never panics
+  claim result == @held().covered_at(@journal.shape.slot_of(row, column))
+
   shape = @journal.shape
   row_fill = @pending.newest(shape.cell_slots + shape.row_area(row))
   column_fill = @pending.newest(shape.cell_slots + shape.column_area(column))
   max(@pending.newest(shape.cell_slots + whole_area), max(row_fill, column_fill))
 }
 
-// These two make a change that can't be undone, while no other is pending.
+// These two give the journal a change, which goes before any that are pending.
 internal inline fn Timeline.write(edit self, row: Int, column: Int, take value: T) {
+  require @journal.shape.has_cell(row, column)
+  proved require @is_sound()
+  spec change = Change<T> { slot: (old @journal).shape.slot_of(row, column), value: old value }
+  claim never panics
+  claim @is_sound() and identical(@settled(), (old self).settled().then([change]))
+
   @journal.write(row, column, value)
+  proof journal_follows(old @journal, @journal, (old self).settled(), change)
+  @settled_changes = proof_only(@settled_changes + [change])
 }
 
-internal inline fn Timeline.fill(edit self, area: Int, take value: T) { @journal.fill(area, value) }
+internal inline fn Timeline.fill(edit self, area: Int, take value: T) {
+  require 0 <= area < @journal.shape.areas()
+  proved require @is_sound()
+  spec change = Change<T> { slot: (old @journal).shape.cell_slots + area, value: old value }
+  claim never panics
+  claim @is_sound() and identical(@settled(), (old self).settled().then([change]))
+
+  @journal.fill(area, value)
+  proof journal_follows(old @journal, @journal, (old self).settled(), change)
+  @settled_changes = proof_only(@settled_changes + [change])
+}
 
 // Makes a change that can be undone for as long as there's room for it.
 internal fn Timeline.hold(edit self, slot: u32, take value: T) {
+  proved require @is_sound() and @journal.shape.uses_slot(slot)
+  claim never panics
+  claim @is_sound() and @adds(old self, slot, old value) and @pending.has_layout_of(old @pending)
+  claim @pending.size == min(old @pending.size + 1, @pending.room())
+
   if @pending.is_full() {
     if @pending.size == 0 { return @settle(slot, value) }
     @settle_oldest()
@@ -75,54 +144,158 @@ internal fn Timeline.hold(edit self, slot: u32, take value: T) {
 }
 
 internal fn Timeline.take_back(edit self, count: u32) {
-  for _ in 0..count { @pending.drop_newest() }
+  proved require @is_sound() and count <= @pending.size
+  claim never panics
+  claim @is_sound()
+    and @pending.has_layout_of(old @pending)
+    and @pending.size == old @pending.size - count
+  claim identical(@pending.changes, (old @pending).changes[..@pending.size])
+
+  for done in 0..count {
+    invariant @is_sound()
+      and @pending.has_layout_of(old @pending)
+      and @pending.size == old @pending.size - done
+    invariant identical(@pending.changes, (old @pending).changes[..@pending.size])
+
+    @pending.drop_newest()
+  }
 }
 
 internal fn Timeline.settle_all(edit self) {
-  for _ in 0..@pending.size { @settle_oldest() }
+  proved require @is_sound()
+  claim never panics
+  claim @is_sound() and @pending.has_layout_of(old @pending) and @pending.size == 0
+  claim identical(@history(), (old self).history())
+
+  for done in 0..@pending.size {
+    invariant @is_sound()
+      and @pending.has_layout_of(old @pending)
+      and @pending.size == old @pending.size - done
+    invariant identical(@history(), (old self).history())
+
+    @settle_oldest()
+  }
 }
 
 fn Timeline.settle_oldest(edit self) {
+  proved require @is_sound() and @pending.size > 0
+  claim never panics
+  claim @is_sound()
+    and @pending.has_layout_of(old @pending)
+    and @pending.size == old @pending.size - 1
+  claim identical(@history(), (old self).history())
+
   (slot, value) = @pending.take_oldest()
   @settle(slot, value)
 }
 
 fn Timeline.settle(edit self, slot: u32, take value: T) {
+  proved require @is_sound() and @journal.shape.uses_slot(slot)
+  claim never panics
+  claim @is_sound()
+    and identical(@settled(), (old self).settled().then([Change { slot, value: old value }]))
+
   if slot < @journal.shape.cell_slots {
     (row, column) = @journal.shape.position(slot)
-    @journal.write(row, column, value)
+    proof slot_of_position(@journal.shape, slot)
+    @write(row, column, value)
   } else {
-    @journal.fill(slot - @journal.shape.cell_slots, value)
+    @fill(slot - @journal.shape.cell_slots, value)
   }
 }
 
-internal fn Timeline.compact(edit self) { @journal.compact() }
+internal fn Timeline.compact(edit self) {
+  proved require @is_sound()
+  claim never panics
+  claim @is_sound()
+
+  @journal.compact()
+}
 
 internal fn Timeline.written_cells<T: Owned + Copy>(self) -> List<WrittenCell<T>> {
-  if @pending.size == 0 { return @journal.written_cells() }
+  proved require @is_sound()
+  claim never panics
+  claim @history().is_listed_by(result)
+
+  if @pending.size == 0 { return @list_journal() }
 
   var cells = @list_settled()
   for index in 0..@pending.size {
-    (row, column) = @first_write(0, index) else continue
-    if @newest_fill(row, column) != no_change or not @journal.is_written(row, column) {
-      cells.push(@rewritten(row, column))
+    invariant @history().lists_before(@settled().size() + index, cells)
+      and cells.size < (1 << 32) + index
+
+    spec position = @settled().size() + index
+    proof join_at(@settled(), @held(), @pending.changes[index].slot)
+    if @first_write(0, index) is some((row, column))
+        and (@newest_fill(row, column) != no_change or not @journal.is_written(row, column)) {
+      cell = @rewritten(row, column)
+      proof list_next(@history(), cells, cell)
+      cells.push(cell)
+    } else {
+      prove not @history().is_listed_at(position)
+      proof skip_unlisted(@history(), position, position + 1, cells)
     }
   }
 
   cells
 }
 
+inline fn Timeline.list_journal<T: Owned + Copy>(self) -> List<WrittenCell<T>> {
+  proved require @is_sound()
+  claim never panics
+  claim @settled().is_listed_by(result) and result.size < 1 << 32
+
+  cells = @journal.written_cells()
+  proof journal_lists(@journal, @settled(), @journal.entry_total(), cells)
+  cells
+}
+
 // Lists the journal's writes that no pending fill hides, with their latest values.
 fn Timeline.list_settled<T: Owned + Copy>(self) -> List<WrittenCell<T>> {
-  var cells = List<WrittenCell<T>>()
-  if @pending.newest(@journal.shape.cell_slots + whole_area) != no_change { return cells }
+  proved require @is_sound() and @pending.size > 0
+  claim never panics
+  claim @history().lists_before(@settled().size(), result) and result.size < 1 << 32
 
-  settled = @journal.written_cells()
+  var cells = List<WrittenCell<T>>()
+  if @pending.newest(@journal.shape.cell_slots + whole_area) != no_change {
+    prove every slot in 0..@journal.shape.cell_slots {
+      @history().is_joined_at(slot, @settled(), @held())
+    } by {
+      join_at(@settled(), @held(), slot)
+    }
+
+    return cells
+  }
+
+  settled = @list_journal()
+  spec all = settled
   cells.reserve_exact(settled.size)
-  for cell in take settled {
-    if @newest_fill(cell.row, cell.column) != no_change { continue }
+  for at, cell in take settled {
+    invariant @history().lists_before(@settled().rank_after(all, at), cells) and cells.size <= at
+
+    spec rank = @settled().rank_of(cell)
+    proof {
+      list_has_no_gap(@settled(), all, at)
+      settled_ranks_last(@settled(), @held(), @settled().rank_after(all, at), rank)
+      skip_unlisted(@history(), @settled().rank_after(all, at), rank, cells)
+      join_at(@settled(), @held(), @journal.shape.slot_of(cell.row, cell.column))
+    }
+
+    if @newest_fill(cell.row, cell.column) != no_change {
+      proof skip_unlisted(@history(), rank, rank + 1, cells)
+      continue
+    }
+
     is_rewritten = @newest_write(cell.row, cell.column) != no_change
-    cells.push(if is_rewritten { @rewritten(cell.row, cell.column) } else { cell })
+    current = if is_rewritten { @rewritten(cell.row, cell.column) } else { cell }
+    proof list_next(@history(), cells, current)
+    cells.push(current)
+  }
+
+  proof {
+    list_has_no_gap(@settled(), all, all.size)
+    settled_ranks_last(@settled(), @held(), @settled().rank_after(all, all.size), @settled().size())
+    skip_unlisted(@history(), @settled().rank_after(all, all.size), @settled().size(), cells)
   }
 
   cells
@@ -130,9 +303,23 @@ fn Timeline.list_settled<T: Owned + Copy>(self) -> List<WrittenCell<T>> {
 
 // Lists the writes that would be in effect if the first change had been the pending one at `start`.
 internal fn Timeline.written_since<T: Owned + Copy>(self, start: u32) -> List<WrittenCell<T>> {
+  proved require @is_sound() and start <= @pending.size
+  spec since = @held().between(start, @pending.size)
+  claim never panics
+  claim since.is_listed_by(result)
+
   var cells = List<WrittenCell<T>>()
   for index in start..@pending.size {
-    if @first_write(start, index) is some((row, column)) { cells.push(@rewritten(row, column)) }
+    invariant since.lists_before(index - start, cells) and cells.size <= index
+
+    proof from_start(@held(), start, @pending.changes[index].slot)
+    if @first_write(start, index) is some((row, column)) {
+      cell = @rewritten(row, column)
+      proof list_next(since, cells, cell)
+      cells.push(cell)
+    } else {
+      proof skip_unlisted(since, index - start, index - start + 1, cells)
+    }
   }
 
   cells
@@ -140,14 +327,32 @@ internal fn Timeline.written_since<T: Owned + Copy>(self, start: u32) -> List<Wr
 
 // Returns the change's cell, if it's that cell's first write since both `start` and its last fill.
 fn Timeline.first_write(self, start: Int, index: Int) -> (Int, Int)? {
+  proved require @is_sound() and 0 <= start <= index < @pending.size
+  claim never panics
+  claim (result is not none) == @held().between(start, @pending.size).is_listed_at(index - start)
+  claim if result is some((row, column)) {
+    @journal.shape.is_inside(row, column)
+      and @journal.shape.slot_of(row, column) == @pending.changes[index].slot
+  }
+
   slot = @pending.slot(index)
   if slot >= @journal.shape.cell_slots { return none }
 
   (row, column) = @journal.shape.position(slot)
+  proof slot_of_position(@journal.shape, slot)
+  proof from_start(@held(), start, slot)
   from = max(start, @newest_fill(row, column) + 1)
   if @pending.previous(index) < from <= index { (row, column) } else { none }
 }
 
 fn Timeline.rewritten<T: Owned + Copy>(self, row: Int, column: Int) -> WrittenCell<T> {
+  proved require @is_sound() and @journal.shape.is_inside(row, column)
+  spec newest = last_of(@pending.changes, @journal.shape.slot_of(row, column))
+  proved require newest != no_change
+  claim never panics
+  claim result.row == row
+    and result.column == column
+    and identical(result.value, @pending.changes[newest].value)
+
   WrittenCell { row, column, value: @pending.value(@newest_write(row, column)) }
 }

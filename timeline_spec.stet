@@ -1,0 +1,94 @@
+// The terms that the timeline's claims are written in.
+
+part of timeline
+
+// Every change that hasn't been undone. The first is a fill with the initial value.
+pub spec fn Timeline.history(self) -> History<T> { @settled().then(@pending.changes) }
+
+pub spec fn Timeline.settled(self) -> History<T> {
+  History { shape: @journal.shape, changes: @settled_changes }
+}
+
+pub spec fn Timeline.held(self) -> History<T> {
+  History { shape: @journal.shape, changes: @pending.changes }
+}
+
+pub spec fn Timeline.is_sound(self) -> Bool {
+  shape = @journal.shape
+  has_history(@journal, @settled())
+    and @pending.is_sound()
+    and (@pending.room() == 0 or @pending.slot_count() == shape.cell_slots + shape.area_count())
+    and every change in @pending.changes { shape.uses_slot(change.slot) }
+}
+
+// Whether the history has gained just this change.
+pub spec fn Timeline.adds(self, before: Timeline<T>, slot: Int, value: T) -> Bool {
+  identical(@history(), before.history().then([Change { slot, value }]))
+}
+
+spec fn has_history<T: Owned>(journal: Journal<T>, history: History<T>) -> Bool {
+  opaque
+
+  journal.is_ready() and shows_history(journal, history)
+}
+
+// The journal shows what these changes do, and has the written cells in the same order.
+spec fn shows_history<T: Owned>(journal: Journal<T>, history: History<T>) -> Bool {
+  shape = journal.shape
+  history.shape == shape
+    and (every cell in 0..shape.cell_slots {
+      if shape.is_cell(cell) {
+        identical(journal.shown(cell), history.shown(cell))
+          and journal.shows_write(cell) == history.shows_write(cell)
+      }
+    })
+    and every a in 0..shape.cell_slots {
+      every b in 0..shape.cell_slots {
+        if shape.is_cell(a)
+            and shape.is_cell(b)
+            and history.shows_write(a)
+            and history.shows_write(b)
+            and history.list_rank(a) < history.list_rank(b) {
+          journal.list_rank(a) < journal.list_rank(b)
+        }
+      }
+    }
+}
+
+proof fn journal_follows<T: Owned>(
+  before: Journal<T>,
+  after: Journal<T>,
+  history: History<T>,
+  change: Change<T>,
+) {
+  require shows_history(before, history), after.shape == before.shape
+  require after.reads_like_after(before, change.slot, change.value), after.keeps_order(before)
+  claim shows_history(after, history.then([change]))
+
+  one_more(history, change)
+}
+
+proof fn journal_lists<T: Owned>(
+  journal: Journal<T>,
+  history: History<T>,
+  end: Int,
+  cells: [WrittenCell<T>],
+) {
+  require journal.is_sound(), shows_history(journal, history)
+  require end == journal.entry_total(), journal.lists_before(end, cells)
+  claim history.is_listed_by(cells) and cells.size < 1 << 32
+
+  unfold journal.lists_before(end, cells)
+}
+
+// A cell that comes before every pending change in the list was written when those began.
+proof fn settled_ranks_last<T: Owned>(settled: History<T>, held: History<T>, start: Int, end: Int) {
+  require settled.shape == held.shape, end <= settled.size(), settled.lists_none(start, end)
+  claim settled.then(held.changes).lists_none(start, end)
+
+  prove every cell in 0..settled.shape.cell_slots {
+    settled.then(held.changes).is_joined_at(cell, settled, held)
+  } by {
+    join_at(settled, held, cell)
+  }
+}
