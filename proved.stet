@@ -1,6 +1,7 @@
 // Laws about whole histories of changes. This file is here for its proofs, and can't be imported by
 // the package's users.
-import ./refill { Table, WrittenCell }
+import ./history { History, one_more }
+import ./refill { MarkError, Table, WrittenCell }
 
 pub type Area = cell(Int, Int) | row(Int) | column(Int) | whole
 pub data Change { area: Area, value: Int, then_compact: Bool }
@@ -20,6 +21,15 @@ spec fn Area.is_inside(self, rows: Int, columns: Int) -> Bool {
     :row(row) => 0 <= row < rows
     :column(column) => 0 <= column < columns
     :whole => true
+  }
+}
+
+spec fn Area.slot_in(self, grid: Table<Int>) -> Int {
+  match self {
+    :cell(row, column) => grid.slot_of(row, column)
+    :row(row) => grid.area_slot(1 + row)
+    :column(column) => grid.area_slot(1 + grid.rows() + column)
+    :whole => grid.area_slot(0)
   }
 }
 
@@ -78,6 +88,8 @@ spec fn has_plain_order(grid: Table<Int>, initial: Int, changes: [Change]) -> Bo
 // A change that's outside the table panics, so the laws are about histories that have none.
 fn apply(edit grid: Table<Int>, change: Change) {
   claim grid.has_size_of(old grid) and grid.keeps_order_of(old grid)
+  claim change.area.is_inside(grid.rows(), grid.columns())
+  claim grid.records(old grid, change.area.slot_in(old grid), change.value)
   claim every row in 0..grid.rows() {
     every column in 0..grid.columns() {
       if change.area.covers(row, column) {
@@ -139,36 +151,37 @@ pub fn never_reappears(edit grid: Table<Int>, row: Int, column: Int, gone: Int, 
   for change in changes { apply(edit grid, change) }
 }
 
-// After any history, the list has each write that a plain table still holds, once and in order, and
-// nothing else.
-pub fn list_after(rows: Size, columns: Size, changes: [Change]) -> List<WrittenCell<Int>> {
-  claim if succeeds {
-    every cell in result {
-      plain = plain_cell(0, changes, cell.row, cell.column)
-      0 <= cell.row < rows
-        and 0 <= cell.column < columns
-        and plain.is_written()
-        and plain.value == cell.value
-    }
-  }
-
-  claim if succeeds {
-    every r in 0..rows {
+// The list has each write that a plain table still holds, once and in order, and nothing else.
+spec fn is_plain_list(
+  cells: [WrittenCell<Int>],
+  rows: Int,
+  columns: Int,
+  changes: [Change],
+) -> Bool {
+  (every cell in cells {
+    plain = plain_cell(0, changes, cell.row, cell.column)
+    0 <= cell.row < rows
+      and 0 <= cell.column < columns
+      and plain.is_written()
+      and plain.value == cell.value
+  })
+    and (every r in 0..rows {
       every c in 0..columns {
-        result.count(cell => cell.row == r and cell.column == c)
+        cells.count(cell => cell.row == r and cell.column == c)
           == Int(plain_cell(0, changes, r, c).is_written())
       }
-    }
-  }
-
-  claim if succeeds {
-    every later in 0..result.size {
+    })
+    and every later in 0..cells.size {
       every earlier in 0..later {
-        plain_cell(0, changes, result[earlier].row, result[earlier].column)
-          .is_listed_before(plain_cell(0, changes, result[later].row, result[later].column))
+        plain_cell(0, changes, cells[earlier].row, cells[earlier].column)
+          .is_listed_before(plain_cell(0, changes, cells[later].row, cells[later].column))
       }
     }
-  }
+}
+
+// After any history, the list is a plain table's.
+pub fn list_after(rows: Size, columns: Size, changes: [Change]) -> List<WrittenCell<Int>> {
+  claim if succeeds { is_plain_list(result, rows, columns, changes) }
 
   replay(rows, columns, 0, changes).written()
 }
@@ -180,4 +193,91 @@ pub fn never_runs_out(edit grid: Table<Int>, changes: [Change]) {
   claim terminates
 
   for change in changes { apply(edit grid, change) }
+}
+
+pub type Step = change(Change) | mark | undo | keep
+
+// Whatever is done after a mark, undoing it puts back exactly what the table showed, unless it has
+// expired. It can't have if there was room for every step. Steps that would close it are left out.
+pub fn try_out(edit grid: Table<Int>, steps: [Step]) fails MarkError {
+  claim if succeeds { grid.looks_like(old grid) } else { fails :expired }
+  claim if steps.size <= grid.room() { succeeds }
+
+  depth = grid.open_marks()
+  grid.mark()
+  for done, step in steps {
+    invariant has_mark_of(grid, depth, old grid)
+    invariant if steps.size <= grid.room() {
+      grid.changes_since(depth) <= done and not grid.is_expired(depth)
+    }
+
+    match step {
+      :change(change) => apply(edit grid, change)
+      :mark => grid.mark()
+      :undo => if grid.open_marks() > depth + 1 {
+        grid.undo() catch _ {}
+      }
+      :keep => if grid.open_marks() > depth + 1 { grid.keep() }
+    }
+  }
+
+  while grid.open_marks() > depth + 1 {
+    invariant has_mark_of(grid, depth, old grid)
+    invariant if steps.size <= grid.room() { not grid.is_expired(depth) }
+
+    grid.keep()
+  }
+
+  grid.undo()
+}
+
+// Whether the mark at this depth is open, and was set when the table was `before`.
+spec fn has_mark_of(grid: Table<Int>, depth: Int, before: Table<Int>) -> Bool {
+  0 <= depth < grid.open_marks()
+    and grid.room() == before.room()
+    and identical(grid.history_at(depth), before.history())
+}
+
+// On any table, the list since a mark is the one that a new plain table would give. It fails just
+// when there are more changes than the room.
+pub fn list_since_mark(edit grid: Table<Int>, changes: [Change]) -> List<WrittenCell<Int>>
+    fails MarkError {
+  claim fails == (changes.size > grid.room())
+  claim if succeeds { is_plain_list(result, grid.rows(), grid.columns(), changes) }
+
+  depth = grid.open_marks()
+  grid.mark()
+  for done, change in changes {
+    invariant grid.open_marks() == depth + 1 and grid.changes_since(depth) == done
+    invariant grid.is_expired(depth) == (done > grid.room())
+    invariant has_plain_writes(grid.history_since(depth), changes[..done])
+
+    spec since = grid.history_since(depth)
+    spec next = history.Change<Int> { slot: change.area.slot_in(grid), value: change.value }
+    prove every r in 0..grid.rows() {
+      every c in 0..grid.columns() {
+        plain_cell(0, changes[..done + 1], r, c)
+          == plain_cell(0, changes[..done], r, c).after(change, done, r, c)
+      }
+    }
+
+    apply(edit grid, change)
+    prove identical(grid.history_since(depth), since.then([next]))
+    proof one_more(since, next)
+  }
+
+  grid.written_since_mark()
+}
+
+spec fn has_plain_writes(since: History<Int>, changes: [Change]) -> Bool {
+  every row in 0..since.shape.rows {
+    every column in 0..since.shape.columns {
+      plain = plain_cell(0, changes, row, column)
+      slot = since.shape.slot_of(row, column)
+      since.shows_write(slot) == plain.is_written()
+        and if plain.written_by is some(position) {
+          since.list_rank(slot) == position and since.shown(slot) == plain.value
+        }
+    }
+  }
 }

@@ -24,3 +24,24 @@ test "the laws hold for histories of a small table" (history: List<SmallChange>)
   expect grid.at(1, 1) != -1
   never_runs_out(edit grid, changes)
 }
+
+type SmallStep = change(SmallChange) | mark | undo | keep
+
+test "the laws about marks hold for a small table" (
+  history: List<SmallChange>,
+  steps: List<SmallStep>,
+) {
+  changes = history.map(change => change.widened())
+  var grid = Table.new(3, 3, 0, room: max(changes.size, steps.size))
+  listed = list_since_mark(edit grid, changes)
+  expect listed == list_after(3, 3, changes)
+
+  try_out(edit grid, steps.map(step => match step {
+    :change(change) => Step.change(change.widened())
+    :mark => :mark
+    :undo => :undo
+    :keep => :keep
+  }))
+
+  expect grid.written() == listed and grid.open_marks() == 1
+}

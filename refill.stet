@@ -13,7 +13,7 @@ import ./entries { Entries }
 import ./history { Change, History, one_more }
 import ./journal { Journal }
 import ./marks { Marks, Position }
-import ./pending { Room, max_room }
+import ./pending { Pending, Room, max_room }
 import ./shape { Shape, max_slots, whole_area }
 import ./timeline { Timeline }
 
@@ -287,7 +287,7 @@ pub fn Table.mark(edit self) {
   claim @has_history_of(old self)
     and @open_marks() == depth + 1
     and @keeps_marks_of(old self, depth)
-  claim @changes_since(depth) == 0 and not @is_expired(depth)
+  claim @changes_since(depth) == 0 and not @is_expired(depth) and @looks_like(old self)
 
   @marks.add(proof_only(Position { changes: @history().size() }))
   @is_holding = must_hold(@marks, @timeline.pending.size)
@@ -314,8 +314,10 @@ pub fn Table.undo(edit self) fails MarkError {
   claim if succeeds {
     identical(@history(), (old self).history_at(depth))
   } else {
-    @has_history_of(old self)
+    @has_history_of(old self) and @looks_like(old self)
   }
+
+  claim if depth >= 0 { moves_at_most(min((old self).changes_since(depth), @room())) }
 
   if @marks.open() == 0 { fail :no_mark }
   if @has_expired() {
@@ -331,15 +333,13 @@ pub fn Table.undo(edit self) fails MarkError {
 // Closes the newest mark, and leaves its changes in place. An older mark can still undo them. It
 // only fails if no mark is open.
 pub fn Table.keep(edit self) fails MarkError {
+  spec depth = (old self).open_marks() - 1
   claim never panics
   claim terminates
-  claim if (old self).open_marks() == 0 {
-    fails :no_mark and identical(self, old self)
-  } else {
-    succeeds
-  }
+  claim if depth < 0 { fails :no_mark and identical(self, old self) } else { succeeds }
 
-  claim @closes_mark_of(old self) and @has_history_of(old self)
+  claim @closes_mark_of(old self) and @has_history_of(old self) and @looks_like(old self)
+  claim if depth >= 0 { moves_at_most(min((old self).changes_since(depth), @room())) }
 
   if @marks.open() == 0 { fail :no_mark }
   @marks.close(@marks.since)
@@ -370,12 +370,18 @@ fn Table.has_expired(self) -> Bool { @marks.since > @timeline.pending.size }
 
 // The claims above are written in these terms.
 
-// Whether the call has renewed at most eight entries or other holders of stamps, and has tidied at
-// most eight links.
+// Whether the call has renewed at most eight entries or other holders of stamps, has tidied at most
+// eight links, and has settled at most one pending change.
 spec fn renews_a_few() -> Bool {
   Journal.renew_one.calls.size + Journal.sweep_one.calls.size <= 8
     and Entries.renew_bucket.calls.size <= 8
     and Journal.join_one.calls.size + Journal.link_one.calls.size <= 8
+    and moves_at_most(1)
+}
+
+// Whether the call has taken back or settled at most this many pending changes.
+spec fn moves_at_most(count: Int) -> Bool {
+  Pending.drop_newest.calls.size + Pending.take_oldest.calls.size <= count
 }
 
 // What `is_written` returns. The other claims don't call that, since `stet prove` would then refuse
@@ -426,6 +432,15 @@ pub spec fn Table.keeps_order_of(self, before: Table<T>) -> Bool {
           }
         }
       }
+    }
+  }
+}
+
+// Each cell reads the same, and the same cells are written, in the same order.
+pub spec fn Table.looks_like(self, other: Table<T>) -> Bool {
+  @has_size_of(other) and every row in 0..@rows() {
+    every column in 0..@columns() {
+      @agrees_at(row, column, other) and @list_rank(row, column) == other.list_rank(row, column)
     }
   }
 }
@@ -496,11 +511,13 @@ internal spec fn Table.records(self, before: Table<T>, slot: Int, value: T) -> B
     }
 }
 
-spec fn Table.slot_of(self, row: Int, column: Int) -> Int {
+internal spec fn Table.slot_of(self, row: Int, column: Int) -> Int {
   @timeline.journal.shape.slot_of(row, column)
 }
 
-spec fn Table.area_slot(self, area: Int) -> Int { @timeline.journal.shape.cell_slots + area }
+internal spec fn Table.area_slot(self, area: Int) -> Int {
+  @timeline.journal.shape.cell_slots + area
+}
 
 // No change is pending unless it came after an open mark.
 spec fn Table.has_true_marks(self) -> Bool {

@@ -150,6 +150,7 @@ internal fn Timeline.take_back(edit self, count: u32) {
     and @pending.has_layout_of(old @pending)
     and @pending.size == old @pending.size - count
   claim identical(@pending.changes, (old @pending).changes[..@pending.size])
+  claim Pending.drop_newest.calls.size <= count
 
   for done in 0..count {
     invariant @is_sound()
@@ -166,6 +167,7 @@ internal fn Timeline.settle_all(edit self) {
   claim never panics
   claim @is_sound() and @pending.has_layout_of(old @pending) and @pending.size == 0
   claim identical(@history(), (old self).history())
+  claim Pending.take_oldest.calls.size <= old @pending.size
 
   for done in 0..@pending.size {
     invariant @is_sound()
