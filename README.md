@@ -28,7 +28,7 @@ demo/main.stet is a larger example, which searches for a knight's shortest trips
 
 | Call | What it does |
 |-|-|
-| `Table.new(rows, columns, initial)` | Makes a table of any type that can be copied and holds no borrow. |
+| `Table.new(rows, columns, initial, room = 0)` | Makes a table of any type that can be copied and holds no borrow, with room to undo that many changes. |
 | `at(row, column)` | Reads a cell. |
 | `get(row, column)` | The same, but returns none outside the table. |
 | `set(row, column, value)` | Writes a cell. |
@@ -36,10 +36,77 @@ demo/main.stet is a larger example, which searches for a knight's shortest trips
 | `is_written(row, column)` | Whether the cell was `set`, and no fill has covered it since. |
 | `written()` | Lists those cells, each with its `row`, `column` and `value`, oldest first. |
 | `compact()` | Forgets all hidden writes at once. It changes no answer. |
+| `mark()`, `open_marks()` | Sets a mark, and says how many are open. |
+| `undo()` | Closes the newest mark, and takes back every change since it. |
+| `keep()` | Closes the newest mark, and leaves its changes in place. |
+| `written_since_mark()` | Lists what `written` would, if a new table had just the changes since the newest mark. |
 | `rows()`, `columns()`, `has_cell(row, column)` | The table's size. |
 
 Rows and columns count from 0, and one that's outside the table panics, except in `get` and
-`has_cell`. `new` fails with `TooLarge` if the cells, rows and columns add up to 3.2 billion or more.
+`has_cell`. `new` fails with `TooLarge` if the cells, rows and columns add up to 3.2 billion or more,
+or if the room is a billion or more.
+
+## Going back to a mark
+To try a move and take it back, give the table some room and set a mark. This is demo/queens.stet.
+
+```stet
+import scratch/refill { Table }
+
+type Square = free | attacked | queen
+
+// Puts a queen in each row from this one on, or else leaves the board as it was.
+fn place_queens(edit board: Table<Square>, row: Int) -> Bool {
+  if row == board.rows() { return true }
+  for column in 0..board.columns() {
+    if board.at(row, column) is not :free { continue }
+
+    board.mark()
+    board.fill_column(column, :attacked)
+    board.set(row, column, :queen)
+    for below in row + 1..board.rows() {
+      for side in [column - (below - row), column + (below - row)] {
+        if board.has_cell(below, side) { board.set(below, side, :attacked) }
+      }
+    }
+
+    if place_queens(edit board, row + 1) {
+      board.keep()
+      return true
+    }
+
+    board.undo()
+  }
+
+  false
+}
+
+fn main() {
+  // The first mark has to outlast eight queens, at up to nine changes each.
+  var board = Table.new(8, 8, Square.free, room: 72)
+  if place_queens(edit board, 0) {
+    for cell in board.written() {
+      if cell.value is :queen { Console.print("{cell.row},{cell.column}") }
+    }
+  }
+}
+```
+
+- After `undo`, each cell reads as it did at the mark, and the same cells are written, in the same
+  order. Undoing a fill is the only way that a value it hid comes back.
+- Marks nest to any depth, and undoing one also takes back what newer ones kept. A copy of the table
+  has its own marks.
+- Each write and each fill is one change, even if it alters no value. `compact` isn't one. Undone
+  changes no longer count, but kept ones do.
+- A write or a fill never fails for lack of room. Instead, a mark expires as soon as there are more
+  changes since it than the room, and stays expired. Newer marks are good until they expire in turn.
+
+These calls can fail with a `MarkError`, as in `board.undo() catch :expired { … }`.
+
+| Call | If the newest mark has expired | If no mark is open |
+|-|-|-|
+| `undo()` | Fails with `:expired`, and closes the mark as `keep` does. | Fails with `:no_mark`. |
+| `keep()` | Succeeds. | Fails with `:no_mark`. |
+| `written_since_mark()` | Fails with `:expired`, and leaves the mark open. | Fails with `:no_mark`. |
 
 ## How it works
 Each write and each fill gets the next stamp, and a read takes the newest of four: the cell's, its
@@ -55,9 +122,13 @@ A listing jumps over the fills and hidden writes that lie between the writes in 
 that it follows are also kept up to date a few at a time, by gaps.stet. Start at journal.stet for
 the details.
 
+Changes under a mark wait in a ring that's the size of the room, and reads look there first. They
+only go on to get their stamps when the ring is full or the last mark closes. So an undo just drops
+them from the ring. Start at timeline.stet for that.
+
 ## What it costs
-- Reads, writes and fills take constant time on every call, and not just on average. Finding a cell
-  usually takes one step, and at worst 156.
+- Reads, writes and fills take constant time on every call, and not just on average, with or without
+  marks. Finding a cell usually takes one step, and at worst 156.
 - In steady use, `written` takes time for the cells that it lists, however old they are. On average
   it steps through a few changes for each, and up to a hundred or so besides. For a list of many
   thousands, that can rise to about 16 for each. It doesn't grow with the table's size, with the
@@ -103,31 +174,58 @@ times some other uses.
 package.counts tells the compiler which paths are common. After you change the table's code, make
 it again with `stet build bench/load.stet --profile --for-package -o tmp/load -- tmp/load`.
 
+### What marks cost
+- `mark` takes constant time on average, and may allocate. An open mark takes 4 bytes.
+- `undo`, `keep` and `written_since_mark` take time for the changes since their mark at most. They
+  don't pay for the table's size, the cells that a fill covered, or older writes. `keep` takes
+  constant time, unless it closes the last mark.
+- While a mark is open, `written` also steps through the changes since the oldest one, up to the
+  room, and the writes that those hid. `compact` doesn't end that. Nor do those changes help it to
+  stop stepping over writes that were hidden before, so if there are many, `compact` before you mark.
+- Reads and writes are a few times slower under a mark. In bench/unusual.stet, reading a cell,
+  writing it and undoing that take about 25 ns in all.
+- With a room of 0, a table sets aside nothing for marks, and is within a tenth of the speed that
+  it had without them. So is one with room, while no mark is open.
+- With any room, `new` also sets aside 8 bytes and an optional value for each change, and 4 bytes
+  for each cell, row and column. For numbers, the first part is only touched as far as the most
+  changes that there have been under a mark at once. The second is touched a page at a time, around
+  the cells that you use under a mark.
+- For values that own memory, `new` touches all of the room. So does copying a table of any type.
+
 ## What's proved
-These hold for every size of table, after any number of calls. The claims are on the calls in
-refill.stet, and proved.stet compares whole histories of them with a plain table.
+These hold for every size of table and of room, after any number of calls, and with marks open too.
+The claims are on the calls in refill.stet, and proved.stet has laws about whole histories of them.
 - Every read matches a plain table on which each fill was really carried out.
 - A value that's gone from a cell doesn't reappear there until a write or a fill puts it back,
-  however often the stamps wrap around.
+  or an undo takes back the change that removed it, however often the stamps wrap around.
 - `written` lists exactly the cells that were written and not covered since, once each, with their
   current values, and `is_written` agrees with it. They're in the order of each cell's first write
   since a fill last covered it.
-- The stamps never run out. No call panics, unless it names a row or a column outside the table.
+- `undo` either puts back exactly what the table showed at the mark, with its list in the same
+  order, or fails and alters no cell. `mark` and `keep` alter none.
+- What a table shows depends only on the changes that haven't been undone. So an undone change never
+  shows again, and running out of room loses none.
+- A mark expires exactly when there are more changes since it than the room, and stays expired.
+  `undo`, `keep` and `written_since_mark` fail and close marks just as the table above says.
+- `written_since_mark` gives the list that a new plain table would, after the changes since the mark.
+- The stamps never run out, however long a mark stays open. No call panics, unless it names a row or
+  a column outside the table.
 - A write or a fill renews at most eight entries or other holders of stamps, takes at most eight
-  steps to tidy the listing's links, and allocates nothing. No bucket's chain has more than the 156
-  entries that a search walks.
-- `compact` changes no answer, and no call changes the table's size.
-- `new` fails exactly when the table is too large. Every cell of a new table reads as the initial
-  value, and none counts as written.
+  steps to tidy the listing's links, takes at most one change out of the ring, and allocates nothing.
+  No bucket's chain has more than the 156 entries that a search walks.
+- `undo` and `keep` take no more changes out of the ring than there are since their mark.
+- `compact` changes no answer and no mark, and no call changes the table's size or its room.
+- `new` fails exactly when the table or its room is too large. Every cell of a new table reads as
+  the initial value, and none counts as written.
 - `get` returns none exactly when the cell is outside the table, and otherwise what `at` does.
 - No read, change or listing loops forever.
 
 Where the proofs stop:
 - They're checked for `Int` and `u32` values, and the laws about histories for `Int`. The code never
   looks inside a value, and texts and optionals are tested.
-- The limits of eight count calls of the functions that renew an entry, a holder or a bucket, or
-  tidy a link. They wouldn't see a new loop that called none of those, so constant time as a whole
-  is only tested.
+- The limits on work count calls of the functions that renew an entry, a holder or a bucket, tidy a
+  link or take a change out of the ring. They wouldn't see a new loop that called none of those, so
+  constant time as a whole is only tested.
 - If your values own memory, a change may also free one old value. Running out of memory isn't
   covered.
 
@@ -152,7 +250,11 @@ after you change a claim. journal_spec.stet says what to avoid.
 - That no read, write or fill does work that grows with the table. test/constant_work.sh counts the
   work of 900 calls on tables with two million rows or columns, and allows less than one loop over
   those would take. It starts them in nine states, which include the middle and the end of a sweep
-  and of a long pass of renewal, and both halves of a long round of tidying.
+  and of a long pass of renewal, and both halves of a long round of tidying. It repeats three of them
+  under a mark.
+- What marks cost. test/mark_work.sh counts the work of tries on a map of a million written cells,
+  in a full room of a million under 100,000 marks, and late in a long run under an expired mark.
+  Each may take only a quarter more than a small or an early one.
 - That `compact` really forgets what's hidden, and that a whole fill empties the journal. No answer
   depends on either.
 - What a listing costs. It's proved that its jumps miss no write, but not that they go far.
@@ -161,8 +263,8 @@ after you change a claim. journal_spec.stet says what to avoid.
   a quarter more.
 - When a pass of renewal is put off. Times are only measured.
 
-The proved rules are tested too. tests/model.tests compares small tables with plain ones, and
-test/large.sh does so for up to 16 million cells. test/crowded.sh fills one bucket of the index to
+The proved rules are tested too. tests/model.tests compares small tables with plain ones, with and
+without marks, and test/large.sh does so without marks for up to 16 million cells. test/crowded.sh fills one bucket of the index to
 its limit. slow/wrap.sh, which CI doesn't run, uses up all 2³² stamps twice: once with old stamps in
 the rows and columns, and once in the index. test/sparse_memory.sh checks that sparse tables of
-eleven kinds of value take under 2 bytes of real memory for each cell.
+eleven kinds of value take under 2 bytes of real memory for each cell, as does one with the largest room.

@@ -88,6 +88,31 @@ fn window(rows: Size, has_source: Bool) {
   })
 }
 
+// Each try reads and writes a patch of a large map under a mark, and is then undone or kept.
+fn tries(is_kept: Bool) {
+  var grid = Table.new(4000, 4000, u32(0), room: 1000), rng = random.new(1)
+  for cell in 0..1_000_000 { grid.set(cell / 4000, cell % 4000, 1) }
+  report(
+    "mark, read, write and {if is_kept { "keep" } else { "undo" }}, per cell",
+    9_000_000,
+    () => {
+      var sum = 0
+      for _ in 0..10_000 {
+        (top, left) = (rng.below(220), rng.below(3970))
+        grid.mark()
+        for row in top..top + 30 {
+          for column in left..left + 30 { grid.set(row, column, grid.at(row, column) + 1) }
+        }
+
+        sum += grid.at(top, left)
+        if is_kept { grid.keep() } else { grid.undo() }
+      }
+
+      sum
+    },
+  )
+}
+
 fn main() {
   tiny_tables()
   line("a column", 0)
@@ -101,4 +126,6 @@ fn main() {
   window(200_000, false)
   window(200_000, true)
   window(2000, true)
+  tries(false)
+  tries(true)
 }
