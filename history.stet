@@ -132,13 +132,6 @@ pub spec fn History.follows(self, before: History<T>, change: Change<T>) -> Bool
 
 pub proof fn one_more<T: Owned>(before: History<T>, change: Change<T>) {
   claim before.then([change]).follows(before, change)
-
-  alone = History<T> { shape: before.shape, changes: [change] }
-  prove every cell in 0..before.shape.cell_slots {
-    before.then([change]).is_joined_at(cell, before, alone)
-  } by {
-    join_at(before, alone, cell)
-  }
 }
 
 // The rest is about listings.
@@ -205,8 +198,6 @@ pub proof fn list_next<T: Owned>(
 ) {
   require history.is_current(cell), history.lists_before(history.rank_of(cell), cells)
   claim history.lists_before(history.rank_of(cell) + 1, cells + [cell])
-
-  unfold history.lists_before(history.rank_of(cell), cells)
 }
 
 // The rank after those of the list's first `count` cells.
@@ -231,17 +222,11 @@ pub proof fn list_has_no_gap<T: Owned>(history: History<T>, cells: [WrittenCell<
     }
   } by {
     slot_of_position(shape, slot)
-    prove times_listed(cells, shape.row_of(slot), shape.column_of(slot)) == 1
     count_range(
       cells,
       cell => cell.row == shape.row_of(slot) and cell.column == shape.column_of(slot),
     )
   }
-}
-
-pub proof fn last_of_from<T: Owned>(changes: [Change<T>], start: Int, slot: Int) {
-  require 0 <= start <= changes.size
-  claim last_of(changes[start..], slot) == max(last_of(changes, slot) - start, -1)
 }
 
 // Leaving out a history's first changes only moves the others' positions.
@@ -252,10 +237,4 @@ pub proof fn from_start<T: Owned>(history: History<T>, start: Int, cell: Int) {
 
   claim last_of(rest.changes, cell) == max(last_of(history.changes, cell) - start, -1)
   claim rest.covered_at(cell) == max(history.covered_at(cell) - start, -1)
-
-  shape = history.shape
-  last_of_from(history.changes, start, cell)
-  last_of_from(history.changes, start, shape.cell_slots + whole_area)
-  last_of_from(history.changes, start, shape.cell_slots + 1 + shape.row_of(cell))
-  last_of_from(history.changes, start, shape.cell_slots + 1 + shape.rows + shape.column_of(cell))
 }

@@ -254,12 +254,6 @@ pub fn list_since_mark(edit grid: Table<Int>, changes: [Change]) -> List<Written
 
     spec since = grid.history_since(depth)
     spec next = history.Change<Int> { slot: change.area.slot_in(grid), value: change.value }
-    prove every r in 0..grid.rows() {
-      every c in 0..grid.columns() {
-        plain_cell(0, changes[..done + 1], r, c)
-          == plain_cell(0, changes[..done], r, c).after(change, done, r, c)
-      }
-    }
 
     apply(edit grid, change)
     prove identical(grid.history_since(depth), since.then([next]))

@@ -234,8 +234,8 @@ internal fn Timeline.written_cells<T: Owned + Copy>(self) -> List<WrittenCell<T>
       proof list_next(@history(), cells, cell)
       cells.push(cell)
     } else {
+      // This is a fill, a hidden write or a rewrite.
       prove not @history().is_listed_at(position)
-      proof skip_unlisted(@history(), position, position + 1, cells)
     }
   }
 
@@ -278,15 +278,12 @@ fn Timeline.list_settled<T: Owned + Copy>(self) -> List<WrittenCell<T>> {
     spec rank = @settled().rank_of(cell)
     proof {
       list_has_no_gap(@settled(), all, at)
-      settled_ranks_last(@settled(), @held(), @settled().rank_after(all, at), rank)
+      gap_stays_empty(@settled(), @held(), @settled().rank_after(all, at), rank)
       skip_unlisted(@history(), @settled().rank_after(all, at), rank, cells)
       join_at(@settled(), @held(), @journal.shape.slot_of(cell.row, cell.column))
     }
 
-    if @newest_fill(cell.row, cell.column) != no_change {
-      proof skip_unlisted(@history(), rank, rank + 1, cells)
-      continue
-    }
+    if @newest_fill(cell.row, cell.column) != no_change { continue }
 
     is_rewritten = @newest_write(cell.row, cell.column) != no_change
     current = if is_rewritten { @rewritten(cell.row, cell.column) } else { cell }
@@ -296,8 +293,7 @@ fn Timeline.list_settled<T: Owned + Copy>(self) -> List<WrittenCell<T>> {
 
   proof {
     list_has_no_gap(@settled(), all, all.size)
-    settled_ranks_last(@settled(), @held(), @settled().rank_after(all, all.size), @settled().size())
-    skip_unlisted(@history(), @settled().rank_after(all, all.size), @settled().size(), cells)
+    gap_stays_empty(@settled(), @held(), @settled().rank_after(all, all.size), @settled().size())
   }
 
   cells

@@ -68,6 +68,7 @@ proof fn journal_follows<T: Owned>(
   one_more(history, change)
 }
 
+// The journal's list is also the list of its history.
 proof fn journal_lists<T: Owned>(
   journal: Journal<T>,
   history: History<T>,
@@ -81,14 +82,8 @@ proof fn journal_lists<T: Owned>(
   unfold journal.lists_before(end, cells)
 }
 
-// A cell that comes before every pending change in the list was written when those began.
-proof fn settled_ranks_last<T: Owned>(settled: History<T>, held: History<T>, start: Int, end: Int) {
+// Later changes give no cell a rank among the settled ones that it didn't have.
+proof fn gap_stays_empty<T: Owned>(settled: History<T>, held: History<T>, start: Int, end: Int) {
   require settled.shape == held.shape, end <= settled.size(), settled.lists_none(start, end)
   claim settled.then(held.changes).lists_none(start, end)
-
-  prove every cell in 0..settled.shape.cell_slots {
-    settled.then(held.changes).is_joined_at(cell, settled, held)
-  } by {
-    join_at(settled, held, cell)
-  }
 }
