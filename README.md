@@ -43,8 +43,8 @@ demo/main.stet is a larger example, which searches for a knight's shortest trips
 | `rows()`, `columns()`, `has_cell(row, column)` | The table's size. |
 
 Rows and columns count from 0, and one that's outside the table panics, except in `get` and
-`has_cell`. `new` fails with `TooLarge` if the cells, rows and columns add up to 3.2 billion or more,
-or if the room is a billion or more.
+`has_cell`. `new` fails with `TooLarge` if the cells, rows and columns add up to 3.2 billion or
+more, or if the room is a billion or more.
 
 ## Going back to a mark
 To try a move and take it back, give the table some room and set a mark. This is demo/queens.stet.
@@ -151,9 +151,9 @@ them from the ring. Start at timeline.stet for that.
   another write reuses its room, nor a hidden fill's until the same row, column or whole is filled
   again. Dropping the table drops them all.
 
-bench/load.stet uses a table of 4,000 by 4,000 `u32`s in three ways, and peaks at 9 MB. To run it, use
-`stet build bench/load.stet -o tmp/load && tmp/load`. These times are the best of several runs on a
-shared machine, where a typical run took half as long again.
+bench/load.stet uses a table of 4,000 by 4,000 `u32`s in three ways, and peaks at 9 MB. To run it,
+use `stet build bench/load.stet -o tmp/load && tmp/load`. These times are the best of several runs
+on a shared machine, where a typical run took half as long again.
 
 | Use | Time |
 |-|-:|
@@ -180,8 +180,8 @@ it again with `stet build bench/load.stet --profile --for-package -o tmp/load --
   don't pay for the table's size, the cells that a fill covered, or older writes. `keep` takes
   constant time, unless it closes the last mark.
 - While a mark is open, `written` also steps through the changes since the oldest one, up to the
-  room, and the writes that those hid. `compact` doesn't end that. Nor do those changes help it to
-  stop stepping over writes that were hidden before, so if there are many, `compact` before you mark.
+  room, and the writes that those hid. `compact` doesn't end that. If fills have just hidden a
+  great many writes, `compact` before you mark, since changes that you undo won't put that right.
 - Reads and writes are a few times slower under a mark. In bench/unusual.stet, reading a cell,
   writing it and undoing that take about 25 ns in all.
 - With a room of 0, a table sets aside nothing for marks, and is within a tenth of the speed that
@@ -207,12 +207,13 @@ The claims are on the calls in refill.stet, and proved.stet has laws about whole
   shows again, and running out of room loses none.
 - A mark expires exactly when there are more changes since it than the room, and stays expired.
   `undo`, `keep` and `written_since_mark` fail and close marks just as the table above says.
-- `written_since_mark` gives the list that a new plain table would, after the changes since the mark.
+- `written_since_mark` gives the list that a new plain table would, after the changes since the
+  mark.
 - The stamps never run out, however long a mark stays open. No call panics, unless it names a row or
   a column outside the table.
 - A write or a fill renews at most eight entries or other holders of stamps, takes at most eight
-  steps to tidy the listing's links, takes at most one change out of the ring, and allocates nothing.
-  No bucket's chain has more than the 156 entries that a search walks.
+  steps to tidy the listing's links, takes at most one change out of the ring, and allocates
+  nothing. No bucket's chain has more than the 156 entries that a search walks.
 - `undo` and `keep` take no more changes out of the ring than there are since their mark.
 - `compact` changes no answer and no mark, and no call changes the table's size or its room.
 - `new` fails exactly when the table or its room is too large. Every cell of a new table reads as
@@ -233,9 +234,10 @@ Rows and columns are checked at run time, wherever your program can't prove that
 table.
 
 ### In your own claims
-A claim of yours can use any of the calls that read. But if it uses `is_written` or `written`, your
+A claim of yours can use any of the calls that read. But if it uses `is_written` or a listing, your
 program has to make that call somewhere too, or `stet prove` says that it "assumes a claim that
 isn't confirmed". `holds_write(row, column)` means the same as `is_written`, and needs no such call.
+To say that an undo has put a table back, write `grid.looks_like(old grid)`.
 
 ### With `must not panic`
 A program that has `must not panic` can make every call, as long as it proves that its rows and
@@ -250,8 +252,8 @@ after you change a claim. journal_spec.stet says what to avoid.
 - That no read, write or fill does work that grows with the table. test/constant_work.sh counts the
   work of 900 calls on tables with two million rows or columns, and allows less than one loop over
   those would take. It starts them in nine states, which include the middle and the end of a sweep
-  and of a long pass of renewal, and both halves of a long round of tidying. It repeats three of them
-  under a mark.
+  and of a long pass of renewal, and both halves of a long round of tidying. It repeats three of
+  them under a mark.
 - What marks cost. test/mark_work.sh counts the work of tries on a map of a million written cells,
   in a full room of a million under 100,000 marks, and late in a long run under an expired mark.
   Each may take only a quarter more than a small or an early one.
@@ -264,7 +266,8 @@ after you change a claim. journal_spec.stet says what to avoid.
 - When a pass of renewal is put off. Times are only measured.
 
 The proved rules are tested too. tests/model.tests compares small tables with plain ones, with and
-without marks, and test/large.sh does so without marks for up to 16 million cells. test/crowded.sh fills one bucket of the index to
-its limit. slow/wrap.sh, which CI doesn't run, uses up all 2³² stamps twice: once with old stamps in
-the rows and columns, and once in the index. test/sparse_memory.sh checks that sparse tables of
-eleven kinds of value take under 2 bytes of real memory for each cell, as does one with the largest room.
+without marks, and test/large.sh does so without marks for up to 16 million cells. test/crowded.sh
+fills one bucket of the index to its limit. slow/wrap.sh, which CI doesn't run, uses up all 2³²
+stamps twice: once with old stamps in the rows and columns, and once in the index.
+test/sparse_memory.sh checks that sparse tables of eleven kinds of value take under 2 bytes of real
+memory for each cell, as does one with the largest room.
