@@ -47,9 +47,9 @@
 =worth_renewing_at#698cf242 b397f1f6 16384 393080
 @./refill
 =Table_columns#1880c8d7 00000000 262144 000080
-=Table_fill#ee6c3281 311ea941 16384 0002800fbc01585b80000080
-=Table_fill_column#53240d70 afd9bb54 262144 3e80800fbc01585b80000080
-=Table_fill_row#c7a322ef afd9bb54 524288 3e80800fbc01585b80000080
+=Table_fill#ee6c3281 45a385a1 16384 0002800fbc0143af80000080
+=Table_fill_column#53240d70 e00f7ee2 262144 3e80800fbc0143af80000080
+=Table_fill_row#c7a322ef e00f7ee2 524288 3e80800fbc0143af80000080
 =Table_has_cell#cf591860 4f99c18e 134217728 2a3280
 =Table_rows#77babf48 00000000 524288 000080
 =Table_written#9c576e31 4f99c18e 65536 2a3280
@@ -65,4 +65,4 @@
 =Sweep_is_due#d3d91e06 52745bae 2097152 437c80
 =Sweep_retire#cdb41a36 129e337c 16384 345080bb3401000080
 @./timeline
-=Timeline_written_cells#a0a19763 99e254e3 65536 10dd802a3280585b011b7401514c01cd49013e8001585b01000101bb3401000001
+=Timeline_written_cells#a0a19763 27b33bdb 65536 10dd802a3280585b011b7401514c01cd49013e8001585b01bb3401000001

@@ -8,7 +8,6 @@ pub module
 // Each call says `claim never panics` for itself, and an importer can have `must not panic`. That
 // line here would make every importer prove the package, and may stop those that don't have it.
 
-import hint
 import ./entries { Entries }
 import ./history { Change, History, one_more }
 import ./journal { Journal }
@@ -88,11 +87,7 @@ pub inline fn Table.at(self, row: Int, column: Int) -> read T {
   claim terminates
   claim identical(some(result), @history().shown(@slot_of(row, column)))
 
-  if @is_holding {
-    hint.cold_path()
-    return @timeline.value_at(row, column)
-  }
-
+  if @is_holding { return @timeline.value_at(row, column) }
   @timeline.settled_value_at(row, column)
 }
 
@@ -164,7 +159,6 @@ pub inline fn Table.set(edit self, row: Int, column: Int, take value: T) {
 
   proof one_more(@history(), Change { slot: @slot_of(row, column), value })
   if @is_holding {
-    hint.cold_path()
     @hold(@timeline.journal.shape.cell_slot(row, column), value)
   } else {
     @timeline.write(row, column, value)
@@ -250,7 +244,6 @@ fn Table.hold(edit self, slot: u32, take value: T) {
   claim never panics
   claim @records(old self, slot, old value)
 
-  hint.no_inline()
   @marks.count_change()
   @timeline.hold(slot, value)
   @is_holding = must_hold(@marks, @timeline.pending.size)

@@ -5,7 +5,6 @@
 
 part timeline_spec
 
-import hint
 import ./history {
   Change, History, from_start, join_at, last_of, list_has_no_gap, list_next, one_more,
   skip_unlisted,
@@ -41,7 +40,6 @@ internal fn Timeline.value_at(self, row: Int, column: Int) -> read T {
   claim never panics
   claim identical(some(result), @history().shown(slot))
 
-  hint.no_inline()
   proof join_at(@settled(), @held(), slot)
   if @pending.size > 0 {
     newest = @newest_change(row, column)
