@@ -184,8 +184,8 @@ it again with `stet build bench/load.stet --profile --for-package -o tmp/load --
   great many writes, `compact` before you mark, since changes that you undo won't put that right.
 - Reads and writes are a few times slower under a mark. In bench/unusual.stet, reading a cell,
   writing it and undoing that take about 25 ns in all.
-- With a room of 0, a table sets aside nothing for marks, and is within a tenth of the speed that
-  it had without them. So is one with room, while no mark is open.
+- With a room of 0, a table sets aside nothing for marks, and pays at most about a tenth in speed
+  for them. So does one with room, while no mark is open.
 - With any room, `new` also sets aside 8 bytes and an optional value for each change, and 4 bytes
   for each cell, row and column. For numbers, the first part is only touched as far as the most
   changes that there have been under a mark at once. The second is touched a page at a time, around

@@ -47,11 +47,12 @@
 =worth_renewing_at#698cf242 b397f1f6 16384 393080
 @./refill
 =Table_columns#1880c8d7 00000000 262144 000080
-=Table_fill#ee6c3281 45a385a1 16384 0002800fbc0143af80000080
-=Table_fill_column#53240d70 e00f7ee2 262144 3e80800fbc0143af80000080
-=Table_fill_row#c7a322ef e00f7ee2 524288 3e80800fbc0143af80000080
+=Table_fill#ee6c3281 e00f7ee2 16384 3e80800fbc0143af80000080
+=Table_fill_column#53240d70 d8395151 262144 75c2800fbc0143af80000080
+=Table_fill_row#c7a322ef d8395151 524288 75c2800fbc0143af80000080
 =Table_has_cell#cf591860 4f99c18e 134217728 2a3280
 =Table_rows#77babf48 00000000 524288 000080
+=Table_takes_slow_path#6d1636b2 06659f10 134217728 000280000001000080
 =Table_written#9c576e31 4f99c18e 65536 2a3280
 @./shape
 =Shape_cell_slot#7f1e5360 0daa4a8f 134217728 1e6880

@@ -87,7 +87,7 @@ pub inline fn Table.at(self, row: Int, column: Int) -> read T {
   claim terminates
   claim identical(some(result), @history().shown(@slot_of(row, column)))
 
-  if @is_holding { return @timeline.value_at(row, column) }
+  if @takes_slow_path() { return @timeline.value_at(row, column) }
   @timeline.settled_value_at(row, column)
 }
 
@@ -158,7 +158,7 @@ pub inline fn Table.set(edit self, row: Int, column: Int, take value: T) {
   }
 
   proof one_more(@history(), Change { slot: @slot_of(row, column), value })
-  if @is_holding {
+  if @takes_slow_path() {
     @hold(@timeline.journal.shape.cell_slot(row, column), value)
   } else {
     @timeline.write(row, column, value)
@@ -232,11 +232,18 @@ inline fn Table.fill_area(edit self, area: Int, take value: T) {
     and @history().follows((old self).history(), change)
 
   proof one_more(@history(), change)
-  if @is_holding {
+  if @takes_slow_path() {
     @hold(u32(@timeline.journal.shape.cell_slots + area), value)
   } else {
     @timeline.fill(area, value)
   }
+}
+
+// This has a branch of its own so that package.counts can say that it's rare, which it can't for an
+// inline function's. Without that, a table with no marks is a fifth slower in some loops.
+fn Table.takes_slow_path(self) -> Bool {
+  if @is_holding { return true }
+  false
 }
 
 fn Table.hold(edit self, slot: u32, take value: T) {

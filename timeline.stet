@@ -189,7 +189,8 @@ fn Timeline.settle_oldest(edit self) {
   @settle(slot, value)
 }
 
-fn Timeline.settle(edit self, slot: u32, take value: T) {
+// Inlining this makes `hold` too large to be copied into a caller's loop.
+inline fn Timeline.settle(edit self, slot: u32, take value: T) {
   proved require @is_sound() and @journal.shape.uses_slot(slot)
   claim never panics
   claim @is_sound()
