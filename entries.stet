@@ -21,7 +21,8 @@ const cells_per_early_entry = 32
 // This many buckets still fit in the cache, so a table only has fewer if it has fewer cells.
 pub const cached_buckets = 1 << 17
 
-const no_slot = u32.max_value()
+// The slot of an erased entry, which is neither a cell's nor an area's.
+pub const no_slot = u32.max_value()
 
 type Shift = Int where 0 <= it < 32
 
@@ -372,6 +373,20 @@ internal fn Entries.free_write(edit self, place: u32) {
   claim every other in place + 1..@size { @keeps(other, old self) }
 
   if place < @early.size { @unchain(@slot(place), place) } else { @set_slot(place, no_slot) }
+}
+
+// Leaves an erased entry in place of a write's, which searches and listings pass over.
+internal fn Entries.erase_write(edit self, place: u32) {
+  proved require @is_sound() and place < @size and @slot_at(place) < @cell_slots
+  claim never panics
+  claim @is_sound() and @keeps_stamps(old self)
+  claim @slot_at(place) == no_slot and not @is_findable(place)
+  claim every other in 0..@size {
+    other == place or @keeps_or_drops(other, old self, (old self).slot_at(place))
+  }
+
+  @free_write(place)
+  @set_slot(place, no_slot)
 }
 
 // Drops the places from `size` on, which all have to be free.

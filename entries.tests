@@ -70,3 +70,17 @@ test "late entries that move into a full bucket don't push its oldest cells out 
     expect entries.value(try entries.find(u32(64 * lap), 0)) == if lap < 150 { lap } else { -lap }
   }
 }
+
+test "an erased entry is neither found nor visited, whether it's early or late" {
+  var entries = Entries.new(8, 8, 4, 0), visited = List<Int>()
+  erased = each(0..8)
+  for slot in 0..8 { entries.add_write(u32(slot), slot) }
+  entries.erase_write(u32(erased))
+
+  for slot in 0..8 {
+    expect (entries.find(u32(slot), 0) is none) == (slot == erased)
+  }
+
+  entries.each_write(0, 8, 8, (_, _, value) => visited.push(value))
+  expect visited == List.filled_by(8, slot => slot).filter(slot => slot != erased)
+}

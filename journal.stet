@@ -1,11 +1,11 @@
 // A table's writes and fills, in the order in which they were made.
 //
 // Each entry gets the next stamp, and a cell shows the newest entry of the four slots that cover
-// it.
+// it. An erase adds no entry. It blanks the write's, which leaves the newest of the three fills.
 
 part gaps, journal_spec, listing, listing_spec, renewal
 
-import ./entries { Entries, cached_buckets }
+import ./entries { Entries, cached_buckets, no_slot }
 import ./shape { Shape, only_used_slots_count, slot_of_position, whole_area, within_row }
 import ./sweep { Sweep }
 
@@ -61,7 +61,7 @@ internal fn Journal.new<T: Owned + Copy>(
   require least_buckets <= cached_buckets
   claim result.is_ready() and result.shape == shape
   claim every slot in 0..shape.cell_slots {
-    identical(result.shown(slot), some(initial)) and not result.shows_write(slot)
+    identical(result.ground(slot), some(initial)) and not result.shows_write(slot)
   }
 
   must_renew_at = (pace - 1) * margin(shape)
@@ -102,6 +102,16 @@ internal inline fn Journal.value_at(self, row: Int, column: Int) -> read T {
   fill = @newest_fill(row, column)
   place = @entries.find(slot, fill.end) else return @fills[fill.area].value
   @entries.value(place)
+}
+
+// Returns the value of the last fill that covered the cell, even if it has been written since.
+internal fn Journal.ground_at(self, row: Int, column: Int) -> read T {
+  require @shape.has_cell(row, column)
+  proved require @is_sound()
+  claim never panics
+  claim identical(some(result), @ground(@shape.slot_of(row, column)))
+
+  @fills[@newest_fill(row, column).area].value
 }
 
 // Whether the cell has a write that no fill has hidden.
@@ -170,6 +180,7 @@ fn Journal.is_fill_in_effect(self, place: u32) -> Bool {
   claim result
     == (slot >= @shape.cell_slots and @latest_of(slot) == place >= @fill_place(whole_area))
 
+  if @entries.slot(place) == no_slot { return false }
   area = Size.of(Int(@entries.slot(place)) - @shape.cell_slots) else return false
   @fills[area].stamp == @entries.stamp_at(place) and @fill_age(area) <= @fill_age(whole_area)
 }
@@ -250,6 +261,29 @@ inline fn Journal.append_write(edit self, slot: u32, take value: T) {
 
   @latest = proof_only(@latest.with_item_at(slot, @entries.size))
   @entries.add_write(slot, value)
+}
+
+// Takes away the cell's write, if it has one that's in effect.
+internal fn Journal.erase(edit self, row: Int, column: Int) {
+  require @shape.has_cell(row, column)
+  proved require @is_ready()
+  claim never panics
+  claim @is_ready() and @keeps_order(old self)
+  claim @reads_like_without(old self, @shape.slot_of(row, column))
+
+  place = @entries.find(@shape.cell_slot(row, column), @newest_fill(row, column).end) else return
+  @erase_write(place)
+}
+
+inline fn Journal.erase_write(edit self, place: u32) {
+  proved require @is_sound() and @is_in_effect(place)
+  spec slot = (old @entries).slot_at(place)
+  claim never panics
+  claim @is_sound() and @keeps_order(old self) and @reads_like_without(old self, slot)
+  claim @entries.size == old @entries.size and @most_kept() <= (old self).most_kept()
+
+  @latest = proof_only(@latest.with_item_at(slot, no_place))
+  @entries.erase_write(place)
 }
 
 // Puts the value in each cell of the area.

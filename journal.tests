@@ -105,11 +105,17 @@ test "having few buckets or few spare stamps changes no answer" (seed: u16) {
   shape = try Shape.of(rng.between(1, 7), rng.between(1, 7))
   var roomy = Journal.new(shape, 0, cached_buckets), crowded = Journal.new(shape, 0, rng.below(17))
   crowded.sweep = Sweep.new(shape.areas() + crowded.entries.bucket_count(), u32(rng.between(1, 60)))
+  erases_in_ten = each(0, 7)
   for step in 1..150 {
     slot = rng.below(if rng.below(3) == 0 { shape.used_slots() } else { shape.cells })
     roomy.change(slot, step)
     crowded.change(slot, step)
     if rng.below(50) == 0 { crowded.compact() }
+    if rng.below(10) < erases_in_ten {
+      (row, column) = (rng.below(shape.rows), rng.below(shape.columns))
+      roomy.erase(row, column)
+      crowded.erase(row, column)
+    }
 
     (row, column) = (rng.below(shape.rows), rng.below(shape.columns))
     expect crowded.value_at(row, column) == roomy.value_at(row, column)
@@ -138,6 +144,23 @@ fn expect_like_numbers<T: Owned + Copy + Equal>(seed: u16, make: fn(Int) -> T) {
 test "texts and optionals are kept just as numbers are" (seed: u16) {
   expect_like_numbers<Text>(seed, number => "value {number}")
   expect_like_numbers<Int?>(seed, number => if number % 2 == 0 { none } else { some(number) })
+}
+
+test "an erase shows the last fill and not an older write, wherever their entries are" {
+  var journal = Journal.new(try Shape.of(3, 3), 0, each(0, 1, 2, 4, cached_buckets))
+  journal.write(1, 1, 666)
+  journal.fill(journal.shape.column_area(1), 2)
+  journal.write(2, 2, 3)
+  journal.write(1, 1, 4)
+  for _ in 0..each(0..=4) { journal.renew_one() }
+  expect journal.value_at(1, 1) == 4 and journal.ground_at(1, 1) == 2
+
+  journal.erase(1, 1)
+  expect journal.value_at(1, 1) == 2 and not journal.is_written(1, 1)
+  expect journal.written_cells() == [WrittenCell { row: 2, column: 2, value: 3 }]
+
+  journal.compact()
+  expect journal.value_at(1, 1) == 2 and journal.entries.size == 2
 }
 
 test "a sweep renews every area's retired stamp" {

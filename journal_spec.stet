@@ -48,7 +48,7 @@ spec fn Journal.tracks_latest(self) -> Bool {
     and (every area, fill in @fills { @entries.stamped_place(fill.stamp) == @fill_place(area) })
     and every place in 0..@entries.size {
       slot = @entries.slot_at(place)
-      (if @is_in_use(place) { @shape.uses_slot(slot) })
+      (if @is_in_use(place) { @shape.uses_slot(slot) or slot == no_slot })
         and (if @entries.is_findable(place) { @is_in_use(place) and slot < @shape.cell_slots })
         and if @is_in_effect(place) { @latest_of(slot) == place and @entries.is_findable(place) }
     }
@@ -73,7 +73,7 @@ spec fn Journal.allows_shortcuts(self) -> Bool {
     and every place in 0..@entries.size {
       area = @entries.slot_at(place) - @shape.cell_slots
       (if @is_in_effect(place) { place >= @list_from })
-        and if @is_in_use(place) and area >= 0 {
+        and if @is_in_use(place) and 0 <= area < @fills.size {
           @quick_reads_below == 0
             and (@fill_kinds is :any_kind
               or (@fill_kinds is :rows_only and 1 <= area <= @shape.rows))
@@ -142,17 +142,23 @@ spec fn Journal.covering_area(self, slot: Int) -> Int {
   1 + @shape.rows + @shape.column_of(slot)
 }
 
-pub spec fn Journal.shown(self, slot: Int) -> T? {
-  if @shows_write(slot) { return @entries.value_at(@latest_of(slot)) }
+// The value of that fill, which shows unless a write is in effect.
+pub spec fn Journal.ground(self, slot: Int) -> T? {
   area = @covering_area(slot)
   if 0 <= area < @fills.size { some(@fills[area].value) } else { none }
 }
 
-spec fn Journal.agrees_at(self, slot: Int, before: Journal<T>) -> Bool {
-  identical(@shown(slot), before.shown(slot)) and @shows_write(slot) == before.shows_write(slot)
+pub spec fn Journal.shown(self, slot: Int) -> T? {
+  if @shows_write(slot) { @entries.value_at(@latest_of(slot)) } else { @ground(slot) }
 }
 
-// No read can tell the two journals apart.
+spec fn Journal.agrees_at(self, slot: Int, before: Journal<T>) -> Bool {
+  identical(@shown(slot), before.shown(slot))
+    and identical(@ground(slot), before.ground(slot))
+    and @shows_write(slot) == before.shows_write(slot)
+}
+
+// No read can tell the two journals apart, even after an erase.
 pub spec fn Journal.reads_like(self, before: Journal<T>) -> Bool {
   every slot in 0..@shape.cell_slots {
     if @shape.is_cell(slot) { @agrees_at(slot, before) }
@@ -164,7 +170,22 @@ pub spec fn Journal.reads_like_after(self, before: Journal<T>, changed: Int, val
   every slot in 0..@shape.cell_slots {
     if @shape.is_cell(slot) {
       if @shape.covers(changed, slot) {
-        identical(@shown(slot), some(value)) and @shows_write(slot) == (changed == slot)
+        identical(@shown(slot), some(value))
+          and @shows_write(slot) == (changed == slot)
+          and if changed == slot { identical(@ground(slot), before.ground(slot)) }
+      } else {
+        @agrees_at(slot, before)
+      }
+    }
+  }
+}
+
+// The same as `reads_like`, except that the erased cell has no write.
+pub spec fn Journal.reads_like_without(self, before: Journal<T>, erased: Int) -> Bool {
+  every slot in 0..@shape.cell_slots {
+    if @shape.is_cell(slot) {
+      if slot == erased {
+        identical(@ground(slot), before.ground(slot)) and not @shows_write(slot)
       } else {
         @agrees_at(slot, before)
       }

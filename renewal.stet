@@ -46,7 +46,7 @@ fn Journal.retire_all(edit self, take value: T) {
   claim never panics
   claim @is_sound() and @entries.size == 0
   claim every slot in 0..@shape.cell_slots {
-    identical(@shown(slot), some(old value)) and not @shows_write(slot)
+    identical(@ground(slot), some(old value)) and not @shows_write(slot)
   }
 
   @sweep.retire(@entries.size)
@@ -194,7 +194,9 @@ fn Journal.renew_one(edit self) {
   claim @cursor == old @cursor + 1 and @most_kept() <= (old self).most_kept()
 
   slot = @entries.slot(@cursor)
-  if slot >= @shape.cell_slots {
+  if slot == no_slot {
+    @free_erased()
+  } else if slot >= @shape.cell_slots {
     if @is_fill_in_effect(@cursor) { @keep_fill(slot) } else { @free_fill(slot) }
   } else {
     if @is_write_in_effect(@cursor) { @keep_write(slot) } else { @free_write(slot) }
@@ -254,7 +256,7 @@ inline fn Journal.keep_fill(edit self, slot: u32) {
 
 inline fn Journal.free_fill(edit self, slot: u32) {
   proved require @is_sound() and @cursor < @entries.size and @entries.slot_at(@cursor) == slot
-  proved require slot >= @shape.cell_slots
+  proved require @shape.cell_slots <= slot < no_slot
   proved require @latest_of(slot) != @cursor or @cursor < @fill_place(whole_area)
   claim never panics
   claim @is_sound() and @reads_like(old self) and @keeps_order(old self)
@@ -268,12 +270,27 @@ inline fn Journal.free_fill(edit self, slot: u32) {
   @pass_over(slot, no_place)
 }
 
+inline fn Journal.free_erased(edit self) {
+  proved require @is_sound() and @cursor < @entries.size and @entries.slot_at(@cursor) == no_slot
+  claim never panics
+  claim @is_sound() and @reads_like(old self) and @keeps_order(old self)
+  claim @cursor == old @cursor + 1 and @most_kept() <= (old self).most_kept()
+
+  @advance_cursor()
+}
+
 // Moves the cursor past the slot's entry, which has gone to a new place or to none.
 inline fn Journal.pass_over(edit self, slot: u32, new_place: Int) {
   proved require slot < @latest.size and @cursor < @entries.size
 
   proof count_after_renewal(@latest, slot, @cursor, new_place)
   @latest = proof_only(renewed_places(@latest, slot, @cursor, new_place))
+  @advance_cursor()
+}
+
+inline fn Journal.advance_cursor(edit self) {
+  proved require @cursor < @entries.size
+
   if @list_from == @cursor { @list_from = @kept }
   @cursor += 1
 }
