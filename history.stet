@@ -3,8 +3,10 @@
 import ./journal { WrittenCell, times_listed }
 import ./shape { Shape, slot_of_position, whole_area }
 
-// A write has its cell's slot, and a fill has its area's.
-pub spec data Change<T: Owned> { slot: Int, value: T }
+// A write has its cell's slot, and a fill has its area's. An erase has its cell's, and no value.
+pub spec data Change<T: Owned> { slot: Int, value: T? }
+
+pub spec fn Change.erases(self, slot: Int) -> Bool { @slot == slot and @value is none }
 
 pub spec data History<T: Owned> { shape: Shape, changes: List<Change<T>> }
 
@@ -16,6 +18,16 @@ pub spec fn last_of<T: Owned>(changes: [Change<T>], slot: Int) -> Int {
   claim every later in result + 1..changes.size { changes[later].slot != slot }
 
   changes.find_last_where(change => change.slot == slot) else -1
+}
+
+// The position of the slot's last erase, or -1 if it has none.
+pub spec fn last_erase_of<T: Owned>(changes: [Change<T>], slot: Int) -> Int {
+  opaque
+
+  claim -1 <= result < changes.size and if result >= 0 { changes[result].erases(slot) }
+  claim every later in result + 1..changes.size { not changes[later].erases(slot) }
+
+  changes.find_last_where(change => change.erases(slot)) else -1
 }
 
 // The position of the slot's first change from `start` on, or the end if it has none.
@@ -59,7 +71,7 @@ pub spec fn History.changed_at(self, cell: Int) -> Int {
 pub spec fn History.shown(self, cell: Int) -> T? {
   opaque
 
-  if @changed_at(cell) < 0 { none } else { some(@changes[@changed_at(cell)].value) }
+  if @changed_at(cell) < 0 { none } else { @changes[@changed_at(cell)].value }
 }
 
 pub spec fn History.shows_write(self, cell: Int) -> Bool {
@@ -119,7 +131,7 @@ pub proof fn join_at<T: Owned>(first: History<T>, second: History<T>, cell: Int)
 pub spec fn History.follows(self, before: History<T>, change: Change<T>) -> Bool {
   every cell in 0..@shape.cell_slots {
     (if @shape.covers(change.slot, cell) {
-      identical(@shown(cell), some(change.value)) and @shows_write(cell) == (change.slot == cell)
+      identical(@shown(cell), change.value) and @shows_write(cell) == (change.slot == cell)
     } else {
       identical(@shown(cell), before.shown(cell)) and @shows_write(cell) == before.shows_write(cell)
     })

@@ -1,11 +1,11 @@
-// Holds the latest changes to a table, in order, and finds each slot's newest one.
+// Holds the latest changes to a table, in order, and finds each slot's newest one and newest erase.
 //
 // A change joins at the new end, and can leave from either end, so they're kept in a ring. A
 // change's index counts from the oldest, and its place is where it is in the ring. The lists start
 // as all zeros, and so take no real memory until they're used.
 
 import ./entries { LateValue }
-import ./history { Change, last_of }
+import ./history { Change, last_erase_of, last_of }
 
 pub const max_room = 1_000_000_000
 
@@ -20,8 +20,9 @@ pub type Pending<T: Owned> {
 
   // These have an item for each place.
   slots: List<u32>,
-  values: List<LateValue<T>>,
+  values: List<LateValue<T>>,  // An erase has none.
   steps_back: List<u32>,  // To the slot's previous change. If it has none, it's past the oldest.
+  steps_to_erase: List<u32>,  // The same, to the slot's last erase, which may be this very change.
 
   // For each slot, one more than the place of its newest change, or 0 if it has none.
   newest_places: List<u32>,
@@ -35,13 +36,14 @@ internal fn Pending.new<T: Owned + Copy>(slot_count: Size, room: Room) -> Pendin
   claim room == 0 or result.slot_count() == slot_count
 
   if room == 0 {
-    return Pending { slots: [], values: [], steps_back: [], newest_places: [] }
+    return Pending { slots: [], values: [], steps_back: [], steps_to_erase: [], newest_places: [] }
   }
 
   Pending {
     slots: List.filled(room, u32(0)),
     values: List<LateValue<T>>.filled(room, :empty),
     steps_back: List.filled(room, u32(0)),
+    steps_to_erase: List.filled(room, u32(0)),
     newest_places: List.filled(slot_count, u32(0)),
   }
 }
@@ -56,13 +58,21 @@ internal fn Pending.slot(self, index: Int) -> u32 {
   @slots[@place_of(index)]
 }
 
-internal fn Pending.value(self, index: Int) -> read T {
+internal fn Pending.is_erase(self, index: Int) -> Bool {
   proved require @is_sound() and 0 <= index < @size
   claim never panics
-  claim identical(result, @changes[index].value)
+  claim result == (@changes[index].value is none)
+
+  @values[@place_of(index)] is not :held(_)
+}
+
+internal fn Pending.value(self, index: Int) -> read T {
+  proved require @is_sound() and 0 <= index < @size and @changes[index].value is not none
+  claim never panics
+  claim identical(some(result), @changes[index].value)
 
   prove @changes[index].slot >= 0 and @values[@place_at(index)] is :held(_)
-  :held(value) = @values[@place_of(index)] else panic("a pending change has a value")
+  :held(value) = @values[@place_of(index)] else panic("a write or a fill has a value")
   value
 }
 
@@ -76,6 +86,17 @@ internal inline fn Pending.newest(self, slot: Int) -> Int {
   if place < 0 { no_change } else { @index_of(place) }
 }
 
+// Returns the index of the slot's newest erase, or `no_change`.
+internal inline fn Pending.newest_erase(self, slot: Int) -> Int {
+  proved require @is_sound() and 0 <= slot < @slot_count()
+  claim never panics
+  claim result == last_erase_of(@changes, slot)
+
+  newest = @newest(slot)
+  if newest == no_change { return no_change }
+  max(newest - @steps_to_erase[@place_of(newest)], no_change)
+}
+
 // Returns the index of the last change before this one that has the same slot, or `no_change`.
 internal fn Pending.previous(self, index: Int) -> Int {
   proved require @is_sound() and 0 <= index < @size
@@ -87,7 +108,7 @@ internal fn Pending.previous(self, index: Int) -> Int {
   max(index - @steps_back[@place_of(index)], no_change)
 }
 
-internal fn Pending.push(edit self, slot: u32, take value: T) {
+internal fn Pending.push(edit self, slot: u32, take value: T?) {
   proved require @is_sound() and @size < @room() and slot < @slot_count()
   claim never panics
   claim @is_sound() and @has_layout_of(old self) and @size == old @size + 1
@@ -95,9 +116,10 @@ internal fn Pending.push(edit self, slot: u32, take value: T) {
 
   place = @place_of(@size)
   @steps_back[place] = u32(@size - @newest(slot))
+  @steps_to_erase[place] = if value is none { 0 } else { u32(@size - @newest_erase(slot)) }
   @changes = proof_only(@changes + [Change { slot, value }])
   @slots[place] = slot
-  @values[place] = :held(value)
+  @values[place] = if take value is some(held) { :held(held) } else { :empty }
   @newest_places[slot] = u32(place + 1)
   @size += 1
 }
@@ -117,7 +139,7 @@ internal fn Pending.drop_newest(edit self) {
 }
 
 // Removes the oldest change, and returns its slot and its value.
-internal fn Pending.take_oldest(edit self) -> (u32, T) {
+internal fn Pending.take_oldest(edit self) -> (u32, T?) {
   proved require @is_sound() and @size > 0
   claim never panics
   claim @is_sound() and @has_layout_of(old self) and @size == old @size - 1
@@ -132,8 +154,8 @@ internal fn Pending.take_oldest(edit self) -> (u32, T) {
 
   // An empty ring starts again, or a few changes at a time would come to touch all of its memory.
   @oldest = if @size == 0 { 0 } else { u32(@place_of(1)) }
-  :held(value) = replace(edit @values[place], :empty) else panic("a pending change has a value")
-  (slot, value)
+  :held(value) = replace(edit @values[place], :empty) else return (slot, none)
+  (slot, some(value))
 }
 
 fn Pending.place_of(self, index: Int) -> Int {
@@ -159,8 +181,10 @@ pub spec fn Pending.is_sound(self) -> Bool {
     and @oldest < max(@room(), 1)
     and @values.size == @room()
     and @steps_back.size == @room()
+    and @steps_to_erase.size == @room()
     and @holds_changes()
     and @is_linked()
+    and @leads_to_erases()
 }
 
 spec fn Pending.holds_changes(self) -> Bool {
@@ -170,8 +194,11 @@ spec fn Pending.holds_changes(self) -> Bool {
     place = @place_at(index)
     0 <= place < min(@slots.size, @values.size)
       and @slots[place] == change.slot < @slot_count()
-      and @values[place] is :held(value)
-      and identical(value, change.value)
+      and if @values[place] is :held(value) {
+        identical(some(value), change.value)
+      } else {
+        change.value is none
+      }
   }
 }
 
@@ -183,6 +210,17 @@ spec fn Pending.is_linked(self) -> Bool {
     @newest_places[slot] <= @room() and @is_last_before(@changes.size, slot, @newest_of(slot))
   })
     and every index, change in @changes { @is_last_before(index, change.slot, @previous_of(index)) }
+}
+
+// Each change leads to the last one up to it that erases its slot.
+spec fn Pending.leads_to_erases(self) -> Bool {
+  opaque
+
+  every index, change in @changes {
+    erase = max(index - (@steps_to_erase.get(@place_at(index)) else 0), no_change)
+    (erase == no_change or @changes[erase].erases(change.slot))
+      and every later in erase + 1..=index { not @changes[later].erases(change.slot) }
+  }
 }
 
 spec fn Pending.is_last_before(self, end: Int, slot: Int, index: Int) -> Bool {

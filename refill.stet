@@ -246,8 +246,8 @@ fn Table.takes_slow_path(self) -> Bool {
   false
 }
 
-fn Table.hold(edit self, slot: u32, take value: T) {
-  proved require @is_holding and @timeline.journal.shape.uses_slot(slot)
+fn Table.hold(edit self, slot: u32, take value: T?) {
+  proved require @is_holding and @timeline.can_take(Change { slot, value })
   claim never panics
   claim @records(old self, slot, old value)
 
@@ -501,7 +501,7 @@ internal spec fn Table.closes_mark_of(self, before: Table<T>) -> Bool {
 }
 
 // The history has one more change, and a mark expires if that makes more since it than the room.
-internal spec fn Table.records(self, before: Table<T>, slot: Int, value: T) -> Bool {
+internal spec fn Table.records(self, before: Table<T>, slot: Int, value: T?) -> Bool {
   identical(@history(), before.history().then([Change { slot, value }]))
     and @room() == before.room()
     and @open_marks() == before.open_marks()

@@ -101,7 +101,7 @@ fn Timeline.newest_fill(self, row: Int, column: Int) -> Int {
   max(@pending.newest(shape.cell_slots + whole_area), max(row_fill, column_fill))
 }
 
-// These two give the journal a change, which goes before any that are pending.
+// These three give the journal a change, which goes before any that are pending.
 internal inline fn Timeline.write(edit self, row: Int, column: Int, take value: T) {
   require @journal.shape.has_cell(row, column)
   proved require @is_sound()
@@ -110,6 +110,18 @@ internal inline fn Timeline.write(edit self, row: Int, column: Int, take value: 
   claim @is_sound() and identical(@settled(), (old self).settled().then([change]))
 
   @journal.write(row, column, value)
+  proof journal_follows(old @journal, @journal, (old self).settled(), change)
+  @settled_changes = proof_only(@settled_changes + [change])
+}
+
+internal inline fn Timeline.erase(edit self, row: Int, column: Int) {
+  require @journal.shape.has_cell(row, column)
+  proved require @is_sound()
+  spec change = Change<T> { slot: (old @journal).shape.slot_of(row, column), value: none }
+  claim never panics
+  claim @is_sound() and identical(@settled(), (old self).settled().then([change]))
+
+  @journal.erase(row, column)
   proof journal_follows(old @journal, @journal, (old self).settled(), change)
   @settled_changes = proof_only(@settled_changes + [change])
 }
@@ -127,8 +139,8 @@ internal inline fn Timeline.fill(edit self, area: Int, take value: T) {
 }
 
 // Makes a change that can be undone for as long as there's room for it.
-internal fn Timeline.hold(edit self, slot: u32, take value: T) {
-  proved require @is_sound() and @journal.shape.uses_slot(slot)
+internal fn Timeline.hold(edit self, slot: u32, take value: T?) {
+  proved require @is_sound() and @can_take(Change { slot, value })
   claim never panics
   claim @is_sound() and @adds(old self, slot, old value) and @pending.has_layout_of(old @pending)
   claim @pending.size == min(old @pending.size + 1, @pending.room())
@@ -190,8 +202,8 @@ fn Timeline.settle_oldest(edit self) {
 }
 
 // Inlining this makes `hold` too large to be copied into a caller's loop.
-inline fn Timeline.settle(edit self, slot: u32, take value: T) {
-  proved require @is_sound() and @journal.shape.uses_slot(slot)
+inline fn Timeline.settle(edit self, slot: u32, take value: T?) {
+  proved require @is_sound() and @can_take(Change { slot, value })
   claim never panics
   claim @is_sound()
     and identical(@settled(), (old self).settled().then([Change { slot, value: old value }]))
@@ -199,9 +211,9 @@ inline fn Timeline.settle(edit self, slot: u32, take value: T) {
   if slot < @journal.shape.cell_slots {
     (row, column) = @journal.shape.position(slot)
     proof slot_of_position(@journal.shape, slot)
-    @write(row, column, value)
+    if take value is some(written) { @write(row, column, written) } else { @erase(row, column) }
   } else {
-    @fill(slot - @journal.shape.cell_slots, value)
+    @fill(slot - @journal.shape.cell_slots, value else panic("a fill has a value"))
   }
 }
 
@@ -349,7 +361,7 @@ fn Timeline.rewritten<T: Owned + Copy>(self, row: Int, column: Int) -> WrittenCe
   claim never panics
   claim result.row == row
     and result.column == column
-    and identical(result.value, @pending.changes[newest].value)
+    and identical(some(result.value), @pending.changes[newest].value)
 
   WrittenCell { row, column, value: @pending.value(@newest_write(row, column)) }
 }

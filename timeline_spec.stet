@@ -18,11 +18,17 @@ pub spec fn Timeline.is_sound(self) -> Bool {
   has_history(@journal, @settled())
     and @pending.is_sound()
     and (@pending.room() == 0 or @pending.slot_count() == shape.cell_slots + shape.area_count())
-    and every change in @pending.changes { shape.uses_slot(change.slot) }
+    and every change in @pending.changes { @can_take(change) }
+}
+
+// Only a cell can be erased.
+pub spec fn Timeline.can_take(self, change: Change<T>) -> Bool {
+  shape = @journal.shape
+  if change.value is none { shape.is_cell(change.slot) } else { shape.uses_slot(change.slot) }
 }
 
 // Whether the history has gained just this change.
-pub spec fn Timeline.adds(self, before: Timeline<T>, slot: Int, value: T) -> Bool {
+pub spec fn Timeline.adds(self, before: Timeline<T>, slot: Int, value: T?) -> Bool {
   identical(@history(), before.history().then([Change { slot, value }]))
 }
 
@@ -62,7 +68,13 @@ proof fn journal_follows<T: Owned>(
   change: Change<T>,
 ) {
   require shows_history(before, history), after.shape == before.shape
-  require after.reads_like_after(before, change.slot, change.value), after.keeps_order(before)
+  require after.keeps_order(before)
+  require if change.value is some(value) {
+    after.reads_like_after(before, change.slot, value)
+  } else {
+    before.shape.is_cell(change.slot) and after.reads_like_without(before, change.slot)
+  }
+
   claim shows_history(after, history.then([change]))
 
   one_more(history, change)
