@@ -63,30 +63,37 @@ pub spec fn History.covered_at(self, cell: Int) -> Int {
   max(last_of(@changes, @shape.cell_slots + whole_area), max(row_fill, column_fill))
 }
 
-pub spec fn History.changed_at(self, cell: Int) -> Int {
-  max(last_of(@changes, cell), @covered_at(cell))
+// The position of the last fill or erase that left the cell unwritten, or -1.
+pub spec fn History.cleared_at(self, cell: Int) -> Int {
+  max(last_erase_of(@changes, cell), @covered_at(cell))
 }
 
-// The value of the last change that covered the cell.
+// The value of the last fill that covered the cell.
+pub spec fn History.ground(self, cell: Int) -> T? {
+  opaque
+
+  if @covered_at(cell) < 0 { none } else { @changes[@covered_at(cell)].value }
+}
+
 pub spec fn History.shown(self, cell: Int) -> T? {
   opaque
 
-  if @changed_at(cell) < 0 { none } else { @changes[@changed_at(cell)].value }
+  if @shows_write(cell) { @changes[last_of(@changes, cell)].value } else { @ground(cell) }
 }
 
 pub spec fn History.shows_write(self, cell: Int) -> Bool {
   opaque
 
-  last_of(@changes, cell) > @covered_at(cell)
+  last_of(@changes, cell) > @cleared_at(cell)
 }
 
-// The position of the cell's first write since a fill last covered it.
+// The position of the cell's first write since it was last cleared.
 pub spec fn History.list_rank(self, cell: Int) -> Int {
   opaque
 
   claim if @shows_write(cell) { 0 <= result < @size() and @changes[result].slot == cell }
 
-  first_of(@changes, cell, @covered_at(cell) + 1)
+  first_of(@changes, cell, @cleared_at(cell) + 1)
 }
 
 proof fn last_of_joined<T: Owned>(first: [Change<T>], second: [Change<T>], slot: Int) {
@@ -98,13 +105,29 @@ proof fn last_of_joined<T: Owned>(first: [Change<T>], second: [Change<T>], slot:
     }
 }
 
+proof fn last_erase_of_joined<T: Owned>(first: [Change<T>], second: [Change<T>], slot: Int) {
+  claim last_erase_of(first + second, slot)
+    == if last_erase_of(second, slot) >= 0 {
+      first.size + last_erase_of(second, slot)
+    } else {
+      last_erase_of(first, slot)
+    }
+}
+
 // What a cell shows after two histories, from what it shows after each alone.
 pub spec fn History.is_joined_at(self, cell: Int, first: History<T>, second: History<T>) -> Bool {
-  lasts = first.shows_write(cell) and second.covered_at(cell) < 0
-  identical(
-    @shown(cell),
-    if second.changed_at(cell) < 0 { first.shown(cell) } else { second.shown(cell) },
-  )
+  lasts = first.shows_write(cell) and second.cleared_at(cell) < 0
+  ground = if second.covered_at(cell) < 0 { first.ground(cell) } else { second.ground(cell) }
+  shown = if second.shows_write(cell) {
+    second.shown(cell)
+  } else if lasts {
+    first.shown(cell)
+  } else {
+    ground
+  }
+
+  identical(@shown(cell), shown)
+    and identical(@ground(cell), ground)
     and @shows_write(cell) == (lasts or second.shows_write(cell))
     and if @shows_write(cell) {
       @list_rank(cell)
@@ -118,6 +141,7 @@ pub proof fn join_at<T: Owned>(first: History<T>, second: History<T>, cell: Int)
 
   shape = first.shape
   last_of_joined(first.changes, second.changes, cell)
+  last_erase_of_joined(first.changes, second.changes, cell)
   last_of_joined(first.changes, second.changes, shape.cell_slots + whole_area)
   last_of_joined(first.changes, second.changes, shape.cell_slots + 1 + shape.row_of(cell))
   last_of_joined(
@@ -127,14 +151,20 @@ pub proof fn join_at<T: Owned>(first: History<T>, second: History<T>, cell: Int)
   )
 }
 
-// The cells that the change covers have its value, and a newly written one is last in the list.
+// The cells that the change covers have its value, or their ground if it has none. Only a fill
+// changes the ground, and a newly written cell is last in the list.
 pub spec fn History.follows(self, before: History<T>, change: Change<T>) -> Bool {
   every cell in 0..@shape.cell_slots {
-    (if @shape.covers(change.slot, cell) {
-      identical(@shown(cell), change.value) and @shows_write(cell) == (change.slot == cell)
-    } else {
-      identical(@shown(cell), before.shown(cell)) and @shows_write(cell) == before.shows_write(cell)
-    })
+    is_filled = change.slot != cell and @shape.covers(change.slot, cell)
+    identical(@ground(cell), if is_filled { change.value } else { before.ground(cell) })
+      and (if is_filled or change.erases(cell) {
+        identical(@shown(cell), @ground(cell)) and not @shows_write(cell)
+      } else if change.slot == cell {
+        identical(@shown(cell), change.value) and @shows_write(cell)
+      } else {
+        identical(@shown(cell), before.shown(cell))
+          and @shows_write(cell) == before.shows_write(cell)
+      })
       and if @shows_write(cell) {
         @list_rank(cell)
           == if before.shows_write(cell) { before.list_rank(cell) } else { before.size() }
@@ -248,5 +278,6 @@ pub proof fn from_start<T: Owned>(history: History<T>, start: Int, cell: Int) {
   rest = history.between(start, history.size())
 
   claim last_of(rest.changes, cell) == max(last_of(history.changes, cell) - start, -1)
+  claim last_erase_of(rest.changes, cell) == max(last_erase_of(history.changes, cell) - start, -1)
   claim rest.covered_at(cell) == max(history.covered_at(cell) - start, -1)
 }

@@ -53,8 +53,8 @@ MarkError is Shown {
   }
 }
 
-// Makes a table with `initial` in every cell, and room to undo that many writes and fills. It sets
-// aside all the memory that they will ever need, so it takes time in proportion to those sizes.
+// Makes a table with `initial` in every cell, and room to undo that many changes. It sets aside
+// all the memory that they will ever need, so it takes time in proportion to those sizes.
 pub fn Table.new<T: Owned + Copy>(rows: Size, columns: Size, initial: T, room: Size = 0) -> Table<T>
     fails TooLarge {
   claim never panics
@@ -80,7 +80,7 @@ pub fn Table.has_cell(self, row: Int, column: Int) -> Bool {
   @timeline.journal.shape.has_cell(row, column)
 }
 
-// Returns the value of the last write or fill that covered the cell.
+// Returns the cell's last write if it `is_written`, and otherwise the last fill that covered it.
 pub inline fn Table.at(self, row: Int, column: Int) -> read T {
   require @has_cell(row, column)
   claim never panics
@@ -101,7 +101,7 @@ pub inline fn Table.get(self, row: Int, column: Int) -> read T? {
   if @has_cell(row, column) { @at(row, column) } else { none }
 }
 
-// Whether the cell was written by `set`, and no fill has covered it since.
+// Whether the cell was written by `set`, and hasn't been erased or covered by a fill since.
 pub fn Table.is_written(self, row: Int, column: Int) -> Bool {
   require @has_cell(row, column)
   claim never panics
@@ -112,7 +112,7 @@ pub fn Table.is_written(self, row: Int, column: Int) -> Bool {
 }
 
 // Lists each cell that `is_written`, once, in the order in which they came to be written. In steady
-// use it takes time for the cells that it lists, and not for the rows and columns that were filled.
+// use it takes time for the cells that it lists, and not for what was filled or erased.
 pub fn Table.written<T: Owned + Copy>(self) -> List<WrittenCell<T>> {
   claim never panics
   claim terminates
@@ -150,7 +150,7 @@ pub inline fn Table.set(edit self, row: Int, column: Int, take value: T) {
   claim every r in 0..@rows() {
     every c in 0..@columns() {
       if r == row and c == column {
-        identical(@at(r, c), old value) and @holds_write(r, c)
+        identical(@at(r, c), old value) and @holds_write(r, c) and @keeps_ground_at(r, c, old self)
       } else {
         @agrees_at(r, c, old self)
       }
@@ -162,6 +162,37 @@ pub inline fn Table.set(edit self, row: Int, column: Int, take value: T) {
     @hold(@timeline.journal.shape.cell_slot(row, column), value)
   } else {
     @timeline.write(row, column, value)
+  }
+}
+
+// Takes away a cell's write, if it has one. The cell leaves the list, and reads as the last fill
+// that covered it, or as the initial value.
+pub fn Table.erase(edit self, row: Int, column: Int) {
+  require @has_cell(row, column)
+  claim never panics
+  claim never allocates
+  claim terminates
+  claim renews_a_few()
+  claim @records(old self, (old self).slot_of(row, column), none)
+  claim @has_size_of(old self)
+  claim @keeps_order_of(old self)
+  claim every r in 0..@rows() {
+    every c in 0..@columns() {
+      if r == row and c == column and (old self).holds_write(r, c) {
+        @shows_ground_at(r, c) and @keeps_ground_at(r, c, old self)
+      } else {
+        @agrees_at(r, c, old self)
+      }
+    }
+  }
+
+  claim @shows_ground_at(row, column)
+
+  proof one_more(@history(), Change<T> { slot: @slot_of(row, column), value: none })
+  if @takes_slow_path() {
+    @hold(@timeline.journal.shape.cell_slot(row, column), none)
+  } else {
+    @timeline.erase(row, column)
   }
 }
 
@@ -177,11 +208,7 @@ pub fn Table.fill_row(edit self, row: Int, take value: T) {
   claim @keeps_order_of(old self)
   claim every r in 0..@rows() {
     every c in 0..@columns() {
-      if r == row {
-        identical(@at(r, c), old value) and not @holds_write(r, c)
-      } else {
-        @agrees_at(r, c, old self)
-      }
+      if r == row { @is_filled_at(r, c, old value) } else { @agrees_at(r, c, old self) }
     }
   }
 
@@ -200,11 +227,7 @@ pub fn Table.fill_column(edit self, column: Int, take value: T) {
   claim @keeps_order_of(old self)
   claim every r in 0..@rows() {
     every c in 0..@columns() {
-      if c == column {
-        identical(@at(r, c), old value) and not @holds_write(r, c)
-      } else {
-        @agrees_at(r, c, old self)
-      }
+      if c == column { @is_filled_at(r, c, old value) } else { @agrees_at(r, c, old self) }
     }
   }
 
@@ -278,8 +301,8 @@ pub fn Table.compact(edit self) {
   @timeline.compact()
 }
 
-// Sets a mark that `undo` can go back to. It expires as soon as there are more writes and fills
-// since it than the table's room.
+// Sets a mark that `undo` can go back to. It expires as soon as there are more writes, erases and
+// fills since it than the table's room.
 pub fn Table.mark(edit self) {
   spec depth = (old self).open_marks()
   claim never panics
@@ -392,13 +415,38 @@ pub spec fn Table.holds_write(self, row: Int, column: Int) -> Bool {
   @history().shows_write(@slot_of(row, column))
 }
 
+// The value of the last fill that covered the cell, or else the initial one. It's never none.
+pub spec fn Table.ground(self, row: Int, column: Int) -> T? {
+  require @has_cell(row, column)
+
+  @history().ground(@slot_of(row, column))
+}
+
+pub spec fn Table.shows_ground_at(self, row: Int, column: Int) -> Bool {
+  require @has_cell(row, column)
+
+  identical(some(@at(row, column)), @ground(row, column)) and not @holds_write(row, column)
+}
+
+pub spec fn Table.keeps_ground_at(self, row: Int, column: Int, before: Table<T>) -> Bool {
+  require @has_cell(row, column), before.has_cell(row, column)
+
+  identical(@ground(row, column), before.ground(row, column))
+}
+
+pub spec fn Table.is_filled_at(self, row: Int, column: Int, value: T) -> Bool {
+  require @has_cell(row, column)
+
+  identical(@at(row, column), value) and @shows_ground_at(row, column)
+}
+
 pub spec fn Table.has_size_of(self, other: Table<T>) -> Bool {
   @rows() == other.rows() and @columns() == other.columns()
 }
 
 pub spec fn Table.is_filled_with(self, value: T) -> Bool {
   every r in 0..@rows() {
-    every c in 0..@columns() { identical(@at(r, c), value) and not @holds_write(r, c) }
+    every c in 0..@columns() { @is_filled_at(r, c, value) }
   }
 }
 
@@ -407,6 +455,7 @@ pub spec fn Table.agrees_at(self, row: Int, column: Int, other: Table<T>) -> Boo
 
   identical(@at(row, column), other.at(row, column))
     and @holds_write(row, column) == other.holds_write(row, column)
+    and @keeps_ground_at(row, column, other)
 }
 
 // `written` lists cells in the order of this number, which has no other meaning.
@@ -436,7 +485,8 @@ pub spec fn Table.keeps_order_of(self, before: Table<T>) -> Bool {
   }
 }
 
-// Each cell reads the same, and the same cells are written, in the same order.
+// Each cell reads the same and has the same ground, and the same cells are written, in the same
+// order.
 pub spec fn Table.looks_like(self, other: Table<T>) -> Bool {
   @has_size_of(other) and every row in 0..@rows() {
     every column in 0..@columns() {
@@ -445,7 +495,7 @@ pub spec fn Table.looks_like(self, other: Table<T>) -> Bool {
   }
 }
 
-// Every write and fill that hasn't been undone, starting with a fill of the initial value. All that
+// Every change that hasn't been undone, starting with a fill of the initial value. All that
 // the table shows depends only on this.
 internal spec fn Table.history(self) -> History<T> { @timeline.history() }
 

@@ -137,7 +137,7 @@ test "a table that's too large for its stamps is refused" {
       + "its cells, rows and columns must add up to less than 3,200,000,000"
 }
 
-type Call = at | is_written | set | fill_row | fill_column
+type Call = at | is_written | set | erase | fill_row | fill_column
 
 // Just past the edge is some other cell's, row's or column's slot.
 test "a row or a column that's outside the table panics" {
@@ -150,6 +150,7 @@ test "a row or a column that's outside the table panics" {
       :at => _ = grid.at(1, outside)
       :is_written => _ = grid.is_written(1, outside)
       :set => grid.set(1, outside, 1)
+      :erase => grid.erase(1, outside)
       :fill_row => grid.fill_row(outside, 1)
       :fill_column => grid.fill_column(outside, 1)
     }

@@ -43,10 +43,26 @@ internal fn Timeline.value_at(self, row: Int, column: Int) -> read T {
   proof join_at(@settled(), @held(), slot)
   if @pending.size > 0 {
     newest = @newest_change(row, column)
-    if newest != no_change { return @pending.value(newest) }
+    if newest != no_change {
+      if @pending.is_erase(newest) { return @ground_at(row, column) }
+      return @pending.value(newest)
+    }
   }
 
   @settled_value_at(row, column)
+}
+
+// Returns the value of the last fill that covered the cell.
+fn Timeline.ground_at(self, row: Int, column: Int) -> read T {
+  proved require @is_sound() and @pending.size > 0 and @journal.shape.is_inside(row, column)
+  spec slot = @journal.shape.slot_of(row, column)
+  claim never panics
+  claim identical(some(result), @history().ground(slot))
+
+  proof join_at(@settled(), @held(), slot)
+  fill = @newest_fill(row, column)
+  if fill != no_change { return @pending.value(fill) }
+  @journal.ground_at(row, column)
 }
 
 internal inline fn Timeline.settled_value_at(self, row: Int, column: Int) -> read T {
@@ -58,7 +74,7 @@ internal inline fn Timeline.settled_value_at(self, row: Int, column: Int) -> rea
   @journal.value_at(row, column)
 }
 
-// Whether the cell has a write that no fill has hidden.
+// Whether the cell has a write that hasn't been hidden or erased.
 internal fn Timeline.is_written(self, row: Int, column: Int) -> Bool {
   require @journal.shape.has_cell(row, column)
   proved require @is_sound()
@@ -69,20 +85,32 @@ internal fn Timeline.is_written(self, row: Int, column: Int) -> Bool {
   proof join_at(@settled(), @held(), slot)
   if @pending.size > 0 {
     newest = @newest_change(row, column)
-    if newest != no_change { return @pending.slot(newest) < @journal.shape.cell_slots }
+    if newest != no_change {
+      return @pending.slot(newest) < @journal.shape.cell_slots and not @pending.is_erase(newest)
+    }
   }
 
   @journal.is_written(row, column)
 }
 
-// Returns the index of the last pending write or fill that covers the cell, or `no_change`.
+// Returns the index of the last pending change that covers the cell, or `no_change`.
 fn Timeline.newest_change(self, row: Int, column: Int) -> Int {
   proved require @is_sound() and @pending.size > 0 and @journal.shape.is_inside(row, column)
 
-  max(@newest_write(row, column), @newest_fill(row, column))
+  max(@newest_own(row, column), @newest_fill(row, column))
 }
 
-fn Timeline.newest_write(self, row: Int, column: Int) -> Int {
+// The same, for a fill or an erase.
+fn Timeline.newest_clearing(self, row: Int, column: Int) -> Int {
+  proved require @is_sound() and @pending.size > 0 and @journal.shape.is_inside(row, column)
+  claim never panics
+  claim result == @held().cleared_at(@journal.shape.slot_of(row, column))
+
+  max(@pending.newest_erase(@journal.shape.cell_slot(row, column)), @newest_fill(row, column))
+}
+
+// The same, for a write or an erase.
+fn Timeline.newest_own(self, row: Int, column: Int) -> Int {
   proved require @is_sound() and @pending.size > 0 and @journal.shape.is_inside(row, column)
   claim never panics
   claim result == last_of(@pending.changes, @journal.shape.slot_of(row, column))
@@ -240,12 +268,12 @@ internal fn Timeline.written_cells<T: Owned + Copy>(self) -> List<WrittenCell<T>
     spec position = @settled().size() + index
     proof join_at(@settled(), @held(), @pending.changes[index].slot)
     if @first_write(0, index) is some((row, column))
-        and (@newest_fill(row, column) != no_change or not @journal.is_written(row, column)) {
+        and (@newest_clearing(row, column) != no_change or not @journal.is_written(row, column)) {
       cell = @rewritten(row, column)
       proof list_next(@history(), cells, cell)
       cells.push(cell)
     } else {
-      // This is a fill, a hidden write or a rewrite.
+      // This is a fill, an erase, a rewrite or a write that's no longer in effect.
       prove not @history().is_listed_at(position)
     }
   }
@@ -263,7 +291,7 @@ inline fn Timeline.list_journal<T: Owned + Copy>(self) -> List<WrittenCell<T>> {
   cells
 }
 
-// Lists the journal's writes that no pending fill hides, with their latest values.
+// Lists the journal's writes that no pending fill or erase clears, with their latest values.
 fn Timeline.list_settled<T: Owned + Copy>(self) -> List<WrittenCell<T>> {
   proved require @is_sound() and @pending.size > 0
   claim never panics
@@ -294,9 +322,9 @@ fn Timeline.list_settled<T: Owned + Copy>(self) -> List<WrittenCell<T>> {
       join_at(@settled(), @held(), @journal.shape.slot_of(cell.row, cell.column))
     }
 
-    if @newest_fill(cell.row, cell.column) != no_change { continue }
+    if @newest_clearing(cell.row, cell.column) != no_change { continue }
 
-    is_rewritten = @newest_write(cell.row, cell.column) != no_change
+    is_rewritten = @newest_own(cell.row, cell.column) != no_change
     current = if is_rewritten { @rewritten(cell.row, cell.column) } else { cell }
     proof list_next(@history(), cells, current)
     cells.push(current)
@@ -334,7 +362,7 @@ internal fn Timeline.written_since<T: Owned + Copy>(self, start: u32) -> List<Wr
   cells
 }
 
-// Returns the change's cell, if it's that cell's first write since both `start` and its last fill.
+// Returns the change's cell, if it's that cell's first write since `start` and its last clearing.
 fn Timeline.first_write(self, start: Int, index: Int) -> (Int, Int)? {
   proved require @is_sound() and 0 <= start <= index < @pending.size
   claim never panics
@@ -350,18 +378,18 @@ fn Timeline.first_write(self, start: Int, index: Int) -> (Int, Int)? {
   (row, column) = @journal.shape.position(slot)
   proof slot_of_position(@journal.shape, slot)
   proof from_start(@held(), start, slot)
-  from = max(start, @newest_fill(row, column) + 1)
+  from = max(start, @newest_clearing(row, column) + 1)
   if @pending.previous(index) < from <= index { (row, column) } else { none }
 }
 
 fn Timeline.rewritten<T: Owned + Copy>(self, row: Int, column: Int) -> WrittenCell<T> {
   proved require @is_sound() and @journal.shape.is_inside(row, column)
   spec newest = last_of(@pending.changes, @journal.shape.slot_of(row, column))
-  proved require newest != no_change
+  proved require newest != no_change and @pending.changes[newest].value is not none
   claim never panics
   claim result.row == row
     and result.column == column
     and identical(some(result.value), @pending.changes[newest].value)
 
-  WrittenCell { row, column, value: @pending.value(@newest_write(row, column)) }
+  WrittenCell { row, column, value: @pending.value(@newest_own(row, column)) }
 }

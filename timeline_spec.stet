@@ -45,6 +45,7 @@ spec fn shows_history<T: Owned>(journal: Journal<T>, history: History<T>) -> Boo
     and (every cell in 0..shape.cell_slots {
       if shape.is_cell(cell) {
         identical(journal.shown(cell), history.shown(cell))
+          and identical(journal.ground(cell), history.ground(cell))
           and journal.shows_write(cell) == history.shows_write(cell)
       }
     })

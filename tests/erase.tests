@@ -1,0 +1,138 @@
+// Erasing a cell, as a user of the package sees it.
+import refill { Table, WrittenCell }
+import sim
+import tasks
+
+fn triples(cells: [WrittenCell<Int>]) -> List<(Int, Int, Int)> {
+  cells.map(cell => (cell.row, cell.column, cell.value))
+}
+
+// The answers have to be the same with no mark, under one that has room, and under one that hasn't.
+fn small_table(room: Size?) -> Table<Int> {
+  var grid = Table.new(4, 4, 0, room else 0)
+  if room is not none { grid.mark() }
+  grid
+}
+
+const rooms: List<Size?> = [none, 0, 1, 2, 100]
+
+test "an erased cell leaves the list, and goes to its end if it's written again" {
+  var grid = small_table(each(rooms))
+  grid.set(1, 1, 7)
+  grid.set(2, 2, 8)
+  grid.set(0, 3, 9)
+  grid.erase(2, 2)
+  expect grid.at(2, 2) == 0 and not grid.is_written(2, 2)
+  expect triples(grid.written()) == [(1, 1, 7), (0, 3, 9)]
+
+  grid.set(2, 2, 5)
+  grid.erase(1, 1)
+  grid.set(1, 1, 6)
+  expect triples(grid.written()) == [(0, 3, 9), (2, 2, 5), (1, 1, 6)]
+}
+
+test "an erased cell reads as the last fill that covered it" {
+  var grid = small_table(each(rooms))
+  is_column_first = each(false, true)
+  grid.fill(2)
+  if is_column_first { grid.fill_column(2, 4) }
+  grid.fill_row(1, 3)
+  if not is_column_first { grid.fill_column(2, 4) }
+  grid.set(1, 2, 7)
+  grid.set(1, 2, 8)
+  grid.set(1, 0, 9)
+  grid.set(3, 3, 5)
+  for (row, column) in [(1, 2), (1, 0), (3, 3)] { grid.erase(row, column) }
+
+  expect grid.at(1, 2) == if is_column_first { 3 } else { 4 }
+  expect grid.at(1, 0) == 3 and grid.at(3, 3) == 2 and grid.written() == []
+}
+
+test "erasing a cell that isn't written alters nothing" {
+  var grid = small_table(each(rooms))
+  grid.erase(3, 3)
+  expect grid.at(3, 3) == 0 and grid.written() == []
+
+  grid.set(0, 0, 1)
+  grid.set(0, 1, 2)
+  grid.erase(0, 0)
+  grid.erase(0, 0)
+  expect grid.at(0, 0) == 0 and triples(grid.written()) == [(0, 1, 2)]
+  grid.compact()
+  expect grid.at(0, 0) == 0 and triples(grid.written()) == [(0, 1, 2)]
+}
+
+test "erasing outside the table panics" {
+  sim.allow_panics(1)
+  room = each(rooms)
+  (row, column) = each((4, 0), (0, -1))
+  expect tasks.isolated(() => {
+    var grid = small_table(room)
+    grid.erase(row, column)
+    grid.written().size
+  }) fails tasks.StopReport { .. }
+}
+
+test "a cell can be written and erased a million times" {
+  set_time_limit(120s)
+  var grid = Table.new(2, 2, 0)
+  grid.fill_row(1, 3)
+  grid.set(0, 0, 1)
+  for _ in 0..1_000_000 {
+    grid.set(1, 1, 2)
+    grid.erase(1, 1)
+  }
+
+  expect triples(grid.written()) == [(0, 0, 1)] and grid.at(1, 1) == 3
+}
+
+test "undoing an erase puts the cell back in its place, even after compacting" {
+  var grid = Table.new(4, 4, 0, room: 10)
+  grid.set(0, 0, 1)
+  grid.set(1, 1, 2)
+  grid.mark()
+  grid.erase(0, 0)
+  grid.set(2, 2, 3)
+  grid.set(3, 3, 4)
+  grid.erase(2, 2)
+  grid.set(0, 0, 5)
+  grid.compact()
+  expect triples(grid.written()) == [(1, 1, 2), (3, 3, 4), (0, 0, 5)]
+  expect triples(grid.written_since_mark()) == [(3, 3, 4), (0, 0, 5)]
+
+  grid.undo()
+  expect triples(grid.written()) == [(0, 0, 1), (1, 1, 2)]
+}
+
+test "a fill that was undone doesn't show under an erased cell" {
+  var grid = Table.new(4, 4, 0, room: 10)
+  grid.fill_row(1, 3)
+  grid.set(1, 1, 7)
+  grid.mark()
+  grid.fill_column(1, 666)
+  grid.undo()
+  grid.erase(1, 1)
+  expect grid.at(1, 1) == 3
+}
+
+test "each erase is one change, even if the cell isn't written" {
+  var grid = small_table(1)
+  grid.erase(0, 0)
+  expect grid.written_since_mark() == []
+  grid.erase(0, 0)
+  expect grid.undo() fails :expired
+}
+
+test "writing none to a table of optionals isn't an erase" {
+  var grid = Table<Text?>.new(1, 2, some("ground"), room: each(0, 1, 10))
+  grid.mark()
+  grid.set(0, 0, none)
+  grid.set(0, 1, none)
+  grid.erase(0, 1)
+  for _ in 0..2 {
+    expect grid.at(0, 0) is none and grid.at(0, 1) == "ground"
+    expect grid.written().map(cell => cell.column) == [0]
+    grid.keep()
+    grid.mark()
+  }
+}
