@@ -132,6 +132,11 @@ fn expect_like_numbers<T: Owned + Copy + Equal>(seed: u16, make: fn(Int) -> T) {
     slot = rng.below(if rng.below(3) == 0 { shape.used_slots() } else { shape.cells })
     numbers.change(slot, step)
     others.change(slot, make(step))
+    if step % 3 == 0 {
+      (row, column) = (rng.below(shape.rows), rng.below(shape.columns))
+      numbers.erase(row, column)
+      others.erase(row, column)
+    }
 
     (row, column) = (rng.below(shape.rows), rng.below(shape.columns))
     expect others.value_at(row, column) == make(numbers.value_at(row, column))

@@ -2,24 +2,35 @@
 import random
 import refill { MarkError, Table, WrittenCell }
 
-type PlainTable { cells: List<List<Int>>, written: List<(Int, Int)> = [] }
+// `ground` is a second table, which gets only the fills.
+type PlainTable { cells: List<List<Int>>, ground: List<List<Int>>, written: List<(Int, Int)> = [] }
 
 fn PlainTable.new(rows: Size, columns: Size, initial: Int) -> PlainTable {
-  PlainTable { cells: List.filled(rows, List.filled(columns, initial)) }
+  cells = List.filled(rows, List.filled(columns, initial))
+  PlainTable { cells, ground: cells }
 }
 
-type Change = set(Int, Int) | fill_row(Int) | fill_column(Int) | fill
+type Change = set(Int, Int) | erase(Int, Int) | fill_row(Int) | fill_column(Int) | fill
 
 fn PlainTable.apply(edit self, change: Change, value: Int) {
   match change {
     :set(row, column) => @cells[row][column] = value
+    :erase(row, column) => @cells[row][column] = @ground[row][column]
     :fill_row(row) => @cells[row].fill(value)
     :fill_column(column) => for edit line in @cells { line[column] = value }
     :fill => for edit line in @cells { line.fill(value) }
   }
 
   match change {
+    :set(_, _) | :erase(_, _) => {}
+    :fill_row(row) => @ground[row].fill(value)
+    :fill_column(column) => for edit line in @ground { line[column] = value }
+    :fill => for edit line in @ground { line.fill(value) }
+  }
+
+  match change {
     :set(row, column) => @written.push_unique((row, column))
+    :erase(row, column) => @written.retain(cell => cell != (row, column))
     :fill_row(filled) => @written.retain(((row, _)) => row != filled)
     :fill_column(filled) => @written.retain(((_, column)) => column != filled)
     :fill => @written.clear()
@@ -43,6 +54,7 @@ fn Pair.apply(edit self, change: Change) {
   @plain.apply(change, @changes)
   match change {
     :set(row, column) => @grid.set(row, column, @changes)
+    :erase(row, column) => @grid.erase(row, column)
     :fill_row(row) => @grid.fill_row(row, @changes)
     :fill_column(column) => @grid.fill_column(column, @changes)
     :fill => @grid.fill(@changes)
@@ -66,17 +78,24 @@ fn Pair.expect_agreement(self) {
 }
 
 // How often each kind of change is made, relative to the others.
-data Mix { sets: Size, rows: Size, columns: Size, wholes: Size }
+data Mix { sets: Size, rows: Size, columns: Size, wholes: Size, erases: Size = 0 }
 
 fn Mix.pick(self, edit rng: random.Rng, grid: Table<Int>) -> Change {
-  roll = rng.below(@sets + @rows + @columns + @wholes)
+  roll = rng.below(@sets + @rows + @columns + @wholes + @erases)
   if roll < @sets {
     return :set(rng.below(grid.rows()), rng.below(grid.columns()))
   }
 
   if roll < @sets + @rows { return :fill_row(rng.below(grid.rows())) }
   if roll < @sets + @rows + @columns { return :fill_column(rng.below(grid.columns())) }
-  :fill
+  if roll < @sets + @rows + @columns + @wholes { return :fill }
+
+  // In a sparse table, few erases would find a written cell by chance.
+  if rng.below(3) > 0 and rng.choice(grid.written()) is some(cell) {
+    return :erase(cell.row, cell.column)
+  }
+
+  :erase(rng.below(grid.rows()), rng.below(grid.columns()))
 }
 
 test "long random runs agree with a plain table" {
@@ -87,6 +106,9 @@ test "long random runs agree with a plain table" {
     Mix { sets: 50, rows: 1, columns: 1, wholes: 0 },
     Mix { sets: 10, rows: 1, columns: 0, wholes: 0 },
     Mix { sets: 1, rows: 10, columns: 10, wholes: 0 },
+    Mix { sets: 1, rows: 0, columns: 0, wholes: 0, erases: 1 },
+    Mix { sets: 40, rows: 1, columns: 0, wholes: 0, erases: 25 },
+    Mix { sets: 200, rows: 3, columns: 3, wholes: 1, erases: 100 },
   )
 
   var pair = Pair.new(rows, columns), rng = random.new(1)
@@ -95,7 +117,7 @@ test "long random runs agree with a plain table" {
 
 // Here the writes are far apart, so listings jump over the fills between them.
 test "runs of mostly fills agree with a plain table" {
-  seed = each(0..40)
+  seed = each(0..60)
   var rng = random.new(seed)
   (rows, columns) = if seed % 2 == 0 { (90, 2) } else { (2, 90) }
   mix = Mix {
@@ -103,6 +125,7 @@ test "runs of mostly fills agree with a plain table" {
     rows: if rows > columns { 1500 } else { 1 },
     columns: if rows > columns { rng.below(2) } else { 1500 },
     wholes: 1,
+    erases: if seed < 40 { 0 } else { rng.between(20, 200) },
   }
 
   var pair = Pair.new(rows, columns)
@@ -114,11 +137,18 @@ test "runs of mostly fills agree with a plain table" {
 
 type Row = Int where 0 <= it < 2
 type Column = Int where 0 <= it < 3
-type SmallChange = set(Row, Column) | fill_row(Row) | fill_column(Column) | fill
+
+type SmallChange =
+  | set(Row, Column)
+  | erase(Row, Column)
+  | fill_row(Row)
+  | fill_column(Column)
+  | fill
 
 fn SmallChange.widened(self) -> Change {
   match self {
     :set(row, column) => :set(row, column)
+    :erase(row, column) => :erase(row, column)
     :fill_row(row) => :fill_row(row)
     :fill_column(column) => :fill_column(column)
     :fill => :fill
@@ -136,7 +166,7 @@ test "any start, and then any changes over and over, agree with a plain table" (
 }
 
 test "compacting changes no answer" {
-  mix = Mix { sets: 200, rows: 3, columns: 3, wholes: 1 }
+  mix = Mix { sets: 200, rows: 3, columns: 3, wholes: 1, erases: each(0, 100) }
   var pair = Pair.new(12, 9), rng = random.new(2)
   for _ in 0..30 {
     for _ in 0..rng.below(200) { pair.apply(mix.pick(edit rng, pair.grid)) }
@@ -219,6 +249,7 @@ test "long random runs with marks agree with a plain table that's copied at each
   mix = each(
     Mix { sets: 3, rows: 1, columns: 1, wholes: 1 },
     Mix { sets: 40, rows: 2, columns: 2, wholes: 0 },
+    Mix { sets: 30, rows: 2, columns: 2, wholes: 1, erases: 20 },
   )
 
   var marked = MarkedPair { pair: Pair.new(rows, columns, room), room }, rng = random.new(room)

@@ -3,7 +3,8 @@ import random
 import refill { Table }
 
 // `written_at` is the number of the change that made the cell written, or 0 if it isn't.
-data PlainCell { value: u32, written_at: u32 = 0 }
+// `ground` is the value of the last fill.
+data PlainCell { value: u32, ground: u32, written_at: u32 = 0 }
 
 // No two changes have the same value, so a hidden one that came back couldn't pass for right.
 type Pair { grid: Table<u32>, plain: List<PlainCell>, changes: u32 = 0 }
@@ -34,13 +35,13 @@ fn Pair.check_list(self) {
 }
 
 // How often each kind of change is made, relative to the others.
-data Mix { sets: Size, rows: Size, columns: Size, wholes: Size }
+data Mix { sets: Size, rows: Size, columns: Size, wholes: Size, erases: Size = 0 }
 
 fn Pair.change(edit self, edit rng: random.Rng, mix: Mix, row: Int, column: Int) {
   @changes += 1
   columns = @grid.columns()
-  filled = PlainCell { value: @changes }
-  roll = rng.below(mix.sets + mix.rows + mix.columns + mix.wholes)
+  filled = PlainCell { value: @changes, ground: @changes }
+  roll = rng.below(mix.sets + mix.rows + mix.columns + mix.wholes + mix.erases)
   if roll < mix.sets {
     @grid.set(row, column, @changes)
     edit cell = @plain[row * columns + column]
@@ -52,9 +53,14 @@ fn Pair.change(edit self, edit rng: random.Rng, mix: Mix, row: Int, column: Int)
   } else if roll < mix.sets + mix.rows + mix.columns {
     @grid.fill_column(column, @changes)
     for each_row in 0..@grid.rows() { @plain[each_row * columns + column] = filled }
-  } else {
+  } else if roll < mix.sets + mix.rows + mix.columns + mix.wholes {
     @grid.fill(@changes)
     @plain.fill(filled)
+  } else {
+    @grid.erase(row, column)
+    edit cell = @plain[row * columns + column]
+    cell.value = cell.ground
+    cell.written_at = 0
   }
 }
 
@@ -62,7 +68,10 @@ fn compare(rows: Size, columns: Size, mix: Mix) {
   var rng = random.new(rows + mix.sets), row = 0
   var pair = Pair {
     grid: Table.new(rows, columns, u32.max_value()),
-    plain: List.filled(rows * columns, PlainCell { value: u32.max_value() }),
+    plain: List.filled(rows * columns, PlainCell {
+      value: u32.max_value(),
+      ground: u32.max_value(),
+    }),
   }
 
   var next_listing = 100
@@ -91,6 +100,8 @@ fn main() {
     compare(rows, columns, Mix { sets: 3000, rows: 1, columns: 1, wholes: 0 })
     compare(rows, columns, Mix { sets: 200_000, rows: 0, columns: 0, wholes: 1 })
     compare(rows, columns, Mix { sets: 300_000, rows: 900, columns: 900, wholes: 1 })
+    compare(rows, columns, Mix { sets: 1, rows: 0, columns: 0, wholes: 0, erases: 2 })
+    compare(rows, columns, Mix { sets: 3000, rows: 1, columns: 1, wholes: 0, erases: 3000 })
   }
 
   compare(4000, 4000, Mix { sets: 760_000, rows: 20_000, columns: 20_000, wholes: 1 })
