@@ -19,6 +19,7 @@ pub type Journal<T: Owned> {
   cursor: u32 = 0,
   may_renew_at: Size,   // A fill starts a pass once there are this many entries.
   must_renew_at: Size,  // So does a write, since a later pass might not finish in time.
+  erases: Size = 0,     // How many entries were erased since an erase last started a pass.
 
   // These let a listing do less.
   fill_kinds: FillKinds = :no_fills,
@@ -238,7 +239,7 @@ fn Journal.write_with_care(edit self, row: Int, column: Int, take value: T) {
     return
   }
 
-  // Only fills leave entries to free, so a write doesn't start a pass until it has to.
+  // Only fills and erases leave entries to free, so a write starts no pass until it has to.
   @append_write(slot, value)
   if @entries.size > @quick_writes_below { @renew_if_due(@must_renew_at) }
 }
@@ -270,9 +271,15 @@ internal fn Journal.erase(edit self, row: Int, column: Int) {
   claim never panics
   claim @is_ready() and @keeps_order(old self)
   claim @reads_like_without(old self, @shape.slot_of(row, column))
+  claim Journal.renew_one.calls.size + Journal.sweep_one.calls.size <= 8
+  claim Entries.renew_bucket.calls.size <= 8
+  claim Journal.join_one.calls.size + Journal.link_one.calls.size <= 8
 
   place = @entries.find(@shape.cell_slot(row, column), @newest_fill(row, column).end) else return
   @erase_write(place)
+  if place == @list_from { @is_skipping = true }
+  starts_pass = @count_erase()
+  @renew_if_due(if starts_pass { 0 } else { @must_renew_at })
 }
 
 inline fn Journal.erase_write(edit self, place: u32) {

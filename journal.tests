@@ -255,6 +255,39 @@ test "listings get quick again some time after a great many writes are hidden at
   expect journal.listing_steps() <= 100
 }
 
+test "walkers leave the journal short, though nothing is filled" {
+  var journal = empty_journal(101, 300)
+  journal.write(100, 0, 9)
+  for tick in 0..300 {
+    for walker in 0..100 {
+      if tick > 0 { journal.erase(walker, tick - 1) }
+      journal.write(walker, tick, 1)
+      expect journal.entries.size <= 3 * 101 + 64
+    }
+  }
+}
+
+// Writes 20,000 cells, and then erases them all by striding through them. Before each erase, a
+// listing may take this many steps for each cell that's left, and a few besides.
+fn expect_listings_shrink(edit journal: Journal<Int>, stride: Int, steps_per_cell: Int) {
+  for cell in 0..20_000 { journal.change(cell, 1) }
+  for done in 0..20_000 {
+    if done % 50 == 0 {
+      expect journal.listing_steps() <= steps_per_cell * (20_000 - done) + 150
+    }
+
+    cell = ((done + 1) * stride).floor_mod(20_000)
+    journal.erase(cell / journal.shape.columns, cell % journal.shape.columns)
+  }
+
+  expect journal.listing_steps() <= 150
+}
+
+test "erases alone keep a listing short, in any order" {
+  var journal = empty_journal(200, 200)
+  expect_listings_shrink(edit journal, each(1, -1, 7919), 3)
+}
+
 test "after compacting, a listing takes a few steps for each cell that it lists" (seed: u16) {
   var rng = random.new(seed), journal = empty_journal(300, 100)
   fills_per_write = rng.between(1, 100)

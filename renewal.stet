@@ -1,9 +1,10 @@
 // Renews the stamps, a few at a time, before they run out.
 //
 // The journal has a fixed size. Before it fills up, a pass of renewal goes through it from oldest
-// to newest, a few entries for each one that's added. The pass moves each entry that's still in
-// effect to the lowest free stamp, and takes the stamp away from each slot whose entry is hidden.
-// No entry ever moves past another, so stamps compare correctly even in the middle of a pass.
+// to newest, a few entries for each one that's added or erased. The pass moves each entry that's
+// still in effect to the lowest free stamp, and takes the stamp away from each slot whose entry is
+// hidden. No entry ever moves past another, so stamps compare correctly even in the middle of a
+// pass.
 //
 //     0         kept       cursor                size
 //     | renewed | free     | waiting for renewal | free     |
@@ -56,8 +57,22 @@ fn Journal.retire_all(edit self, take value: T) {
   @fill_kinds = :no_fills
   @list_from = 0
   @linked = 0
+  @erases = 0
   @quick_reads_below = quick_read_limit(@entries)
   @await_next_pass()
+}
+
+// Returns whether the erase should start a pass, which it does once about half as many entries have
+// been erased as there are. That needs no sample, and doesn't wait for the journal to grow.
+fn Journal.count_erase(edit self) -> Bool {
+  if @erases < (Int(@entries.size) + least_growth) / 2 {
+    @erases += 1
+    return false
+  }
+
+  if @is_renewing() { return false }
+  @erases = 0
+  true
 }
 
 // Puts off a pass that's due, if it would free too little to be worth its time.

@@ -136,3 +136,34 @@ test "writing none to a table of optionals isn't an erase" {
     grid.mark()
   }
 }
+
+// test/erase_work.sh counts the work that the rest take.
+
+// Each walker moves along its row, and the table is listed on each tick. One write lasts.
+fn walk(side: Size, walkers: Size, ticks: Size, room: Size = 0) -> Table<Int> {
+  var grid = Table.new(side, side, 0, room)
+  if room > 0 { grid.mark() }
+  grid.set(side - 1, side - 1, 9)
+  for walker in 0..walkers { grid.set(walker, 0, 1) }
+  move_walkers(edit grid, walkers, ticks)
+  grid
+}
+
+fn move_walkers(edit grid: Table<Int>, walkers: Size, ticks: Size) {
+  for tick in 1..=ticks {
+    for walker in 0..walkers {
+      grid.erase(walker, (tick - 1) % grid.columns())
+      grid.set(walker, tick % grid.columns(), 1)
+    }
+
+    expect grid.written().size == walkers + 1
+  }
+}
+
+test "a thousand walkers leave nothing on the list behind them" {
+  set_time_limit(120s)
+  grid = walk(4000, 1000, 3000)
+  expect triples(grid.written())
+    == [(3999, 3999, 9)] + List.filled_by(1000, walker => (walker, 3000, 1))
+  expect grid.at(0, 0) == 0
+}

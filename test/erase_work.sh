@@ -1,0 +1,32 @@
+#!/bin/sh
+# Checks that a listing doesn't pay for all the cells that were erased before it.
+# `stet eval` counts work exactly, so this doesn't depend on the machine.
+set -e
+
+# A call that fails or runs out of time gives no number, and that stops the script.
+work() {
+  stet eval tests/erase.tests --for 2m --cost "$1.has_cell(0, 0)" |
+    sed -n '/=> true$/ { n; s/.* \([0-9]*\) units of work.*/\1/p; }' | grep .
+}
+
+# The average work of one more tick, as the N in a call goes from one number to another.
+average() {
+  before=$(work "$(echo "$1" | sed "s/N/$2/")")
+  after=$(work "$(echo "$1" | sed "s/N/$3/")")
+  echo $(((after - before) / ($3 - $2)))
+}
+
+# The second amount may be a quarter more than the first.
+compare() {
+  echo "$1: $3 units of work each, against $2"
+  test "$3" -gt 0
+  test "$3" -le $(($2 * 5 / 4))
+}
+
+early=$(average "walk(4000, 1000, N)" 100 200)
+late=$(average "walk(4000, 1000, N)" 2900 3000)
+compare "Late ticks of a thousand walkers" "$early" "$late"
+
+early=$(average "walk(4000, 100, N, 500)" 100 200)
+late=$(average "walk(4000, 100, N, 500)" 2900 3000)
+compare "Late ticks under an expired mark" "$early" "$late"
