@@ -11,7 +11,7 @@
 // there are enough of them, a round of tidying takes a few steps for each change. It first goes
 // back along the links, and joins the gaps on either side of each write that has been hidden. Then
 // it links the new entries. So a round takes time for those and for the writes that the last one
-// found, and none for older fills.
+// found, and none for older fills. An erased entry is part of a gap, just as a hidden write is.
 
 part of journal
 
@@ -46,6 +46,22 @@ fn Journal.consider_tidying(edit self) {
     @join_before = start
   } else {
     @tidy_at += unlinked / 4
+  }
+}
+
+// Brings the next round forward for an erase, so that it starts before half of the writes that the
+// last one found are gone. It can't wait for new entries, since erases add none. A journal with no
+// fills doesn't need this, as its passes come often enough.
+fn Journal.hasten_tidying(edit self) {
+  proved require @is_sound()
+  claim never panics
+  claim @is_sound()
+
+  @tidy_at = max(@tidy_at - 2, 0)
+  if @entries.size >= @tidy_at and not @is_tidying {
+    @tidy_at = Int(@entries.size) + least_growth
+    @is_tidying = true
+    @join_before = @first_unlinked()
   }
 }
 

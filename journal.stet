@@ -278,6 +278,7 @@ internal fn Journal.erase(edit self, row: Int, column: Int) {
   place = @entries.find(@shape.cell_slot(row, column), @newest_fill(row, column).end) else return
   @erase_write(place)
   if place == @list_from { @is_skipping = true }
+  if @fill_kinds is not :no_fills { @hasten_tidying() }
   starts_pass = @count_erase()
   @renew_if_due(if starts_pass { 0 } else { @must_renew_at })
 }

@@ -288,6 +288,31 @@ test "erases alone keep a listing short, in any order" {
   expect_listings_shrink(edit journal, each(1, -1, 7919), 3)
 }
 
+// Here the erases are too few to start a pass.
+test "so they do among a great many fills" {
+  var journal = empty_journal(100_000, 2)
+  for row in 0..100_000 { journal.fill(journal.shape.row_area(row), 0) }
+  if each(false, true) { journal.compact() }
+  stride = each(1, -1, 7919)
+
+  // Gaps of under 16 entries are stepped through.
+  expect_listings_shrink(edit journal, stride, 16)
+}
+
+test "no listing of a few walkers is long among many fills, even during a pass" {
+  var journal = empty_journal(3000, 2), passes_seen = 0
+  journal.write(2999, 0, 9)
+  for row in 0..2999 { journal.fill(journal.shape.row_area(row), 0) }
+  for tick in 0..12_000 {
+    if tick >= 5 { journal.erase((tick - 5) % 2999, 0) }
+    journal.write(tick % 2999, 0, 1)
+    expect journal.listing_steps() <= 120
+    passes_seen += Int(journal.is_renewing())
+  }
+
+  expect passes_seen > 500
+}
+
 test "after compacting, a listing takes a few steps for each cell that it lists" (seed: u16) {
   var rng = random.new(seed), journal = empty_journal(300, 100)
   fills_per_write = rng.between(1, 100)

@@ -25,7 +25,7 @@
 =Journal_fill#328a6e5e 9e1b6433 1048576 10dd803e8075585b751d7980a3b87e00017700018010dd80000101000180909d803e8072585b6e909d80000272585b722a3280
 =Journal_fill_age#0b5bd302 4f99c18e 134217728 2a3280
 =Journal_first_unlinked#6161a2a0 619e793d 65536 f95480
-=Journal_is_fill_in_effect#23c67780 b26809d2 131072 af208000018016ec0109488000018000017810dd808d2680d5897f00007c000078
+=Journal_is_fill_in_effect#23c67780 43de7d0b 131072 af208000018016ec0110dd80000001af2080000180f0800109488000018000017810dd808d2680d5897f00007c000078
 =Journal_is_renewing#169c2b14 580693b2 2097152 c7c680
 =Journal_line_fill_age#96e6aad8 8bbae376 16777216 909d8056bd80994480fe5080000001000001000001
 =Journal_list_between#7f5514d6 b80de420 65536 000480585b7c585b7f585b6b000080000001
@@ -35,7 +35,7 @@
 =Journal_rank#ea9de483 9701ff83 67108864 696b80
 =Journal_reconsider_pass#35195c1e eea1debf 1024 12878029df011b74804f9d7f91327f00000129df7d000180000280000074e4d880103080000080
 =Journal_renew_if_due#06219935 aaab62ba 1048576 3e8080909d7f585b7b3e807f1b7401c6410100017f000280585b7f000280585b013e808000027f00027f585b7f00028055e27f000080
-=Journal_renew_one#52e01757 8d87b5f3 2097152 af208000018016ec01cb10803e80785cb977bb340110dd770001603abc7700017724d777000101495b7797ce749e0e01abc37400010181eb74000178af2080000180f08001cb1080000101fe2880000280b02b7481eb7410dd010001013abc01000101abc374000160eddc7482518000015981eb80000180000080
+=Journal_renew_one#52e01757 972c1a11 2097152 af208000018016ec0110dd8010dd0100010181eb01cb10803e80785cb977bb340110dd770001603abc7700017724d777000101495b7797ce749e0e01abc37400010181eb74000178af2080000180f08001cb1080000101fe2880000280b02b7481eb7410dd010001013abc01000101abc374000160eddc7482518000015981eb80000180000180000080
 =Journal_renew_some#0f449a60 02285912 262144 def7801b7486c6418610dd80585b66000080
 =Journal_retire_all#612d10e5 5f6cb270 16384 6b7480
 =Journal_samples_in_effect#3ac0c53f 80c604fb 1024 0001801b748abb6e8a00018a16ec01cb108a000181fe288a00028a585b86c3c78a000080

@@ -113,6 +113,26 @@ fn tries(is_kept: Bool) {
   )
 }
 
+// A thousand walkers each leave their cell for the next, and the table is listed on each tick.
+fn walkers(filled_rows: Size) {
+  var grid = Table.new(4000, 4000, u32(0))
+  grid.set(3999, 3999, 9)
+  for row in 0..filled_rows { grid.fill_row(row, 2) }
+  report("walk over {filled_rows} filled rows, per step", 4_000_000, () => {
+    var sum = 0
+    for tick in 0..4000 {
+      for walker in 0..1000 {
+        if tick > 0 { grid.erase(walker, tick - 1) }
+        grid.set(walker, tick, 1)
+      }
+
+      sum += grid.written().size
+    }
+
+    sum
+  })
+}
+
 fn main() {
   tiny_tables()
   line("a column", 0)
@@ -128,4 +148,6 @@ fn main() {
   window(2000, true)
   tries(false)
   tries(true)
+  walkers(0)
+  walkers(3999)
 }

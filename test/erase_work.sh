@@ -30,3 +30,13 @@ compare "Late ticks of a thousand walkers" "$early" "$late"
 early=$(average "walk(4000, 100, N, 500)" 100 200)
 late=$(average "walk(4000, 100, N, 500)" 2900 3000)
 compare "Late ticks under an expired mark" "$early" "$late"
+
+# These ticks include whole passes of renewal, even on the large table.
+small=$(average "walk_on_filled_rows(2000, 0, N)" 0 30000)
+large=$(average "walk_on_filled_rows(200_000, 0, N)" 0 30000)
+compare "Ticks among 200,000 filled rows" "$small" "$large"
+
+for crowd in 50_000 1_000_000; do
+  large=$(average "walk_on_filled_rows(200_000, $crowd, N)" 0 100)
+  compare "The first ticks after $crowd cells were erased" "$small" "$large"
+done

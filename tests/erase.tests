@@ -167,3 +167,21 @@ test "a thousand walkers leave nothing on the list behind them" {
     == [(3999, 3999, 9)] + List.filled_by(1000, walker => (walker, 3000, 1))
   expect grid.at(0, 0) == 0
 }
+
+// Every row has been filled since the lasting write. A crowd has come and gone before the walkers.
+fn walk_on_filled_rows(rows: Size, crowd: Size, ticks: Size) -> Table<Int> {
+  var grid = Table.new(rows, 50, 0)
+  grid.set(rows - 1, 0, 9)
+  for row in 0..rows - 1 { grid.fill_row(row, 2) }
+  for cell in 0..crowd { grid.set(cell / 50, cell % 50, 1) }
+  for cell in reverse 0..crowd { grid.erase(cell / 50, cell % 50) }
+  for walker in 0..20 { grid.set(walker, 0, 1) }
+  move_walkers(edit grid, 20, ticks)
+  grid
+}
+
+test "the ground shows again behind a crowd and some walkers" {
+  grid = walk_on_filled_rows(2000, 1000, 110)
+  expect triples(grid.written()) == [(1999, 0, 9)] + List.filled_by(20, walker => (walker, 10, 1))
+  expect grid.at(0, 9) == 2 and grid.at(19, 49) == 2
+}
