@@ -22,7 +22,11 @@ pub type Pending<T: Owned> {
   slots: List<u32>,
   values: List<LateValue<T>>,  // An erase has none.
   steps_back: List<u32>,  // To the slot's previous change. If it has none, it's past the oldest.
-  steps_to_erase: List<u32>,  // The same, to the slot's last erase, which may be this very change.
+
+  // The same, to the slot's last erase, which may be this very change. Only the newest `tracked`
+  // changes have this, and no earlier one is an erase. So a table that never erases never uses it.
+  steps_to_erase: List<u32>,
+  tracked: u32 = 0,
 
   // For each slot, one more than the place of its newest change, or 0 if it has none.
   newest_places: List<u32>,
@@ -92,8 +96,9 @@ internal inline fn Pending.newest_erase(self, slot: Int) -> Int {
   claim never panics
   claim result == last_erase_of(@changes, slot)
 
+  if @tracked == 0 { return no_change }
   newest = @newest(slot)
-  if newest == no_change { return no_change }
+  if newest < @size - @tracked { return no_change }
   max(newest - @steps_to_erase[@place_of(newest)], no_change)
 }
 
@@ -116,7 +121,11 @@ internal fn Pending.push(edit self, slot: u32, take value: T?) {
 
   place = @place_of(@size)
   @steps_back[place] = u32(@size - @newest(slot))
-  @steps_to_erase[place] = if value is none { 0 } else { u32(@size - @newest_erase(slot)) }
+  if value is none or @tracked > 0 {
+    @steps_to_erase[place] = if value is none { 0 } else { u32(@size - @newest_erase(slot)) }
+    @tracked += 1
+  }
+
   @changes = proof_only(@changes + [Change { slot, value }])
   @slots[place] = slot
   @values[place] = if take value is some(held) { :held(held) } else { :empty }
@@ -134,6 +143,7 @@ internal fn Pending.drop_newest(edit self) {
   previous = @previous(index)
   @newest_places[@slot(index)] = if previous < 0 { 0 } else { u32(@place_of(previous) + 1) }
   @values[@place_of(index)] = :empty
+  if @tracked > 0 { @tracked -= 1 }
   @size -= 1
   @changes = proof_only(@changes[..index])
 }
@@ -150,6 +160,7 @@ internal fn Pending.take_oldest(edit self) -> (u32, T?) {
   slot = @slot(0)
   if @newest_places[slot] == place + 1 { @newest_places[slot] = 0 }
   @size -= 1
+  @tracked = min(@tracked, @size)
   @changes = proof_only(@changes[1..])
 
   // An empty ring starts again, or a few changes at a time would come to touch all of its memory.
@@ -182,6 +193,7 @@ pub spec fn Pending.is_sound(self) -> Bool {
     and @values.size == @room()
     and @steps_back.size == @room()
     and @steps_to_erase.size == @room()
+    and @tracked <= @size
     and @holds_changes()
     and @is_linked()
     and @leads_to_erases()
@@ -217,7 +229,7 @@ spec fn Pending.leads_to_erases(self) -> Bool {
   opaque
 
   every index, change in @changes {
-    erase = max(index - (@steps_to_erase.get(@place_at(index)) else 0), no_change)
+    erase = @erase_of(index)
     (erase == no_change or @changes[erase].erases(change.slot))
       and every later in erase + 1..=index { not @changes[later].erases(change.slot) }
   }
@@ -250,4 +262,9 @@ spec fn Pending.newest_of(self, slot: Int) -> Int {
 
 spec fn Pending.previous_of(self, index: Int) -> Int {
   max(index - (@steps_back.get(@place_at(index)) else 0), no_change)
+}
+
+spec fn Pending.erase_of(self, index: Int) -> Int {
+  if index < @size - @tracked { return no_change }
+  max(index - (@steps_to_erase.get(@place_at(index)) else 0), no_change)
 }

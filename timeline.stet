@@ -101,7 +101,7 @@ fn Timeline.newest_change(self, row: Int, column: Int) -> Int {
 }
 
 // The same, for a fill or an erase.
-fn Timeline.newest_clearing(self, row: Int, column: Int) -> Int {
+inline fn Timeline.newest_clearing(self, row: Int, column: Int) -> Int {
   proved require @is_sound() and @pending.size > 0 and @journal.shape.is_inside(row, column)
   claim never panics
   claim result == @held().cleared_at(@journal.shape.slot_of(row, column))
@@ -363,7 +363,8 @@ internal fn Timeline.written_since<T: Owned + Copy>(self, start: u32) -> List<Wr
 }
 
 // Returns the change's cell, if it's that cell's first write since `start` and its last clearing.
-fn Timeline.first_write(self, start: Int, index: Int) -> (Int, Int)? {
+// Without `inline`, here and on `newest_clearing`, a listing under a mark does a fifth more work.
+inline fn Timeline.first_write(self, start: Int, index: Int) -> (Int, Int)? {
   proved require @is_sound() and 0 <= start <= index < @pending.size
   claim never panics
   claim (result is not none) == @held().between(start, @pending.size).is_listed_at(index - start)
