@@ -184,3 +184,27 @@ fn exercise(rows: Size, columns: Size, start: Start, rounds: Size, room: Room = 
 test "the exercise ends with a whole fill" {
   expect exercise(30, 30, each(Start.empty, :nearly_late), 6) == 0
 }
+
+// The same for erases, of cells that are written and of ones that aren't. One fill comes first, so
+// that they start rounds of tidying too.
+fn exercise_erases(rows: Size, columns: Size, start: Start, rounds: Size, room: Room = 0) -> Int {
+  timeline = timeline_over(journal_at(start, rows, columns), room)
+  var grid = Table { timeline, marks: Marks.new(room) }
+  if room > 0 { grid.mark() }
+  grid.fill_row(0, 7)
+  for round in 0..rounds {
+    for step in 0..40 {
+      grid.set(step % 4, step % 3, round)
+      grid.erase((step + 2) % 4, (step + 1) % 3)
+      grid.erase((step + 2) % 4, (step + 1) % 3)
+    }
+
+    expect grid.is_written(3, 0) and grid.at(2, 2) == round and grid.at(0, 0) == 7
+  }
+
+  entry_count(grid.timeline.journal)
+}
+
+test "the exercise of erases has passes of renewal" {
+  expect exercise_erases(30, 30, :empty, 6) < 100
+}

@@ -21,6 +21,8 @@ fn show<T: Owned + Copy + Shown>(first: T, second: T) {
   grid.set(5, 6, second)
   grid.fill_row(3, first)
   grid.fill_column(2, second)
+  grid.set(1, 2, first)
+  grid.erase(1, 2)
   grid.compact()
   grid.mark()
   grid.mark()

@@ -1,11 +1,13 @@
 #!/bin/sh
-# Checks that no read, write or fill does work that grows with the table. `stet eval` counts work
-# exactly, so this doesn't depend on the machine. About 900 calls get a limit that's less than a
+# Checks that no read, write, erase or fill does work that grows with the table. `stet eval` counts
+# work exactly, so this doesn't depend on the machine. About 900 calls get a limit that's less than a
 # single loop over the rows, the columns, the buckets or the entries of these tables would take.
 set -e
 
+exercise=exercise
+
 work() {
-  stet eval refill.tests --cost "exercise($1)" | sed -n 's/.* \([0-9]*\) units of work.*/\1/p'
+  stet eval refill.tests --cost "$exercise($1)" | sed -n 's/.* \([0-9]*\) units of work.*/\1/p'
 }
 
 check() {
@@ -16,7 +18,7 @@ check() {
     before=$(work "$size, :$start, 0, $room")
     after=$(work "$size, :$start, 6, $room")
     used=$((after - before))
-    echo "$size, $start, room $room: $used units of work"
+    echo "$exercise $size, $start, room $room: $used units of work"
     test "$before" -gt 0
     test "$used" -gt 10000
     test "$used" -le "$limit"
@@ -34,3 +36,14 @@ for start in joining_gaps linking; do check $start 450000; done
 # Under a mark, the calls also use the pending changes, whether or not those run out of room.
 for room in 7 2_000_000; do check empty 450000 $room; done
 for start in renewing_into_late linking; do check $start 550000 7; done
+
+# These make about 700 calls, most of which are erases.
+exercise=exercise_erases
+for start in empty sweeping nearly_late; do check $start 300000; done
+for room in 7 2_000_000; do check empty 300000 $room; done
+
+# From these, each call that alters a cell takes a turn of tidying, since erases start a long round.
+for start in ending_a_pass joining_gaps linking; do check $start 600000; done
+
+# And from this, it takes a turn of renewal too.
+check renewing_into_late 700000

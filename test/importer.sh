@@ -19,6 +19,8 @@ fn main() {
   grid.set(5, 6, 3.5)
   grid.fill_row(3, 4.5)
   grid.fill_column(2, 5.5)
+  grid.set(3, 4, 7.5)
+  grid.erase(3, 4)
   grid.compact()
   grid.mark()
   grid.mark()

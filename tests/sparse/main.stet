@@ -32,6 +32,20 @@ fn check_window() {
   check_peak("a window with a lasting write", grid)
 }
 
+// Four million cells are erased, and nothing is filled.
+fn check_walkers() {
+  var grid = Table.new(side, side, u32(0))
+  grid.set(side - 1, side - 1, 9)
+  for tick in 0..4000 {
+    for walker in 0..1000 {
+      if tick > 0 { grid.erase(walker, tick - 1) }
+      grid.set(walker, tick, 1)
+    }
+  }
+
+  check_peak("a thousand walkers", grid)
+}
+
 // Twenty million changes are kept in all, but few of them at once.
 fn check_unused_room() {
   var grid = Table.new(side, side, u32(0), room: 999_999_999)
@@ -54,6 +68,7 @@ fn check_peak<T: Owned + Copy>(name: Str, grid: Table<T>) {
 
 fn main() {
   check_window()
+  check_walkers()
   check_unused_room()
 
   // There's one of each kind of small value that owns no memory.
