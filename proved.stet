@@ -3,12 +3,13 @@
 import ./history { History, one_more }
 import ./refill { MarkError, Table, WrittenCell }
 
-pub type Area = cell(Int, Int) | row(Int) | column(Int) | whole
+// A change to an `erased` cell ignores its value.
+pub type Area = cell(Int, Int) | erased(Int, Int) | row(Int) | column(Int) | whole
 pub data Change { area: Area, value: Int, then_compact: Bool }
 
 spec fn Area.covers(self, row: Int, column: Int) -> Bool {
   match self {
-    :cell(r, c) => r == row and c == column
+    :cell(r, c) | :erased(r, c) => r == row and c == column
     :row(r) => r == row
     :column(c) => c == column
     :whole => true
@@ -17,7 +18,7 @@ spec fn Area.covers(self, row: Int, column: Int) -> Bool {
 
 spec fn Area.is_inside(self, rows: Int, columns: Int) -> Bool {
   match self {
-    :cell(row, column) => 0 <= row < rows and 0 <= column < columns
+    :cell(row, column) | :erased(row, column) => 0 <= row < rows and 0 <= column < columns
     :row(row) => 0 <= row < rows
     :column(column) => 0 <= column < columns
     :whole => true
@@ -26,29 +27,41 @@ spec fn Area.is_inside(self, rows: Int, columns: Int) -> Bool {
 
 spec fn Area.slot_in(self, grid: Table<Int>) -> Int {
   match self {
-    :cell(row, column) => grid.slot_of(row, column)
+    :cell(row, column) | :erased(row, column) => grid.slot_of(row, column)
     :row(row) => grid.area_slot(1 + row)
     :column(column) => grid.area_slot(1 + grid.rows() + column)
     :whole => grid.area_slot(0)
   }
 }
 
-// `written_by` is the position in the history of the cell's first write since a fill covered it.
-spec data PlainCell { value: Int, written_by: Int? }
+spec fn Change.recorded_value(self) -> Int? {
+  if @area is :erased(_, _) { none } else { some(@value) }
+}
+
+// `ground` is the value of the cell's last fill. `written_by` is the position in the history of its
+// first write since it was filled or erased.
+spec data PlainCell { value: Int, ground: Int, written_by: Int? }
 
 // One cell of a plain table, where each change overwrites every cell that it covers.
 spec fn plain_cell(initial: Int, changes: [Change], row: Int, column: Int) -> PlainCell {
   claim if result.written_by is some(position) { position < changes.size }
 
-  last = changes.last() else return PlainCell { value: initial, written_by: none }
+  last = changes.last() else return PlainCell { value: initial, ground: initial, written_by: none }
   position = changes.size - 1
   plain_cell(initial, changes[..position], row, column).after(last, position, row, column)
 }
 
 spec fn PlainCell.after(self, change: Change, position: Int, row: Int, column: Int) -> PlainCell {
   if not change.area.covers(row, column) { return self }
-  if change.area is not :cell(_, _) { return PlainCell { value: change.value, written_by: none } }
-  PlainCell { value: change.value, written_by: some(@written_by else position) }
+  match change.area {
+    :cell(_, _) => PlainCell {
+      ..self,
+      value: change.value,
+      written_by: some(@written_by else position),
+    }
+    :erased(_, _) => PlainCell { ..self, value: @ground, written_by: none }
+    else => PlainCell { value: change.value, ground: change.value, written_by: none }
+  }
 }
 
 spec fn PlainCell.is_written(self) -> Bool { @written_by is not none }
@@ -61,7 +74,9 @@ spec fn has_plain_cells(grid: Table<Int>, initial: Int, changes: [Change]) -> Bo
   every row in 0..grid.rows() {
     every column in 0..grid.columns() {
       plain = plain_cell(initial, changes, row, column)
-      grid.at(row, column) == plain.value and grid.holds_write(row, column) == plain.is_written()
+      grid.at(row, column) == plain.value
+        and grid.holds_write(row, column) == plain.is_written()
+        and grid.ground(row, column) == plain.ground
     }
   }
 }
@@ -89,20 +104,26 @@ spec fn has_plain_order(grid: Table<Int>, initial: Int, changes: [Change]) -> Bo
 fn apply(edit grid: Table<Int>, change: Change) {
   claim grid.has_size_of(old grid) and grid.keeps_order_of(old grid)
   claim change.area.is_inside(grid.rows(), grid.columns())
-  claim grid.records(old grid, change.area.slot_in(old grid), change.value)
+  claim grid.records(old grid, change.area.slot_in(old grid), change.recorded_value())
   claim every row in 0..grid.rows() {
     every column in 0..grid.columns() {
-      if change.area.covers(row, column) {
-        grid.at(row, column) == change.value
-          and grid.holds_write(row, column) == (change.area is :cell(_, _))
-      } else {
+      if not change.area.covers(row, column) {
         grid.agrees_at(row, column, old grid)
+      } else if change.area is :cell(_, _) {
+        grid.at(row, column) == change.value
+          and grid.holds_write(row, column)
+          and grid.keeps_ground_at(row, column, old grid)
+      } else if change.area is :erased(_, _) {
+        grid.shows_ground_at(row, column) and grid.keeps_ground_at(row, column, old grid)
+      } else {
+        grid.is_filled_at(row, column, change.value)
       }
     }
   }
 
   match change.area {
     :cell(row, column) => grid.set(row, column, change.value)
+    :erased(row, column) => grid.erase(row, column)
     :row(row) => grid.fill_row(row, change.value)
     :column(column) => grid.fill_column(column, change.value)
     :whole => grid.fill(change.value)
@@ -139,16 +160,60 @@ pub fn replay(rows: Size, columns: Size, initial: Int, changes: [Change]) -> Tab
 }
 
 // Whatever a cell held in the past, a value that's gone from it stays gone until it's put there
-// again.
+// again. An erase can only put back the value of the cell's last fill.
 pub fn never_reappears(edit grid: Table<Int>, row: Int, column: Int, gone: Int, changes: [Change]) {
   require grid.has_cell(row, column) and grid.at(row, column) != gone
   proved require every change in changes {
-    not (change.area.covers(row, column) and change.value == gone)
+    brought = if change.area is :erased(_, _) {
+      grid.ground(row, column)
+    } else {
+      some(change.value)
+    }
+
+    not (change.area.covers(row, column) and brought == gone)
   }
 
   claim grid.has_cell(row, column) and grid.at(row, column) != gone
 
-  for change in changes { apply(edit grid, change) }
+  for change in changes {
+    invariant grid.has_cell(row, column) and grid.at(row, column) != gone
+    invariant if grid.ground(row, column) == gone { grid.keeps_ground_at(row, column, old grid) }
+
+    apply(edit grid, change)
+  }
+}
+
+// However many times a cell is written, an erase leaves no trace of them. Until it's written again,
+// it stays off the list, and reads as its last fill.
+pub fn leaves_no_trace(
+  edit grid: Table<Int>,
+  row: Int,
+  column: Int,
+  values: [Int],
+  changes: [Change],
+) {
+  require grid.has_cell(row, column)
+  proved require every change in changes { change.area != :cell(row, column) }
+  claim grid.has_cell(row, column) and grid.shows_ground_at(row, column)
+  claim if every change in changes { not change.area.covers(row, column) } {
+    grid.keeps_ground_at(row, column, old grid)
+  }
+
+  for value in values {
+    invariant grid.has_cell(row, column) and grid.keeps_ground_at(row, column, old grid)
+
+    grid.set(row, column, value)
+  }
+
+  grid.erase(row, column)
+  for done, change in changes {
+    invariant grid.has_cell(row, column) and grid.shows_ground_at(row, column)
+    invariant if every earlier in changes[..done] { not earlier.area.covers(row, column) } {
+      grid.keeps_ground_at(row, column, old grid)
+    }
+
+    apply(edit grid, change)
+  }
 }
 
 // The list has each write that a plain table still holds, once and in order, and nothing else.
@@ -253,7 +318,10 @@ pub fn list_since_mark(edit grid: Table<Int>, changes: [Change]) -> List<Written
     invariant has_plain_writes(grid.history_since(depth), changes[..done])
 
     spec since = grid.history_since(depth)
-    spec next = history.Change<Int> { slot: change.area.slot_in(grid), value: change.value }
+    spec next = history.Change<Int> {
+      slot: change.area.slot_in(grid),
+      value: change.recorded_value(),
+    }
 
     apply(edit grid, change)
     prove identical(grid.history_since(depth), since.then([next]))

@@ -1,9 +1,10 @@
 // Generated changes are seldom inside the table, so these give the laws some that are.
 type Line = Int where 0 <= it < 3
-data SmallChange { row: Line?, column: Line?, value: u8, then_compact: Bool }
+data SmallChange { row: Line?, column: Line?, value: u8, is_erase: Bool, then_compact: Bool }
 
 fn SmallChange.widened(self) -> Change {
   area: Area = match (@row, @column) {
+    (some(row), some(column)) if @is_erase => :erased(row, column)
     (some(row), some(column)) => :cell(row, column)
     (some(row), none) => :row(row)
     (none, some(column)) => :column(column)
@@ -23,6 +24,9 @@ test "the laws hold for histories of a small table" (history: List<SmallChange>)
   never_reappears(edit grid, 1, 1, -1, changes)
   expect grid.at(1, 1) != -1
   never_runs_out(edit grid, changes)
+
+  leaves_no_trace(edit grid, 1, 1, [-1, -2], changes.filter(change => change.area != :cell(1, 1)))
+  expect grid.at(1, 1) >= 0 and not grid.is_written(1, 1)
 }
 
 type SmallStep = change(SmallChange) | mark | undo | keep
