@@ -33,12 +33,10 @@ fn Journal.list_around_gaps<T: Owned + Copy>(
   claim @lists_before(end, cells)
 
   spans = @spans_to_list(start, end)
-  proof skip_hidden(self, start, before_spans(spans, spans.size, end), cells)
   for index, span in reverse spans {
     invariant @lists_before(before_spans(spans, index, end), cells)
 
     @list_between(span.start, span.end, edit cells)
-    proof skip_hidden(self, span.end, before_spans(spans, index, end), cells)
   }
 }
 

@@ -75,7 +75,6 @@ internal fn Pending.value(self, index: Int) -> read T {
   claim never panics
   claim identical(some(result), @changes[index].value)
 
-  prove @changes[index].slot >= 0 and @values[@place_at(index)] is :held(_)
   :held(value) = @values[@place_of(index)] else panic("a write or a fill has a value")
   value
 }

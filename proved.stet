@@ -207,7 +207,6 @@ pub fn leaves_no_trace(
 
   grid.erase(row, column)
   for done, change in changes {
-    invariant grid.has_cell(row, column) and grid.shows_ground_at(row, column)
     invariant if every earlier in changes[..done] { not earlier.area.covers(row, column) } {
       grid.keeps_ground_at(row, column, old grid)
     }
