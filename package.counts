@@ -66,4 +66,4 @@
 =Sweep_is_due#d3d91e06 52745bae 2097152 437c80
 =Sweep_retire#cdb41a36 129e337c 16384 345080bb3401000080
 @./timeline
-=Timeline_written_cells#a0a19763 27b33bdb 65536 10dd802a3280585b011b7401514c01cd49013e8001585b01bb3401000001
+=Timeline_written_cells#a0a19763 24eb6080 65536 10dd802a3280585b011b7401aef001000101a4eb01000101076b01000101585b01516201000101fc51011bcf01cb100100010100010110dd0101140100010190e801000101585b0166c9010001016afb0167d4013e8001585b01bb3401000001
