@@ -32,10 +32,11 @@ demo/main.stet is a larger example, which searches for a knight's shortest trips
 | `at(row, column)` | Reads a cell. |
 | `get(row, column)` | The same, but returns none outside the table. |
 | `set(row, column, value)` | Writes a cell. |
+| `erase(row, column)` | Takes away a cell's write, so that it reads as the last fill that covered it. |
 | `fill_row(row, value)`, `fill_column(column, value)`, `fill(value)` | Refills a row, a column or everything. |
-| `is_written(row, column)` | Whether the cell was `set`, and no fill has covered it since. |
+| `is_written(row, column)` | Whether the cell was `set`, and hasn't been erased or covered by a fill since. |
 | `written()` | Lists those cells, each with its `row`, `column` and `value`, oldest first. |
-| `compact()` | Forgets all hidden writes at once. It changes no answer. |
+| `compact()` | Forgets all hidden and erased writes at once. It changes no answer. |
 | `mark()`, `open_marks()` | Sets a mark, and says how many are open. |
 | `undo()` | Closes the newest mark, and takes back every change since it. |
 | `keep()` | Closes the newest mark, and leaves its changes in place. |
@@ -45,6 +46,23 @@ demo/main.stet is a larger example, which searches for a knight's shortest trips
 Rows and columns count from 0, and one that's outside the table panics, except in `get` and
 `has_cell`. `new` fails with `TooLarge` if the cells, rows and columns add up to 3.2 billion or
 more, or if the room is a billion or more.
+
+## Erasing a cell
+```stet
+grid.fill_row(3, grass)
+grid.set(3, 4, walker)
+
+grid.erase(3, 4)  // The grass shows again, and the cell leaves the list.
+grid.set(3, 5, walker)
+```
+
+- An erased cell reads as the last fill of its row, its column or everything, however many times you
+  had written it. If there was none, it reads as the initial value.
+- The other cells keep their values and their order. If you write the cell again, it goes to the end
+  of the list.
+- Erasing a cell that isn't written is fine, and alters no cell.
+- Under a mark, an erase is a change like any other. Undoing it puts the cell back in its old place
+  in the list.
 
 ## Going back to a mark
 To try a move and take it back, give the table some room and set a mark. This is demo/queens.stet.
@@ -95,10 +113,10 @@ fn main() {
   order. Undoing a fill is the only way that a value it hid comes back.
 - Marks nest to any depth, and undoing one also takes back what newer ones kept. A copy of the table
   has its own marks.
-- Each write and each fill is one change, even if it alters no value. `compact` isn't one. Undone
+- Each write, erase and fill is one change, even if it alters no cell. `compact` isn't one. Undone
   changes no longer count, but kept ones do.
-- A write or a fill never fails for lack of room. Instead, a mark expires as soon as there are more
-  changes since it than the room, and stays expired. Newer marks are good until they expire in turn.
+- A change never fails for lack of room. Instead, a mark expires as soon as there are more changes
+  since it than the room, and stays expired. Newer marks are good until they expire in turn.
 
 These calls can fail with a `MarkError`, as in `board.undo() catch :expired { … }`.
 
@@ -115,24 +133,30 @@ eight old ones. What's still in effect gets the lowest free stamp, in the same o
 hidden loses its stamp. Then the stamps wrap around. A whole fill retires every stamp at once, and
 those are renewed in the same small steps before they could come round again.
 
+An erase takes no stamp. It blanks the cell's write, which leaves the newest of the three fills, and
+takes the same small steps to clear such blanks away.
+
 A sparse table's writes are found through a small index that stays in the cache. The large one, with
 an item for each cell, is only touched once the table remembers about one change for every 32 cells.
 
-A listing jumps over the fills and hidden writes that lie between the writes in effect. The links
-that it follows are also kept up to date a few at a time, by gaps.stet. Start at journal.stet for
-the details.
+A listing jumps over the fills, blanks and hidden writes that lie between the writes in effect. The
+links that it follows are also kept up to date a few at a time, by gaps.stet. Start at journal.stet
+for the details.
 
 Changes under a mark wait in a ring that's the size of the room, and reads look there first. They
 only go on to get their stamps when the ring is full or the last mark closes. So an undo just drops
 them from the ring. Start at timeline.stet for that.
 
 ## What it costs
-- Reads, writes and fills take constant time on every call, and not just on average, with or without
-  marks. Finding a cell usually takes one step, and at worst 156.
+- Reads, writes, erases and fills take constant time on every call, and not just on average, with or
+  without marks. Finding a cell usually takes one step, and at worst 156.
+- `erase` never allocates. In bench/unusual.stet, a walker's erase, its write and its share of a
+  listing take about 25 ns in all, or 40 ns if the rows have been filled.
 - In steady use, `written` takes time for the cells that it lists, however old they are. On average
   it steps through a few changes for each, and up to a hundred or so besides. For a list of many
   thousands, that can rise to about 16 for each. It doesn't grow with the table's size, with the
-  rows and columns that were filled or with how long you've run, and you needn't call `compact`.
+  rows and columns that were filled, with the cells that were erased or with how long you've run,
+  and you needn't call `compact`. Erases tidy up after themselves, even if you never fill.
 - After row or column fills hide a great many writes at once, `written` still steps over them for a
   while. Later fills and new writes put that right, in a number of calls that's in proportion to how
   many were hidden, as long as you go on filling rows or columns. A `fill` or a `compact` ends it at
@@ -147,9 +171,9 @@ them from the ring. Start at timeline.stet for that.
   4,000 by 4,000 empty texts take 490 MB. It may do the same for arrays, and for records of over 64
   bytes. It also copies `initial` many times: once for every 32 cells of a huge table, and more
   often for a smaller one. So in a huge table, keep an index into a list of such values.
-- Hidden values can stay in memory, even after `compact`. A hidden write's value isn't dropped until
-  another write reuses its room, nor a hidden fill's until the same row, column or whole is filled
-  again. Dropping the table drops them all.
+- Hidden and erased values can stay in memory, even after `compact`. Such a write's value isn't
+  dropped until another write reuses its room, nor a hidden fill's until the same row, column or
+  whole is filled again. Dropping the table drops them all.
 
 bench/load.stet uses a table of 4,000 by 4,000 `u32`s in three ways, and peaks at 9 MB. To run it,
 use `stet build bench/load.stet -o tmp/load && tmp/load`. These times are the best of several runs
@@ -180,27 +204,32 @@ it again with `stet build bench/load.stet --profile --for-package -o tmp/load --
   don't pay for the table's size, the cells that a fill covered, or older writes. `keep` takes
   constant time, unless it closes the last mark.
 - While a mark is open, `written` also steps through the changes since the oldest one, up to the
-  room, and the writes that those hid. `compact` doesn't end that. If fills have just hidden a
-  great many writes, `compact` before you mark, since changes that you undo won't put that right.
+  room, and the writes that those hid or erased. `compact` doesn't end that. If fills have just
+  hidden a great many writes, `compact` before you mark, since changes that you undo won't put that
+  right.
 - Reads and writes are a few times slower under a mark. In bench/unusual.stet, reading a cell,
   writing it and undoing that take about 25 ns in all.
 - With a room of 0, a table sets aside nothing for marks, and pays at most about a tenth in speed
   for them. So does one with room, while no mark is open.
-- With any room, `new` also sets aside 8 bytes and an optional value for each change, and 4 bytes
+- With any room, `new` also sets aside 12 bytes and an optional value for each change, and 4 bytes
   for each cell, row and column. For numbers, the first part is only touched as far as the most
-  changes that there have been under a mark at once. The second is touched a page at a time, around
-  the cells that you use under a mark.
+  changes that there have been under a mark at once, and 4 of its bytes only if you erase there. The
+  second is touched a page at a time, around the cells that you use under a mark.
 - For values that own memory, `new` touches all of the room. So does copying a table of any type.
 
 ## What's proved
 These hold for every size of table and of room, after any number of calls, and with marks open too.
 The claims are on the calls in refill.stet, and proved.stet has laws about whole histories of them.
 - Every read matches a plain table on which each fill was really carried out.
-- A value that's gone from a cell doesn't reappear there until a write or a fill puts it back,
-  or an undo takes back the change that removed it, however often the stamps wrap around.
-- `written` lists exactly the cells that were written and not covered since, once each, with their
-  current values, and `is_written` agrees with it. They're in the order of each cell's first write
-  since a fill last covered it.
+- An erased cell reads as the last fill that covered it, or else the initial value. It stays off the
+  list until it's written again or the erase is undone. An erase alters no other cell, and none at
+  all if its cell wasn't written.
+- A value that's gone from a cell doesn't reappear there until a write or a fill puts it back, an
+  erase uncovers it as the cell's last fill, or an undo takes back the change that removed it,
+  however often the stamps wrap around.
+- `written` lists exactly the cells that were written and not covered or erased since, once each,
+  with their current values, and `is_written` agrees with it. They're in the order of each cell's
+  first write since it was last covered or erased.
 - `undo` either puts back exactly what the table showed at the mark, with its list in the same
   order, or fails and alters no cell. `mark` and `keep` alter none.
 - What a table shows depends only on the changes that haven't been undone. So an undone change never
@@ -211,8 +240,8 @@ The claims are on the calls in refill.stet, and proved.stet has laws about whole
   mark.
 - The stamps never run out, however long a mark stays open. No call panics, unless it names a row or
   a column outside the table.
-- A write or a fill renews at most eight entries or other holders of stamps, takes at most eight
-  steps to tidy the listing's links, takes at most one change out of the ring, and allocates
+- A write, an erase or a fill renews at most eight entries or other holders of stamps, takes at most
+  eight steps to tidy the listing's links, takes at most one change out of the ring, and allocates
   nothing. No bucket's chain has more than the 156 entries that a search walks.
 - `undo` and `keep` take no more changes out of the ring than there are since their mark.
 - `compact` changes no answer and no mark, and no call changes the table's size or its room.
@@ -238,6 +267,7 @@ A claim of yours can use any of the calls that read. But if it uses `is_written`
 program has to make that call somewhere too, or `stet prove` says that it "assumes a claim that
 isn't confirmed". `holds_write(row, column)` means the same as `is_written`, and needs no such call.
 To say that an undo has put a table back, write `grid.looks_like(old grid)`.
+`ground(row, column)` is what a cell would read if it were erased, as an optional.
 
 ### With `must not panic`
 A program that has `must not panic` can make every call, as long as it proves that its rows and
@@ -249,11 +279,11 @@ slow/must_not_panic.sh releases such a program, for `Int` and `Text`. CI doesn't
 after you change a claim. journal_spec.stet says what to avoid.
 
 ## What's only tested
-- That no read, write or fill does work that grows with the table. test/constant_work.sh counts the
-  work of 900 calls on tables with two million rows or columns, and allows less than one loop over
-  those would take. It starts them in nine states, which include the middle and the end of a sweep
-  and of a long pass of renewal, and both halves of a long round of tidying. It repeats three of
-  them under a mark.
+- That no read, write, erase or fill does work that grows with the table. test/constant_work.sh
+  counts the work of 900 calls on tables with two million rows or columns, and allows less than one
+  loop over those would take. It starts them in nine states, which include the middle and the end of
+  a sweep and of a long pass of renewal, and both halves of a long round of tidying. It repeats
+  three of them under a mark. Erases are counted from seven of those states, and under a mark.
 - What marks cost. test/mark_work.sh counts the work of tries on a map of a million written cells,
   in a full room of a million under 100,000 marks, and late in a long run under an expired mark.
   Each may take only a quarter more than a small or an early one.
@@ -262,7 +292,8 @@ after you change a claim. journal_spec.stet says what to avoid.
 - What a listing costs. It's proved that its jumps miss no write, but not that they go far.
   test/listing_work.sh counts the work of rolling windows with lasting writes, by rows, by columns
   and by both, and of listings after `compact`. A far larger table or a far longer run may take only
-  a quarter more.
+  a quarter more. test/erase_work.sh does the same for walkers that erase their tracks: late in a
+  long run, under an expired mark, among 200,000 filled rows, and just after a million erases.
 - When a pass of renewal is put off. Times are only measured.
 
 The proved rules are tested too. tests/model.tests compares small tables with plain ones, with and
