@@ -235,15 +235,15 @@ The claims are on the calls in refill.stet, and proved.stet has laws about whole
 - What a table shows depends only on the changes that haven't been undone. So an undone change never
   shows again, and running out of room loses none.
 - A mark expires exactly when there are more changes since it than the room, and stays expired.
-  `undo`, `keep` and `written_since_mark` fail and close marks just as the table above says.
+  `undo`, `keep` and `written_since_mark` fail and close marks just as "Going back to a mark" says.
 - `written_since_mark` gives the list that a new plain table would, after the changes since the
   mark.
-- The stamps never run out, however long a mark stays open. No call panics, unless it names a row or
-  a column outside the table.
-- A write, an erase or a fill renews at most eight entries or other holders of stamps, takes at most
-  eight steps to tidy the listing's links, takes at most one change out of the ring, and allocates
-  nothing. No bucket's chain has more than the 156 entries that a search walks.
-- `undo` and `keep` take no more changes out of the ring than there are since their mark.
+- You can write, erase and fill forever, however long a mark stays open: the stamps never run out.
+  No call panics, unless it names a row or a column outside the table.
+- A write, an erase or a fill allocates nothing, and does only a few steps of upkeep. It renews at
+  most eight stamps, tidies at most eight of the listing's links, and stamps at most one change that
+  was waiting under a mark. Finding a cell takes at most 156 steps.
+- `undo` and `keep` go through no more changes than there are since their mark.
 - `compact` changes no answer and no mark, and no call changes the table's size or its room.
 - `new` fails exactly when the table or its room is too large. Every cell of a new table reads as
   the initial value, and none counts as written.
@@ -253,9 +253,10 @@ The claims are on the calls in refill.stet, and proved.stet has laws about whole
 Where the proofs stop:
 - They're checked for `Int` and `u32` values, and the laws about histories for `Int`. The code never
   looks inside a value, and texts and optionals are tested.
-- The limits on work count calls of the functions that renew an entry, a holder or a bucket, tidy a
-  link or take a change out of the ring. They wouldn't see a new loop that called none of those, so
-  constant time as a whole is only tested.
+- The limits on work count only the steps that they name, and wouldn't see a slow loop of another
+  kind. So constant time as a whole is only tested.
+- No proof limits the time that a listing takes. That it doesn't pay for erased cells, hidden writes
+  or old fills is only tested, and REVIEWS.md has cases where it does pay.
 - If your values own memory, a change may also free one old value. Running out of memory isn't
   covered.
 
@@ -297,8 +298,8 @@ after you change a claim. journal_spec.stet says what to avoid.
 - When a pass of renewal is put off. Times are only measured.
 
 The proved rules are tested too. tests/model.tests compares small tables with plain ones, with and
-without marks, and test/large.sh does so without marks for up to 16 million cells. test/crowded.sh
-fills one bucket of the index to its limit. slow/wrap.sh, which CI doesn't run, uses up all 2³²
-stamps twice: once with old stamps in the rows and columns, and once in the index.
+without marks, and test/large.sh does so without marks or erases for up to 16 million cells.
+test/crowded.sh fills one bucket of the index to its limit. slow/wrap.sh, which CI doesn't run, uses
+up all 2³² stamps twice: once with old stamps in the rows and columns, and once in the index.
 test/sparse_memory.sh checks that sparse tables of eleven kinds of value take under 2 bytes of real
 memory for each cell, as does one with the largest room.
