@@ -12,7 +12,7 @@ All of these were from callers that aren't committed.
   erasing outside the table with and without a mark.
 - An importer's own claims with `ground`, `holds_write` and `looks_like`, which were proved.
 - The steps that listings take, counted in a scratch copy, for 1,500 random mixes of fills, crowds
-  and walkers and about 1,000 sizes of crowd. All the times below are from the committed code.
+  and walkers, and 1,000 runs over sizes of crowd. The times below are from the committed code.
 
 I didn't run the gate or the scripts in slow/.
 
@@ -68,4 +68,4 @@ README.md or NOTES.md allows each of these, but they could hurt a user.
 3. **Should an erase or `compact` free the value?** I wrote 1,000 texts of 1 MB, erased them all and
    compacted. The list was empty, and the table still held the whole gigabyte.
 4. **Should erasing a cell that isn't written use up room?** This is the open question in NOTES.md.
-   A caller who erases more cells than the room, just in case, loses the undo though no cell changed.
+   A caller who erases more cells than the room, just in case, loses the undo with no cell changed.
