@@ -69,3 +69,64 @@ README.md or NOTES.md allows each of these, but they could hurt a user.
    compacted. The list was empty, and the table still held the whole gigabyte.
 4. **Should erasing a cell that isn't written use up room?** This is the open question in NOTES.md.
    A caller who erases more cells than the room, just in case, loses the undo with no cell changed.
+
+## 2027-01-09, a second look at the same code (c90d2c9)
+I found no wrong answer, and one bug in the memory that a listing holds, which can end a program.
+
+### What I tried
+I looked where the review above didn't, from callers that aren't committed.
+- Erases, fills and nested marks against a plain model, while the stamps really wrapped around (4.5
+  billion writes). The same at the edges of the largest square, tall and wide tables, between whole
+  fills that each hid 20 to 60 million writes.
+- Texts that were read from a table and given back to it, erasing while looping over a listing, a
+  table of tables, a constant table with an open mark, copies in four tasks, and values of 64 KB.
+- Both scripts in slow/, which pass. Importers with `must not panic` were also released for seven
+  more types of value, and for `Int` with each of three other `must` lines.
+- README.md's two whole programs, and an importer's `stet run`, `stet test` and `stet prove`. The
+  gap that it names for a claim that uses `is_written` is just as it says.
+- The steps that listings take, counted in a scratch copy, in 4,000 random runs with and without
+  marks. All recovered from a hidden crowd as fills went on, and met the limit given for `compact`.
+  One list of 134 cells averaged 1,735 steps, which is more than README.md says, but harmless.
+- Blocks of cells in tables of awkward widths, which took 3 to 11 ns a cell.
+
+I didn't run the gate.
+
+### Bug: a short listing holds far more memory than its cells need
+This records a simulation, to play it back later. Each list has two cells.
+
+```stet
+var grid = Table<T>.new(side, side, value)
+var frames = List<List<WrittenCell<T>>>()
+grid.set(side - 1, 0, value)
+for row in 0..side - 1 { grid.fill_row(row, value) }
+
+for tick in 0..ticks {
+  grid.erase(0, tick % side)
+  grid.set(0, (tick + 1) % side, value)
+  frames.push(grid.written())
+}
+```
+
+**What's right.** A list of two cells should take about the memory of two cells. "What it costs" in
+README.md names no other cost for it, and rule 6 in NOTES.md says that an old write doesn't make
+listings pay for the rows that were filled since. The last column is the same program with
+`grid.written().map(cell => cell)`, which gives the same lists.
+
+**What it did.** These are the peaks of real memory, on a machine with 24 GB.
+
+| `T` | Side | Ticks | As above | With `map` |
+|-|-:|-:|-:|-:|
+| `Int` | 4,000 | 1,000,000 | 3,998 MB | 72 MB |
+| `[Int; 32]` | 1,000 | 10,000 | 4,850 MB | 351 MB |
+| `[Int; 32]` | 1,000 | 20,000 | 9,368 MB | not run |
+| `[Int; 32]` | 1,000 | 100,000 | ended with no answer | 418 MB |
+
+- The last would need about 45 GB at that rate. I didn't see whether the system killed it or my
+  limit of 100 s did.
+- Without the old write, the first takes 55 MB and the second 347 MB. With the old write and no
+  fills at all, the first still takes 924 MB.
+- The large values' cost depends on the machine. With transparent huge pages turned off for the
+  process, the second took 390 MB, which is still about 4 KB a list.
+- It only hurts a program that keeps many lists.
+
+The bug and the four questions in the review above are still open.
