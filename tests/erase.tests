@@ -185,3 +185,32 @@ test "the ground shows again behind a crowd and some walkers" {
   expect triples(grid.written()) == [(1999, 0, 9)] + List.filled_by(20, walker => (walker, 10, 1))
   expect grid.at(0, 9) == 2 and grid.at(19, 49) == 2
 }
+
+// A crowd comes and goes. Then the table is listed over and over, and then one walker moves.
+fn visit(edit grid: Table<Int>, crowd: Size, listings: Size, ticks: Size) {
+  for cell in 0..crowd { grid.set(cell / 10, cell % 10, 1) }
+  for cell in reverse 0..crowd { grid.erase(cell / 10, cell % 10) }
+  for _ in 0..listings { expect triples(grid.written()) == [(999_999, 0, 9)] }
+  for tick in 0..ticks {
+    grid.erase(0, tick % 10)
+    grid.set(0, (tick + 1) % 10, 1)
+    expect grid.written().size == 2
+  }
+}
+
+// Only the last visit has the given numbers of listings and ticks.
+fn after_crowds(crowd: Size, visits: Size, listings: Size, ticks: Size) -> Table<Int> {
+  var grid = Table.new(1_000_000, 10, 0)
+  grid.set(999_999, 0, 9)
+  for row in 0..999_999 { grid.fill_row(row, 2) }
+  for _ in 1..visits { visit(edit grid, crowd, 1000, 50_000) }
+  visit(edit grid, crowd, listings, ticks)
+  grid
+}
+
+test "a walker is listed after a crowd of millions, however often that comes" {
+  set_time_limit(120s)
+  (crowd, visits) = each((2_001_000, 1), (1_900_000, 3))
+  grid = after_crowds(crowd, visits, 1000, 50_000)
+  expect triples(grid.written()) == [(999_999, 0, 9), (0, 0, 1)] and grid.at(0, 1) == 2
+}
