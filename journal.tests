@@ -299,6 +299,43 @@ test "so they do among a great many fills" {
   expect_listings_shrink(edit journal, stride, 16)
 }
 
+// Writes the first cells of a table that's two wide, and fills its last row among those writes.
+fn gather_crowd(edit journal: Journal<Int>, crowd: Size, fills_per_ten: Size) {
+  for cell in 0..crowd {
+    journal.change(cell, 1)
+    for _ in cell * fills_per_ten / 10..(cell + 1) * fills_per_ten / 10 {
+      journal.fill(journal.shape.row_area(journal.shape.rows - 1), 0)
+    }
+  }
+}
+
+test "no listing pays for erased crowds, of any size, in any order and however often they come" {
+  var rng = random.new(each(0..150)), journal = empty_journal(50_000, 2)
+  scale = 1 << rng.between(6, 15)
+  journal.write(49_998, 0, 9)
+  for row in 0..rng.below(scale) { journal.fill(journal.shape.row_area(row), 0) }
+  for _ in 0..3 {
+    crowd = 1 + rng.below(3 * scale)
+    gather_crowd(edit journal, crowd, [0, 0, 0, 1, 10, 25][rng.below(6)])
+    if rng.below(10) == 0 { journal.compact() }
+
+    var cells = List.filled_by(crowd, cell => cell), check_at = crowd
+    match rng.below(4) {
+      0 => cells.reverse()
+      1 => rng.shuffle(edit cells)
+      else => {}
+    }
+
+    while cells.pop() is some(cell) {
+      journal.erase(cell / 2, cell % 2)
+      if cells.size <= check_at {
+        expect journal.listing_steps() <= 16 * (cells.size + 1) + 120
+        check_at = cells.size * 2 / 3
+      }
+    }
+  }
+}
+
 test "no listing of a few walkers is long among many fills, even during a pass" {
   var journal = empty_journal(3000, 2), passes_seen = 0
   journal.write(2999, 0, 9)
