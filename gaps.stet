@@ -1,21 +1,24 @@
 // Finds the gaps between the writes that are in effect, so that a listing can jump over them.
 //
 // A pass of renewal can't close those gaps, since it has to keep each row's and column's last fill.
-// With many of those, passes are also too rare to free hidden writes soon. So a place can have a
-// link back to the start of the gap that it's in:
+// With many of those, passes are also too rare to free hidden or erased writes soon. So the last
+// place of a gap links back to its start, and a write links on to the end of the gap that follows:
 //
-//     write  fill  hidden  fill  write  fill  hidden | write  fill  write
-//            ^---------------'          ^--------'   | linked
+//     .--------------------------v--------------------v
+//     write  fill  hidden  fill  write  fill  erased  | write  fill  write
+//            ^---------------'          ^--------'    | linked
+//
+// With those, an erase joins the gaps on either side of its write at once.
 //
 // A pass links each entry that it keeps. New entries have no links, which keeps writes quick. Once
-// there are enough of them, a round of tidying takes a few steps for each change. It first goes
-// back along the links, and joins the gaps on either side of each write that has been hidden. Then
-// it links the new entries. So a round takes time for those and for the writes that the last one
-// found, and none for older fills. An erased entry is part of a gap, just as a hidden write is.
+// too few of them are in effect, a round of tidying takes a few steps for each change. It first
+// goes back along the links, and joins the gaps on either side of each write that has been hidden.
+// Then it links the new entries. So a round takes time for those and for the writes that the last
+// one found, and none for older fills.
 
 part of journal
 
-// Links aren't worth having while there's a write in effect for every this many entries.
+// It isn't worth starting to use links while there's a write in effect for every this many entries.
 const entries_per_write = 4
 
 // Where the entries without links start, leaving out those that no listing looks at.
@@ -27,9 +30,26 @@ fn Journal.consider_tidying(edit self) {
   claim never panics
   claim @is_sound()
 
+  @tidy_at = @entries.size.saturating_add(least_growth)
+  if @entries.size - @list_from < least_growth { return }
+
+  // While half of the new entries are writes, erasing them all takes far longer than linking them.
   start = @first_unlinked()
-  unlinked = Int(@entries.size) - start
-  most_writes = if unlinked >= short_journal {
+  unlinked = @entries.size - start
+  if @blanks >= unlinked / 2 or @seem_hidden(start) {
+    @is_tidying = true
+    @join_before = start
+  } else {
+    @tidy_at = @tidy_at.saturating_add(unlinked / 4)
+  }
+}
+
+// Whether a sample of the entries from `start` on has few enough writes in effect to need links.
+fn Journal.seem_hidden(self, start: u32) -> Bool {
+  proved require @is_sound() and @cursor <= start < @entries.size
+  claim never panics
+
+  most_writes = if @entries.size - start >= short_journal {
     // As with a pass, a round that's too long for the cache has to gain much more.
     samples / 16
   } else if @linked > @list_from {
@@ -39,30 +59,18 @@ fn Journal.consider_tidying(edit self) {
     samples / entries_per_write
   }
 
-  @tidy_at = Int(@entries.size) + least_growth
-  if unlinked >= least_growth
-      and @count_samples(start, place => @is_write_in_effect(place)) <= most_writes {
-    @is_tidying = true
-    @join_before = start
-  } else {
-    @tidy_at += unlinked / 4
-  }
+  @count_samples(start, place => @is_write_in_effect(place)) <= most_writes
 }
 
-// Brings the next round forward for an erase, so that it starts before half of the writes that the
-// last one found are gone. It can't wait for new entries, since erases add none. A journal with no
-// fills doesn't need this, as its passes come often enough.
+// Brings the next round forward for an erase, which can't wait for new entries, since it adds none.
+// A journal with no fills doesn't need this, as its passes come often enough.
 fn Journal.hasten_tidying(edit self) {
   proved require @is_sound()
   claim never panics
   claim @is_sound()
 
-  @tidy_at = max(@tidy_at - 2, 0)
-  if @entries.size >= @tidy_at and not @is_tidying {
-    @tidy_at = Int(@entries.size) + least_growth
-    @is_tidying = true
-    @join_before = @first_unlinked()
-  }
+  @tidy_at = @tidy_at.saturating_sub(2)
+  if @entries.size >= @tidy_at and not @is_tidying { @consider_tidying() }
 }
 
 fn Journal.tidy_some(edit self) {
@@ -81,7 +89,8 @@ fn Journal.tidy_some(edit self) {
       @link_one()
     } else {
       @is_tidying = false
-      @tidy_at = max(@tidy_at, Int(@entries.size) + least_growth)
+      @blanks = 0
+      @tidy_at = max(@tidy_at, @entries.size.saturating_add(least_growth))
       return
     }
   }
@@ -94,13 +103,13 @@ inline fn Journal.join_one(edit self) {
   claim @is_sound()
 
   start = @gap_start(@join_before)
-  if start <= @list_from or start <= @cursor < @join_before {
+  if not @follows_write(start, @join_before) {
     @join_before = if @join_before > @cursor { @kept } else { 0 }
   } else if @is_write_in_effect(start - 1) {
     @join_before = start - 1
-    @tidy_at += 1  // The more writes a round finds, the longer the next one waits.
+    @tidy_at = @tidy_at.saturating_add(1)  // The more writes it finds, the longer the next waits.
   } else {
-    @gap_starts[@join_before - 1] = min(@gap_start(start), start - 1)
+    @join_gaps(start - 1, @join_before)
   }
 }
 
@@ -113,20 +122,52 @@ inline fn Journal.link_one(edit self) {
   is_in_effect = @is_write_in_effect(place)
   @link(place, is_in_effect)
   @linked = place + 1
-  @tidy_at += Int(is_in_effect)
+  @tidy_at = @tidy_at.saturating_add(u32(is_in_effect))
 }
 
 inline fn Journal.link(edit self, place: u32, is_in_effect: Bool) {
-  proved require place < @gap_starts.size < 1 << 32
+  proved require place < @links.size < 1 << 32
 
-  @gap_starts[place] = if is_in_effect { place + 1 } else { @gap_start(place) }
+  if is_in_effect { @links[place] = place + 1 } else { @join_gaps(place, place + 1) }
+}
+
+// Leaves a write that was just erased out of listings, or counts it for a round to do so.
+inline fn Journal.leave_out(edit self, place: u32) {
+  proved require @is_sound() and @is_in_use(place) and not @is_in_effect(place)
+  claim never panics
+  claim @is_sound()
+
+  if place >= max(@kept, @linked) {
+    @blanks = @blanks.saturating_add(1)
+    return
+  }
+
+  // Nothing is proved of a link that leads on, so it only counts if the gap's end leads back.
+  end = @links[place]
+  if place < end <= @entries.size and @gap_start(end) <= place + 1 { @join_gaps(place, end) }
+}
+
+// Makes one gap of the place, the gap before it and the one after it, which stops at `end`.
+inline fn Journal.join_gaps(edit self, place: u32, end: u32) {
+  proved require place < end <= @links.size
+
+  start = @gap_start(place)
+  @links[place] = start
+  @links[end - 1] = start
+  if @follows_write(start, end) { @links[start - 1] = end }
+  if @join_before == place { @join_before = end }
+}
+
+// Whether a write comes before this gap, in the same part of the journal, where listings look.
+inline fn Journal.follows_write(self, start: u32, end: u32) -> Bool {
+  start > @list_from and not (start <= @cursor < end)
 }
 
 // No write is in effect from the result up to `end`.
 inline fn Journal.gap_start(self, end: u32) -> u32 {
-  proved require end <= @gap_starts.size
+  proved require end <= @links.size
 
-  if end == 0 { 0 } else { min(@gap_starts[end - 1], end) }
+  if end == 0 { 0 } else { min(@links[end - 1], end) }
 }
 
 data Span { start: u32, end: u32 }
@@ -148,11 +189,14 @@ fn Journal.spans_to_list(self, start: u32, end: u32) -> List<Span> {
     decreases place
 
     gap_start = max(@gap_start(place), start)
-    if place - gap_start < least_gap {
-      place -= 1
-    } else {
+    if place - gap_start >= least_gap {
       if place < span_end { spans.push(Span { start: place, end: span_end }) }
       (place, span_end) = (gap_start, gap_start)
+    } else if place - start >= least_gap and @links[place - least_gap] > place - least_gap {
+      // That's a write, so no long gap comes after it.
+      place -= least_gap
+    } else {
+      place -= 1
     }
   }
 

@@ -15,7 +15,6 @@ pub type Journal<T: Owned> {
   entries: Entries<T>,
   sweep: Sweep,
   kept: u32 = 0,
-  kept_fills: u32 = 0,  // How many of the kept entries are fills.
   cursor: u32 = 0,
   may_renew_at: Size,   // A fill starts a pass once there are this many entries.
   must_renew_at: Size,  // So does a write, since a later pass might not finish in time.
@@ -27,10 +26,11 @@ pub type Journal<T: Owned> {
   is_skipping: Bool = false,  // Whether `list_from` may be able to move on.
 
   // These let it jump over the gaps between writes, as gaps.stet explains.
-  gap_starts: List<u32>,  // For each place, its link.
+  links: List<u32>,  // For each place, its link.
   // The entries before this place have links, and so do those that a pass has kept.
   linked: u32 = 0,
-  tidy_at: Size = least_growth,  // A fill may start a round once there are this many entries.
+  blanks: u32 = 0,  // At most this many of the entries without links are fills or erased.
+  tidy_at: u32 = least_growth,  // A fill may start a round once there are this many entries.
   is_tidying: Bool = false,
   join_before: u32 = 0,  // The round has still to join the gaps before this place.
 
@@ -78,7 +78,7 @@ internal fn Journal.new<T: Owned + Copy>(
     entries,
     may_renew_at: min(worth_renewing_at(0), must_renew_at),
     must_renew_at,
-    gap_starts: List.filled(capacity(shape), u32(0)),
+    links: List.filled(capacity(shape), u32(0)),
     latest: proof_only(range_list(0, shape.cell_slots + shape.area_count()).map(_ => no_place)),
   }
 }
@@ -277,6 +277,7 @@ internal fn Journal.erase(edit self, row: Int, column: Int) {
 
   place = @entries.find(@shape.cell_slot(row, column), @newest_fill(row, column).end) else return
   @erase_write(place)
+  @leave_out(place)
   if place == @list_from { @is_skipping = true }
   if @fill_kinds is not :no_fills { @hasten_tidying() }
   starts_pass = @count_erase()
@@ -335,6 +336,7 @@ inline fn Journal.append_fill(edit self, area: Int, take value: T) {
     :any_kind
   }
 
+  @blanks = @blanks.saturating_add(1)
   @is_skipping = true
   if area == whole_area { @list_from = @entries.size }
 }

@@ -32,11 +32,9 @@ spec fn Journal.is_laid_out(self) -> Bool {
     and @latest.size == @shape.cell_slots + @fills.size
     and 1 <= @may_renew_at <= @must_renew_at
     and @kept <= @cursor <= @entries.size <= @entries.room() < 1 << 32
-    and @kept_fills <= @kept
-    and @gap_starts.size == @entries.room()
+    and @links.size == @entries.room()
     and @linked <= @entries.size
     and @join_before <= @entries.size
-    and @tidy_at + @join_before - @linked < 1 << 34  // No step of a round adds to this.
 }
 
 // `latest` agrees with the entries and with the areas' stamps, and a write is in effect only if
@@ -85,7 +83,7 @@ spec fn Journal.allows_shortcuts(self) -> Bool {
 // No link leads back past a write that's in effect. One that's waiting for a pass only counts as
 // far back as the cursor.
 spec fn Journal.has_true_links(self) -> Bool {
-  every place, gap_start in @gap_starts {
+  every place, gap_start in @links {
     every skipped in Int(gap_start)..=place {
       if place < @kept or (@cursor <= skipped and place < @linked) { not @is_in_effect(skipped) }
     }

@@ -257,10 +257,9 @@ inline fn Journal.keep_fill(edit self, slot: u32) {
 
   @entries.move_fill(@cursor, @kept)
   @fills[slot - @shape.cell_slots].stamp = @entries.stamp_at(@kept)
-  @link(@kept, false)
-  @kept_fills += 1
   @pass_over(slot, @kept)
   @kept += 1
+  @link(@kept - 1, false)
 
   // The proof is much quicker in parts.
   proof {
@@ -317,18 +316,16 @@ fn Journal.wrap_around(edit self) {
 
   @entries.truncate(@kept)
   @list_from = min(@list_from, @kept)
-
-  needs_links = Int(@kept - @kept_fills) * entries_per_write < @kept - @list_from
-  @linked = if needs_links { @kept } else { 0 }
+  @linked = @kept
   @await_next_pass()
 }
 
 fn Journal.await_next_pass(edit self) {
   @may_renew_at = min(worth_renewing_at(@entries.size), @must_renew_at)
   @kept = 0
-  @kept_fills = 0
   @cursor = 0
-  @tidy_at = Int(@entries.size) + least_growth
+  @blanks = 0
+  @tidy_at = @entries.size.saturating_add(least_growth)
   @is_tidying = false
   @join_before = 0
 }
