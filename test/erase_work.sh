@@ -31,6 +31,12 @@ early=$(average "walk(4000, 100, N, 500)" 100 200)
 late=$(average "walk(4000, 100, N, 500)" 2900 3000)
 compare "Late ticks under an expired mark" "$early" "$late"
 
+for marks_ticks in false true; do
+  without=$(average "walk_in_large_room(false, $marks_ticks, N)" 2900 3000)
+  with=$(average "walk_in_large_room(true, $marks_ticks, N)" 2900 3000)
+  compare "Ticks after a large room's mark expired, with their own: $marks_ticks" "$without" "$with"
+done
+
 # These ticks include whole passes of renewal, even on the large table.
 small=$(average "walk_on_filled_rows(2000, 0, N)" 0 30000)
 large=$(average "walk_on_filled_rows(200_000, 0, N)" 0 30000)

@@ -123,6 +123,19 @@ test "each erase is one change, even if the cell isn't written" {
   expect grid.undo() fails :expired
 }
 
+test "erases of a cell that isn't written fit in the room, or else expire the mark" {
+  var grid = Table.new(4, 4, 0, room: 2)
+  grid.set(0, 0, 1)
+  grid.mark()
+  for _ in 0..2 { grid.erase(1, 1) }
+  grid.undo()
+
+  grid.mark()
+  for _ in 0..3 { grid.erase(1, 1) }
+  expect grid.undo() fails :expired
+  expect triples(grid.written()) == [(0, 0, 1)]
+}
+
 test "writing none to a table of optionals isn't an erase" {
   var grid = Table<Text?>.new(1, 2, some("ground"), room: each(0, 1, 10))
   grid.mark()
@@ -139,24 +152,31 @@ test "writing none to a table of optionals isn't an erase" {
 
 // test/erase_work.sh counts the work that the rest take.
 
-// Each walker moves along its row, and the table is listed on each tick. One write lasts.
+// Each walker moves along its row, and the table is listed on each tick. One write lasts. With any
+// room, all of that is under a mark.
 fn walk(side: Size, walkers: Size, ticks: Size, room: Size = 0) -> Table<Int> {
   var grid = Table.new(side, side, 0, room)
   if room > 0 { grid.mark() }
-  grid.set(side - 1, side - 1, 9)
-  for walker in 0..walkers { grid.set(walker, 0, 1) }
+  place_walkers(edit grid, walkers)
   move_walkers(edit grid, walkers, ticks)
   grid
 }
 
-fn move_walkers(edit grid: Table<Int>, walkers: Size, ticks: Size) {
+fn place_walkers(edit grid: Table<Int>, walkers: Size) {
+  grid.set(grid.rows() - 1, grid.columns() - 1, 9)
+  for walker in 0..walkers { grid.set(walker, 0, 1) }
+}
+
+fn move_walkers(edit grid: Table<Int>, walkers: Size, ticks: Size, marks_ticks: Bool = false) {
   for tick in 1..=ticks {
+    if marks_ticks { grid.mark() }
     for walker in 0..walkers {
       grid.erase(walker, (tick - 1) % grid.columns())
       grid.set(walker, tick % grid.columns(), 1)
     }
 
     expect grid.written().size == walkers + 1
+    if marks_ticks { grid.keep() }
   }
 }
 
@@ -166,6 +186,24 @@ test "a thousand walkers leave nothing on the list behind them" {
   expect triples(grid.written())
     == [(3999, 3999, 9)] + List.filled_by(1000, walker => (walker, 3000, 1))
   expect grid.at(0, 0) == 0
+}
+
+// A first mark expires at tick 500. Each tick may also have a mark of its own, which is kept.
+fn walk_in_large_room(has_first_mark: Bool, marks_ticks: Bool, ticks: Size) -> Table<Int> {
+  var grid = Table.new(4000, 4000, 0, room: 1_000_000)
+  if has_first_mark { grid.mark() }
+  place_walkers(edit grid, 1000)
+  move_walkers(edit grid, 1000, ticks, marks_ticks)
+  grid
+}
+
+test "a mark that the walkers left far behind is still open and expired" {
+  set_time_limit(240s)
+  var grid = walk_in_large_room(true, each(false, true), 3000)
+  expected = [(3999, 3999, 9)] + List.filled_by(1000, walker => (walker, 3000, 1))
+  expect triples(grid.written()) == expected and grid.open_marks() == 1
+  expect grid.undo() fails :expired
+  expect triples(grid.written()) == expected
 }
 
 // Every row has been filled since the lasting write. A crowd has come and gone before the walkers.

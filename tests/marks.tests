@@ -101,6 +101,23 @@ test "an expired mark stays expired, and a newer one is still good" {
   expect triples(grid.written()) == [(0, 0, 1), (0, 1, 2)] and grid.open_marks() == 0
 }
 
+test "a mark is good for the whole room, though an older one expires meanwhile" {
+  var grid = small_table(4)
+  grid.mark()
+  for column in 0..3 { grid.set(0, column, column + 1) }
+  grid.mark()
+  grid.set(1, 0, 4)
+  grid.erase(0, 0)
+  grid.fill_row(3, 5)
+  grid.set(0, 1, 6)
+  expect triples(grid.written()) == [(0, 1, 6), (0, 2, 3), (1, 0, 4)]
+
+  grid.undo()
+  expect triples(grid.written()) == [(0, 0, 1), (0, 1, 2), (0, 2, 3)] and grid.at(3, 0) == 0
+  expect grid.undo() fails :expired
+  expect triples(grid.written()) == [(0, 0, 1), (0, 1, 2), (0, 2, 3)]
+}
+
 test "with no room, a mark lasts until the first change" {
   var grid = Table.new(4, 4, 0)
   grid.mark()
