@@ -1,3 +1,4 @@
+import random
 import sim
 import tasks
 import ./journal { Start, entry_count, journal_at }
@@ -105,6 +106,44 @@ test "compacting forgets the hidden writes" {
   expect entry_count(grid.timeline.journal) == 12
   grid.compact()
   expect entry_count(grid.timeline.journal) == 2
+}
+
+// Where a mark is in the changes that haven't been undone.
+type PlainMark { position: Int, is_expired: Bool = false }
+
+// A listing steps through every pending change.
+test "a room's worth of changes after a mark expires, only what good marks need is pending" {
+  var rng = random.new(each(0..200))
+  (room, changes_per_mark) = (rng.below(30), rng.between(1, 20))
+  var grid = Table.new(3, 3, 0, room), marks = List<PlainMark>(), now = 0, since_expiry = 0
+  for _ in 0..500 {
+    match rng.below(6 * changes_per_mark + 7) {
+      0..=2 => {
+        grid.mark()
+        marks.push(PlainMark { position: now })
+      }
+      3..=4 => if marks.pop() is not none { grid.keep() }
+      5..=6 => if marks.pop() is some(mark) {
+        grid.undo() catch :expired {}
+        if not mark.is_expired { now = mark.position }
+      }
+      roll => {
+        if roll % 3 == 0 { grid.set(0, 0, 1) }
+        if roll % 3 == 1 { grid.erase(0, 0) }
+        if roll % 3 == 2 { grid.fill_row(1, 2) }
+        (now, since_expiry) = (now + 1, since_expiry + 1)
+        for edit mark in marks {
+          if not mark.is_expired and now - mark.position > room {
+            mark.is_expired = true
+            since_expiry = 0
+          }
+        }
+      }
+    }
+
+    oldest_good = marks.first_where(mark => not mark.is_expired)?.position else now
+    if since_expiry >= room { expect grid.timeline.pending.size == now - oldest_good }
+  }
 }
 
 test "a table with no cells can still be filled" {
