@@ -21,6 +21,7 @@ pub type Pending<T: Owned> {
   // These have an item for each place.
   slots: List<u32>,
   values: List<LateValue<T>>,  // An erase has none.
+  marked: List<Bool>,  // Whether an open mark comes just before the change.
   steps_back: List<u32>,  // To the slot's previous change. If it has none, it's past the oldest.
 
   // The same, to the slot's last erase, which may be this very change. Only the newest `tracked`
@@ -40,12 +41,20 @@ internal fn Pending.new<T: Owned + Copy>(slot_count: Size, room: Room) -> Pendin
   claim room == 0 or result.slot_count() == slot_count
 
   if room == 0 {
-    return Pending { slots: [], values: [], steps_back: [], steps_to_erase: [], newest_places: [] }
+    return Pending {
+      slots: [],
+      values: [],
+      marked: [],
+      steps_back: [],
+      steps_to_erase: [],
+      newest_places: [],
+    }
   }
 
   Pending {
     slots: List.filled(room, u32(0)),
     values: List<LateValue<T>>.filled(room, :empty),
+    marked: List.filled(room, false),
     steps_back: List.filled(room, u32(0)),
     steps_to_erase: List.filled(room, u32(0)),
     newest_places: List.filled(slot_count, u32(0)),
@@ -53,6 +62,26 @@ internal fn Pending.new<T: Owned + Copy>(slot_count: Size, room: Room) -> Pendin
 }
 
 internal fn Pending.is_full(self) -> Bool { @size == @slots.size }
+
+// Whether the oldest change comes before every good mark, so that no undo can reach it.
+internal inline fn Pending.has_spare(self) -> Bool {
+  proved require @is_sound()
+  claim never panics
+  claim result == (@size > 0 and not @is_marked(0))
+
+  @size > 0 and not @marked[@oldest]
+}
+
+internal fn Pending.unmark(edit self, index: Int) {
+  proved require @is_sound() and 0 <= index < @size
+  claim never panics
+  claim @is_sound() and @has_layout_of(old self)
+  claim every other in 0..@size {
+    other == index or @is_marked(other) == (old self).is_marked(other)
+  }
+
+  @marked[@place_of(index)] = false
+}
 
 internal fn Pending.slot(self, index: Int) -> u32 {
   proved require @is_sound() and 0 <= index < @size
@@ -112,11 +141,12 @@ internal fn Pending.previous(self, index: Int) -> Int {
   max(index - @steps_back[@place_of(index)], no_change)
 }
 
-internal fn Pending.push(edit self, slot: u32, take value: T?) {
+internal fn Pending.push(edit self, slot: u32, take value: T?, is_marked: Bool) {
   proved require @is_sound() and @size < @room() and slot < @slot_count()
   claim never panics
   claim @is_sound() and @has_layout_of(old self) and @size == old @size + 1
   claim identical(@changes, old @changes + [Change { slot, value: old value }])
+  claim @is_marked(old @size) == is_marked and @has_marks_of(old self, 0, old @size)
 
   place = @place_of(@size)
   @steps_back[place] = u32(@size - @newest(slot))
@@ -127,6 +157,7 @@ internal fn Pending.push(edit self, slot: u32, take value: T?) {
 
   @changes = proof_only(@changes + [Change { slot, value }])
   @slots[place] = slot
+  @marked[place] = is_marked
   @values[place] = if take value is some(held) { :held(held) } else { :empty }
   @newest_places[slot] = u32(place + 1)
   @size += 1
@@ -136,7 +167,7 @@ internal fn Pending.drop_newest(edit self) {
   proved require @is_sound() and @size > 0
   claim never panics
   claim @is_sound() and @has_layout_of(old self) and @size == old @size - 1
-  claim identical(@changes, (old @changes)[..@size])
+  claim identical(@changes, (old @changes)[..@size]) and @has_marks_of(old self, 0, @size)
 
   index = Int(@size) - 1
   previous = @previous(index)
@@ -152,7 +183,7 @@ internal fn Pending.take_oldest(edit self) -> (u32, T?) {
   proved require @is_sound() and @size > 0
   claim never panics
   claim @is_sound() and @has_layout_of(old self) and @size == old @size - 1
-  claim identical(@changes, (old @changes)[1..])
+  claim identical(@changes, (old @changes)[1..]) and @has_marks_of(old self, 1, @size)
   claim result.0 == (old @changes)[0].slot and identical(result.1, (old @changes)[0].value)
 
   place = @oldest
@@ -186,10 +217,22 @@ pub spec fn Pending.has_layout_of(self, before: Pending<T>) -> Bool {
   @room() == before.room() and @slot_count() == before.slot_count()
 }
 
+pub spec fn Pending.is_marked(self, index: Int) -> Bool {
+  opaque
+
+  @marked.get(@place_at(index)) else false
+}
+
+// The first `count` changes are marked as they were, before the oldest `taken` were taken.
+pub spec fn Pending.has_marks_of(self, before: Pending<T>, taken: Int, count: Int) -> Bool {
+  every index in 0..count { @is_marked(index) == before.is_marked(index + taken) }
+}
+
 pub spec fn Pending.is_sound(self) -> Bool {
   @changes.size == @size <= @room() < max_room
     and @oldest < max(@room(), 1)
     and @values.size == @room()
+    and @marked.size == @room()
     and @steps_back.size == @room()
     and @steps_to_erase.size == @room()
     and @tracked <= @size

@@ -143,7 +143,7 @@ pub inline fn Table.set(edit self, row: Int, column: Int, take value: T) {
   claim never panics
   claim never allocates
   claim terminates
-  claim renews_a_few()
+  claim renews_a_few((old self).open_marks())
   claim @records(old self, (old self).slot_of(row, column), old value)
   claim @has_size_of(old self)
   claim @keeps_order_of(old self)
@@ -172,7 +172,7 @@ pub fn Table.erase(edit self, row: Int, column: Int) {
   claim never panics
   claim never allocates
   claim terminates
-  claim renews_a_few()
+  claim renews_a_few((old self).open_marks())
   claim @records(old self, (old self).slot_of(row, column), none)
   claim @has_size_of(old self)
   claim @keeps_order_of(old self)
@@ -202,7 +202,7 @@ pub fn Table.fill_row(edit self, row: Int, take value: T) {
   claim never panics
   claim never allocates
   claim terminates
-  claim renews_a_few()
+  claim renews_a_few((old self).open_marks())
   claim @records(old self, (old self).area_slot(1 + row), old value)
   claim @has_size_of(old self)
   claim @keeps_order_of(old self)
@@ -221,7 +221,7 @@ pub fn Table.fill_column(edit self, column: Int, take value: T) {
   claim never panics
   claim never allocates
   claim terminates
-  claim renews_a_few()
+  claim renews_a_few((old self).open_marks())
   claim @records(old self, (old self).area_slot(1 + (old self).rows() + column), old value)
   claim @has_size_of(old self)
   claim @keeps_order_of(old self)
@@ -239,7 +239,7 @@ pub fn Table.fill(edit self, take value: T) {
   claim never panics
   claim never allocates
   claim terminates
-  claim renews_a_few()
+  claim renews_a_few((old self).open_marks())
   claim @records(old self, (old self).area_slot(whole_area), old value)
   claim @has_size_of(old self)
   claim @is_filled_with(old value)
@@ -274,8 +274,8 @@ fn Table.hold(edit self, slot: u32, take value: T?) {
   claim never panics
   claim @records(old self, slot, old value)
 
+  @timeline.hold(slot, value, is_marked: @marks.since == 0)
   @marks.count_change()
-  @timeline.hold(slot, value)
   @is_holding = must_hold(@marks, @timeline.pending.size)
 }
 
@@ -365,8 +365,12 @@ pub fn Table.keep(edit self) fails MarkError {
   claim if depth >= 0 { moves_at_most(min((old self).changes_since(depth), @room())) }
 
   if @marks.open() == 0 { fail :no_mark }
-  @marks.close(@marks.since)
-  if @marks.open() == 0 { @timeline.settle_all() }
+  kept = @marks.since
+  @marks.close(kept)
+
+  // An older mark may be at the same change.
+  if 0 < kept < @marks.since and kept <= @timeline.pending.size { @timeline.unmark(kept) }
+  if @has_expired() { @timeline.settle_some(min(kept, @timeline.pending.size)) }
   @is_holding = must_hold(@marks, @timeline.pending.size)
 }
 
@@ -388,18 +392,20 @@ pub fn Table.written_since_mark<T: Owned + Copy>(self) -> List<WrittenCell<T>> f
   @timeline.written_since(@timeline.pending.size - @marks.since)
 }
 
-// Whether a change since the newest mark has had to settle, for lack of room.
+// Whether no open mark is good, as when a change since the newest has had to settle.
 fn Table.has_expired(self) -> Bool { @marks.since > @timeline.pending.size }
 
 // The claims above are written in these terms.
 
-// Whether the call has renewed at most eight entries or other holders of stamps, has tidied at most
-// eight links, and has settled at most one pending change.
-spec fn renews_a_few() -> Bool {
-  Journal.renew_one.calls.size + Journal.sweep_one.calls.size <= 8
-    and Entries.renew_bucket.calls.size <= 8
-    and Journal.join_one.calls.size + Journal.link_one.calls.size <= 8
-    and moves_at_most(1)
+// Whether the call has had one turn of upkeep at most, or two if a mark was open. A turn renews at
+// most eight entries or other holders of stamps, tidies at most eight links, and settles at most
+// one pending change.
+spec fn renews_a_few(open_marks: Int) -> Bool {
+  turns = if open_marks == 0 { 1 } else { 2 }
+  Journal.renew_one.calls.size + Journal.sweep_one.calls.size <= 8 * turns
+    and Entries.renew_bucket.calls.size <= 8 * turns
+    and Journal.join_one.calls.size + Journal.link_one.calls.size <= 8 * turns
+    and moves_at_most(turns)
 }
 
 // Whether the call has taken back or settled at most this many pending changes.
@@ -569,7 +575,7 @@ internal spec fn Table.area_slot(self, area: Int) -> Int {
   @timeline.journal.shape.cell_slots + area
 }
 
-// No change is pending unless it came after an open mark.
+// No change is pending unless it came after an open mark, and the first after a good one is marked.
 spec fn Table.has_true_marks(self) -> Bool {
   now = @timeline.history().size()
   oldest = @marks.positions.first()?.changes else now
@@ -577,4 +583,7 @@ spec fn Table.has_true_marks(self) -> Bool {
     and @marks.room == @timeline.pending.room()
     and @timeline.pending.size <= now - oldest
     and @is_holding == (@marks.since <= @marks.room or @timeline.pending.size > 0)
+    and every mark in @marks.positions {
+      if @timeline.settled().size() <= mark.changes < now { @timeline.is_marked(mark.changes) }
+    }
 }

@@ -166,19 +166,41 @@ internal inline fn Timeline.fill(edit self, area: Int, take value: T) {
   @settled_changes = proof_only(@settled_changes + [change])
 }
 
-// Makes a change that can be undone for as long as there's room for it.
-internal fn Timeline.hold(edit self, slot: u32, take value: T?) {
+// Makes a change that can be undone for as long as there's room for it, and a good mark before it.
+// Listings pay for each pending change, so it also settles up to two that no undo can reach.
+internal fn Timeline.hold(edit self, slot: u32, take value: T?, is_marked: Bool) {
   proved require @is_sound() and @can_take(Change { slot, value })
+  spec now = (old self).history().size()
   claim never panics
   claim @is_sound() and @adds(old self, slot, old value) and @pending.has_layout_of(old @pending)
-  claim @pending.size == min(old @pending.size + 1, @pending.room())
+  claim @pending.size <= old @pending.size + 1 and @has_marks_of(old self, now)
+  claim if @pending.size > 0 { @is_marked(now) == is_marked }
 
-  if @pending.is_full() {
+  // A change that comes just after a mark only settles for lack of room.
+  claim every position in (old self).settled().size()..@settled().size() {
+    now - position == @pending.room()
+      or not if position == now { is_marked } else { (old self).is_marked(position) }
+  }
+
+  if @pending.is_full() or @pending.has_spare() {
     if @pending.size == 0 { return @settle(slot, value) }
     @settle_oldest()
   }
 
-  @pending.push(slot, value)
+  @pending.push(slot, value, is_marked)
+  if @pending.has_spare() { @settle_oldest() }
+}
+
+// Forgets the mark that came before this many of the newest changes.
+internal fn Timeline.unmark(edit self, since: u32) {
+  proved require @is_sound() and 0 < since <= @pending.size
+  claim never panics
+  claim @is_sound() and @pending.has_layout_of(old @pending)
+  claim every position in @settled().size()..@history().size() {
+    position == @history().size() - since or @is_marked(position) == (old self).is_marked(position)
+  }
+
+  @pending.unmark(@pending.size - since)
 }
 
 internal fn Timeline.take_back(edit self, count: u32) {
@@ -188,6 +210,7 @@ internal fn Timeline.take_back(edit self, count: u32) {
     and @pending.has_layout_of(old @pending)
     and @pending.size == old @pending.size - count
   claim identical(@pending.changes, (old @pending).changes[..@pending.size])
+  claim @has_marks_of(old self, @history().size())
   claim Pending.drop_newest.calls.size <= count
 
   for done in 0..count {
@@ -195,19 +218,22 @@ internal fn Timeline.take_back(edit self, count: u32) {
       and @pending.has_layout_of(old @pending)
       and @pending.size == old @pending.size - done
     invariant identical(@pending.changes, (old @pending).changes[..@pending.size])
+    invariant @pending.has_marks_of(old @pending, 0, @pending.size)
 
     @pending.drop_newest()
   }
 }
 
-internal fn Timeline.settle_all(edit self) {
-  proved require @is_sound()
+internal fn Timeline.settle_some(edit self, count: u32) {
+  proved require @is_sound() and count <= @pending.size
   claim never panics
-  claim @is_sound() and @pending.has_layout_of(old @pending) and @pending.size == 0
+  claim @is_sound()
+    and @pending.has_layout_of(old @pending)
+    and @pending.size == old @pending.size - count
   claim identical(@history(), (old self).history())
-  claim Pending.take_oldest.calls.size <= old @pending.size
+  claim Pending.take_oldest.calls.size <= count
 
-  for done in 0..@pending.size {
+  for done in 0..count {
     invariant @is_sound()
       and @pending.has_layout_of(old @pending)
       and @pending.size == old @pending.size - done
@@ -223,7 +249,7 @@ fn Timeline.settle_oldest(edit self) {
   claim @is_sound()
     and @pending.has_layout_of(old @pending)
     and @pending.size == old @pending.size - 1
-  claim identical(@history(), (old self).history())
+  claim identical(@history(), (old self).history()) and @has_marks_of(old self, @history().size())
 
   (slot, value) = @pending.take_oldest()
   @settle(slot, value)

@@ -32,6 +32,18 @@ pub spec fn Timeline.adds(self, before: Timeline<T>, slot: Int, value: T?) -> Bo
   identical(@history(), before.history().then([Change { slot, value }]))
 }
 
+// Whether an open mark comes just before the pending change at this position in the history.
+pub spec fn Timeline.is_marked(self, position: Int) -> Bool {
+  opaque
+
+  @pending.is_marked(position - @settled_changes.size)
+}
+
+// The pending changes before `end` are marked as they were.
+pub spec fn Timeline.has_marks_of(self, before: Timeline<T>, end: Int) -> Bool {
+  every position in @settled().size()..end { @is_marked(position) == before.is_marked(position) }
+}
+
 spec fn has_history<T: Owned>(journal: Journal<T>, history: History<T>) -> Bool {
   opaque
 

@@ -31,10 +31,11 @@ early=$(average "walk(4000, 100, N, 500)" 100 200)
 late=$(average "walk(4000, 100, N, 500)" 2900 3000)
 compare "Late ticks under an expired mark" "$early" "$late"
 
+# slow/expired_mark.sh does this with a room of a million.
 for marks_ticks in false true; do
-  without=$(average "walk_in_large_room(false, $marks_ticks, N)" 2900 3000)
-  with=$(average "walk_in_large_room(true, $marks_ticks, N)" 2900 3000)
-  compare "Ticks after a large room's mark expired, with their own: $marks_ticks" "$without" "$with"
+  without=$(average "walk_in_room(100_000, false, $marks_ticks, N)" 110 210)
+  with=$(average "walk_in_room(100_000, true, $marks_ticks, N)" 110 210)
+  compare "Ticks after a mark expired, with their own: $marks_ticks" "$without" "$with"
 done
 
 # These ticks include whole passes of renewal, even on the large table.

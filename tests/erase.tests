@@ -188,22 +188,23 @@ test "a thousand walkers leave nothing on the list behind them" {
   expect grid.at(0, 0) == 0
 }
 
-// A first mark expires at tick 500. Each tick may also have a mark of its own, which is kept.
-fn walk_in_large_room(has_first_mark: Bool, marks_ticks: Bool, ticks: Size) -> Table<Int> {
-  var grid = Table.new(4000, 4000, 0, room: 1_000_000)
+// A first mark soon expires. Each tick may also have a mark of its own, which is kept.
+fn walk_in_room(room: Size, has_first_mark: Bool, marks_ticks: Bool, ticks: Size) -> Table<Int> {
+  var grid = Table.new(4000, 4000, 0, room)
   if has_first_mark { grid.mark() }
   place_walkers(edit grid, 1000)
   move_walkers(edit grid, 1000, ticks, marks_ticks)
+
+  expected = [(3999, 3999, 9)] + List.filled_by(1000, walker => (walker, Int(ticks), 1))
+  expect triples(grid.written()) == expected and grid.open_marks() == Int(has_first_mark)
+  if has_first_mark { expect grid.undo() fails :expired }
+  expect triples(grid.written()) == expected
   grid
 }
 
+// slow/expired_mark.sh has a room of a million.
 test "a mark that the walkers left far behind is still open and expired" {
-  set_time_limit(240s)
-  var grid = walk_in_large_room(true, each(false, true), 3000)
-  expected = [(3999, 3999, 9)] + List.filled_by(1000, walker => (walker, 3000, 1))
-  expect triples(grid.written()) == expected and grid.open_marks() == 1
-  expect grid.undo() fails :expired
-  expect triples(grid.written()) == expected
+  expect walk_in_room(20_000, true, each(false, true), 100).open_marks() == 0
 }
 
 // Every row has been filled since the lasting write. A crowd has come and gone before the walkers.
