@@ -230,6 +230,8 @@ fn Journal.listing_steps(self) -> Int {
     + (@entries.size - @first_unlinked())
 }
 
+pub fn steps_to_list(journal: Journal<Int>) -> Int { journal.listing_steps() }
+
 test "no listing of a steady window is long, even during a pass" {
   var journal = empty_journal(3000, 2), passes_seen = 0
   for tick in 0..12_000 {

@@ -1,7 +1,7 @@
 import random
 import sim
 import tasks
-import ./journal { Start, entry_count, journal_at }
+import ./journal { Start, entry_count, journal_at, steps_to_list }
 import ./timeline { timeline_over }
 
 // Draws a table of letters, with a / between rows.
@@ -106,6 +106,56 @@ test "compacting forgets the hidden writes" {
   expect entry_count(grid.timeline.journal) == 12
   grid.compact()
   expect entry_count(grid.timeline.journal) == 2
+}
+
+type Writing = rewrites | new_cells | empty_erases | kept | undone | held | rare_fills
+
+// The hidden writes are in the first 200 rows, and these use the next 300.
+fn Writing.make(self, edit grid: Table<Int>, step: Size) {
+  if self is :kept | :undone or (self is :held and step == 0) { grid.mark() }
+  match self {
+    :new_cells => grid.set(200 + step / 256, step % 256, 1)
+    :empty_erases => grid.erase(200, 0)
+    else => grid.set(200, 0, step)
+  }
+
+  if self is :kept { grid.keep() }
+  if self is :undone { grid.undo() }
+  if self is :rare_fills and step % 500 == 0 { grid.fill_row(201, 2) }
+}
+
+test "any writes stop a listing from paying for hidden ones, in proportion to how many those are" {
+  (writing, seed) = (each(Writing.all), each(0..24))
+  var rng = random.new(seed), grid = Table.new(40_000, 256, 0, room: 100_000)
+  if seed % 4 > 0 { grid.set(39_999, 0, 9) }
+  filled_rows = [0, 100, 39_000][rng.below(3)]
+  for row in 0..filled_rows { grid.fill_row(row, 2) }
+
+  // The writes may have links already, and the fills may leave a few of them in any pattern.
+  rows = [1, 8, 64, 200][rng.below(4)]
+  for cell in 0..256 * rows { grid.set(cell / 256, cell % 256, 1) }
+  if rng.chance(0.3) { grid.compact() }
+  if rng.chance(0.3) {
+    for _ in 0..rng.below(256 * rows) { grid.set(0, 0, 1) }
+  }
+
+  spared = [0, 1, 10][rng.below(3)]
+  if rng.chance(0.5) {
+    for row in 0..rows - rows * spared / 100 { grid.fill_row(row, 2) }
+  } else {
+    for column in 0..256 {
+      if spared == 0 or column % (100 / spared) > 0 { grid.fill_column(column, 2) }
+    }
+  }
+
+  for step in 0..256 * rows + 200 { writing.make(edit grid, step) }
+
+  // Short gaps last until a pass, which waits for as many hidden writes as there are fills.
+  journal = grid.timeline.journal
+  steps_per_cell = if spared > 0 and filled_rows + 256 > 128 * rows { 16 } else { 2 }
+  new_cells = if writing is :new_cells { 256 * rows + 200 } else { 0 }
+  old_cells = journal.written_cells().size - new_cells
+  expect steps_to_list(journal) <= steps_per_cell * old_cells + new_cells + 150
 }
 
 // Where a mark is in the changes that haven't been undone.
