@@ -18,9 +18,6 @@
 
 part of journal
 
-// It isn't worth starting to use links while there's a write in effect for every this many entries.
-const entries_per_write = 4
-
 // Where the entries without links start, leaving out those that no listing looks at.
 fn Journal.first_unlinked(self) -> u32 { max(@linked, max(@list_from, @cursor)) }
 
@@ -31,16 +28,21 @@ fn Journal.consider_tidying(edit self) {
   claim @is_sound()
 
   @tidy_at = @entries.size.saturating_add(least_growth)
-  if @entries.size - @list_from < least_growth { return }
+  is_short = @entries.size - @list_from < least_growth or @must_renew_at < 2 * least_growth
+  if is_short { return }
 
   // While half of the new entries are writes, erasing them all takes far longer than linking them.
+  // Rewrites count as blanks too, and once fills stop, one round is all that it takes. So a sample
+  // can't put a round off forever.
   start = @first_unlinked()
   unlinked = @entries.size - start
-  if @blanks >= unlinked / 2 or @seem_hidden(start) {
+  if @blanks >= unlinked / 2 or @hiding is :earlier or @seem_hidden(start) {
     @is_tidying = true
-    @join_before = start
+    @join_before = if @hiding is :nothing { 0 } else { start }
+    @hiding = :nothing
   } else {
     @tidy_at = @tidy_at.saturating_add(unlinked / 4)
+    if @hiding is :lately { @hiding = :earlier }
   }
 }
 
@@ -49,29 +51,27 @@ fn Journal.seem_hidden(self, start: u32) -> Bool {
   proved require @is_sound() and @cursor <= start < @entries.size
   claim never panics
 
-  most_writes = if @entries.size - start >= short_journal {
+  count = @entries.size - start
+  is_pass_near = not @is_renewing() and @may_renew_at <= Int(@entries.size) + count
+  most_writes = if count >= short_journal {
     // As with a pass, a round that's too long for the cache has to gain much more.
     samples / 16
-  } else if @linked > @list_from {
+  } else if @linked > @list_from and not is_pass_near {
     samples / 2
   } else {
-    // Listings don't use links yet, and a pass may well do the job first.
-    samples / entries_per_write
+    // A pass may well do the job first.
+    samples / 4
   }
 
   @count_samples(start, place => @is_write_in_effect(place)) <= most_writes
 }
 
-// Brings the next round forward for an erase, which can't wait for new entries, since it adds none.
-// A journal with no fills doesn't need this, as its passes come often enough.
-fn Journal.hasten_tidying(edit self) {
-  proved require @is_sound()
-  claim never panics
-  claim @is_sound()
-
-  @tidy_at = @tidy_at.saturating_sub(2)
-  if @entries.size >= @tidy_at and not @is_tidying { @consider_tidying() }
+fn Journal.is_round_due(self) -> Bool {
+  @fill_kinds is not :no_fills and @entries.size >= @tidy_at and not @is_tidying
 }
+
+// Brings the next round forward, for a change that adds no entry.
+fn Journal.hasten_tidying(edit self) { @tidy_at = @tidy_at.saturating_sub(2) }
 
 fn Journal.tidy_some(edit self) {
   proved require @is_sound()
@@ -110,6 +110,7 @@ inline fn Journal.join_one(edit self) {
     @tidy_at = @tidy_at.saturating_add(1)  // The more writes it finds, the longer the next waits.
   } else {
     @join_gaps(start - 1, @join_before)
+    @waste = @waste.saturating_add(1)
   }
 }
 
@@ -122,7 +123,11 @@ inline fn Journal.link_one(edit self) {
   is_in_effect = @is_write_in_effect(place)
   @link(place, is_in_effect)
   @linked = place + 1
-  @tidy_at = @tidy_at.saturating_add(u32(is_in_effect))
+  if is_in_effect {
+    @tidy_at = @tidy_at.saturating_add(1)
+  } else if @entries.slot(place) < @shape.cell_slots {
+    @waste = @waste.saturating_add(1)
+  }
 }
 
 inline fn Journal.link(edit self, place: u32, is_in_effect: Bool) {

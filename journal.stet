@@ -18,7 +18,7 @@ pub type Journal<T: Owned> {
   cursor: u32 = 0,
   may_renew_at: Size,   // A fill starts a pass once there are this many entries.
   must_renew_at: Size,  // So does a write, since a later pass might not finish in time.
-  erases: Size = 0,     // How many entries were erased since an erase last started a pass.
+  waste: u32 = 0,       // How many writes were erased or found hidden since the last pass started.
 
   // These let a listing do less.
   fill_kinds: FillKinds = :no_fills,
@@ -29,14 +29,15 @@ pub type Journal<T: Owned> {
   links: List<u32>,  // For each place, its link.
   // The entries before this place have links, and so do those that a pass has kept.
   linked: u32 = 0,
-  blanks: u32 = 0,  // At most this many of the entries without links are fills or erased.
-  tidy_at: u32 = least_growth,  // A fill may start a round once there are this many entries.
+  blanks: u32 = 0,  // The changes since all had links, leaving out new writes.
+  hiding: Hiding = :nothing,
+  tidy_at: u32 = least_growth,  // A round may start once there are this many entries.
   is_tidying: Bool = false,
   join_before: u32 = 0,  // The round has still to join the gaps before this place.
 
   // Reads and writes take a shortcut while there are fewer entries than these.
   quick_reads_below: u32 = 0,   // No entry is a fill, and all are early and in the cache.
-  quick_writes_below: u32 = 0,  // There's nothing to renew or skip.
+  quick_writes_below: u32 = 0,  // There's nothing to renew, skip or tidy.
 
   // Only for proofs: the place of each slot's latest entry, or `no_place`.
   latest: ProofOnly<List<Int>>,
@@ -50,6 +51,10 @@ data Fill<T: Owned> { stamp: u32, value: T }
 
 // What the journal has been given since it was last emptied.
 type FillKinds = no_fills | rows_only | any_kind
+
+// Whether a fill may have hidden writes since the last round started, and if so, whether one has
+// come since a round was last put off.
+type Hiding = nothing | earlier | lately
 
 pub data WrittenCell<T: Owned> { row: Int, column: Int, value: T }
 
@@ -236,10 +241,12 @@ fn Journal.write_with_care(edit self, row: Int, column: Int, take value: T) {
   start = if @fill_kinds is :no_fills { 0 } else { @newest_fill(row, column).end }
   if @entries.search(slot, start) is some(place) {
     @rewrite(place, value)
+    @take_turn()
     return
   }
 
-  // Only fills and erases leave entries to free, so a write starts no pass until it has to.
+  // Only fills and erases leave entries to free, so a journal's growth is no reason for a pass
+  // here.
   @append_write(slot, value)
   if @entries.size > @quick_writes_below { @renew_if_due(@must_renew_at) }
 }
@@ -275,13 +282,31 @@ internal fn Journal.erase(edit self, row: Int, column: Int) {
   claim Entries.renew_bucket.calls.size <= 8
   claim Journal.join_one.calls.size + Journal.link_one.calls.size <= 8
 
-  place = @entries.find(@shape.cell_slot(row, column), @newest_fill(row, column).end) else return
+  place = @entries.find(@shape.cell_slot(row, column), @newest_fill(row, column).end)
+    else return @take_turn()
+
   @erase_write(place)
   @leave_out(place)
   if place == @list_from { @is_skipping = true }
-  if @fill_kinds is not :no_fills { @hasten_tidying() }
-  starts_pass = @count_erase()
-  @renew_if_due(if starts_pass { 0 } else { @must_renew_at })
+  @waste = @waste.saturating_add(1)
+  @hasten_tidying()
+  @renew_if_due(@must_renew_at)
+}
+
+// Does the upkeep for a change that neither adds an entry nor erases one.
+internal inline fn Journal.take_turn(edit self) {
+  proved require @is_ready()
+  claim never panics
+  claim @is_ready() and @reads_like(old self) and @keeps_order(old self)
+  claim Journal.renew_one.calls.size + Journal.sweep_one.calls.size <= 8
+  claim Entries.renew_bucket.calls.size <= 8
+  claim Journal.join_one.calls.size + Journal.link_one.calls.size <= 8
+
+  if @hiding is :nothing and @quick_writes_below > 0 { return }
+
+  @blanks = @blanks.saturating_add(1)
+  @hasten_tidying()
+  if @entries.size >= min(@tidy_at, @quick_writes_below) { @renew_if_due(@must_renew_at) }
 }
 
 inline fn Journal.erase_write(edit self, place: u32) {
@@ -314,7 +339,6 @@ internal fn Journal.fill(edit self, area: Int, take value: T) {
   }
 
   if @entries.size >= @may_renew_at and not @is_renewing() { @reconsider_pass() }
-  if @entries.size >= @tidy_at and not @is_tidying { @consider_tidying() }
   @renew_if_due(@may_renew_at)
 }
 
@@ -337,6 +361,7 @@ inline fn Journal.append_fill(edit self, area: Int, take value: T) {
   }
 
   @blanks = @blanks.saturating_add(1)
+  @hiding = :lately
   @is_skipping = true
   if area == whole_area { @list_from = @entries.size }
 }

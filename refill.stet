@@ -369,8 +369,11 @@ pub fn Table.keep(edit self) fails MarkError {
   @marks.close(kept)
 
   // An older mark may be at the same change.
-  if 0 < kept < @marks.since and kept <= @timeline.pending.size { @timeline.unmark(kept) }
-  if @has_expired() { @timeline.settle_some(min(kept, @timeline.pending.size)) }
+  pending = @timeline.pending.size
+  if 0 < kept < @marks.since and kept <= pending { @timeline.unmark(kept) }
+
+  // If no good mark is left, nothing can undo the changes that were kept.
+  if @marks.since > pending { @timeline.settle_some(min(kept, pending)) }
   @is_holding = must_hold(@marks, @timeline.pending.size)
 }
 
@@ -392,7 +395,7 @@ pub fn Table.written_since_mark<T: Owned + Copy>(self) -> List<WrittenCell<T>> f
   @timeline.written_since(@timeline.pending.size - @marks.since)
 }
 
-// Whether no open mark is good, as when a change since the newest has had to settle.
+// Whether a change since the newest mark has had to settle, for lack of room.
 fn Table.has_expired(self) -> Bool { @marks.since > @timeline.pending.size }
 
 // The claims above are written in these terms.

@@ -1,7 +1,7 @@
 // Renews the stamps, a few at a time, before they run out.
 //
 // The journal has a fixed size. Before it fills up, a pass of renewal goes through it from oldest
-// to newest, a few entries for each one that's added or erased. The pass moves each entry that's
+// to newest, a few entries for each change. The pass moves each entry that's
 // still in effect to the lowest free stamp, and takes the stamp away from each slot whose entry is
 // hidden. No entry ever moves past another, so stamps compare correctly even in the middle of a
 // pass.
@@ -57,23 +57,17 @@ fn Journal.retire_all(edit self, take value: T) {
   @fill_kinds = :no_fills
   @list_from = 0
   @linked = 0
-  @erases = 0
+  @blanks = 0
+  @waste = 0
+  @hiding = :nothing
+  @is_tidying = false
   @quick_reads_below = quick_read_limit(@entries)
   @await_next_pass()
 }
 
-// Returns whether the erase should start a pass, which it does once about half as many entries have
-// been erased as there are. That needs no sample, and doesn't wait for the journal to grow.
-fn Journal.count_erase(edit self) -> Bool {
-  if @erases < (Int(@entries.size) + least_growth) / 2 {
-    @erases += 1
-    return false
-  }
-
-  if @is_renewing() { return false }
-  @erases = 0
-  true
-}
+// Whether about half of the entries are known to be erased or hidden. Then a pass needs no sample,
+// and doesn't wait for the journal to grow.
+fn Journal.is_wasteful(self) -> Bool { @waste > (Int(@entries.size) + least_growth) / 2 }
 
 // Puts off a pass that's due, if it would free too little to be worth its time.
 fn Journal.reconsider_pass(edit self) {
@@ -125,7 +119,9 @@ fn Journal.renew_if_due(edit self, renew_at: Size) {
   claim @is_ready() and @reads_like(old self) and @keeps_order(old self)
   claim Entries.renew_bucket.calls.size <= pace
 
-  if @is_renewing() or @entries.size >= renew_at {
+  if @is_round_due() { @consider_tidying() }
+  if @is_renewing() or @entries.size >= renew_at or @is_wasteful() {
+    if not @is_renewing() { @waste = 0 }
     @renew_some()
   } else if @sweep.is_due() {
     for _ in 0..pace {
@@ -138,8 +134,9 @@ fn Journal.renew_if_due(edit self, renew_at: Size) {
   if @is_skipping { @skip_some_hidden() }
   if @is_tidying { @tidy_some() }
 
-  is_busy = @is_renewing() or @is_skipping or @is_tidying or @sweep.is_due()
+  is_busy = @is_renewing() or @is_wasteful() or @is_skipping or @is_tidying or @sweep.is_due()
   @quick_writes_below = if is_busy { 0 } else { u32(@must_renew_at - 1) }
+  if @hiding is not :nothing { @quick_writes_below = min(@quick_writes_below, @tidy_at) }
 }
 
 fn Journal.sweep_one(edit self) {
@@ -182,6 +179,7 @@ internal fn Journal.compact(edit self) {
   // A pass that's under way may have kept entries that were hidden afterward.
   if @is_renewing() { @finish_pass() }
   @finish_pass()
+  @waste = 0
 }
 
 fn Journal.finish_pass(edit self) {
@@ -316,7 +314,9 @@ fn Journal.wrap_around(edit self) {
 
   @entries.truncate(@kept)
   @list_from = min(@list_from, @kept)
-  @linked = @kept
+
+  // With no fills, passes come often enough, and erases are quicker without links.
+  (@linked, @blanks) = if @fill_kinds is :no_fills { (u32(0), @waste) } else { (@kept, u32(0)) }
   @await_next_pass()
 }
 
@@ -324,8 +324,6 @@ fn Journal.await_next_pass(edit self) {
   @may_renew_at = min(worth_renewing_at(@entries.size), @must_renew_at)
   @kept = 0
   @cursor = 0
-  @blanks = 0
   @tidy_at = @entries.size.saturating_add(least_growth)
-  @is_tidying = false
-  @join_before = 0
+  @join_before = min(@join_before, @entries.size)
 }

@@ -185,10 +185,21 @@ internal fn Timeline.hold(edit self, slot: u32, take value: T?, is_marked: Bool)
   if @pending.is_full() or @pending.has_spare() {
     if @pending.size == 0 { return @settle(slot, value) }
     @settle_oldest()
+  } else {
+    @take_turn()
   }
 
   @pending.push(slot, value, is_marked)
   if @pending.has_spare() { @settle_oldest() }
+}
+
+// Keeps up the journal for a change that may never reach it.
+inline fn Timeline.take_turn(edit self) {
+  proved require @is_sound()
+  claim never panics
+  claim @is_sound()
+
+  @journal.take_turn()
 }
 
 // Forgets the mark that came before this many of the newest changes.
