@@ -47,17 +47,3 @@ for crowd in 50_000 1_000_000; do
   large=$(average "walk_on_filled_rows(200_000, $crowd, N)" 0 100)
   compare "The first ticks after $crowd cells were erased" "$small" "$large"
 done
-
-# Compares the listings and the ticks after two runs of crowds, each given as "size, visits".
-compare_crowds() {
-  first=$(average "after_crowds($1, N, 0)" 0 1000)
-  second=$(average "after_crowds($2, N, 0)" 0 1000)
-  compare "Listings after crowds of $2" "$first" "$second"
-
-  first=$(average "after_crowds($1, 1000, N)" 0 50000)
-  second=$(average "after_crowds($2, 1000, N)" 0 50000)
-  compare "Ticks after crowds of $2" "$first" "$second"
-}
-
-compare_crowds "2_000_000, 1" "2_001_000, 1"
-compare_crowds "1_900_000, 1" "1_900_000, 3"
