@@ -14,7 +14,7 @@
 // too few of them are in effect, a round of tidying takes a few steps for each change. It first
 // goes back along the links, and joins the gaps on either side of each write that has been hidden.
 // Then it links the new entries. So a round takes time for those and for the writes that the last
-// one found, and none for older fills.
+// one found, and none for older fills. Any change can start a round, and takes its turn at one.
 
 part of journal
 
@@ -28,6 +28,8 @@ fn Journal.consider_tidying(edit self) {
   claim @is_sound()
 
   @tidy_at = @entries.size.saturating_add(least_growth)
+
+  // A short listing is quick as it is, and a tiny journal's passes come often enough.
   is_short = @entries.size - @list_from < least_growth or @must_renew_at < 2 * least_growth
   if is_short { return }
 

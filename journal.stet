@@ -29,7 +29,7 @@ pub type Journal<T: Owned> {
   links: List<u32>,  // For each place, its link.
   // The entries before this place have links, and so do those that a pass has kept.
   linked: u32 = 0,
-  blanks: u32 = 0,  // The changes since all had links, leaving out new writes.
+  blanks: u32 = 0,  // No more entries without links than this are fills or erased.
   hiding: Hiding = :nothing,
   tidy_at: u32 = least_growth,  // A round may start once there are this many entries.
   is_tidying: Bool = false,
@@ -245,8 +245,7 @@ fn Journal.write_with_care(edit self, row: Int, column: Int, take value: T) {
     return
   }
 
-  // Only fills and erases leave entries to free, so a journal's growth is no reason for a pass
-  // here.
+  // Only fills and erases leave entries to free, so new writes are no reason to start a pass.
   @append_write(slot, value)
   if @entries.size > @quick_writes_below { @renew_if_due(@must_renew_at) }
 }

@@ -338,6 +338,44 @@ test "no listing pays for erased crowds, of any size, in any order and however o
   }
 }
 
+// No answer depends on this, but a gap that's left in pieces would slow listings down.
+fn Journal.expect_whole_gaps(self, start: u32, end: u32) {
+  var next = end
+  for place in reverse Int(start)..Int(end) {
+    if @links[place] > place {
+      expect @links[place] == next and @gap_start(next) == place + 1
+      expect @entries.slot(place) < @shape.cell_slots
+      next = u32(place)
+    }
+  }
+
+  if start < next { expect @gap_start(next) <= start }
+}
+
+test "links lead right across each gap, however passes, rounds and changes overlap" {
+  var rng = random.new(each(0..100)), journal = empty_journal(300, 8)
+  for _ in 0..60 {
+    (kind, first) = (rng.below(12), rng.below(2400))
+    for step in 0..1 << rng.below(9) {
+      cell = (first + step * (1 + kind % 2 * 36)) % 2400
+      match kind {
+        0..=3 => journal.change(cell, 1)
+        4..=5 => journal.erase(cell / 8, cell % 8)
+        6..=7 => if rng.choice(journal.written_cells()) is some(written) {
+          journal.erase(written.row, written.column)
+        }
+        8..=10 => journal.fill(journal.shape.row_area(cell % 300), 2)
+        else => if step == 0 { journal.fill(journal.shape.column_area(cell % 8), 3) }
+      }
+
+      if rng.below(20) == 0 {
+        journal.expect_whole_gaps(journal.list_from, journal.kept)
+        journal.expect_whole_gaps(max(journal.list_from, journal.cursor), journal.linked)
+      }
+    }
+  }
+}
+
 test "no listing of a few walkers is long among many fills, even during a pass" {
   var journal = empty_journal(3000, 2), passes_seen = 0
   journal.write(2999, 0, 9)

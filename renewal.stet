@@ -1,10 +1,9 @@
 // Renews the stamps, a few at a time, before they run out.
 //
 // The journal has a fixed size. Before it fills up, a pass of renewal goes through it from oldest
-// to newest, a few entries for each change. The pass moves each entry that's
-// still in effect to the lowest free stamp, and takes the stamp away from each slot whose entry is
-// hidden. No entry ever moves past another, so stamps compare correctly even in the middle of a
-// pass.
+// to newest, a few entries for each change. The pass moves each entry that's still in effect to the
+// lowest free stamp, and takes the stamp away from each slot whose entry is hidden. No entry ever
+// moves past another, so stamps compare correctly even in the middle of a pass.
 //
 //     0         kept       cursor                size
 //     | renewed | free     | waiting for renewal | free     |
