@@ -112,7 +112,8 @@ pub fn Table.is_written(self, row: Int, column: Int) -> Bool {
 }
 
 // Lists each cell that `is_written`, once, in the order in which they came to be written. In steady
-// use it takes time for the cells that it lists, and not for what was filled or erased.
+// use it takes time for the cells that it lists, and not for what was filled or erased. The list
+// holds about twice the memory that they need at most.
 pub fn Table.written<T: Owned + Copy>(self) -> List<WrittenCell<T>> {
   claim never panics
   claim terminates
@@ -272,6 +273,7 @@ fn Table.takes_slow_path(self) -> Bool {
 fn Table.hold(edit self, slot: u32, take value: T?) {
   proved require @is_holding and @timeline.can_take(Change { slot, value })
   claim never panics
+  claim takes_turns(2)
   claim @records(old self, slot, old value)
 
   @timeline.hold(slot, value, is_marked: @marks.since == 0)
@@ -400,15 +402,18 @@ fn Table.has_expired(self) -> Bool { @marks.since > @timeline.pending.size }
 
 // The claims above are written in these terms.
 
-// Whether the call has had one turn of upkeep at most, or two if a mark was open. A turn renews at
-// most eight entries or other holders of stamps, tidies at most eight links, and settles at most
-// one pending change.
+// Whether the call has had one turn of upkeep at most, or two if a mark was open.
 spec fn renews_a_few(open_marks: Int) -> Bool {
-  turns = if open_marks == 0 { 1 } else { 2 }
-  Journal.renew_one.calls.size + Journal.sweep_one.calls.size <= 8 * turns
-    and Entries.renew_bucket.calls.size <= 8 * turns
-    and Journal.join_one.calls.size + Journal.link_one.calls.size <= 8 * turns
-    and moves_at_most(turns)
+  takes_turns(if open_marks == 0 { 1 } else { 2 })
+}
+
+// A turn renews at most eight entries or other holders of stamps, takes at most eight steps of
+// tidying, and settles at most one pending change.
+spec fn takes_turns(most: Int) -> Bool {
+  Journal.renew_one.calls.size + Journal.sweep_one.calls.size <= 8 * most
+    and Entries.renew_bucket.calls.size <= 8 * most
+    and Journal.join_one.calls.size + Journal.link_one.calls.size <= 8 * most
+    and moves_at_most(most)
 }
 
 // Whether the call has taken back or settled at most this many pending changes.
