@@ -1,9 +1,5 @@
 # Notes
 
-## Open questions
-- The ticket on erasing doesn't mention marks. Should erasing a cell that isn't written use up room?
-  For now it does: each erase is one change, as a write that alters no value is.
-
 ## Rules that must always hold
 1. Every read gives what a plain table would, if each fill had really been carried out on it.
 2. A value that a fill has hidden never comes back, however often the stamps wrap around, unless I
@@ -14,14 +10,15 @@
    allocates.
 5. The stamps never run out: I can write, erase and fill forever, however long a mark stays open.
 6. An old write that's still in effect doesn't make my listings pay for every row or column that
-   I've filled since. In steady use they don't pay for all the cells that I've erased either, even
-   if I never fill or compact.
+   I've filled since. As I go on writing, they stop paying for erased cells, hidden writes and
+   expired marks, without my compacting.
 7. An undo either puts back exactly what the table showed at the mark, with its list in the same
    order, or fails and alters no cell.
 8. A change that I've undone never shows again, and running out of room never loses a change.
 9. An erased cell reads as the last fill that covered it, or as the initial value if none has. It
    stays off the list until I write it again, unless I undo the erase.
 10. Erasing a cell alters no other cell, and leaves the others in the same order.
+11. A list takes memory only in proportion to its cells.
 
 ## Other rules
 - A write is listed even if the cell already had that value, and a fill hides a write even if their
@@ -32,9 +29,9 @@
 - A table may have no rows or no columns. Its size and its room never change.
 - A table has room to undo some number of changes, which is 0 unless I ask for more. A billion or
   more is refused as too large.
-- Each write, erase and fill is one change, even if it alters no value. Compacting isn't one. Undone
-  changes no longer count, but kept ones do. Undoing an erase puts the cell back in its old place in
-  the list.
+- Each write, erase and fill is one change, even if it alters no value or erases a cell that isn't
+  written. Compacting isn't one. Undone changes no longer count, but kept ones do. Undoing an erase
+  puts the cell back in its old place in the list.
 - Marks nest to any depth. Undo closes the newest and takes back every change since it. Keep closes
   it and leaves them, for an older mark's undo to take back. A copy of a table has its own marks.
 - The list since the newest mark is the one that a new table would give after just those changes.
@@ -42,6 +39,6 @@
   still open, and keeping it succeeds. Undoing it fails, and otherwise acts as keep does. Listing
   since it fails, and leaves it open.
 - With no mark open, undo, keep and that listing fail with a different error, and change nothing.
-- Undo, keep and that listing take work only for the changes since their mark. While a mark is open,
-  the full list may also pay for the changes since the oldest one, up to the room, and for the
-  writes that those hid or erased.
+- Undo, keep and that listing take work only for the changes since their mark. While a mark is still
+  good, the full list may also pay for the changes since the oldest good one, and for the writes
+  that those hid or erased. It stops paying for an expired mark within a room's worth of changes.

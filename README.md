@@ -139,28 +139,33 @@ takes the same small steps to clear such blanks away.
 A sparse table's writes are found through a small index that stays in the cache. The large one, with
 an item for each cell, is only touched once the table remembers about one change for every 32 cells.
 
-A listing jumps over the fills, blanks and hidden writes that lie between the writes in effect. The
-links that it follows are also kept up to date a few at a time, by gaps.stet. Start at journal.stet
-for the details.
+A listing jumps over the fills, blanks and hidden writes that lie between the writes in effect. An
+erase mends the links that it follows at once, and gaps.stet keeps them up to date a few at a time
+for everything else. Start at journal.stet for the details.
 
 Changes under a mark wait in a ring that's the size of the room, and reads look there first. They
-only go on to get their stamps when the ring is full or the last mark closes. So an undo just drops
-them from the ring. Start at timeline.stet for that.
+only go on to get their stamps once no mark can undo them. So an undo just drops them from the ring.
+Start at timeline.stet for that.
 
 ## What it costs
 - Reads, writes, erases and fills take constant time on every call, and not just on average, with or
   without marks. Finding a cell usually takes one step, and at worst 156.
 - `erase` never allocates. In bench/unusual.stet, a walker's erase, its write and its share of a
-  listing take about 25 ns in all, or 40 ns if the rows have been filled.
-- In steady use, `written` takes time for the cells that it lists, however old they are. On average
-  it steps through a few changes for each, and up to a hundred or so besides. For a list of many
-  thousands, that can rise to about 16 for each. It doesn't grow with the table's size, with the
-  rows and columns that were filled, with the cells that were erased or with how long you've run,
-  and you needn't call `compact`. Erases tidy up after themselves, even if you never fill.
+  listing take about 25 ns in all, or 30 ns if the rows have been filled.
+- `written` takes time for the cells that it lists, however old they are. It usually steps through a
+  few changes for each, and up to a hundred or so besides. Where fills, erased cells or hidden
+  writes are mixed in among the cells, that can rise to about 16 for each. It doesn't grow with the
+  table's size, with the rows and columns that were filled or with how long you've run, and you
+  needn't call `compact`.
+- Erases tidy up after themselves. However many cells you erase, in whatever order and however
+  often, even the very next listing doesn't pay for them.
 - After row or column fills hide a great many writes at once, `written` still steps over them for a
-  while. Later fills and new writes put that right, in a number of calls that's in proportion to how
-  many were hidden, as long as you go on filling rows or columns. A `fill` or a `compact` ends it at
-  once.
+  while. Any later writes, erases or fills put that right, even rewrites of one cell or changes that
+  you undo. That takes no more of them than about the number that were hidden, and often far fewer.
+  A `fill` or a `compact` ends it at once.
+- A list from `written` or `written_since_mark` holds at most about twice the memory that its cells
+  need, or room for a handful if that's more. A cell needs 16 bytes and its value. So you can keep
+  as many lists as you like. The call itself may use more until it returns.
 - `compact` steps through all the changes that are still remembered, which include each row's and
   column's last fill. Right after it, `written` steps through at most 16 changes for each cell that
   it lists, and 15 more.
@@ -202,16 +207,16 @@ it again with `stet build bench/load.stet --profile --for-package -o tmp/load --
 - `mark` takes constant time on average, and may allocate. An open mark takes 4 bytes.
 - `undo`, `keep` and `written_since_mark` take time for the changes since their mark at most. They
   don't pay for the table's size, the cells that a fill covered, or older writes. `keep` takes
-  constant time, unless it closes the last mark.
-- While a mark is open, `written` also steps through the changes since the oldest one, up to the
-  room, and the writes that those hid or erased. `compact` doesn't end that. If fills have just
-  hidden a great many writes, `compact` before you mark, since changes that you undo won't put that
-  right.
+  constant time, unless it leaves no good mark open.
+- While a mark is still good, `written` also steps through the changes since the oldest good one,
+  and the writes that those hid or erased. `compact` doesn't end that.
+- Once a mark has expired, listings stop paying for it within a room's worth of further changes,
+  even if those are under newer marks. You needn't close it.
 - Reads and writes are a few times slower under a mark. In bench/unusual.stet, reading a cell,
   writing it and undoing that take about 25 ns in all.
 - With a room of 0, a table sets aside nothing for marks, and pays at most about a tenth in speed
   for them. So does one with room, while no mark is open.
-- With any room, `new` also sets aside 12 bytes and an optional value for each change, and 4 bytes
+- With any room, `new` also sets aside 13 bytes and an optional value for each change, and 4 bytes
   for each cell, row and column. For numbers, the first part is only touched as far as the most
   changes that there have been under a mark at once, and 4 of its bytes only if you erase there. The
   second is touched a page at a time, around the cells that you use under a mark.
@@ -240,9 +245,10 @@ The claims are on the calls in refill.stet, and proved.stet has laws about whole
   mark.
 - You can write, erase and fill forever, however long a mark stays open: the stamps never run out.
   No call panics, unless it names a row or a column outside the table.
-- A write, an erase or a fill allocates nothing, and does only a few steps of upkeep. It renews at
-  most eight stamps, tidies at most eight of the listing's links, and stamps at most one change that
-  was waiting under a mark. Finding a cell takes at most 156 steps.
+- A write, an erase or a fill allocates nothing, and takes at most one turn of upkeep, or two while
+  a mark is open. A turn renews at most eight stamps, takes at most eight steps of tidying the
+  listing's links, and stamps at most one change that was waiting under a mark. Finding a cell takes
+  at most 156 steps.
 - `undo` and `keep` go through no more changes than there are since their mark.
 - `compact` changes no answer and no mark, and no call changes the table's size or its room.
 - `new` fails exactly when the table or its room is too large. Every cell of a new table reads as
@@ -255,8 +261,8 @@ Where the proofs stop:
   looks inside a value, and texts and optionals are tested.
 - The limits on work count only the steps that they name, and wouldn't see a slow loop of another
   kind. So constant time as a whole is only tested.
-- No proof limits the time that a listing takes. That it doesn't pay for erased cells, hidden writes
-  or old fills is only tested, and REVIEWS.md has cases where it does pay.
+- No proof limits the time or the memory that a listing takes. That it doesn't pay for erased cells,
+  hidden writes, old fills or expired marks is only tested.
 - If your values own memory, a change may also free one old value. Running out of memory isn't
   covered.
 
@@ -295,6 +301,12 @@ after you change a claim. journal_spec.stet says what to avoid.
   and by both, and of listings after `compact`. A far larger table or a far longer run may take only
   a quarter more. test/erase_work.sh does the same for walkers that erase their tracks: late in a
   long run, under an expired mark, among 200,000 filled rows, and just after a million erases.
+- That listings recover. test/crowd_work.sh counts their work after crowds of millions are erased,
+  test/hidden_work.sh after hidden writes and then only rewrites, and slow/expired_mark.sh, which CI
+  doesn't run, after a mark with a room of a million expires. journal.tests and refill.tests draw
+  smaller cases of each kind.
+- The memory that a list holds. tests/memory.tests limits it for drawn uses, and test/playback.sh
+  measures programs that keep a million lists.
 - When a pass of renewal is put off. Times are only measured.
 
 The proved rules are tested too. tests/model.tests compares small tables with plain ones, with and
