@@ -9,11 +9,13 @@ work() {
     sed -n '/=> true$/ { n; s/.* \([0-9]*\) units of work.*/\1/p; }' | grep .
 }
 
-# The average work of one more tick, as the N in a call goes from one number to another.
-average() {
-  before=$(work "$(echo "$1" | sed "s/N/$2/")")
-  after=$(work "$(echo "$1" | sed "s/N/$3/")")
-  echo $(((after - before) / ($3 - $2)))
+# Sets the average work of a listing and of a tick, after crowds that are given as "size, visits".
+measure() {
+  erased=$(work "after_crowds($1, 0, 0)")
+  listed=$(work "after_crowds($1, 1000, 0)")
+  walked=$(work "after_crowds($1, 1000, 50_000)")
+  listing=$(((listed - erased) / 1000))
+  tick=$(((walked - listed) / 50000))
 }
 
 # The second amount may be a quarter more than the first.
@@ -23,15 +25,13 @@ compare() {
   test "$3" -le $(($2 * 5 / 4))
 }
 
-# Compares the listings and the ticks after two runs of crowds, each given as "size, visits".
 compare_crowds() {
-  first=$(average "after_crowds($1, N, 0)" 0 1000)
-  second=$(average "after_crowds($2, N, 0)" 0 1000)
-  compare "Listings after crowds of $2" "$first" "$second"
-
-  first=$(average "after_crowds($1, 1000, N)" 0 50000)
-  second=$(average "after_crowds($2, 1000, N)" 0 50000)
-  compare "Ticks after crowds of $2" "$first" "$second"
+  measure "$1"
+  first_listing=$listing
+  first_tick=$tick
+  measure "$2"
+  compare "Listings after crowds of $2" "$first_listing" "$listing"
+  compare "Ticks after crowds of $2" "$first_tick" "$tick"
 }
 
 compare_crowds "2_000_000, 1" "2_001_000, 1"
