@@ -1,4 +1,6 @@
 # Reviews
+Both bugs below have since been fixed, and the owner has answered all four questions. NOTES.md and
+README.md say what holds now.
 
 ## 2027-01-09, after "Erase one cell" (fa26f44)
 I found no wrong answer, panic or lost data, and one bug in what a listing costs.
