@@ -224,13 +224,11 @@ fn Journal.count_spanned(self, start: u32, end: u32) -> Int {
 }
 
 // How many entries a listing steps through.
-fn Journal.listing_steps(self) -> Int {
-  @count_spanned(@list_from, @kept)
-    + @count_spanned(max(@list_from, @cursor), @linked)
-    + (@entries.size - @first_unlinked())
+pub fn listing_steps(journal: Journal<Int>) -> Int {
+  journal.count_spanned(journal.list_from, journal.kept)
+    + journal.count_spanned(max(journal.list_from, journal.cursor), journal.linked)
+    + (journal.entries.size - journal.first_unlinked())
 }
-
-pub fn steps_to_list(journal: Journal<Int>) -> Int { journal.listing_steps() }
 
 test "no listing of a steady window is long, even during a pass" {
   var journal = empty_journal(3000, 2), passes_seen = 0
@@ -238,7 +236,7 @@ test "no listing of a steady window is long, even during a pass" {
     if tick % 6000 == 0 { journal.write(2999, tick / 6000, 9) }
     if tick >= 5 { journal.fill(journal.shape.row_area((tick - 5) % 2999), 0) }
     journal.write(tick % 2999, 0, 1)
-    expect journal.listing_steps() <= 120
+    expect listing_steps(journal) <= 120
     passes_seen += Int(journal.is_renewing())
   }
 
@@ -251,10 +249,10 @@ test "listings get quick again some time after a great many writes are hidden at
   journal.write(9999, 0, 9)
   for column in 0..1000 { journal.write(0, column, 1) }
   for row in 1..each(1, 500, 5000) { journal.fill(journal.shape.row_area(row), 0) }
-  expect journal.listing_steps() > 1000
+  expect listing_steps(journal) > 1000
 
   for row in 0..1500 { journal.fill(journal.shape.row_area(row), 0) }
-  expect journal.listing_steps() <= 100
+  expect listing_steps(journal) <= 100
 }
 
 test "walkers leave the journal short, though nothing is filled" {
@@ -275,14 +273,14 @@ fn expect_listings_shrink(edit journal: Journal<Int>, stride: Int, steps_per_cel
   for cell in 0..20_000 { journal.change(cell, 1) }
   for done in 0..20_000 {
     if done % 50 == 0 {
-      expect journal.listing_steps() <= steps_per_cell * (20_000 - done) + 150
+      expect listing_steps(journal) <= steps_per_cell * (20_000 - done) + 150
     }
 
     cell = ((done + 1) * stride).floor_mod(20_000)
     journal.erase(cell / journal.shape.columns, cell % journal.shape.columns)
   }
 
-  expect journal.listing_steps() <= 150
+  expect listing_steps(journal) <= 150
 }
 
 test "erases alone keep a listing short, in any order" {
@@ -331,7 +329,7 @@ test "no listing pays for erased crowds, of any size, in any order and however o
     while cells.pop() is some(cell) {
       journal.erase(cell / 2, cell % 2)
       if cells.size <= check_at {
-        expect journal.listing_steps() <= 16 * (cells.size + 1) + 120
+        expect listing_steps(journal) <= 16 * (cells.size + 1) + 120
         check_at = cells.size * 2 / 3
       }
     }
@@ -383,7 +381,7 @@ test "no listing of a few walkers is long among many fills, even during a pass" 
   for tick in 0..12_000 {
     if tick >= 5 { journal.erase((tick - 5) % 2999, 0) }
     journal.write(tick % 2999, 0, 1)
-    expect journal.listing_steps() <= 120
+    expect listing_steps(journal) <= 120
     passes_seen += Int(journal.is_renewing())
   }
 
@@ -401,7 +399,7 @@ test "after compacting, a listing takes a few steps for each cell that it lists"
   journal.compact()
 
   // There may be a short gap before each cell, and one after the last.
-  expect journal.listing_steps() <= 16 * journal.written_cells().size + 15
+  expect listing_steps(journal) <= 16 * journal.written_cells().size + 15
 }
 
 // The rest is for test/constant_work.sh, which measures the work of calls from each of these

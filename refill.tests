@@ -1,7 +1,8 @@
 import random
 import sim
 import tasks
-import ./journal { Start, entry_count, journal_at, steps_to_list }
+import ./journal { Start, entry_count, journal_at, listing_steps }
+import ./tests/cells { triples }
 import ./timeline { timeline_over }
 
 // Draws a table of letters, with a / between rows.
@@ -60,23 +61,19 @@ test "texts are undone, kept and settled for lack of room" {
   expect picture(grid) == "d.b/..b"
 }
 
-fn listed(grid: Table<Int>) -> List<(Int, Int, Int)> {
-  grid.written().map(cell => (cell.row, cell.column, cell.value))
-}
-
 test "a written cell is listed until a fill covers it" {
   var grid = Table.new(3, 3, 0)
-  expect listed(grid) == []
+  expect triples(grid.written()) == []
   grid.set(2, 2, 1)
   grid.set(0, 1, 2)
   grid.set(1, 0, 3)
-  expect listed(grid) == [(2, 2, 1), (0, 1, 2), (1, 0, 3)]
+  expect triples(grid.written()) == [(2, 2, 1), (0, 1, 2), (1, 0, 3)]
   grid.fill_row(0, 9)
-  expect listed(grid) == [(2, 2, 1), (1, 0, 3)]
+  expect triples(grid.written()) == [(2, 2, 1), (1, 0, 3)]
   grid.fill_column(0, 9)
-  expect listed(grid) == [(2, 2, 1)]
+  expect triples(grid.written()) == [(2, 2, 1)]
   grid.fill(9)
-  expect listed(grid) == []
+  expect triples(grid.written()) == []
 }
 
 test "a rewritten cell keeps its place in the list, unless a fill came between" {
@@ -84,10 +81,10 @@ test "a rewritten cell keeps its place in the list, unless a fill came between" 
   grid.set(0, 0, 1)
   grid.set(1, 1, 2)
   grid.set(0, 0, 3)
-  expect listed(grid) == [(0, 0, 3), (1, 1, 2)]
+  expect triples(grid.written()) == [(0, 0, 3), (1, 1, 2)]
   grid.fill_row(0, 9)
   grid.set(0, 0, 4)
-  expect listed(grid) == [(1, 1, 2), (0, 0, 4)]
+  expect triples(grid.written()) == [(1, 1, 2), (0, 0, 4)]
 }
 
 test "a write or a fill counts even if it leaves the value as it was" {
@@ -155,7 +152,7 @@ test "any writes stop a listing from paying for hidden ones, in proportion to ho
   steps_per_cell = if spared > 0 and filled_rows + 256 > 128 * rows { 16 } else { 2 }
   new_cells = if writing is :new_cells { 256 * rows + 200 } else { 0 }
   old_cells = journal.written_cells().size - new_cells
-  expect steps_to_list(journal) <= steps_per_cell * old_cells + new_cells + 150
+  expect listing_steps(journal) <= steps_per_cell * old_cells + new_cells + 150
 }
 
 // Where a mark is in the changes that haven't been undone.
@@ -199,14 +196,14 @@ test "a room's worth of changes after a mark expires, only what good marks need 
 test "a table with no cells can still be filled" {
   var grid = Table.new(0, each(0, 3), 0)
   for value in 0..100 { grid.fill(value) }
-  expect grid.get(0, 0) is none and listed(grid) == []
+  expect grid.get(0, 0) is none and triples(grid.written()) == []
 }
 
 test "a table with no cells counts its fills too" {
   var grid = Table.new(0, each(0, 3), 0, room: 1)
   grid.mark()
   grid.fill(1)
-  expect listed(grid) == [] and grid.written_since_mark() == []
+  expect triples(grid.written()) == [] and grid.written_since_mark() == []
   grid.fill(2)
   expect grid.undo() fails :expired
 }
@@ -248,13 +245,20 @@ test "a row or a column that's outside the table panics" {
   }) fails tasks.StopReport { .. }
 }
 
-// test/constant_work.sh measures the work that this does. It makes every kind of read and change in
-// one corner of a table, some of which start passes and finish them, and returns the journal's
-// size. With any room, it does so under a mark, which soon expires.
-fn exercise(rows: Size, columns: Size, start: Start, rounds: Size, room: Room = 0) -> Int {
+// test/constant_work.sh measures the work that the rest take.
+
+// With any room, the table has a mark open, so that an exercise runs under it.
+fn table_at(start: Start, rows: Size, columns: Size, room: Room) -> Table<Int> {
   timeline = timeline_over(journal_at(start, rows, columns), room)
   var grid = Table { timeline, marks: Marks.new(room) }
   if room > 0 { grid.mark() }
+  grid
+}
+
+// Makes every kind of read, write and fill in one corner of a table, some of which start passes and
+// finish them, and returns the journal's size.
+fn exercise(rows: Size, columns: Size, start: Start, rounds: Size, room: Room = 0) -> Int {
+  var grid = table_at(start, rows, columns, room)
   for round in 0..rounds {
     for step in 0..40 {
       grid.set(step % 4, step % 3, round)
@@ -277,9 +281,7 @@ test "the exercise ends with a whole fill" {
 // The same for erases, of cells that are written and of ones that aren't. One fill comes first, so
 // that they start rounds of tidying too.
 fn exercise_erases(rows: Size, columns: Size, start: Start, rounds: Size, room: Room = 0) -> Int {
-  timeline = timeline_over(journal_at(start, rows, columns), room)
-  var grid = Table { timeline, marks: Marks.new(room) }
-  if room > 0 { grid.mark() }
+  var grid = table_at(start, rows, columns, room)
   grid.fill_row(0, 7)
   for round in 0..rounds {
     for step in 0..40 {

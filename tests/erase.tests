@@ -1,11 +1,8 @@
 // Erasing a cell, as a user of the package sees it.
-import refill { Table, WrittenCell }
+import refill { Table }
 import sim
 import tasks
-
-fn triples(cells: [WrittenCell<Int>]) -> List<(Int, Int, Int)> {
-  cells.map(cell => (cell.row, cell.column, cell.value))
-}
+import ./cells { triples }
 
 // The answers have to be the same with no mark, under one that has room, and under one that hasn't.
 fn small_table(room: Size?) -> Table<Int> {
@@ -116,24 +113,19 @@ test "a fill that was undone doesn't show under an erased cell" {
 }
 
 test "each erase is one change, even if the cell isn't written" {
-  var grid = small_table(1)
-  grid.erase(0, 0)
-  expect grid.written_since_mark() == []
-  grid.erase(0, 0)
-  expect grid.undo() fails :expired
-}
-
-test "erases of a cell that isn't written fit in the room, or else expire the mark" {
-  var grid = Table.new(4, 4, 0, room: 2)
-  grid.set(0, 0, 1)
+  room = each(1, 2)
+  var grid = Table.new(4, 4, 0, room)
+  if each(false, true) { grid.set(0, 0, 1) }
+  before = grid.written()
   grid.mark()
-  for _ in 0..2 { grid.erase(1, 1) }
+  for _ in 0..room { grid.erase(1, 1) }
+  expect grid.written_since_mark() == []
   grid.undo()
 
   grid.mark()
-  for _ in 0..3 { grid.erase(1, 1) }
+  for _ in 0..room + 1 { grid.erase(1, 1) }
   expect grid.undo() fails :expired
-  expect triples(grid.written()) == [(0, 0, 1)]
+  expect grid.written() == before
 }
 
 test "writing none to a table of optionals isn't an erase" {

@@ -1,9 +1,6 @@
 // Uses in which fills hide a great many writes at once. test/hidden_work.sh counts their work.
-import refill { Table, WrittenCell }
-
-fn triples(cells: [WrittenCell<Int>]) -> List<(Int, Int, Int)> {
-  cells.map(cell => (cell.row, cell.column, cell.value))
-}
+import refill { Table }
+import ./cells { triples }
 
 // Fills hide four million writes, and then one cell is written over and over.
 fn rewritten(rewrites: Size, compacts: Bool, listings: Size) -> Table<Int> {

@@ -1,11 +1,8 @@
 // Going back to a mark, as a user of the package sees it.
 import refill { Table, TooLarge, WrittenCell }
+import ./cells { triples }
 
 fn small_table(room: Size = 10) -> Table<Int> { Table.new(4, 4, 0, room) }
-
-fn triples(cells: [WrittenCell<Int>]) -> List<(Int, Int, Int)> {
-  cells.map(cell => (cell.row, cell.column, cell.value))
-}
 
 test "an undo takes back writes, rewrites and fills" {
   var grid = small_table()

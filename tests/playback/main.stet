@@ -6,10 +6,6 @@ const side = 4000
 
 type Lists = List<List<WrittenCell<Int>>>
 
-fn triples(cells: [WrittenCell<Int>]) -> List<(Int, Int, Int)> {
-  cells.map(cell => (cell.row, cell.column, cell.value))
-}
-
 fn keep_tries() {
   var grid = Table.new(side, side, 0, room: 10), lists: Lists = []
   for column in 0..1000 { grid.set(0, column, 1) }
@@ -21,7 +17,8 @@ fn keep_tries() {
     grid.undo()
   }
 
-  if lists.any(cells => triples(cells) != [(1, 1, 3)]) { panic("a list is wrong") }
+  expected = [WrittenCell { row: 1, column: 1, value: 3 }]
+  if lists.any(cells => cells != expected) { panic("a list is wrong") }
   check_peak("{lists.size} tries", 40)
 }
 
@@ -35,7 +32,9 @@ fn keep_ticks(filled_rows: Size) {
     lists.push(grid.written())
   }
 
-  if triples(lists[999_999]) != [(side - 1, 0, 9), (0, 0, 1)] { panic("the last list is wrong") }
+  lasting = WrittenCell { row: side - 1, column: 0, value: 9 }
+  walker = WrittenCell { row: 0, column: 0, value: 1 }
+  if lists[999_999] != [lasting, walker] { panic("the last list is wrong") }
   check_peak("{lists.size} ticks among {filled_rows} filled rows", 200)
 }
 
