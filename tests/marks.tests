@@ -125,6 +125,133 @@ test "with no room, a mark lasts until the first change" {
   expect grid.at(0, 0) == 1
 }
 
+test "changes that were kept count against an older mark at the same change" {
+  var grid = small_table(2)
+  grid.mark()
+  grid.mark()
+  grid.set(0, 0, 1)
+  grid.set(1, 1, 2)
+  grid.keep()
+  expect triples(grid.written_since_mark()) == [(0, 0, 1), (1, 1, 2)]
+
+  if each(false, true) {
+    grid.set(2, 2, 3)
+    expect grid.undo() fails :expired
+    expect triples(grid.written()) == [(0, 0, 1), (1, 1, 2), (2, 2, 3)]
+  } else {
+    grid.undo()
+    expect grid.written() == []
+  }
+
+  expect grid.open_marks() == 0
+}
+
+test "compacting doesn't expire a mark, even with no room" {
+  var grid = small_table(0)
+  grid.set(0, 0, 1)
+  grid.set(1, 1, 2)
+  grid.fill_row(0, 5)
+  grid.mark()
+  grid.compact()
+  grid.compact()
+  expect grid.written_since_mark() == []
+
+  grid.undo()
+  expect triples(grid.written()) == [(1, 1, 2)] and grid.at(0, 0) == 5
+}
+
+test "a copy has the same good and expired marks, and closes them by itself" {
+  var grid = small_table(2)
+  grid.mark()
+  for column in 0..3 { grid.set(0, column, column + 1) }
+  grid.mark()
+  grid.erase(0, 1)
+  var other = copy grid
+  grid.undo()
+  expect triples(grid.written()) == [(0, 0, 1), (0, 1, 2), (0, 2, 3)]
+
+  other.keep()
+  expect other.undo() fails :expired
+  expect triples(other.written()) == [(0, 0, 1), (0, 2, 3)] and other.open_marks() == 0
+  expect triples(grid.written()) == [(0, 0, 1), (0, 1, 2), (0, 2, 3)] and grid.open_marks() == 1
+}
+
+test "an erase uncovers a fill that was kept, until an older mark takes that back" {
+  var grid = small_table()
+  grid.set(1, 1, 7)
+  grid.mark()
+  grid.fill(2)
+  grid.set(1, 1, 8)
+  grid.mark()
+  grid.fill_column(1, 4)
+  grid.set(1, 1, 9)
+  grid.keep()
+  grid.erase(1, 1)
+  expect grid.at(1, 1) == 4 and grid.at(0, 0) == 2
+  expect grid.written() == [] and grid.written_since_mark() == []
+
+  grid.undo()
+  expect triples(grid.written()) == [(1, 1, 7)]
+  grid.erase(1, 1)
+  expect grid.at(1, 1) == 0
+}
+
+test "filling a row that has no cells is a change" {
+  var grid = Table.new(3, 0, 0, room: 1)
+  grid.mark()
+  grid.fill_row(2, 5)
+  grid.undo()
+
+  grid.mark()
+  grid.fill_row(0, 5)
+  grid.fill_row(1, 5)
+  expect grid.undo() fails :expired
+  expect grid.written() == [] and grid.get(0, 0) is none
+}
+
+test "the list since a mark has an order of its own" {
+  var grid = small_table()
+  grid.set(0, 0, 1)
+  grid.set(1, 1, 2)
+  grid.mark()
+  grid.set(1, 1, 3)
+  grid.set(0, 0, 4)
+  expect triples(grid.written()) == [(0, 0, 4), (1, 1, 3)]
+  expect triples(grid.written_since_mark()) == [(1, 1, 3), (0, 0, 4)]
+
+  grid.erase(1, 1)
+  grid.set(1, 1, 5)
+  expect triples(grid.written()) == [(0, 0, 4), (1, 1, 5)]
+  expect grid.written_since_mark() == grid.written()
+  grid.keep()
+  expect triples(grid.written()) == [(0, 0, 4), (1, 1, 5)]
+}
+
+fn undo_error(edit grid: Table<Int>) -> Text? {
+  grid.undo() catch e { return "{e}" }
+  none
+}
+
+test "an undo that fails says why" {
+  var grid = small_table(0)
+  expect undo_error(edit grid) == "no mark is open"
+  grid.mark()
+  grid.set(0, 0, 1)
+  expect undo_error(edit grid)
+    == "the mark expired: there were more changes since it than the table's room"
+}
+
+test "a table whose size and room are both too large is refused for its size" {
+  expect Table.new(60_000, 60_000, 0, room: 1_000_000_000) fails TooLarge {
+    rows: 60_000,
+    columns: 60_000,
+  }
+
+  expect "{TooLarge { rows: 60_000, columns: 60_000 }}"
+    == "a table of 60000 by 60000 is too large: "
+      + "its cells, rows and columns must add up to less than 3,200,000,000"
+}
+
 test "a room of a billion is refused" {
   expect Table.new(4, 4, 0, room: 1_000_000_000) fails TooLarge { rows: 4, columns: 4 }
   expect "{TooLarge { rows: 4, columns: 4 }}"
