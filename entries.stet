@@ -45,26 +45,26 @@ pub type Entries<T: Owned> {
   seats: ProofOnly<List<Seat>>,  // For each early place.
 } where bucket_mask < buckets.size
 
-// A chain is linked by stamps, and ends at a retired one. `marks` has the marks of each cell in the
-// chain, so most other cells needn't walk it.
-data Bucket { newest: u32, marks: u32 }
+// A chain is linked by stamps, and ends at a retired one. `bits` has the `lap_bits` of each cell in
+// the chain, so most other cells needn't walk it.
+data Bucket { newest: u32, bits: u32 }
 
 data EarlyEntry<T: Owned> { slot: u32, older: u32, value: T }
 
 // An optional may keep its none in a spare tag of T, and then a list of them isn't all zeros. The
 // third case gives this a tag of its own, which is zero for `empty`. See test/sparse_memory.sh.
-pub type LateValue<T: Owned> = empty | held(T) | never_used
+pub type LateValue<T: Owned> = empty | stored(T) | never_used
 
 // Three bits for each lap. They're a Steiner triple system, so no two laps share more than one.
-const lap_marks: [u32; max_laps] = copy List.filled_by(max_laps, lap => {
+const lap_bits: [u32; max_laps] = copy List.filled_by(max_laps, lap => {
   (second, third) = [(1, 6), (2, 12), (3, 16), (4, 11), (8, 17)][lap / 31]
   u32(1 << (lap % 31) | 1 << ((lap + second) % 31) | 1 << ((lap + third) % 31))
 })
 
-// A bucket with this mark may have a leftover: an entry whose cell has a newer one in the chain.
-const leftover_mark: u32 = 1 << 31
+// A bucket with this bit may have a leftover: an entry whose cell has a newer one in the chain.
+const leftover_bit: u32 = 1 << 31
 
-// `filler` only takes up the room of values that are yet to be written.
+// `filler` only stands in for values that are yet to be written.
 internal fn Entries.new<T: Owned + Copy>(
   cell_slots: Size,
   capacity: Size,
@@ -74,7 +74,7 @@ internal fn Entries.new<T: Owned + Copy>(
   require cell_slots < 1 << 32, least_buckets <= cached_buckets
   proved require capacity < 1 << 32
   claim result.is_sound() and result.size == 0
-  claim result.cell_slots == cell_slots and result.room() == capacity
+  claim result.cell_slots == cell_slots and result.place_total() == capacity
   claim every bucket in 0..result.bucket_total() { result.bucket_lag(bucket) == 1 }
 
   wanted_buckets = max(min(cell_slots, least_buckets), cell_slots.ceil_div(max_laps))
@@ -83,7 +83,7 @@ internal fn Entries.new<T: Owned + Copy>(
   Entries {
     lap_shift,
     bucket_mask: u32((1 << lap_shift) - 1),
-    buckets: List.filled(1 << lap_shift, Bucket { newest: 0, marks: 0 }),
+    buckets: List.filled(1 << lap_shift, Bucket { newest: 0, bits: 0 }),
     early: List.filled(early_size, EarlyEntry { slot: 0, older: 0, value: filler }),
     late_slots: List.filled(capacity - early_size, u32(0)),
     late_values: List<LateValue<T>>.filled(capacity - early_size, :empty),
@@ -129,7 +129,7 @@ internal fn Entries.renew_bucket(edit self, bucket: Size) {
 internal fn Entries.retire_all(edit self) {
   proved require @is_sound()
   proved require every bucket in 0..@bucket_total() {
-    @bucket_lag(bucket) + @size + @room() <= 1 << 32
+    @bucket_lag(bucket) + @size + @place_total() <= 1 << 32
   }
 
   claim @is_sound()
@@ -143,7 +143,7 @@ internal fn Entries.retire_all(edit self) {
 }
 
 internal inline fn Entries.slot(self, place: Size) -> u32 {
-  proved require place < @room()
+  proved require place < @place_total()
   claim never panics
   claim result == @slot_at(place)
 
@@ -156,7 +156,7 @@ internal inline fn Entries.value(self, place: Size) -> read T {
   claim identical(some(result), @value_at(place))
 
   if place < @early.size { return @early[place].value }
-  :held(value) = @late_values[place - @early.size] else panic("only a write's value is asked for")
+  :stored(value) = @late_values[place - @early.size] else panic("only a write's value is asked for")
   value
 }
 
@@ -171,7 +171,7 @@ internal inline fn Entries.set_value(edit self, place: u32, take value: T) {
   if place < @early.size {
     @early[place].value = value
   } else {
-    @late_values[place - @early.size] = :held(value)
+    @late_values[place - @early.size] = :stored(value)
   }
 }
 
@@ -200,7 +200,7 @@ internal inline fn Entries.find(self, slot: u32, start: Int) -> u32? {
   claim never panics
   claim @is_found(result, slot, start)
 
-  if @size <= @early.size and not has_all(@buckets[slot & @bucket_mask].marks, @marks(slot)) {
+  if @size <= @early.size and not has_all(@buckets[slot & @bucket_mask].bits, @cell_bits(slot)) {
     return none
   }
 
@@ -219,7 +219,7 @@ internal fn Entries.search(self, slot: u32, start: Int) -> u32? {
   }
 
   bucket = @buckets[slot & @bucket_mask]
-  if not has_all(bucket.marks, @marks(slot)) { return none }
+  if not has_all(bucket.bits, @cell_bits(slot)) { return none }
 
   var place = @place_of(bucket.newest)
   spec index = @bucket_of(slot)
@@ -245,8 +245,8 @@ internal fn Entries.search(self, slot: u32, start: Int) -> u32? {
 // Returns the place of the first entry in the cell's chain, which may be another cell's. If the
 // chain is empty, that's beyond the early entries. An optional would slow the quickest calls down.
 internal inline fn Entries.chain_front(self, slot: u32) -> u32 {
-  proved require @is_sound() and @size <= @early_room()
-  claim if result < @early_room() {
+  proved require @is_sound() and @size <= @early_total()
+  claim if result < @early_total() {
     result < @size and @is_findable(result)
   } else {
     @is_found(none, slot, 0)
@@ -262,30 +262,30 @@ internal inline fn Entries.can_add_early(self, slot: u32) -> Bool {
     @size < @early.size and @has_way_for(slot) and @is_found(none, slot, 0)
   }
 
-  @size < @early.size and @is_unmarked(slot)
+  @size < @early.size and @lacks_bits(slot)
 }
 
-// Whether the marks alone show that the cell has no early entry.
-inline fn Entries.is_unmarked(self, slot: u32) -> Bool {
+// Whether the bits alone show that the cell has no early entry.
+inline fn Entries.lacks_bits(self, slot: u32) -> Bool {
   proved require @is_sound() and slot < @cell_slots
   claim never panics
   claim if result { @is_seat_free(slot, :own) } else { @head(@bucket_of(slot)) < @size }
 
-  not has_all(@current_marks(@buckets[slot & @bucket_mask]), @marks(slot))
+  not has_all(@current_bits(@buckets[slot & @bucket_mask]), @cell_bits(slot))
 }
 
 // The cell's earlier entry, if it has one, can't be found after this.
 internal inline fn Entries.add_write(edit self, slot: u32, take value: T) {
-  proved require @is_sound() and slot < @cell_slots and @size < @room()
+  proved require @is_sound() and slot < @cell_slots and @size < @place_total()
   claim never panics
   claim @is_sound() and @keeps_stamps(old self) and @has_new_write(old self, slot, old value)
 
   if @size < @early.size {
-    if not @is_unmarked(slot) { @make_way_for(slot) }
+    if not @lacks_bits(slot) { @make_way_for(slot) }
     @add_early_write(slot, value)
   } else {
     @late_slots[@size - @early.size] = slot
-    @late_values[@size - @early.size] = :held(value)
+    @late_values[@size - @early.size] = :stored(value)
     @late_places[slot] = @size
     @size += 1
   }
@@ -307,12 +307,12 @@ internal inline fn Entries.add_early_write(edit self, slot: u32, take value: T) 
   proof {
     prove @is_laid_out()
     prove @is_linked()
-    prove @is_marked()
+    prove @has_true_bits()
   }
 }
 
 internal fn Entries.add_fill(edit self, slot: u32) {
-  proved require @is_sound() and slot >= @cell_slots and @size < @room()
+  proved require @is_sound() and slot >= @cell_slots and @size < @place_total()
   claim never panics
   claim @is_sound() and @keeps_stamps(old self)
   claim @slot_at(old @size) == slot and not @is_findable(old @size)
@@ -354,7 +354,7 @@ internal fn Entries.move_write(edit self, from: u32, to: u32) {
     @move_early_write(slot, from, to)
   } else if to < @early.size {
     // The pass may have kept an older entry of this cell, which a fill has hidden since.
-    if not @is_unmarked(slot) { @make_way_for(slot) }
+    if not @lacks_bits(slot) { @make_way_for(slot) }
     @make_write_early(slot, from, to)
   } else {
     @set_slot(from, no_slot)
@@ -410,19 +410,19 @@ fn Entries.set_slot(edit self, place: u32, slot: u32) {
 // A retired stamp gives a place that's beyond the capacity, as long as it's renewed in time.
 fn Entries.place_of(self, stamp: u32) -> u32 { stamp -% @base }
 
-// A bucket whose chain was retired still has that chain's marks.
-fn Entries.current_marks(self, bucket: Bucket) -> u32 {
-  bucket.marks & (0 -% u32(@place_of(bucket.newest) < @size))
+// A bucket whose chain was retired still has that chain's bits.
+fn Entries.current_bits(self, bucket: Bucket) -> u32 {
+  bucket.bits & (0 -% u32(@place_of(bucket.newest) < @size))
 }
 
-fn Entries.marks(self, slot: u32) -> u32 {
+fn Entries.cell_bits(self, slot: u32) -> u32 {
   proved require slot < max_laps * (1 << @lap_shift)
-  claim result == @marks_of(slot)
+  claim result == @bits_of(slot)
 
-  lap_marks[slot >> @lap_shift]
+  lap_bits[slot >> @lap_shift]
 }
 
-fn has_all(marks: u32, wanted: u32) -> Bool { marks & wanted == wanted }
+fn has_all(bits: u32, wanted: u32) -> Bool { bits & wanted == wanted }
 
 // Puts an entry at the front of its bucket's chain.
 inline fn Entries.chain(edit self, slot: u32, place: u32) {
@@ -431,13 +431,13 @@ inline fn Entries.chain(edit self, slot: u32, place: u32) {
   spec seat = @free_seat(slot)
   bucket = @buckets[slot & @bucket_mask]
 
-  // The entries that are already in the chain keep their marks.
-  proof marks_are_kept(@current_marks(bucket), @marks_of(slot))
+  // The entries that are already in the chain keep their bits.
+  proof bits_are_kept(@current_bits(bucket), @bits_of(slot))
   @early[place].slot = slot
   @early[place].older = bucket.newest
   @buckets[slot & @bucket_mask] = Bucket {
     newest: @stamp_at(place),
-    marks: @current_marks(bucket) | @marks(slot),
+    bits: @current_bits(bucket) | @cell_bits(slot),
   }
 
   @seats = proof_only(@seats.with_item_at(place, seat))
@@ -458,11 +458,11 @@ fn Entries.make_way_for(edit self, slot: u32) {
     }
   }
 
-  if has_all(@buckets[slot & @bucket_mask].marks, leftover_mark) {
+  if has_all(@buckets[slot & @bucket_mask].bits, leftover_bit) {
     @unchain(slot, @size)
   } else {
-    proof marks_are_kept(@buckets[slot & @bucket_mask].marks, leftover_mark)
-    @buckets[slot & @bucket_mask].marks |= leftover_mark
+    proof bits_are_kept(@buckets[slot & @bucket_mask].bits, leftover_bit)
+    @buckets[slot & @bucket_mask].bits |= leftover_bit
   }
 }
 
@@ -476,7 +476,7 @@ fn Entries.unchain(edit self, slot: u32, last: u32) {
       == ((old self).is_chained(place) and not (@early[place].slot == slot and place <= last))
   }
 
-  var place = @place_of(@buckets[slot & @bucket_mask].newest), newer: u32? = none, marks: u32 = 0
+  var place = @place_of(@buckets[slot & @bucket_mask].newest), newer: u32? = none, bits: u32 = 0
   spec bucket = @bucket_of(slot)
   for step in 0..max_chain {
     invariant @links_to(bucket, newer, place)
@@ -490,7 +490,7 @@ fn Entries.unchain(edit self, slot: u32, last: u32) {
       } else if @early[other].slot == slot and other <= last {
         not @is_chained(other)
       } else {
-        @is_chained(other) and newer is not none and includes(marks, @marks_of(@early[other].slot))
+        @is_chained(other) and newer is not none and includes(bits, @bits_of(@early[other].slot))
       }
     }
 
@@ -500,17 +500,17 @@ fn Entries.unchain(edit self, slot: u32, last: u32) {
     if @early[place].slot == slot and place <= last {
       @unlink(slot, newer, place)
     } else {
-      proof marks_are_kept(marks, @marks_of(@early[place].slot))
-      marks |= @marks(@early[place].slot)
+      proof bits_are_kept(bits, @bits_of(@early[place].slot))
+      bits |= @cell_bits(@early[place].slot)
       newer = place
     }
 
     place = next
   }
 
-  proof marks_are_kept(marks, leftover_mark)
-  if newer is not none { marks |= leftover_mark }
-  @narrow_marks(slot, marks)
+  proof bits_are_kept(bits, leftover_bit)
+  if newer is not none { bits |= leftover_bit }
+  @narrow_bits(slot, bits)
 }
 
 // Takes one entry out of its chain, where it comes after `newer`.
@@ -530,19 +530,19 @@ inline fn Entries.unlink(edit self, slot: u32, newer: u32?, place: u32) {
   @seats = proof_only(@seats.with_item_at(place, :unchained))
 }
 
-// Clears a bucket's marks, apart from those that its chain still needs.
-inline fn Entries.narrow_marks(edit self, slot: u32, needed: u32) {
+// Clears a bucket's bits, apart from those that its chain still needs.
+inline fn Entries.narrow_bits(edit self, slot: u32, needed: u32) {
   proved require @is_sound()
   proved require every place in 0..@early.size {
     if @is_in_chain(@bucket_of(slot), place) {
-      includes(needed, @marks_of(@early[place].slot)) and includes(needed, leftover_mark)
+      includes(needed, @bits_of(@early[place].slot)) and includes(needed, leftover_bit)
     }
   }
 
   claim @is_sound() and @keeps_stamps(old self)
 
-  proof marks_are_kept(@buckets[slot & @bucket_mask].marks, needed)
-  @buckets[slot & @bucket_mask].marks &= needed
+  proof bits_are_kept(@buckets[slot & @bucket_mask].bits, needed)
+  @buckets[slot & @bucket_mask].bits &= needed
 }
 
 inline fn Entries.make_write_early(edit self, slot: u32, from: u32, to: u32) {
@@ -555,7 +555,7 @@ inline fn Entries.make_write_early(edit self, slot: u32, from: u32, to: u32) {
   claim every place in 0..@size { place == from or place == to or @keeps(place, old self) }
 
   @late_slots[from - @early.size] = no_slot
-  :held(value) = edit @late_values[from - @early.size] else panic("a write has a value")
+  :stored(value) = edit @late_values[from - @early.size] else panic("a write has a value")
   swap(edit value, edit @early[to].value)
   @chain(slot, to)
 }

@@ -1,7 +1,7 @@
-test "no two laps share more than one mark" {
-  for lap, marks in lap_marks {
-    expect marks.count_ones() == 3
-    expect lap_marks[..lap].all(other => (marks & other).count_ones() <= 1)
+test "no two laps share more than one bit" {
+  for lap, bits in lap_bits {
+    expect bits.count_ones() == 3
+    expect lap_bits[..lap].all(other => (bits & other).count_ones() <= 1)
   }
 }
 

@@ -2,28 +2,28 @@
 
 part of entries
 
-// Each lap has a seat of its own in a chain, and there's one spare seat for the leftover.
-type Seat = unchained | own | spare
+// Each lap has a seat of its own in a chain, and there's one more for the leftover.
+type Seat = unchained | own | leftover
 
 pub spec fn Entries.is_sound(self) -> Bool {
   opaque
 
-  @is_laid_out() and @is_linked() and @is_marked() and @has_late_values()
+  @is_laid_out() and @is_linked() and @has_true_bits() and @has_late_values()
 }
 
-pub spec fn Entries.room(self) -> Int { @early.size + @late_slots.size }
+pub spec fn Entries.place_total(self) -> Int { @early.size + @late_slots.size }
 
-pub spec fn Entries.early_room(self) -> Int { @early.size }
+pub spec fn Entries.early_total(self) -> Int { @early.size }
 
 pub spec fn Entries.bucket_total(self) -> Int { @buckets.size }
 
-// The lists have room for every cell.
+// The lists are large enough for every cell.
 spec fn Entries.is_laid_out(self) -> Bool {
   @buckets.size == 1 << @lap_shift
     and @bucket_mask + 1 == @buckets.size
     and @cell_slots <= max_laps * @buckets.size
     and @cell_slots <= no_slot
-    and @size <= @room() < 1 << 32
+    and @size <= @place_total() < 1 << 32
     and @seats.size == @early.size
     and @late_values.size == @late_slots.size
     and (@late_slots.is_empty() or @late_places.size == @cell_slots)
@@ -47,13 +47,13 @@ spec fn Entries.is_linked(self) -> Bool {
     }
 }
 
-// A chain's entries are marked in its bucket, and no two have the same seat.
-spec fn Entries.is_marked(self) -> Bool {
+// A bucket has the bits of its chain's entries, and no two have the same seat.
+spec fn Entries.has_true_bits(self) -> Bool {
   (every place in 0..@early.size {
     if @is_chained(place) {
-      marks = @buckets[@bucket_at(place)].marks
-      includes(marks, @marks_of(@early[place].slot))
-        and if @seats[place] is :spare { includes(marks, leftover_mark) }
+      bits = @buckets[@bucket_at(place)].bits
+      includes(bits, @bits_of(@early[place].slot))
+        and if @seats[place] is :leftover { includes(bits, leftover_bit) }
     }
   })
     and every newer in 0..@early.size {
@@ -68,18 +68,18 @@ spec fn Entries.is_marked(self) -> Bool {
 spec fn Entries.has_late_values(self) -> Bool {
   every late in 0..@late_slots.size {
     if @early.size + late < @size and @late_slots[late] < @cell_slots {
-      late < @late_values.size and @late_values[late] is :held(_)
+      late < @late_values.size and @late_values[late] is :stored(_)
     }
   }
 }
 
 spec fn Entries.offset_of(self, stamp: u32) -> u32 { stamp -% @base }
 
-spec fn includes(marks: u32, wanted: u32) -> Bool { marks & wanted == wanted }
+spec fn includes(bits: u32, wanted: u32) -> Bool { bits & wanted == wanted }
 
 spec fn Entries.bucket_of(self, slot: u32) -> Int { slot & @bucket_mask }
 
-spec fn Entries.marks_of(self, slot: u32) -> u32 { lap_marks.get(slot >> @lap_shift) else 0 }
+spec fn Entries.bits_of(self, slot: u32) -> u32 { lap_bits.get(slot >> @lap_shift) else 0 }
 
 spec fn Entries.bucket_at(self, place: Int) -> Int {
   require 0 <= place < @early.size
@@ -113,7 +113,7 @@ spec fn Entries.share_a_chain(self, a: Int, b: Int) -> Bool {
 
 // Whether a link to this place ends the chain, or leads to one of its entries that's before `end`.
 spec fn Entries.leads_on(self, bucket: Int, place: Int, end: Int) -> Bool {
-  place >= @room() or (place < end and @is_in_chain(bucket, place))
+  place >= @place_total() or (place < end and @is_in_chain(bucket, place))
 }
 
 // Whether this place comes next after `newer`, or with none, is the first of the chain. Any place
@@ -122,9 +122,9 @@ spec fn Entries.links_to(self, bucket: Int, newer: u32?, place: Int) -> Bool {
   require 0 <= bucket < @buckets.size
 
   if newer is some(entry) {
-    @is_in_chain(bucket, entry) and min(@next(entry), @room()) == min(place, @room())
+    @is_in_chain(bucket, entry) and min(@next(entry), @place_total()) == min(place, @place_total())
   } else {
-    min(@head(bucket), @room()) == min(place, @room())
+    min(@head(bucket), @place_total()) == min(place, @place_total())
   }
 }
 
@@ -164,7 +164,7 @@ proof fn lap_and_bucket_give_slot(a: u32, b: u32, shift: Shift, mask: u32) {
 }
 
 proof fn chain_is_short<T: Owned>(entries: Entries<T>, bucket: Int, end: Int) {
-  require entries.is_laid_out(), entries.is_linked(), entries.is_marked()
+  require entries.is_laid_out(), entries.is_linked(), entries.has_true_bits()
   claim entries.chain_before(bucket, end).size <= max_chain
 
   chain = entries.chain_before(bucket, end)
@@ -194,7 +194,7 @@ proof fn chain_grows<T: Owned>(entries: Entries<T>, bucket: Int, from: Int, to: 
 
 // No walk of a chain takes more than `max_chain` steps.
 proof fn walk_ends<T: Owned>(entries: Entries<T>, bucket: Int, place: Int) {
-  require entries.is_laid_out(), entries.is_linked(), entries.is_marked()
+  require entries.is_laid_out(), entries.is_linked(), entries.has_true_bits()
   claim if entries.is_in_chain(bucket, place) {
     1 <= entries.depth(bucket, place) <= max_chain
       and if entries.next(place) < place {
@@ -225,7 +225,7 @@ pub spec fn Entries.value_at(self, place: Int) -> T? {
 
   if 0 <= place < @early.size { return some(@early[place].value) }
   late = place - @early.size
-  if 0 <= late < @late_values.size and @late_values[late] is :held(value) { return some(value) }
+  if 0 <= late < @late_values.size and @late_values[late] is :stored(value) { return some(value) }
   none
 }
 
@@ -253,12 +253,12 @@ pub spec fn Entries.is_found(self, found: u32?, slot: Int, start: Int) -> Bool {
 
 // The place that a stamp was given to, or -1 if it has retired.
 pub spec fn Entries.stamped_place(self, stamp: u32) -> Int {
-  if @offset_of(stamp) < @room() { @offset_of(stamp) } else { -1 }
+  if @offset_of(stamp) < @place_total() { @offset_of(stamp) } else { -1 }
 }
 
 // How many stamps have retired since this one did, counting itself. It's 1 for one that's in use.
 pub spec fn Entries.lag(self, stamp: u32) -> Int {
-  if @offset_of(stamp) < @room() { 1 } else { (1 << 32) - @offset_of(stamp) }
+  if @offset_of(stamp) < @place_total() { 1 } else { (1 << 32) - @offset_of(stamp) }
 }
 
 pub spec fn Entries.bucket_lag(self, bucket: Int) -> Int {
@@ -270,7 +270,7 @@ pub spec fn Entries.bucket_lag(self, bucket: Int) -> Int {
 // The base is the same, and no bucket has been given an older stamp.
 pub spec fn Entries.keeps_stamps(self, before: Entries<T>) -> Bool {
   @base == before.base
-    and @room() == before.room()
+    and @place_total() == before.place_total()
     and every bucket in 0..@buckets.size { @bucket_lag(bucket) <= before.bucket_lag(bucket) }
 }
 
@@ -300,7 +300,7 @@ pub spec fn Entries.has_new_write(self, before: Entries<T>, slot: Int, value: T)
     and every place in 0..before.size { @keeps_or_drops(place, before, slot) }
 }
 
-// Only links, seats and marks have changed.
+// Only links, seats and bits have changed.
 spec fn Entries.has_contents_of(self, before: Entries<T>) -> Bool {
   @early.size == before.early.size and every place in 0..@early.size {
     @early[place].slot == before.early[place].slot
@@ -318,9 +318,9 @@ spec fn Entries.is_seat_free(self, slot: u32, seat: Seat) -> Bool {
       if @is_chained(place) { @early[place].slot != slot }
     }
   } else {
-    seat is :spare
+    seat is :leftover
       and @head(bucket) < @size
-      and includes(@buckets[bucket].marks, leftover_mark)
+      and includes(@buckets[bucket].bits, leftover_bit)
       and every place in 0..@early.size {
         if @is_in_chain(bucket, place) { @seats[place] is :own }
       }
@@ -330,16 +330,16 @@ spec fn Entries.is_seat_free(self, slot: u32, seat: Seat) -> Bool {
 pub spec fn Entries.has_way_for(self, slot: u32) -> Bool {
   opaque
 
-  @is_laid_out() and (@is_seat_free(slot, :own) or @is_seat_free(slot, :spare))
+  @is_laid_out() and (@is_seat_free(slot, :own) or @is_seat_free(slot, :leftover))
 }
 
 spec fn Entries.free_seat(self, slot: u32) -> Seat {
   require @is_laid_out()
 
-  if @is_seat_free(slot, :own) { :own } else { :spare }
+  if @is_seat_free(slot, :own) { :own } else { :leftover }
 }
 
-proof fn marks_are_kept(a: u32, b: u32) {
+proof fn bits_are_kept(a: u32, b: u32) {
   claim includes(a | b, b) and includes(a | b, a)
   claim every wanted: u32 {
     if includes(a, wanted) { includes(a | b, wanted) }

@@ -260,7 +260,7 @@ inline fn Journal.rewrite(edit self, place: u32, take value: T) {
 }
 
 inline fn Journal.append_write(edit self, slot: u32, take value: T) {
-  proved require @is_sound() and @entries.size < @entries.room()
+  proved require @is_sound() and @entries.size < @entries.place_total()
   proved require @shape.is_cell(slot) and not @shows_write(slot)
   claim never panics
   claim @is_sound() and @keeps_order(old self) and @reads_like_after(old self, slot, old value)
@@ -343,7 +343,7 @@ internal fn Journal.fill(edit self, area: Int, take value: T) {
 
 inline fn Journal.append_fill(edit self, area: Int, take value: T) {
   require 0 <= area < @shape.areas()
-  proved require @is_sound() and @entries.size < @entries.room()
+  proved require @is_sound() and @entries.size < @entries.place_total()
   claim never panics
   claim @is_sound() and @keeps_order(old self)
   claim @reads_like_after(old self, @shape.cell_slots + area, old value)

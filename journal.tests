@@ -103,23 +103,23 @@ test "writes start a pass by themselves when the stamps run low" {
 test "having few buckets or few spare stamps changes no answer" (seed: u16) {
   var rng = random.new(seed)
   shape = try Shape.of(rng.between(1, 7), rng.between(1, 7))
-  var roomy = Journal.new(shape, 0, cached_buckets), crowded = Journal.new(shape, 0, rng.below(17))
+  var usual = Journal.new(shape, 0, cached_buckets), crowded = Journal.new(shape, 0, rng.below(17))
   crowded.sweep = Sweep.new(shape.areas() + crowded.entries.bucket_count(), u32(rng.between(1, 60)))
   erases_in_ten = each(0, 7)
   for step in 1..150 {
     slot = rng.below(if rng.below(3) == 0 { shape.used_slots() } else { shape.cells })
-    roomy.change(slot, step)
+    usual.change(slot, step)
     crowded.change(slot, step)
     if rng.below(50) == 0 { crowded.compact() }
     if rng.below(10) < erases_in_ten {
       (row, column) = (rng.below(shape.rows), rng.below(shape.columns))
-      roomy.erase(row, column)
+      usual.erase(row, column)
       crowded.erase(row, column)
     }
 
     (row, column) = (rng.below(shape.rows), rng.below(shape.columns))
-    expect crowded.value_at(row, column) == roomy.value_at(row, column)
-    expect crowded.written_cells() == roomy.written_cells()
+    expect crowded.value_at(row, column) == usual.value_at(row, column)
+    expect crowded.written_cells() == usual.written_cells()
   }
 }
 

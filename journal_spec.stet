@@ -25,14 +25,14 @@ pub spec fn Journal.is_sound(self) -> Bool {
 }
 
 spec fn Journal.is_laid_out(self) -> Bool {
-  headroom = @entries.room() - @must_renew_at
-  @entries.room() == pace * headroom
-    and @shape.used_slot_count() + 2 <= (pace - 2) * headroom
+  pass_margin = @entries.place_total() - @must_renew_at
+  @entries.place_total() == pace * pass_margin
+    and @shape.used_slot_count() + 2 <= (pace - 2) * pass_margin
     and @entries.cell_slots == @shape.cell_slots
     and @latest.size == @shape.cell_slots + @fills.size
     and 1 <= @may_renew_at <= @must_renew_at
-    and @kept <= @cursor <= @entries.size <= @entries.room() < 1 << 32
-    and @links.size == @entries.room()
+    and @kept <= @cursor <= @entries.size <= @entries.place_total() < 1 << 32
+    and @links.size == @entries.place_total()
     and @linked <= @entries.size
     and @join_before <= @entries.size
 }
@@ -56,7 +56,7 @@ spec fn Journal.tracks_latest(self) -> Bool {
 // If the whole table's stamp has retired, it was the last to, so it beats any other that has.
 spec fn Journal.is_swept_in_time(self) -> Bool {
   @sweep.holders == @fills.size + @entries.bucket_total()
-    and @sweep.spare_stamps + @entries.room() < 1 << 32
+    and @sweep.spare_stamps + @entries.place_total() < 1 << 32
     and @entries.lag(@fills[whole_area].stamp) == 1
     and (every area, fill in @fills { @entries.lag(fill.stamp) <= @sweep.most_lag(area) })
     and every bucket in 0..@entries.bucket_total() {
@@ -66,7 +66,7 @@ spec fn Journal.is_swept_in_time(self) -> Bool {
 
 // What the fields that allow a shortcut say about the entries.
 spec fn Journal.allows_shortcuts(self) -> Bool {
-  @quick_reads_below <= @entries.early_room()
+  @quick_reads_below <= @entries.early_total()
     and (@list_from <= @kept or @cursor <= @list_from <= @entries.size)
     and every place in 0..@entries.size {
       area = @entries.slot_at(place) - @shape.cell_slots
@@ -80,7 +80,7 @@ spec fn Journal.allows_shortcuts(self) -> Bool {
     }
 }
 
-// No link leads back past a write that's in effect. One that's waiting for a pass only counts as
+// No link leads back past a write that's in effect. One that a pass has yet to reach only counts as
 // far back as the cursor.
 spec fn Journal.has_true_links(self) -> Bool {
   every place, gap_start in @links {
@@ -214,7 +214,7 @@ spec fn count_from(places: [Int], start: Int) -> Int { places.count(place => pla
 
 spec fn Journal.is_on_schedule(self) -> Bool {
   if @cursor > 0 {
-    @cursor < @entries.size and @has_room(0)
+    @cursor < @entries.size and @finishes_in_time(0)
   } else {
     @entries.size < @must_renew_at
   }
@@ -222,16 +222,16 @@ spec fn Journal.is_on_schedule(self) -> Bool {
 
 // What holds once a change has added its entry, and before it has had its turn of renewal.
 spec fn Journal.can_catch_up(self) -> Bool {
-  if @cursor > 0 { @has_room(pace) } else { @entries.size <= @must_renew_at }
+  if @cursor > 0 { @finishes_in_time(pace) } else { @entries.size <= @must_renew_at }
 }
 
 // Whether the pass will end before the journal is full, and keep few enough entries for the next
 // pass to do so too. It's about to look at `owed` entries, and then gains `pace - 1` on each new
 // one.
-spec fn Journal.has_room(self, owed: Int) -> Bool {
-  waiting = @entries.size - @cursor - owed
-  waiting < (pace - 1) * (@entries.room() - @entries.size)
-    and max(waiting, 0) <= (pace - 1) * (@must_renew_at - 1 - @most_kept())
+spec fn Journal.finishes_in_time(self, owed: Int) -> Bool {
+  ahead = @entries.size - @cursor - owed
+  ahead < (pace - 1) * (@entries.place_total() - @entries.size)
+    and max(ahead, 0) <= (pace - 1) * (@must_renew_at - 1 - @most_kept())
 }
 
 // A pass starts with at most one entry to keep for each slot that's used.

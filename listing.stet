@@ -2,8 +2,8 @@
 
 part of journal
 
-// The most room that's set aside for a list whose size isn't known yet.
-const guessed_room = 2048
+// The most cells that are reserved for a list whose size isn't known yet.
+const guessed_size = 2048
 
 const block_size = 256
 
@@ -13,21 +13,21 @@ internal fn Journal.written_cells<T: Owned + Copy>(self) -> List<WrittenCell<T>>
   claim @lists_before(@entries.size, result)
 
   most = Int(@entries.size) - @list_from
-  room = if @fill_kinds is :no_fills { most } else { min(most, guessed_room) }
+  reserved = if @fill_kinds is :no_fills { most } else { min(most, guessed_size) }
   var cells = List<WrittenCell<T>>()
-  cells.reserve_exact(room)
-  waiting = max(@list_from, @cursor)
+  cells.reserve_exact(reserved)
+  unrenewed = max(@list_from, @cursor)
   if @list_from < @kept { @list_around_gaps(@list_from, @kept, edit cells) }
-  if waiting < @linked { @list_around_gaps(waiting, @linked, edit cells) }
+  if unrenewed < @linked { @list_around_gaps(unrenewed, @linked, edit cells) }
   @list_between(@first_unlinked(), @entries.size, edit cells)
-  free_spare_room(edit cells, room)
+  shrink_if_half_empty(edit cells, reserved)
   cells
 }
 
-// Callers may keep their lists, so one that didn't use half of the room that was set aside for it
-// gives the rest back. A list that outgrew that room has at most doubled.
-internal inline fn free_spare_room<T: Owned>(edit cells: List<WrittenCell<T>>, room: Int) {
-  if room > 2 * cells.size { cells.shrink_to_fit() }
+// Callers may keep their lists, so one that didn't use half of what was reserved for it gives the
+// rest back. A list that outgrew that has at most doubled.
+internal inline fn shrink_if_half_empty<T: Owned>(edit cells: List<WrittenCell<T>>, reserved: Int) {
+  if reserved > 2 * cells.size { cells.shrink_to_fit() }
 }
 
 fn Journal.list_around_gaps<T: Owned + Copy>(

@@ -96,7 +96,7 @@ internal fn Pending.is_erase(self, index: Int) -> Bool {
   claim never panics
   claim result == (@changes[index].value is none)
 
-  @values[@place_of(index)] is not :held(_)
+  @values[@place_of(index)] is not :stored(_)
 }
 
 internal fn Pending.value(self, index: Int) -> read T {
@@ -104,7 +104,7 @@ internal fn Pending.value(self, index: Int) -> read T {
   claim never panics
   claim identical(some(result), @changes[index].value)
 
-  :held(value) = @values[@place_of(index)] else panic("a write or a fill has a value")
+  :stored(value) = @values[@place_of(index)] else panic("a write or a fill has a value")
   value
 }
 
@@ -158,7 +158,7 @@ internal fn Pending.push(edit self, slot: u32, take value: T?, is_marked: Bool) 
   @changes = proof_only(@changes + [Change { slot, value }])
   @slots[place] = slot
   @marked[place] = is_marked
-  @values[place] = if take value is some(held) { :held(held) } else { :empty }
+  @values[place] = if take value is some(stored) { :stored(stored) } else { :empty }
   @newest_places[slot] = u32(place + 1)
   @size += 1
 }
@@ -195,7 +195,7 @@ internal fn Pending.take_oldest(edit self) -> (u32, T?) {
 
   // An empty ring starts again, or a few changes at a time would come to touch all of its memory.
   @oldest = if @size == 0 { 0 } else { u32(@place_of(1)) }
-  :held(value) = replace(edit @values[place], :empty) else return (slot, none)
+  :stored(value) = replace(edit @values[place], :empty) else return (slot, none)
   (slot, some(value))
 }
 
@@ -248,7 +248,7 @@ spec fn Pending.holds_changes(self) -> Bool {
     place = @place_at(index)
     0 <= place < min(@slots.size, @values.size)
       and @slots[place] == change.slot < @slot_count()
-      and if @values[place] is :held(value) {
+      and if @values[place] is :stored(value) {
         identical(some(value), change.value)
       } else {
         change.value is none

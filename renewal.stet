@@ -6,7 +6,7 @@
 // moves past another, so stamps compare correctly even in the middle of a pass.
 //
 //     0         kept       cursor                size
-//     | renewed | free     | waiting for renewal | free     |
+//     | renewed | free     | not yet renewed     | free     |
 //
 // When the cursor reaches the end, the stamps wrap around: new ones carry on from `kept`.
 //
@@ -42,7 +42,7 @@ fn worth_renewing_at(kept: Size) -> Int { growth_factor * kept + least_growth }
 
 // Empties the journal, and leaves the value in every cell.
 fn Journal.retire_all(edit self, take value: T) {
-  proved require @is_sound() and @sweep.has_spare(@entries.size)
+  proved require @is_sound() and @sweep.has_stamps_for(@entries.size)
   claim never panics
   claim @is_sound() and @entries.size == 0
   claim every slot in 0..@shape.cell_slots {

@@ -50,4 +50,4 @@ pub spec fn Sweep.most_lag(self, holder: Int) -> Int {
   if holder < @swept { @swept_lag } else { @lag }
 }
 
-pub spec fn Sweep.has_spare(self, count: Int) -> Bool { @lag + count <= @spare_stamps }
+pub spec fn Sweep.has_stamps_for(self, count: Int) -> Bool { @lag + count <= @spare_stamps }

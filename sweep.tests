@@ -16,7 +16,7 @@ test "no holder's stamp gets older than the spare stamps allow" (steps: List<Ste
   }
 }
 
-test "a finished sweep makes room to retire more" {
+test "a finished sweep lets more stamps retire" {
   var sweep = Sweep.new(3, 100)
   sweep.retire(99)
   for holder in 0..3 {

@@ -9,7 +9,7 @@ import ./history {
   Change, History, from_start, join_at, last_of, list_has_no_gap, list_next, one_more,
   skip_unlisted,
 }
-import ./journal { Journal, WrittenCell, free_spare_room }
+import ./journal { Journal, WrittenCell, shrink_if_half_empty }
 import ./pending { Pending, Room, no_change }
 import ./shape { Shape, slot_of_position, whole_area }
 
@@ -347,8 +347,8 @@ fn Timeline.list_settled<T: Owned + Copy>(self) -> List<WrittenCell<T>> {
 
   settled = @list_journal()
   spec all = settled
-  room = settled.size
-  cells.reserve_exact(room)
+  reserved = settled.size
+  cells.reserve_exact(reserved)
   for at, cell in take settled {
     invariant @history().lists_before(@settled().rank_after(all, at), cells) and cells.size <= at
 
@@ -373,7 +373,7 @@ fn Timeline.list_settled<T: Owned + Copy>(self) -> List<WrittenCell<T>> {
     gap_stays_empty(@settled(), @held(), @settled().rank_after(all, all.size), @settled().size())
   }
 
-  free_spare_room(edit cells, room)
+  shrink_if_half_empty(edit cells, reserved)
   cells
 }
 

@@ -1,4 +1,4 @@
-// A list holds about twice the memory that its cells need at most, or room for a handful.
+// A list holds about twice the memory that its cells need at most, or a handful's worth.
 import random
 import refill { Table, WrittenCell }
 import tasks
