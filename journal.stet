@@ -197,9 +197,7 @@ internal inline fn Journal.write(edit self, row: Int, column: Int, take value: T
   claim never panics
   claim @is_ready() and @keeps_order(old self)
   claim @reads_like_after(old self, @shape.slot_of(row, column), old value)
-  claim Journal.renew_one.calls.size + Journal.sweep_one.calls.size <= 8
-  claim Entries.renew_bucket.calls.size <= 8
-  claim Journal.join_one.calls.size + Journal.link_one.calls.size <= 8
+  claim takes_turns(1)
 
   slot = @shape.cell_slot(row, column)
   if @entries.size < @quick_writes_below and @entries.can_add_early(slot) {
@@ -277,9 +275,7 @@ internal fn Journal.erase(edit self, row: Int, column: Int) {
   claim never panics
   claim @is_ready() and @keeps_order(old self)
   claim @reads_like_without(old self, @shape.slot_of(row, column))
-  claim Journal.renew_one.calls.size + Journal.sweep_one.calls.size <= 8
-  claim Entries.renew_bucket.calls.size <= 8
-  claim Journal.join_one.calls.size + Journal.link_one.calls.size <= 8
+  claim takes_turns(1)
 
   place = @entries.find(@shape.cell_slot(row, column), @newest_fill(row, column).end)
     else return @take_turn()
@@ -297,9 +293,7 @@ internal inline fn Journal.take_turn(edit self) {
   proved require @is_ready()
   claim never panics
   claim @is_ready() and @reads_like(old self) and @keeps_order(old self)
-  claim Journal.renew_one.calls.size + Journal.sweep_one.calls.size <= 8
-  claim Entries.renew_bucket.calls.size <= 8
-  claim Journal.join_one.calls.size + Journal.link_one.calls.size <= 8
+  claim takes_turns(1)
 
   if @hiding is :nothing and @quick_writes_below > 0 { return }
 
@@ -326,9 +320,7 @@ internal fn Journal.fill(edit self, area: Int, take value: T) {
   claim never panics
   claim @is_ready() and @keeps_order(old self)
   claim @reads_like_after(old self, @shape.cell_slots + area, old value)
-  claim Journal.renew_one.calls.size + Journal.sweep_one.calls.size <= 8
-  claim Entries.renew_bucket.calls.size <= 8
-  claim Journal.join_one.calls.size + Journal.link_one.calls.size <= 8
+  claim takes_turns(1)
 
   // Too few stamps are spare only in a table of billions of cells, and a pass can do the job there.
   if area == whole_area and @sweep.can_retire(@entries.size) {

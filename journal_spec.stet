@@ -7,6 +7,18 @@
 
 part of journal
 
+// The limit that README.md promises. It's apart from `pace`, so that raising that breaks the proof.
+const most_steps_per_turn = 8
+
+// Whether the call has done no more than this many turns of upkeep. A turn renews a few entries or
+// other holders of stamps, and takes a few steps of tidying.
+pub spec fn takes_turns(turns: Int) -> Bool {
+  most_steps = most_steps_per_turn * turns
+  Journal.renew_one.calls.size + Journal.sweep_one.calls.size <= most_steps
+    and Entries.renew_bucket.calls.size <= most_steps
+    and Journal.join_one.calls.size + Journal.link_one.calls.size <= most_steps
+}
+
 // What holds between calls. The last part says that no quick write skips a turn of renewal.
 pub spec fn Journal.is_ready(self) -> Bool {
   @is_sound()

@@ -5,12 +5,13 @@
 
 pub module
 
+part claim_terms, refill_spec
+
 // Each call says `claim never panics` for itself, and an importer can have `must not panic`. That
 // line here would make every importer prove the package, and may stop those that don't have it.
 
-import ./entries { Entries }
 import ./history { Change, History, one_more }
-import ./journal { Journal }
+import ./journal { takes_turns }
 import ./marks { Marks, Position }
 import ./pending { Pending, Room, max_room }
 import ./shape { Shape, max_slots, whole_area }
@@ -72,13 +73,13 @@ pub fn Table.new<T: Owned + Copy>(rows: Size, columns: Size, initial: T, room: S
   Table { timeline: Timeline.new(shape, initial, room), marks: Marks.new(room) }
 }
 
-pub fn Table.rows(self) -> Size { @timeline.journal.shape.rows }
+fn Table.shape(self) -> read Shape { @timeline.journal.shape }
 
-pub fn Table.columns(self) -> Size { @timeline.journal.shape.columns }
+pub fn Table.rows(self) -> Size { @shape().rows }
 
-pub fn Table.has_cell(self, row: Int, column: Int) -> Bool {
-  @timeline.journal.shape.has_cell(row, column)
-}
+pub fn Table.columns(self) -> Size { @shape().columns }
+
+pub fn Table.has_cell(self, row: Int, column: Int) -> Bool { @shape().has_cell(row, column) }
 
 // Returns the cell's last write if it `is_written`, and otherwise the last fill that covered it.
 pub inline fn Table.at(self, row: Int, column: Int) -> read T {
@@ -144,7 +145,7 @@ pub inline fn Table.set(edit self, row: Int, column: Int, take value: T) {
   claim never panics
   claim never allocates
   claim terminates
-  claim renews_a_few((old self).open_marks())
+  claim limits_upkeep((old self).open_marks())
   claim @records(old self, (old self).slot_of(row, column), old value)
   claim @has_size_of(old self)
   claim @keeps_order_of(old self)
@@ -160,7 +161,7 @@ pub inline fn Table.set(edit self, row: Int, column: Int, take value: T) {
 
   proof one_more(@history(), Change { slot: @slot_of(row, column), value })
   if @takes_slow_path() {
-    @hold(@timeline.journal.shape.cell_slot(row, column), value)
+    @hold(@shape().cell_slot(row, column), value)
   } else {
     @timeline.write(row, column, value)
   }
@@ -173,7 +174,7 @@ pub fn Table.erase(edit self, row: Int, column: Int) {
   claim never panics
   claim never allocates
   claim terminates
-  claim renews_a_few((old self).open_marks())
+  claim limits_upkeep((old self).open_marks())
   claim @records(old self, (old self).slot_of(row, column), none)
   claim @has_size_of(old self)
   claim @keeps_order_of(old self)
@@ -191,7 +192,7 @@ pub fn Table.erase(edit self, row: Int, column: Int) {
 
   proof one_more(@history(), Change<T> { slot: @slot_of(row, column), value: none })
   if @takes_slow_path() {
-    @hold(@timeline.journal.shape.cell_slot(row, column), none)
+    @hold(@shape().cell_slot(row, column), none)
   } else {
     @timeline.erase(row, column)
   }
@@ -203,7 +204,7 @@ pub fn Table.fill_row(edit self, row: Int, take value: T) {
   claim never panics
   claim never allocates
   claim terminates
-  claim renews_a_few((old self).open_marks())
+  claim limits_upkeep((old self).open_marks())
   claim @records(old self, (old self).area_slot(1 + row), old value)
   claim @has_size_of(old self)
   claim @keeps_order_of(old self)
@@ -213,7 +214,7 @@ pub fn Table.fill_row(edit self, row: Int, take value: T) {
     }
   }
 
-  @fill_area(@timeline.journal.shape.row_area(row), value)
+  @fill_area(@shape().row_area(row), value)
 }
 
 // Puts the value in every cell of one column.
@@ -222,7 +223,7 @@ pub fn Table.fill_column(edit self, column: Int, take value: T) {
   claim never panics
   claim never allocates
   claim terminates
-  claim renews_a_few((old self).open_marks())
+  claim limits_upkeep((old self).open_marks())
   claim @records(old self, (old self).area_slot(1 + (old self).rows() + column), old value)
   claim @has_size_of(old self)
   claim @keeps_order_of(old self)
@@ -232,7 +233,7 @@ pub fn Table.fill_column(edit self, column: Int, take value: T) {
     }
   }
 
-  @fill_area(@timeline.journal.shape.column_area(column), value)
+  @fill_area(@shape().column_area(column), value)
 }
 
 // Puts the value in every cell of the table.
@@ -240,7 +241,7 @@ pub fn Table.fill(edit self, take value: T) {
   claim never panics
   claim never allocates
   claim terminates
-  claim renews_a_few((old self).open_marks())
+  claim limits_upkeep((old self).open_marks())
   claim @records(old self, (old self).area_slot(whole_area), old value)
   claim @has_size_of(old self)
   claim @is_filled_with(old value)
@@ -249,7 +250,7 @@ pub fn Table.fill(edit self, take value: T) {
 }
 
 inline fn Table.fill_area(edit self, area: Int, take value: T) {
-  proved require 0 <= area < @timeline.journal.shape.area_count()
+  proved require 0 <= area < @shape().area_count()
   spec change = Change<T> { slot: (old self).area_slot(area), value: old value }
   claim never panics
   claim @records(old self, change.slot, change.value)
@@ -257,7 +258,7 @@ inline fn Table.fill_area(edit self, area: Int, take value: T) {
 
   proof one_more(@history(), change)
   if @takes_slow_path() {
-    @hold(u32(@timeline.journal.shape.cell_slots + area), value)
+    @hold(u32(@shape().cell_slots + area), value)
   } else {
     @timeline.fill(area, value)
   }
@@ -273,7 +274,7 @@ fn Table.takes_slow_path(self) -> Bool {
 fn Table.hold(edit self, slot: u32, take value: T?) {
   proved require @is_holding and @timeline.can_take(Change { slot, value })
   claim never panics
-  claim takes_turns(2)
+  claim does_upkeep(2)
   claim @records(old self, slot, old value)
 
   @timeline.hold(slot, value, is_marked: @marks.since == 0)
@@ -284,10 +285,10 @@ fn Table.hold(edit self, slot: u32, take value: T?) {
 // Changes are held if a mark has to count them, or if others are still pending.
 fn must_hold(marks: Marks, pending: u32) -> Bool { marks.since <= marks.room or pending > 0 }
 
-// Forgets all hidden writes at once, which otherwise happens a few at a time. It changes no answer,
-// and is never required. But if row or column fills have just hidden a great many writes, it saves
-// the next calls of `written` from stepping over them. It takes time in proportion to the number
-// of changes that the table still remembers.
+// Forgets all hidden and erased writes at once, which otherwise happens a few at a time. It changes
+// no answer, and is never required. But if row or column fills have just hidden a great many
+// writes, it saves the next calls of `written` from stepping over them. It takes time in proportion
+// to the number of changes that the table still remembers.
 pub fn Table.compact(edit self) {
   claim never panics
   claim terminates
@@ -399,199 +400,3 @@ pub fn Table.written_since_mark<T: Owned + Copy>(self) -> List<WrittenCell<T>> f
 
 // Whether a change since the newest mark has had to settle, for lack of room.
 fn Table.has_expired(self) -> Bool { @marks.since > @timeline.pending.size }
-
-// The claims above are written in these terms.
-
-// Whether the call has had one turn of upkeep at most, or two if a mark was open.
-spec fn renews_a_few(open_marks: Int) -> Bool {
-  takes_turns(if open_marks == 0 { 1 } else { 2 })
-}
-
-// A turn renews at most eight entries or other holders of stamps, takes at most eight steps of
-// tidying, and settles at most one pending change.
-spec fn takes_turns(most: Int) -> Bool {
-  Journal.renew_one.calls.size + Journal.sweep_one.calls.size <= 8 * most
-    and Entries.renew_bucket.calls.size <= 8 * most
-    and Journal.join_one.calls.size + Journal.link_one.calls.size <= 8 * most
-    and moves_at_most(most)
-}
-
-// Whether the call has taken back or settled at most this many pending changes.
-spec fn moves_at_most(count: Int) -> Bool {
-  Pending.drop_newest.calls.size + Pending.take_oldest.calls.size <= count
-}
-
-// What `is_written` returns. The other claims don't call that, since `stet prove` would then refuse
-// them in each of a project's programs that doesn't call it too.
-pub spec fn Table.holds_write(self, row: Int, column: Int) -> Bool {
-  require @has_cell(row, column)
-
-  @history().shows_write(@slot_of(row, column))
-}
-
-// The value of the last fill that covered the cell, or else the initial one. It's never none.
-pub spec fn Table.ground(self, row: Int, column: Int) -> T? {
-  require @has_cell(row, column)
-
-  @history().ground(@slot_of(row, column))
-}
-
-pub spec fn Table.shows_ground_at(self, row: Int, column: Int) -> Bool {
-  require @has_cell(row, column)
-
-  identical(some(@at(row, column)), @ground(row, column)) and not @holds_write(row, column)
-}
-
-pub spec fn Table.keeps_ground_at(self, row: Int, column: Int, before: Table<T>) -> Bool {
-  require @has_cell(row, column), before.has_cell(row, column)
-
-  identical(@ground(row, column), before.ground(row, column))
-}
-
-pub spec fn Table.is_filled_at(self, row: Int, column: Int, value: T) -> Bool {
-  require @has_cell(row, column)
-
-  identical(@at(row, column), value) and @shows_ground_at(row, column)
-}
-
-pub spec fn Table.has_size_of(self, other: Table<T>) -> Bool {
-  @rows() == other.rows() and @columns() == other.columns()
-}
-
-pub spec fn Table.is_filled_with(self, value: T) -> Bool {
-  every r in 0..@rows() {
-    every c in 0..@columns() { @is_filled_at(r, c, value) }
-  }
-}
-
-pub spec fn Table.agrees_at(self, row: Int, column: Int, other: Table<T>) -> Bool {
-  require @has_cell(row, column), other.has_cell(row, column)
-
-  identical(@at(row, column), other.at(row, column))
-    and @holds_write(row, column) == other.holds_write(row, column)
-    and @keeps_ground_at(row, column, other)
-}
-
-// `written` lists cells in the order of this number, which has no other meaning.
-pub spec fn Table.list_rank(self, row: Int, column: Int) -> Int {
-  require @has_cell(row, column)
-
-  @history().list_rank(@slot_of(row, column))
-}
-
-// The cells that are still written are in the same order, and a newly written one is after them.
-pub spec fn Table.keeps_order_of(self, before: Table<T>) -> Bool {
-  require @has_size_of(before)
-
-  every row in 0..@rows() {
-    every column in 0..@columns() {
-      every r in 0..@rows() {
-        every c in 0..@columns() {
-          was_ahead = before.holds_write(row, column)
-            and (not before.holds_write(r, c)
-              or before.list_rank(row, column) < before.list_rank(r, c))
-          if was_ahead and @holds_write(row, column) and @holds_write(r, c) {
-            @list_rank(row, column) < @list_rank(r, c)
-          }
-        }
-      }
-    }
-  }
-}
-
-// Each cell reads the same and has the same ground, and the same cells are written, in the same
-// order.
-pub spec fn Table.looks_like(self, other: Table<T>) -> Bool {
-  @has_size_of(other) and every row in 0..@rows() {
-    every column in 0..@columns() {
-      @agrees_at(row, column, other) and @list_rank(row, column) == other.list_rank(row, column)
-    }
-  }
-}
-
-// Every change that hasn't been undone, starting with a fill of the initial value. All that
-// the table shows depends only on this.
-internal spec fn Table.history(self) -> History<T> { @timeline.history() }
-
-internal spec fn Table.has_history_of(self, other: Table<T>) -> Bool {
-  identical(@history(), other.history())
-}
-
-internal spec fn Table.room(self) -> Int { @marks.room }
-
-// Marks are named by their depth, which is 0 for the oldest.
-internal spec fn Table.mark_position(self, depth: Int) -> Int {
-  require 0 <= depth < @open_marks()
-
-  @marks.positions[depth].changes
-}
-
-internal spec fn Table.changes_since(self, depth: Int) -> Int {
-  require 0 <= depth < @open_marks()
-
-  @history().size() - @mark_position(depth)
-}
-
-internal spec fn Table.history_at(self, depth: Int) -> History<T> {
-  require 0 <= depth < @open_marks()
-
-  @history().between(0, @mark_position(depth))
-}
-
-internal spec fn Table.history_since(self, depth: Int) -> History<T> {
-  require 0 <= depth < @open_marks()
-
-  @history().between(@mark_position(depth), @history().size())
-}
-
-internal spec fn Table.is_expired(self, depth: Int) -> Bool {
-  require 0 <= depth < @open_marks()
-
-  @changes_since(depth) > @timeline.pending.size
-}
-
-// The first `count` marks are where they were, and none has expired or stopped being expired.
-internal spec fn Table.keeps_marks_of(self, before: Table<T>, count: Int) -> Bool {
-  @room() == before.room()
-    and count <= min(@open_marks(), before.open_marks())
-    and every depth in 0..count {
-      @mark_position(depth) == before.mark_position(depth)
-        and @is_expired(depth) == before.is_expired(depth)
-    }
-}
-
-internal spec fn Table.closes_mark_of(self, before: Table<T>) -> Bool {
-  @open_marks() == max(before.open_marks() - 1, 0) and @keeps_marks_of(before, @open_marks())
-}
-
-// The history has one more change, and a mark expires if that makes more since it than the room.
-internal spec fn Table.records(self, before: Table<T>, slot: Int, value: T?) -> Bool {
-  identical(@history(), before.history().then([Change { slot, value }]))
-    and @room() == before.room()
-    and @open_marks() == before.open_marks()
-    and every depth in 0..@open_marks() {
-      @mark_position(depth) == before.mark_position(depth)
-        and @is_expired(depth) == (before.is_expired(depth) or @changes_since(depth) > @room())
-    }
-}
-
-internal spec fn Table.slot_of(self, row: Int, column: Int) -> Int {
-  @timeline.journal.shape.slot_of(row, column)
-}
-
-internal spec fn Table.area_slot(self, area: Int) -> Int {
-  @timeline.journal.shape.cell_slots + area
-}
-
-// No change is pending unless it came after an open mark, and the first after a good one is marked.
-spec fn Table.has_true_marks(self) -> Bool {
-  now = @timeline.history().size()
-  oldest = @marks.positions.first()?.changes else now
-  @marks.is_sound(now)
-    and @marks.room == @timeline.pending.room()
-    and @timeline.pending.size <= now - oldest
-    and @is_holding == (@marks.since <= @marks.room or @timeline.pending.size > 0)
-    and every mark in @marks.positions {
-      if @timeline.settled().size() <= mark.changes < now { @timeline.is_marked(mark.changes) }
-    }
-}
