@@ -204,7 +204,7 @@ package.counts tells the compiler which paths are common. After you change the t
 it again with `stet build bench/load.stet --profile --for-package -o tmp/load -- tmp/load`.
 
 ### What marks cost
-- `mark` takes constant time on average, and may allocate. An open mark takes 4 bytes.
+- `mark` takes constant time on average, and may allocate. An open mark takes up to 5 bytes.
 - `undo`, `keep` and `written_since_mark` take time for the changes since their mark at most. They
   don't pay for the table's size, the cells that a fill covered, or older writes. `keep` takes
   constant time, unless it leaves no good mark open.
@@ -216,7 +216,7 @@ it again with `stet build bench/load.stet --profile --for-package -o tmp/load --
   writing it and undoing that take about 25 ns in all.
 - With a room of 0, a table sets aside nothing for marks, and pays at most about a tenth in speed
   for them. So does one with room, while no mark is open.
-- With any room, `new` also sets aside 13 bytes and an optional value for each change, and 4 bytes
+- With any room, `new` also sets aside 12 bytes and an optional value for each change, and 4 bytes
   for each cell, row and column. For numbers, the first part is only touched as far as the most
   changes that there have been under a mark at once, and 4 of its bytes only if you erase there. The
   second is touched a page at a time, around the cells that you use under a mark.

@@ -1,59 +1,124 @@
-// Counts the changes since each of a table's open marks.
+// Keeps a table's open marks, and works out how many of the newest changes an undo can reach.
 //
-// Only the newest mark's count goes up, and closing that mark adds what's kept to the one before.
-// A count stops at one more than the room, since nothing depends on how far over it is.
+//     expired   good          good, good           good
+//        |        |               |                  |
+//     . . . . . . . . . . . . . . . . . . . . . . . . . . . . . now
+//                 |---distance----|-----distance-----|--since--|
+//                 |-------------------reach--------------------|
+//
+// Marks expire oldest first, and then nothing is counted for them. Those that are at the same
+// change share a distance, so that any number of them can expire in one step.
+
+part marks_spec
 
 import ./pending { Room }
 
 pub type Marks {
   pub readonly room: Room,
+  repeats: List<Bool> = [],  // For each open mark, whether the one before it is at the same change.
 
-  // The changes since the newest mark. With no mark, it's over the room, as for an expired one.
-  pub readonly since: u32,
-  earlier: List<u32> = [],  // For each mark, what `since` was when it was set.
+  // These are about the good marks. With none, the counts are 0.
+  pub readonly is_any_good: Bool = false,  // If so, the newest is.
+  pub readonly since: u32 = 0,             // The changes since the newest.
+  pub readonly reach: u32 = 0,             // The changes since the oldest.
 
-  // Only for proofs: where each mark is in the table's history.
-  pub readonly positions: ProofOnly<List<Position>> = proof_only([]),
+  // The changes from each mark to the next, leaving out any 0. The first few have expired.
+  distances: List<u32> = [],
+  expired_distances: Size = 0,
+
+  // Only for proofs.
+  pub readonly truth: ProofOnly<Truth>,
 }
 
-// How many changes come before a point in a history. It has no limit.
-pub spec data Position { changes: Int }
+internal fn Marks.new(room: Room, now: ProofOnly<Position>) -> Marks {
+  proved require now.changes >= 0
+  claim result.is_sound() and result.room == room and result.now() == now.changes
+  claim result.open_count() == 0
 
-internal fn Marks.new(room: Room) -> Marks { Marks { room, since: u32(room + 1) } }
-
-internal fn Marks.open(self) -> Size { @earlier.size }
-
-internal fn Marks.count_change(edit self) {
-  if @since <= @room { @since += 1 }
+  Marks { room, truth: proof_only(Truth { now: now.changes, stops: [], marks: [] }) }
 }
 
-internal fn Marks.add(edit self, now: ProofOnly<Position>) {
-  @earlier.push(@since)
+internal fn Marks.open(self) -> Size { @repeats.size }
+
+internal inline fn Marks.add(edit self) {
+  proved require @is_sound()
+  claim never panics
+  claim @is_sound() and @open_count() == (old self).open_count() + 1
+  claim @has_marks_of(old self, (old self).open_count())
+  claim @now() == (old self).now() and @changes_since((old self).open_count()) == 0
+  claim @reach == old @reach
+
+  is_repeat = @is_any_good and @since == 0
+  @truth = proof_only(@truth.with_mark(is_repeat))
+  @repeats.push(is_repeat)
+  if @since > 0 { @distances.push(@since) }
   @since = 0
-  @positions = proof_only(@positions + [now])
+  @is_any_good = true
 }
 
-// Closes the newest mark, where `kept` of the changes since it are still in place.
-internal fn Marks.close(edit self, kept: u32) {
-  before = @earlier.pop() else panic("a mark is open")
-  @since = u32(min(Int(before) + kept, @room + 1))
-  @positions = proof_only(@positions[..max(@positions.size - 1, 0)])
+// Counts one more change, which expires the oldest good marks if it's too many for the room.
+internal inline fn Marks.count_change(edit self) {
+  proved require @is_sound()
+  claim never panics
+  claim @is_sound() and @open_count() == (old self).open_count()
+  claim @has_marks_of(old self, @open_count()) and @now() == (old self).now() + 1
+  claim @reach <= old @reach + 1
+  claim every depth in 0..@open_count() {
+    @is_good(depth) == ((old self).is_good(depth) and @changes_since(depth) <= @room)
+  }
+
+  @truth = proof_only(Truth { ..@truth, now: @truth.now + 1 })
+  if not @is_any_good { return }
+
+  if @reach < @room {
+    @since += 1
+    @reach += 1
+  } else if @distances.get(@expired_distances) is some(distance) {
+    @since += 1
+    @reach -= distance - 1
+    @expired_distances += 1
+  } else {
+    @stop_counting()
+  }
 }
 
-// Whether the counts are right, for a history of `now` changes.
-pub spec fn Marks.is_sound(self, now: Int) -> Bool {
-  @positions.size == @earlier.size
-    and @since == @count_before(@positions.size, now)
-    and every depth, position in @positions {
-      0 <= position.changes <= now
-        and @earlier[depth] == @count_before(depth, position.changes)
-        and every older in 0..depth { @positions[older].changes <= position.changes }
-    }
+// Stops counting the changes since the newest mark, which have been undone.
+internal inline fn Marks.take_back(edit self) {
+  proved require @is_sound() and @is_any_good
+  claim never panics
+  claim @is_sound() and @open_count() == (old self).open_count()
+  claim @has_marks_of(old self, @open_count()) and @now() == (old self).now() - old @since
+  claim @reach == old @reach - old @since and @since == 0
+
+  @truth = proof_only(Truth { ..@truth, now: @truth.now - @since })
+  @reach -= @since
+  @since = 0
 }
 
-// What `since` is after `now` changes, with only the marks before this depth.
-spec fn Marks.count_before(self, depth: Int, now: Int) -> Int {
-  require 0 <= depth <= @positions.size
+// Closes the newest mark. The changes since it still count for older ones.
+internal inline fn Marks.close(edit self) {
+  proved require @is_sound() and @open_count() > 0
+  claim never panics
+  claim @is_sound() and @open_count() == (old self).open_count() - 1
+  claim @has_marks_of(old self, @open_count()) and @now() == (old self).now()
+  claim @reach <= old @reach
+  claim every depth in 0..@open_count() { @is_good(depth) == (old self).is_good(depth) }
 
-  if depth == 0 { @room + 1 } else { min(now - @positions[depth - 1].changes, @room + 1) }
+  is_repeat = @repeats.pop() else panic("a mark is open")
+  @truth = proof_only(@truth.without_mark(is_repeat))
+  if is_repeat { return }
+
+  if @distances.size > @expired_distances and @distances.pop() is some(distance) {
+    @since += distance
+  } else {
+    @stop_counting()
+  }
+}
+
+inline fn Marks.stop_counting(edit self) {
+  @is_any_good = false
+  @since = 0
+  @reach = 0
+  @distances.clear()
+  @expired_distances = 0
 }

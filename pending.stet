@@ -1,4 +1,5 @@
-// Holds the latest changes to a table, in order, and finds each slot's newest one and newest erase.
+// Stores the latest changes to a table, in order, and finds each slot's newest one and newest
+// erase.
 //
 // A change joins at the new end, and can leave from either end, so they're kept in a ring. A
 // change's index counts from the oldest, and its place is where it is in the ring. The lists start
@@ -21,7 +22,6 @@ pub type Pending<T: Owned> {
   // These have an item for each place.
   slots: List<u32>,
   values: List<LateValue<T>>,  // An erase has none.
-  marked: List<Bool>,  // Whether an open mark comes just before the change.
   steps_back: List<u32>,  // To the slot's previous change. If it has none, it's past the oldest.
 
   // The same, to the slot's last erase, which may be this very change. Only the newest `tracked`
@@ -36,51 +36,23 @@ pub type Pending<T: Owned> {
   pub readonly changes: ProofOnly<List<Change<T>>> = proof_only([]),
 }
 
+// The ring has one place more than the room, since a change joins before the oldest one leaves.
+// With no room, it has none.
 internal fn Pending.new<T: Owned + Copy>(slot_count: Size, room: Room) -> Pending<T> {
-  claim result.is_sound() and result.size == 0 and result.room() == room
-  claim room == 0 or result.slot_count() == slot_count
+  claim result.is_sound() and result.size == 0
+  claim room == 0 or (result.place_total() == room + 1 and result.slot_count() == slot_count)
 
   if room == 0 {
-    return Pending {
-      slots: [],
-      values: [],
-      marked: [],
-      steps_back: [],
-      steps_to_erase: [],
-      newest_places: [],
-    }
+    return Pending { slots: [], values: [], steps_back: [], steps_to_erase: [], newest_places: [] }
   }
 
   Pending {
-    slots: List.filled(room, u32(0)),
-    values: List<LateValue<T>>.filled(room, :empty),
-    marked: List.filled(room, false),
-    steps_back: List.filled(room, u32(0)),
-    steps_to_erase: List.filled(room, u32(0)),
+    slots: List.filled(room + 1, u32(0)),
+    values: List<LateValue<T>>.filled(room + 1, :empty),
+    steps_back: List.filled(room + 1, u32(0)),
+    steps_to_erase: List.filled(room + 1, u32(0)),
     newest_places: List.filled(slot_count, u32(0)),
   }
-}
-
-internal fn Pending.is_full(self) -> Bool { @size == @slots.size }
-
-// Whether the oldest change comes before every good mark, so that no undo can reach it.
-internal inline fn Pending.has_spare(self) -> Bool {
-  proved require @is_sound()
-  claim never panics
-  claim result == (@size > 0 and not @is_marked(0))
-
-  @size > 0 and not @marked[@oldest]
-}
-
-internal fn Pending.unmark(edit self, index: Int) {
-  proved require @is_sound() and 0 <= index < @size
-  claim never panics
-  claim @is_sound() and @has_layout_of(old self)
-  claim every other in 0..@size {
-    other == index or @is_marked(other) == (old self).is_marked(other)
-  }
-
-  @marked[@place_of(index)] = false
 }
 
 internal fn Pending.slot(self, index: Int) -> u32 {
@@ -141,12 +113,11 @@ internal fn Pending.previous(self, index: Int) -> Int {
   max(index - @steps_back[@place_of(index)], no_change)
 }
 
-internal fn Pending.push(edit self, slot: u32, take value: T?, is_marked: Bool) {
-  proved require @is_sound() and @size < @room() and slot < @slot_count()
+internal fn Pending.push(edit self, slot: u32, take value: T?) {
+  proved require @is_sound() and @size < @place_total() and slot < @slot_count()
   claim never panics
   claim @is_sound() and @has_layout_of(old self) and @size == old @size + 1
   claim identical(@changes, old @changes + [Change { slot, value: old value }])
-  claim @is_marked(old @size) == is_marked and @has_marks_of(old self, 0, old @size)
 
   place = @place_of(@size)
   @steps_back[place] = u32(@size - @newest(slot))
@@ -157,7 +128,6 @@ internal fn Pending.push(edit self, slot: u32, take value: T?, is_marked: Bool) 
 
   @changes = proof_only(@changes + [Change { slot, value }])
   @slots[place] = slot
-  @marked[place] = is_marked
   @values[place] = if take value is some(stored) { :stored(stored) } else { :empty }
   @newest_places[slot] = u32(place + 1)
   @size += 1
@@ -167,7 +137,7 @@ internal fn Pending.drop_newest(edit self) {
   proved require @is_sound() and @size > 0
   claim never panics
   claim @is_sound() and @has_layout_of(old self) and @size == old @size - 1
-  claim identical(@changes, (old @changes)[..@size]) and @has_marks_of(old self, 0, @size)
+  claim identical(@changes, (old @changes)[..@size])
 
   index = Int(@size) - 1
   previous = @previous(index)
@@ -183,7 +153,7 @@ internal fn Pending.take_oldest(edit self) -> (u32, T?) {
   proved require @is_sound() and @size > 0
   claim never panics
   claim @is_sound() and @has_layout_of(old self) and @size == old @size - 1
-  claim identical(@changes, (old @changes)[1..]) and @has_marks_of(old self, 1, @size)
+  claim identical(@changes, (old @changes)[1..])
   claim result.0 == (old @changes)[0].slot and identical(result.1, (old @changes)[0].value)
 
   place = @oldest
@@ -209,32 +179,20 @@ fn Pending.index_of(self, place: Int) -> Int {
 
 // The claims above are written in these terms.
 
-pub spec fn Pending.room(self) -> Int { @slots.size }
+pub spec fn Pending.place_total(self) -> Int { @slots.size }
 
 pub spec fn Pending.slot_count(self) -> Int { @newest_places.size }
 
 pub spec fn Pending.has_layout_of(self, before: Pending<T>) -> Bool {
-  @room() == before.room() and @slot_count() == before.slot_count()
-}
-
-pub spec fn Pending.is_marked(self, index: Int) -> Bool {
-  opaque
-
-  @marked.get(@place_at(index)) else false
-}
-
-// The first `count` changes are marked as they were, before the oldest `taken` were taken.
-pub spec fn Pending.has_marks_of(self, before: Pending<T>, taken: Int, count: Int) -> Bool {
-  every index in 0..count { @is_marked(index) == before.is_marked(index + taken) }
+  @place_total() == before.place_total() and @slot_count() == before.slot_count()
 }
 
 pub spec fn Pending.is_sound(self) -> Bool {
-  @changes.size == @size <= @room() < max_room
-    and @oldest < max(@room(), 1)
-    and @values.size == @room()
-    and @marked.size == @room()
-    and @steps_back.size == @room()
-    and @steps_to_erase.size == @room()
+  @changes.size == @size <= @place_total() <= max_room
+    and @oldest < max(@place_total(), 1)
+    and @values.size == @place_total()
+    and @steps_back.size == @place_total()
+    and @steps_to_erase.size == @place_total()
     and @tracked <= @size
     and @holds_changes()
     and @is_linked()
@@ -261,7 +219,8 @@ spec fn Pending.is_linked(self) -> Bool {
   opaque
 
   (every slot in 0..@slot_count() {
-    @newest_places[slot] <= @room() and @is_last_before(@changes.size, slot, @newest_of(slot))
+    @newest_places[slot] <= @place_total()
+      and @is_last_before(@changes.size, slot, @newest_of(slot))
   })
     and every index, change in @changes { @is_last_before(index, change.slot, @previous_of(index)) }
 }
@@ -286,7 +245,7 @@ spec fn Pending.is_last_before(self, end: Int, slot: Int, index: Int) -> Bool {
 }
 
 spec fn Pending.place_at(self, index: Int) -> Int {
-  if @oldest + index < @room() { @oldest + index } else { @oldest + index - @room() }
+  if @oldest + index < @place_total() { @oldest + index } else { @oldest + index - @place_total() }
 }
 
 spec fn Pending.newest_of(self, slot: Int) -> Int {
@@ -298,7 +257,7 @@ spec fn Pending.newest_of(self, slot: Int) -> Int {
   } else if place >= @oldest {
     place - @oldest
   } else {
-    place + @room() - @oldest
+    place + @place_total() - @oldest
   }
 }
 

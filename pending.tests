@@ -11,21 +11,20 @@ test "the ring agrees with a plain list, as it goes round" (room: SmallRoom, ste
   for number, step in steps {
     match step {
       :push(slot) | :push_twice(slot) => for time in 0..1 + Int(step is :push_twice(_)) {
-        if pending.is_full() { expect pending.take_oldest() == plain.remove(0) }
-        pending.push(u32(slot), "{number}.{time}", is_marked: true)
+        if plain.size > room { expect pending.take_oldest() == plain.remove(0) }
+        pending.push(u32(slot), "{number}.{time}")
         plain.push((u32(slot), "{number}.{time}"))
       }
       :erase(slot) => {
-        if pending.is_full() { expect pending.take_oldest() == plain.remove(0) }
-        pending.push(u32(slot), none, is_marked: false)
+        if plain.size > room { expect pending.take_oldest() == plain.remove(0) }
+        pending.push(u32(slot), none)
         plain.push((u32(slot), none))
       }
       :drop_newest => if plain.pop() is not none { pending.drop_newest() }
       :take_oldest => if not plain.is_empty() { expect pending.take_oldest() == plain.remove(0) }
     }
 
-    expect pending.size == plain.size and pending.is_full() == (plain.size == room)
-    expect pending.has_spare() == (plain.first() is some((_, none)))
+    expect pending.size == plain.size
     for slot in 0..4 {
       last_erase = plain.find_last_where(change => change.0 == slot and change.1 is none)
       expect pending.newest(slot) == last_index(plain, slot)
@@ -43,7 +42,7 @@ test "the ring agrees with a plain list, as it goes round" (room: SmallRoom, ste
 test "a ring that's emptied again and again only uses its first places" {
   var pending = Pending<Int>.new(4, 100)
   for value in 0..50 {
-    pending.push(3, value, is_marked: true)
+    pending.push(3, value)
     expect pending.take_oldest() == (3, value)
   }
 

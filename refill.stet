@@ -10,19 +10,15 @@ part claim_terms, refill_spec
 // Each call says `claim never panics` for itself, and an importer can have `must not panic`. That
 // line here would make every importer prove the package, and may stop those that don't have it.
 
+import hint
 import ./history { Change, History, one_more }
 import ./journal { takes_turns }
-import ./marks { Marks, Position }
-import ./pending { Pending, Room, max_room }
+import ./pending { Pending, max_room }
 import ./shape { Shape, max_slots, whole_area }
 import ./timeline { Timeline }
 
-pub type Table<T: Owned> {
-  timeline: Timeline<T>,
-  marks: Marks,
-  is_holding: Bool = false,  // Until it is, reads and changes go straight to the journal.
-}
-  claim @timeline.is_sound() and @has_true_marks()
+pub type Table<T: Owned> { timeline: Timeline<T> }
+  claim @timeline.is_sound() and @timeline.has_true_marks()
 
 // A cell that `written` lists: its `row`, `column` and `value`.
 pub type WrittenCell<T: Owned> = journal.WrittenCell<T>
@@ -70,7 +66,7 @@ pub fn Table.new<T: Owned + Copy>(rows: Size, columns: Size, initial: T, room: S
     History<T> { shape, changes: [] },
     Change { slot: shape.cell_slots + whole_area, value: initial },
   )
-  Table { timeline: Timeline.new(shape, initial, room), marks: Marks.new(room) }
+  Table { timeline: Timeline.new(shape, initial, room) }
 }
 
 fn Table.shape(self) -> read Shape { @timeline.journal.shape }
@@ -161,7 +157,7 @@ pub inline fn Table.set(edit self, row: Int, column: Int, take value: T) {
 
   proof one_more(@history(), Change { slot: @slot_of(row, column), value })
   if @takes_slow_path() {
-    @hold(@shape().cell_slot(row, column), value)
+    @add_pending(@shape().cell_slot(row, column), value)
   } else {
     @timeline.write(row, column, value)
   }
@@ -192,7 +188,7 @@ pub fn Table.erase(edit self, row: Int, column: Int) {
 
   proof one_more(@history(), Change<T> { slot: @slot_of(row, column), value: none })
   if @takes_slow_path() {
-    @hold(@shape().cell_slot(row, column), none)
+    @add_pending(@shape().cell_slot(row, column), none)
   } else {
     @timeline.erase(row, column)
   }
@@ -258,7 +254,7 @@ inline fn Table.fill_area(edit self, area: Int, take value: T) {
 
   proof one_more(@history(), change)
   if @takes_slow_path() {
-    @hold(u32(@shape().cell_slots + area), value)
+    @add_pending(u32(@shape().cell_slots + area), value)
   } else {
     @timeline.fill(area, value)
   }
@@ -267,23 +263,20 @@ inline fn Table.fill_area(edit self, area: Int, take value: T) {
 // This has a branch of its own so that package.counts can say that it's rare, which it can't for an
 // inline function's. Without that, a table with no marks is a fifth slower in some loops.
 fn Table.takes_slow_path(self) -> Bool {
-  if @is_holding { return true }
+  if @timeline.uses_pending { return true }
   false
 }
 
-fn Table.hold(edit self, slot: u32, take value: T?) {
-  proved require @is_holding and @timeline.can_take(Change { slot, value })
+fn Table.add_pending(edit self, slot: u32, take value: T?) {
+  proved require @timeline.uses_pending and @timeline.can_take(Change { slot, value })
   claim never panics
   claim does_upkeep(2)
   claim @records(old self, slot, old value)
 
-  @timeline.hold(slot, value, is_marked: @marks.since == 0)
-  @marks.count_change()
-  @is_holding = must_hold(@marks, @timeline.pending.size)
+  // A copy of this in a caller's loop would slow that down, even with no marks.
+  hint.no_inline()
+  @timeline.add_pending(slot, value)
 }
-
-// Changes are held if a mark has to count them, or if others are still pending.
-fn must_hold(marks: Marks, pending: u32) -> Bool { marks.since <= marks.room or pending > 0 }
 
 // Forgets all hidden and erased writes at once, which otherwise happens a few at a time. It changes
 // no answer, and is never required. But if row or column fills have just hidden a great many
@@ -306,7 +299,7 @@ pub fn Table.compact(edit self) {
 
 // Sets a mark that `undo` can go back to. It expires as soon as there are more writes, erases and
 // fills since it than the table's room.
-pub fn Table.mark(edit self) {
+pub inline fn Table.mark(edit self) {
   spec depth = (old self).open_marks()
   claim never panics
   claim terminates
@@ -315,16 +308,15 @@ pub fn Table.mark(edit self) {
     and @keeps_marks_of(old self, depth)
   claim @changes_since(depth) == 0 and not @is_expired(depth) and @looks_like(old self)
 
-  @marks.add(proof_only(Position { changes: @history().size() }))
-  @is_holding = must_hold(@marks, @timeline.pending.size)
+  @timeline.mark()
 }
 
 // How many marks have been set and not closed, including any that have expired.
-pub fn Table.open_marks(self) -> Size { @marks.open() }
+pub fn Table.open_marks(self) -> Size { @timeline.marks.open() }
 
 // Closes the newest mark, and takes back every change since it. If the mark has expired, this keeps
 // the changes instead, and fails.
-pub fn Table.undo(edit self) fails MarkError {
+pub inline fn Table.undo(edit self) fails MarkError {
   spec depth = (old self).open_marks() - 1
   claim never panics
   claim terminates
@@ -345,20 +337,18 @@ pub fn Table.undo(edit self) fails MarkError {
 
   claim if depth >= 0 { moves_at_most(min((old self).changes_since(depth), @room())) }
 
-  if @marks.open() == 0 { fail :no_mark }
+  if @open_marks() == 0 { fail :no_mark }
   if @has_expired() {
     @keep()
     fail :expired
   }
 
-  @timeline.take_back(@marks.since)
-  @marks.close(0)
-  @is_holding = must_hold(@marks, @timeline.pending.size)
+  @timeline.undo()
 }
 
 // Closes the newest mark, and leaves its changes in place. An older mark can still undo them. It
 // only fails if no mark is open.
-pub fn Table.keep(edit self) fails MarkError {
+pub inline fn Table.keep(edit self) fails MarkError {
   spec depth = (old self).open_marks() - 1
   claim never panics
   claim terminates
@@ -367,17 +357,8 @@ pub fn Table.keep(edit self) fails MarkError {
   claim @closes_mark_of(old self) and @has_history_of(old self) and @looks_like(old self)
   claim if depth >= 0 { moves_at_most(min((old self).changes_since(depth), @room())) }
 
-  if @marks.open() == 0 { fail :no_mark }
-  kept = @marks.since
-  @marks.close(kept)
-
-  // An older mark may be at the same change.
-  pending = @timeline.pending.size
-  if 0 < kept < @marks.since and kept <= pending { @timeline.unmark(kept) }
-
-  // If no good mark is left, nothing can undo the changes that were kept.
-  if @marks.since > pending { @timeline.settle_some(min(kept, pending)) }
-  @is_holding = must_hold(@marks, @timeline.pending.size)
+  if @open_marks() == 0 { fail :no_mark }
+  @timeline.keep()
 }
 
 // Lists what `written` would, in a new table that had just the changes since the newest mark.
@@ -393,10 +374,10 @@ pub fn Table.written_since_mark<T: Owned + Copy>(self) -> List<WrittenCell<T>> f
     succeeds and @history_since(depth).is_listed_by(result)
   }
 
-  if @marks.open() == 0 { fail :no_mark }
+  if @open_marks() == 0 { fail :no_mark }
   if @has_expired() { fail :expired }
-  @timeline.written_since(@timeline.pending.size - @marks.since)
+  @timeline.written_since(@timeline.pending.size - @timeline.marks.since)
 }
 
-// Whether a change since the newest mark has had to settle, for lack of room.
-fn Table.has_expired(self) -> Bool { @marks.since > @timeline.pending.size }
+// Whether the newest mark has expired.
+fn Table.has_expired(self) -> Bool { not @timeline.marks.is_any_good }

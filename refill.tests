@@ -2,6 +2,7 @@ import random
 import sim
 import tasks
 import ./journal { Start, entry_count, journal_at, listing_steps }
+import ./pending { Room }
 import ./tests/cells { triples }
 import ./timeline { timeline_over }
 
@@ -105,11 +106,11 @@ test "compacting forgets the hidden writes" {
   expect entry_count(grid.timeline.journal) == 2
 }
 
-type Writing = rewrites | new_cells | empty_erases | kept | undone | held | rare_fills
+type Writing = rewrites | new_cells | empty_erases | kept | undone | pending | rare_fills
 
 // The hidden writes are in the first 200 rows, and these use the next 300.
 fn Writing.make(self, edit grid: Table<Int>, step: Size) {
-  if self is :kept | :undone or (self is :held and step == 0) { grid.mark() }
+  if self is :kept | :undone or (self is :pending and step == 0) { grid.mark() }
   match self {
     :new_cells => grid.set(200 + step / 256, step % 256, 1)
     :empty_erases => grid.erase(200, 0)
@@ -249,8 +250,7 @@ test "a row or a column that's outside the table panics" {
 
 // With any room, the table has a mark open, so that an exercise runs under it.
 fn table_at(start: Start, rows: Size, columns: Size, room: Room) -> Table<Int> {
-  timeline = timeline_over(journal_at(start, rows, columns), room)
-  var grid = Table { timeline, marks: Marks.new(room) }
+  var grid = Table { timeline: timeline_over(journal_at(start, rows, columns), room) }
   if room > 0 { grid.mark() }
   grid
 }

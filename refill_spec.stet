@@ -23,13 +23,13 @@ internal spec fn Table.has_history_of(self, other: Table<T>) -> Bool {
   identical(@history(), other.history())
 }
 
-internal spec fn Table.room(self) -> Int { @marks.room }
+internal spec fn Table.room(self) -> Int { @timeline.marks.room }
 
 // Marks are named by their depth, which is 0 for the oldest.
 internal spec fn Table.mark_position(self, depth: Int) -> Int {
   require 0 <= depth < @open_marks()
 
-  @marks.positions[depth].changes
+  @timeline.marks.position(depth)
 }
 
 internal spec fn Table.changes_since(self, depth: Int) -> Int {
@@ -84,16 +84,3 @@ internal spec fn Table.records(self, before: Table<T>, slot: Int, value: T?) -> 
 internal spec fn Table.slot_of(self, row: Int, column: Int) -> Int { @shape().slot_of(row, column) }
 
 internal spec fn Table.area_slot(self, area: Int) -> Int { @shape().cell_slots + area }
-
-// No change is pending unless it came after an open mark, and the first after a good one is marked.
-spec fn Table.has_true_marks(self) -> Bool {
-  now = @timeline.history().size()
-  oldest = @marks.positions.first()?.changes else now
-  @marks.is_sound(now)
-    and @marks.room == @timeline.pending.room()
-    and @timeline.pending.size <= now - oldest
-    and @is_holding == (@marks.since <= @marks.room or @timeline.pending.size > 0)
-    and every mark in @marks.positions {
-      if @timeline.settled().size() <= mark.changes < now { @timeline.is_marked(mark.changes) }
-    }
-}

@@ -1,34 +1,42 @@
-// A table's changes: the settled ones in a journal, and after them, any that may yet be undone.
+// A table's changes: the settled ones in a journal, and after them, the pending ones.
 //
 // The journal only ever sees a change once it's there for good, so an undo has nothing to put back.
 // It just drops pending changes. Until then, reads and listings lay those over the journal.
+// settling.stet decides which changes are pending.
 
-part timeline_spec
+part settling, timeline_spec
 
 import ./history {
   Change, History, from_start, join_at, last_of, list_has_no_gap, list_next, one_more,
   skip_unlisted,
 }
-import ./journal { Journal, WrittenCell, shrink_if_half_empty }
+import ./journal { Journal, WrittenCell, shrink_if_half_empty, takes_turns }
+import ./marks { Marks, Position }
 import ./pending { Pending, Room, no_change }
 import ./shape { Shape, slot_of_position, whole_area }
 
 pub type Timeline<T: Owned> {
   pub readonly journal: Journal<T>,
   pub readonly pending: Pending<T>,
+  pub readonly marks: Marks,
+
+  // Whether a mark is good or a change is pending. If not, calls go straight to the journal.
+  pub readonly uses_pending: Bool = false,
+
   settled_changes: ProofOnly<List<Change<T>>>,
 }
 
 internal fn Timeline.new<T: Owned + Copy>(shape: Shape, initial: T, room: Room) -> Timeline<T> {
   spec first = Change<T> { slot: shape.cell_slots + whole_area, value: initial }
   claim result.is_sound() and result.journal.shape == shape
-  claim result.pending.size == 0 and result.pending.room() == room
+  claim result.has_true_marks() and result.marks.room == room and result.marks.open_count() == 0
   claim identical(result.history().changes, [first])
 
   proof one_more(History<T> { shape, changes: [] }, first)
   Timeline {
     journal: Journal.new(shape, initial),
     pending: Pending<T>.new(shape.cell_slots + shape.areas(), room),
+    marks: Marks.new(room, proof_only(Position { changes: 1 })),
     settled_changes: proof_only([first]),
   }
 }
@@ -40,7 +48,7 @@ internal fn Timeline.value_at(self, row: Int, column: Int) -> read T {
   claim never panics
   claim identical(some(result), @history().shown(slot))
 
-  proof join_at(@settled(), @held(), slot)
+  proof join_at(@settled(), @unsettled(), slot)
   if @pending.size > 0 {
     newest = @newest_change(row, column)
     if newest != no_change {
@@ -59,7 +67,7 @@ fn Timeline.ground_at(self, row: Int, column: Int) -> read T {
   claim never panics
   claim identical(some(result), @history().ground(slot))
 
-  proof join_at(@settled(), @held(), slot)
+  proof join_at(@settled(), @unsettled(), slot)
   fill = @newest_fill(row, column)
   if fill != no_change { return @pending.value(fill) }
   @journal.ground_at(row, column)
@@ -82,7 +90,7 @@ internal fn Timeline.is_written(self, row: Int, column: Int) -> Bool {
   claim never panics
   claim result == @history().shows_write(slot)
 
-  proof join_at(@settled(), @held(), slot)
+  proof join_at(@settled(), @unsettled(), slot)
   if @pending.size > 0 {
     newest = @newest_change(row, column)
     if newest != no_change {
@@ -104,7 +112,7 @@ fn Timeline.newest_change(self, row: Int, column: Int) -> Int {
 inline fn Timeline.newest_clearing(self, row: Int, column: Int) -> Int {
   proved require @is_sound() and @pending.size > 0 and @journal.shape.is_inside(row, column)
   claim never panics
-  claim result == @held().cleared_at(@journal.shape.slot_of(row, column))
+  claim result == @unsettled().cleared_at(@journal.shape.slot_of(row, column))
 
   max(@pending.newest_erase(@journal.shape.cell_slot(row, column)), @newest_fill(row, column))
 }
@@ -121,7 +129,7 @@ fn Timeline.newest_own(self, row: Int, column: Int) -> Int {
 fn Timeline.newest_fill(self, row: Int, column: Int) -> Int {
   proved require @is_sound() and @pending.size > 0 and @journal.shape.is_inside(row, column)
   claim never panics
-  claim result == @held().covered_at(@journal.shape.slot_of(row, column))
+  claim result == @unsettled().covered_at(@journal.shape.slot_of(row, column))
 
   shape = @journal.shape
   row_fill = @pending.newest(shape.cell_slots + shape.row_area(row))
@@ -166,122 +174,6 @@ internal inline fn Timeline.fill(edit self, area: Int, take value: T) {
   @settled_changes = proof_only(@settled_changes + [change])
 }
 
-// Makes a change that can be undone for as long as there's room for it, and a good mark before it.
-// Listings pay for each pending change, so it also settles up to two that no undo can reach.
-internal fn Timeline.hold(edit self, slot: u32, take value: T?, is_marked: Bool) {
-  proved require @is_sound() and @can_take(Change { slot, value })
-  spec now = (old self).history().size()
-  claim never panics
-  claim @is_sound() and @adds(old self, slot, old value) and @pending.has_layout_of(old @pending)
-  claim @pending.size <= old @pending.size + 1 and @has_marks_of(old self, now)
-  claim if @pending.size > 0 { @is_marked(now) == is_marked }
-
-  // A change that comes just after a mark only settles for lack of room.
-  claim every position in (old self).settled().size()..@settled().size() {
-    now - position == @pending.room()
-      or not if position == now { is_marked } else { (old self).is_marked(position) }
-  }
-
-  if @pending.is_full() or @pending.has_spare() {
-    if @pending.size == 0 { return @settle(slot, value) }
-    @settle_oldest()
-  } else {
-    @take_turn()
-  }
-
-  @pending.push(slot, value, is_marked)
-  if @pending.has_spare() { @settle_oldest() }
-}
-
-// Keeps up the journal for a change that may never reach it.
-inline fn Timeline.take_turn(edit self) {
-  proved require @is_sound()
-  claim never panics
-  claim @is_sound()
-
-  @journal.take_turn()
-}
-
-// Forgets the mark that came before this many of the newest changes.
-internal fn Timeline.unmark(edit self, since: u32) {
-  proved require @is_sound() and 0 < since <= @pending.size
-  claim never panics
-  claim @is_sound() and @pending.has_layout_of(old @pending)
-  claim every position in @settled().size()..@history().size() {
-    position == @history().size() - since or @is_marked(position) == (old self).is_marked(position)
-  }
-
-  @pending.unmark(@pending.size - since)
-}
-
-internal fn Timeline.take_back(edit self, count: u32) {
-  proved require @is_sound() and count <= @pending.size
-  claim never panics
-  claim @is_sound()
-    and @pending.has_layout_of(old @pending)
-    and @pending.size == old @pending.size - count
-  claim identical(@pending.changes, (old @pending).changes[..@pending.size])
-  claim @has_marks_of(old self, @history().size())
-  claim Pending.drop_newest.calls.size <= count
-
-  for done in 0..count {
-    invariant @is_sound()
-      and @pending.has_layout_of(old @pending)
-      and @pending.size == old @pending.size - done
-    invariant identical(@pending.changes, (old @pending).changes[..@pending.size])
-    invariant @pending.has_marks_of(old @pending, 0, @pending.size)
-
-    @pending.drop_newest()
-  }
-}
-
-internal fn Timeline.settle_some(edit self, count: u32) {
-  proved require @is_sound() and count <= @pending.size
-  claim never panics
-  claim @is_sound()
-    and @pending.has_layout_of(old @pending)
-    and @pending.size == old @pending.size - count
-  claim identical(@history(), (old self).history())
-  claim Pending.take_oldest.calls.size <= count
-
-  for done in 0..count {
-    invariant @is_sound()
-      and @pending.has_layout_of(old @pending)
-      and @pending.size == old @pending.size - done
-    invariant identical(@history(), (old self).history())
-
-    @settle_oldest()
-  }
-}
-
-fn Timeline.settle_oldest(edit self) {
-  proved require @is_sound() and @pending.size > 0
-  claim never panics
-  claim @is_sound()
-    and @pending.has_layout_of(old @pending)
-    and @pending.size == old @pending.size - 1
-  claim identical(@history(), (old self).history()) and @has_marks_of(old self, @history().size())
-
-  (slot, value) = @pending.take_oldest()
-  @settle(slot, value)
-}
-
-// Inlining this makes `hold` too large to be copied into a caller's loop.
-inline fn Timeline.settle(edit self, slot: u32, take value: T?) {
-  proved require @is_sound() and @can_take(Change { slot, value })
-  claim never panics
-  claim @is_sound()
-    and identical(@settled(), (old self).settled().then([Change { slot, value: old value }]))
-
-  if slot < @journal.shape.cell_slots {
-    (row, column) = @journal.shape.position(slot)
-    proof slot_of_position(@journal.shape, slot)
-    if take value is some(written) { @write(row, column, written) } else { @erase(row, column) }
-  } else {
-    @fill(slot - @journal.shape.cell_slots, value else panic("a fill has a value"))
-  }
-}
-
 internal fn Timeline.compact(edit self) {
   proved require @is_sound()
   claim never panics
@@ -303,7 +195,7 @@ internal fn Timeline.written_cells<T: Owned + Copy>(self) -> List<WrittenCell<T>
       and cells.size < (1 << 32) + index
 
     spec position = @settled().size() + index
-    proof join_at(@settled(), @held(), @pending.changes[index].slot)
+    proof join_at(@settled(), @unsettled(), @pending.changes[index].slot)
     if @first_write(0, index) is some((row, column))
         and (@newest_clearing(row, column) != no_change or not @journal.is_written(row, column)) {
       cell = @rewritten(row, column)
@@ -337,9 +229,9 @@ fn Timeline.list_settled<T: Owned + Copy>(self) -> List<WrittenCell<T>> {
   var cells = List<WrittenCell<T>>()
   if @pending.newest(@journal.shape.cell_slots + whole_area) != no_change {
     prove every slot in 0..@journal.shape.cell_slots {
-      @history().is_joined_at(slot, @settled(), @held())
+      @history().is_joined_at(slot, @settled(), @unsettled())
     } by {
-      join_at(@settled(), @held(), slot)
+      join_at(@settled(), @unsettled(), slot)
     }
 
     return cells
@@ -355,9 +247,9 @@ fn Timeline.list_settled<T: Owned + Copy>(self) -> List<WrittenCell<T>> {
     spec rank = @settled().rank_of(cell)
     proof {
       list_has_no_gap(@settled(), all, at)
-      gap_stays_empty(@settled(), @held(), @settled().rank_after(all, at), rank)
+      gap_stays_empty(@settled(), @unsettled(), @settled().rank_after(all, at), rank)
       skip_unlisted(@history(), @settled().rank_after(all, at), rank, cells)
-      join_at(@settled(), @held(), @journal.shape.slot_of(cell.row, cell.column))
+      join_at(@settled(), @unsettled(), @journal.shape.slot_of(cell.row, cell.column))
     }
 
     if @newest_clearing(cell.row, cell.column) != no_change { continue }
@@ -370,7 +262,12 @@ fn Timeline.list_settled<T: Owned + Copy>(self) -> List<WrittenCell<T>> {
 
   proof {
     list_has_no_gap(@settled(), all, all.size)
-    gap_stays_empty(@settled(), @held(), @settled().rank_after(all, all.size), @settled().size())
+    gap_stays_empty(
+      @settled(),
+      @unsettled(),
+      @settled().rank_after(all, all.size),
+      @settled().size(),
+    )
   }
 
   shrink_if_half_empty(edit cells, reserved)
@@ -380,7 +277,7 @@ fn Timeline.list_settled<T: Owned + Copy>(self) -> List<WrittenCell<T>> {
 // Lists the writes that would be in effect if the first change had been the pending one at `start`.
 internal fn Timeline.written_since<T: Owned + Copy>(self, start: u32) -> List<WrittenCell<T>> {
   proved require @is_sound() and start <= @pending.size
-  spec since = @held().between(start, @pending.size)
+  spec since = @unsettled().between(start, @pending.size)
   claim never panics
   claim since.is_listed_by(result)
 
@@ -388,7 +285,7 @@ internal fn Timeline.written_since<T: Owned + Copy>(self, start: u32) -> List<Wr
   for index in start..@pending.size {
     invariant since.lists_before(index - start, cells) and cells.size <= index
 
-    proof from_start(@held(), start, @pending.changes[index].slot)
+    proof from_start(@unsettled(), start, @pending.changes[index].slot)
     if @first_write(start, index) is some((row, column)) {
       cell = @rewritten(row, column)
       proof list_next(since, cells, cell)
@@ -406,7 +303,8 @@ internal fn Timeline.written_since<T: Owned + Copy>(self, start: u32) -> List<Wr
 inline fn Timeline.first_write(self, start: Int, index: Int) -> (Int, Int)? {
   proved require @is_sound() and 0 <= start <= index < @pending.size
   claim never panics
-  claim (result is not none) == @held().between(start, @pending.size).is_listed_at(index - start)
+  claim (result is not none)
+    == @unsettled().between(start, @pending.size).is_listed_at(index - start)
   claim if result is some((row, column)) {
     @journal.shape.is_inside(row, column)
       and @journal.shape.slot_of(row, column) == @pending.changes[index].slot
@@ -417,7 +315,7 @@ inline fn Timeline.first_write(self, start: Int, index: Int) -> (Int, Int)? {
 
   (row, column) = @journal.shape.position(slot)
   proof slot_of_position(@journal.shape, slot)
-  proof from_start(@held(), start, slot)
+  proof from_start(@unsettled(), start, slot)
   from = max(start, @newest_clearing(row, column) + 1)
   if @pending.previous(index) < from <= index { (row, column) } else { none }
 }

@@ -9,7 +9,7 @@ pub spec fn Timeline.settled(self) -> History<T> {
   History { shape: @journal.shape, changes: @settled_changes }
 }
 
-pub spec fn Timeline.held(self) -> History<T> {
+pub spec fn Timeline.unsettled(self) -> History<T> {
   History { shape: @journal.shape, changes: @pending.changes }
 }
 
@@ -17,7 +17,8 @@ pub spec fn Timeline.is_sound(self) -> Bool {
   shape = @journal.shape
   has_history(@journal, @settled())
     and @pending.is_sound()
-    and (@pending.room() == 0 or @pending.slot_count() == shape.cell_slots + shape.area_count())
+    and (@pending.place_total() == 0
+      or @pending.slot_count() == shape.cell_slots + shape.area_count())
     and every change in @pending.changes { @can_take(change) }
 }
 
@@ -32,16 +33,18 @@ pub spec fn Timeline.adds(self, before: Timeline<T>, slot: Int, value: T?) -> Bo
   identical(@history(), before.history().then([Change { slot, value }]))
 }
 
-// Whether an open mark comes just before the pending change at this position in the history.
-pub spec fn Timeline.is_marked(self, position: Int) -> Bool {
-  opaque
-
-  @pending.is_marked(position - @settled_changes.size)
-}
-
-// The pending changes before `end` are marked as they were.
-pub spec fn Timeline.has_marks_of(self, before: Timeline<T>, end: Int) -> Bool {
-  every position in @settled().size()..end { @is_marked(position) == before.is_marked(position) }
+// Every change that an undo can reach is pending. So may some others be, but not all of those since
+// an expired mark, and none that came before the oldest mark.
+pub spec fn Timeline.has_true_marks(self) -> Bool {
+  @marks.is_sound()
+    and @marks.now() == @history().size()
+    and (@marks.room == 0 or @pending.place_total() == @marks.room + 1)
+    and @marks.reach <= @pending.size <= @marks.room
+    and @pending.size <= (if @marks.open_count() == 0 { 0 } else { @marks.changes_since(0) })
+    and (every depth in 0..@marks.open_count() {
+      @marks.is_good(depth) or @marks.changes_since(depth) > @pending.size
+    })
+    and @uses_pending == (@marks.is_any_good or @pending.size > 0)
 }
 
 spec fn has_history<T: Owned>(journal: Journal<T>, history: History<T>) -> Bool {
@@ -108,7 +111,7 @@ proof fn journal_lists<T: Owned>(
 }
 
 // Later changes give no cell a rank among the settled ones that it didn't have.
-proof fn gap_stays_empty<T: Owned>(settled: History<T>, held: History<T>, start: Int, end: Int) {
-  require settled.shape == held.shape, end <= settled.size(), settled.lists_none(start, end)
-  claim settled.then(held.changes).lists_none(start, end)
+proof fn gap_stays_empty<T: Owned>(settled: History<T>, later: History<T>, start: Int, end: Int) {
+  require settled.shape == later.shape, end <= settled.size(), settled.lists_none(start, end)
+  claim settled.then(later.changes).lists_none(start, end)
 }
