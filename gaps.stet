@@ -14,66 +14,12 @@
 // too few of them are in effect, a round of tidying takes a few steps for each change. It first
 // goes back along the links, and joins the gaps on either side of each write that has been hidden.
 // Then it links the new entries. So a round takes time for those and for the writes that the last
-// one found, and none for older fills. Any change can start a round, and takes its turn at one.
+// one found, and none for older fills. upkeep.stet says when a round starts.
 
 part of journal
 
 // Where the entries without links start, leaving out those that no listing looks at.
 fn Journal.first_unlinked(self) -> u32 { max(@linked, max(@list_from, @cursor)) }
-
-// Starts a round that's due, or puts it off if the new entries are well worth listing as they are.
-fn Journal.consider_tidying(edit self) {
-  proved require @is_sound()
-  claim never panics
-  claim @is_sound()
-
-  @tidy_at = @entries.size.saturating_add(least_growth)
-
-  // A short listing is quick as it is, and a tiny journal's passes come often enough.
-  is_short = @entries.size - @list_from < least_growth or @must_renew_at < 2 * least_growth
-  if is_short { return }
-
-  // While half of the new entries are writes, erasing them all takes far longer than linking them.
-  // Rewrites count as blanks too, and once fills stop, one round is all that it takes. So a sample
-  // can't put a round off forever.
-  start = @first_unlinked()
-  unlinked = @entries.size - start
-  if @blanks >= unlinked / 2 or @hiding is :earlier or @seem_hidden(start) {
-    @is_tidying = true
-    @join_before = if @hiding is :nothing { 0 } else { start }
-    @hiding = :nothing
-  } else {
-    @tidy_at = @tidy_at.saturating_add(unlinked / 4)
-    if @hiding is :lately { @hiding = :earlier }
-  }
-}
-
-// Whether a sample of the entries from `start` on has few enough writes in effect to need links.
-fn Journal.seem_hidden(self, start: u32) -> Bool {
-  proved require @is_sound() and @cursor <= start < @entries.size
-  claim never panics
-
-  count = @entries.size - start
-  is_pass_near = not @is_renewing() and @may_renew_at <= Int(@entries.size) + count
-  most_writes = if count >= short_journal {
-    // As with a pass, a round that's too long for the cache has to gain much more.
-    samples / 16
-  } else if @linked > @list_from and not is_pass_near {
-    samples / 2
-  } else {
-    // A pass may well do the job first.
-    samples / 4
-  }
-
-  @count_samples(start, place => @is_write_in_effect(place)) <= most_writes
-}
-
-fn Journal.is_round_due(self) -> Bool {
-  @fill_kinds is not :no_fills and @entries.size >= @tidy_at and not @is_tidying
-}
-
-// Brings the next round forward, for a change that adds no entry.
-fn Journal.hasten_tidying(edit self) { @tidy_at = @tidy_at.saturating_sub(2) }
 
 fn Journal.tidy_some(edit self) {
   proved require @is_sound()
@@ -90,9 +36,7 @@ fn Journal.tidy_some(edit self) {
     } else if @first_unlinked() < @entries.size {
       @link_one()
     } else {
-      @is_tidying = false
-      @blanks = 0
-      @tidy_at = max(@tidy_at, @entries.size.saturating_add(least_growth))
+      @rounds.finish(@entries.size)
       return
     }
   }
@@ -109,10 +53,10 @@ inline fn Journal.join_one(edit self) {
     @join_before = if @join_before > @cursor { @kept } else { 0 }
   } else if @is_write_in_effect(start - 1) {
     @join_before = start - 1
-    @tidy_at = @tidy_at.saturating_add(1)  // The more writes it finds, the longer the next waits.
+    @rounds.count_found_write()
   } else {
     @join_gaps(start - 1, @join_before)
-    @waste = @waste.saturating_add(1)
+    @passes.count_waste()
   }
 }
 
@@ -126,9 +70,9 @@ inline fn Journal.link_one(edit self) {
   @link(place, is_in_effect)
   @linked = place + 1
   if is_in_effect {
-    @tidy_at = @tidy_at.saturating_add(1)
+    @rounds.count_found_write()
   } else if @entries.slot(place) < @shape.cell_slots {
-    @waste = @waste.saturating_add(1)
+    @passes.count_waste()
   }
 }
 
@@ -138,16 +82,11 @@ inline fn Journal.link(edit self, place: u32, is_in_effect: Bool) {
   if is_in_effect { @links[place] = place + 1 } else { @join_gaps(place, place + 1) }
 }
 
-// Leaves a write that was just erased out of listings, or counts it for a round to do so.
+// Lets listings jump over a write that was just erased, and had a link.
 inline fn Journal.leave_out(edit self, place: u32) {
   proved require @is_sound() and @is_in_use(place) and not @is_in_effect(place)
   claim never panics
   claim @is_sound()
-
-  if place >= max(@kept, @linked) {
-    @blanks = @blanks.saturating_add(1)
-    return
-  }
 
   // Nothing is proved of a link that leads on, so it only counts if the gap's end leads back.
   end = @links[place]

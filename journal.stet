@@ -3,9 +3,10 @@
 // Each entry gets the next stamp, and a cell shows the newest entry of the four slots that cover
 // it. An erase adds no entry. It blanks the write's, which leaves the newest of the three fills.
 
-part gaps, journal_spec, listing, listing_spec, renewal
+part gaps, journal_spec, listing, listing_spec, renewal, upkeep
 
 import ./entries { Entries, cached_buckets, no_slot }
+import ./schedules { PassSchedule, RoundSchedule, least_growth }
 import ./shape { Shape, only_used_slots_count, slot_of_position, whole_area, within_row }
 import ./sweep { Sweep }
 
@@ -13,31 +14,30 @@ pub type Journal<T: Owned> {
   pub readonly shape: Shape,
   fills: List<Fill<T>>,  // For each area, its latest fill.
   entries: Entries<T>,
+
+  // When each kind of upkeep is due, as upkeep.stet explains.
+  passes: PassSchedule,
+  rounds: RoundSchedule = RoundSchedule.new(),
   sweep: Sweep,
-  kept: u32 = 0,
-  cursor: u32 = 0,
-  may_renew_at: Size,   // A fill starts a pass once there are this many entries.
-  must_renew_at: Size,  // So does a write, since a later pass might not finish in time.
-  waste: u32 = 0,       // How many writes were erased or found hidden since the last pass started.
+
+  // How far a pass of renewal has got, as renewal.stet shows. Between passes, both are 0.
+  kept: u32 = 0,    // The entries that it has kept are before this place.
+  cursor: u32 = 0,  // The next place that it looks at. Those from `kept` up to here are free.
 
   // These let a listing do less.
   fill_kinds: FillKinds = :no_fills,
   list_from: u32 = 0,         // No write before this place is in effect.
   is_skipping: Bool = false,  // Whether `list_from` may be able to move on.
 
-  // These let it jump over the gaps between writes, as gaps.stet explains.
-  links: List<u32>,  // For each place, its link.
-  // The entries before this place have links, and so do those that a pass has kept.
-  linked: u32 = 0,
-  blanks: u32 = 0,  // No more entries without links than this are fills or erased.
-  hiding: Hiding = :nothing,
-  tidy_at: u32 = least_growth,  // A round may start once there are this many entries.
-  is_tidying: Bool = false,
-  join_before: u32 = 0,  // The round has still to join the gaps before this place.
+  // These let it jump over the gaps between writes, as gaps.stet explains. A write's link leads on,
+  // to the end of the gap after it. The last place of a gap has one that leads back, to its start.
+  links: List<u32>,
+  linked: u32 = 0,       // The entries before this place have links, as do those before `kept`.
+  join_before: u32 = 0,  // A round of tidying has still to join the gaps before this place.
 
   // Reads and writes take a shortcut while there are fewer entries than these.
   quick_reads_below: u32 = 0,   // No entry is a fill, and all are early and in the cache.
-  quick_writes_below: u32 = 0,  // There's nothing to renew, skip or tidy.
+  quick_writes_below: u32 = 0,  // No upkeep is under way or due.
 
   // Only for proofs: the place of each slot's latest entry, or `no_place`.
   latest: ProofOnly<List<Int>>,
@@ -51,10 +51,6 @@ data Fill<T: Owned> { stamp: u32, value: T }
 
 // What the journal has been given since it was last emptied.
 type FillKinds = no_fills | rows_only | any_kind
-
-// Whether a fill may have hidden writes since the last round started, and if so, whether one has
-// come since a round was last put off.
-type Hiding = nothing | earlier | lately
 
 pub data WrittenCell<T: Owned> { row: Int, column: Int, value: T }
 
@@ -70,7 +66,6 @@ internal fn Journal.new<T: Owned + Copy>(
     identical(result.ground(slot), some(initial)) and not result.shows_write(slot)
   }
 
-  must_renew_at = (pace - 1) * margin(shape)
   entries = Entries.new(shape.cell_slots, capacity(shape), least_buckets, initial)
   Journal {
     shape,
@@ -81,8 +76,7 @@ internal fn Journal.new<T: Owned + Copy>(
     ),
     quick_reads_below: quick_read_limit(entries),
     entries,
-    may_renew_at: min(worth_renewing_at(0), must_renew_at),
-    must_renew_at,
+    passes: PassSchedule.new(must_start_at: (pace - 1) * margin(shape)),
     links: List.filled(capacity(shape), u32(0)),
     latest: proof_only(range_list(0, shape.cell_slots + shape.area_count()).map(_ => no_place)),
   }
@@ -239,13 +233,12 @@ fn Journal.write_with_care(edit self, row: Int, column: Int, take value: T) {
   start = if @fill_kinds is :no_fills { 0 } else { @newest_fill(row, column).end }
   if @entries.search(slot, start) is some(place) {
     @rewrite(place, value)
-    @take_turn()
+    @after_idle_change()
     return
   }
 
-  // Only fills and erases leave entries to free, so new writes are no reason to start a pass.
   @append_write(slot, value)
-  if @entries.size > @quick_writes_below { @renew_if_due(@must_renew_at) }
+  @after_new_write()
 }
 
 inline fn Journal.rewrite(edit self, place: u32, take value: T) {
@@ -278,28 +271,10 @@ internal fn Journal.erase(edit self, row: Int, column: Int) {
   claim takes_turns(1)
 
   place = @entries.find(@shape.cell_slot(row, column), @newest_fill(row, column).end)
-    else return @take_turn()
+    else return @after_idle_change()
 
   @erase_write(place)
-  @leave_out(place)
-  if place == @list_from { @is_skipping = true }
-  @waste = @waste.saturating_add(1)
-  @hasten_tidying()
-  @renew_if_due(@must_renew_at)
-}
-
-// Does the upkeep for a change that neither adds an entry nor erases one.
-internal inline fn Journal.take_turn(edit self) {
-  proved require @is_ready()
-  claim never panics
-  claim @is_ready() and @reads_like(old self) and @keeps_order(old self)
-  claim takes_turns(1)
-
-  if @hiding is :nothing and @quick_writes_below > 0 { return }
-
-  @blanks = @blanks.saturating_add(1)
-  @hasten_tidying()
-  if @entries.size >= min(@tidy_at, @quick_writes_below) { @renew_if_due(@must_renew_at) }
+  @after_erase(place)
 }
 
 inline fn Journal.erase_write(edit self, place: u32) {
@@ -325,12 +300,11 @@ internal fn Journal.fill(edit self, area: Int, take value: T) {
   // Too few stamps are spare only in a table of billions of cells, and a pass can do the job there.
   if area == whole_area and @sweep.can_retire(@entries.size) {
     @retire_all(value)
+    @after_emptying()
   } else {
     @append_fill(area, value)
+    @after_fill()
   }
-
-  if @entries.size >= @may_renew_at and not @is_renewing() { @reconsider_pass() }
-  @renew_if_due(@may_renew_at)
 }
 
 inline fn Journal.append_fill(edit self, area: Int, take value: T) {
@@ -351,8 +325,5 @@ inline fn Journal.append_fill(edit self, area: Int, take value: T) {
     :any_kind
   }
 
-  @blanks = @blanks.saturating_add(1)
-  @hiding = :lately
-  @is_skipping = true
   if area == whole_area { @list_from = @entries.size }
 }

@@ -458,7 +458,7 @@ fn start_long_pass(edit journal: Journal<Int>, cursor: Size) {
 fn start_long_round(edit journal: Journal<Int>, size: Size, linked: Size) {
   write_last_cells(edit journal, size)
   while journal.linked < linked { journal.link_one() }
-  journal.is_tidying = true
+  journal.rounds.start()
   journal.join_before = journal.linked
   journal.quick_writes_below = 0
 }

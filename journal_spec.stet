@@ -23,7 +23,7 @@ pub spec fn takes_turns(turns: Int) -> Bool {
 pub spec fn Journal.is_ready(self) -> Bool {
   @is_sound()
     and @is_on_schedule()
-    and @quick_writes_below <= (if @cursor > 0 { 0 } else { @must_renew_at - 1 })
+    and @quick_writes_below <= (if @cursor > 0 { 0 } else { @passes.must_start_at - 1 })
 }
 
 // What holds even between the steps of a pass.
@@ -37,12 +37,12 @@ pub spec fn Journal.is_sound(self) -> Bool {
 }
 
 spec fn Journal.is_laid_out(self) -> Bool {
-  pass_margin = @entries.place_total() - @must_renew_at
+  pass_margin = @entries.place_total() - @passes.must_start_at
   @entries.place_total() == pace * pass_margin
     and @shape.used_slot_count() + 2 <= (pace - 2) * pass_margin
     and @entries.cell_slots == @shape.cell_slots
     and @latest.size == @shape.cell_slots + @fills.size
-    and 1 <= @may_renew_at <= @must_renew_at
+    and 1 <= @passes.may_start_at <= @passes.must_start_at
     and @kept <= @cursor <= @entries.size <= @entries.place_total() < 1 << 32
     and @links.size == @entries.place_total()
     and @linked <= @entries.size
@@ -228,13 +228,13 @@ spec fn Journal.is_on_schedule(self) -> Bool {
   if @cursor > 0 {
     @cursor < @entries.size and @finishes_in_time(0)
   } else {
-    @entries.size < @must_renew_at
+    @entries.size < @passes.must_start_at
   }
 }
 
 // What holds once a change has added its entry, and before it has had its turn of renewal.
 spec fn Journal.can_catch_up(self) -> Bool {
-  if @cursor > 0 { @finishes_in_time(pace) } else { @entries.size <= @must_renew_at }
+  if @cursor > 0 { @finishes_in_time(pace) } else { @entries.size <= @passes.must_start_at }
 }
 
 // Whether the pass will end before the journal is full, and keep few enough entries for the next
@@ -243,7 +243,7 @@ spec fn Journal.can_catch_up(self) -> Bool {
 spec fn Journal.finishes_in_time(self, owed: Int) -> Bool {
   ahead = @entries.size - @cursor - owed
   ahead < (pace - 1) * (@entries.place_total() - @entries.size)
-    and max(ahead, 0) <= (pace - 1) * (@must_renew_at - 1 - @most_kept())
+    and max(ahead, 0) <= (pace - 1) * (@passes.must_start_at - 1 - @most_kept())
 }
 
 // A pass starts with at most one entry to keep for each slot that's used.

@@ -15,21 +15,6 @@
 
 part of journal
 
-// How many stamps a pass or a sweep looks at for each change.
-const pace = 8
-
-// A pass waits until the journal has grown to this many times what the last one kept, and by at
-// least `least_growth` entries. Waiting until it's nearly full would be correct too, but a short
-// journal stays in the cache, and is quick to list.
-const growth_factor = 2
-const least_growth = 64
-
-// A journal of fewer entries than this is cheap to renew, since it's all in the cache.
-const short_journal = 1 << 15
-
-// How many entries are sampled to judge whether a pass would free enough.
-const samples = 32
-
 // The most entries that can be added during one pass. A pass gains `pace - 1` entries on each, so
 // it finishes in time if it starts by `pace - 1` margins. It keeps at most one entry for each slot
 // and those that were added meanwhile, and this size makes that few enough for the next pass. The
@@ -37,8 +22,6 @@ const samples = 32
 fn margin(shape: Shape) -> Int { (shape.used_slots() + 2).ceil_div(pace - 2) }
 
 fn capacity(shape: Shape) -> Int { pace * margin(shape) }
-
-fn worth_renewing_at(kept: Size) -> Int { growth_factor * kept + least_growth }
 
 // Empties the journal, and leaves the value in every cell.
 fn Journal.retire_all(edit self, take value: T) {
@@ -56,86 +39,23 @@ fn Journal.retire_all(edit self, take value: T) {
   @fill_kinds = :no_fills
   @list_from = 0
   @linked = 0
-  @blanks = 0
-  @waste = 0
-  @hiding = :nothing
-  @is_tidying = false
+  @join_before = 0
+  @kept = 0
+  @cursor = 0
   @quick_reads_below = quick_read_limit(@entries)
-  @await_next_pass()
 }
 
-// Whether about half of the entries are known to be erased or hidden. Then a pass needs no sample,
-// and doesn't wait for the journal to grow.
-fn Journal.is_wasteful(self) -> Bool { @waste > (Int(@entries.size) + least_growth) / 2 }
-
-// Puts off a pass that's due, if it would free too little to be worth its time.
-fn Journal.reconsider_pass(edit self) {
-  proved require @is_sound() and @cursor == 0 and @entries.size > 0
+inline fn Journal.sweep_some(edit self) {
+  proved require @is_sound()
   claim never panics
-  claim 1 <= @may_renew_at <= @must_renew_at
+  claim @is_sound() and @reads_like(old self)
+  claim Journal.sweep_one.calls.size <= pace and Entries.renew_bucket.calls.size <= pace
 
-  // A pass that starts by this size ends before it needs any late entries, which are slow.
-  crowded_at = @entries.early_capacity() / pace * (pace - 1)
-  size = Int(@entries.size)
-  is_worthwhile = if size >= crowded_at {
-    @samples_in_effect(0) <= samples / 2
-  } else if size < short_journal {
-    // Here the only gain is a quicker listing.
-    @samples_in_effect(min(@list_from, size - 1)) <= samples / 2
-  } else {
-    @samples_in_effect(0) <= samples / 16
+  for _ in 0..pace {
+    invariant @is_sound() and @reads_like(old self)
+
+    @sweep_one()
   }
-
-  if is_worthwhile { return }
-
-  @may_renew_at = min(size + size / 4 + least_growth, @must_renew_at)
-  if size < crowded_at { @may_renew_at = min(@may_renew_at, crowded_at) }
-}
-
-fn Journal.samples_in_effect(self, start: Size) -> Int {
-  proved require @is_sound() and @cursor == 0 and start < @entries.size
-  claim never panics
-
-  @count_samples(start, place => @is_write_in_effect(place) or @is_fill_in_effect(place))
-}
-
-// Tries the test on places that are spread evenly from `start` to the journal's end.
-inline fn Journal.count_samples(self, start: Size, test: fn(u32) -> Bool) -> Int {
-  proved require start < @entries.size
-
-  var count = 0
-  for sample in 0..samples {
-    place = u32(start + (@entries.size - start) * (2 * sample + 1) / (2 * samples))
-    count += Int(test(place))
-  }
-
-  count
-}
-
-fn Journal.renew_if_due(edit self, renew_at: Size) {
-  proved require @is_sound() and @can_catch_up() and renew_at <= @must_renew_at
-  claim never panics
-  claim @is_ready() and @reads_like(old self) and @keeps_order(old self)
-  claim Entries.renew_bucket.calls.size <= pace
-
-  if @is_round_due() { @consider_tidying() }
-  if @is_renewing() or @entries.size >= renew_at or @is_wasteful() {
-    if not @is_renewing() { @waste = 0 }
-    @renew_some()
-  } else if @sweep.is_due() {
-    for _ in 0..pace {
-      invariant @is_sound() and @reads_like(old self)
-
-      @sweep_one()
-    }
-  }
-
-  if @is_skipping { @skip_some_hidden() }
-  if @is_tidying { @tidy_some() }
-
-  is_busy = @is_renewing() or @is_wasteful() or @is_skipping or @is_tidying or @sweep.is_due()
-  @quick_writes_below = if is_busy { 0 } else { u32(@must_renew_at - 1) }
-  if @hiding is not :nothing { @quick_writes_below = min(@quick_writes_below, @tidy_at) }
 }
 
 fn Journal.sweep_one(edit self) {
@@ -178,7 +98,7 @@ internal fn Journal.compact(edit self) {
   // A pass that's under way may have kept entries that were hidden afterward.
   if @is_renewing() { @finish_pass() }
   @finish_pass()
-  @waste = 0
+  @passes.forget_waste()
 }
 
 fn Journal.finish_pass(edit self) {
@@ -190,7 +110,7 @@ fn Journal.finish_pass(edit self) {
   proof keeps_one_for_each_slot(self)
   while @cursor < @entries.size {
     invariant @is_sound() and @reads_like(old self) and @keeps_order(old self)
-    invariant @most_kept() < @must_renew_at
+    invariant @most_kept() < @passes.must_start_at
     decreases @entries.size - @cursor
 
     @renew_one()
@@ -307,22 +227,20 @@ inline fn Journal.advance_cursor(edit self) {
 }
 
 fn Journal.wrap_around(edit self) {
-  proved require @is_sound() and @cursor == @entries.size and @kept < @must_renew_at
+  proved require @is_sound() and @cursor == @entries.size and @kept < @passes.must_start_at
   claim never panics
   claim @is_sound() and @is_on_schedule() and @cursor == 0 and @reads_like(old self)
 
   @entries.truncate(@kept)
   @list_from = min(@list_from, @kept)
+  @join_before = min(@join_before, @kept)
+  @passes.finish(@kept)
 
-  // With no fills, passes come often enough, and erases are quicker without links.
-  (@linked, @blanks) = if @fill_kinds is :no_fills { (u32(0), @waste) } else { (@kept, u32(0)) }
-  @await_next_pass()
-}
-
-fn Journal.await_next_pass(edit self) {
-  @may_renew_at = min(worth_renewing_at(@entries.size), @must_renew_at)
+  // With no fills, passes come often enough, and erases are quicker without links. So the links are
+  // dropped, and the waste that came during the pass, which is all erases, is left without them.
+  drops_links = @fill_kinds is :no_fills
+  @linked = if drops_links { 0 } else { @kept }
+  @rounds.follow_pass(@kept, unlinked_erases: if drops_links { @passes.waste } else { 0 })
   @kept = 0
   @cursor = 0
-  @tidy_at = @entries.size.saturating_add(least_growth)
-  @join_before = min(@join_before, @entries.size)
 }

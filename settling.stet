@@ -81,7 +81,7 @@ inline fn Timeline.take_idle_turn(edit self) {
   claim @is_sound()
   claim takes_turns(1)
 
-  @journal.take_turn()
+  @journal.after_idle_change()
 }
 
 fn Timeline.drop_newest(edit self, count: u32) {
