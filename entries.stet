@@ -93,17 +93,9 @@ internal fn Entries.new<T: Owned + Copy>(
   }
 }
 
-internal fn Entries.capacity(self) -> Int { @early.size + @late_slots.size }
-
 internal fn Entries.early_capacity(self) -> Size { @early.size }
 
 internal fn Entries.bucket_count(self) -> Size { @buckets.size }
-
-internal fn Entries.bucket_stamp(self, bucket: Size) -> u32 {
-  require bucket < @bucket_count()
-
-  @buckets[bucket].newest
-}
 
 internal fn Entries.stamp_at(self, place: u32) -> u32 { @base +% place }
 

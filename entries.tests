@@ -1,3 +1,7 @@
+pub fn bucket_stamps(entries: Entries<Int>) -> List<u32> {
+  entries.buckets.map(bucket => bucket.newest)
+}
+
 test "no two laps share more than one bit" {
   for lap, bits in lap_bits {
     expect bits.count_ones() == 3

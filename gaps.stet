@@ -10,11 +10,12 @@
 //
 // With those, an erase joins the gaps on either side of its write at once.
 //
-// A pass links each entry that it keeps. New entries have no links, which keeps writes quick. Once
-// too few of them are in effect, a round of tidying takes a few steps for each change. It first
-// goes back along the links, and joins the gaps on either side of each write that has been hidden.
-// Then it links the new entries. So a round takes time for those and for the writes that the last
-// one found, and none for older fills. upkeep.stet says when a round starts.
+// A pass links each entry that it keeps, though a journal with no fills drops those links when the
+// pass ends. New entries have no links, which keeps writes quick. Once too few of them are in
+// effect, a round of tidying takes a few steps for each change. It first goes back along the links,
+// and joins the gaps on either side of each write that has been hidden. Then it links the new
+// entries. So a round takes time for those and for the writes that the last one found, and none for
+// older fills. upkeep.stet says when a round starts.
 
 part of journal
 

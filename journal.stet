@@ -37,7 +37,7 @@ pub type Journal<T: Owned> {
 
   // Reads and writes take a shortcut while there are fewer entries than these.
   quick_reads_below: u32 = 0,   // No entry is a fill, and all are early and in the cache.
-  quick_writes_below: u32 = 0,  // No upkeep is under way or due.
+  quick_writes_below: u32 = 0,  // A new write needs no turn of upkeep.
 
   // Only for proofs: the place of each slot's latest entry, or `no_place`.
   latest: ProofOnly<List<Int>>,

@@ -1,4 +1,5 @@
 import random
+import ./entries { bucket_stamps }
 
 fn empty_journal(rows: Size, columns: Size) -> Journal<Int> {
   Journal.new(Shape.of(rows, columns) else panic("a test's table is small"), 0)
@@ -41,7 +42,7 @@ test "the stamps don't run out when a pass can free nothing" {
   for _ in 0..10 * rows {
     just_kept = if journal.kept > 0 { Int(journal.entries.slot(journal.kept - 1)) } else { 0 }
     journal.fill(max(just_kept, journal.shape.row_area(0)), 3)
-    expect journal.entries.size < journal.entries.capacity()
+    expect journal.entries.size < capacity(journal.shape)
   }
 }
 
@@ -187,9 +188,7 @@ test "a sweep leaves no bucket to renew" {
   journal.fill(whole_area, 1)
   while journal.sweep.is_due() { journal.fill(whole_area, 2) }
 
-  for bucket in 0..journal.entries.bucket_count() {
-    expect journal.entries.bucket_stamp(bucket) == journal.entries.last_retired()
-  }
+  for stamp in bucket_stamps(journal.entries) { expect stamp == journal.entries.last_retired() }
 }
 
 test "a pass is put off until about half of a short journal is hidden" {

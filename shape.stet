@@ -5,7 +5,7 @@
 // A table needs about a third more stamps than it uses slots, and a stamp has 32 bits.
 pub const max_slots = 3_200_000_000
 
-pub type Count = Int where 0 <= it < max_slots
+type Count = Int where 0 <= it < max_slots
 
 pub const whole_area = 0
 

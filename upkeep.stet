@@ -47,7 +47,8 @@ fn Journal.take_turn(edit self, pass_at: Size) {
   @quick_writes_below = @quick_write_limit()
 }
 
-// The size up to which new writes need no turn, since there would be nothing for it to do.
+// New writes take no turns while no work is under way, until the journal is large enough to need
+// some.
 inline fn Journal.quick_write_limit(self) -> u32 {
   proved require @is_sound()
 
