@@ -69,7 +69,7 @@ pub fn Table.new<T: Owned + Copy>(rows: Size, columns: Size, initial: T, room: S
   Table { timeline: Timeline.new(shape, initial, room) }
 }
 
-fn Table.shape(self) -> read Shape { @timeline.journal.shape }
+inline fn Table.shape(self) -> read Shape { @timeline.journal.shape }
 
 pub fn Table.rows(self) -> Size { @shape().rows }
 
