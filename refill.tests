@@ -256,8 +256,8 @@ fn table_at(start: Start, rows: Size, columns: Size, room: Room) -> Table<Int> {
 }
 
 // Makes every kind of read, write and fill in one corner of a table, some of which start passes and
-// finish them, and returns the journal's size.
-fn exercise(rows: Size, columns: Size, start: Start, rounds: Size, room: Room = 0) -> Int {
+// finish them.
+fn exercise(rows: Size, columns: Size, start: Start, rounds: Size, room: Room = 0) -> Table<Int> {
   var grid = table_at(start, rows, columns, room)
   for round in 0..rounds {
     for step in 0..40 {
@@ -271,16 +271,23 @@ fn exercise(rows: Size, columns: Size, start: Start, rounds: Size, room: Room = 
     if round % 3 == 2 { grid.fill(round) }
   }
 
-  entry_count(grid.timeline.journal)
+  grid
 }
 
 test "the exercise ends with a whole fill" {
-  expect exercise(30, 30, each(Start.empty, :nearly_late), 6) == 0
+  grid = exercise(30, 30, each(Start.empty, :nearly_late), 6)
+  expect entry_count(grid.timeline.journal) == 0
 }
 
 // The same for erases, of cells that are written and of ones that aren't. One fill comes first, so
 // that they start rounds of tidying too.
-fn exercise_erases(rows: Size, columns: Size, start: Start, rounds: Size, room: Room = 0) -> Int {
+fn exercise_erases(
+  rows: Size,
+  columns: Size,
+  start: Start,
+  rounds: Size,
+  room: Room = 0,
+) -> Table<Int> {
   var grid = table_at(start, rows, columns, room)
   grid.fill_row(0, 7)
   for round in 0..rounds {
@@ -293,9 +300,10 @@ fn exercise_erases(rows: Size, columns: Size, start: Start, rounds: Size, room: 
     expect grid.is_written(3, 0) and grid.at(2, 2) == round and grid.at(0, 0) == 7
   }
 
-  entry_count(grid.timeline.journal)
+  grid
 }
 
 test "the exercise of erases has passes of renewal" {
-  expect exercise_erases(30, 30, :empty, 6) < 100
+  grid = exercise_erases(30, 30, :empty, 6)
+  expect entry_count(grid.timeline.journal) < 100
 }

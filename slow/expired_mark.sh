@@ -2,23 +2,10 @@
 # Checks that the last hundred of 3,000 ticks don't pay for a mark that expired at tick 500, with a
 # room of a million. Run it from the top folder.
 set -e
-
-# A call that fails or runs out of time gives no number, and that stops the script.
-work() {
-  stet eval tests/erase.tests --for 10m --cost "walk_in_room(1_000_000, $1).has_cell(0, 0)" |
-    sed -n '/=> true$/ { n; s/.* \([0-9]*\) units of work.*/\1/p; }' | grep .
-}
-
-last_ticks() {
-  before=$(work "$1, 2900")
-  after=$(work "$1, 3000")
-  echo $((after - before))
-}
+. test/counting.sh
 
 for marks_ticks in false true; do
-  without=$(last_ticks "false, $marks_ticks")
-  with=$(last_ticks "true, $marks_ticks")
-  echo "With a mark for each tick, $marks_ticks: $with units of work, against $without"
-  test "$with" -gt 0
-  test "$with" -le $((without * 5 / 4))
+  without=$(extra tests/erase.tests "walk_in_room(1_000_000, false, $marks_ticks, N)" 2900 3000)
+  with=$(extra tests/erase.tests "walk_in_room(1_000_000, true, $marks_ticks, N)" 2900 3000)
+  compare "Ticks after a mark expired, with their own: $marks_ticks" "$without" "$with"
 done

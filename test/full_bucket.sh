@@ -1,5 +1,5 @@
 #!/bin/sh
 # Fills one bucket of a table of 20 million cells, and checks that none of its writes is lost.
 set -e
-stet build tests/crowded/main.stet -o tmp/crowded
-tmp/crowded
+stet build tests/full_bucket/main.stet -o tmp/full_bucket
+tmp/full_bucket
