@@ -30,26 +30,26 @@ pub type Marks {
   pub readonly truth: ProofOnly<Truth>,
 }
 
-internal fn Marks.new(room: Room, now: ProofOnly<Position>) -> Marks {
-  proved require now.changes >= 0
-  claim result.is_sound() and result.room == room and result.now() == now.changes
+internal fn Marks.new(room: Room) -> Marks {
+  claim result.is_sound() and result.room == room and result.now() == 0
   claim result.open_count() == 0
 
-  Marks { room, truth: proof_only(Truth { now: now.changes, stops: [], marks: [] }) }
+  Marks { room, truth: proof_only(Truth { now: 0, stops: [], marks: [] }) }
 }
 
 internal fn Marks.open(self) -> Size { @repeats.size }
 
-internal inline fn Marks.add(edit self) {
-  proved require @is_sound()
+// Changes needn't be counted while no mark is good, so `now` may have moved on meanwhile.
+internal inline fn Marks.add(edit self, now: ProofOnly<Position>) {
+  proved require @is_sound() and now.changes >= @now() and if @is_any_good { now.changes == @now() }
   claim never panics
   claim @is_sound() and @open_count() == (old self).open_count() + 1
   claim @has_marks_of(old self, (old self).open_count())
-  claim @now() == (old self).now() and @changes_since((old self).open_count()) == 0
+  claim @now() == now.changes and @changes_since((old self).open_count()) == 0
   claim @reach == old @reach
 
   is_repeat = @is_any_good and @since == 0
-  @truth = proof_only(@truth.with_mark(is_repeat))
+  @truth = proof_only(@truth.with_mark(now, is_repeat))
   @repeats.push(is_repeat)
   if @since > 0 { @distances.push(@since) }
   @since = 0

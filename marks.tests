@@ -4,11 +4,11 @@ type SmallRoom = Int where 0 <= it <= 4
 type PlainMark { since: Int = 0, is_good: Bool = true }
 
 test "the counts agree with a plain count for each mark" (room: SmallRoom, steps: List<Step>) {
-  var marks = Marks.new(room, proof_only(Position { changes: 0 })), plain = List<PlainMark>()
+  var marks = Marks.new(room), plain = List<PlainMark>()
   for step in steps {
     match step {
       :add => {
-        marks.add()
+        marks.add(proof_only(Position { changes: marks.now() }))
         plain.push(PlainMark {})
       }
       :change => {

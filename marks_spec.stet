@@ -6,14 +6,16 @@ part of marks
 // How many changes come before a point in a history. It has no limit.
 pub spec data Position { changes: Int }
 
-// A stop is a point in the history that has at least one open mark, and `now` is the history's end.
+// A stop is a point in the history that has at least one open mark. `now` is how far the changes
+// have been counted.
 pub spec data Truth { now: Int, stops: List<Position>, marks: List<TrueMark> }
 
 pub spec data TrueMark { position: Int, stop: Int }
 
-spec fn Truth.with_mark(self, is_repeat: Bool) -> Truth {
-  stops = if is_repeat { @stops } else { @stops + [Position { changes: @now }] }
-  Truth { now: @now, stops, marks: @marks + [TrueMark { position: @now, stop: stops.size - 1 }] }
+spec fn Truth.with_mark(self, now: Position, is_repeat: Bool) -> Truth {
+  stops = if is_repeat { @stops } else { @stops + [now] }
+  mark = TrueMark { position: now.changes, stop: stops.size - 1 }
+  Truth { now: now.changes, stops, marks: @marks + [mark] }
 }
 
 spec fn Truth.without_mark(self, is_repeat: Bool) -> Truth {

@@ -11,13 +11,14 @@ const settled_per_change = 2
 internal inline fn Timeline.mark(edit self) {
   proved require @is_sound() and @has_true_marks()
 
-  @marks.add()
+  @marks.add(proof_only(Position { changes: @history().size() }))
   @uses_pending = true
 }
 
 // Makes a change while the timeline `uses_pending`.
 internal inline fn Timeline.add_pending(edit self, slot: u32, take value: T?) {
-  proved require @is_sound() and @has_true_marks() and @can_take(Change { slot, value })
+  proved require @is_sound() and @has_true_marks() and @uses_pending
+  proved require @can_take(Change { slot, value })
 
   @marks.count_change()
   if @marks.room == 0 {

@@ -36,7 +36,7 @@ internal fn Timeline.new<T: Owned + Copy>(shape: Shape, initial: T, room: Room) 
   Timeline {
     journal: Journal.new(shape, initial),
     pending: Pending<T>.new(shape.cell_slots + shape.areas(), room),
-    marks: Marks.new(room, proof_only(Position { changes: 1 })),
+    marks: Marks.new(room),
     settled_changes: proof_only([first]),
   }
 }
@@ -48,7 +48,7 @@ internal fn Timeline.value_at(self, row: Int, column: Int) -> read T {
   claim never panics
   claim identical(some(result), @history().shown(slot))
 
-  proof join_at(@settled(), @unsettled(), slot)
+  proof join_at(@settled(), @pending_history(), slot)
   if @pending.size > 0 {
     newest = @newest_change(row, column)
     if newest != no_change {
@@ -67,7 +67,7 @@ fn Timeline.ground_at(self, row: Int, column: Int) -> read T {
   claim never panics
   claim identical(some(result), @history().ground(slot))
 
-  proof join_at(@settled(), @unsettled(), slot)
+  proof join_at(@settled(), @pending_history(), slot)
   fill = @newest_fill(row, column)
   if fill != no_change { return @pending.value(fill) }
   @journal.ground_at(row, column)
@@ -90,7 +90,7 @@ internal fn Timeline.is_written(self, row: Int, column: Int) -> Bool {
   claim never panics
   claim result == @history().shows_write(slot)
 
-  proof join_at(@settled(), @unsettled(), slot)
+  proof join_at(@settled(), @pending_history(), slot)
   if @pending.size > 0 {
     newest = @newest_change(row, column)
     if newest != no_change {
@@ -112,7 +112,7 @@ fn Timeline.newest_change(self, row: Int, column: Int) -> Int {
 inline fn Timeline.newest_clearing(self, row: Int, column: Int) -> Int {
   proved require @is_sound() and @pending.size > 0 and @journal.shape.is_inside(row, column)
   claim never panics
-  claim result == @unsettled().cleared_at(@journal.shape.slot_of(row, column))
+  claim result == @pending_history().cleared_at(@journal.shape.slot_of(row, column))
 
   max(@pending.newest_erase(@journal.shape.cell_slot(row, column)), @newest_fill(row, column))
 }
@@ -129,7 +129,7 @@ fn Timeline.newest_own(self, row: Int, column: Int) -> Int {
 fn Timeline.newest_fill(self, row: Int, column: Int) -> Int {
   proved require @is_sound() and @pending.size > 0 and @journal.shape.is_inside(row, column)
   claim never panics
-  claim result == @unsettled().covered_at(@journal.shape.slot_of(row, column))
+  claim result == @pending_history().covered_at(@journal.shape.slot_of(row, column))
 
   shape = @journal.shape
   row_fill = @pending.newest(shape.cell_slots + shape.row_area(row))
@@ -195,7 +195,7 @@ internal fn Timeline.written_cells<T: Owned + Copy>(self) -> List<WrittenCell<T>
       and cells.size < (1 << 32) + index
 
     spec position = @settled().size() + index
-    proof join_at(@settled(), @unsettled(), @pending.changes[index].slot)
+    proof join_at(@settled(), @pending_history(), @pending.changes[index].slot)
     if @first_write(0, index) is some((row, column))
         and (@newest_clearing(row, column) != no_change or not @journal.is_written(row, column)) {
       cell = @rewritten(row, column)
@@ -229,9 +229,9 @@ fn Timeline.list_settled<T: Owned + Copy>(self) -> List<WrittenCell<T>> {
   var cells = List<WrittenCell<T>>()
   if @pending.newest(@journal.shape.cell_slots + whole_area) != no_change {
     prove every slot in 0..@journal.shape.cell_slots {
-      @history().is_joined_at(slot, @settled(), @unsettled())
+      @history().is_joined_at(slot, @settled(), @pending_history())
     } by {
-      join_at(@settled(), @unsettled(), slot)
+      join_at(@settled(), @pending_history(), slot)
     }
 
     return cells
@@ -247,9 +247,9 @@ fn Timeline.list_settled<T: Owned + Copy>(self) -> List<WrittenCell<T>> {
     spec rank = @settled().rank_of(cell)
     proof {
       list_has_no_gap(@settled(), all, at)
-      gap_stays_empty(@settled(), @unsettled(), @settled().rank_after(all, at), rank)
+      gap_stays_empty(@settled(), @pending_history(), @settled().rank_after(all, at), rank)
       skip_unlisted(@history(), @settled().rank_after(all, at), rank, cells)
-      join_at(@settled(), @unsettled(), @journal.shape.slot_of(cell.row, cell.column))
+      join_at(@settled(), @pending_history(), @journal.shape.slot_of(cell.row, cell.column))
     }
 
     if @newest_clearing(cell.row, cell.column) != no_change { continue }
@@ -264,7 +264,7 @@ fn Timeline.list_settled<T: Owned + Copy>(self) -> List<WrittenCell<T>> {
     list_has_no_gap(@settled(), all, all.size)
     gap_stays_empty(
       @settled(),
-      @unsettled(),
+      @pending_history(),
       @settled().rank_after(all, all.size),
       @settled().size(),
     )
@@ -277,7 +277,7 @@ fn Timeline.list_settled<T: Owned + Copy>(self) -> List<WrittenCell<T>> {
 // Lists the writes that would be in effect if the first change had been the pending one at `start`.
 internal fn Timeline.written_since<T: Owned + Copy>(self, start: u32) -> List<WrittenCell<T>> {
   proved require @is_sound() and start <= @pending.size
-  spec since = @unsettled().between(start, @pending.size)
+  spec since = @pending_history().between(start, @pending.size)
   claim never panics
   claim since.is_listed_by(result)
 
@@ -285,7 +285,7 @@ internal fn Timeline.written_since<T: Owned + Copy>(self, start: u32) -> List<Wr
   for index in start..@pending.size {
     invariant since.lists_before(index - start, cells) and cells.size <= index
 
-    proof from_start(@unsettled(), start, @pending.changes[index].slot)
+    proof from_start(@pending_history(), start, @pending.changes[index].slot)
     if @first_write(start, index) is some((row, column)) {
       cell = @rewritten(row, column)
       proof list_next(since, cells, cell)
@@ -304,7 +304,7 @@ inline fn Timeline.first_write(self, start: Int, index: Int) -> (Int, Int)? {
   proved require @is_sound() and 0 <= start <= index < @pending.size
   claim never panics
   claim (result is not none)
-    == @unsettled().between(start, @pending.size).is_listed_at(index - start)
+    == @pending_history().between(start, @pending.size).is_listed_at(index - start)
   claim if result is some((row, column)) {
     @journal.shape.is_inside(row, column)
       and @journal.shape.slot_of(row, column) == @pending.changes[index].slot
@@ -315,7 +315,7 @@ inline fn Timeline.first_write(self, start: Int, index: Int) -> (Int, Int)? {
 
   (row, column) = @journal.shape.position(slot)
   proof slot_of_position(@journal.shape, slot)
-  proof from_start(@unsettled(), start, slot)
+  proof from_start(@pending_history(), start, slot)
   from = max(start, @newest_clearing(row, column) + 1)
   if @pending.previous(index) < from <= index { (row, column) } else { none }
 }

@@ -9,7 +9,7 @@ pub spec fn Timeline.settled(self) -> History<T> {
   History { shape: @journal.shape, changes: @settled_changes }
 }
 
-pub spec fn Timeline.unsettled(self) -> History<T> {
+pub spec fn Timeline.pending_history(self) -> History<T> {
   History { shape: @journal.shape, changes: @pending.changes }
 }
 
@@ -37,7 +37,8 @@ pub spec fn Timeline.adds(self, before: Timeline<T>, slot: Int, value: T?) -> Bo
 // an expired mark, and none that came before the oldest mark.
 pub spec fn Timeline.has_true_marks(self) -> Bool {
   @marks.is_sound()
-    and @marks.now() == @history().size()
+    and @marks.now() <= @history().size()
+    and (if @uses_pending { @marks.now() == @history().size() })
     and (@marks.room == 0 or @pending.place_total() == @marks.room + 1)
     and @marks.reach <= @pending.size <= @marks.room
     and @pending.size <= (if @marks.open_count() == 0 { 0 } else { @marks.changes_since(0) })
