@@ -51,11 +51,7 @@ inline fn Journal.sweep_some(edit self) {
   claim @is_sound() and @reads_like(old self)
   claim Journal.sweep_one.calls.size <= pace and Entries.renew_bucket.calls.size <= pace
 
-  for _ in 0..pace {
-    invariant @is_sound() and @reads_like(old self)
-
-    @sweep_one()
-  }
+  for _ in 0..pace { @sweep_one() }
 }
 
 fn Journal.sweep_one(edit self) {

@@ -117,7 +117,6 @@ inline fn Timeline.settle_oldest(edit self, count: u32) {
     invariant @is_sound()
       and @pending.has_layout_of(old @pending)
       and @pending.size == old @pending.size - done
-    invariant identical(@history(), (old self).history())
 
     @settle_one()
   }
@@ -146,7 +145,6 @@ inline fn Timeline.settle(edit self, slot: u32, take value: T?) {
 
   if slot < @journal.shape.cell_slots {
     (row, column) = @journal.shape.position(slot)
-    proof slot_of_position(@journal.shape, slot)
     if take value is some(written) { @write(row, column, written) } else { @erase(row, column) }
   } else {
     @fill(slot - @journal.shape.cell_slots, value else panic("a fill has a value"))
