@@ -35,6 +35,8 @@ A whole `stet prove --thorough` keeps proofs/found/ up to date. Commit what it a
 package.counts tells the compiler which paths are common. After you change the table's code, make
 it again with `stet build bench/load.stet --profile --for-package -o tmp/load -- tmp/load`.
 
+Be wary of making a call `pub inline`. Importers are then warned of the guards in what it inlines.
+
 To run a benchmark, use `stet build bench/load.stet -o tmp/load && tmp/load`. That one uses a table
 of 4,000 by 4,000 `u32`s in three ways, and peaks at 9 MB. These are its best times on a shared
 machine, where a typical run took half as long again.

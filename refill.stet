@@ -316,7 +316,7 @@ pub fn Table.open_marks(self) -> Size { @timeline.marks.open() }
 
 // Closes the newest mark, and takes back every change since it. If the mark has expired, this keeps
 // the changes instead, and fails.
-pub inline fn Table.undo(edit self) fails MarkError {
+pub fn Table.undo(edit self) fails MarkError {
   spec depth = (old self).open_marks() - 1
   claim never panics
   claim terminates
@@ -339,7 +339,7 @@ pub inline fn Table.undo(edit self) fails MarkError {
 
   if @open_marks() == 0 { fail :no_mark }
   if @has_expired() {
-    @keep()
+    @timeline.keep()
     fail :expired
   }
 
@@ -348,7 +348,7 @@ pub inline fn Table.undo(edit self) fails MarkError {
 
 // Closes the newest mark, and leaves its changes in place. An older mark can still undo them. It
 // only fails if no mark is open.
-pub inline fn Table.keep(edit self) fails MarkError {
+pub fn Table.keep(edit self) fails MarkError {
   spec depth = (old self).open_marks() - 1
   claim never panics
   claim terminates
