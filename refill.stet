@@ -10,7 +10,6 @@ part claim_terms, refill_spec
 // Each call says `claim never panics` for itself, and an importer can have `must not panic`. That
 // line here would make every importer prove the package, and may stop those that don't have it.
 
-import hint
 import ./history { Change, History, one_more }
 import ./journal { takes_turns }
 import ./pending { Pending, max_room }
@@ -267,14 +266,14 @@ fn Table.takes_slow_path(self) -> Bool {
   false
 }
 
+// A copy of this in a caller's loop would slow that down, even with no marks. So its helpers in
+// settling.stet are `inline`, which makes it too large for the compiler to copy.
 fn Table.add_pending(edit self, slot: u32, take value: T?) {
   proved require @timeline.uses_pending and @timeline.can_take(Change { slot, value })
   claim never panics
   claim does_upkeep(2)
   claim @records(old self, slot, old value)
 
-  // A copy of this in a caller's loop would slow that down, even with no marks.
-  hint.no_inline()
   @timeline.add_pending(slot, value)
 }
 
