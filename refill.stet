@@ -245,7 +245,7 @@ pub fn Table.fill(edit self, take value: T) {
 }
 
 inline fn Table.fill_area(edit self, area: Int, take value: T) {
-  proved require 0 <= area < @shape().area_count()
+  proved require 0 <= area < @history().shape.area_count()
   spec change = Change<T> { slot: (old self).area_slot(area), value: old value }
   claim never panics
   claim @records(old self, change.slot, change.value)

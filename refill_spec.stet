@@ -81,6 +81,9 @@ internal spec fn Table.records(self, before: Table<T>, slot: Int, value: T?) -> 
     }
 }
 
-internal spec fn Table.slot_of(self, row: Int, column: Int) -> Int { @shape().slot_of(row, column) }
+// These two don't call `Table.shape`, which is ordinary code. journal_spec.stet says why.
+internal spec fn Table.slot_of(self, row: Int, column: Int) -> Int {
+  @history().shape.slot_of(row, column)
+}
 
-internal spec fn Table.area_slot(self, area: Int) -> Int { @shape().cell_slots + area }
+internal spec fn Table.area_slot(self, area: Int) -> Int { @history().shape.cell_slots + area }
